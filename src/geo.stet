@@ -1,0 +1,34 @@
+// Places on the Earth. They're kept as meters from its center, so that distances need no map
+// projection, and nothing special happens near a pole or the date line.
+
+const earth_radius = 6_371_000
+
+pub type Axis = i32 where -earth_radius <= it <= earth_radius
+pub data Point { x: Axis, y: Axis, z: Axis }
+
+fn axis(share: F64) -> Axis {
+  meters = (share * F64(earth_radius)).round().to_int(-earth_radius, earth_radius)
+  Axis(meters else panic("a sine or a cosine is from -1 to 1"))
+}
+
+// Returns none for degrees that aren't on the globe.
+pub fn Point.of_degrees(latitude: F64, longitude: F64) -> Point? {
+  if not (latitude.abs() <= 90.0 and longitude.abs() <= 180.0) { return none }
+  (north, east) = (latitude.to_radians(), longitude.to_radians())
+  Point {
+    x: axis(north.cos() * east.cos()),
+    y: axis(north.cos() * east.sin()),
+    z: axis(north.sin()),
+  }
+}
+
+// Returns the latitude and the longitude.
+pub fn Point.degrees(self) -> (F64, F64) {
+  (x, y, z) = (F64(@x), F64(@y), F64(@z))
+  (z.atan2(x.hypot(y)).to_degrees(), y.atan2(x).to_degrees())
+}
+
+pub fn Point.squared_distance(self, other: Point) -> Int {
+  (x, y, z) = (Int(@x) - other.x, Int(@y) - other.y, Int(@z) - other.z)
+  x * x + y * y + z * z
+}

@@ -1,0 +1,65 @@
+// braid FILE...
+//
+// Shows a season of collar positions as bands that split and rejoin.
+import cli
+import io
+import screen_io { ScreenIo }
+import system
+import terminal
+import zone { Zone }
+import extra/term_ui as ui
+import ./app { App }
+import ./reports { Reports }
+import ./view
+
+// Shows a season of reindeer collar positions as bands that split and rejoin. Each FILE is CSV,
+// with the columns collar, time, latitude and longitude.
+data Options { files: List<cli.File> } where not files.is_empty(), "name a file of collar positions"
+
+Options is cli.Cli { files as "FILE" }
+
+type Failure { message: LogLine }
+
+// How long the program has to finish after a signal such as SIGTERM.
+const time_to_stop = 5s
+
+fn read_files(files: [cli.File], local: Zone) -> Reports {
+  var collars: Reports = Map()
+  for file in files {
+    text = io.read_text(file.path()) catch e { fail Failure { message: "{e}" } }
+    reports.read_csv(edit collars, text, local) catch e { fail Failure { message: "{file}: {e}" } }
+  }
+
+  collars
+}
+
+fn load(options: Options) -> App {
+  local = zone.local(system.time_zone()) catch e { fail Failure { message: "{e}" } }
+  App.new(read_files(options.files, local))
+}
+
+// Takes over the terminal, runs the view until it ends, and then puts the terminal back.
+fn run_on_screen(edit app: App) -> ui.Ending {
+  (ending, received) = terminal.full_screen(time_to_stop, screen => with ScreenIo = screen.io() {
+    ui.run(edit app, (edit draft, edit provider) => with ui.View = edit provider {
+      view.show(edit draft)
+    })
+  })
+
+  // If a signal stopped the program, it exits by that signal once main has returned.
+  if received is some(signal) { Signals.exit_with_signal(signal) }
+  ending
+}
+
+fn main() -> u8 {
+  options = cli.read<Options>("braid") catch e { return cli.report(e) }
+  var app = load(options) catch e { return io.report(1, "braid: {e.message}") }
+  ending = run_on_screen(edit app) catch e {
+    return io.report(1, "braid: can't use the terminal: {e}")
+  }
+
+  match ending {
+    :quit => 0
+    :interrupted => 130  // as a shell reports Ctrl-C
+  }
+}

@@ -1,0 +1,67 @@
+// These tests run the real main on a fake terminal. Time is simulated, so waiting takes no time.
+import sockets { FakeSignals }
+import system { FakeDisk, FakeEnv, FakeLog, FakeStdin, FakeStdout }
+import unix { FakeTerminal }
+import extra/tui
+
+fn disk_with_positions() -> FakeDisk {
+  var disk = FakeDisk.new()
+  header = "collar,time,latitude,longitude\n"
+  disk.files["may.csv"] = concat([header, "a,2026-05-31 23:00,69,23\nb,2026-05-31 23:00,69,23\n"])
+  disk.files["june.csv"] = concat([header, "b,2026-06-01 00:00,69,23\nc,2026-06-01 00:00,69,23\n"])
+  disk
+}
+
+with Env = FakeEnv { vars: Map.of_pairs([("TZ", "UTC")]), arguments: ["may.csv", "june.csv"] },
+  Fs, Disk = disk_with_positions(),
+  Log = FakeLog.new(),
+  Signals = FakeSignals.new(),
+  Stdin = FakeStdin { input: [], stays_open: true },
+  Stdout, Console = FakeStdout.new(),
+  Terminal = FakeTerminal.new()
+
+// Plays the output on a terminal emulator, up to where the program gives the screen back.
+fn last_screen() -> Text {
+  var pane = tui.Pane.new(80, 24, 0)
+  _ = pane.push(Stdout.out.cut_bytes("\x1b[?1049l").0)
+  pane.frame(0).text()
+}
+
+test "q quits, and the terminal is put back" {
+  // If the q were lost, the program would rightly keep running.
+  run_as_written()
+  Stdin.after(2s, "q")
+  expect main() == 0 and Terminal.mode is :normal
+  expect last_screen().contains("3 collars")
+}
+
+test "Ctrl-C isn't a success" {
+  run_as_written()
+  Stdin.after(1s, "\x03")
+  expect main() == 130
+}
+
+test "the terminal is put back after SIGTERM" {
+  run_as_written()  // If the signal were lost, the program would rightly keep running.
+  Signals.after(1s, :term)
+  _ = main()
+  expect Terminal.mode is :normal and Signals.exit_signal == :term
+}
+
+test "it says so if there's no terminal" {
+  Terminal.attached = false
+  expect main() == 1 and Log.lines.any(line => line.contains("can't use the terminal"))
+}
+
+test "a mistake in a file is reported with the file's name and the line" {
+  run_as_written()
+  Fs.files["june.csv"] = copy "collar,time,lat,lon\nb,yesterday,69,23\n".bytes
+  expect main() == 1
+    and Log.lines.any(line => line.contains("june.csv") and line.contains("line 2"))
+}
+
+test "a file that's missing is reported" {
+  run_as_written()
+  Env.arguments = ["july.csv"]
+  expect main() == 1 and Log.lines.any(line => line.contains("july.csv"))
+}
