@@ -1,6 +1,7 @@
 // What the herder is looking at. This module knows nothing about the screen or the keys.
-import ./reports { Reports }
+import ./season { Season }
 
-pub type App { pub readonly collar_count: Size }
+// The state is copied for each key, so what's large in it is frozen.
+pub type App { pub readonly season: Frozen<Season> }
 
-pub fn App.new(reports: Reports) -> App { App { collar_count: reports.size } }
+pub fn App.new(take season: Season) -> App { App { season: Frozen.of(season) } }

@@ -32,3 +32,17 @@ pub fn Point.squared_distance(self, other: Point) -> Int {
   (x, y, z) = (Int(@x) - other.x, Int(@y) - other.y, Int(@z) - other.z)
   x * x + y * y + z * z
 }
+
+// Returns this point after it has moved by a share of the way from `from` to `to`.
+pub fn Point.moved(self, from: Point, to: Point, share: F64 = 1.0) -> Point {
+  Point {
+    x: moved_along(@x, Int(to.x) - from.x, share),
+    y: moved_along(@y, Int(to.y) - from.y, share),
+    z: moved_along(@z, Int(to.z) - from.z, share),
+  }
+}
+
+// A straight move can leave the globe, so it stops at the end of the axis.
+fn moved_along(start: Axis, meters: Int, share: F64) -> Axis {
+  Axis((F64(start) + F64(meters) * share).round().to_int_clamped(-earth_radius, earth_radius))
+}

@@ -6,17 +6,28 @@ import io
 import screen_io { ScreenIo }
 import system
 import terminal
+import time
 import zone { Zone }
 import extra/term_ui as ui
 import ./app { App }
 import ./reports { Reports }
+import ./season { Season }
 import ./view
 
 // Shows a season of reindeer collar positions as bands that split and rejoin. Each FILE is CSV,
 // with the columns collar, time, latitude and longitude.
-data Options { files: List<cli.File> } where not files.is_empty(), "name a file of collar positions"
+data Options {
+  files: List<cli.File>,
+  from: time.Date?,         // leave out the days before this one, such as 2026-04-01
+  to: time.Date?,           // leave out the days after this one
+  silent_after: GapHours?,  // the longest gap between reports that isn't silence, in hours
+} where not files.is_empty(), "name a file of collar positions"
 
-Options is cli.Cli { files as "FILE" }
+type GapHours = Int where 1 <= it <= 24 * 366
+
+Options is cli.Cli {
+  files as "FILE", from as "--from DATE", to as "--to DATE", silent_after as "--silent-after HOURS"
+}
 
 type Failure { message: LogLine }
 
@@ -35,7 +46,9 @@ fn read_files(files: [cli.File], local: Zone) -> Reports {
 
 fn load(options: Options) -> App {
   local = zone.local(system.time_zone()) catch e { fail Failure { message: "{e}" } }
-  App.new(read_files(options.files, local))
+  var collars = read_files(options.files, local)
+  reports.keep_days(edit collars, options.from, options.to, local)
+  App.new(Season.new(collars, options.silent_after) catch e { fail Failure { message: "{e}" } })
 }
 
 // Takes over the terminal, runs the view until it ends, and then puts the terminal back.

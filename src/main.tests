@@ -65,3 +65,16 @@ test "a file that's missing is reported" {
   Env.arguments = ["july.csv"]
   expect main() == 1 and Log.lines.any(line => line.contains("july.csv"))
 }
+
+test "--from and --to choose the days" {
+  run_as_written()
+  Env.arguments.extend([each("--from=2026-06-01", "--to=2026-05-31")])
+  Stdin.after(1s, "q")
+  expect main() == 0 and last_screen().contains("2 collars")
+}
+
+test "a report from the wrong year is refused, with a way around it" {
+  run_as_written()
+  Fs.files["june.csv"] = copy "collar,time,lat,lon\nb,1970-01-01 00:00,69,23\n".bytes
+  expect main() == 1 and Log.lines.any(line => line.contains("1970") and line.contains("--from"))
+}

@@ -1,5 +1,6 @@
 // Reads collar positions from CSV.
 import csv
+import time
 import unicode
 import zone { Zone }
 import ./geo { Point }
@@ -53,7 +54,7 @@ fn parse_time(cell: Str, local: Zone) -> Moment? {
   // A date by itself would put all of a day's reports at midnight.
   if not cell.has(':') { return none }
   match (try zone.parse_iso8601(cell)).moment_in(local) {
-    :unique(time) | :ambiguous(time, _) | :skipped(time, _) => time
+    :unique(moment) | :ambiguous(moment, _) | :skipped(moment, _) => moment
   }
 }
 
@@ -88,9 +89,9 @@ fn read_rows(edit reports: Reports, text: Str, local: Zone) {
     (latitude, longitude) = (row[latitude_at].trim(), row[longitude_at].trim())
     if is_failed_fix(latitude, longitude) { continue }
 
-    time = parse_time(row[time_at].trim(), local) else fail BadFile { line, problem: :bad_time }
+    moment = parse_time(row[time_at].trim(), local) else fail BadFile { line, problem: :bad_time }
     point = parse_point(latitude, longitude) else fail BadFile { line, problem: :bad_position }
-    collar.push(Report { time, point })
+    collar.push(Report { time: moment, point })
   }
 }
 
@@ -99,4 +100,18 @@ pub fn read_csv(edit reports: Reports, text: Str, local: Zone) {
   read_rows(edit reports, text, local) catch csv.ParseError(e) {
     fail BadFile { line: e.line, problem: :bad_csv(e.kind) }
   }
+}
+
+// Keeps the reports of these local days, including both ends. A collar whose reports were all on
+// other days belongs to another season, and is dropped.
+pub fn keep_days(edit reports: Reports, from: time.Date?, to: time.Date?, local: Zone) {
+  if from is none and to is none { return }
+  for _, edit collar in reports {
+    collar.retain(report => {
+      date = local.to_local(report.time).date
+      (from else date) <= date <= (to else date)
+    })
+  }
+
+  reports.retain((_, collar) => not collar.is_empty())
 }

@@ -8,8 +8,8 @@ fn read(text: Str) -> List<Text> {
     if collar.is_empty() { lines.push("{name} never") }
     for report in collar {
       (latitude, longitude) = report.point.degrees()
-      time = zone.format("%F %R", report.time)
-      lines.push("{name} {time} {latitude.to_fixed(2)} {longitude.to_fixed(2)}")
+      when = zone.format("%F %R", report.time)
+      lines.push("{name} {when} {latitude.to_fixed(2)} {longitude.to_fixed(2)}")
     }
   }
 

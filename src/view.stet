@@ -4,7 +4,7 @@ import ./app { App }
 
 // This runs again after every key, so it changes the state only inside a handler.
 pub fn show(edit app: App) {
-  ui.label(app.collar_count.with_noun("collar", "collars"))
+  ui.label(app.season.names.size.with_noun("collar", "collars"))
   if ui.is_pressed(:char('q'), help: "quit") { ui.quit() }
   ui.key_help()
 }

@@ -1,0 +1,22 @@
+// Made-up collars on a straight line, for the other tests.
+import ./geo { Point }
+import ./reports { Report }
+
+// 1 May 2026, at midnight in UTC.
+pub const may_day = Moment.from_seconds(1_777_593_600)
+
+const meters_per_degree = 111_195.0
+
+pub fn north(meters: Int) -> Point {
+  Point.of_degrees(69.0 + F64(meters) / meters_per_degree, 23.0) else panic("that's on the globe")
+}
+
+// Undoes `north`, to the nearest 10 meters.
+pub fn meters_north(point: Point) -> Int {
+  tens = ((point.degrees().0 - 69.0) * meters_per_degree / 10.0).round()
+  (tens.to_int() else panic("a latitude is a number")) * 10
+}
+
+pub fn report(after: Duration, meters: Int) -> Report {
+  Report { time: may_day + after, point: north(meters) }
+}

@@ -1,0 +1,73 @@
+import ./helpers { may_day, meters_north, report }
+
+fn positions(reports: [Report], last: Int, silent_after: Int? = none) -> List<Position> {
+  first = nearest_hour(may_day)
+  hourly(reports, first, first + last, silent_after)
+}
+
+// Returns an R for each hour that's reported, a - for one that's estimated and a . for silence.
+fn pattern(hours: [Int], last: Int, silent_after: Int? = none) -> Text {
+  marks = positions(hours.map(hour => report(1h * hour, 0)), last, silent_after).map(position => {
+    match position {
+      :silent => "."
+      :estimated(_) => "-"
+      :reported(_) => "R"
+    }
+  })
+
+  marks.join("")
+}
+
+fn meters(reports: [Report], last: Int) -> List<Int> {
+  positions(reports, last).map(position => meters_north(position.point() else panic("it's silent")))
+}
+
+test "a collar is silent in a gap of more than three of its usual ones" {
+  expect pattern([0, 1, 2, 5, 6, 10, 11], 11) == "RRR--RR...RR"
+  expect pattern([0, 2, 4, 10, 12, 19], 19) == "R-R-R-----R-R......R"
+}
+
+test "a collar whose schedule changes isn't silent" {
+  hours = List.filled_by(50, hour => Int(hour)) + List.filled_by(10, day => 60 + day * 24)
+  expect not pattern(hours, 276).contains(".")
+}
+
+test "reports that are weeks apart aren't a schedule" {
+  expect not pattern([0, 400, 800], 800).contains("-")
+}
+
+test "the herder can say how long a gap is silence" {
+  expect pattern([0, 1, 2, 8, 15], 15, silent_after: 6) == "RRR-----R......R"
+}
+
+test "a collar is silent before its first report, and after its last if another was due" {
+  expect pattern([2, 4, 6], 12) == "..R-R-R......"
+  expect pattern([2, 4, 6], 11) == "..R-R-R-----"
+  expect pattern([1], 2) == ".R."
+  expect pattern([], 2) == "..."
+}
+
+test "an animal is taken to walk straight between its reports" {
+  expect meters([report(4h, 2000), report(0h, 0)], 4) == [0, 500, 1000, 1500, 2000]
+}
+
+test "a report between hours is moved to the hour" {
+  expect meters([report(20m, 1000), report(80m, 4000), report(140m, 7000)], 2) == [0, 3000, 6000]
+}
+
+test "a wild report doesn't move the ones beside it" {
+  reports = [0, 0, 50_000, 0, 0]
+  found = meters(List.filled_by(5, hour => report(1h * hour + 20m, reports[hour])), 4)
+  expect found[1] == 0 and found[3] == 0
+}
+
+test "of several reports in an hour, the nearest to it is used" {
+  expect meters([report(-10m, 500), report(0m, 100), report(0m, 100), report(29m, 900)], 0) == [100]
+}
+
+test "exactly the hours with a report are reported" (minutes: List<u16>) {
+  found = positions(minutes.map(minute => report(1m * Int(minute), Int(minute))), 1100)
+  for hour, position in found {
+    expect (position is :reported(_)) == minutes.any(minute => -30 <= Int(minute) - hour * 60 < 30)
+  }
+}
