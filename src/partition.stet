@@ -1,0 +1,37 @@
+// Collars sorted into sets. Two collars are in the same set if they have the same label.
+
+pub type Partition { pub readonly labels: List<Size> }
+  claim every label in @labels { label < @labels.size }
+
+// Starts each collar in a set of its own.
+pub fn Partition.new(count: Size) -> Partition {
+  claim result.labels.size == count
+  claim every collar in 0..count { result.labels[collar] == collar }
+
+  Partition { labels: List.filled_by(count, collar => collar) }
+}
+
+pub fn Partition.are_joined(self, a: Size, b: Size) -> Bool { @labels[a] == @labels[b] }
+
+// Merges the sets of two collars.
+pub fn Partition.join(edit self, a: Size, b: Size) {
+  require a < @labels.size, b < @labels.size
+  claim @labels.size == old @labels.size
+  claim every collar in 0..@labels.size {
+    was = (old @labels)[collar]
+    @labels[collar] == if was == (old @labels)[b] { (old @labels)[a] } else { was }
+  }
+
+  (kept, replaced) = (@labels[a], @labels[b])
+  for edit label in @labels {
+    label = if label == replaced { kept } else { label }
+  }
+}
+
+test "joining two collars joins their whole sets, and no others" {
+  var sets = Partition.new(5)
+  sets.join(0, 1)
+  sets.join(3, 2)
+  sets.join(1, 2)
+  expect sets.are_joined(0, 3) and not sets.are_joined(3, 4)
+}

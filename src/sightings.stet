@@ -1,0 +1,130 @@
+// Who is near whom at each hour, before asking whether it lasts. A cluster is a chain of animals,
+// each within the chosen distance of the next, since a grazing herd is much wider than that.
+import ./geo { Point }
+import ./partition { Partition }
+import ./track { Position }
+
+pub type Meters = Int where 1 <= it <= 1_000_000
+
+// Holds the label of the collar's cluster.
+pub type Sighting = silent | estimated(Size) | reported(Size)
+
+pub fn Sighting.cluster(self) -> Size? {
+  match self {
+    :silent => none
+    :estimated(cluster) | :reported(cluster) => cluster
+  }
+}
+
+pub type Sightings { pub readonly collar_count: Size, pub readonly hours: List<List<Sighting>> }
+  where every hour in hours { hour.size == collar_count }
+
+fn are_near(a: Point?, b: Point?, near: Meters) -> Bool {
+  a is some(here) and b is some(there) and here.squared_distance(there) <= near * near
+}
+
+fn clusters_of(points: [Point?], near: Meters) -> Partition {
+  claim result.labels.size == points.size
+  claim joins_near(result, points, near, points.size)
+
+  var clusters = Partition.new(points.size)
+  for a in 0..points.size {
+    invariant clusters.labels.size == points.size and joins_near(clusters, points, near, a)
+
+    for b in 0..a {
+      invariant clusters.labels.size == points.size and joins_near(clusters, points, near, a)
+      invariant every done in 0..b {
+        if are_near(points[a], points[done], near) { clusters.are_joined(a, done) }
+      }
+
+      if not clusters.are_joined(a, b) and are_near(points[a], points[b], near) {
+        clusters.join(b, a)
+      }
+    }
+  }
+
+  clusters
+}
+
+// Among the first `count` collars, any two that are near each other are in one cluster.
+spec fn joins_near(clusters: Partition, points: [Point?], near: Meters, count: Int) -> Bool {
+  every a in 0..count {
+    every b in 0..a {
+      if are_near(points[a], points[b], near) { clusters.are_joined(a, b) }
+    }
+  }
+}
+
+// Guesses where a silent collar is now, by moving it as the nearest animal has moved.
+fn carried_along(point: Point, before: [Point?], now: [Point?]) -> Point {
+  var moves = List<(Point, Point)>()
+  for collar, was in before {
+    if was is some(from) and now[collar] is some(to) { moves.push((from, to)) }
+  }
+
+  (from, to) = moves.min_by(((from, _)) => from.squared_distance(point)) else return point
+  point.moved(from, to)
+}
+
+// Returns the clusters that would fall apart without their silent collars, by label.
+fn held_by_silent(heard: [Point?], clusters: Partition, near: Meters) -> Set<Size> {
+  without_silent = clusters_of(heard, near)
+  var first_part = Map<Size, Size>(), held = Set<Size>()
+  for collar, point in heard {
+    if point is none { continue }
+    (cluster, part) = (clusters.labels[collar], without_silent.labels[collar])
+    if first_part.get_or_insert(cluster, part) != part { held.add(cluster) }
+  }
+
+  held
+}
+
+// Nobody's silence or report is made up or lost, and animals that are near are in one cluster.
+spec fn is_faithful(sightings: [Sighting], positions: [Position], near: Meters) -> Bool {
+  sightings.size == positions.size and every a in 0..positions.size {
+    (sightings[a] is :silent) == (positions[a] is :silent)
+      and (sightings[a] is :reported(_)) == (positions[a] is :reported(_))
+      and every b in 0..a {
+        if are_near(positions[a].point(), positions[b].point(), near) {
+          sightings[a].cluster() == sightings[b].cluster()
+        }
+      }
+  }
+}
+
+// When a link in a chain falls silent, the animals beyond it haven't left. So a silent collar keeps
+// a guessed place for as long as its cluster depends on one. `points` has the places from the hour
+// before, with those guesses, and is brought up to this hour.
+fn sight_hour(positions: [Position], edit points: List<Point?>, near: Meters) -> List<Sighting> {
+  claim is_faithful(result, positions, near)
+
+  heard = positions.map(position => position.point())
+  points = List.filled_by(heard.size, collar => {
+    heard[collar] else points[collar].map(point => carried_along(point, points, heard))
+  })
+
+  clusters = clusters_of(points, near)
+  if points != heard {
+    held = held_by_silent(heard, clusters, near)
+    for collar, label in clusters.labels {
+      if not held.has(label) { points[collar] = heard[collar] }
+    }
+  }
+
+  List.filled_by(positions.size, collar => match positions[collar] {
+    :silent => Sighting.silent
+    :estimated(_) => :estimated(clusters.labels[collar])
+    :reported(_) => :reported(clusters.labels[collar])
+  })
+}
+
+// `positions` is by hour, and then by collar.
+pub fn Sightings.new(positions: [List<Position>], collar_count: Size, near: Meters) -> Sightings {
+  claim result.collar_count == collar_count and result.hours.size == positions.size
+  claim every hour in 0..positions.size { is_faithful(result.hours[hour], positions[hour], near) }
+
+  var points = List<Point?>(), hours = List<List<Sighting>>()
+  points.grow_to(collar_count, none)
+  for hour in positions { hours.push(sight_hour(hour, edit points, near)) }
+  Sightings { collar_count, hours }
+}
