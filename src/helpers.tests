@@ -1,6 +1,8 @@
 // Made-up collars on a straight line, for the other tests.
 import ./geo { Point }
 import ./reports { Report }
+import ./sightings { Sightings }
+import ./track { Position }
 
 // 1 May 2026, at midnight in UTC.
 pub const may_day = Moment.from_seconds(1_777_593_600)
@@ -19,4 +21,18 @@ pub fn meters_north(point: Point) -> Int {
 
 pub fn report(after: Duration, meters: Int) -> Report {
   Report { time: may_day + after, point: north(meters) }
+}
+
+// A story has a line for each collar, and a character for each hour. A letter is a report from one
+// of 26 places that are far apart, its capital is an estimate there, and a dot is silence.
+pub fn positions_in(story: [Str]) -> List<List<Position>> {
+  List.filled_by(story[0].size, hour => story.map(line => match line[hour] {
+    'a'..='z' => Position.reported(north(Int(line[hour] - 'a') * 5000))
+    'A'..='Z' => :estimated(north(Int(line[hour] - 'A') * 5000))
+    else => :silent
+  }))
+}
+
+pub fn sightings_in(story: [Str]) -> Sightings {
+  Sightings.new(positions_in(story), story.size, 1000)
 }

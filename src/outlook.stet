@@ -1,0 +1,102 @@
+// Whether two animals stay apart, or stay together, for the chosen time.
+import ./sightings { Sighting, Sightings }
+
+pub type Hours = Int where it >= 1
+pub type Relation = apart | together
+
+// It's `unknown` if a collar falls silent or the season ends before either of the others is seen.
+pub type Outlook = lasts | ends | unknown
+
+// Returns none if either collar is silent.
+pub fn relation_at(seen: Sightings, a: Size, b: Size, hour: Size) -> Relation? {
+  here = try seen.hours[hour][a].cluster()
+  there = try seen.hours[hour][b].cluster()
+  if here == there { :together } else { :apart }
+}
+
+// Both collars are heard at this hour, and they're in this relation.
+pub spec fn is_seen(seen: Sightings, a: Size, b: Size, relation: Relation, hour: Int) -> Bool {
+  seen.hours[hour][a].cluster() is some(here)
+    and seen.hours[hour][b].cluster() is some(there)
+    and (here == there) == (relation is :together)
+}
+
+// The collar has two reports from `from` to `to` that are `span` hours apart or more.
+spec fn reports_span(seen: Sightings, collar: Size, from: Int, to: Int, span: Int) -> Bool {
+  any last in from..to + 1 {
+    seen.hours[last][collar] is :reported(_)
+      and any first in from..last - span + 1 { seen.hours[first][collar] is :reported(_) }
+  }
+}
+
+// The relation holds without a break for the chosen time, by each collar's own reports. So neither
+// an estimate across a gap nor a single wild report can make it last.
+pub spec fn lasts(
+  seen: Sightings,
+  a: Size,
+  b: Size,
+  relation: Relation,
+  from: Int,
+  span: Int,
+) -> Bool {
+  any to in from..seen.hours.size {
+    (every hour in from..to + 1 { is_seen(seen, a, b, relation, hour) })
+      and reports_span(seen, a, from, to, span)
+      and reports_span(seen, b, from, to, span)
+  }
+}
+
+// The hours of a collar's first and latest reports, since some hour.
+type Heard { first: Size, latest: Size }
+
+fn heard_after(heard: Heard?, sighting: Sighting, hour: Size) -> Heard? {
+  if sighting is :reported(_) {
+    Heard { first: heard?.first else hour, latest: hour }
+  } else {
+    heard
+  }
+}
+
+fn covers(heard: Heard?, span: Hours) -> Bool {
+  heard is some(found) and found.latest - found.first >= span
+}
+
+spec fn sums_up(heard: Heard?, seen: Sightings, collar: Size, from: Int, end: Int) -> Bool {
+  (every hour in from..end {
+    if seen.hours[hour][collar] is :reported(_) {
+      heard is some(found) and found.first <= hour <= found.latest
+    }
+  })
+    and if heard is some(found) {
+      from <= found.first <= found.latest < end
+        and seen.hours[found.first][collar] is :reported(_)
+        and seen.hours[found.latest][collar] is :reported(_)
+    }
+}
+
+pub fn of(
+  seen: Sightings,
+  a: Size,
+  b: Size,
+  relation: Relation,
+  from: Size,
+  span: Hours,
+) -> Outlook {
+  require a < seen.collar_count, b < seen.collar_count, from < seen.hours.size
+  claim (result is :lasts) == lasts(seen, a, b, relation, from, span)
+
+  var heard_a: Heard? = none, heard_b: Heard? = none
+  for hour in from..seen.hours.size {
+    invariant every earlier in from..hour { is_seen(seen, a, b, relation, earlier) }
+    invariant sums_up(heard_a, seen, a, from, hour) and sums_up(heard_b, seen, b, from, hour)
+    invariant not (covers(heard_a, span) and covers(heard_b, span))
+
+    found = relation_at(seen, a, b, hour) else return :unknown
+    if found != relation { return :ends }
+    heard_a = heard_after(heard_a, seen.hours[hour][a], hour)
+    heard_b = heard_after(heard_b, seen.hours[hour][b], hour)
+    if covers(heard_a, span) and covers(heard_b, span) { return :lasts }
+  }
+
+  :unknown
+}
