@@ -25,7 +25,7 @@ pub fn report(after: Duration, meters: Int) -> Report {
 
 // A story has a line for each collar, and a character for each hour. A letter is a report from one
 // of 26 places that are far apart, its capital is an estimate there, and a dot is silence.
-pub fn positions_in(story: [Str]) -> List<List<Position>> {
+pub fn positions_in(story: [Text]) -> List<List<Position>> {
   List.filled_by(story[0].size, hour => story.map(line => match line[hour] {
     'a'..='z' => Position.reported(north(Int(line[hour] - 'a') * 5000))
     'A'..='Z' => :estimated(north(Int(line[hour] - 'A') * 5000))
@@ -33,6 +33,26 @@ pub fn positions_in(story: [Str]) -> List<List<Position>> {
   }))
 }
 
-pub fn sightings_in(story: [Str]) -> Sightings {
+pub fn sightings_in(story: [Text]) -> Sightings {
   Sightings.new(positions_in(story), story.size, 1000)
+}
+
+// What a collar does for a few hours of a generated story.
+pub table Turn | mark: Str {
+  herd         | "a"
+  hill         | "b"
+  lake         | "c"
+  near_herd    | "A"
+  near_hill    | "B"
+  quiet        | "."
+}
+
+pub type Script = [List<(Turn, u8)>; 5]
+
+// Returns a story of 24 hours. A collar that runs out of turns stays with the herd.
+pub fn story_of(script: Script) -> List<Text> {
+  script.map(turns => {
+    line = turns.map(((turn, hours)) => turn.mark.repeat(1 + hours % 7)).join("")
+    copy line.pad_end(24, 'a')[..24]
+  })
 }

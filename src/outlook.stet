@@ -46,6 +46,14 @@ pub spec fn lasts(
   }
 }
 
+// The two are seen together within `span` hours, with no silence before that.
+pub spec fn meet_within(seen: Sightings, a: Size, b: Size, from: Int, span: Int) -> Bool {
+  any meeting in from..min(from + span + 1, seen.hours.size) {
+    is_seen(seen, a, b, :together, meeting)
+      and every hour in from..meeting { is_seen(seen, a, b, :apart, hour) }
+  }
+}
+
 // The hours of a collar's first and latest reports, since some hour.
 type Heard { first: Size, latest: Size }
 
@@ -84,6 +92,7 @@ pub fn of(
 ) -> Outlook {
   require a < seen.collar_count, b < seen.collar_count, from < seen.hours.size
   claim (result is :lasts) == lasts(seen, a, b, relation, from, span)
+  claim if relation is :apart and meet_within(seen, a, b, from, span) { result is :ends }
 
   var heard_a: Heard? = none, heard_b: Heard? = none
   for hour in from..seen.hours.size {

@@ -13,6 +13,13 @@ pub fn Partition.new(count: Size) -> Partition {
 
 pub fn Partition.are_joined(self, a: Size, b: Size) -> Bool { @labels[a] == @labels[b] }
 
+// Returns the size of each collar's set.
+pub fn Partition.sizes(self) -> List<Int> {
+  var by_label = List.filled(@labels.size, 0)
+  for label in @labels { by_label[label] += 1 }
+  @labels.map(label => by_label[label])
+}
+
 // Merges the sets of two collars.
 pub fn Partition.join(edit self, a: Size, b: Size) {
   require a < @labels.size, b < @labels.size
@@ -34,4 +41,5 @@ test "joining two collars joins their whole sets, and no others" {
   sets.join(3, 2)
   sets.join(1, 2)
   expect sets.are_joined(0, 3) and not sets.are_joined(3, 4)
+  expect sets.sizes() == [4, 4, 4, 4, 1]
 }
