@@ -42,7 +42,7 @@ fn divisions(whole: Groups, parts: Groups) -> List<List<List<Size>>> {
 }
 
 // A reunion is a parting with time run backward.
-pub fn between(before: Groups, now: Groups, hour: Size) -> List<Change> {
+fn between(before: Groups, now: Groups, hour: Size) -> List<Change> {
   require before.size == now.size
   claim every change in result {
     change.hour == hour and is_heard_throughout(change.sides, before, now)
@@ -50,4 +50,15 @@ pub fn between(before: Groups, now: Groups, hour: Size) -> List<Change> {
 
   divisions(before, now).map(sides => Change { hour, kind: :parting, sides })
     + divisions(now, before).map(sides => Change { hour, kind: :reunion, sides })
+}
+
+pub fn all(hours: [Groups]) -> List<Change> {
+  claim every change in result {
+    1 <= change.hour < hours.size
+      and is_heard_throughout(change.sides, hours[change.hour - 1], hours[change.hour])
+  }
+
+  var found = List<Change>()
+  for hour in 1..hours.size { found.append(between(hours[hour - 1], hours[hour], hour)) }
+  found
 }

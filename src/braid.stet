@@ -1,0 +1,19 @@
+// All that's worked out from a season, for one choice of distance and time.
+import ./bands { Bands }
+import ./changes { Change }
+import ./grouping { Groups }
+import ./outlook { Hours }
+import ./sightings { Sightings }
+
+pub type Braid {
+  pub readonly groups: List<Groups>,   // By hour.
+  pub readonly changes: List<Change>,  // In order of time.
+  pub readonly bands: Bands,
+}
+
+pub fn Braid.new(seen: Sightings, span: Hours) -> Braid {
+  claim result.groups.size == seen.hours.size and grouping.follows_rules(seen, span, result.groups)
+
+  groups = grouping.by_hour(seen, span)
+  Braid { changes: changes.all(groups), bands: Bands.new(groups, seen.collar_count), groups }
+}
