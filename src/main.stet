@@ -10,6 +10,7 @@ import time
 import zone { Zone }
 import extra/term_ui as ui
 import ./app { App }
+import ./demo
 import ./reports { Reports }
 import ./season { Season }
 import ./view
@@ -18,10 +19,11 @@ import ./view
 // with the columns collar, time, latitude and longitude.
 data Options {
   files: List<cli.File>,
+  demo: Bool,               // show a made-up season
   from: time.Date?,         // leave out the days before this one, such as 2026-04-01
   to: time.Date?,           // leave out the days after this one
   silent_after: GapHours?,  // the longest gap between reports that isn't silence, in hours
-} where not files.is_empty(), "name a file of collar positions"
+} where files.is_empty() == demo, "give either files of collar positions or --demo"
 
 type GapHours = Int where 1 <= it <= 24 * 366
 
@@ -46,7 +48,7 @@ fn read_files(files: [cli.File], local: Zone) -> Reports {
 
 fn load(options: Options) -> App {
   local = zone.local(system.time_zone()) catch e { fail Failure { message: "{e}" } }
-  var collars = read_files(options.files, local)
+  var collars = if options.demo { demo.reports() } else { read_files(options.files, local) }
   reports.keep_days(edit collars, options.from, options.to, local)
   App.new(Season.new(collars, options.silent_after) catch e { fail Failure { message: "{e}" } })
 }
