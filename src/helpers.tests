@@ -1,6 +1,7 @@
 // Made-up collars on a straight line, for the other tests.
 import ./geo { Point }
-import ./reports { Report }
+import ./reports { Report, Reports }
+import ./season { Season }
 import ./sightings { Sightings }
 import ./track { Position }
 
@@ -35,6 +36,19 @@ pub fn positions_in(story: [Text]) -> List<List<Position>> {
 
 pub fn sightings_in(story: [Text]) -> Sightings {
   Sightings.new(positions_in(story), story.size, 1000)
+}
+
+// Has only the story's reports, from collars named R1, R2 and so on.
+pub fn season_in(story: [Text]) -> Season {
+  var reports: Reports = Map()
+  for hour, positions in positions_in(story) {
+    for collar, position in positions {
+      edit own = reports.get_or_insert("R{collar + 1}", [])
+      if position is :reported(point) { own.push(Report { time: may_day + 1h * hour, point }) }
+    }
+  }
+
+  Season.new(reports) catch _ { panic("a story needs a report") }
 }
 
 // What a collar does for a few hours of a generated story.

@@ -13,19 +13,22 @@ import ./app { App }
 import ./demo
 import ./reports { Reports }
 import ./season { Season }
+import ./sightings { Meters }
 import ./view
 
 // Shows a season of reindeer collar positions as bands that split and rejoin. Each FILE is CSV,
 // with the columns collar, time, latitude and longitude.
 data Options {
   files: List<cli.File>,
-  demo: Bool,               // show a made-up season
-  from: time.Date?,         // leave out the days before this one, such as 2026-04-01
-  to: time.Date?,           // leave out the days after this one
-  silent_after: GapHours?,  // the longest gap between reports that isn't silence, in hours
+  demo: Bool,            // show a made-up season
+  near: Meters = 1000,   // how far an animal can be from the next in its group, in meters
+  lasting: Hours = 12,   // how long a separation or a meeting has to last, in hours
+  from: time.Date?,      // leave out the days before this one, such as 2026-04-01
+  to: time.Date?,        // leave out the days after this one
+  silent_after: Hours?,  // the longest gap between reports that isn't silence, in hours
 } where files.is_empty() == demo, "give either files of collar positions or --demo"
 
-type GapHours = Int where 1 <= it <= 24 * 366
+type Hours = Int where 1 <= it <= 24 * 366
 
 Options is cli.Cli {
   files as "FILE", from as "--from DATE", to as "--to DATE", silent_after as "--silent-after HOURS"
@@ -50,15 +53,19 @@ fn load(options: Options) -> App {
   local = zone.local(system.time_zone()) catch e { fail Failure { message: "{e}" } }
   var collars = if options.demo { demo.reports() } else { read_files(options.files, local) }
   reports.keep_days(edit collars, options.from, options.to, local)
-  App.new(Season.new(collars, options.silent_after) catch e { fail Failure { message: "{e}" } })
+  tracks = Season.new(collars, options.silent_after) catch e { fail Failure { message: "{e}" } }
+  App.new(tracks, local, options.near, options.lasting)
 }
 
 // Takes over the terminal, runs the view until it ends, and then puts the terminal back.
-fn run_on_screen(edit app: App) -> ui.Ending {
+fn run_on_screen(take app: App) -> ui.Ending {
+  var state = view.State { app }
   (ending, received) = terminal.full_screen(time_to_stop, screen => with ScreenIo = screen.io() {
-    ui.run(edit app, (edit draft, edit provider) => with ui.View = edit provider {
-      view.show(edit draft)
-    })
+    ui.run(
+      edit state,
+      ui.Options { uses_mouse: false, uses_alt: false },
+      (edit draft, edit provider) => with ui.View = edit provider { view.show(edit draft) },
+    )
   })
 
   // If a signal stopped the program, it exits by that signal once main has returned.
@@ -68,10 +75,8 @@ fn run_on_screen(edit app: App) -> ui.Ending {
 
 fn main() -> u8 {
   options = cli.read<Options>("braid") catch e { return cli.report(e) }
-  var app = load(options) catch e { return io.report(1, "braid: {e.message}") }
-  ending = run_on_screen(edit app) catch e {
-    return io.report(1, "braid: can't use the terminal: {e}")
-  }
+  app = load(options) catch e { return io.report(1, "braid: {e.message}") }
+  ending = run_on_screen(app) catch e { return io.report(1, "braid: can't use the terminal: {e}") }
 
   match ending {
     :quit => 0

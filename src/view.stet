@@ -1,10 +1,76 @@
 // What the screen shows, and what each key does.
 import extra/term_ui as ui
+import extra/tui { Run, Style }
 import ./app { App }
+import ./labels
+import ./listing
+
+pub type Dialog = everyone
+
+pub data State { app: App, dialog: Dialog? = none }
 
 // This runs again after every key, so it changes the state only inside a handler.
-pub fn show(edit app: App) {
-  ui.label(app.season.names.size.with_noun("collar", "collars"))
-  if ui.is_pressed(:char('q'), help: "quit") { ui.quit() }
-  ui.key_help()
+pub fn show(edit state: State) {
+  header(state.app)
+  details(state.app)
+  ui.label("←→ move  +- zoom  Enter list  q quit", style: labels.muted)
+
+  time_keys(edit state.app)
+  if ui.is_pressed(:enter) { state.dialog = :everyone }
+  if ui.is_pressed(:char('q')) { ui.quit() }
+
+  match state.dialog {
+    none => {}
+    some(:everyone) => everyone_dialog(edit state)
+  }
+}
+
+fn time_keys(edit app: App) {
+  edit timeline = app.timeline
+  if ui.is_pressed(:left) or ui.is_pressed(:char('h')) { timeline.move_by(-timeline.step()) }
+  if ui.is_pressed(:right) or ui.is_pressed(:char('l')) { timeline.move_by(timeline.step()) }
+  if ui.is_pressed(:page_up) { timeline.move_by(-timeline.width / 2) }
+  if ui.is_pressed(:page_down) { timeline.move_by(timeline.width / 2) }
+  if ui.is_pressed(:home) { timeline.center_on(0) }
+  if ui.is_pressed(:end) { timeline.center_on(timeline.hour_count - 1) }
+  if ui.is_pressed(:char('+')) or ui.is_pressed(:char('=')) { timeline.zoom_in() }
+  if ui.is_pressed(:char('-')) { timeline.zoom_out() }
+}
+
+fn header(app: App) {
+  collars = app.season.names.size.with_noun("collar", "collars")
+  choices = "near {labels.distance(app.near)} · lasting {labels.duration(app.span)}"
+  ui.styled_text(
+    [
+      Run { text: app.format("%a %e %b %Y %H:%M", app.hour()), style: Style { bold: true } },
+      Run { text: "  {app.timeline.zoom.title}" },
+      Run { text: "  {collars} · {choices}", style: labels.muted },
+    ],
+    wraps: false,
+  )
+}
+
+fn details(app: App) {
+  ui.panel("Who is where", width: :fill, border_style: labels.muted, () => {
+    ui.canvas((edit frame) => listing.draw(edit frame, app, listing.roll_entries(app)))
+  })
+}
+
+fn is_closed() -> Bool {
+  ui.is_pressed(:escape) or ui.is_pressed(:enter) or ui.is_pressed(:char('q'))
+}
+
+fn everyone_dialog(edit state: State) {
+  title = state.app.format("Everyone on %-d %B at %H:%M", state.app.hour())
+  ui.dialog("everyone", title, width: :percent(90), height: :percent(80), () => {
+    ui.with_size((columns, _) => {
+      // The scroll bar takes a column.
+      rows = listing.roll_entries(state.app)
+        .flat_map(entry => listing.rows_of(state.app, entry, max(columns - 1, 0)))
+      ui.scroll_list("names", rows.size, at => ui.styled_text(rows[at], wraps: false))
+    })
+
+    ui.label("↑↓ scroll  Esc close", style: labels.muted)
+    if is_closed() { state.dialog = none }
+  })
 }

@@ -1,0 +1,34 @@
+// The words and colors that stand for things, wherever they're shown.
+import extra/tui { Color, Style }
+import ./bands { Band }
+
+pub const muted = Style { color: :numbered(244) }
+
+// These can be told apart on a dark screen or a light one, and black can be read on each.
+const band_colors: [u8; 8] = [74, 214, 114, 204, 141, 185, 43, 173]
+const lone_color: u8 = 138
+
+pub fn color(band: Band) -> Color {
+  :numbered(
+    if band.letter is some(letter) { band_colors[letter % band_colors.size] } else { lone_color }
+  )
+}
+
+// Goes from A to Z, and then from A2.
+pub fn letter(band: Band) -> Text {
+  place = band.letter else return ""
+  name = Char('A' + u8(place % 26))
+  if place < 26 { "{name}" } else { "{name}{place / 26 + 1}" }
+}
+
+pub fn distance(meters: Int) -> Text {
+  if meters < 1000 { "{meters} m" } else { "{F64(meters) / 1000.0} km" }
+}
+
+pub fn duration(hours: Int) -> Text {
+  if hours > 24 and hours % 24 == 0 { "{hours / 24} days" } else { "{hours} h" }
+}
+
+expect distance(500) == "500 m" and distance(1500) == "1.5 km" and distance(2000) == "2 km"
+expect duration(24) == "24 h" and duration(36) == "36 h" and duration(48) == "2 days"
+expect letter(Band { first: 0, letter: 1 }) == "B" and letter(Band { first: 0, letter: 26 }) == "A2"

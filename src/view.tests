@@ -1,0 +1,70 @@
+// A Session runs the view with no terminal.
+import zone { Zone }
+import extra/tui { Frame }
+import ./helpers { Script, season_in, story_of }
+
+const right = "\x1b[C"
+const end = "\x1b[F"
+const escape = "\x1b"
+
+// Collar 3 leaves for a while, 4 and 5 leave for good, and 2 falls silent.
+const story: [Text; 5] = [
+  "aaaaaaaaaaaaaaaaaaaaaaaaaaaaaaaaaaaaaaaa",
+  "aaaaaaaaaaaaaaaaaaaaaaaaaaaaaaaaaa......",
+  "aaaaaaaabbbbbbbbbbaaaaaaaaaaaaaaaaaaaaaa",
+  "aaaaaaaaaaaaaaaaaaaaaaaaaacccccccccccccc",
+  "aaaaaaaaaaaaaaaaaaaaaaaaaacccccccccccccc",
+]
+
+fn state_of(lines: [Text]) -> State {
+  State { app: App.new(season_in(lines), Zone.new_utc(), 1000, 3) }
+}
+
+fn render(edit session: ui.Session, edit state: State) -> Frame {
+  session.render((edit provider) => with ui.View = edit provider { show(edit state) })
+}
+
+fn screen_after(keys: Str, lines: [Text] = story) -> Text {
+  var state = state_of(lines), session = ui.Session.new((80, 24))
+  _ = render(edit session, edit state)
+  session.send_keys(keys, uses_alt: false)
+  render(edit session, edit state).text()
+}
+
+test "the arrows move through time, and each collar is listed where it is" {
+  expect screen_after("").contains("Fri  1 May 2026 00:00")
+  expect screen_after("").contains("Group A   5  R1, R2, R3, R4, R5")
+  expect screen_after(right.repeat(10)).contains("Alone     1  R3")
+
+  last = screen_after(end)
+  expect last.contains("Sat  2 May 2026 15:00")
+  expect last.contains("Group A   2  R1, R3") and last.contains("Group B   2  R4, R5")
+  expect last.contains("Silent    1  R2") and not last.contains("Alone")
+}
+
+test "+ and - zoom" {
+  expect screen_after("+").contains("00:00  Day") and screen_after("+-").contains("00:00  Season")
+}
+
+test "Enter lists the names that don't fit, and Esc closes the list" {
+  herd = List.filled(500, Text("aa"))
+  expect not screen_after("", herd).contains("R500") and screen_after("", herd).contains(" …")
+  expect screen_after("\r{end}", herd).contains("R500")
+  expect not screen_after("\r{escape}").contains("Everyone")
+}
+
+test "any keys work on any season, at any size" (
+  script: Script,
+  choices: List<u8>,
+  columns: u8,
+  rows: u8,
+) {
+  var state = state_of(story_of(script) + ["a".repeat(24)])
+  var session = ui.Session.new((Int(columns), Int(rows % 64)))
+  _ = render(edit session, edit state)
+  for choice in choices.first_items(25) {
+    events = session.active_events()
+    session.send_event(events[choice % events.size])
+    _ = render(edit session, edit state)
+  }
+}
