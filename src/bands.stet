@@ -5,12 +5,18 @@ import ./roll
 
 pub data Band {
   first: Size,
-  sizes: List<Int> = [],  // Its collars at each hour from `first`. It's 0 while they're all silent.
+  // Its collars at each hour from `first`. It's 0 while they're all silent.
+  sizes: List<Size> = [],
   letter: Size? = none,  // Its place in the alphabet. A band that's only ever one animal has none.
   has_merged: Bool = false,  // It ends because its animals joined other bands, and not in silence.
 }
 
 pub fn Band.end(self) -> Size { @first + @sizes.size }
+
+// Outside the band's hours, this is its size at its nearer end.
+pub fn Band.size_at(self, hour: Int) -> Size { @sizes[(hour - @first).clamp(0, @sizes.size - 1)] }
+
+pub fn Band.largest(self) -> Size { @sizes.max() else panic("a band lasts an hour or more") }
 
 // Collars that go from one band to another. `hour` is their first in the new one.
 pub data Flow { hour: Size, from: Size, to: Size, count: Int }
@@ -95,7 +101,7 @@ fn Bands.add_hour(edit self, groups: Groups, edit last_band: List<Size?>) {
 fn Bands.give_letters(edit self) {
   var ends = List<Size>()
   for edit band in @all {
-    if band.sizes.all(size => size <= 1) { continue }
+    if band.largest() == 1 { continue }
     letter = ends.find_where(end => end < band.first) else ends.size
     ends.grow_to(letter + 1, 0)
     ends[letter] = band.end()

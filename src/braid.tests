@@ -2,7 +2,7 @@ import ./helpers { Script, sightings_in, story_of }
 
 fn braid_of(story: [Text]) -> Braid { Braid.new(sightings_in(story), 2) }
 
-fn outlines(braid: Braid) -> List<(Size, List<Int>)> {
+fn outlines(braid: Braid) -> List<(Size, List<Size>)> {
   braid.bands.all.map(band => (band.first, band.sizes))
 }
 

@@ -13,7 +13,7 @@ fn band_entry(app: App, collars: [Size], hour: Size) -> Entry {
   id = app.braid.bands.of_collar(collars[0], hour) else panic("a collar in a group has a band")
   band = app.braid.bands.all[id]
   Entry {
-    title: if band.sizes[hour - band.first] == 1 { "Alone" } else { "Group {labels.letter(band)}" },
+    title: if band.size_at(hour) == 1 { "Alone" } else { "Group {labels.letter(band)}" },
     style: Style { color: labels.color(band), bold: true },
     collars: copy collars,
   }
