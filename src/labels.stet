@@ -14,6 +14,10 @@ pub fn color(band: Band) -> Color {
   )
 }
 
+pub fn on_color(background: Color) -> Style {
+  Style { color: :numbered(16), background, bold: true }
+}
+
 // Goes from A to Z, and then from A2.
 pub fn letter(band: Band) -> Text {
   place = band.letter else return ""

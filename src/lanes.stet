@@ -59,7 +59,7 @@ fn Floor.extent_with(self, band: Band, level: Int) -> (Int, Int) {
 }
 
 // Returns the nearest free level above or below the band that this one comes from. It takes the
-// side that fits on the screen, and then the one that crosses least.
+// side that crosses least, and then the one that fits on the screen.
 fn Floor.level_beside(self, band: Band, trunk_level: Int, trunk_rows: Int, rows: Int) -> Int {
   var above = trunk_level, below = trunk_level
   while not @is_free(band, above) { above += 1 }
@@ -71,7 +71,7 @@ fn Floor.level_beside(self, band: Band, trunk_level: Int, trunk_rows: Int, rows:
   ]
   best = choices.min_by(((level, distance)) => {
     (low, high) = @extent_with(band, level)
-    (max(high - low - rows, 0), max(distance, @gap), high - low)
+    (max(distance, @gap + 1), max(high - low - rows, 0), high - low)
   })
 
   (best else panic("there are two choices")).0
@@ -112,10 +112,10 @@ fn arrange(bands: Bands, scale: Scale, gap: Int, rows: Int) -> Lanes {
 
 // The ways to try, from the roomiest. `percent` is the largest band's share of the rows.
 table Spacing | percent: Int | gap: Int {
-  roomy       | 55           | 1
-  snug        | 42           | 1
-  tight       | 30           | 1
-  touching    | 30           | 0
+  roomy       | 40           | 2
+  snug        | 40           | 1
+  tight       | 28           | 1
+  touching    | 28           | 0
 }
 
 // If even the tightest way doesn't fit in `rows`, the picture has to be scrolled.

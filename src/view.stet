@@ -3,16 +3,23 @@ import extra/term_ui as ui
 import extra/tui { Run, Style }
 import ./app { App }
 import ./labels
+import ./lanes { Lanes }
 import ./listing
+import ./picture
 
 pub type Dialog = everyone
 
-pub data State { app: App, dialog: Dialog? = none }
+// The lanes take a while to work out, so they're kept for as long as the height is the same.
+pub data Layout { rows: Size, lanes: Frozen<Lanes> }
 
-// This runs again after every key, so it changes the state only inside a handler.
+pub data State { app: App, dialog: Dialog? = none, layout: Layout? = none, scroll: Int = 0 }
+
+// This runs again after every key, so apart from the layout, it changes the state only in a
+// handler.
 pub fn show(edit state: State) {
   header(state.app)
-  details(state.app)
+  ui.with_size((_, rows) => braid_picture(edit state, rows))
+  ui.row(height: :percent(34), () => details(state.app))
   ui.label("←→ move  +- zoom  Enter list  q quit", style: labels.muted)
 
   time_keys(edit state.app)
@@ -48,6 +55,23 @@ fn header(app: App) {
     ],
     wraps: false,
   )
+}
+
+fn braid_picture(edit state: State, rows: Size) {
+  if state.layout?.rows != rows {
+    state.layout = Layout { rows, lanes: Frozen.of(Lanes.new(state.app.braid.bands, rows)) }
+  }
+
+  lanes = state.layout?.lanes else panic("it was just worked out")
+  if ui.is_pressed(:up) or ui.is_pressed(:char('k')) {
+    state.scroll = picture.scroll_within(lanes, rows, state.scroll + 2)
+  }
+
+  if ui.is_pressed(:down) or ui.is_pressed(:char('j')) {
+    state.scroll = picture.scroll_within(lanes, rows, state.scroll - 2)
+  }
+
+  ui.canvas((edit frame) => picture.draw(edit frame, state.app, lanes, state.scroll))
 }
 
 fn details(app: App) {

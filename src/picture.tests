@@ -1,0 +1,44 @@
+import zone { Zone }
+import ./helpers { season_in }
+
+fn app_of(story: [Text]) -> App { App.new(season_in(story), Zone.new_utc(), 1000, 3) }
+
+// Returns the rows that have more in them than the cursor, with a column for each hour.
+fn drawn(app: App, rows: Size, scroll: Int = 0) -> List<Text> {
+  var frame = Frame.new((app.season.hour_count(), rows))
+  draw(edit frame, app, Lanes.new(app.braid.bands, rows), scroll)
+  lines: List<Text> = frame.text().lines().map(line => copy line.trim_end())
+  lines.filter(line => line != "┊")
+}
+
+fn line_of(runs: [(Str, Int)]) -> Text { runs.map(((mark, hours)) => mark.repeat(hours)).join("") }
+
+test "a group curves away from the herd and back, and each is as thick as its collars" {
+  herd = line_of([("a", 40)])
+  away = line_of([("a", 8), ("b", 24), ("a", 8)])
+  expect drawn(app_of([herd, herd, away, away]), 10) == [
+    "┊           ▄▇████████████▇▄",
+    "┊        ▂▅███████B 2████████▅▂",
+    "████████████▀▔            ▔▀████████████",
+    "██████████▀                  ▀██████████",
+    "██A 4█████████████████████████████A 4███",
+    "██████████████████A 2███████████████████",
+  ]
+}
+
+test "a band thins when collars fall silent, and is dotted while they all are" {
+  failing = line_of([("a", 6), (".", 14), ("a", 4)])
+  later = line_of([("a", 12), (".", 8), ("a", 4)])
+  expect drawn(app_of([failing, later, later]), 10).join("\n") == """
+    ██████              ████
+    ████████████        ████
+    ████████████┄┄┄┄┄┄┄┄████
+    """
+}
+
+test "a braid that's too tall scrolls as far as its ends" {
+  app = app_of(["a", "b", "c", "d", "e", "f", "g", "h"].map(place => place.repeat(16)))
+  seen = [-99, 0, 99].flat_map(scroll => drawn(app, 4, scroll)).join("\n")
+  expect app.season.names.all(name => seen.contains(name)) and seen.contains("more")
+  expect scroll_within(Lanes.new(app.braid.bands, 4), 4, 99) <= 4
+}
