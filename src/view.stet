@@ -2,6 +2,7 @@
 import extra/term_ui as ui
 import extra/tui { Run, Style }
 import ./app { App }
+import ./axis
 import ./labels
 import ./lanes { Lanes }
 import ./listing
@@ -18,7 +19,10 @@ pub data State { app: App, dialog: Dialog? = none, layout: Layout? = none, scrol
 // handler.
 pub fn show(edit state: State) {
   header(state.app)
+  ui.canvas(height: :fixed(1), (edit frame) => axis.draw_dates(edit frame, state.app))
+  ui.canvas(height: :fixed(1), (edit frame) => axis.draw_marks(edit frame, state.app))
   ui.with_size((_, rows) => braid_picture(edit state, rows))
+  ui.canvas(height: :fixed(1), (edit frame) => axis.draw_silent(edit frame, state.app))
   ui.row(height: :percent(34), () => details(state.app))
   ui.label("←→ move  +- zoom  Enter list  q quit", style: labels.muted)
 

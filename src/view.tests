@@ -42,6 +42,13 @@ test "the arrows move through time, and each collar is listed where it is" {
   expect last.contains("Silent    1  R2") and not last.contains("Alone")
 }
 
+test "the axis has the times, a mark for each parting and reunion, and the silent" {
+  lines = screen_after("").lines()
+  expect lines[1].starts_with("▏1 May      ▏06:00      ▏12:00      ▏18:00      ▏2 May")
+  expect lines[2] == "▼{"─".repeat(15)}<{"─".repeat(19)}>{"─".repeat(15)}<{"─".repeat(27)}"
+  expect lines.any(line => line == "░ 1 silent ░".pad_start(80))
+}
+
 test "+ and - zoom" {
   expect screen_after("+").contains("00:00  Day") and screen_after("+-").contains("00:00  Season")
 }
