@@ -1,6 +1,7 @@
 // What the herder is looking at. This module knows nothing about the screen or the keys.
 import zone { Zone }
 import ./braid { Braid }
+import ./changes { Change }
 import ./outlook { Hours }
 import ./season { Season }
 import ./sightings { Meters, Sightings }
@@ -14,6 +15,7 @@ pub type App {
   pub readonly span: Hours,
   pub readonly braid: Frozen<Braid>,
   pub timeline: Timeline,
+  last_jump: Size? = none,  // Says which change is shown, when several share an hour.
 }
 
 pub fn App.new(take season: Season, take local: Zone, near: Meters, span: Hours) -> App {
@@ -33,4 +35,30 @@ pub fn App.hour(self) -> Size { @timeline.hour }
 // Formats an hour of the season in local time.
 pub fn App.format(self, pattern: Str, hour: Int) -> Text {
   @local.format(pattern, @season.time(hour))
+}
+
+// Returns the place in `braid.changes` of the parting or reunion at the cursor.
+pub fn App.change_index(self) -> Size? {
+  if @last_jump is some(index) and @braid.changes[index].hour == @hour() { return index }
+  @braid.changes.find_where(change => change.hour == @hour())
+}
+
+pub fn App.change(self) -> Change? { @braid.changes[try @change_index()] }
+
+pub type Direction = earlier | later
+
+// Goes to the next parting or reunion that way. Returns false if there isn't one.
+pub fn App.jump(edit self, direction: Direction) -> Bool {
+  current = @change_index()
+  split = current else @braid.changes.partition_point(change => change.hour < @hour())
+  stops = List.filled_by(@braid.changes.size, index => index).filter(index => index != current)
+  found = match direction {
+    :earlier => stops.last_where(index => index < split)
+    :later => stops.first_where(index => index >= split)
+  }
+
+  target = found else return false
+  @timeline.center_on(@braid.changes[target].hour)
+  @last_jump = target
+  true
 }

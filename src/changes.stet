@@ -2,11 +2,22 @@
 import ./grouping { Groups }
 import ./roll { is_heard }
 
-pub type Kind = parting | reunion
+pub table Kind | title: Str {
+  parting      | "Parting"
+  reunion      | "Reunion"
+}
 
 // `sides` has who went each way, or who came from each, the largest first. `hour` is the first with
 // the new groups.
 pub data Change { hour: Size, kind: Kind, sides: List<List<Size>> }
+
+// Returns the hour next to the change at which its sides are separate groups.
+pub fn Change.hour_apart(self) -> Size {
+  match @kind {
+    :parting => @hour
+    :reunion => @hour - 1
+  }
+}
 
 pub fn Change.involves(self, collar: Size) -> Bool { @sides.any(side => side.has(collar)) }
 

@@ -1,6 +1,7 @@
 // Lists animals by name, under the groups that they're in.
 import extra/tui { Frame, Run, Style }
 import ./app { App }
+import ./changes { Change }
 import ./labels
 import ./roll
 
@@ -17,6 +18,10 @@ fn band_entry(app: App, collars: [Size], hour: Size) -> Entry {
     style: Style { color: labels.color(band), bold: true },
     collars: copy collars,
   }
+}
+
+pub fn side_entries(app: App, change: Change) -> List<Entry> {
+  change.sides.map(side => band_entry(app, side, change.hour_apart()))
 }
 
 // Lists every collar, at the cursor's hour.

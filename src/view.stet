@@ -1,7 +1,7 @@
 // What the screen shows, and what each key does.
 import extra/term_ui as ui
 import extra/tui { Run, Style }
-import ./app { App }
+import ./app { App, Direction }
 import ./axis
 import ./labels
 import ./lanes { Lanes }
@@ -13,7 +13,13 @@ pub type Dialog = everyone
 // The lanes take a while to work out, so they're kept for as long as the height is the same.
 pub data Layout { rows: Size, lanes: Frozen<Lanes> }
 
-pub data State { app: App, dialog: Dialog? = none, layout: Layout? = none, scroll: Int = 0 }
+pub data State {
+  app: App,
+  dialog: Dialog? = none,
+  layout: Layout? = none,
+  scroll: Int = 0,
+  notice: Text = "",
+}
 
 // This runs again after every key, so apart from the layout, it changes the state only in a
 // handler.
@@ -24,9 +30,11 @@ pub fn show(edit state: State) {
   ui.with_size((_, rows) => braid_picture(edit state, rows))
   ui.canvas(height: :fixed(1), (edit frame) => axis.draw_silent(edit frame, state.app))
   ui.row(height: :percent(34), () => details(state.app))
-  ui.label("←→ move  +- zoom  Enter list  q quit", style: labels.muted)
+  status_line(edit state)
 
   time_keys(edit state.app)
+  if ui.is_pressed(:char('n')) { jump(edit state, :later) }
+  if ui.is_pressed(:char('p')) { jump(edit state, :earlier) }
   if ui.is_pressed(:enter) { state.dialog = :everyone }
   if ui.is_pressed(:char('q')) { ui.quit() }
 
@@ -46,6 +54,21 @@ fn time_keys(edit app: App) {
   if ui.is_pressed(:end) { timeline.center_on(timeline.hour_count - 1) }
   if ui.is_pressed(:char('+')) or ui.is_pressed(:char('=')) { timeline.zoom_in() }
   if ui.is_pressed(:char('-')) { timeline.zoom_out() }
+}
+
+fn jump(edit state: State, direction: Direction) {
+  if not state.app.jump(direction) { state.notice = "There's no {direction} parting or reunion." }
+}
+
+// A notice takes the place of the keys until the next one is pressed.
+fn status_line(edit state: State) {
+  ui.intercept_keys(_ => {
+    state.notice.clear()
+    false
+  })
+
+  if not state.notice.is_empty() { return ui.label(state.notice, style: Style { bold: true }) }
+  ui.label("←→ move  +- zoom  n p jump  Enter list  q quit", style: labels.muted)
 }
 
 fn header(app: App) {
@@ -78,9 +101,23 @@ fn braid_picture(edit state: State, rows: Size) {
   ui.canvas((edit frame) => picture.draw(edit frame, state.app, lanes, state.scroll))
 }
 
+// Returns the title and the sides of the parting or reunion at the cursor.
+fn change_listing(app: App) -> (Text, List<listing.Entry>)? {
+  index = try app.change_index()
+  change = app.braid.changes[index]
+  number = app.braid.changes[..index + 1].count(each => each.kind == change.kind)
+  total = app.braid.changes.count(each => each.kind == change.kind)
+  ("{change.kind.title} {number} of {total}", listing.side_entries(app, change))
+}
+
+fn roll_listing(app: App) -> (Text, List<listing.Entry>) {
+  ("Who is where", listing.roll_entries(app))
+}
+
 fn details(app: App) {
-  ui.panel("Who is where", width: :fill, border_style: labels.muted, () => {
-    ui.canvas((edit frame) => listing.draw(edit frame, app, listing.roll_entries(app)))
+  (title, entries) = change_listing(app) else roll_listing(app)
+  ui.panel(title, width: :fill, border_style: labels.muted, () => {
+    ui.canvas((edit frame) => listing.draw(edit frame, app, entries))
   })
 }
 
@@ -88,13 +125,23 @@ fn is_closed() -> Bool {
   ui.is_pressed(:escape) or ui.is_pressed(:enter) or ui.is_pressed(:char('q'))
 }
 
+fn everyone_rows(app: App, columns: Size) -> List<List<Run>> {
+  var rows = List<List<Run>>()
+  for (title, entries) in [change_listing(app), roll_listing(app)].filter_map(found => found) {
+    if not rows.is_empty() { rows.push([]) }
+    rows.push([Run { text: title, style: Style { underline: true } }])
+    for entry in entries { rows.append(listing.rows_of(app, entry, columns)) }
+  }
+
+  rows
+}
+
 fn everyone_dialog(edit state: State) {
   title = state.app.format("Everyone on %-d %B at %H:%M", state.app.hour())
   ui.dialog("everyone", title, width: :percent(90), height: :percent(80), () => {
     ui.with_size((columns, _) => {
       // The scroll bar takes a column.
-      rows = listing.roll_entries(state.app)
-        .flat_map(entry => listing.rows_of(state.app, entry, max(columns - 1, 0)))
+      rows = everyone_rows(state.app, max(columns - 1, 0))
       ui.scroll_list("names", rows.size, at => ui.styled_text(rows[at], wraps: false))
     })
 

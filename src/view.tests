@@ -49,6 +49,35 @@ test "the axis has the times, a mark for each parting and reunion, and the silen
   expect lines.any(line => line == "░ 1 silent ░".pad_start(80))
 }
 
+test "n and p jump between partings and reunions, and show who was on each side" {
+  parting = screen_after("n")
+  expect parting.contains("1 May 2026 08:00") and parting.contains("Parting 1 of 2")
+  expect parting.contains("Group A   4  R1, R2, R4, R5") and parting.contains("Alone     1  R3")
+
+  reunion = screen_after("{end}pp")
+  expect reunion.contains("1 May 2026 18:00") and reunion.contains("Reunion 1 of 1")
+  expect reunion.contains("Group A   4  R1, R2, R4, R5") and reunion.contains("Alone     1  R3")
+}
+
+test "a jump past the last one says so, until the next key" {
+  expect screen_after("nnnn").contains("There's no later parting or reunion.")
+  expect screen_after("p").contains("no earlier") and not screen_after("p+").contains("no earlier")
+}
+
+test "jumping reaches every change in each direction, even within an hour" (script: Script) {
+  var app = state_of(story_of(script) + ["a".repeat(24)]).app, visited = List<Size?>()
+  while app.jump(:later) { visited.push(app.change_index()) }
+  expect visited.size == app.braid.changes.size
+  for at, index in visited { expect index == at }
+
+  _ = visited.pop()
+  while app.jump(:earlier) {
+    expect visited.pop() is some(index) and app.change_index() == index
+  }
+
+  expect visited.is_empty()
+}
+
 test "+ and - zoom" {
   expect screen_after("+").contains("00:00  Day") and screen_after("+-").contains("00:00  Season")
 }
