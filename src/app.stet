@@ -1,4 +1,5 @@
 // What the herder is looking at. This module knows nothing about the screen or the keys.
+import text_search
 import zone { Zone }
 import ./braid { Braid }
 import ./changes { Change }
@@ -15,7 +16,8 @@ pub type App {
   pub readonly span: Hours,
   pub readonly braid: Frozen<Braid>,
   pub timeline: Timeline,
-  last_jump: Size? = none,  // Says which change is shown, when several share an hour.
+  pub followed: Size? = none,  // A collar.
+  last_jump: Size? = none,     // Says which change is shown, when several share an hour.
 }
 
 pub fn App.new(take season: Season, take local: Zone, near: Meters, span: Hours) -> App {
@@ -37,10 +39,16 @@ pub fn App.format(self, pattern: Str, hour: Int) -> Text {
   @local.format(pattern, @season.time(hour))
 }
 
+// While an animal is followed, jumps go only to what it was part of.
+pub fn App.is_stop(self, change: Change) -> Bool {
+  if @followed is some(collar) { change.involves(collar) } else { true }
+}
+
 // Returns the place in `braid.changes` of the parting or reunion at the cursor.
 pub fn App.change_index(self) -> Size? {
   if @last_jump is some(index) and @braid.changes[index].hour == @hour() { return index }
-  @braid.changes.find_where(change => change.hour == @hour())
+  @braid.changes.find_where(change => change.hour == @hour() and @is_stop(change))
+    else @braid.changes.find_where(change => change.hour == @hour())
 }
 
 pub fn App.change(self) -> Change? { @braid.changes[try @change_index()] }
@@ -51,7 +59,9 @@ pub type Direction = earlier | later
 pub fn App.jump(edit self, direction: Direction) -> Bool {
   current = @change_index()
   split = current else @braid.changes.partition_point(change => change.hour < @hour())
-  stops = List.filled_by(@braid.changes.size, index => index).filter(index => index != current)
+  stops = List
+    .filled_by(@braid.changes.size, index => index)
+    .filter(index => index != current and @is_stop(@braid.changes[index]))
   found = match direction {
     :earlier => stops.last_where(index => index < split)
     :later => stops.first_where(index => index >= split)
@@ -61,4 +71,17 @@ pub fn App.jump(edit self, direction: Direction) -> Bool {
   @timeline.center_on(@braid.changes[target].hour)
   @last_jump = target
   true
+}
+
+// Returns the collars whose names have `query` in them. An exact name comes first, and then those
+// who left or arrived at the cursor, since they're the likeliest to be followed.
+pub fn App.search(self, query: Str) -> List<Size> {
+  names = @season.names[..]
+  movers = Set.of(if @change() is some(change) { change.movers() } else { [] })
+  List
+    .filled_by(names.size, collar => Size(collar))
+    .filter(collar => text_search.contains(names[collar], query) or query.is_empty())
+    .sorted_by(
+      collar => (not text_search.equals_no_case(names[collar], query), not movers.has(collar))
+    )
 }

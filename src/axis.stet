@@ -62,9 +62,9 @@ table mark(has_parting: Bool, has_reunion: Bool) -> Str {
 
 pub fn draw_marks(edit frame: Frame, app: App) {
   marked = Set.of(
-    app.braid.changes.map(
-      change => (app.timeline.column_of(change.hour, frame.columns), change.kind)
-    )
+    app.braid.changes
+      .filter(change => app.is_stop(change))
+      .map(change => (app.timeline.column_of(change.hour, frame.columns), change.kind))
   )
   cursor = app.timeline.column_of(app.hour(), frame.columns)
   for column in 0..frame.columns {
@@ -83,8 +83,7 @@ pub fn draw_marks(edit frame: Frame, app: App) {
 // Nothing is drawn between this row and the braid, since a line would look like an animal leaving.
 pub fn draw_silent(edit frame: Frame, app: App) {
   counts = List.filled_by(frame.columns, column => {
-    (first, last) = app.timeline.hours_in(column, frame.columns)
-    app.braid.groups[(first + last) / 2].count(group => group is none)
+    app.braid.groups[app.timeline.middle_hour(column, frame.columns)].count(group => group is none)
   })
 
   var column = 0
@@ -98,5 +97,12 @@ pub fn draw_silent(edit frame: Frame, app: App) {
     }
 
     column += run.size
+  }
+
+  collar = app.followed else return
+  for at in 0..frame.columns {
+    if app.braid.groups[app.timeline.middle_hour(at, frame.columns)][collar] is none {
+      frame.put(at, 0, "╍", labels.thread)
+    }
   }
 }

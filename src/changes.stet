@@ -19,6 +19,9 @@ pub fn Change.hour_apart(self) -> Size {
   }
 }
 
+// Returns those who left the largest side, or joined it.
+pub fn Change.movers(self) -> List<Size> { @sides[1..].flat_map(side => side) }
+
 pub fn Change.involves(self, collar: Size) -> Bool { @sides.any(side => side.has(collar)) }
 
 // There are several sides, and every collar on them is heard both in `whole` and in `parts`.

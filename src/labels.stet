@@ -3,6 +3,7 @@ import extra/tui { Color, Style }
 import ./bands { Band }
 
 pub const muted = Style { color: :numbered(244) }
+pub const thread = Style { bold: true }
 
 // These can be told apart on a dark screen or a light one, and black can be read on each.
 const band_colors: [u8; 8] = [74, 214, 114, 204, 141, 185, 43, 173]

@@ -36,11 +36,25 @@ pub fn roll_entries(app: App) -> List<Entry> {
     + others.filter(entry => not entry.collars.is_empty())
 }
 
+// Says where one collar is at the cursor's hour.
+pub fn whereabouts(app: App, collar: Size) -> Run {
+  if app.braid.groups[app.hour()][collar] is none {
+    return Run { text: "Silent", style: labels.muted }
+  }
+
+  entry = band_entry(app, [collar], app.hour())
+  Run { text: entry.title, style: entry.style }
+}
+
+// The animal that's followed comes first, so that it's never cut off.
 fn name_runs(app: App, collars: [Size]) -> List<Run> {
   var runs = List<Run>()
-  for at, collar in collars {
+  for at, collar in collars.sorted_by(collar => collar != app.followed) {
     if at > 0 { runs.push(Run { text: ", " }) }
-    runs.push(Run { text: app.season.names[collar] })
+    runs.push(Run {
+      text: app.season.names[collar],
+      style: Style { reverse: collar == app.followed },
+    })
   }
 
   runs

@@ -6,20 +6,11 @@ import ./lanes { Lanes }
 import ./ribbons { Ribbon, Ribbons, Slice }
 import ./sketch { Sketch, Weight }
 
-// Returns none for a band that's thick enough to fill.
-fn line_weight(slice: Slice) -> Weight? {
-  match slice.count {
-    0 => :dotted
-    1 => :light
-    else => if slice.thickness <= 2 { :heavy } else { none }
-  }
-}
-
 fn sketch_ribbon(edit sketch: Sketch, ribbon: Ribbon, color: Color) {
   for at, slice in ribbon.slices {
     (column, last) = (ribbon.first + at, ribbon.slices[max(at - 1, 0)])
-    if line_weight(slice) is some(weight) {
-      sketch.line(column, last.bottom.floor_div(8), slice.bottom.floor_div(8), weight, color)
+    if slice.line_weight() is some(weight) {
+      sketch.line(column, last.bottom.floor_div(8), slice.middle_level(), weight, color)
     } else {
       // On a steep slope, it's stretched to touch the column before.
       sketch.fill(column, min(slice.bottom, last.top()), max(slice.top(), last.bottom), color)
@@ -77,21 +68,44 @@ fn label_bands(edit frame: Frame, app: App, ribbons: Ribbons, sketch: Sketch) {
   }
 }
 
-// Returns the level to show in the top row. A braid that's too tall is shown around the herd.
-fn top_level(lanes: Lanes, rows: Int, scroll: Int) -> Int {
+// The thread runs along the middle of whichever band its animal is in, and breaks off in silence.
+fn sketch_thread(edit sketch: Sketch, app: App, ribbons: Ribbons, collar: Size, columns: Size) {
+  var last: Int? = none
+  for column in 0..columns {
+    id = app.braid.bands.of_collar(collar, app.timeline.middle_hour(column, columns))
+    level = id.map(
+      band => (ribbons.by_band[band].at(column)
+        else panic("a band is in each of its columns")).middle_level()
+    )
+    if level is some(now) { sketch.line(column, last else now, now, :double, :usual) }
+    last = level
+  }
+}
+
+// Returns the band to keep in sight: the followed animal's, or the one that parts or joins.
+fn focus(app: App) -> Size {
+  bands = app.braid.bands
+  if app.followed is some(collar) and bands.of_collar(collar, app.hour()) is some(id) { return id }
+  change = app.change() else return 0
+  bands.of_collar(change.movers()[0], change.hour_apart()) else panic("a mover is heard")
+}
+
+// Returns the level to show in the top row.
+fn top_level(app: App, lanes: Lanes, rows: Int, scroll: Int) -> Int {
   if lanes.height <= rows { return (lanes.height + rows) / 2 - 1 }
-  (lanes.levels[0] + rows / 2 + scroll).clamp(rows - 1, lanes.height - 1)
+  centered = (lanes.levels[focus(app)] + rows / 2).clamp(rows - 1, lanes.height - 1)
+  (centered + scroll).clamp(rows - 1, lanes.height - 1)
 }
 
 // Returns how far `scroll` really moves the picture, so that it doesn't run on past the end.
-pub fn scroll_within(lanes: Lanes, rows: Int, scroll: Int) -> Int {
-  top_level(lanes, rows, scroll) - top_level(lanes, rows, 0)
+pub fn scroll_within(app: App, lanes: Lanes, rows: Int, scroll: Int) -> Int {
+  top_level(app, lanes, rows, scroll) - top_level(app, lanes, rows, 0)
 }
 
 pub fn draw(edit frame: Frame, app: App, lanes: Lanes, scroll: Int) {
   (columns, rows, bands) = (frame.columns, frame.rows, app.braid.bands)
   if columns == 0 { return }
-  top = top_level(lanes, rows, scroll)
+  top = top_level(app, lanes, rows, scroll)
   ribbons = Ribbons.new(bands, lanes, app.timeline, columns)
 
   var sketch = Sketch.new(columns, rows, top)
@@ -113,6 +127,16 @@ pub fn draw(edit frame: Frame, app: App, lanes: Lanes, scroll: Int) {
   cursor = app.timeline.column_of(app.hour(), columns)
   for row in 0..rows { frame.put(cursor, row, "┊", Style {}) }
   sketch.paint(edit frame)
+  if app.followed is some(collar) {
+    var thread = Sketch.new(columns, rows, top)
+    sketch_thread(edit thread, app, ribbons, collar, columns)
+    sketch.paint_over(edit frame, thread, behind => if behind is some(color) {
+      labels.on_color(color)
+    } else {
+      labels.thread
+    })
+  }
+
   label_bands(edit frame, app, ribbons, sketch)
 
   if top < lanes.height - 1 { frame.put(0, 0, "↑ more ", Style { bold: true }) }

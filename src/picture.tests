@@ -40,5 +40,24 @@ test "a braid that's too tall scrolls as far as its ends" {
   app = app_of(["a", "b", "c", "d", "e", "f", "g", "h"].map(place => place.repeat(16)))
   seen = [-99, 0, 99].flat_map(scroll => drawn(app, 4, scroll)).join("\n")
   expect app.season.names.all(name => seen.contains(name)) and seen.contains("more")
-  expect scroll_within(Lanes.new(app.braid.bands, 4), 4, 99) <= 4
+  expect scroll_within(app, Lanes.new(app.braid.bands, 4), 4, 99) <= 4
+}
+
+test "a thread goes with its animal, and no line leads to its silence" {
+  herd = line_of([("a", 40)])
+  var app = app_of([herd, herd, line_of([("a", 4), ("b", 14), ("a", 10), (".", 8), ("a", 4)])])
+  app.followed = 2
+  expect drawn(app, 10).join("\n") == """
+    ┊        ╔R3═╗
+    ┊      ╔═╝   ╚═╗
+    ████╔══╝       ╚══╗█████████        ████
+    ════╝█████████████╚═════════████████════
+    █████████A 2███████████████A 2██████████
+    """
+}
+
+test "a braid that's too tall shows the animal that's followed" {
+  var app = app_of(["a", "b", "c", "d", "e", "f", "g", "h"].map(place => place.repeat(16)))
+  app.followed = each(0..8)
+  expect drawn(app, 4).any(line => line.contains("═"))
 }

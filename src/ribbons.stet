@@ -2,6 +2,7 @@
 // of the band that it leaves and into the one that it joins.
 import ./bands { Band, Bands, Flow }
 import ./lanes { Lanes }
+import ./sketch { Weight }
 import ./timeline { Timeline }
 
 // A band in one column. `bottom` and `thickness` are in eighths of a row.
@@ -9,7 +10,18 @@ pub data Slice { hour: Size, count: Size, bottom: Int, thickness: Int }
 
 pub fn Slice.top(self) -> Int { @bottom + @thickness }
 
-pub fn Slice.middle_level(self) -> Int { (@bottom + max(@thickness - 1, 0) / 2).floor_div(8) }
+// Returns none for a band that's thick enough to fill.
+pub fn Slice.line_weight(self) -> Weight? {
+  match @count {
+    0 => :dotted
+    1 => :light
+    else => if @thickness <= 2 { :heavy } else { none }
+  }
+}
+
+pub fn Slice.middle_level(self) -> Int {
+  (@bottom + if @line_weight() is none { (@thickness - 1) / 2 } else { 0 }).floor_div(8)
+}
 
 // The part of a band that's on the screen. `slices` begin at the column `first`.
 pub data Ribbon { first: Int, slices: List<Slice> }
@@ -33,8 +45,7 @@ fn level_ribbon(band: Band, level: Int, lanes: Lanes, timeline: Timeline, column
   first = max(start, 0)
   var slices = List<Slice>()
   for column in first..min(start + column_count(band, timeline, columns), columns) {
-    (from, to) = timeline.hours_in(column, columns)
-    hour = ((from + to) / 2).clamp(band.first, band.end() - 1)
+    hour = timeline.middle_hour(column, columns).clamp(band.first, band.end() - 1)
     count = band.size_at(hour)
     slices.push(Slice { hour, count, bottom: level * 8, thickness: lanes.scale.thickness(count) })
   }

@@ -5,7 +5,7 @@ import extra/tui { Color, Frame, Style }
 // The edges of its cell that a line touches.
 data Arms { left: Bool = false, right: Bool = false, up: Bool = false, down: Bool = false }
 
-pub type Weight = dotted | light | heavy
+pub type Weight = dotted | light | heavy | double
 
 data Line { arms: Arms, weight: Weight, color: Color }
 
@@ -68,27 +68,28 @@ pub fn Sketch.line(edit self, column: Int, from: Int, to: Int, weight: Weight, c
   }
 }
 
-// The light character, and the heavy one.
-table line_glyphs(left: Bool, right: Bool, up: Bool, down: Bool) -> [Str; 2] {
-  _     | _     | false | false => ["─", "━"]
-  false | false | _     | _     => ["│", "┃"]
-  true  | false | true  | false => ["╯", "┛"]
-  true  | false | false | true  => ["╮", "┓"]
-  false | true  | true  | false => ["╰", "┗"]
-  false | true  | false | true  => ["╭", "┏"]
-  true  | false | true  | true  => ["┤", "┫"]
-  false | true  | true  | true  => ["├", "┣"]
-  true  | true  | true  | false => ["┴", "┻"]
-  true  | true  | false | true  => ["┬", "┳"]
-  true  | true  | true  | true  => ["┼", "╋"]
+// The light character, the heavy one and the double one.
+table line_glyphs(left: Bool, right: Bool, up: Bool, down: Bool) -> [Str; 3] {
+  _     | _     | false | false => ["─", "━", "═"]
+  false | false | _     | _     => ["│", "┃", "║"]
+  true  | false | true  | false => ["╯", "┛", "╝"]
+  true  | false | false | true  => ["╮", "┓", "╗"]
+  false | true  | true  | false => ["╰", "┗", "╚"]
+  false | true  | false | true  => ["╭", "┏", "╔"]
+  true  | false | true  | true  => ["┤", "┫", "╣"]
+  false | true  | true  | true  => ["├", "┣", "╠"]
+  true  | true  | true  | false => ["┴", "┻", "╩"]
+  true  | true  | false | true  => ["┬", "┳", "╦"]
+  true  | true  | true  | true  => ["┼", "╋", "╬"]
 }
 
 fn Line.glyph(self) -> Str {
-  [light, heavy] = line_glyphs(@arms.left, @arms.right, @arms.up, @arms.down)
+  [light, heavy, double] = line_glyphs(@arms.left, @arms.right, @arms.up, @arms.down)
   match @weight {
     :dotted => if light == "─" { "┄" } else { light }
     :light => light
     :heavy => heavy
+    :double => double
   }
 }
 
@@ -112,6 +113,15 @@ fn Fill.glyph(self) -> Str {
 pub fn Sketch.background(self, column: Int, level: Int) -> Color? {
   fill = try @cells[try @index(column, level)].fill
   if fill.top - fill.bottom >= 5 { fill.color } else { none }
+}
+
+// Draws the lines of `over` on top of this sketch, which is already painted and is the same size.
+pub fn Sketch.paint_over(self, edit frame: Frame, over: Sketch, style: fn(Color?) -> Style) {
+  for at, cell in over.cells {
+    line = cell.line else continue
+    (column, row) = (at % @columns, at / @columns)
+    frame.put(column, row, line.glyph(), style(@background(column, @top_level - row)))
+  }
 }
 
 // Lines pass behind bands.

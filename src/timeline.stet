@@ -76,3 +76,9 @@ pub fn Timeline.hours_in(self, column: Int, columns: Int) -> (Int, Int) {
   last = @start + ((column + 1) * @width).ceil_div(columns) - 1
   (min(@start + (column * @width).ceil_div(columns), last), last)
 }
+
+// Returns the hour that stands for a column.
+pub fn Timeline.middle_hour(self, column: Int, columns: Int) -> Int {
+  (first, last) = @hours_in(column, columns)
+  (first + last) / 2
+}

@@ -8,7 +8,7 @@ import ./lanes { Lanes }
 import ./listing
 import ./picture
 
-pub type Dialog = everyone
+pub type Dialog = everyone | follow
 
 // The lanes take a while to work out, so they're kept for as long as the height is the same.
 pub data Layout { rows: Size, lanes: Frozen<Lanes> }
@@ -19,6 +19,8 @@ pub data State {
   layout: Layout? = none,
   scroll: Int = 0,
   notice: Text = "",
+  query: Text = "",
+  selected: Size = 0,
 }
 
 // This runs again after every key, so apart from the layout, it changes the state only in a
@@ -35,12 +37,18 @@ pub fn show(edit state: State) {
   time_keys(edit state.app)
   if ui.is_pressed(:char('n')) { jump(edit state, :later) }
   if ui.is_pressed(:char('p')) { jump(edit state, :earlier) }
+  if ui.is_pressed(:char('f')) {
+    (state.dialog, state.query, state.selected) = (:follow, "", 0)
+  }
+
+  if ui.is_pressed(:escape) { state.app.followed = none }
   if ui.is_pressed(:enter) { state.dialog = :everyone }
   if ui.is_pressed(:char('q')) { ui.quit() }
 
   match state.dialog {
     none => {}
     some(:everyone) => everyone_dialog(edit state)
+    some(:follow) => follow_dialog(edit state)
   }
 }
 
@@ -57,7 +65,15 @@ fn time_keys(edit app: App) {
 }
 
 fn jump(edit state: State, direction: Direction) {
-  if not state.app.jump(direction) { state.notice = "There's no {direction} parting or reunion." }
+  state.scroll = 0
+  if state.app.jump(direction) { return }
+  whose = if state.app.followed is some(collar) {
+    " for {state.app.season.names[collar]}"
+  } else {
+    ""
+  }
+
+  state.notice = "There's no {direction} parting or reunion{whose}."
 }
 
 // A notice takes the place of the keys until the next one is pressed.
@@ -68,7 +84,18 @@ fn status_line(edit state: State) {
   })
 
   if not state.notice.is_empty() { return ui.label(state.notice, style: Style { bold: true }) }
-  ui.label("←→ move  +- zoom  n p jump  Enter list  q quit", style: labels.muted)
+  collar = state.app.followed else return ui.label(
+    "←→ move  +- zoom  n p jump  f follow  Enter list  q quit",
+    style: labels.muted,
+  )
+  ui.styled_text(
+    [
+      Run { text: "══ {state.app.season.names[collar]}: ", style: labels.thread },
+      listing.whereabouts(state.app, collar),
+      Run { text: "  n p jump along its thread  Esc let go  q quit", style: labels.muted },
+    ],
+    wraps: false,
+  )
 }
 
 fn header(app: App) {
@@ -91,11 +118,11 @@ fn braid_picture(edit state: State, rows: Size) {
 
   lanes = state.layout?.lanes else panic("it was just worked out")
   if ui.is_pressed(:up) or ui.is_pressed(:char('k')) {
-    state.scroll = picture.scroll_within(lanes, rows, state.scroll + 2)
+    state.scroll = picture.scroll_within(state.app, lanes, rows, state.scroll + 2)
   }
 
   if ui.is_pressed(:down) or ui.is_pressed(:char('j')) {
-    state.scroll = picture.scroll_within(lanes, rows, state.scroll - 2)
+    state.scroll = picture.scroll_within(state.app, lanes, rows, state.scroll - 2)
   }
 
   ui.canvas((edit frame) => picture.draw(edit frame, state.app, lanes, state.scroll))
@@ -147,5 +174,27 @@ fn everyone_dialog(edit state: State) {
 
     ui.label("↑↓ scroll  Esc close", style: labels.muted)
     if is_closed() { state.dialog = none }
+  })
+}
+
+fn follow_dialog(edit state: State) {
+  ui.dialog("follow", "Follow an animal", height: :percent(70), () => {
+    is_chosen = ui.text_input("name", edit state.query, placeholder: "Type a name")
+    if ui.has_changed("query", state.query) { state.selected = 0 }
+
+    found = state.app.search(state.query.trim())
+    state.selected = ui.list("found", found.size, state.selected, takes_focus: false, item: at => {
+      collar = found[at]
+      ui.row(gap: 1, children: () => {
+        ui.label(state.app.season.names[collar], width: :fill)
+        ui.styled_text([listing.whereabouts(state.app, collar)], wraps: false)
+      })
+    })
+
+    ui.label("↑↓ choose  Enter follow  Esc close", style: labels.muted)
+    if ui.is_pressed(:escape) { state.dialog = none }
+    if is_chosen and found.get(state.selected) is some(chosen) {
+      (state.app.followed, state.dialog, state.scroll) = (chosen, none, 0)
+    }
   })
 }

@@ -4,6 +4,7 @@ import extra/tui { Frame }
 import ./helpers { Script, season_in, story_of }
 
 const right = "\x1b[C"
+const down = "\x1b[B"
 const end = "\x1b[F"
 const escape = "\x1b"
 
@@ -76,6 +77,21 @@ test "jumping reaches every change in each direction, even within an hour" (scri
   }
 
   expect visited.is_empty()
+}
+
+test "f follows an animal by its name, and Esc lets it go" {
+  expect screen_after("fr4\r{end}").contains("R4: Group B")
+  expect screen_after("f{down}\r{end}").contains("R2: Silent")
+  expect screen_after("nf\r").contains("R3: Alone")
+  expect screen_after("fquiet\r").contains("Follow an animal")
+  expect not screen_after("fr4\r{escape}").contains("═")
+}
+
+test "jumps go only to what the followed animal was part of" {
+  // R1 and R2 part first. Then R3 and R4 do, far away.
+  two_herds: List<Text> = ["aaaaaaaaaaaa", "aabbbbbbbbbb", "cccccccccccc", "ccccccdddddd"]
+  expect screen_after("fR4\rn", two_herds).contains("Parting 2 of 2")
+  expect screen_after("fR4\rnp", two_herds).contains("no earlier parting or reunion for R4")
 }
 
 test "+ and - zoom" {
