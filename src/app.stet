@@ -1,8 +1,10 @@
 // What the herder is looking at. This module knows nothing about the screen or the keys.
 import text_search
 import zone { Zone }
+import ./bands { Band }
 import ./braid { Braid }
 import ./changes { Change }
+import ./land { Land }
 import ./outlook { Hours }
 import ./season { Season }
 import ./sightings { Meters, Sightings }
@@ -11,6 +13,7 @@ import ./timeline { Timeline }
 // The state is copied for each key, so what's large in it is frozen.
 pub type App {
   pub readonly season: Frozen<Season>,
+  pub readonly land: Frozen<Land>,
   pub readonly local: Frozen<Zone>,
   pub readonly near: Meters,
   pub readonly span: Hours,
@@ -25,6 +28,7 @@ pub fn App.new(take season: Season, take local: Zone, near: Meters, span: Hours)
   App {
     timeline: Timeline.new(season.hour_count()),
     braid: Frozen.of(Braid.new(seen, span)),
+    land: Frozen.of(Land.new(season)),
     season: Frozen.of(season),
     local: Frozen.of(local),
     near,
@@ -37,6 +41,13 @@ pub fn App.hour(self) -> Size { @timeline.hour }
 // Formats an hour of the season in local time.
 pub fn App.format(self, pattern: Str, hour: Int) -> Text {
   @local.format(pattern, @season.time(hour))
+}
+
+// The collar has to be heard at that hour.
+pub fn App.band_of(self, collar: Size, hour: Size) -> read Band {
+  @braid.bands.all[
+    @braid.bands.of_collar(collar, hour) else panic("a collar that's heard has a band")
+  ]
 }
 
 // While an animal is followed, jumps go only to what it was part of.

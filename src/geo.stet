@@ -46,3 +46,32 @@ pub fn Point.moved(self, from: Point, to: Point, share: F64 = 1.0) -> Point {
 fn moved_along(start: Axis, meters: Int, share: F64) -> Axis {
   Axis((F64(start) + F64(meters) * share).round().to_int_clamped(-earth_radius, earth_radius))
 }
+
+pub fn center(points: [Point]) -> Point {
+  require not points.is_empty()
+
+  Point {
+    x: Axis(points.sum(point => Int(point.x)) / points.size),
+    y: Axis(points.sum(point => Int(point.y)) / points.size),
+    z: Axis(points.sum(point => Int(point.z)) / points.size),
+  }
+}
+
+// A flat map that touches the globe at one place, with north at the top.
+pub type Plane { east: [F64; 3], north: [F64; 3] }
+
+pub fn Plane.at(point: Point) -> Plane {
+  (latitude, longitude) = point.degrees()
+  (up, around) = (latitude.to_radians(), longitude.to_radians())
+  Plane {
+    east: [-around.sin(), around.cos(), 0.0],
+    north: [-up.sin() * around.cos(), -up.sin() * around.sin(), up.cos()],
+  }
+}
+
+fn Point.along(self, direction: [F64; 3]) -> F64 {
+  F64(@x) * direction[0] + F64(@y) * direction[1] + F64(@z) * direction[2]
+}
+
+// Returns how many meters east and north of the map's middle a point is.
+pub fn Plane.project(self, point: Point) -> (F64, F64) { (point.along(@east), point.along(@north)) }

@@ -19,3 +19,9 @@ test "any numbers are a place or are refused" (latitude: F64, longitude: F64) {
   is_on_globe = -90.0 <= latitude <= 90.0 and -180.0 <= longitude <= 180.0
   expect (Point.of_degrees(latitude, longitude) is not none) == is_on_globe
 }
+
+test "a map has east to the right and north at the top" {
+  plane = Plane.at(center([at(68.9, 23.0), at(69.1, 23.0)]))
+  (east, north) = plane.project(at(69.1, 22.9))
+  expect (east / 1000.0).round() == -4.0 and (north / 1000.0).round() == 11.0
+}

@@ -1,6 +1,7 @@
 // The words and colors that stand for things, wherever they're shown.
 import extra/tui { Color, Style }
 import ./bands { Band }
+import ./geo { Point }
 
 pub const muted = Style { color: :numbered(244) }
 pub const thread = Style { bold: true }
@@ -21,13 +22,20 @@ pub fn on_color(background: Color) -> Style {
 
 // Goes from A to Z, and then from A2.
 pub fn letter(band: Band) -> Text {
-  place = band.letter else return ""
-  name = Char('A' + u8(place % 26))
-  if place < 26 { "{name}" } else { "{name}{place / 26 + 1}" }
+  number = band.letter else return ""
+  name = Char('A' + u8(number % 26))
+  if number < 26 { "{name}" } else { "{name}{number / 26 + 1}" }
 }
 
 pub fn distance(meters: Int) -> Text {
   if meters < 1000 { "{meters} m" } else { "{F64(meters) / 1000.0} km" }
+}
+
+pub fn place(point: Point) -> Text {
+  (latitude, longitude) = point.degrees()
+  north = "{latitude.abs().to_fixed(3)}°{if latitude < 0.0 { "S" } else { "N" }}"
+  east = "{longitude.abs().to_fixed(3)}°{if longitude < 0.0 { "W" } else { "E" }}"
+  "{north} {east}"
 }
 
 pub fn duration(hours: Int) -> Text {

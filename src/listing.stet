@@ -11,8 +11,7 @@ const title_width = 11
 
 // The collars were all in one band at this hour.
 fn band_entry(app: App, collars: [Size], hour: Size) -> Entry {
-  id = app.braid.bands.of_collar(collars[0], hour) else panic("a collar in a group has a band")
-  band = app.braid.bands.all[id]
+  band = app.band_of(collars[0], hour)
   Entry {
     title: if band.size_at(hour) == 1 { "Alone" } else { "Group {labels.letter(band)}" },
     style: Style { color: labels.color(band), bold: true },

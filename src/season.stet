@@ -1,6 +1,7 @@
 // Every collar's position at every hour. From here on, a collar is known by its place in `names`,
 // and an hour by how long it is after the season's first.
 import text_search
+import ./geo { Point }
 import ./reports { Reports }
 import ./track { Position }
 
@@ -54,3 +55,8 @@ pub fn Season.new(reports: Reports, silent_after: Int? = none) -> Season {
 pub fn Season.hour_count(self) -> Size { @positions.size }
 
 pub fn Season.time(self, hour: Int) -> Moment { track.time_of_hour(@first_hour + hour) }
+
+// Returns the middle of some collars, which are all heard at this hour.
+pub fn Season.center_of(self, collars: [Size], hour: Size) -> Point {
+  geo.center(collars.map(collar => @positions[hour][collar].point() else panic("it's heard")))
+}

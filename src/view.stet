@@ -7,6 +7,7 @@ import ./labels
 import ./lanes { Lanes }
 import ./listing
 import ./picture
+import ./small_map
 
 pub type Dialog = everyone | follow
 
@@ -18,6 +19,7 @@ pub data State {
   dialog: Dialog? = none,
   layout: Layout? = none,
   scroll: Int = 0,
+  reach: small_map.Reach = :whole_land,
   notice: Text = "",
   query: Text = "",
   selected: Size = 0,
@@ -31,7 +33,11 @@ pub fn show(edit state: State) {
   ui.canvas(height: :fixed(1), (edit frame) => axis.draw_marks(edit frame, state.app))
   ui.with_size((_, rows) => braid_picture(edit state, rows))
   ui.canvas(height: :fixed(1), (edit frame) => axis.draw_silent(edit frame, state.app))
-  ui.row(height: :percent(34), () => details(state.app))
+  ui.row(height: :percent(34), () => {
+    details(state.app)
+    map_panel(edit state)
+  })
+
   status_line(edit state)
 
   time_keys(edit state.app)
@@ -85,7 +91,7 @@ fn status_line(edit state: State) {
 
   if not state.notice.is_empty() { return ui.label(state.notice, style: Style { bold: true }) }
   collar = state.app.followed else return ui.label(
-    "←→ move  +- zoom  n p jump  f follow  Enter list  q quit",
+    "←→ move  +- zoom  n p jump  f follow  m map  Enter list  q quit",
     style: labels.muted,
   )
   ui.styled_text(
@@ -146,6 +152,22 @@ fn details(app: App) {
   ui.panel(title, width: :fill, border_style: labels.muted, () => {
     ui.canvas((edit frame) => listing.draw(edit frame, app, entries))
   })
+}
+
+fn map_panel(edit state: State) {
+  title: Text = if state.app.change() is some(change) {
+    "X {labels.place(small_map.place_of(state.app, change))}"
+  } else {
+    "Map"
+  }
+
+  ui.panel(title, width: :percent(32), border_style: labels.muted, () => {
+    ui.canvas((edit frame) => small_map.draw(edit frame, state.app, state.reach))
+  })
+
+  if ui.is_pressed(:char('m')) {
+    state.reach = if state.reach is :whole_land { :close_up } else { :whole_land }
+  }
 }
 
 fn is_closed() -> Bool {

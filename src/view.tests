@@ -54,6 +54,7 @@ test "n and p jump between partings and reunions, and show who was on each side"
   parting = screen_after("n")
   expect parting.contains("1 May 2026 08:00") and parting.contains("Parting 1 of 2")
   expect parting.contains("Group A   4  R1, R2, R4, R5") and parting.contains("Alone     1  R3")
+  expect parting.contains("X 69.045°N 23.000°E")
 
   reunion = screen_after("{end}pp")
   expect reunion.contains("1 May 2026 18:00") and reunion.contains("Reunion 1 of 1")

@@ -1,0 +1,28 @@
+import zone { Zone }
+import ./helpers { season_in }
+
+// Returns what's in the middle column of the map, from the north down, at the first change.
+fn marks(story: [Text], reach: Reach) -> Text {
+  var app = App.new(season_in(story), Zone.new_utc(), 1000, 3), frame = Frame.new((21, 12))
+  expect app.jump(:later)
+  draw(edit frame, app, reach)
+  frame.text()
+    .lines()[..11]
+    .map(line => line.trim())
+    .join("").bytes
+    .filter(byte => byte.is_letter())
+    .utf8_lossy()
+}
+
+test "a parting is marked between where its sides went" {
+  expect marks(["ccccbaaa", "ccccbaaa", "ccccdeff", "ccccdeff"], each(Reach.all)) == "BXA"
+}
+
+test "a reunion is marked between where its sides came from" {
+  expect marks(["aaabcccc", "aaabcccc", "fffdcccc", "fffdcccc"], each(Reach.all)) == "BXA"
+}
+
+test "a wild report isn't part of the land" {
+  land = App.new(season_in(["aaaazaaaa", "zaaaaaaaz"]), Zone.new_utc(), 1000, 3).land
+  expect Set.of(land.spots.map(spot => spot.1.bits())).size == 1
+}
