@@ -23,11 +23,14 @@ pub type App {
   last_jump: Size? = none,     // Says which change is shown, when several share an hour.
 }
 
+fn braid_of(season: Season, near: Meters, span: Hours) -> Braid {
+  Braid.new(Sightings.new(season.positions, season.names.size, near), span)
+}
+
 pub fn App.new(take season: Season, take local: Zone, near: Meters, span: Hours) -> App {
-  seen = Sightings.new(season.positions, season.names.size, near)
   App {
     timeline: Timeline.new(season.hour_count()),
-    braid: Frozen.of(Braid.new(seen, span)),
+    braid: Frozen.of(braid_of(season, near, span)),
     land: Frozen.of(Land.new(season)),
     season: Frozen.of(season),
     local: Frozen.of(local),
@@ -95,4 +98,28 @@ pub fn App.search(self, query: Str) -> List<Size> {
     .sorted_by(
       collar => (not text_search.equals_no_case(names[collar], query), not movers.has(collar))
     )
+}
+
+const span_choices: [Hours; 11] = [1, 2, 3, 6, 12, 24, 48, 72, 120, 168, 336]
+const near_choices: [Meters; 11] = [100, 200, 300, 500, 750, 1000, 1500, 2000, 3000, 5000, 10_000]
+
+pub type Setting = span | near
+pub type Turn = less | more
+
+fn next_choice<T: Ordered + Copy>(choices: [T], current: T, turn: Turn) -> T? {
+  match turn {
+    :less => choices.last_where(choice => choice < current)
+    :more => choices.first_where(choice => choice > current)
+  }
+}
+
+// Takes the next choice of time or distance, if there is one, and groups the season again.
+pub fn App.adjust(edit self, setting: Setting, turn: Turn) {
+  match setting {
+    :span => @span = next_choice(span_choices, @span, turn) else return
+    :near => @near = next_choice(near_choices, @near, turn) else return
+  }
+
+  @braid = Frozen.of(braid_of(@season, @near, @span))
+  @last_jump = none
 }

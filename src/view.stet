@@ -1,7 +1,7 @@
 // What the screen shows, and what each key does.
 import extra/term_ui as ui
 import extra/tui { Run, Style }
-import ./app { App, Direction }
+import ./app { App, Direction, Setting, Turn }
 import ./axis
 import ./labels
 import ./lanes { Lanes }
@@ -9,7 +9,7 @@ import ./listing
 import ./picture
 import ./small_map
 
-pub type Dialog = everyone | follow
+pub type Dialog = everyone | follow | help
 
 // The lanes take a while to work out, so they're kept for as long as the height is the same.
 pub data Layout { rows: Size, lanes: Frozen<Lanes> }
@@ -47,6 +47,11 @@ pub fn show(edit state: State) {
     (state.dialog, state.query, state.selected) = (:follow, "", 0)
   }
 
+  if ui.is_pressed(:char('t')) { adjust(edit state, :span, :less) }
+  if ui.is_pressed(:char('T')) { adjust(edit state, :span, :more) }
+  if ui.is_pressed(:char('d')) { adjust(edit state, :near, :less) }
+  if ui.is_pressed(:char('D')) { adjust(edit state, :near, :more) }
+  if ui.is_pressed(:char('?')) { state.dialog = :help }
   if ui.is_pressed(:escape) { state.app.followed = none }
   if ui.is_pressed(:enter) { state.dialog = :everyone }
   if ui.is_pressed(:char('q')) { ui.quit() }
@@ -55,6 +60,7 @@ pub fn show(edit state: State) {
     none => {}
     some(:everyone) => everyone_dialog(edit state)
     some(:follow) => follow_dialog(edit state)
+    some(:help) => help_dialog(edit state)
   }
 }
 
@@ -82,6 +88,14 @@ fn jump(edit state: State, direction: Direction) {
   state.notice = "There's no {direction} parting or reunion{whose}."
 }
 
+fn adjust(edit state: State, setting: Setting, turn: Turn) {
+  state.app.adjust(setting, turn)
+  (state.layout, state.scroll) = (none, 0)
+  partings = state.app.braid.changes.count(change => change.kind is :parting)
+  reunions = state.app.braid.changes.size - partings
+  state.notice = "The season has {partings.with_noun("parting", "partings")} and {reunions.with_noun("reunion", "reunions")}."
+}
+
 // A notice takes the place of the keys until the next one is pressed.
 fn status_line(edit state: State) {
   ui.intercept_keys(_ => {
@@ -91,14 +105,14 @@ fn status_line(edit state: State) {
 
   if not state.notice.is_empty() { return ui.label(state.notice, style: Style { bold: true }) }
   collar = state.app.followed else return ui.label(
-    "←→ move  +- zoom  n p jump  f follow  m map  Enter list  q quit",
+    "←→ move  +- zoom  n p jump  f follow  m map  Enter list  ? help  q quit",
     style: labels.muted,
   )
   ui.styled_text(
     [
       Run { text: "══ {state.app.season.names[collar]}: ", style: labels.thread },
       listing.whereabouts(state.app, collar),
-      Run { text: "  n p jump along its thread  Esc let go  q quit", style: labels.muted },
+      Run { text: "  n p jump along its thread  Esc let go  ? help  q quit", style: labels.muted },
     ],
     wraps: false,
   )
@@ -218,5 +232,32 @@ fn follow_dialog(edit state: State) {
     if is_chosen and found.get(state.selected) is some(chosen) {
       (state.app.followed, state.dialog, state.scroll) = (chosen, none, 0)
     }
+  })
+}
+
+const help = """
+  ← →     Move through time. PgUp, PgDn, Home and End go further.
+  + -     Zoom between the season and a day.
+  n p     Jump to the next or previous parting or reunion.
+  f       Follow one animal. Esc lets it go.
+  Enter   List every collar at this hour.
+  m       Switch the map between the whole land and a close-up.
+  t T     Shorten or lengthen the time that a split has to last.
+  d D     Shorten or lengthen the distance that counts as near.
+  ↑ ↓     Scroll a braid that's too tall for the screen.
+
+  █▆ ━━   A group, with its letter and how many collars it has.
+  ──      An animal that's alone.
+  ══      The animal that you follow.
+  ░░      Silent collars. Nobody knows where those animals are.
+  ┄┄      A group whose collars are all silent.
+  < > ×   A parting, a reunion, or both.
+  X @ •   On the map: where it happened, your animal, a lone one.
+  """
+
+fn help_dialog(edit state: State) {
+  ui.dialog("help", "Keys and signs", width: :fixed(70), () => {
+    ui.text(help)
+    if is_closed() or ui.is_pressed(:char('?')) { state.dialog = none }
   })
 }

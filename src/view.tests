@@ -95,6 +95,24 @@ test "jumps go only to what the followed animal was part of" {
   expect screen_after("fR4\rnp", two_herds).contains("no earlier parting or reunion for R4")
 }
 
+test "a longer time hides a short split, and a shorter one brings it back" {
+  expect screen_after("nnnTT").contains("lasting 12 h")
+  expect screen_after("nnnTT").contains("1 parting and 0 reunions")
+  expect screen_after("nTT").contains("Group A   5") and not screen_after("nTT").contains("─R3─")
+  expect screen_after("nTTt").contains("Parting 1 of 2") and screen_after("nTTt").contains("─R3─")
+  expect screen_after("tttt").contains("lasting 1 h")
+}
+
+test "a wider distance keeps the herd in one group" {
+  expect screen_after("DDDDD").contains("near 10 km")
+    and screen_after("DDDDD").contains("0 partings")
+}
+
+test "the help fits a small screen" {
+  expect screen_after("?").contains("End go further.") and screen_after("?").contains("a lone one.")
+  expect screen_after("??") == screen_after("")
+}
+
 test "+ and - zoom" {
   expect screen_after("+").contains("00:00  Day") and screen_after("+-").contains("00:00  Season")
 }
