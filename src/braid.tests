@@ -1,4 +1,6 @@
-import ./helpers { Script, sightings_in, story_of }
+import ./helpers { Script, report, sightings_in, story_of }
+import ./reports { Reports }
+import ./season { Season }
 
 fn braid_of(story: [Text]) -> Braid { Braid.new(sightings_in(story), 2) }
 
@@ -66,4 +68,43 @@ test "an animal is shown leaving by itself only if it reported from elsewhere" (
       expect reported.size >= 2 and reported[reported.size - 1] - reported[0] >= 2
     }
   }
+}
+
+// Two collars report once a day, half a day apart. `meters` says where each is at each half day.
+fn daily_changes(meters: fn(Int, Int) -> Int) -> Size {
+  season = Season.new(Map.of([0, 1], collar => {
+    (
+      "{collar}",
+      List.filled_by(12, day => report(24h * day + 12h * collar, meters(collar, day * 2 + collar))),
+    )
+  }))
+
+  Braid.new(Sightings.new(season.positions, 2, 1000), 12).changes.size
+}
+
+test "collars that report at different times of day don't part because their herd moves in fits" {
+  // From the third day, the herd walks 8 km each morning and rests each evening.
+  expect daily_changes((_, half_days) => max(half_days - 5, 0) / 2 * 8000) == 0
+}
+
+test "such collars do part when one is left behind" {
+  expect daily_changes((collar, half_days) => collar * max(half_days - 5, 0) / 2 * 8000) == 1
+}
+
+test "a herd on the move never parts, whenever its collars report or fail" (
+  collars: [(u8, u8, List<(u8, u8)>); 4],
+) {
+  var reports: Reports = Map.of_pairs([("first", List.filled(1, report(0h, 0)))])
+  for at, (every_hours, offset, outages) in collars {
+    edit own = reports.get_or_insert("{at}", [])
+    for hour in 0..200 by 1 + Int(every_hours % 6) {
+      minute = hour * 60 + Int(offset)
+      is_down = outages.any(((from, length)) => from <= hour < Int(from) + length % 40)
+      if not is_down { own.push(report(1m * minute, minute * 15 + at * 20)) }
+    }
+  }
+
+  season = Season.new(reports)
+  found = Braid.new(Sightings.new(season.positions, reports.size, 1000), 2).changes
+  expect found.all(change => change.kind is not :parting)
 }

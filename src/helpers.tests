@@ -29,7 +29,7 @@ pub fn report(after: Duration, meters: Int) -> Report {
 pub fn positions_in(story: [Text]) -> List<List<Position>> {
   List.filled_by(story[0].size, hour => story.map(line => match line[hour] {
     'a'..='z' => Position.reported(north(Int(line[hour] - 'a') * 5000))
-    'A'..='Z' => :estimated(north(Int(line[hour] - 'A') * 5000))
+    'A'..='Z' => :estimated(north(Int(line[hour] - 'A') * 5000), 0)
     else => :silent
   }))
 }

@@ -1,5 +1,5 @@
 // Whether two animals stay apart, or stay together, for the chosen time.
-import ./sightings { Sighting, Sightings }
+import ./sightings { Sightings }
 
 pub type Hours = Int where it >= 1
 pub type Relation = apart | together
@@ -21,11 +21,25 @@ pub spec fn is_seen(seen: Sightings, a: Size, b: Size, relation: Relation, hour:
     and (here == there) == (relation is :together)
 }
 
-// The collar has two reports from `from` to `to` that are `span` hours apart or more.
-spec fn reports_span(seen: Sightings, collar: Size, from: Int, to: Int, span: Int) -> Bool {
+// The collar reports at this hour, and the report settles whether it's with `other`.
+fn is_telling(seen: Sightings, collar: Size, other: Size, hour: Size) -> Bool {
+  claim if result { seen.hours[hour][collar] is :reported(_) }
+
+  seen.hours[hour][collar] is :reported(_) and not seen.is_within_doubt(collar, other, hour)
+}
+
+// The collar has two such reports from `from` to `to` that are `span` hours apart or more.
+spec fn reports_span(
+  seen: Sightings,
+  collar: Size,
+  other: Size,
+  from: Int,
+  to: Int,
+  span: Int,
+) -> Bool {
   any last in from..to + 1 {
-    seen.hours[last][collar] is :reported(_)
-      and any first in from..last - span + 1 { seen.hours[first][collar] is :reported(_) }
+    is_telling(seen, collar, other, last)
+      and any first in from..last - span + 1 { is_telling(seen, collar, other, first) }
   }
 }
 
@@ -41,8 +55,8 @@ pub spec fn lasts(
 ) -> Bool {
   any to in from..seen.hours.size {
     (every hour in from..to + 1 { is_seen(seen, a, b, relation, hour) })
-      and reports_span(seen, a, from, to, span)
-      and reports_span(seen, b, from, to, span)
+      and reports_span(seen, a, b, from, to, span)
+      and reports_span(seen, b, a, from, to, span)
   }
 }
 
@@ -54,31 +68,34 @@ pub spec fn meet_within(seen: Sightings, a: Size, b: Size, from: Int, span: Int)
   }
 }
 
-// The hours of a collar's first and latest reports, since some hour.
+// The hours of a collar's first and latest telling reports, since some hour.
 type Heard { first: Size, latest: Size }
 
-fn heard_after(heard: Heard?, sighting: Sighting, hour: Size) -> Heard? {
-  if sighting is :reported(_) {
-    Heard { first: heard?.first else hour, latest: hour }
-  } else {
-    heard
-  }
+fn heard_after(heard: Heard?, has_reported: Bool, hour: Size) -> Heard? {
+  if has_reported { Heard { first: heard?.first else hour, latest: hour } } else { heard }
 }
 
 fn covers(heard: Heard?, span: Hours) -> Bool {
   heard is some(found) and found.latest - found.first >= span
 }
 
-spec fn sums_up(heard: Heard?, seen: Sightings, collar: Size, from: Int, end: Int) -> Bool {
+spec fn sums_up(
+  heard: Heard?,
+  seen: Sightings,
+  collar: Size,
+  other: Size,
+  from: Int,
+  end: Int,
+) -> Bool {
   (every hour in from..end {
-    if seen.hours[hour][collar] is :reported(_) {
+    if is_telling(seen, collar, other, hour) {
       heard is some(found) and found.first <= hour <= found.latest
     }
   })
     and if heard is some(found) {
       from <= found.first <= found.latest < end
-        and seen.hours[found.first][collar] is :reported(_)
-        and seen.hours[found.latest][collar] is :reported(_)
+        and is_telling(seen, collar, other, found.first)
+        and is_telling(seen, collar, other, found.latest)
     }
 }
 
@@ -97,13 +114,13 @@ pub fn of(
   var heard_a: Heard? = none, heard_b: Heard? = none
   for hour in from..seen.hours.size {
     invariant every earlier in from..hour { is_seen(seen, a, b, relation, earlier) }
-    invariant sums_up(heard_a, seen, a, from, hour) and sums_up(heard_b, seen, b, from, hour)
+    invariant sums_up(heard_a, seen, a, b, from, hour) and sums_up(heard_b, seen, b, a, from, hour)
     invariant not (covers(heard_a, span) and covers(heard_b, span))
 
     found = relation_at(seen, a, b, hour) else return :unknown
     if found != relation { return :ends }
-    heard_a = heard_after(heard_a, seen.hours[hour][a], hour)
-    heard_b = heard_after(heard_b, seen.hours[hour][b], hour)
+    heard_a = heard_after(heard_a, is_telling(seen, a, b, hour), hour)
+    heard_b = heard_after(heard_b, is_telling(seen, b, a, hour), hour)
     if covers(heard_a, span) and covers(heard_b, span) { return :lasts }
   }
 

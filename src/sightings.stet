@@ -16,8 +16,23 @@ pub fn Sighting.cluster(self) -> Size? {
   }
 }
 
-pub type Sightings { pub readonly collar_count: Size, pub readonly hours: List<List<Sighting>> }
-  where every hour in hours { hour.size == collar_count }
+pub type Sightings {
+  pub readonly collar_count: Size,
+  pub readonly hours: List<List<Sighting>>,
+  positions: List<List<Position>>,
+  near: Meters,
+} where every hour in hours { hour.size == collar_count }
+
+// Whether a collar's report, which is in another cluster than the estimate of `other`, is still
+// where that animal may have been. Collars that report seldom, and at different times of day, look
+// apart in this way whenever their herd takes a winding route.
+pub fn Sightings.is_within_doubt(self, collar: Size, other: Size, hour: Size) -> Bool {
+  @hours[hour][collar].cluster() != @hours[hour][other].cluster()
+    and @positions.get(hour) is some(row)
+    and row.get(collar) is some(:reported(point))
+    and row.get(other) is some(:estimated(guess, doubt))
+    and point.squared_distance(guess).isqrt() < @near + doubt
+}
 
 fn are_near(a: Point?, b: Point?, near: Meters) -> Bool {
   a is some(here) and b is some(there) and here.squared_distance(there) <= near * near
@@ -113,7 +128,7 @@ fn sight_hour(positions: [Position], edit points: List<Point?>, near: Meters) ->
 
   List.filled_by(positions.size, collar => match positions[collar] {
     :silent => Sighting.silent
-    :estimated(_) => :estimated(clusters.labels[collar])
+    :estimated(_, _) => :estimated(clusters.labels[collar])
     :reported(_) => :reported(clusters.labels[collar])
   })
 }
@@ -126,5 +141,5 @@ pub fn Sightings.new(positions: [List<Position>], collar_count: Size, near: Mete
   var points = List<Point?>(), hours = List<List<Sighting>>()
   points.grow_to(collar_count, none)
   for hour in positions { hours.push(sight_hour(hour, edit points, near)) }
-  Sightings { collar_count, hours }
+  Sightings { collar_count, hours, positions: copy positions, near }
 }

@@ -4,13 +4,14 @@ import ./geo { Point }
 import ./reports { Report }
 
 // A position is `reported` in the hour nearest to a report, and `estimated` in the hours between
-// two reports. A silent collar has none, so it's never left behind where it was last heard.
-pub type Position = silent | estimated(Point) | reported(Point)
+// two reports. A silent collar has none, so it's never left behind where it was last heard. An
+// estimate comes with how many meters it may well be off by.
+pub type Position = silent | estimated(Point, u32) | reported(Point)
 
 pub fn Position.point(self) -> Point? {
   match self {
     :silent => none
-    :estimated(point) | :reported(point) => point
+    :estimated(point, _) | :reported(point) => point
   }
 }
 
@@ -56,8 +57,15 @@ type Leg { from: Report, to: Report }
 // Two reports can be seconds apart, and their noise mustn't be taken for a great speed.
 fn Leg.hours(self) -> F64 { max(hours_between(@from.time, @to.time), 1.0) }
 
-fn Leg.speed(self) -> F64 {
-  F64(@from.point.squared_distance(@to.point)).sqrt() / @hours()
+fn Leg.meters(self) -> F64 { F64(@from.point.squared_distance(@to.point)).sqrt() }
+
+fn Leg.speed(self) -> F64 { @meters() / @hours() }
+
+// Animals don't walk straight. This allows for any way within the circle that the leg cuts in half.
+fn Leg.doubt_at(self, hour: Int) -> u32 {
+  share = hours_between(@from.time, time_of_hour(hour)) / @hours()
+  meters = @meters() * (share * (1.0 - share)).sqrt()
+  u32(meters.round().to_int() else panic("the hour is between the two reports"))
 }
 
 // Returns where an animal is at `hour`, if it travels as on this leg and was seen at `report`.
@@ -89,14 +97,15 @@ pub fn hourly(all: [Report], first: Int, last: Int, silent_after: Int?) -> List<
       if hours[index + 1] <= latest_next {
         leg = Leg { from: report, to: next }
         for between in hour + 1..hours[index + 1] {
-          positions[between - first] = :estimated(leg.point_at(between, report))
+          positions[between - first] =
+            :estimated(leg.point_at(between, report), leg.doubt_at(between))
         }
 
         after = leg
       }
     } else if last < latest_next {
       // The season ends before this collar is overdue.
-      for later in hour + 1..=last { positions[later - first] = :estimated(report.point) }
+      for later in hour + 1..=last { positions[later - first] = :estimated(report.point, 0) }
     }
 
     positions[hour - first] = :reported(point_on_the_hour(report, before, after))

@@ -10,7 +10,7 @@ fn pattern(hours: [Int], last: Int, silent_after: Int? = none) -> Text {
   marks = positions(hours.map(hour => report(1h * hour, 0)), last, silent_after).map(position => {
     match position {
       :silent => "."
-      :estimated(_) => "-"
+      :estimated(_, _) => "-"
       :reported(_) => "R"
     }
   })
