@@ -27,9 +27,18 @@ fn braid_of(season: Season, near: Meters, span: Hours) -> Braid {
   Braid.new(Sightings.new(season.positions, season.names.size, near), span)
 }
 
+// Most collars haven't reported yet in the season's first hour, so this is the earliest hour of the
+// first day at which the fewest are silent.
+fn opening_hour(season: Season) -> Size {
+  season.positions.first_items(24).find_min_by(hour => hour.count(position => position is :silent))
+    else panic("a season has an hour")
+}
+
 pub fn App.new(take season: Season, take local: Zone, near: Meters, span: Hours) -> App {
+  var timeline = Timeline.new(season.hour_count())
+  timeline.center_on(opening_hour(season))
   App {
-    timeline: Timeline.new(season.hour_count()),
+    timeline,
     braid: Frozen.of(braid_of(season, near, span)),
     land: Frozen.of(Land.new(season)),
     season: Frozen.of(season),

@@ -25,7 +25,7 @@ fn Ticks.falls_on(self, local: LocalTime, is_new_day: Bool) -> Bool {
     :hourly | :three_hourly | :six_hourly | :twice_daily =>
       is_new_day or local.time.hour % @hours == 0
     :daily => is_new_day
-    :every_other_day => is_new_day and local.date.day % 2 == 1
+    :every_other_day => is_new_day and local.date.day % 2 == 1 and local.date.day != 31
     :weekly => is_new_day and local.date.weekday() == 1
     :monthly => is_new_day and local.date.day == 1
   }
@@ -47,6 +47,7 @@ pub fn draw_dates(edit frame: Frame, app: App) {
       if ticks is :monthly { "%b" } else if is_new_day { "%-d %b" } else { "%H:%M" },
       hour,
     )
+    if column + text.size >= frame.columns { break }
     frame.put(column, 0, "▏{text}", labels.muted)
     free_from = column + text.size + 2
   }

@@ -123,12 +123,21 @@ pub fn Ribbons.new(bands: Bands, lanes: Lanes, timeline: Timeline, columns: Int)
     ),
   }
 
+  // Long branches are curved first, so that a short one finds its trunk where it will be drawn.
   // Each end of a band curves only once, for the largest flow there, which comes first.
-  var curved_ends = Set<(Size, Int)>()
-  for flow in bands.flows {
-    column = timeline.column_of(flow.hour, columns)
-    if not (-longest_curve <= column <= columns + longest_curve) { continue }
+  var flows = bands.flows.filter(flow => {
+    -longest_curve <= timeline.column_of(flow.hour, columns) <= columns + longest_curve
+  })
 
+  flows.sort_by_int(flow => if fork_of(bands, flow) is some(fork) {
+    -bands.all[fork.branch].sizes.size
+  } else {
+    0
+  })
+
+  var curved_ends = Set<(Size, Int)>()
+  for flow in flows {
+    column = timeline.column_of(flow.hour, columns)
     if fork_of(bands, flow) is some(fork) and not curved_ends.has((fork.branch, fork.step)) {
       curved_ends.add((fork.branch, fork.step))
       if ribbons.curve(fork, flow.hour, bands, lanes, timeline, columns) { continue }

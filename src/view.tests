@@ -43,6 +43,11 @@ test "the arrows move through time, and each collar is listed where it is" {
   expect last.contains("Silent    1  R2") and not last.contains("Alone")
 }
 
+test "it opens once the collars have all reported" {
+  late: List<Text> = ["aaaaaaaa", "...aaaaa"]
+  expect screen_after("", late).contains("1 May 2026 03:00")
+}
+
 test "the axis has the times, a mark for each parting and reunion, and the silent" {
   lines = screen_after("").lines()
   expect lines[1].starts_with("▏1 May      ▏06:00      ▏12:00      ▏18:00      ▏2 May")
@@ -68,6 +73,7 @@ test "a jump past the last one says so, until the next key" {
 
 test "jumping reaches every change in each direction, even within an hour" (script: Script) {
   var app = state_of(story_of(script) + ["a".repeat(24)]).app, visited = List<Size?>()
+  app.timeline.center_on(0)
   while app.jump(:later) { visited.push(app.change_index()) }
   expect visited.size == app.braid.changes.size
   for at, index in visited { expect index == at }
