@@ -13,7 +13,7 @@ pub type Reports = Map<Text, List<Report>>
 // `headings` are the names that the column can have, in lower case and with only their letters.
 // If a file has several of them, the earlier one here is used.
 pub table Column | headings: Str {
-  collar         | "collar name animal individuallocalidentifier collarid animalid deviceid id"
+  collar         | "collar collarid deviceid individuallocalidentifier animalid animal name"
   time           | "time timestamp datetime date"
   latitude       | "latitude lat locationlat"
   longitude      | "longitude lon long lng locationlong"

@@ -32,6 +32,10 @@ test "a Nordic spreadsheet is read, with its columns in any order" {
   ) == ["a 2026-01-14 05:00 69.01 23.04"]
 }
 
+test "a collar's own number is used before a name, which may be its owner's" {
+  expect read("id,name,collar_id,time,lat,lon\n1,Sara,77,2026-01-14 06:00,,") == ["77 never"]
+}
+
 test "a row with no position isn't a report, but its collar is known" {
   expect read("{header}a,2026-05-14 06:00,,\nb,2026-05-14 06:00,0.0,0\n") == ["a never", "b never"]
 }
