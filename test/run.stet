@@ -1,19 +1,37 @@
 // Types into the built program, PROGRAM, on a terminal of its own, and checks what it draws.
 //
-// Keep this to starting, a key or two and quitting. Test whole screens with a ui.Session.
+// The file is larger than a family is likely to have: 200 collars, every hour for six months.
 import exec
 import io
 import net
 import settings
 import tasks
+import time
 import extra/tui
 
 // Plays the program's output on `screen`, which is a terminal emulator, until that shows `text`.
 fn wait_for(terminal: net.Conn, edit screen: tui.Pane, text: Str) {
   while not screen.frame(0).text().contains(text) {
-    output = tasks.limit_waits(10s, () => terminal.next()) catch _ { none }
+    output = tasks.limit_waits(60s, () => terminal.next()) catch _ { none }
     _ = screen.push(output else panic("it didn't show {text}, but {screen.frame(0).text()}"))
   }
+}
+
+// The herd walks north. From day 60 to day 100, 50 collars are off to the east, and on day 80
+// another falls silent.
+fn positions() -> Text {
+  var text = "collar,time,latitude,longitude\n"
+  for hour in 0..183 * 24 {
+    (day, when) = (hour / 24, time.format(Moment.from_seconds(1_775_001_600 + hour * 3600)))
+    for collar in 0..200 {
+      if collar == 199 and day >= 80 { continue }
+      latitude = 69.0 + F64(hour) * 0.0002 + F64(collar % 20) * 0.0005
+      longitude = if collar < 50 and 60 <= day < 100 { 23.5 } else { 23.0 }
+      text.add("C{collar},{when},{latitude.to_fixed(5)},{longitude}\n")
+    }
+  }
+
+  text
 }
 
 fn main() {
@@ -26,11 +44,22 @@ fn main() {
     input_permit: exec.any_input(),
   }
 
-  io.save("herd.csv", "collar,time,lat,lon\na,2026-05-14 06:00,69,23\nb,2026-05-14 06:00,69,23\n")
+  io.save("herd.csv", positions())
   :started(child) = exec.start("{program} herd.csv", options) else panic("it didn't start")
   terminal = Exec.stream(child, :input) else panic("it has no terminal")
   var screen = tui.Pane.new(80, 24, 0)
-  wait_for(terminal, edit screen, "2 collars")
+  wait_for(terminal, edit screen, "200 collars")
+  for (keys, text) in [
+    ("n", "Parting 1 of 1"),
+    ("++++", "Day"),
+    ("fC7\r", "C7: Group B"),
+    ("n", "Group A 149"),
+    ("T", "1 parting and 1 reunion"),
+  ] {
+    terminal.add(keys.bytes)
+    wait_for(terminal, edit screen, text)
+  }
+
   terminal.add("q".bytes)
 
   // Read to the end, since it can't end while the terminal's buffer is full.
