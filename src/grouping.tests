@@ -73,3 +73,23 @@ test "a gap in one collar's reports never takes it from the herd" (script: Scrip
   lines = grouped(["a".repeat(26), "a{gappy}a"], 1 + span % 5)
   expect lines[1] == "0".repeat(26)
 }
+
+// The model has two halves of a herd, which report every hour. They change between one group and
+// two at the first hour from which they're seen the other way for the chosen time.
+test "every separation and meeting that lasts is shown, and no other" (runs: List<u8>, choice: u8) {
+  span = 1 + Int(choice % 5)
+  var away: Text = "a"
+  for at, run in runs.first_items(12) { away.add(["b", "a"][at % 2].repeat(1 + run % 8)) }
+
+  var expected = "", is_apart = false
+  for hour in 0..away.size {
+    if away[hour..].starts_with((if is_apart { "a" } else { "b" }).repeat(span + 1)) {
+      is_apart = not is_apart
+    }
+
+    expected.add(if is_apart { "1" } else { "0" })
+  }
+
+  (home, herd) = ("a".repeat(away.size), "0".repeat(away.size))
+  expect grouped([home, away, home, away], span) == [herd, expected, herd, expected]
+}
