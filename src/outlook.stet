@@ -21,14 +21,7 @@ pub spec fn is_seen(seen: Sightings, a: Size, b: Size, relation: Relation, hour:
     and (here == there) == (relation is :together)
 }
 
-// The collar reports at this hour, and the report settles whether it's with `other`.
-fn is_telling(seen: Sightings, collar: Size, other: Size, hour: Size) -> Bool {
-  claim if result { seen.hours[hour][collar] is :reported(_) }
-
-  seen.hours[hour][collar] is :reported(_) and not seen.is_within_doubt(collar, other, hour)
-}
-
-// The collar has two such reports from `from` to `to` that are `span` hours apart or more.
+// The collar has two telling reports from `from` to `to` that are `span` hours apart or more.
 spec fn reports_span(
   seen: Sightings,
   collar: Size,
@@ -38,8 +31,8 @@ spec fn reports_span(
   span: Int,
 ) -> Bool {
   any last in from..to + 1 {
-    is_telling(seen, collar, other, last)
-      and any first in from..last - span + 1 { is_telling(seen, collar, other, first) }
+    seen.tells(collar, other, last)
+      and any first in from..last - span + 1 { seen.tells(collar, other, first) }
   }
 }
 
@@ -88,14 +81,14 @@ spec fn sums_up(
   end: Int,
 ) -> Bool {
   (every hour in from..end {
-    if is_telling(seen, collar, other, hour) {
+    if seen.tells(collar, other, hour) {
       heard is some(found) and found.first <= hour <= found.latest
     }
   })
     and if heard is some(found) {
       from <= found.first <= found.latest < end
-        and is_telling(seen, collar, other, found.first)
-        and is_telling(seen, collar, other, found.latest)
+        and seen.tells(collar, other, found.first)
+        and seen.tells(collar, other, found.latest)
     }
 }
 
@@ -119,8 +112,8 @@ pub fn of(
 
     found = relation_at(seen, a, b, hour) else return :unknown
     if found != relation { return :ends }
-    heard_a = heard_after(heard_a, is_telling(seen, a, b, hour), hour)
-    heard_b = heard_after(heard_b, is_telling(seen, b, a, hour), hour)
+    heard_a = heard_after(heard_a, seen.is_telling(a, b, hour), hour)
+    heard_b = heard_after(heard_b, seen.is_telling(b, a, hour), hour)
     if covers(heard_a, span) and covers(heard_b, span) { return :lasts }
   }
 

@@ -21,17 +21,31 @@ pub type Sightings {
   pub readonly hours: List<List<Sighting>>,
   positions: List<List<Position>>,
   near: Meters,
-} where every hour in hours { hour.size == collar_count }
+}
+  where positions.size == hours.size,
+    every hour in hours { hour.size == collar_count },
+    every hour in positions { hour.size == collar_count }
 
-// Whether a collar's report, which is in another cluster than the estimate of `other`, is still
-// where that animal may have been. Collars that report seldom, and at different times of day, look
-// apart in this way whenever their herd takes a winding route.
-pub fn Sightings.is_within_doubt(self, collar: Size, other: Size, hour: Size) -> Bool {
-  @hours[hour][collar].cluster() != @hours[hour][other].cluster()
-    and @positions.get(hour) is some(row)
-    and row.get(collar) is some(:reported(point))
-    and row.get(other) is some(:estimated(guess, doubt))
-    and point.squared_distance(guess).isqrt() < @near + doubt
+// The collar reports at this hour, and that settles whether it's with `other`. It doesn't if it's
+// in another cluster than an estimate of `other`, but still where that animal may have been.
+// Collars that report seldom, at different times of day, look apart like that on any winding route.
+pub spec fn Sightings.tells(self, collar: Size, other: Size, hour: Int) -> Bool {
+  @hours[hour][collar] is :reported(cluster)
+    and (@hours[hour][other].cluster() == cluster
+      or not (@positions[hour][collar] is :reported(point)
+        and @positions[hour][other] is :estimated(guess, doubt)
+        and point.squared_distance(guess) < (@near + doubt) * (@near + doubt)))
+}
+
+pub fn Sightings.is_telling(self, collar: Size, other: Size, hour: Size) -> Bool {
+  claim result == @tells(collar, other, hour)
+
+  :reported(cluster) = @hours[hour][collar] else return false
+  if @hours[hour][other].cluster() == cluster { return true }
+  (:reported(point), :estimated(guess, doubt)) =
+    (@positions[hour][collar], @positions[hour][other]) else return true
+  reach = @near + doubt
+  point.squared_distance(guess) >= reach * reach
 }
 
 fn are_near(a: Point?, b: Point?, near: Meters) -> Bool {
