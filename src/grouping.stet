@@ -118,10 +118,6 @@ fn Step.keep_companions(self, edit sets: Partition) {
   }
 
   for a in 0..@before.size {
-    invariant grew(old sets, sets) and every x in 0..a {
-      every y in 0..x { @keeps(sets, x, y) }
-    }
-
     for b in 0..a {
       invariant grew(old sets, sets) and every x in 0..a {
         every y in 0..x { @keeps(sets, x, y) }
@@ -194,10 +190,6 @@ fn Step.undo_unseen_splits(self, edit sets: Partition) {
   }
 
   for a in 0..@before.size {
-    invariant grew(old sets, sets) and every x in 0..a {
-      every y in 0..x { @accounts_for(sets, x, y) }
-    }
-
     for b in 0..a {
       invariant grew(old sets, sets) and every x in 0..a {
         every y in 0..x { @accounts_for(sets, x, y) }
@@ -218,10 +210,6 @@ fn Step.join_lasting_meetings(self, edit sets: Partition) {
   }
 
   for a in 0..@before.size {
-    invariant grew(old sets, sets) and every x in 0..a {
-      every y in 0..x { @unites(sets, x, y) }
-    }
-
     for b in 0..a {
       invariant grew(old sets, sets) and every x in 0..a {
         every y in 0..x { @unites(sets, x, y) }

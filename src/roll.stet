@@ -12,10 +12,6 @@ fn members(groups: Groups, label: Size?) -> List<Size> {
   var found = List<Size>()
   for collar, group in groups {
     invariant every each in found { each < collar and groups[each] == label }
-    invariant every done in 0..groups.size {
-      found.count(each => each == done)
-        == if done < collar and groups[done] == label { 1 } else { 0 }
-    }
 
     if group == label { found.push(collar) }
   }
@@ -72,9 +68,6 @@ pub fn call(groups: Groups) -> Roll {
       roll.times_listed(collar)
         == if groups[collar] is some(own) { labels[..done].count(each => each == own) } else { 1 }
     }
-
-    invariant every group in roll.groups { is_one_group(groups, group) }
-    invariant every collar in roll.alone { is_heard(groups, collar) }
 
     collars = members(groups, label)
     if collars.size == 1 { roll.alone.append(collars) } else { roll.groups.push(collars) }

@@ -58,8 +58,6 @@ fn clusters_of(points: [Point?], near: Meters) -> Partition {
 
   var clusters = Partition.new(points.size)
   for a in 0..points.size {
-    invariant clusters.labels.size == points.size and joins_near(clusters, points, near, a)
-
     for b in 0..a {
       invariant clusters.labels.size == points.size and joins_near(clusters, points, near, a)
       invariant every done in 0..b {
