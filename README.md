@@ -1,2 +1,60 @@
 # The Herd as a Braid
-Shows a season of reindeer collar positions as bands that split and rejoin.
+Shows a season of reindeer collar positions as bands that split and rejoin, so that you can see when groups parted and which animals went with each. Time runs from left to right, and a band's thickness is its number of collars.
+
+```
+  ▏4 May            ▏11 May            ▏18 May            ▏25 May
+─────<───────────────<──────────────────<──────────────>────────────────────────
+                                        ┊  ▂▅▆▆▆▆▆▆▆▆━━━━━C 3━━━━━━━━▆▆▆▆▆▆▆▆▆▆▆
+                                        ┊▂▅▀▔
+        ▃▆▇▇▇▇▇▇▇▇▇▇▇▇▇▇▇▇▇▇▇▇▇▇▇▇▇▇▇▇▇▇▂▂▂▂▂▂▂▂▂▂▂▂▂▂▂▂▂▂▂▂▂▂▂▂▂▂▂▂▂▂▂▂▂▂▂▂▂▂▂▂
+     ▁▃▆████████████B 22██████████████████████████████████B 14██████████████████
+████████▀▔                              ┊
+█████▂▂▂▂▂▂▂▂▂▂▂▂▂▂▂▂▁▁▁▁▁▁▁▁▁▁▁▁▁▁▁▁▁▁▁▁▁▁▁▁▁▁▁▁▁▁▁▁▁▁▁▂▂▂▂▂▂▂▂▂▂▂▂▂▂▂▂▂▂▂▂▂▂▂▂
+███████████A 26█████████████████████A 25█████████████████████████A 26███████████
+████████████████████████████████████████████████████████████████████████████████
+                      ╰──╮              ┊           ╭──╯
+                         ╰─────────Jievja───────────╯
+                                                     ░░░ 5 silent ░░░
+```
+
+## Running it
+Build it with `stet build`, which writes tmp/main. It's best in a terminal of 80 by 24 or more.
+
+    tmp/main --demo
+    tmp/main herd.csv
+    tmp/main herd.csv --near 2000 --lasting 24 --from 2026-04-01 --to 2026-10-31
+
+`--demo` shows a made-up season. Otherwise give it one CSV file or several, in UTF-8, with rows in any order:
+
+    collar,time,latitude,longitude
+    Čuoivi,2026-05-14 06:00,69.0123,23.0456
+    Muzet,2026-05-14 06:10,69.0131,23.0440
+
+Semicolons, decimal commas, extra columns and headings such as `Collar ID`, `timestamp`, `lat` and `lon` are fine. Times are local unless they have an offset.
+
+Animals are in one group if each is within `--near` meters of the next (1,000 at first). A split or a meeting has to last for `--lasting` hours (12 at first).
+
+| Key | What it does |
+|-|-|
+| ← → or h l, PgUp PgDn, Home End | Move through time |
+| + - | Zoom between the season, a month, a week, three days and a day |
+| n p | Jump to the next or previous parting or reunion. X on the map is where it happened |
+| f, Esc | Follow one animal's thread, and let it go. Jumps then keep to that animal |
+| Enter | List every collar at this hour |
+| m | Switch the map between the whole land and a close-up |
+| t T, d D | Shorten or lengthen the time, and the distance |
+| ↑ ↓ or k j | Scroll a braid that's too tall |
+| ?, q | Help, and quit |
+
+## What's proved
+These hold for any hourly positions:
+- At each hour, each collar is listed exactly once: in a group, alone or as silent. It's silent exactly when it has no position.
+- When a group splits, two collars that are parted aren't seen together again within the chosen time, unless one falls silent first. The two sides have at least one pair whose own reports show them apart for the whole time.
+- A parting or a reunion has two sides or more, and every collar on them is heard both the hour before and at the hour itself. So a silent collar is never listed as leaving.
+- Two collars whose reports show them staying near each other for the chosen time are in one group.
+- More collars never give a band less thickness. Drawing it is only tested, and is rougher on slopes.
+
+## What's only tested
+Reading files, measuring distances, working out the hourly positions and deciding when a collar is silent. That a separation which lasts is always shown, and that the partings and reunions are exactly the changes between groups. That a silent collar doesn't make the animals around it part. The bands, the map, the keys and everything else on the screen.
+
+The built program is tested on 200 collars that report every hour for six months. A season of 40 collars opens at once. A year of 300 takes about ten seconds, and nearly as long again for each change of time or distance.
