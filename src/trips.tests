@@ -1,7 +1,7 @@
 // Ten days of a herd whose collars report on different schedules, from the reports to the partings
 // and reunions. Near is 1 km, and a separation has to last for 12 hours.
 import ./braid { Braid }
-import ./helpers { report }
+import ./helpers { may_day, report }
 import ./reports { Report, Reports }
 import ./season { Season }
 import ./sightings { Sightings }
@@ -47,6 +47,10 @@ fn Shown.changes(self) -> List<Text> {
   })
 }
 
+fn Shown.group(self, name: Str, hour: Int) -> Size? {
+  @braid.groups[hour][@names.find_where(known => known == name) else panic("{name} has no collar")]
+}
+
 test "a daily collar at home doesn't hide a trip" {
   var reports = herd(may(3, 2), may(4, 17))
   reports["Daily"] = collar(24, _ => 0)
@@ -78,5 +82,108 @@ test "a daily collar that's heard once on a trip goes with it" {
 test "a trip that's too short isn't shown, with a daily collar in the herd" {
   var reports = herd(may(3, 2), may(3, 11))
   reports["Daily"] = collar(24, _ => 0)
+  expect show(reports).changes() == []
+}
+
+// Another collar in the herd, which misses one of its reports after the second day.
+data Other { schedule: u8, first: u8, missed: u8, goes: Bool }
+
+fn Other.period(self) -> Int { [24, 48, 12, 6, 3, 2, 1][@schedule % 7] }
+
+fn Other.reports(self, meters: fn(Int) -> Int?) -> List<Report> {
+  missed = 48 + Int(@missed % 120)
+  collar(
+    @period(),
+    hour => if @period() < 48 and missed <= hour < missed + @period() {
+      none
+    } else {
+      meters(hour)
+    },
+    Int(@first) % @period(),
+  )
+}
+
+// Away leaves Home for 13 hours or more, and those two report every hour. It ends when Away comes
+// back, or when Home follows.
+data Trip { delay: u8, length: u8, does_home_follow: Bool, others: [Other; 4] }
+
+fn Trip.start(self) -> Int { 50 + Int(@delay % 24) }
+
+fn Trip.end(self) -> Int { @start() + 13 + @length % 64 }
+
+fn Trip.meters(self, goes: Bool, hour: Int) -> Int {
+  is_there = if hour < @end() { goes and hour >= @start() } else { @does_home_follow }
+  if is_there { far } else { 0 }
+}
+
+fn Trip.reports(self) -> Reports {
+  var reports: Reports = Map()
+  reports["Home"] = collar(1, hour => @meters(false, hour))
+  reports["Away"] = collar(1, hour => @meters(true, hour))
+  for at, other in @others {
+    reports["{at}"] = other.reports(hour => @meters(other.goes, hour))
+  }
+
+  reports
+}
+
+test "a separation that lasts is shown from its first hour, however seldom other collars report" (
+  trip: Trip,
+) {
+  reports = trip.reports()
+  shown = show(reports)
+  partings = shown.braid.changes.filter(change => change.kind is :parting)
+  expect partings.map(change => (change.hour, change.sides.size)) == [(trip.start(), 2)]
+
+  // A collar that reported during the trip is on the side that it really went with.
+  for at, other in trip.others {
+    own = reports.get("{at}") else panic("it has a collar")
+    if own.any(found => trip.start() <= (found.time - may_day).seconds() / 3600 < trip.end()) {
+      side = if other.goes { "Away" } else { "Home" }
+      expect shown.group("{at}", trip.start()) == shown.group(side, trip.start())
+    }
+  }
+}
+
+// From the third day, the herd walks 8 km in so many hours each morning, and then rests or walks
+// back. Its daily collars first report at the hours in `firsts`.
+fn walking_herd(hours: Int, does_return: Bool, firsts: [Int], has_hourly: Bool) -> Reports {
+  route = List.filled_by(last_hour + 1, hour => {
+    (day, into) = (max(hour - 48, 0) / 24, max(hour - 48, 0) % 24)
+    out = min(into, hours) * 8000 / hours
+    if does_return { out - max(into - 24 + hours, 0) * 8000 / hours } else { day * 8000 + out }
+  })
+
+  var reports: Reports = Map()
+  if has_hourly { reports["Hourly"] = collar(1, hour => route[hour]) }
+  for at, first in firsts { reports["{at}"] = collar(24, hour => route[hour], first) }
+  reports
+}
+
+test "daily collars that keep with an hourly one don't part, whenever in the day they report" (
+  hours: u8,
+  does_return: Bool,
+  firsts: [u8; 4],
+) {
+  reports = walking_herd(
+    2 + hours % 11,
+    does_return,
+    firsts.map(first => Int(first % 24)),
+    has_hourly: true,
+  )
+  expect show(reports).changes() == []
+}
+
+test "daily collars that report all around the clock don't part, though some pairs look apart" {
+  reports = walking_herd(each(2, 4, 6), false, List.filled_by(8, at => at * 3), has_hourly: false)
+  expect show(reports).changes() == []
+}
+
+test "one wild report from a seldom-heard link doesn't part the chain that it's in" {
+  (period, pace) = (each(6, 12, 24), each(0, 300))
+  var reports: Reports = Map()
+  reports["First"] = collar(1, hour => hour * pace + 1800)
+  reports["Link"] = collar(period, hour => hour * pace + if hour == may(4, 0) { far } else { 900 })
+  reports["Last"] = collar(1, hour => hour * pace)
   expect show(reports).changes() == []
 }
