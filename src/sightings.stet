@@ -1,5 +1,6 @@
 // Who is near whom at each hour, before asking whether it lasts. A cluster is a chain of animals,
 // each within the chosen distance of the next, since a grazing herd is much wider than that.
+import ./gaps { Gap }
 import ./geo { Point }
 import ./partition { Partition }
 import ./track { Position }
@@ -19,12 +20,20 @@ pub fn Sighting.cluster(self) -> Size? {
 pub type Sightings {
   pub readonly collar_count: Size,
   pub readonly hours: List<List<Sighting>>,
+  pub readonly gaps: List<List<Gap>>,
   positions: List<List<Position>>,
   near: Meters,
 }
   where positions.size == hours.size,
+    gaps.size == hours.size,
     every hour in hours { hour.size == collar_count },
+    every hour in gaps { hour.size == collar_count },
     every hour in positions { hour.size == collar_count }
+
+// A pair is as seldom heard as the more seldom of its collars.
+pub fn Sightings.longer_gap(self, a: Size, b: Size, hour: Size) -> Int {
+  max(@gaps[hour][a].hours(), @gaps[hour][b].hours())
+}
 
 // The collar reports at this hour, and that settles whether it's with `other`. It doesn't if it's
 // in another cluster than an estimate of `other`, but still where that animal may have been.
@@ -153,5 +162,6 @@ pub fn Sightings.new(positions: [List<Position>], collar_count: Size, near: Mete
   var points = List<Point?>(), hours = List<List<Sighting>>()
   points.grow_to(collar_count, none)
   for hour in positions { hours.push(sight_hour(hour, edit points, near)) }
-  Sightings { collar_count, hours, positions: copy positions, near }
+  all_gaps = gaps.by_hour(positions, collar_count)
+  Sightings { collar_count, hours, gaps: all_gaps, positions: copy positions, near }
 }
