@@ -1,6 +1,6 @@
 // Decides the groups, an hour at a time. They stay as they were, unless a separation or a meeting
 // that begins in this hour lasts for the chosen time.
-import ./outlook { Hours, lasts, meet_within }
+import ./outlook { Hours, lasts, meet_within, reports_beside }
 import ./partition { Partition }
 import ./sightings { Sightings }
 
@@ -18,8 +18,30 @@ spec fn is_silence_listed(seen: Sightings, hour: Size, groups: Groups) -> Bool {
   }
 }
 
-// If two collars are parted, they aren't seen together again within the chosen time, and their two
-// groups hold a pair of former companions whose own reports show them apart for all of it.
+// Each of the two reports from beside the other within the chosen time.
+spec fn report_together(seen: Sightings, a: Size, b: Size, hour: Size, span: Hours) -> Bool {
+  reports_beside(seen, a, b, hour, span) and reports_beside(seen, b, a, hour, span)
+}
+
+// The reports of x and y show them apart for the chosen time. That can only part a and b, if those
+// two seem to meet within it, when x and y are heard more often.
+spec fn shows_split(
+  seen: Sightings,
+  x: Size,
+  y: Size,
+  a: Size,
+  b: Size,
+  hour: Size,
+  span: Hours,
+) -> Bool {
+  lasts(seen, x, y, :apart, hour, span)
+    and if meet_within(seen, a, b, hour, span) {
+      seen.longer_gap(x, y, hour) < seen.longer_gap(a, b, hour)
+    }
+}
+
+// If two collars are parted, they don't report together again within the chosen time, and their two
+// groups hold a pair of former companions who show the split.
 spec fn are_splits_lasting(
   seen: Sightings,
   hour: Size,
@@ -33,12 +55,12 @@ spec fn are_splits_lasting(
           and now[a] is not none
           and now[b] is not none
           and now[a] != now[b] {
-        not meet_within(seen, a, b, hour, span) and any x in 0..now.size {
+        not report_together(seen, a, b, hour, span) and any x in 0..now.size {
           any y in 0..now.size {
             now[x] == now[a]
               and now[y] == now[b]
               and are_together(before, x, y)
-              and lasts(seen, x, y, :apart, hour, span)
+              and shows_split(seen, x, y, a, b, hour, span)
           }
         }
       }
@@ -75,6 +97,16 @@ fn Step.outlook(self, a: Size, b: Size, relation: outlook.Relation) -> outlook.O
   outlook.of(@seen, a, b, relation, @hour, @span)
 }
 
+fn Step.is_near_now(self, a: Size, b: Size) -> Bool {
+  outlook.relation_at(@seen, a, b, @hour) == :together
+}
+
+fn Step.gap(self, collar: Size) -> Int { @seen.gaps[@hour][collar].hours() }
+
+fn Step.is_better_heard(self, x: Size, y: Size, a: Size, b: Size) -> Bool {
+  @seen.longer_gap(x, y, @hour) < @seen.longer_gap(a, b, @hour)
+}
+
 // Each pass below only joins sets, so it keeps what the earlier ones have made true of a pair.
 spec fn grew(earlier: Partition, later: Partition) -> Bool {
   later.labels.size == earlier.labels.size and every a in 0..earlier.labels.size {
@@ -85,7 +117,7 @@ spec fn grew(earlier: Partition, later: Partition) -> Bool {
 }
 
 spec fn Step.keeps(self, sets: Partition, a: Size, b: Size) -> Bool {
-  if are_together(@before, a, b) and meet_within(@seen, a, b, @hour, @span) {
+  if are_together(@before, a, b) and report_together(@seen, a, b, @hour, @span) {
     sets.are_joined(a, b)
   }
 }
@@ -96,7 +128,7 @@ spec fn Step.has_witnesses(self, sets: Partition, a: Size, b: Size) -> Bool {
       sets.are_joined(x, a)
         and sets.are_joined(y, b)
         and are_together(@before, x, y)
-        and lasts(@seen, x, y, :apart, @hour, @span)
+        and shows_split(@seen, x, y, a, b, @hour, @span)
     }
   }
 }
@@ -109,7 +141,13 @@ spec fn Step.unites(self, sets: Partition, a: Size, b: Size) -> Bool {
   if lasts(@seen, a, b, :together, @hour, @span) { sets.are_joined(a, b) }
 }
 
-// Animals of one group stay in it if they're near each other now, or will be again in time.
+fn Step.is_reported_together(self, a: Size, b: Size) -> Bool {
+  outlook.is_reported_beside(@seen, a, b, @hour, @span)
+    and outlook.is_reported_beside(@seen, b, a, @hour, @span)
+}
+
+// Animals of one group stay in it if their own reports have them together now, or again in time.
+// An estimate isn't enough, since it could tie a collar to both sides of a parting.
 fn Step.keep_companions(self, edit sets: Partition) {
   require sets.labels.size == @before.size
   claim grew(old sets, sets)
@@ -117,6 +155,8 @@ fn Step.keep_companions(self, edit sets: Partition) {
     every b in 0..a { @keeps(sets, a, b) }
   }
 
+  // This only saves time, where many collars report less often than the chosen time.
+  is_due = List.filled_by(@before.size, collar => @is_reported_together(collar, collar))
   for a in 0..@before.size {
     for b in 0..a {
       invariant grew(old sets, sets) and every x in 0..a {
@@ -127,27 +167,73 @@ fn Step.keep_companions(self, edit sets: Partition) {
 
       if not sets.are_joined(a, b)
           and are_together(@before, a, b)
-          and @outlook(a, b, :apart) is :ends {
+          and is_due[a]
+          and is_due[b]
+          and @is_reported_together(a, b) {
         sets.join(b, a)
       }
     }
   }
 }
 
+// How long two animals are apart, as far as their own collars say. It's `brief` if they seem to
+// meet within the chosen time, or before each has reported from elsewhere.
+type Absence = brief | until(Size) | unending
+
+fn Step.absence(self, a: Size, b: Size) -> Absence {
+  require a < @before.size, b < @before.size
+  claim if meet_within(@seen, a, b, @hour, @span) { result is :brief }
+
+  :ends(meeting) = @outlook(a, b, :apart) else return :unending
+  is_brief = meeting - @hour <= @span or outlook.of(@seen, a, b, :apart, @hour, 0) is :ends(_)
+  if is_brief { :brief } else { :until(meeting) }
+}
+
+// Returns the hour by which two animals are known to stay apart. With `must_move`, it isn't enough
+// that their chain is broken, as it can be for days by one wild report from a seldom-heard link.
+fn Step.known_apart_by(self, x: Size, y: Size, must_move: Bool) -> Size? {
+  require x < @before.size, y < @before.size
+  claim if result is not none { lasts(@seen, x, y, :apart, @hour, @span) }
+
+  if @is_near_now(x, y) { return none }
+  if @outlook(x, y, :apart) is :lasts(known)
+      and (not must_move or outlook.do_draw_apart(@seen, x, y, @hour, @span)) {
+    return known
+  }
+
+  none
+}
+
+// The collar may be the link between x and y, unless they both report when it next does, and it's
+// with just one of them.
+fn Step.may_link(self, collar: Size, x: Size, y: Size) -> Bool {
+  next = @seen.hours.get(@seen.gaps[@hour][collar].to) else return true
+  if next[x] is not :reported(_) or next[y] is not :reported(_) { return true }
+  (next[collar].cluster() == next[x].cluster()) == (next[collar].cluster() == next[y].cluster())
+}
+
 // Whether a collar in a's set and one in b's were together, and now stay apart. One pair is enough,
-// since in a large herd some collar is always about to fall silent.
+// since in a large herd some collar is always about to fall silent. But collars that report seldom
+// can look apart when they aren't. So unless the pair is better heard than a and b, it has to show
+// the split while those two are apart as well.
 fn Step.is_split_seen(self, sets: Partition, a: Size, b: Size) -> Bool {
   require sets.labels.size == @before.size, a < @before.size, b < @before.size
   claim if result { @has_witnesses(sets, a, b) }
 
+  absence = @absence(a, b)
+  seldom = if @gap(a) >= @gap(b) { a } else { b }
   for x in 0..@before.size {
-    if not sets.are_joined(x, a) { continue }
+    if not sets.are_joined(x, a) or absence is :brief and not @is_better_heard(x, x, a, b) {
+      continue
+    }
+
     for y in 0..@before.size {
-      if sets.are_joined(y, b)
-          and are_together(@before, x, y)
-          and @outlook(x, y, :apart) is :lasts {
-        return true
-      }
+      if not sets.are_joined(y, b) or not are_together(@before, x, y) { continue }
+      is_better = @is_better_heard(x, y, a, b)
+      if absence is :brief and not is_better { continue }
+      must_move = absence is not :unending and (not is_better or @may_link(seldom, x, y))
+      known = @known_apart_by(x, y, must_move) else continue
+      if is_better or not (absence is :until(meeting) and meeting <= known) { return true }
     }
   }
 
@@ -160,6 +246,51 @@ fn Step.undo_split_unless_seen(self, edit sets: Partition, a: Size, b: Size) {
 
   if not sets.are_joined(a, b) and are_together(@before, a, b) and not @is_split_seen(sets, a, b) {
     sets.join(b, a)
+  }
+}
+
+// Only a companion that's heard at least as often can show which side a collar went with.
+fn Step.can_guide(self, collar: Size, other: Size) -> Bool {
+  other != collar and are_together(@before, collar, other) and @gap(other) <= @gap(collar)
+}
+
+// The other has to have reported by that later hour, or it may not have set out yet.
+fn Step.guides_at(self, collar: Size, other: Size, later: Size) -> Bool {
+  @can_guide(collar, other)
+    and @seen.gaps[later][other].from >= @hour
+    and outlook.relation_at(@seen, collar, other, later) == :together
+}
+
+// Returns the first of `ranked` that the collar next reports beside. The sides may have met again
+// by then, so it prefers the best heard one that seems to be near it now.
+fn Step.next_guide(self, collar: Size, ranked: [Size]) -> Size? {
+  if not ranked.any(other => @can_guide(collar, other)) { return none }
+  better = ranked[..ranked.partition_point(other => @gap(other) < @gap(collar))]
+  near = better.first_where(other => @can_guide(collar, other) and @is_near_now(collar, other))
+  for later in @hour..@seen.hours.size {
+    if @seen.hours[later][collar] is :silent { break }
+    if @seen.hours[later][collar] is :estimated(_) { continue }
+
+    if near is some(other) and @guides_at(collar, other, later) { return other }
+    if ranked.first_where(other => @guides_at(collar, other, later)) is some(found) { return found }
+  }
+
+  none
+}
+
+// A collar that isn't heard every hour goes with the side that it's next heard with. Those that are
+// heard most often go first, so that the others have sides to choose from.
+fn Step.place_seldom_heard(self, edit sets: Partition) {
+  require sets.labels.size == @before.size
+  claim grew(old sets, sets)
+
+  sizes = sets.sizes()
+  var ranked = List.filled_by(@before.size, collar => Size(collar))
+  ranked.sort_by(collar => (@gap(collar), -sizes[collar]))
+  for collar in ranked {
+    if @gap(collar) == 1 { continue }
+    guide = @next_guide(collar, ranked) else continue
+    @undo_split_unless_seen(edit sets, collar, guide)
   }
 }
 
@@ -197,7 +328,9 @@ fn Step.undo_unseen_splits(self, edit sets: Partition) {
 
       invariant every y in 0..b { @accounts_for(sets, a, y) }
 
-      @undo_split_unless_seen(edit sets, a, b)
+      if not sets.are_joined(a, b) and are_together(@before, a, b) {
+        @undo_split_unless_seen(edit sets, a, b)
+      }
     }
   }
 }
@@ -217,7 +350,7 @@ fn Step.join_lasting_meetings(self, edit sets: Partition) {
 
       invariant every y in 0..b { @unites(sets, a, y) }
 
-      if not sets.are_joined(a, b) and @outlook(a, b, :together) is :lasts { sets.join(b, a) }
+      if not sets.are_joined(a, b) and @outlook(a, b, :together) is :lasts(_) { sets.join(b, a) }
     }
   }
 }
@@ -238,11 +371,9 @@ fn Step.place_newly_heard(self, edit sets: Partition) {
 
     sizes = sets.sizes()
     met = others.filter(
-      other => not sets.are_joined(collar, other) and @outlook(collar, other, :apart) is :ends
+      other => not sets.are_joined(collar, other) and @outlook(collar, other, :apart) is :ends(_)
     )
-    best = met.max_by(
-      other => (outlook.relation_at(@seen, collar, other, @hour) == :together, sizes[other])
-    )
+    best = met.max_by(other => (@is_near_now(collar, other), sizes[other]))
     if best is some(other) { sets.join(other, collar) }
   }
 }
@@ -264,6 +395,7 @@ fn regroup(seen: Sightings, hour: Size, span: Hours, last: [Size?]) -> Groups {
 
   var sets = Partition.new(count)
   step.keep_companions(edit sets)
+  step.place_seldom_heard(edit sets)
   step.keep_doubtful_with_most(edit sets)
   step.undo_unseen_splits(edit sets)
   step.join_lasting_meetings(edit sets)

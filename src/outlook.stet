@@ -4,8 +4,9 @@ import ./sightings { Sightings }
 pub type Hours = Int where it >= 1
 pub type Relation = apart | together
 
-// It's `unknown` if a collar falls silent or the season ends before either of the others is seen.
-pub type Outlook = lasts | ends | unknown
+// `lasts` and `ends` hold the hour at which that's seen. It's `unknown` if a collar falls silent or
+// the season ends first.
+pub type Outlook = lasts(Size) | ends(Size) | unknown
 
 // Returns none if either collar is silent.
 pub fn relation_at(seen: Sightings, a: Size, b: Size, hour: Size) -> Relation? {
@@ -61,6 +62,41 @@ pub spec fn meet_within(seen: Sightings, a: Size, b: Size, from: Int, span: Int)
   }
 }
 
+// The collar reports from the other's cluster within `span` hours, with no silence before that.
+pub spec fn reports_beside(
+  seen: Sightings,
+  collar: Size,
+  other: Size,
+  from: Int,
+  span: Int,
+) -> Bool {
+  any meeting in from..min(from + span + 1, seen.hours.size) {
+    seen.hours[meeting][collar] is :reported(_)
+      and is_seen(seen, collar, other, :together, meeting)
+      and every hour in from..meeting {
+        seen.hours[hour][collar] is not :silent and seen.hours[hour][other] is not :silent
+      }
+  }
+}
+
+pub fn is_reported_beside(
+  seen: Sightings,
+  collar: Size,
+  other: Size,
+  from: Size,
+  span: Hours,
+) -> Bool {
+  require collar < seen.collar_count, other < seen.collar_count
+  claim result == reports_beside(seen, collar, other, from, span)
+
+  for hour in from..min(from + span + 1, seen.hours.size) {
+    found = relation_at(seen, collar, other, hour) else return false
+    if found is :together and seen.hours[hour][collar] is :reported(_) { return true }
+  }
+
+  false
+}
+
 // The hours of a collar's first and latest telling reports, since some hour.
 type Heard { first: Size, latest: Size }
 
@@ -68,7 +104,7 @@ fn heard_after(heard: Heard?, has_reported: Bool, hour: Size) -> Heard? {
   if has_reported { Heard { first: heard?.first else hour, latest: hour } } else { heard }
 }
 
-fn covers(heard: Heard?, span: Hours) -> Bool {
+fn covers(heard: Heard?, span: Int) -> Bool {
   heard is some(found) and found.latest - found.first >= span
 }
 
@@ -92,17 +128,12 @@ spec fn sums_up(
     }
 }
 
-pub fn of(
-  seen: Sightings,
-  a: Size,
-  b: Size,
-  relation: Relation,
-  from: Size,
-  span: Hours,
-) -> Outlook {
-  require a < seen.collar_count, b < seen.collar_count, from < seen.hours.size
-  claim (result is :lasts) == lasts(seen, a, b, relation, from, span)
-  claim if relation is :apart and meet_within(seen, a, b, from, span) { result is :ends }
+pub fn of(seen: Sightings, a: Size, b: Size, relation: Relation, from: Size, span: Int) -> Outlook {
+  require a < seen.collar_count, b < seen.collar_count, from < seen.hours.size, span >= 0
+  claim (result is :lasts(_)) == lasts(seen, a, b, relation, from, span)
+  claim if relation is :apart and meet_within(seen, a, b, from, span) {
+    result is :ends(meeting) and meeting - from <= span
+  }
 
   var heard_a: Heard? = none, heard_b: Heard? = none
   for hour in from..seen.hours.size {
@@ -111,11 +142,35 @@ pub fn of(
     invariant not (covers(heard_a, span) and covers(heard_b, span))
 
     found = relation_at(seen, a, b, hour) else return :unknown
-    if found != relation { return :ends }
+    if found != relation { return :ends(hour) }
     heard_a = heard_after(heard_a, seen.is_telling(a, b, hour), hour)
     heard_b = heard_after(heard_b, seen.is_telling(b, a, hour), hour)
-    if covers(heard_a, span) and covers(heard_b, span) { return :lasts }
+    if covers(heard_a, span) and covers(heard_b, span) { return :lasts(hour) }
   }
 
   :unknown
+}
+
+// Whether two animals that are apart have really moved apart, and haven't only lost a link in their
+// chain. Their reports have to show them a whole link farther apart than they lately were, for the
+// chosen time.
+pub fn do_draw_apart(seen: Sightings, a: Size, b: Size, from: Size, span: Hours) -> Bool {
+  var closest = F64.infinity()
+  for hour in max(from - span, 0)..from {
+    closest = min(closest, seen.links_between(a, b, hour) else continue)
+  }
+
+  var heard_a: Heard? = none, heard_b: Heard? = none
+  for hour in from..seen.hours.size {
+    if relation_at(seen, a, b, hour) != :apart { break }
+    if seen.links_between(a, b, hour) is some(links) and links > closest + 1.0 {
+      heard_a = heard_after(heard_a, seen.is_telling(a, b, hour), hour)
+      heard_b = heard_after(heard_b, seen.is_telling(b, a, hour), hour)
+      if covers(heard_a, span) and covers(heard_b, span) { return true }
+    } else {
+      (heard_a, heard_b) = (none, none)
+    }
+  }
+
+  false
 }

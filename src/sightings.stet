@@ -35,6 +35,13 @@ pub fn Sightings.longer_gap(self, a: Size, b: Size, hour: Size) -> Int {
   max(@gaps[hour][a].hours(), @gaps[hour][b].hours())
 }
 
+// Returns how many times the chosen distance is between two collars, or none if either is silent.
+pub fn Sightings.links_between(self, a: Size, b: Size, hour: Size) -> F64? {
+  here = try @positions[hour][a].point()
+  there = try @positions[hour][b].point()
+  F64(here.squared_distance(there)).sqrt() / F64(@near)
+}
+
 // The collar reports at this hour, and that settles whether it's with `other`. It doesn't if it's
 // in another cluster than an estimate of `other`, but still where that animal may have been.
 // Collars that report seldom, at different times of day, look apart like that on any winding route.

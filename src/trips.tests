@@ -79,6 +79,41 @@ test "a daily collar that's heard once on a trip goes with it" {
   ]
 }
 
+test "a daily collar that misses a whole trip stays where it seems to be, or else with the most" {
+  // The animals at home are the fewer.
+  var reports = herd(may(3, 2), may(3, 20))
+  reports["Daily"] = collar(24, _ => 0)
+  _ = reports.swap_remove("Home2")
+  _ = reports.swap_remove("Home3")
+  expect show(reports).changes()[0] == "Parting 3 May 2h: Away1 Away2 | Daily Home1"
+
+  // The herd moves on that day, so the daily collar seems to be between the two sides.
+  reports["Home1"] = collar(1, hour => if hour > may(4, 3) { far } else { 0 })
+  for name in ["Away1", "Away2"] {
+    reports[name] = collar(1, hour => if hour >= may(3, 14) { far } else { 0 })
+  }
+
+  reports["Daily"] = collar(24, hour => if hour > may(4, 3) { far } else { 0 }, first: 6)
+  expect show(reports).changes()[0] == "Parting 3 May 14h: Away1 Away2 Daily | Home1"
+}
+
+test "a daily collar at one end of a chain doesn't hide that the chain has broken" {
+  var reports: Reports = Map()
+  reports["Daily"] = collar(24, _ => 0)
+  reports["First"] = collar(1, _ => 1800)
+  reports["Last"] = collar(1, _ => 0)
+  reports["Link"] = collar(1, hour => if may(3, 2) <= hour <= may(4, 17) { 0 } else { 900 })
+  expect show(reports).changes()[0] == "Parting 3 May 2h: Daily Last Link | First"
+}
+
+test "daily collars that report together don't settle each other's side" {
+  var reports: Reports = Map()
+  reports["Away"] = collar(1, hour => if may(3, 2) <= hour <= may(4, 17) { far } else { 0 })
+  reports["Home"] = collar(1, _ => 0)
+  for name in ["Daily1", "Daily2"] { reports[name] = collar(24, _ => 0) }
+  expect show(reports).changes()[0] == "Parting 3 May 2h: Away | Daily1 Daily2 Home"
+}
+
 test "a trip that's too short isn't shown, with a daily collar in the herd" {
   var reports = herd(may(3, 2), may(3, 11))
   reports["Daily"] = collar(24, _ => 0)
