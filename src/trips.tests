@@ -120,6 +120,59 @@ test "a trip that's too short isn't shown, with a daily collar in the herd" {
   expect show(reports).changes() == []
 }
 
+// Late is far with the two others until 7 May. After three days of silence, it's heard 1.5 km
+// beyond them, and it takes so many hours to reach them.
+fn herd_with_late(hours_to_reach: Int) -> Reports {
+  var reports = herd(may(2, 0), may(7, 15))
+  reports["Daily"] = collar(24, _ => 0)
+  reports["Late"] = collar(1, hour => {
+    if may(3, 0) <= hour < may(6, 2) { return none }
+    if may(6, 2) <= hour < may(6, 2) + hours_to_reach { return 10_508 }
+    if may(2, 0) <= hour <= may(7, 15) { far } else { 0 }
+  })
+
+  reports
+}
+
+test "a collar that's heard again near the far group doesn't bring that group home" {
+  shown = show(herd_with_late(hours_to_reach: 1))
+  expect shown.group("Late", may(6, 2)) == shown.group("Away1", may(6, 2))
+  expect shown.changes() == [
+    "Parting 2 May 0h: Away1 Away2 Late | Daily Home1 Home2 Home3",
+    "Reunion 7 May 16h: Away1 Away2 Late | Daily Home1 Home2 Home3",
+  ]
+}
+
+test "a daily collar that's home before its side doesn't bring that side home" {
+  var reports = herd(may(3, 2), may(5, 17))
+  reports["Daily"] = collar(24, hour => if hour == may(4, 0) { far } else { 0 })
+  expect show(reports).changes() == [
+    "Parting 3 May 2h: Away1 Away2 Daily | Home1 Home2 Home3",
+    "Reunion 5 May 18h: Away1 Away2 Daily | Home1 Home2 Home3",
+  ]
+}
+
+test "a visitor from a group that reports less often doesn't bring that group along" {
+  var reports = herd(0, last_hour)
+  for name in ["Home1", "Home2", "Home3"] { reports[name] = collar(6, _ => 0) }
+  reports["Visitor"] = collar(1, hour => if may(3, 1) <= hour <= may(3, 14) { far } else { 0 })
+  expect show(reports).changes() == [
+    "Parting 3 May 1h: Home1 Home2 Home3 | Visitor",
+    "Reunion 3 May 1h: Away1 Away2 | Visitor",
+    "Parting 3 May 15h: Away1 Away2 | Visitor",
+    "Reunion 3 May 15h: Home1 Home2 Home3 | Visitor",
+  ]
+}
+
+test "nor does a visitor that reports as often as its group, but at other hours" {
+  var reports = herd(0, last_hour)
+  for name in ["Home1", "Home2", "Home3"] { reports[name] = collar(2, _ => 0) }
+  reports["Visitor"] = collar(2, hour => if 53 <= hour <= 65 { far } else { 0 }, first: 1)
+  shown = show(reports)
+  expect shown.group("Visitor", 53) == shown.group("Away1", 53)
+  expect shown.group("Home1", 53) != shown.group("Away1", 53)
+}
+
 // Another collar in the herd, which misses one of its reports after the second day.
 data Other { schedule: u8, first: u8, missed: u8, goes: Bool }
 
