@@ -275,3 +275,49 @@ test "one wild report from a seldom-heard link doesn't part the chain that it's 
   reports["Last"] = collar(1, hour => hour * pace)
   expect show(reports).changes() == []
 }
+
+test "a reunion is shown at the hour when its sides meet, however seldom other collars report" (
+  trip: Trip,
+) {
+  reunions = show(trip.reports()).braid.changes.filter(change => change.kind is :reunion)
+  expect reunions.map(change => (change.hour, change.sides.size)) == [(trip.end(), 2)]
+}
+
+// What one animal does for a while, in a season when two groups are far apart throughout.
+type Spell = with_home | with_away | beyond_away | unheard
+
+test "two groups that stay far apart are never one, whatever one other collar does" (
+  schedules: [u8; 2],
+  has_daily: Bool,
+  other: Other,
+  spells: [(Spell, u8); 5],
+) {
+  var places = List.filled(49, if other.goes { far } else { 0 }).map(meters => some(meters))
+  for (spell, hours) in spells {
+    places.grow_by(1 + hours % 30, match spell {
+      :with_home => 0
+      :with_away => far
+      :beyond_away => far + 1500
+      :unheard => none
+    })
+  }
+
+  var reports: Reports = Map()
+  reports["Home"] = collar([1, 2, 3, 6][schedules[0] % 4], _ => 0)
+  reports["Away"] = collar([1, 2, 3, 6][schedules[1] % 4], _ => far)
+  reports["Other"] = other.reports(hour => places[min(hour, places.size - 1)])
+  if has_daily { reports["Daily"] = collar(24, _ => 0) }
+
+  shown = show(reports)
+  for hour in 0..=last_hour {
+    expect shown.group("Home", hour) != shown.group("Away", hour)
+  }
+}
+
+test "a collar that's heard again goes with those it meets within the chosen time, or is alone" {
+  hours_to_reach = each(0, 1, 11, 12, 13, 21, 30)
+  shown = show(herd_with_late(hours_to_reach))
+  with_late =
+    shown.names.filter(name => shown.group(name, may(6, 2)) == shown.group("Late", may(6, 2)))
+  expect with_late.join(" ") == if hours_to_reach <= 12 { "Away1 Away2 Late" } else { "Late" }
+}
