@@ -355,6 +355,18 @@ fn Step.join_lasting_meetings(self, edit sets: Partition) {
   }
 }
 
+// Whether a collar that's heard again can go with another's set. It has to meet the other within
+// the chosen time, unless that whole set is between reports and may be near it already.
+fn Step.can_go_with(self, sets: Partition, collar: Size, other: Size) -> Bool {
+  :ends(meeting) = @outlook(collar, other, :apart) else return false
+  if meeting - @hour <= @span { return true }
+  for member in 0..@before.size {
+    if sets.are_joined(member, other) and @seen.is_telling(collar, member, @hour) { return false }
+  }
+
+  true
+}
+
 // A collar that's heard after silence goes with the animals that it's near, or soon will be, since
 // its first report is often a wild one. It joins one group only, so it can't make two into one.
 fn Step.place_newly_heard(self, edit sets: Partition) {
@@ -370,10 +382,14 @@ fn Step.place_newly_heard(self, edit sets: Partition) {
     }
 
     sizes = sets.sizes()
-    met = others.filter(
-      other => not sets.are_joined(collar, other) and @outlook(collar, other, :apart) is :ends(_)
-    )
-    best = met.max_by(other => (@is_near_now(collar, other), sizes[other]))
+    met = others.filter(other => {
+      not sets.are_joined(collar, other) and @can_go_with(sets, collar, other)
+    })
+
+    best = met.max_by(other => {
+      (@is_reported_together(collar, other), @is_near_now(collar, other), sizes[other])
+    })
+
     if best is some(other) { sets.join(other, collar) }
   }
 }

@@ -143,6 +143,16 @@ test "a collar that's heard again near the far group doesn't bring that group ho
   ]
 }
 
+test "a daily collar that's first heard where the others may well be is with them" {
+  // The herd walks 8 km each morning, so each collar's straight line is far from the other's
+  // report.
+  var reports: Reports = Map()
+  reports["Midnight"] = collar(24, hour => hour / 24 * 8000)
+  reports["Noon"] = collar(24, hour => (hour / 24 + 1) * 8000, first: 12)
+  shown = show(reports)
+  expect shown.group("Noon", 12) == shown.group("Midnight", 12)
+}
+
 test "a daily collar that's home before its side doesn't bring that side home" {
   var reports = herd(may(3, 2), may(5, 17))
   reports["Daily"] = collar(24, hour => if hour == may(4, 0) { far } else { 0 })
