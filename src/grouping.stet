@@ -1,6 +1,6 @@
 // Decides the groups, an hour at a time. They stay as they were, unless a separation or a meeting
 // that begins in this hour lasts for the chosen time.
-import ./outlook { Hours, lasts, meet_within, reports_beside }
+import ./outlook { Hours, is_seen, lasts, meet_within, reports_beside }
 import ./partition { Partition }
 import ./sightings { Sightings }
 
@@ -68,11 +68,23 @@ spec fn are_splits_lasting(
   }
 }
 
-// Collars that stay near each other for the chosen time are in one group.
+// Whatever a and b seem to do, x and y are heard more often, and they're apart at this hour.
+spec fn overrules(seen: Sightings, x: Size, y: Size, a: Size, b: Size, hour: Size) -> Bool {
+  seen.longer_gap(x, y, hour) < seen.longer_gap(a, b, hour) and is_seen(seen, x, y, :apart, hour)
+}
+
+// Collars that stay near each other for the chosen time are in one group, unless their two groups
+// hold a pair that overrules them.
 spec fn are_meetings_shown(seen: Sightings, hour: Size, span: Hours, now: Groups) -> Bool {
   every a in 0..now.size {
     every b in 0..a {
-      if lasts(seen, a, b, :together, hour, span) { are_together(now, a, b) }
+      if lasts(seen, a, b, :together, hour, span) {
+        are_together(now, a, b) or any x in 0..now.size {
+          any y in 0..now.size {
+            now[x] == now[a] and now[y] == now[b] and overrules(seen, x, y, a, b, hour)
+          }
+        }
+      }
     }
   }
 }
@@ -137,8 +149,18 @@ spec fn Step.accounts_for(self, sets: Partition, a: Size, b: Size) -> Bool {
   if are_together(@before, a, b) { sets.are_joined(a, b) or @has_witnesses(sets, a, b) }
 }
 
+spec fn Step.has_objectors(self, sets: Partition, a: Size, b: Size) -> Bool {
+  any x in 0..@before.size {
+    any y in 0..@before.size {
+      sets.are_joined(x, a) and sets.are_joined(y, b) and overrules(@seen, x, y, a, b, @hour)
+    }
+  }
+}
+
 spec fn Step.unites(self, sets: Partition, a: Size, b: Size) -> Bool {
-  if lasts(@seen, a, b, :together, @hour, @span) { sets.are_joined(a, b) }
+  if lasts(@seen, a, b, :together, @hour, @span) {
+    sets.are_joined(a, b) or @has_objectors(sets, a, b)
+  }
 }
 
 fn Step.is_reported_together(self, a: Size, b: Size) -> Bool {
@@ -335,6 +357,26 @@ fn Step.undo_unseen_splits(self, edit sets: Partition) {
   }
 }
 
+// A collar that's seldom heard may be on the wrong side, or ahead of its own. So its meeting waits
+// while collars in the two sets that are heard more often are still apart.
+fn Step.is_meeting_overruled(self, sets: Partition, a: Size, b: Size) -> Bool {
+  require sets.labels.size == @before.size, a < @before.size, b < @before.size
+  claim if result { @has_objectors(sets, a, b) }
+
+  for x in 0..@before.size {
+    if not sets.are_joined(x, a) { continue }
+    for y in 0..@before.size {
+      if sets.are_joined(y, b)
+          and @is_better_heard(x, y, a, b)
+          and outlook.relation_at(@seen, x, y, @hour) == :apart {
+        return true
+      }
+    }
+  }
+
+  false
+}
+
 fn Step.join_lasting_meetings(self, edit sets: Partition) {
   require sets.labels.size == @before.size
   claim grew(old sets, sets)
@@ -350,7 +392,11 @@ fn Step.join_lasting_meetings(self, edit sets: Partition) {
 
       invariant every y in 0..b { @unites(sets, a, y) }
 
-      if not sets.are_joined(a, b) and @outlook(a, b, :together) is :lasts(_) { sets.join(b, a) }
+      if not sets.are_joined(a, b)
+          and @outlook(a, b, :together) is :lasts(_)
+          and not @is_meeting_overruled(sets, a, b) {
+        sets.join(b, a)
+      }
     }
   }
 }
