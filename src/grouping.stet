@@ -2,7 +2,7 @@
 // that begins in this hour lasts for the chosen time.
 import ./outlook { Hours, is_seen, lasts, meet_within, reports_beside }
 import ./partition { Partition }
-import ./sightings { Sightings }
+import ./sightings { Sighting, Sightings }
 
 // For each collar, a label that it shares with the rest of its group, or none if it's silent.
 pub type Groups = List<Size?>
@@ -23,6 +23,20 @@ spec fn report_together(seen: Sightings, a: Size, b: Size, hour: Size, span: Hou
   reports_beside(seen, a, b, hour, span) and reports_beside(seen, b, a, hour, span)
 }
 
+// The visitor stays with a third collar for the chosen time, and the other stays apart from that.
+spec fn is_visiting(seen: Sightings, visitor: Size, other: Size, hour: Size, span: Hours) -> Bool {
+  any host in 0..seen.collar_count {
+    lasts(seen, visitor, host, :together, hour, span)
+      and lasts(seen, other, host, :apart, hour, span)
+  }
+}
+
+spec fn stay_apart(seen: Sightings, x: Size, y: Size, hour: Size, span: Hours) -> Bool {
+  lasts(seen, x, y, :apart, hour, span)
+    or is_visiting(seen, x, y, hour, span)
+    or is_visiting(seen, y, x, hour, span)
+}
+
 // The reports of x and y show them apart for the chosen time. That can only part a and b, if those
 // two seem to meet within it, when x and y are heard more often.
 spec fn shows_split(
@@ -34,7 +48,7 @@ spec fn shows_split(
   hour: Size,
   span: Hours,
 ) -> Bool {
-  lasts(seen, x, y, :apart, hour, span)
+  stay_apart(seen, x, y, hour, span)
     and if meet_within(seen, a, b, hour, span) {
       seen.longer_gap(x, y, hour) < seen.longer_gap(a, b, hour)
     }
@@ -100,8 +114,14 @@ pub spec fn follows_rules(seen: Sightings, span: Hours, hours: [Groups]) -> Bool
 }
 
 // One hour to be decided. `before` has the groups of the hour before, less those now silent.
-type Step { seen: read Sightings, hour: Size, span: Hours, before: Groups }
-  where hour < seen.hours.size and before.size == seen.collar_count
+// `shared_clusters` says where to look for a visitor's hosts.
+type Step {
+  seen: read Sightings,
+  hour: Size,
+  span: Hours,
+  before: Groups,
+  shared_clusters: Map<Size, List<Size>>,
+} where hour < seen.hours.size and before.size == seen.collar_count
 
 fn Step.is_heard(self, collar: Size) -> Bool { @seen.hours[@hour][collar] is not :silent }
 
@@ -211,11 +231,31 @@ fn Step.absence(self, a: Size, b: Size) -> Absence {
   if is_brief { :brief } else { :until(meeting) }
 }
 
+// An animal can visit another group for too short a time for its companion's reports to show that.
+// It has still left, if the companion stays apart from that group, and otherwise it would drag the
+// two together. Returns the hour by which that's known. A visit that's overruled doesn't count.
+fn Step.visit_known_by(self, visitor: Size, other: Size) -> Size? {
+  require visitor < @before.size, other < @before.size
+  claim if result is not none { is_visiting(@seen, visitor, other, @hour, @span) }
+
+  cluster = try @seen.hours[@hour][visitor].cluster()
+  for host in try @shared_clusters.get(cluster) {
+    if not are_together(@before, visitor, host)
+        and not @is_better_heard(other, host, visitor, host)
+        and @outlook(visitor, host, :together) is :lasts(known)
+        and @outlook(other, host, :apart) is :lasts(_) {
+      return known
+    }
+  }
+
+  none
+}
+
 // Returns the hour by which two animals are known to stay apart. With `must_move`, it isn't enough
 // that their chain is broken, as it can be for days by one wild report from a seldom-heard link.
 fn Step.known_apart_by(self, x: Size, y: Size, must_move: Bool) -> Size? {
   require x < @before.size, y < @before.size
-  claim if result is not none { lasts(@seen, x, y, :apart, @hour, @span) }
+  claim if result is not none { stay_apart(@seen, x, y, @hour, @span) }
 
   if @is_near_now(x, y) { return none }
   if @outlook(x, y, :apart) is :lasts(known)
@@ -223,7 +263,7 @@ fn Step.known_apart_by(self, x: Size, y: Size, must_move: Bool) -> Size? {
     return known
   }
 
-  none
+  @visit_known_by(x, y) else @visit_known_by(y, x)
 }
 
 // The collar may be the link between x and y, unless they both report when it next does, and it's
@@ -440,6 +480,17 @@ fn Step.place_newly_heard(self, edit sets: Partition) {
   }
 }
 
+// Returns the members of each cluster that has collars from more than one group.
+fn shared_clusters(sightings: [Sighting], groups: Groups) -> Map<Size, List<Size>> {
+  var members = Map<Size, List<Size>>()
+  for collar, sighting in sightings {
+    members.get_or_insert(sighting.cluster() else continue, []).push(collar)
+  }
+
+  members.retain((_, collars) => collars.any(collar => groups[collar] != groups[collars[0]]))
+  members
+}
+
 fn regroup(seen: Sightings, hour: Size, span: Hours, last: [Size?]) -> Groups {
   require hour < seen.hours.size, last.size == seen.collar_count
   claim is_silence_listed(seen, hour, result)
@@ -453,7 +504,13 @@ fn regroup(seen: Sightings, hour: Size, span: Hours, last: [Size?]) -> Groups {
     last[collar]
   })
 
-  step = Step { seen, hour, span, before }
+  step = Step {
+    seen,
+    hour,
+    span,
+    shared_clusters: shared_clusters(seen.hours[hour], before),
+    before,
+  }
 
   var sets = Partition.new(count)
   step.keep_companions(edit sets)
