@@ -114,6 +114,50 @@ test "daily collars that report together don't settle each other's side" {
   expect show(reports).changes()[0] == "Parting 3 May 2h: Away | Daily1 Daily2 Home"
 }
 
+test "a daily collar's straight line between two close groups doesn't link them" {
+  var reports = herd(0, -1)
+  for name in ["Away1", "Away2"] {
+    reports[name] = collar(1, hour => if may(3, 2) <= hour <= may(4, 17) { 1200 } else { 0 })
+  }
+
+  reports["Daily"] = collar(24, hour => if hour == may(4, 0) { 1200 } else { 0 })
+  expect show(reports).changes() == [
+    "Parting 3 May 2h: Away1 Away2 Daily | Home1 Home2 Home3",
+    "Reunion 4 May 18h: Away1 Away2 Daily | Home1 Home2 Home3",
+  ]
+}
+
+test "two seldom-heard collars that seem to change places don't link two close groups" {
+  var reports: Reports = Map()
+  reports["Away"] = collar(1, hour => if hour >= 50 { 1100 } else { 0 })
+  reports["Home"] = collar(1, hour => if hour >= 63 { 1100 } else { 0 })
+  reports["Aft"] = collar(48, hour => if hour >= 63 { 1100 } else { 0 }, first: 2)
+  reports["Ahead"] = collar(24, hour => if hour >= 50 { 1100 } else { 0 }, first: 13)
+  reports["Also"] = collar(6, hour => if hour >= 63 { 1100 } else { 0 })
+  expect show(reports).changes()[0] == "Parting 3 May 2h: Aft Also Home | Ahead Away"
+}
+
+test "a collar isn't put with the side of one that only seems to have reached it" {
+  var reports: Reports = Map()
+  reports["Away"] = collar(1, hour => if hour >= 50 { 1550 } else { 0 })
+  reports["Home"] = collar(1, hour => if hour >= 68 { 1550 } else { 0 })
+  reports["Goes"] =
+    collar(12, hour => if hour == 55 { none } else if hour >= 50 { 1550 } else { 0 }, first: 7)
+  reports["Stays"] =
+    collar(12, hour => if hour == 63 { none } else if hour >= 68 { 1550 } else { 0 }, first: 3)
+  expect show(reports).changes()[0] == "Parting 3 May 2h: Away Goes | Home Stays"
+}
+
+test "a daily collar that's really between two others links them, despite a wild report" {
+  pace = each(0, 300)
+  wild_hour = each(may(4, 0), may(4, 5))
+  var reports: Reports = Map()
+  reports["Last"] = collar(1, hour => hour * pace)
+  reports["Daily"] = collar(24, hour => hour * pace + 900)
+  reports["First"] = collar(1, hour => hour * pace + if hour == wild_hour { far } else { 1800 })
+  expect show(reports).changes() == []
+}
+
 test "a trip that's too short isn't shown, with a daily collar in the herd" {
   var reports = herd(may(3, 2), may(3, 11))
   reports["Daily"] = collar(24, _ => 0)
