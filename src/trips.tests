@@ -245,9 +245,9 @@ fn Other.reports(self, meters: fn(Int) -> Int?) -> List<Report> {
   )
 }
 
-// Away leaves Home for 13 hours or more, and those two report every hour. It ends when Away comes
-// back, or when Home follows.
-data Trip { delay: u8, length: u8, does_home_follow: Bool, others: [Other; 4] }
+// Away goes from 1.1 to 14 km from Home for 13 hours or more, and those two report every hour. It
+// ends when Away comes back, or when Home follows.
+data Trip { delay: u8, length: u8, distance: u8, does_home_follow: Bool, others: [Other; 4] }
 
 fn Trip.start(self) -> Int { 50 + Int(@delay % 24) }
 
@@ -255,7 +255,7 @@ fn Trip.end(self) -> Int { @start() + 13 + @length % 64 }
 
 fn Trip.meters(self, goes: Bool, hour: Int) -> Int {
   is_there = if hour < @end() { goes and hour >= @start() } else { @does_home_follow }
-  if is_there { far } else { 0 }
+  if is_there { 1100 + Int(@distance) * 50 } else { 0 }
 }
 
 fn Trip.reports(self) -> Reports {
