@@ -33,6 +33,10 @@ pub fn Point.squared_distance(self, other: Point) -> Int {
   x * x + y * y + z * z
 }
 
+pub fn are_near(a: Point?, b: Point?, meters: Int) -> Bool {
+  a is some(here) and b is some(there) and here.squared_distance(there) <= meters * meters
+}
+
 // Returns this point after it has moved by a share of the way from `from` to `to`.
 pub fn Point.moved(self, from: Point, to: Point, share: F64 = 1.0) -> Point {
   Point {

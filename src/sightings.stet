@@ -1,7 +1,8 @@
 // Who is near whom at each hour, before asking whether it lasts. A cluster is a chain of animals,
 // each within the chosen distance of the next, since a grazing herd is much wider than that.
+import ./escorts { Escorts, may_have_escort }
 import ./gaps { Gap }
-import ./geo { Point }
+import ./geo { Point, are_near }
 import ./partition { Partition }
 import ./track { Position }
 
@@ -64,23 +65,23 @@ pub fn Sightings.is_telling(self, collar: Size, other: Size, hour: Size) -> Bool
   point.squared_distance(guess) >= reach * reach
 }
 
-fn are_near(a: Point?, b: Point?, near: Meters) -> Bool {
-  a is some(here) and b is some(there) and here.squared_distance(there) <= near * near
-}
-
-fn clusters_of(points: [Point?], near: Meters) -> Partition {
+fn clusters_of(points: [Point?], near: Meters, escorts: Escorts) -> Partition {
+  require points.size == escorts.by_collar.size
   claim result.labels.size == points.size
-  claim joins_near(result, points, near, points.size)
+  claim joins_near(result, points, near, escorts, points.size)
 
   var clusters = Partition.new(points.size)
   for a in 0..points.size {
     for b in 0..a {
-      invariant clusters.labels.size == points.size and joins_near(clusters, points, near, a)
+      invariant clusters.labels.size == points.size
+        and joins_near(clusters, points, near, escorts, a)
       invariant every done in 0..b {
-        if are_near(points[a], points[done], near) { clusters.are_joined(a, done) }
+        if must_link(points, near, escorts, a, done) { clusters.are_joined(a, done) }
       }
 
-      if not clusters.are_joined(a, b) and are_near(points[a], points[b], near) {
+      if not clusters.are_joined(a, b)
+          and are_near(points[a], points[b], near)
+          and escorts.can_link(a, b) {
         clusters.join(b, a)
       }
     }
@@ -89,11 +90,23 @@ fn clusters_of(points: [Point?], near: Meters) -> Partition {
   clusters
 }
 
-// Among the first `count` collars, any two that are near each other are in one cluster.
-spec fn joins_near(clusters: Partition, points: [Point?], near: Meters, count: Int) -> Bool {
+spec fn must_link(points: [Point?], near: Meters, escorts: Escorts, a: Size, b: Size) -> Bool {
+  are_near(points[a], points[b], near)
+    and escorts.by_collar[a] is none
+    and escorts.by_collar[b] is none
+}
+
+// Among the first `count` collars, any two that must be linked are in one cluster.
+spec fn joins_near(
+  clusters: Partition,
+  points: [Point?],
+  near: Meters,
+  escorts: Escorts,
+  count: Int,
+) -> Bool {
   every a in 0..count {
     every b in 0..a {
-      if are_near(points[a], points[b], near) { clusters.are_joined(a, b) }
+      if must_link(points, near, escorts, a, b) { clusters.are_joined(a, b) }
     }
   }
 }
@@ -110,8 +123,13 @@ fn carried_along(point: Point, before: [Point?], now: [Point?]) -> Point {
 }
 
 // Returns the clusters that would fall apart without their silent collars, by label.
-fn held_by_silent(heard: [Point?], clusters: Partition, near: Meters) -> Set<Size> {
-  without_silent = clusters_of(heard, near)
+fn held_by_silent(
+  heard: [Point?],
+  clusters: Partition,
+  near: Meters,
+  escorts: Escorts,
+) -> Set<Size> {
+  without_silent = clusters_of(heard, near, escorts)
   var first_part = Map<Size, Size>(), held = Set<Size>()
   for collar, point in heard {
     if point is none { continue }
@@ -122,13 +140,21 @@ fn held_by_silent(heard: [Point?], clusters: Partition, near: Meters) -> Set<Siz
   held
 }
 
-// Nobody's silence or report is made up or lost, and animals that are near are in one cluster.
-spec fn is_faithful(sightings: [Sighting], positions: [Position], near: Meters) -> Bool {
+// Nobody's silence or report is made up or lost, and animals that are near are in one cluster,
+// unless one of them may be with an escort.
+spec fn is_faithful(
+  sightings: [Sighting],
+  positions: [Position],
+  gaps: [Gap],
+  near: Meters,
+) -> Bool {
   sightings.size == positions.size and every a in 0..positions.size {
     (sightings[a] is :silent) == (positions[a] is :silent)
       and (sightings[a] is :reported(_)) == (positions[a] is :reported(_))
       and every b in 0..a {
-        if are_near(positions[a].point(), positions[b].point(), near) {
+        if are_near(positions[a].point(), positions[b].point(), near)
+            and not may_have_escort(positions, gaps, a)
+            and not may_have_escort(positions, gaps, b) {
           sightings[a].cluster() == sightings[b].cluster()
         }
       }
@@ -138,17 +164,26 @@ spec fn is_faithful(sightings: [Sighting], positions: [Position], near: Meters) 
 // When a link in a chain falls silent, the animals beyond it haven't left. So a silent collar keeps
 // a guessed place for as long as its cluster depends on one. `points` has the places from the hour
 // before, with those guesses, and is brought up to this hour.
-fn sight_hour(positions: [Position], edit points: List<Point?>, near: Meters) -> List<Sighting> {
-  claim is_faithful(result, positions, near)
+fn sight_hour(
+  season: [List<Position>],
+  hour: Size,
+  gaps: [Gap],
+  edit points: List<Point?>,
+  near: Meters,
+) -> List<Sighting> {
+  require hour < season.size, gaps.size == season[hour].size
+  claim is_faithful(result, season[hour], gaps, near)
 
+  positions = season[hour]
   heard = positions.map(position => position.point())
   points = List.filled_by(heard.size, collar => {
     heard[collar] else points[collar].map(point => carried_along(point, points, heard))
   })
 
-  clusters = clusters_of(points, near)
+  escorts = Escorts.new(season, hour, gaps, near)
+  clusters = clusters_of(points, near, escorts)
   if points != heard {
-    held = held_by_silent(heard, clusters, near)
+    held = held_by_silent(heard, clusters, near, escorts)
     for collar, label in clusters.labels {
       if not held.has(label) { points[collar] = heard[collar] }
     }
@@ -164,11 +199,16 @@ fn sight_hour(positions: [Position], edit points: List<Point?>, near: Meters) ->
 // `positions` is by hour, and then by collar.
 pub fn Sightings.new(positions: [List<Position>], collar_count: Size, near: Meters) -> Sightings {
   claim result.collar_count == collar_count and result.hours.size == positions.size
-  claim every hour in 0..positions.size { is_faithful(result.hours[hour], positions[hour], near) }
+  claim every hour in 0..positions.size {
+    is_faithful(result.hours[hour], positions[hour], result.gaps[hour], near)
+  }
 
   var points = List<Point?>(), hours = List<List<Sighting>>()
   points.grow_to(collar_count, none)
-  for hour in positions { hours.push(sight_hour(hour, edit points, near)) }
   all_gaps = gaps.by_hour(positions, collar_count)
+  for hour in 0..positions.size {
+    hours.push(sight_hour(positions, hour, all_gaps[hour], edit points, near))
+  }
+
   Sightings { collar_count, hours, gaps: all_gaps, positions: copy positions, near }
 }

@@ -1,0 +1,80 @@
+// A collar's estimate can pass between two groups, and link them in a chain that isn't there. So if
+// an animal that's heard more often was near it at both ends of its gap, it's taken to be with that
+// escort, and only links those that its own reports did.
+import ./gaps { Gap }
+import ./geo { are_near }
+import ./track { Position }
+
+// Each collar's escort at one hour. `positions` has the whole season, by hour and then by collar.
+pub type Escorts {
+  positions: [List<Position>],
+  gaps: [Gap],
+  near: Int,
+  pub readonly by_collar: List<Size?>,
+}
+
+// The collar is between reports, and another is heard more often.
+pub spec fn may_have_escort(positions: [Position], gaps: [Gap], collar: Size) -> Bool {
+  positions[collar] is :estimated(_, _) and any gap in gaps { gap.hours() < gaps[collar].hours() }
+}
+
+fn is_beside(positions: [Position], a: Size, b: Size, near: Int) -> Bool {
+  are_near(positions[a].point(), positions[b].point(), near)
+}
+
+// Of several escorts, this prefers one that's near the estimate, and then the best heard.
+fn find(positions: [List<Position>], hour: Size, gaps: [Gap], near: Int, collar: Size) -> Size? {
+  require hour < positions.size, gaps.size == positions[hour].size, collar < gaps.size
+  claim if result is not none { may_have_escort(positions[hour], gaps, collar) }
+
+  own = gaps[collar]
+  if positions[hour][collar] is not :estimated(_, _) or own.to == positions.size { return none }
+
+  var best: (Bool, Int, Size)? = none
+  for other, gap in gaps {
+    invariant if best is not none { may_have_escort(positions[hour], gaps, collar) }
+
+    if gap.hours() >= own.hours() { continue }
+
+    // With the best so far near the estimate, only a better heard one can replace it.
+    if best is some((false, hours, _)) and hours <= gap.hours() { continue }
+    if [own.from, own.to].all(end => is_beside(positions[end], collar, other, near)) {
+      rank = (not is_beside(positions[hour], collar, other, near), gap.hours(), other)
+      if rank is (false, 1, _) { return other }
+      best = min(best else rank, rank)
+    }
+  }
+
+  best?.2
+}
+
+pub fn Escorts.new(positions: [List<Position>], hour: Size, gaps: [Gap], near: Int) -> Escorts {
+  require hour < positions.size, gaps.size == positions[hour].size
+  claim result.by_collar.size == gaps.size
+  claim every collar in 0..gaps.size {
+    if result.by_collar[collar] is not none { may_have_escort(positions[hour], gaps, collar) }
+  }
+
+  by_collar = List.filled_by(gaps.size, collar => find(positions, hour, gaps, near, collar))
+  Escorts { positions, gaps, near, by_collar }
+}
+
+// Whether the collar's estimate may link the other to its escort. It may if one of its reports did,
+// or might have while the other was silent.
+fn Escorts.can_reach(self, collar: Size, other: Size) -> Bool {
+  escort = @by_collar[collar] else return true
+  [@gaps[collar].from, @gaps[collar].to].any(end => {
+    reported = @positions[end]
+    reported[other] is :silent
+      or (is_beside(reported, collar, other, @near)
+        and not is_beside(reported, escort, other, @near))
+  })
+}
+
+// Whether two collars that are near each other count as a link in a chain.
+pub fn Escorts.can_link(self, a: Size, b: Size) -> Bool {
+  require a < @by_collar.size, b < @by_collar.size
+  claim if @by_collar[a] is none and @by_collar[b] is none { result }
+
+  @by_collar[a] == b or @by_collar[b] == a or (@can_reach(a, b) and @can_reach(b, a))
+}
