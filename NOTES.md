@@ -1,27 +1,35 @@
 # Notes
 
 ## Open questions
-- The spec doesn't say what the collars' supplier exports. The program reads CSV with a collar, a time, a latitude and a longitude on each row.
-- It doesn't say how near is near, or how long the chosen time is at first. They start at 1 km and 12 hours, and the herder can change both.
-- It gives the chosen time only for splits. It's used for meetings too, since groups are animals that *stay* near each other. So two groups that mix for less time, and part with the same animals, are shown as two throughout.
-- If an animal changes group while its collar is silent, nobody saw it go. It's shown where it's heard again, with no parting.
+- A collar that's heard again, or for the first time, can't be compared with a group whose collars are all between reports and on the move. It goes with that group if they all may have been where it was, and it meets them before reports show it apart, even after the chosen time. Is that "near"? Without it, daily collars in a migrating herd often start out alone.
+- If an animal visits another group, and none of its companions reports during the visit, nothing says whether they came too. Rules 2 and 4 then keep them all together, so the two groups are shown reuniting. Should the visit be hidden instead?
 
 ## Rules that must always hold
 1. At any moment, each collar is in exactly one group, alone or listed as silent.
 2. I'm shown a split only when the separation lasts for the time I chose.
 3. A collar that stops reporting is never shown as an animal leaving the herd.
-4. Animals that stay near each other are shown in one group, and a separation that lasts is shown.
+4. Animals that stay near each other are shown in one group, and a separation that lasts is shown, even if another collar in the herd reports seldom or misses a report.
 5. A band with more collars is never drawn thinner than one with fewer.
 6. I can jump to every parting and reunion, and see who went with each side and where it was.
+7. I'm shown a reunion only when animals from its sides really came together.
 
 ## Other rules
+- The input is CSV, with a collar, a time, a latitude and a longitude on each row.
+- Near is 1 km and the chosen time is 12 hours, until the herder changes them.
+- The chosen time applies to meetings too. So two groups that mix for less time, and part with the same animals, are shown as two throughout.
+- A change of group during silence isn't a parting. The animal is shown where it's heard again.
 - Time goes in whole hours. Each report counts for its nearest hour, and between reports an animal is taken to walk straight.
 - A collar is silent for the whole of a gap that's over three times its usual one at that time of year, or over 48 hours. `--silent-after` sets one limit for all instead.
 - It's also silent before its first report, and after its last unless the season ends before it's overdue.
 - A separation or a meeting is dated from its first hour, but is measured between reports. Each collar of a pair has to report twice in it, the chosen time apart, with no silence. So one that begins just before the end of the data isn't shown yet.
 - A report doesn't show a separation if the other animal, being between two reports, may have been there too.
+- One collar is heard more often than another, at some hour, if the gap between its reports there is shorter.
+- A meeting isn't shown while a pair in the two groups that's heard more often is still apart.
+- An animal that stays with another group for the chosen time has left its own, if one of its companions stays apart from that group.
+- If an animal that's heard more often was near a collar at both ends of a gap, the collar's straight line only links that animal to those that its reports did.
+- A seldom-heard collar that may be the link in a chain holds it through a wild report, unless the two parts move farther apart by the chosen distance, for the chosen time.
 - If a collar falls silent while it links two parts of a group, they stay one group until they move away from where it should be.
-- A collar that's heard again goes with the animals that it's near, or meets within the chosen time. Otherwise it's alone. Neither is a reunion or a parting.
+- A collar that's heard again goes with the animals that it's near, or meets within the chosen time. Meeting them later doesn't count. Otherwise it's alone. Neither is a reunion or a parting.
 - The largest side of a parting keeps the band's letter and color. A letter is used again after its band ends.
 - A parting or a reunion is placed where its second largest side was at that hour.
 - When a column covers many hours, it shows every band that was in any of them, at its size near the middle one.

@@ -34,6 +34,8 @@ Semicolons, decimal commas, extra columns and headings such as `Collar ID`, `tim
 
 Animals are in one group if each is within `--near` meters of the next (1,000 at first). A split or a meeting has to last for `--lasting` hours (12 at first).
 
+Sometimes a collar's reports are too few to say which side of a parting it went with. **It's put with the side that it's next heard with.** If the sides have met again by then, or it falls silent first, that's only a guess: the side that it seems to be near, or else the best heard or the largest. And if it changes sides for just one report, that isn't shown. So don't rely on a daily collar's side until it has reported there.
+
 | Key | What it does |
 |-|-|
 | ← → or h l, PgUp PgDn, Home End | Move through time |
@@ -49,12 +51,12 @@ Animals are in one group if each is within `--near` meters of the next (1,000 at
 ## What's proved
 These hold for any hourly positions:
 - At each hour, each collar is listed exactly once: in a group, alone or as silent. It's silent exactly when it has no position.
-- When a group splits, two collars that are parted aren't seen together again within the chosen time, unless one falls silent first. The two sides have at least one pair whose own reports show them apart for the whole time.
+- When a group splits, two collars that are parted don't each report from beside the other within the chosen time, unless one falls silent first. The two sides have at least one pair whose own reports show them apart for the whole time, or show one staying with a third collar while the other stays apart from that.
 - A parting or a reunion has two sides or more, and every collar on them is heard both the hour before and at the hour itself. So a silent collar is never listed as leaving.
-- Two collars whose reports show them staying near each other for the chosen time are in one group.
+- Two collars whose reports show them staying near each other for the chosen time are in one group, unless a pair in their two groups that's heard more often is apart at that hour. How often a collar is heard, and whom it's near between reports when others are heard more often, are only tested.
 - More collars never give a band less thickness. Drawing it is only tested, and is rougher on slopes.
 
 ## What's only tested
-Reading files, measuring distances, working out the hourly positions and deciding when a collar is silent. That a separation which lasts is always shown, and that the partings and reunions are exactly the changes between groups. That a silent collar doesn't make the animals around it part. The bands, the map, the keys and everything else on the screen.
+Reading files, measuring distances, working out the hourly positions and deciding when a collar is silent. That a separation which lasts is shown however seldom other collars report, which side those go with, and that a reunion is shown only when its sides meet. That the partings and reunions are exactly the changes between groups. That a silent collar doesn't make the animals around it part. The bands, the map, the keys and everything else on the screen.
 
-The built program is tested on 200 collars that report every hour for six months. A season of 40 collars opens at once. A year of 300 takes about ten seconds, and nearly as long again for each change of time or distance.
+The built program is tested on 200 collars that report every hour for six months. A season of 40 collars opens at once. A year of 300 takes about ten seconds, and nearly as long again for each change of time or distance. Collars on mixed or daily schedules can take two or three times as long to group as hourly ones.
