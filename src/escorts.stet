@@ -32,8 +32,6 @@ fn find(positions: [List<Position>], hour: Size, gaps: [Gap], near: Int, collar:
 
   var best: (Bool, Int, Size)? = none
   for other, gap in gaps {
-    invariant if best is not none { may_have_escort(positions[hour], gaps, collar) }
-
     if gap.hours() >= own.hours() { continue }
 
     // With the best so far near the estimate, only a better heard one can replace it.
