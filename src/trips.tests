@@ -6,13 +6,13 @@ import ./reports { Report, Reports }
 import ./season { Season }
 import ./sightings { Sightings }
 
-const last_hour = 240
-const far = 9007  // Latitude 69.081, in meters north of home.
+pub const last_hour = 240
+pub const far = 9007  // Latitude 69.081, in meters north of home.
 
-fn may(day: Int, hour: Int) -> Int { (day - 1) * 24 + hour }
+pub fn may(day: Int, hour: Int) -> Int { (day - 1) * 24 + hour }
 
 // `meters` says where the animal is at an hour, or none if that report is missing.
-fn collar(period: Int, meters: fn(Int) -> Int?, first: Int = 0) -> List<Report> {
+pub fn collar(period: Int, meters: fn(Int) -> Int?, first: Int = 0) -> List<Report> {
   var found = List<Report>()
   for hour in first..=last_hour by period {
     found.push(report(1h * hour, meters(hour) else continue))
@@ -32,22 +32,22 @@ fn herd(from: Int, to: Int, period: Int = 1) -> Reports {
   reports
 }
 
-type Shown { names: List<Text>, braid: Braid }
+pub data Shown { names: List<Text>, braid: Braid }
 
-fn show(reports: Reports) -> Shown {
+pub fn show(reports: Reports) -> Shown {
   season = Season.new(reports) catch _ { panic("there are ten days of reports") }
   braid = Braid.new(Sightings.new(season.positions, reports.size, 1000), 12)
   Shown { names: season.names, braid }
 }
 
-fn Shown.changes(self) -> List<Text> {
+pub fn Shown.changes(self) -> List<Text> {
   @braid.changes.map(change => {
     sides = change.sides.map(side => side.map(at => @names[at]).join(" "))
     "{change.kind.title} {change.hour / 24 + 1} May {change.hour % 24}h: {sides.sorted().join(" | ")}"
   })
 }
 
-fn Shown.group(self, name: Str, hour: Int) -> Size? {
+pub fn Shown.group(self, name: Str, hour: Int) -> Size? {
   @braid.groups[hour][@names.find_where(known => known == name) else panic("{name} has no collar")]
 }
 
