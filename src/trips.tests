@@ -228,11 +228,11 @@ test "nor does a visitor that reports as often as its group, but at other hours"
 }
 
 // Another collar in the herd, which misses one of its reports after the second day.
-data Other { schedule: u8, first: u8, missed: u8, goes: Bool }
+pub data Other { schedule: u8, first: u8, missed: u8, goes: Bool }
 
 fn Other.period(self) -> Int { [24, 48, 12, 6, 3, 2, 1][@schedule % 7] }
 
-fn Other.reports(self, meters: fn(Int) -> Int?) -> List<Report> {
+pub fn Other.reports(self, meters: fn(Int) -> Int?) -> List<Report> {
   missed = 48 + Int(@missed % 120)
   collar(
     @period(),

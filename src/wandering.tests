@@ -1,7 +1,7 @@
 // Ten days of a herd that wanders between some collars' reports, and of groups that meet briefly.
 // Near is 1 km, and a meeting has to last for 12 hours.
 import ./reports { Reports }
-import ./trips { collar, far, may, show }
+import ./trips { Other, collar, far, last_hour, may, show }
 
 const hill = -3002  // Latitude 68.973, in meters north of home.
 
@@ -55,4 +55,41 @@ test "an animal that only meets the herd at night has no reunion, even if some c
       .changes()
       .filter(change => change.starts_with("Reunion") and change.contains("Home"))
     == []
+}
+
+// A herd goes around these stops, up to 5 km south of home, and is at each for up to 8 hours.
+data Route { stops: [(u8, u8); 6] }
+
+fn Route.meters(self, hour: Int) -> Int {
+  round = @stops.flat_map(((place, hours)) => List.filled(1 + hours % 8, Int(place % 8) * -700))
+  round[hour % round.size]
+}
+
+// Home and Away report every hour. From the third day, Away is with Home for up to 11 hours a day.
+data Calls { route: Route, arrival: u8, length: u8 }
+
+fn Calls.meters(self, is_away: Bool, hour: Int) -> Int {
+  since = hour - 50 - @arrival % 24
+  if is_away and (since < 0 or since % 24 > @length % 11) { far } else { @route.meters(hour) }
+}
+
+fn Calls.reports(self, others: [Other]) -> Reports {
+  var reports: Reports = Map()
+  reports["Home"] = collar(1, hour => @meters(false, hour))
+  reports["Away"] = collar(1, hour => @meters(true, hour))
+  for at, other in others {
+    reports["{at}"] = other.reports(hour => @meters(other.goes, hour))
+  }
+
+  reports
+}
+
+test "two groups that only meet briefly are never one, however seldom other collars report" (
+  calls: Calls,
+  others: [Other; 4],
+) {
+  shown = show(calls.reports(others))
+  for hour in 0..=last_hour {
+    expect shown.group("Home", hour) != shown.group("Away", hour)
+  }
 }
