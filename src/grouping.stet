@@ -1,6 +1,6 @@
 // Decides the groups, an hour at a time. They stay as they were, unless a separation or a meeting
 // that begins in this hour lasts for the chosen time.
-import ./outlook { Hours, is_seen, lasts, meet_within, reports_beside }
+import ./outlook { Hours, has_lasted, is_seen, lasts, meet_within, reports_away, reports_beside }
 import ./partition { Partition }
 import ./sightings { Sighting, Sightings }
 
@@ -82,20 +82,35 @@ spec fn are_splits_lasting(
   }
 }
 
-// Whatever a and b seem to do, x and y are heard more often, and they're apart at this hour.
-spec fn overrules(seen: Sightings, x: Size, y: Size, a: Size, b: Size, hour: Size) -> Bool {
-  seen.longer_gap(x, y, hour) < seen.longer_gap(a, b, hour) and is_seen(seen, x, y, :apart, hour)
+// Whatever a and b seem to do from `from` through `to`, x and y are heard more often. They're apart
+// at this hour, or one of their reports shows them apart in that time.
+spec fn overrules(
+  seen: Sightings,
+  x: Size,
+  y: Size,
+  a: Size,
+  b: Size,
+  hour: Size,
+  from: Int,
+  to: Int,
+) -> Bool {
+  seen.longer_gap(x, y, hour) < seen.longer_gap(a, b, hour)
+    and (is_seen(seen, x, y, :apart, hour)
+      or (is_seen(seen, x, y, :together, hour)
+        and (reports_away(seen, x, y, from, to) or reports_away(seen, y, x, from, to))))
 }
 
 // Collars that stay near each other for the chosen time are in one group, unless their two groups
-// hold a pair that overrules them.
+// hold a pair that overrules them before that time is up.
 spec fn are_meetings_shown(seen: Sightings, hour: Size, span: Hours, now: Groups) -> Bool {
   every a in 0..now.size {
     every b in 0..a {
-      if lasts(seen, a, b, :together, hour, span) {
-        are_together(now, a, b) or any x in 0..now.size {
-          any y in 0..now.size {
-            now[x] == now[a] and now[y] == now[b] and overrules(seen, x, y, a, b, hour)
+      every to in hour..seen.hours.size {
+        if has_lasted(seen, a, b, :together, hour, to, span) {
+          are_together(now, a, b) or any x in 0..now.size {
+            any y in 0..now.size {
+              now[x] == now[a] and now[y] == now[b] and overrules(seen, x, y, a, b, hour, hour, to)
+            }
           }
         }
       }
@@ -169,17 +184,21 @@ spec fn Step.accounts_for(self, sets: Partition, a: Size, b: Size) -> Bool {
   if are_together(@before, a, b) { sets.are_joined(a, b) or @has_witnesses(sets, a, b) }
 }
 
-spec fn Step.has_objectors(self, sets: Partition, a: Size, b: Size) -> Bool {
+spec fn Step.has_objectors(self, sets: Partition, a: Size, b: Size, from: Int, to: Int) -> Bool {
   any x in 0..@before.size {
     any y in 0..@before.size {
-      sets.are_joined(x, a) and sets.are_joined(y, b) and overrules(@seen, x, y, a, b, @hour)
+      sets.are_joined(x, a)
+        and sets.are_joined(y, b)
+        and overrules(@seen, x, y, a, b, @hour, from, to)
     }
   }
 }
 
 spec fn Step.unites(self, sets: Partition, a: Size, b: Size) -> Bool {
-  if lasts(@seen, a, b, :together, @hour, @span) {
-    sets.are_joined(a, b) or @has_objectors(sets, a, b)
+  every to in @hour..@seen.hours.size {
+    if has_lasted(@seen, a, b, :together, @hour, to, @span) {
+      sets.are_joined(a, b) or @has_objectors(sets, a, b, @hour, to)
+    }
   }
 }
 
@@ -397,18 +416,29 @@ fn Step.undo_unseen_splits(self, edit sets: Partition) {
   }
 }
 
-// A collar that's seldom heard may be on the wrong side, or ahead of its own. So its meeting waits
-// while collars in the two sets that are heard more often are still apart.
-fn Step.is_meeting_overruled(self, sets: Partition, a: Size, b: Size) -> Bool {
+// A collar that's seldom heard may be on the wrong side, or ahead of its own, or only report while
+// two groups brush past each other. So its meeting, which is seen from `from` through `to`, waits
+// if collars in the two sets that are heard more often are apart now, or report apart in that time.
+fn Step.is_meeting_overruled(
+  self,
+  sets: Partition,
+  a: Size,
+  b: Size,
+  from: Size,
+  to: Size,
+) -> Bool {
   require sets.labels.size == @before.size, a < @before.size, b < @before.size
-  claim if result { @has_objectors(sets, a, b) }
+  require to < @seen.hours.size
+  claim if result { @has_objectors(sets, a, b, from, to) }
 
   for x in 0..@before.size {
-    if not sets.are_joined(x, a) { continue }
+    if not sets.are_joined(x, a) or not @is_better_heard(x, x, a, b) { continue }
     for y in 0..@before.size {
-      if sets.are_joined(y, b)
-          and @is_better_heard(x, y, a, b)
-          and outlook.relation_at(@seen, x, y, @hour) == :apart {
+      if not sets.are_joined(y, b) or not @is_better_heard(x, y, a, b) { continue }
+      now = outlook.relation_at(@seen, x, y, @hour) else continue
+      if now is :apart
+          or outlook.is_reported_away(@seen, x, y, from, to)
+          or outlook.is_reported_away(@seen, y, x, from, to) {
         return true
       }
     }
@@ -433,8 +463,8 @@ fn Step.join_lasting_meetings(self, edit sets: Partition) {
       invariant every y in 0..b { @unites(sets, a, y) }
 
       if not sets.are_joined(a, b)
-          and @outlook(a, b, :together) is :lasts(_)
-          and not @is_meeting_overruled(sets, a, b) {
+          and @outlook(a, b, :together) is :lasts(known)
+          and not @is_meeting_overruled(sets, a, b, @hour, known) {
         sets.join(b, a)
       }
     }

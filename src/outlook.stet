@@ -47,11 +47,22 @@ pub spec fn lasts(
   from: Int,
   span: Int,
 ) -> Bool {
-  any to in from..seen.hours.size {
-    (every hour in from..to + 1 { is_seen(seen, a, b, relation, hour) })
-      and reports_span(seen, a, b, from, to, span)
-      and reports_span(seen, b, a, from, to, span)
-  }
+  any to in from..seen.hours.size { has_lasted(seen, a, b, relation, from, to, span) }
+}
+
+// The reports up to the hour `to` are enough to show that it lasts.
+pub spec fn has_lasted(
+  seen: Sightings,
+  a: Size,
+  b: Size,
+  relation: Relation,
+  from: Int,
+  to: Int,
+  span: Int,
+) -> Bool {
+  (every hour in from..to + 1 { is_seen(seen, a, b, relation, hour) })
+    and reports_span(seen, a, b, from, to, span)
+    and reports_span(seen, b, a, from, to, span)
 }
 
 // The two are seen together within `span` hours, with no silence before that.
@@ -97,6 +108,26 @@ pub fn is_reported_beside(
   false
 }
 
+// One of the collar's reports from `from` through `to` shows it apart from the other.
+pub spec fn reports_away(seen: Sightings, collar: Size, other: Size, from: Int, to: Int) -> Bool {
+  any hour in from..to + 1 {
+    is_seen(seen, collar, other, :apart, hour) and seen.tells(collar, other, hour)
+  }
+}
+
+pub fn is_reported_away(seen: Sightings, collar: Size, other: Size, from: Size, to: Size) -> Bool {
+  require collar < seen.collar_count, other < seen.collar_count, to < seen.hours.size
+  claim result == reports_away(seen, collar, other, from, to)
+
+  for hour in from..to + 1 {
+    if relation_at(seen, collar, other, hour) == :apart and seen.is_telling(collar, other, hour) {
+      return true
+    }
+  }
+
+  false
+}
+
 // The hours of a collar's first and latest telling reports, since some hour.
 type Heard { first: Size, latest: Size }
 
@@ -131,6 +162,11 @@ spec fn sums_up(
 pub fn of(seen: Sightings, a: Size, b: Size, relation: Relation, from: Size, span: Int) -> Outlook {
   require a < seen.collar_count, b < seen.collar_count, from < seen.hours.size, span >= 0
   claim (result is :lasts(_)) == lasts(seen, a, b, relation, from, span)
+  claim if result is :lasts(known) {
+    known < seen.hours.size
+      and every to in from..known { not has_lasted(seen, a, b, relation, from, to, span) }
+  }
+
   claim if relation is :apart and meet_within(seen, a, b, from, span) {
     result is :ends(meeting) and meeting - from <= span
   }
