@@ -93,3 +93,80 @@ test "two groups that only meet briefly are never one, however seldom other coll
     expect shown.group("Home", hour) != shown.group("Away", hour)
   }
 }
+
+// The changes when Daily leaves the others after 2 May, and is back on 5 May.
+fn out_and_back(others: Str = "Home1 Home2 Home3") -> List<Text> {
+  ["Parting 2 May 3h: Daily | {others}", "Reunion 4 May 22h: Daily | {others}"]
+}
+
+test "a daily collar that comes back is with the herd, though the herd wanders by day" {
+  var reports = home_herd(hill_by_day, period: each(1, 4))
+  reports["Daily"] = collar(24, hour => far_on([3, 4], hour))
+  expect show(reports).changes() == out_and_back()
+
+  reports["Daily2"] = collar(24, _ => 0)
+  expect show(reports).changes() == out_and_back("Daily2 Home1 Home2 Home3")
+}
+
+test "a daily collar that comes from another group joins the wandering herd" {
+  var reports = home_herd(hill_by_day)
+  for name in ["Away1", "Away2"] { reports[name] = collar(1, _ => far) }
+  reports["Daily"] = collar(24, hour => far_on([1, 2, 3, 4], hour))
+  expect show(reports).changes()
+    == ["Parting 4 May 3h: Away1 Away2 | Daily", "Reunion 4 May 22h: Daily | Home1 Home2 Home3"]
+}
+
+test "two reports from among a wandering herd are a reunion, and one isn't" {
+  var reports = home_herd(hill_by_day)
+  reports["Daily"] = collar(24, hour => far_on([3, 4, 6, 7, 8, 9, 10, 11], hour))
+  expect show(reports).changes() == ["Parting 2 May 3h: Daily | Home1 Home2 Home3"]
+
+  reports["Daily"] = collar(24, hour => far_on([3, 4, 7, 8, 9, 10, 11], hour))
+  expect show(reports).changes() == out_and_back() + ["Parting 6 May 3h: Daily | Home1 Home2 Home3"]
+}
+
+test "two reports from among a resting herd are a reunion, however seldom that herd reports" {
+  var reports = home_herd(_ => 0, period: each(16, 24, 48), first: 12)
+  reports["Daily"] = collar(24, hour => if may(5, 0) <= hour <= may(6, 0) { 0 } else { far })
+  expect show(reports).changes() == [
+    "Reunion 4 May 22h: Daily | Home1 Home2 Home3",
+    "Parting 6 May 3h: Daily | Home1 Home2 Home3",
+  ]
+}
+
+test "one report is no reunion, even if the herd reports twice beside its straight lines" {
+  var reports = home_herd(_ => 0, period: each(1, 4, 12, 24))
+  reports["Daily"] = collar(24, hour => if hour == may(5, 12) { 0 } else { 1500 }, first: 12)
+  expect show(reports).changes() == []
+}
+
+test "a collar that comes back is with the herd, though some of its reports fall while the herd is on its way" {
+  var reports = home_herd(hill_by_day, period: 4)
+  period = each(2, 3, 4, 6)
+  first = each(0..6) % period
+  reports["Stray"] = collar(
+    period,
+    hour => if may(3, 0) <= hour < may(5, 0) { far } else { hill_by_day(hour) },
+    first,
+  )
+  shown = show(reports)
+  for hour in may(5, 6)..may(10, 0) {
+    expect shown.group("Stray", hour) == shown.group("Home1", hour)
+  }
+}
+
+test "two reports with silence between them are no reunion" {
+  var reports = home_herd(hill_by_day)
+  reports["Daily"] = collar(24, hour => {
+    if may(6, 0) <= hour <= may(7, 0) { none } else { far_on([3, 4, 9, 10, 11], hour) }
+  })
+
+  expect show(reports).changes().filter(change => change.starts_with("Reunion")) == []
+}
+
+test "a daily collar in the herd doesn't bring in one that's never heard with it" {
+  var reports = home_herd(hill_by_day)
+  reports["Daily"] = collar(24, _ => 0)
+  reports["Noon"] = collar(24, hour => far_on([3, 4], hour), first: 12)
+  expect show(reports).changes().filter(change => change.starts_with("Reunion")) == []
+}
