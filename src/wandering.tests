@@ -1,6 +1,7 @@
 // Ten days of a herd that wanders between some collars' reports, and of groups that meet briefly.
 // Near is 1 km, and a meeting has to last for 12 hours.
-import ./reports { Reports }
+import ./helpers { may_day }
+import ./reports { Report, Reports }
 import ./trips { Other, collar, far, last_hour, may, show }
 
 const hill = -3002  // Latitude 68.973, in meters north of home.
@@ -169,4 +170,49 @@ test "a daily collar in the herd doesn't bring in one that's never heard with it
   reports["Daily"] = collar(24, _ => 0)
   reports["Noon"] = collar(24, hour => far_on([3, 4], hour), first: 12)
   expect show(reports).changes().filter(change => change.starts_with("Reunion")) == []
+}
+
+// Returns the hours of the reports from the hour `from` on.
+fn hours_from(reports: [Report], from: Int) -> List<Int> {
+  reports.map(found => (found.time - may_day).seconds() / 3600).filter(hour => hour >= from)
+}
+
+// Home reports every hour, and the others keep with it.
+fn Route.reports(self, others: [Other]) -> Reports {
+  var reports: Reports = Map()
+  reports["Home"] = collar(1, hour => @meters(hour))
+  for at, other in others { reports["{at}"] = other.reports(hour => @meters(hour)) }
+  reports
+}
+
+test "an animal is with a herd from its first report there, however seldom it reports and wherever they go" (
+  route: Route,
+  stray: Other,
+  delay: u8,
+  others: [Other; 3],
+) {
+  arrival = 100 + Int(delay % 40)
+  own = stray.reports(hour => if hour < arrival { far } else { route.meters(hour) })
+  var reports = route.reports(others)
+  reports["Stray"] = own
+  shown = show(reports)
+  expect shown.braid.changes.map(change => change.kind) == [:reunion]
+  for hour in hours_from(own, arrival)[0]..=last_hour {
+    for name in shown.names { expect shown.group(name, hour) == shown.group("Home", hour) }
+  }
+
+  for hour in hours_from(own, 0).filter(hour => hour < arrival) {
+    expect shown.group("Stray", hour) != shown.group("Home", hour)
+  }
+}
+
+test "a collar that keeps with one of two groups is always with one of them, though they meet daily" (
+  calls: Calls,
+  others: [Other; 4],
+) {
+  shown = show(calls.reports(others))
+  for hour in 48..=last_hour {
+    sides = [shown.group("Home", hour), shown.group("Away", hour)]
+    for name in shown.names { expect sides.has(shown.group(name, hour)) }
+  }
 }
