@@ -8,6 +8,11 @@ pub data Gap { from: u32, to: u32 }
 
 pub fn Gap.hours(self) -> Int { Int(@to) - @from }
 
+// Returns this hour if the collar reports in it, or else the hour when it next does.
+pub fn Gap.next_report(self, hour: Size) -> Size {
+  if @from == hour { @from } else { @to }
+}
+
 // `positions` and the result are by hour, and then by collar.
 pub fn by_hour(positions: [List<Position>], collar_count: Size) -> List<List<Gap>> {
   end = u32(positions.size)

@@ -3,6 +3,7 @@
 import ./outlook { Hours, has_lasted, is_seen, lasts, meet_within, reports_away, reports_beside }
 import ./partition { Partition }
 import ./sightings { Sighting, Sightings }
+import ./stays { Stay, reports_twice_beside }
 
 // For each collar, a label that it shares with the rest of its group, or none if it's silent.
 pub type Groups = List<Size?>
@@ -118,10 +119,30 @@ spec fn are_meetings_shown(seen: Sightings, hour: Size, span: Hours, now: Groups
   }
 }
 
+// Between two reports from beside a host, a collar is in the host's group, wherever that goes. The
+// only exception is that it's with a companion who's shown apart from that group in the same time.
+spec fn are_stays_shown(seen: Sightings, hour: Size, span: Hours, now: Groups) -> Bool {
+  every collar in 0..now.size {
+    every host in 0..now.size {
+      gap = seen.gaps[hour][collar]
+      if gap.from <= hour < gap.to and reports_twice_beside(seen, collar, host, gap, span) {
+        are_together(now, collar, host) or any x in 0..now.size {
+          x != collar
+            and now[x] == now[collar]
+            and (reports_away(seen, x, host, gap.from, gap.to) or any y in 0..now.size {
+              now[y] == now[host] and overrules(seen, x, y, collar, host, hour, gap.from, gap.to)
+            })
+        }
+      }
+    }
+  }
+}
+
 pub spec fn follows_rules(seen: Sightings, span: Hours, hours: [Groups]) -> Bool {
   every hour in 0..hours.size {
     is_silence_listed(seen, hour, hours[hour])
       and are_meetings_shown(seen, hour, span, hours[hour])
+      and are_stays_shown(seen, hour, span, hours[hour])
       and if hour > 0 {
         are_splits_lasting(seen, hour, span, hours[hour - 1], hours[hour])
       }
@@ -199,6 +220,31 @@ spec fn Step.unites(self, sets: Partition, a: Size, b: Size) -> Bool {
     if has_lasted(@seen, a, b, :together, @hour, to, @span) {
       sets.are_joined(a, b) or @has_objectors(sets, a, b, @hour, to)
     }
+  }
+}
+
+spec fn Step.has_absentee(
+  self,
+  sets: Partition,
+  collar: Size,
+  host: Size,
+  from: Int,
+  to: Int,
+) -> Bool {
+  any x in 0..@before.size {
+    x != collar
+      and sets.are_joined(x, collar)
+      and @is_heard(x)
+      and reports_away(@seen, x, host, from, to)
+  }
+}
+
+spec fn Step.shows_stay(self, sets: Partition, collar: Size, host: Size) -> Bool {
+  gap = @seen.gaps[@hour][collar]
+  if reports_twice_beside(@seen, collar, host, gap, @span) {
+    sets.are_joined(collar, host)
+      or @has_absentee(sets, collar, host, gap.from, gap.to)
+      or @has_objectors(sets, collar, host, gap.from, gap.to)
   }
 }
 
@@ -471,6 +517,52 @@ fn Step.join_lasting_meetings(self, edit sets: Partition) {
   }
 }
 
+// A collar's stay says nothing of its companions, so it can't bring one that reports from
+// elsewhere.
+fn Step.is_companion_away(self, sets: Partition, collar: Size, host: Size, stay: Stay) -> Bool {
+  require sets.labels.size == @before.size, collar < @before.size, host < @before.size
+  require stay.to < @seen.hours.size
+  claim if result { @has_absentee(sets, collar, host, stay.from, stay.to) }
+
+  for x in 0..@before.size {
+    if x != collar
+        and sets.are_joined(x, collar)
+        and @is_heard(x)
+        and outlook.is_reported_away(@seen, x, host, stay.from, stay.to) {
+      return true
+    }
+  }
+
+  false
+}
+
+// This comes after the meetings that are seen at every hour, since a stay can fit two groups.
+fn Step.join_stays(self, edit sets: Partition) {
+  require sets.labels.size == @before.size
+  claim grew(old sets, sets)
+  claim every collar in 0..@before.size {
+    every host in 0..@before.size { @shows_stay(sets, collar, host) }
+  }
+
+  for collar in 0..@before.size {
+    if @gap(collar) == 1 { continue }
+    for host in 0..@before.size {
+      invariant grew(old sets, sets) and every x in 0..collar {
+        every y in 0..@before.size { @shows_stay(sets, x, y) }
+      }
+
+      invariant every y in 0..host { @shows_stay(sets, collar, y) }
+
+      if not sets.are_joined(collar, host)
+          and stays.at(@seen, collar, host, @hour, @span) is some(stay)
+          and not @is_meeting_overruled(sets, collar, host, stay.from, stay.to)
+          and not @is_companion_away(sets, collar, host, stay) {
+        sets.join(host, collar)
+      }
+    }
+  }
+}
+
 // Whether a collar that's heard again can go with another's set. It has to meet the other within
 // the chosen time, unless that whole set is between reports and may be near it already.
 fn Step.can_go_with(self, sets: Partition, collar: Size, other: Size) -> Bool {
@@ -526,6 +618,7 @@ fn regroup(seen: Sightings, hour: Size, span: Hours, last: [Size?]) -> Groups {
   claim is_silence_listed(seen, hour, result)
   claim are_splits_lasting(seen, hour, span, last, result)
   claim are_meetings_shown(seen, hour, span, result)
+  claim are_stays_shown(seen, hour, span, result)
 
   count = seen.collar_count
   before = List.filled_by(count, collar => if seen.hours[hour][collar] is :silent {
@@ -548,6 +641,7 @@ fn regroup(seen: Sightings, hour: Size, span: Hours, last: [Size?]) -> Groups {
   step.keep_doubtful_with_most(edit sets)
   step.undo_unseen_splits(edit sets)
   step.join_lasting_meetings(edit sets)
+  step.join_stays(edit sets)
   step.place_newly_heard(edit sets)
   List.filled_by(count, collar => if step.is_heard(collar) { sets.labels[collar] } else { none })
 }

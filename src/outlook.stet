@@ -128,14 +128,14 @@ pub fn is_reported_away(seen: Sightings, collar: Size, other: Size, from: Size, 
   false
 }
 
-// The hours of a collar's first and latest telling reports, since some hour.
-type Heard { first: Size, latest: Size }
+// The hours of a collar's first and latest reports that count, since some hour.
+pub data Heard { first: Size, latest: Size }
 
-fn heard_after(heard: Heard?, has_reported: Bool, hour: Size) -> Heard? {
+pub fn heard_after(heard: Heard?, has_reported: Bool, hour: Size) -> Heard? {
   if has_reported { Heard { first: heard?.first else hour, latest: hour } } else { heard }
 }
 
-fn covers(heard: Heard?, span: Int) -> Bool {
+pub fn covers(heard: Heard?, span: Int) -> Bool {
   heard is some(found) and found.latest - found.first >= span
 }
 

@@ -65,6 +65,23 @@ pub fn Sightings.is_telling(self, collar: Size, other: Size, hour: Size) -> Bool
   point.squared_distance(guess) >= reach * reach
 }
 
+// The collar reports at this hour, and is near wherever the other's estimate allows it to be.
+pub fn Sightings.is_surely_near(self, collar: Size, other: Size, hour: Size) -> Bool {
+  (@positions[hour][collar], @positions[hour][other])
+      is (:reported(point), :estimated(guess, doubt))
+    and doubt <= @near
+    and are_near(point, guess, @near - doubt)
+}
+
+// The collar reports at this hour, and isn't near where the other was last heard, or is next heard.
+pub fn Sightings.is_off_route(self, collar: Size, other: Size, hour: Size) -> Bool {
+  :reported(point) = @positions[hour][collar] else return false
+  gap = @gaps[hour][other]
+  not [gap.from, gap.to].any(end => {
+    end < @positions.size and are_near(point, @positions[end][other].point(), @near)
+  })
+}
+
 fn clusters_of(points: [Point?], near: Meters, escorts: Escorts) -> Partition {
   require points.size == escorts.by_collar.size
   claim result.labels.size == points.size

@@ -1,0 +1,122 @@
+// Whether a collar's reports keep coming from beside another animal. That's a meeting too, though
+// the collar's straight line is left behind whenever the two wander between its reports.
+import ./gaps { Gap }
+import ./outlook { Heard, Hours, covers, heard_after, relation_at }
+import ./sightings { Sightings }
+
+// The hours whose reports show a stay.
+pub data Stay { from: Size, to: Size }
+
+fn has_report_beside(seen: Sightings, collar: Size, host: Size, hour: Size) -> Bool {
+  hour < seen.hours.size
+    and seen.hours[hour][collar] is :reported(cluster)
+    and seen.hours[hour][host].cluster() == cluster
+}
+
+// Whether the two may be together at an hour when they seem apart. They may if the collar reports
+// beside the host on both sides of it. Or else no report at this hour may show them apart, and the
+// collar has to report beside the host again within the chosen time.
+fn may_be_with(seen: Sightings, collar: Size, host: Size, hour: Size, span: Hours) -> Bool {
+  if seen.is_telling(collar, host, hour) { return false }
+  gap = seen.gaps[hour][collar]
+  if seen.gaps[hour][host].hours() <= gap.hours()
+      and has_report_beside(seen, collar, host, gap.from)
+      and has_report_beside(seen, collar, host, gap.to) {
+    return true
+  }
+
+  not seen.is_telling(host, collar, hour)
+    and not seen.is_off_route(collar, host, hour)
+    and not seen.is_off_route(host, collar, hour)
+    and outlook.is_reported_beside(seen, collar, host, hour, span)
+}
+
+// Whether the report at one end of a collar's gap is beside the host, and not just beside a rough
+// estimate of it. Otherwise one report from the host could make a reunion.
+fn finds_host(seen: Sightings, collar: Size, host: Size, gap: Gap, end: Size) -> Bool {
+  has_report_beside(seen, collar, host, end)
+    and (seen.hours[end][host] is :reported(_)
+      or seen.gaps[end][host].hours() < gap.hours()
+      or seen.is_surely_near(collar, host, end))
+}
+
+// Whether two reports in a row show a stay by themselves.
+fn is_enough(seen: Sightings, collar: Size, host: Size, gap: Gap, span: Hours) -> Bool {
+  gap.hours() >= span
+    and finds_host(seen, collar, host, gap, gap.from)
+    and finds_host(seen, collar, host, gap, gap.to)
+}
+
+// The collar has two reports in a row, the chosen time apart or more, and both are from the host's
+// cluster. Neither is silent in between. The host is heard more often, or at the same two hours.
+pub spec fn reports_twice_beside(
+  seen: Sightings,
+  collar: Size,
+  host: Size,
+  gap: Gap,
+  span: Hours,
+) -> Bool {
+  gap.hours() >= max(span, 2)
+    and gap.to < seen.hours.size
+    and (every end in [gap.from, gap.to] {
+      seen.hours[end][collar] is :reported(_)
+        and outlook.is_seen(seen, collar, host, :together, end)
+        and (seen.hours[end][host] is :reported(_) or seen.gaps[end][host].hours() < gap.hours())
+    })
+    and every hour in gap.from..gap.to {
+      seen.gaps[hour][collar] == gap
+        and seen.gaps[hour][host].hours() <= gap.hours()
+        and (hour == gap.from or seen.hours[hour][collar] is :estimated(_))
+        and seen.hours[hour][host] is not :silent
+    }
+}
+
+// A stay begins as any meeting does, so the two have to seem together up to the collar's first
+// report. Unless two reports are enough, each collar has to report twice, the chosen time apart.
+fn starting_at(seen: Sightings, collar: Size, host: Size, from: Size, span: Hours) -> Stay? {
+  require collar < seen.collar_count, host < seen.collar_count, from < seen.hours.size
+  spec first = seen.gaps[from][collar]
+  claim if result is some(stay) { stay.from == from and stay.to < seen.hours.size }
+  claim if first.from == from and reports_twice_beside(seen, collar, host, first, span) {
+    result is some(stay) and stay.to <= first.to
+  }
+
+  var own: Heard? = none, hosts: Heard? = none
+  for hour in from..seen.hours.size {
+    invariant if first.from == from and reports_twice_beside(seen, collar, host, first, span) {
+      hour <= first.to and if hour > from { own?.first == from } else { own is none }
+    }
+
+    found = try relation_at(seen, collar, host, hour)
+    if found is :apart and (own is none or not may_be_with(seen, collar, host, hour, span)) {
+      return none
+    }
+
+    own = heard_after(own, has_report_beside(seen, collar, host, hour), hour)
+    hosts = heard_after(hosts, seen.hours[hour][host] is :reported(_), hour)
+    if covers(own, span)
+        and (covers(hosts, span)
+          or is_enough(seen, collar, host, seen.gaps[hour - 1][collar], span)) {
+      return Stay { from, to: hour }
+    }
+  }
+
+  none
+}
+
+// Returns a stay that's under way at this hour, since the collar's latest report, or begins now.
+pub inline fn at(seen: Sightings, collar: Size, host: Size, hour: Size, span: Hours) -> Stay? {
+  require collar < seen.collar_count, host < seen.collar_count, hour < seen.hours.size
+  spec gap = seen.gaps[hour][collar]
+  claim if result is some(stay) { stay.to < seen.hours.size }
+  claim if reports_twice_beside(seen, collar, host, gap, span) {
+    result is some(stay) and stay.from == gap.from and stay.to <= gap.to
+  }
+
+  if not has_report_beside(seen, collar, host, seen.gaps[hour][collar].next_report(hour)) {
+    return none
+  }
+
+  starting_at(seen, collar, host, seen.gaps[hour][collar].from, span)
+    else starting_at(seen, collar, host, hour, span)
+}
