@@ -202,7 +202,17 @@ test "a daily collar that's home before its side doesn't bring that side home" {
   reports["Daily"] = collar(24, hour => if hour == may(4, 0) { far } else { 0 })
   expect show(reports).changes() == [
     "Parting 3 May 2h: Away1 Away2 Daily | Home1 Home2 Home3",
-    "Reunion 5 May 18h: Away1 Away2 Daily | Home1 Home2 Home3",
+    "Parting 4 May 22h: Away1 Away2 | Daily",
+    "Reunion 4 May 22h: Daily | Home1 Home2 Home3",
+    "Reunion 5 May 18h: Away1 Away2 | Daily Home1 Home2 Home3",
+  ]
+
+  // If its side is less than the chosen time behind, that's no separation.
+  reports = herd(may(3, 2), may(5, 5))
+  reports["Daily"] = collar(24, hour => if hour == may(4, 0) { far } else { 0 })
+  expect show(reports).changes() == [
+    "Parting 3 May 2h: Away1 Away2 Daily | Home1 Home2 Home3",
+    "Reunion 5 May 6h: Away1 Away2 Daily | Home1 Home2 Home3",
   ]
 }
 

@@ -216,3 +216,24 @@ test "a collar that keeps with one of two groups is always with one of them, tho
     for name in shown.names { expect sides.has(shown.group(name, hour)) }
   }
 }
+
+test "a daily collar isn't kept from the herd by old companions that call between its reports" {
+  var reports = home_herd(hill_by_day)
+  add_callers(edit reports, may(4, 3))
+  reports["Daily"] = collar(24, hour => far_on([1, 2, 3], hour))
+  expect show(reports).changes()
+    == ["Parting 4 May 6h: Away1 Away2 | Daily", "Reunion 4 May 6h: Daily | Home1 Home2 Home3"]
+}
+
+test "a visitor to a wandering herd of daily collars doesn't bring its own group along" {
+  var reports = home_herd(hill_by_day, period: 24)
+  reports["Away"] = collar(24, _ => far, first: 12)
+  reports["Visitor"] =
+    collar(1, hour => if may(4, 0) <= hour <= may(5, 0) { hill_by_day(hour) } else { far })
+  expect show(reports).changes() == [
+    "Parting 4 May 0h: Away | Visitor",
+    "Reunion 4 May 0h: Home1 Home2 Home3 | Visitor",
+    "Parting 5 May 1h: Home1 Home2 Home3 | Visitor",
+    "Reunion 5 May 1h: Away | Visitor",
+  ]
+}
