@@ -237,3 +237,22 @@ test "a visitor to a wandering herd of daily collars doesn't bring its own group
     "Reunion 5 May 1h: Away | Visitor",
   ]
 }
+
+test "a collar that changes groups is with its new one, though the old one calls every day" (
+  calls: Calls,
+  mover: Other,
+  delay: u8,
+) {
+  arrival = 50 + Int(delay % 48)
+  own = mover.reports(hour => calls.meters(hour < arrival, hour))
+  var reports = calls.reports([])
+  reports["Mover"] = own
+  shown = show(reports)
+
+  // A separation has to last, so it may have to wait for the end of the next day's call.
+  for hour in hours_from(own, hours_from(own, arrival)[0] + 24) {
+    if calls.meters(true, hour) == far {
+      expect shown.group("Mover", hour) == shown.group("Home", hour)
+    }
+  }
+}
