@@ -59,13 +59,22 @@ test "bands, flows and changes tell the same story as the groups" (script: Scrip
 // This works from the story's own letters, and shares nothing with the code.
 test "an animal is shown leaving by itself only if it reported from elsewhere" (script: Script) {
   story = story_of(script)
-  for change in braid_of(story).changes {
+  found = braid_of(story).changes
+  for change in found {
     if change.kind is not :parting { continue }
     for side in change.sides {
       [collar] = side else continue
       own = story[collar][change.hour..].cut('.').0
       reported = List.filled_by(own.size, at => at).filter(at => own[at] is 'a'..='z')
-      expect reported.size >= 2 and reported[reported.size - 1] - reported[0] >= 2
+
+      // If it goes straight to other animals, its stay with them may have begun before it left.
+      if found.any(
+        other => other.kind is :reunion and other.hour == change.hour and other.involves(collar)
+      ) {
+        expect reported.size >= 1
+      } else {
+        expect reported.size >= 2 and reported[reported.size - 1] - reported[0] >= 2
+      }
     }
   }
 }

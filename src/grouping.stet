@@ -2,8 +2,8 @@
 // that begins in this hour lasts for the chosen time.
 import ./outlook { Hours, has_lasted, is_seen, lasts, meet_within, reports_away, reports_beside }
 import ./partition { Partition }
-import ./sightings { Sighting, Sightings }
-import ./stays { Stay, reports_twice_beside }
+import ./sightings { Sightings }
+import ./stays { Stay, keeps_beside, reports_twice_beside }
 
 // For each collar, a label that it shares with the rest of its group, or none if it's silent.
 pub type Groups = List<Size?>
@@ -27,7 +27,7 @@ spec fn report_together(seen: Sightings, a: Size, b: Size, hour: Size, span: Hou
 // The visitor stays with a third collar for the chosen time, and the other stays apart from that.
 spec fn is_visiting(seen: Sightings, visitor: Size, other: Size, hour: Size, span: Hours) -> Bool {
   any host in 0..seen.collar_count {
-    lasts(seen, visitor, host, :together, hour, span)
+    (keeps_beside(seen, visitor, host, hour, span) or keeps_beside(seen, host, visitor, hour, span))
       and lasts(seen, other, host, :apart, hour, span)
   }
 }
@@ -150,13 +150,13 @@ pub spec fn follows_rules(seen: Sightings, span: Hours, hours: [Groups]) -> Bool
 }
 
 // One hour to be decided. `before` has the groups of the hour before, less those now silent.
-// `shared_clusters` says where to look for a visitor's hosts.
+// `possible_hosts` says where to look for a visitor's hosts.
 type Step {
   seen: read Sightings,
   hour: Size,
   span: Hours,
   before: Groups,
-  shared_clusters: Map<Size, List<Size>>,
+  possible_hosts: List<List<Size>>,
 } where hour < seen.hours.size and before.size == seen.collar_count
 
 fn Step.is_heard(self, collar: Size) -> Bool { @seen.hours[@hour][collar] is not :silent }
@@ -296,24 +296,40 @@ fn Step.absence(self, a: Size, b: Size) -> Absence {
   if is_brief { :brief } else { :until(meeting) }
 }
 
-// An animal can visit another group for too short a time for its companion's reports to show that.
-// It has still left, if the companion stays apart from that group, and otherwise it would drag the
-// two together. Returns the hour by which that's known. A visit that's overruled doesn't count.
+// An animal can stay with another group though the reports are too few to show it apart from its
+// companion. It has still left, if the companion stays apart from that group, and otherwise it
+// would drag the two together, or be kept from its hosts. Returns the hour by which the better
+// heard of the two pairs shows that.
 fn Step.visit_known_by(self, visitor: Size, other: Size) -> Size? {
   require visitor < @before.size, other < @before.size
   claim if result is not none { is_visiting(@seen, visitor, other, @hour, @span) }
 
-  cluster = try @seen.hours[@hour][visitor].cluster()
-  for host in try @shared_clusters.get(cluster) {
-    if not are_together(@before, visitor, host)
-        and not @is_better_heard(other, host, visitor, host)
-        and @outlook(visitor, host, :together) is :lasts(known)
-        and @outlook(other, host, :apart) is :lasts(_) {
-      return known
+  if stays.has_report_beside(@seen, visitor, other, @seen.gaps[@hour][visitor].to) { return none }
+  for host in @possible_hosts[visitor] {
+    if not @is_near_now(other, host)
+        and (stays.at(@seen, visitor, host, @hour, @span) else @visit_seen_by(host, visitor, other))
+          is some(stay)
+        and @outlook(other, host, :apart) is :lasts(known) {
+      return if @is_better_heard(other, host, visitor, host) { known } else { stay.to }
     }
   }
 
   none
+}
+
+// The host's reports can show a visit too, if the visitor reports away from the other in that time,
+// and none of the host's companions reports away from the visitor.
+fn Step.visit_seen_by(self, host: Size, visitor: Size, other: Size) -> Stay? {
+  stay = try stays.at(@seen, host, visitor, @hour, @span)
+  if not outlook.is_reported_away(@seen, visitor, other, @hour, stay.to) { return none }
+  for x in 0..@before.size {
+    if are_together(@before, x, host)
+        and outlook.is_reported_away(@seen, x, visitor, stay.from, stay.to) {
+      return none
+    }
+  }
+
+  stay
 }
 
 // Returns the hour by which two animals are known to stay apart. With `must_move`, it isn't enough
@@ -602,15 +618,27 @@ fn Step.place_newly_heard(self, edit sets: Partition) {
   }
 }
 
-// Returns the members of each cluster that has collars from more than one group.
-fn shared_clusters(sightings: [Sighting], groups: Groups) -> Map<Size, List<Size>> {
-  var members = Map<Size, List<Size>>()
-  for collar, sighting in sightings {
-    members.get_or_insert(sighting.cluster() else continue, []).push(collar)
+// Returns, for each collar, those outside its group that it may be staying with.
+fn possible_hosts(seen: Sightings, hour: Size, groups: Groups) -> List<List<Size>> {
+  var hosts = List.filled(groups.size, List<Size>())
+  var found = Map<(Size, Size, Size), List<Size>>()  // Most collars in a group have the same ones.
+  for collar, group in groups {
+    next = seen.gaps[hour][collar].next_report(hour)
+    sightings = seen.hours.get(next) else continue
+    cluster = sightings[collar].cluster() else continue
+    beside = found.get_or_insert_by((group else continue, next, cluster), () => {
+      List
+        .filled_by(groups.size, host => Size(host))
+        .filter(host => groups[host] != group and sightings[host].cluster() == cluster)
+    })
+
+    for host in beside {
+      hosts[collar].push(host)
+      hosts[host].push(collar)
+    }
   }
 
-  members.retain((_, collars) => collars.any(collar => groups[collar] != groups[collars[0]]))
-  members
+  hosts
 }
 
 fn regroup(seen: Sightings, hour: Size, span: Hours, last: [Size?]) -> Groups {
@@ -627,14 +655,7 @@ fn regroup(seen: Sightings, hour: Size, span: Hours, last: [Size?]) -> Groups {
     last[collar]
   })
 
-  step = Step {
-    seen,
-    hour,
-    span,
-    shared_clusters: shared_clusters(seen.hours[hour], before),
-    before,
-  }
-
+  step = Step { seen, hour, span, possible_hosts: possible_hosts(seen, hour, before), before }
   var sets = Partition.new(count)
   step.keep_companions(edit sets)
   step.place_seldom_heard(edit sets)

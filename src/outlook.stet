@@ -23,7 +23,7 @@ pub spec fn is_seen(seen: Sightings, a: Size, b: Size, relation: Relation, hour:
 }
 
 // The collar has two telling reports from `from` to `to` that are `span` hours apart or more.
-spec fn reports_span(
+pub spec fn reports_span(
   seen: Sightings,
   collar: Size,
   other: Size,

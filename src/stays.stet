@@ -7,7 +7,7 @@ import ./sightings { Sightings }
 // The hours whose reports show a stay.
 pub data Stay { from: Size, to: Size }
 
-fn has_report_beside(seen: Sightings, collar: Size, host: Size, hour: Size) -> Bool {
+pub fn has_report_beside(seen: Sightings, collar: Size, host: Size, hour: Size) -> Bool {
   hour < seen.hours.size
     and seen.hours[hour][collar] is :reported(cluster)
     and seen.hours[hour][host].cluster() == cluster
@@ -71,18 +71,57 @@ pub spec fn reports_twice_beside(
     }
 }
 
+// The collar has two reports from the host's cluster, the chosen time apart. None of its reports up
+// to then shows it elsewhere, and neither is silent.
+spec fn is_stay(
+  seen: Sightings,
+  collar: Size,
+  host: Size,
+  from: Int,
+  to: Int,
+  span: Hours,
+) -> Bool {
+  outlook.reports_span(seen, collar, host, from, to, span)
+    and not outlook.reports_away(seen, collar, host, from, to)
+    and every hour in from..to + 1 {
+      seen.hours[hour][collar] is not :silent and seen.hours[hour][host] is not :silent
+    }
+}
+
+// There's a stay from this hour, or from the collar's latest report.
+pub spec fn keeps_beside(
+  seen: Sightings,
+  collar: Size,
+  host: Size,
+  hour: Size,
+  span: Hours,
+) -> Bool {
+  any to in 0..seen.hours.size {
+    is_stay(seen, collar, host, hour, to, span)
+      or is_stay(seen, collar, host, seen.gaps[hour][collar].from, to, span)
+  }
+}
+
 // A stay begins as any meeting does, so the two have to seem together up to the collar's first
 // report. Unless two reports are enough, each collar has to report twice, the chosen time apart.
 fn starting_at(seen: Sightings, collar: Size, host: Size, from: Size, span: Hours) -> Stay? {
   require collar < seen.collar_count, host < seen.collar_count, from < seen.hours.size
   spec first = seen.gaps[from][collar]
   claim if result is some(stay) { stay.from == from and stay.to < seen.hours.size }
+  claim if result is some(stay) { is_stay(seen, collar, host, from, stay.to, span) }
   claim if first.from == from and reports_twice_beside(seen, collar, host, first, span) {
     result is some(stay) and stay.to <= first.to
   }
 
   var own: Heard? = none, hosts: Heard? = none
   for hour in from..seen.hours.size {
+    invariant not outlook.reports_away(seen, collar, host, from, hour - 1)
+    invariant if own is some(heard) {
+      from <= heard.first <= heard.latest < hour
+        and seen.tells(collar, host, heard.first)
+        and seen.tells(collar, host, heard.latest)
+    }
+
     invariant if first.from == from and reports_twice_beside(seen, collar, host, first, span) {
       hour <= first.to and if hour > from { own?.first == from } else { own is none }
     }
@@ -109,6 +148,7 @@ pub inline fn at(seen: Sightings, collar: Size, host: Size, hour: Size, span: Ho
   require collar < seen.collar_count, host < seen.collar_count, hour < seen.hours.size
   spec gap = seen.gaps[hour][collar]
   claim if result is some(stay) { stay.to < seen.hours.size }
+  claim if result is not none { keeps_beside(seen, collar, host, hour, span) }
   claim if reports_twice_beside(seen, collar, host, gap, span) {
     result is some(stay) and stay.from == gap.from and stay.to <= gap.to
   }
