@@ -1,4 +1,4 @@
-import ./helpers { north }
+import ./helpers { north, sightings_in }
 
 // Takes each collar's meters north at each hour. Returns a letter for its cluster, or a dot.
 fn clusters(hours: [List<Int?>]) -> List<Text> {
@@ -51,4 +51,9 @@ test "silence never breaks up animals that keep their places" (animals: List<(u8
       }
     }
   }
+}
+
+test "two estimates that are near are in one cluster while their herd is elsewhere" {
+  hour = sightings_in(["abba", "aAAa", "aAAa"]).hours[1]
+  expect hour[1].cluster() == hour[2].cluster()
 }
