@@ -12,10 +12,46 @@ pub type Escorts {
   near: Int,
   pub readonly by_collar: List<Size?>,
 }
+  claim every collar in 0..@by_collar.size {
+    if @by_collar[collar] is some(escort) { escort != collar and escort < @by_collar.size }
+  }
 
-// The collar is between reports, and another is heard more often.
-pub spec fn may_have_escort(positions: [Position], gaps: [Gap], collar: Size) -> Bool {
-  positions[collar] is :estimated(_, _) and any gap in gaps { gap.hours() < gaps[collar].hours() }
+// The collar is between two reports, and the other was near it at both, and is heard more often.
+spec fn is_escort(
+  positions: [List<Position>],
+  hour: Size,
+  gaps: [Gap],
+  near: Int,
+  other: Size,
+  collar: Size,
+) -> Bool {
+  own = gaps[collar]
+  positions[hour][collar] is :estimated(_, _)
+    and gaps[other].hours() < own.hours()
+    and were_near(positions, own.from, collar, other, near)
+    and were_near(positions, own.to, collar, other, near)
+}
+
+spec fn were_near(positions: [List<Position>], hour: Int, a: Size, b: Size, near: Int) -> Bool {
+  hour < positions.size
+    and max(a, b) < positions[hour].size
+    and are_near(positions[hour][a].point(), positions[hour][b].point(), near)
+}
+
+// `other` is one of the collar's escorts, or the collar itself if it has none.
+pub spec fn stands_in(
+  positions: [List<Position>],
+  hour: Size,
+  gaps: [Gap],
+  near: Int,
+  other: Size,
+  collar: Size,
+) -> Bool {
+  if other == collar {
+    every each in 0..gaps.size { not is_escort(positions, hour, gaps, near, each, collar) }
+  } else {
+    other < gaps.size and is_escort(positions, hour, gaps, near, other, collar)
+  }
 }
 
 fn is_beside(positions: [Position], a: Size, b: Size, near: Int) -> Bool {
@@ -25,13 +61,18 @@ fn is_beside(positions: [Position], a: Size, b: Size, near: Int) -> Bool {
 // Of several escorts, this prefers one that's near the estimate, and then the best heard.
 fn find(positions: [List<Position>], hour: Size, gaps: [Gap], near: Int, collar: Size) -> Size? {
   require hour < positions.size, gaps.size == positions[hour].size, collar < gaps.size
-  claim if result is not none { may_have_escort(positions[hour], gaps, collar) }
+  claim result != collar and stands_in(positions, hour, gaps, near, result else collar, collar)
 
   own = gaps[collar]
   if positions[hour][collar] is not :estimated(_, _) or own.to == positions.size { return none }
 
   var best: (Bool, Int, Size)? = none
   for other, gap in gaps {
+    invariant match best {
+      some((_, _, found)) => found < other and is_escort(positions, hour, gaps, near, found, collar)
+      none => every done in 0..other { not is_escort(positions, hour, gaps, near, done, collar) }
+    }
+
     if gap.hours() >= own.hours() { continue }
 
     // With the best so far near the estimate, only a better heard one can replace it.
@@ -50,12 +91,15 @@ pub fn Escorts.new(positions: [List<Position>], hour: Size, gaps: [Gap], near: I
   require hour < positions.size, gaps.size == positions[hour].size
   claim result.by_collar.size == gaps.size
   claim every collar in 0..gaps.size {
-    if result.by_collar[collar] is not none { may_have_escort(positions[hour], gaps, collar) }
+    stands_in(positions, hour, gaps, near, result.stand_in(collar), collar)
   }
 
   by_collar = List.filled_by(gaps.size, collar => find(positions, hour, gaps, near, collar))
   Escorts { positions, gaps, near, by_collar }
 }
+
+// Returns the animal that the collar is taken to be with: its escort, or else itself.
+pub fn Escorts.stand_in(self, collar: Size) -> Size { @by_collar[collar] else collar }
 
 // Whether the collar's estimate may link the other to its escort. It may if one of its reports did,
 // or might have while the other was silent.

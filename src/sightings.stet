@@ -1,6 +1,6 @@
 // Who is near whom at each hour, before asking whether it lasts. A cluster is a chain of animals,
 // each within the chosen distance of the next, since a grazing herd is much wider than that.
-import ./escorts { Escorts, may_have_escort }
+import ./escorts { Escorts, stands_in }
 import ./gaps { Gap }
 import ./geo { Point, are_near }
 import ./partition { Partition }
@@ -85,16 +85,16 @@ pub fn Sightings.is_off_route(self, collar: Size, other: Size, hour: Size) -> Bo
 fn clusters_of(points: [Point?], near: Meters, escorts: Escorts) -> Partition {
   require points.size == escorts.by_collar.size
   claim result.labels.size == points.size
-  claim joins_near(result, points, near, escorts, points.size)
+  claim every a in 0..points.size {
+    every b in 0..a {
+      if are_near(points[a], points[b], near) { is_settled(result, escorts, a, b) }
+    }
+  }
 
   var clusters = Partition.new(points.size)
   for a in 0..points.size {
     for b in 0..a {
       invariant clusters.labels.size == points.size
-        and joins_near(clusters, points, near, escorts, a)
-      invariant every done in 0..b {
-        if must_link(points, near, escorts, a, done) { clusters.are_joined(a, done) }
-      }
 
       if not clusters.are_joined(a, b)
           and are_near(points[a], points[b], near)
@@ -107,25 +107,11 @@ fn clusters_of(points: [Point?], near: Meters, escorts: Escorts) -> Partition {
   clusters
 }
 
-spec fn must_link(points: [Point?], near: Meters, escorts: Escorts, a: Size, b: Size) -> Bool {
-  are_near(points[a], points[b], near)
-    and escorts.by_collar[a] is none
-    and escorts.by_collar[b] is none
-}
-
-// Among the first `count` collars, any two that must be linked are in one cluster.
-spec fn joins_near(
-  clusters: Partition,
-  points: [Point?],
-  near: Meters,
-  escorts: Escorts,
-  count: Int,
-) -> Bool {
-  every a in 0..count {
-    every b in 0..a {
-      if must_link(points, near, escorts, a, b) { clusters.are_joined(a, b) }
-    }
-  }
+// Two animals that are near are only in different clusters if an escort takes one of them
+// elsewhere.
+spec fn is_settled(clusters: Partition, escorts: Escorts, a: Size, b: Size) -> Bool {
+  (x, y) = (escorts.stand_in(a), escorts.stand_in(b))
+  clusters.are_joined(a, b) or ((x, y) != (a, b) and not clusters.are_joined(x, y))
 }
 
 // Guesses where a silent collar is now, by moving it as the nearest animal has moved.
@@ -157,25 +143,36 @@ fn held_by_silent(
   held
 }
 
-// Nobody's silence or report is made up or lost, and animals that are near are in one cluster,
-// unless one of them may be with an escort.
+// Nobody's silence or report is made up or lost, and animals that are near are in one cluster. If
+// one has an escort, or both do, that holds whenever those who stand in for them are in one
+// cluster.
 spec fn is_faithful(
   sightings: [Sighting],
-  positions: [Position],
+  season: [List<Position>],
+  hour: Size,
   gaps: [Gap],
   near: Meters,
 ) -> Bool {
-  sightings.size == positions.size and every a in 0..positions.size {
-    (sightings[a] is :silent) == (positions[a] is :silent)
-      and (sightings[a] is :reported(_)) == (positions[a] is :reported(_))
-      and every b in 0..a {
-        if are_near(positions[a].point(), positions[b].point(), near)
-            and not may_have_escort(positions, gaps, a)
-            and not may_have_escort(positions, gaps, b) {
-          sightings[a].cluster() == sightings[b].cluster()
+  positions = season[hour]
+  sightings.size == positions.size
+    and gaps.size == positions.size
+    and every a in 0..positions.size {
+      (sightings[a] is :silent) == (positions[a] is :silent)
+        and (sightings[a] is :reported(_)) == (positions[a] is :reported(_))
+        and every b in 0..a {
+          if are_near(positions[a].point(), positions[b].point(), near) {
+            sightings[a].cluster() == sightings[b].cluster() or any x in 0..positions.size {
+              any y in 0..positions.size {
+                stands_in(season, hour, gaps, near, x, a)
+                  and stands_in(season, hour, gaps, near, y, b)
+                  and (x != a or y != b)
+                  and x != y
+                  and (sightings[x] is :silent or sightings[x].cluster() != sightings[y].cluster())
+              }
+            }
+          }
         }
-      }
-  }
+    }
 }
 
 // When a link in a chain falls silent, the animals beyond it haven't left. So a silent collar keeps
@@ -189,7 +186,7 @@ fn sight_hour(
   near: Meters,
 ) -> List<Sighting> {
   require hour < season.size, gaps.size == season[hour].size
-  claim is_faithful(result, season[hour], gaps, near)
+  claim is_faithful(result, season, hour, gaps, near)
 
   positions = season[hour]
   heard = positions.map(position => position.point())
@@ -217,7 +214,7 @@ fn sight_hour(
 pub fn Sightings.new(positions: [List<Position>], collar_count: Size, near: Meters) -> Sightings {
   claim result.collar_count == collar_count and result.hours.size == positions.size
   claim every hour in 0..positions.size {
-    is_faithful(result.hours[hour], positions[hour], result.gaps[hour], near)
+    is_faithful(result.hours[hour], positions, hour, result.gaps[hour], near)
   }
 
   var points = List<Point?>(), hours = List<List<Sighting>>()

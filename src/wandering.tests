@@ -1,7 +1,10 @@
 // Ten days of a herd that wanders between some collars' reports, and of groups that meet briefly.
 // Near is 1 km, and a meeting has to last for 12 hours.
+import ./geo { are_near }
 import ./helpers { may_day }
 import ./reports { Report, Reports }
+import ./season { Season }
+import ./sightings { Sightings }
 import ./trips { Other, collar, far, last_hour, may, show }
 
 const hill = -3002  // Latitude 68.973, in meters north of home.
@@ -253,6 +256,25 @@ test "a collar that changes groups is with its new one, though the old one calls
   for hour in hours_from(own, hours_from(own, arrival)[0] + 24) {
     if calls.meters(true, hour) == far {
       expect shown.group("Mover", hour) == shown.group("Home", hour)
+    }
+  }
+}
+
+test "in a herd that wanders together, near animals are in one cluster, even between reports" (
+  route: Route,
+  others: [Other; 4],
+) {
+  season = Season.new(route.reports(others))
+  seen = Sightings.new(season.positions, season.names.size, 1000)
+  for hour, positions in season.positions {
+    // After its last report, a collar is taken to stay where it was, and not with the herd.
+    if seen.gaps[hour].any(gap => gap.to > last_hour) { break }
+    for a in 0..positions.size {
+      for b in 0..a {
+        if are_near(positions[a].point(), positions[b].point(), 1000) {
+          expect seen.hours[hour][a].cluster() == seen.hours[hour][b].cluster()
+        }
+      }
     }
   }
 }
