@@ -3,6 +3,7 @@
 // escort, and only links those that its own reports did.
 import ./gaps { Gap }
 import ./geo { are_near }
+import ./partition { Partition }
 import ./track { Position }
 
 // Each collar's escort at one hour. `positions` has the whole season, by hour and then by collar.
@@ -119,4 +120,13 @@ pub fn Escorts.can_link(self, a: Size, b: Size) -> Bool {
   claim if @by_collar[a] is none and @by_collar[b] is none { result }
 
   @by_collar[a] == b or @by_collar[b] == a or (@can_reach(a, b) and @can_reach(b, a))
+}
+
+// Whether two collars' stand-ins are in one cluster, or else theirs in turn. This ends, since an
+// escort is always heard more often.
+pub fn Escorts.lead_together(self, clusters: Partition, a: Size, b: Size) -> Bool {
+  claim if clusters.are_joined(@stand_in(a), @stand_in(b)) { result }
+
+  (x, y) = (@stand_in(a), @stand_in(b))
+  clusters.are_joined(x, y) or ((x, y) != (a, b) and @lead_together(clusters, x, y))
 }

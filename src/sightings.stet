@@ -91,20 +91,63 @@ fn clusters_of(points: [Point?], near: Meters, escorts: Escorts) -> Partition {
     }
   }
 
-  var clusters = Partition.new(points.size)
+  var clusters = Partition.new(points.size), refused = List<(Size, Size)>()
   for a in 0..points.size {
     for b in 0..a {
       invariant clusters.labels.size == points.size
+        and has_tried(clusters, refused, points, near, a)
+      invariant every pair in refused {
+        pair.1 < pair.0 < points.size
+          and (escorts.stand_in(pair.0), escorts.stand_in(pair.1)) != pair
+      }
 
-      if not clusters.are_joined(a, b)
-          and are_near(points[a], points[b], near)
-          and escorts.can_link(a, b) {
+      invariant every y in 0..b {
+        if are_near(points[a], points[y], near) { clusters.are_joined(a, y) or refused.has((a, y)) }
+      }
+
+      if not clusters.are_joined(a, b) and are_near(points[a], points[b], near) {
+        if escorts.can_link(a, b) { clusters.join(b, a) } else { refused.push((a, b)) }
+      }
+    }
+  }
+
+  // A link that was refused counts after all, if both animals are taken to be in the same cluster.
+  var has_grown = true
+  while has_grown {
+    invariant clusters.labels.size == points.size
+      and has_tried(clusters, refused, points, near, points.size)
+    invariant has_grown or every pair in refused { is_settled(clusters, escorts, pair.0, pair.1) }
+
+    has_grown = false
+    for at, (a, b) in refused {
+      invariant clusters.labels.size == points.size
+        and has_tried(clusters, refused, points, near, points.size)
+      invariant has_grown
+        or every pair in refused[..at] { is_settled(clusters, escorts, pair.0, pair.1) }
+
+      if not clusters.are_joined(a, b) and escorts.lead_together(clusters, a, b) {
         clusters.join(b, a)
+        has_grown = true
       }
     }
   }
 
   clusters
+}
+
+// Among the first `count` collars, any two that are near have been linked or refused.
+spec fn has_tried(
+  clusters: Partition,
+  refused: [(Size, Size)],
+  points: [Point?],
+  near: Meters,
+  count: Int,
+) -> Bool {
+  every a in 0..count {
+    every b in 0..a {
+      if are_near(points[a], points[b], near) { clusters.are_joined(a, b) or refused.has((a, b)) }
+    }
+  }
 }
 
 // Two animals that are near are only in different clusters if an escort takes one of them
