@@ -561,6 +561,7 @@ fn Step.join_stays(self, edit sets: Partition) {
   }
 
   for collar in 0..@before.size {
+    // A collar that's heard every hour has no straight line to be left behind on.
     if @gap(collar) == 1 { continue }
     for host in 0..@before.size {
       invariant grew(old sets, sets) and every x in 0..collar {

@@ -175,6 +175,8 @@ pub fn of(seen: Sightings, a: Size, b: Size, relation: Relation, from: Size, spa
   for hour in from..seen.hours.size {
     invariant every earlier in from..hour { is_seen(seen, a, b, relation, earlier) }
     invariant sums_up(heard_a, seen, a, b, from, hour) and sums_up(heard_b, seen, b, a, from, hour)
+
+    // This is why the hour that's returned is the first that shows it.
     invariant not (covers(heard_a, span) and covers(heard_b, span))
 
     found = relation_at(seen, a, b, hour) else return :unknown

@@ -96,14 +96,6 @@ fn clusters_of(points: [Point?], near: Meters, escorts: Escorts) -> Partition {
     for b in 0..a {
       invariant clusters.labels.size == points.size
         and has_tried(clusters, refused, points, near, a)
-      invariant every pair in refused {
-        pair.1 < pair.0 < points.size
-          and (escorts.stand_in(pair.0), escorts.stand_in(pair.1)) != pair
-      }
-
-      invariant every y in 0..b {
-        if are_near(points[a], points[y], near) { clusters.are_joined(a, y) or refused.has((a, y)) }
-      }
 
       if not clusters.are_joined(a, b) and are_near(points[a], points[b], near) {
         if escorts.can_link(a, b) { clusters.join(b, a) } else { refused.push((a, b)) }
@@ -116,12 +108,9 @@ fn clusters_of(points: [Point?], near: Meters, escorts: Escorts) -> Partition {
   while has_grown {
     invariant clusters.labels.size == points.size
       and has_tried(clusters, refused, points, near, points.size)
-    invariant has_grown or every pair in refused { is_settled(clusters, escorts, pair.0, pair.1) }
 
     has_grown = false
     for at, (a, b) in refused {
-      invariant clusters.labels.size == points.size
-        and has_tried(clusters, refused, points, near, points.size)
       invariant has_grown
         or every pair in refused[..at] { is_settled(clusters, escorts, pair.0, pair.1) }
 

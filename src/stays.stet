@@ -14,8 +14,10 @@ pub fn has_report_beside(seen: Sightings, collar: Size, host: Size, hour: Size) 
 }
 
 // Whether the two may be together at an hour when they seem apart. They may if the collar reports
-// beside the host on both sides of it. Or else no report at this hour may show them apart, and the
-// collar has to report beside the host again within the chosen time.
+// beside the host both before and after it, and the host is heard at least as often. They also may
+// if any report at this hour is on the other's route, and the collar is beside the host again
+// within the chosen time. That's how animals on different schedules look when they move on
+// together.
 fn may_be_with(seen: Sightings, collar: Size, host: Size, hour: Size, span: Hours) -> Bool {
   if seen.is_telling(collar, host, hour) { return false }
   gap = seen.gaps[hour][collar]
