@@ -278,3 +278,20 @@ test "in a herd that wanders together, near animals are in one cluster, even bet
     }
   }
 }
+
+test "no collar hides the parting of two groups that go on meeting every day" (
+  calls: Calls,
+  others: [Other; 4],
+) {
+  parting = 51 + Int(calls.arrival % 24) + calls.length % 11
+  var reports = calls.route.reports([])
+  reports["Away"] = collar(1, hour => calls.meters(hour >= parting, hour))
+  for at, other in others {
+    reports["{at}"] = other.reports(hour => calls.meters(other.goes and hour >= parting, hour))
+  }
+
+  shown = show(reports)
+  for hour in 0..=last_hour {
+    expect (shown.group("Home", hour) == shown.group("Away", hour)) == (hour < parting)
+  }
+}
