@@ -1,8 +1,9 @@
 # Notes
 
 ## Open questions
-- A collar that's heard again, or for the first time, can't be compared with a group whose collars are all between reports and on the move. It goes with that group if they all may have been where it was, and it meets them before reports show it apart, even after the chosen time. Is that "near"? Without it, daily collars in a migrating herd often start out alone.
-- If an animal visits another group, and none of its companions reports during the visit, nothing says whether they came too. Rules 2 and 4 then keep them all together, so the two groups are shown reuniting. Should the visit be hidden instead?
+- Two reports in a row can be beside only the straight line of an animal that's heard no more often, and which itself reports there just once. Is that two reports or one? It's taken as one, and so no reunion, unless that animal has barely moved. So in a moving herd of daily collars that report at different hours, a reunion can need a third report.
+- If a collar reports from a new group while its old companions are never away from that group for the chosen time, rules 2 and 8 clash. Rule 2 wins, so it stays with its companions until they are. Should it move at once?
+- Collars that report at different times of day can each be among the same better heard animals, and never near each other. They're shown as one herd that wanders. Two groups with one animal walking between them every day look the same. Does that happen?
 
 ## Rules that must always hold
 1. At any moment, each collar is in exactly one group, alone or listed as silent.
@@ -12,6 +13,8 @@
 5. A band with more collars is never drawn thinner than one with fewer.
 6. I can jump to every parting and reunion, and see who went with each side and where it was.
 7. I'm shown a reunion only when animals from its sides really came together.
+8. An animal whose reports keep coming from among a group is shown in that group, however seldom it reports and wherever the group goes in between.
+9. Two groups that meet for less than the chosen time are still shown as two.
 
 ## Other rules
 - The input is CSV, with a collar, a time, a latitude and a longitude on each row.
@@ -22,14 +25,18 @@
 - A collar is silent for the whole of a gap that's over three times its usual one at that time of year, or over 48 hours. `--silent-after` sets one limit for all instead.
 - It's also silent before its first report, and after its last unless the season ends before it's overdue.
 - A separation or a meeting is dated from its first hour, but is measured between reports. Each collar of a pair has to report twice in it, the chosen time apart, with no silence. So one that begins just before the end of the data isn't shown yet.
+- For a meeting, two reports in a row from just one collar are enough, if they're beside the same animals, the chosen time apart, with no silence. It's dated from when the collar's straight line reaches them, so no later than the first report.
+- A meeting isn't broken by where animals wander between two of a collar's reports from beside them, if they're heard at least as often. Nor is it broken by a report from where the other animal was last heard or is next heard, if that may have been there too, and the two are together again within the chosen time.
 - A report doesn't show a separation if the other animal, being between two reports, may have been there too.
 - One collar is heard more often than another, at some hour, if the gap between its reports there is shorter.
-- A meeting isn't shown while a pair in the two groups that's heard more often is still apart.
-- An animal that stays with another group for the chosen time has left its own, if one of its companions stays apart from that group.
-- If an animal that's heard more often was near a collar at both ends of a gap, the collar's straight line only links that animal to those that its reports did.
+- A meeting isn't shown while a pair in the two groups that's heard more often is still apart, or reports apart again before the meeting has lasted.
+- A collar whose reports fit two groups is with just one: the one that it's in, or either if it's alone. Its reports don't bring along a companion that reports from elsewhere.
+- An animal that stays with another group for the chosen time has left its own, if one of its companions stays apart from that group. If none of its companions reports during the visit, they're taken to have come too, so the two groups are shown reuniting.
+- If an animal that's heard more often was near a collar at both ends of a gap, the collar's straight line only links that animal to those that its reports did. The collar is still near any animal that's with that one, or is taken to be.
 - A seldom-heard collar that may be the link in a chain holds it through a wild report, unless the two parts move farther apart by the chosen distance, for the chosen time.
 - If a collar falls silent while it links two parts of a group, they stay one group until they move away from where it should be.
 - A collar that's heard again goes with the animals that it's near, or meets within the chosen time. Meeting them later doesn't count. Otherwise it's alone. Neither is a reunion or a parting.
+- A collar that's heard again, or for the first time, also counts as near a group whose collars are all between reports and may have been where it was. It has to meet them before reports show it apart, even if that's after the chosen time.
 - The largest side of a parting keeps the band's letter and color. A letter is used again after its band ends.
 - A parting or a reunion is placed where its second largest side was at that hour.
 - When a column covers many hours, it shows every band that was in any of them, at its size near the middle one.
