@@ -4,6 +4,7 @@ import ./changes { Change }
 import ./grouping { Groups }
 import ./outlook { Hours }
 import ./sightings { Sightings }
+import ./rules
 
 pub type Braid {
   pub readonly groups: List<Groups>,   // By hour.
@@ -12,7 +13,7 @@ pub type Braid {
 }
 
 pub fn Braid.new(seen: Sightings, span: Hours) -> Braid {
-  claim result.groups.size == seen.hours.size and grouping.follows_rules(seen, span, result.groups)
+  claim result.groups.size == seen.hours.size and rules.follows_rules(seen, span, result.groups)
 
   groups = grouping.by_hour(seen, span)
   Braid { changes: changes.all(groups), bands: Bands.new(groups, seen.collar_count), groups }

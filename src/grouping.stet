@@ -4,149 +4,13 @@ import ./outlook { Hours, has_lasted, is_seen, lasts, meet_within, reports_away,
 import ./partition { Partition }
 import ./sightings { Sightings }
 import ./stays { Stay, keeps_beside, reports_twice_beside }
+import ./rules
 
 // For each collar, a label that it shares with the rest of its group, or none if it's silent.
 pub type Groups = List<Size?>
 
 pub fn are_together(groups: [Size?], a: Size, b: Size) -> Bool {
   groups[a] is not none and groups[a] == groups[b]
-}
-
-// Each collar has one group, unless it's silent, and then it has none.
-spec fn is_silence_listed(seen: Sightings, hour: Size, groups: Groups) -> Bool {
-  groups.size == seen.collar_count and every collar in 0..groups.size {
-    (groups[collar] is none) == (seen.hours[hour][collar] is :silent)
-  }
-}
-
-// Each of the two reports from beside the other within the chosen time.
-spec fn report_together(seen: Sightings, a: Size, b: Size, hour: Size, span: Hours) -> Bool {
-  reports_beside(seen, a, b, hour, span) and reports_beside(seen, b, a, hour, span)
-}
-
-// The visitor stays with a third collar for the chosen time, and the other stays apart from that.
-spec fn is_visiting(seen: Sightings, visitor: Size, other: Size, hour: Size, span: Hours) -> Bool {
-  any host in 0..seen.collar_count {
-    (keeps_beside(seen, visitor, host, hour, span) or keeps_beside(seen, host, visitor, hour, span))
-      and lasts(seen, other, host, :apart, hour, span)
-  }
-}
-
-spec fn stay_apart(seen: Sightings, x: Size, y: Size, hour: Size, span: Hours) -> Bool {
-  lasts(seen, x, y, :apart, hour, span)
-    or is_visiting(seen, x, y, hour, span)
-    or is_visiting(seen, y, x, hour, span)
-}
-
-// The reports of x and y show them apart for the chosen time. That can only part a and b, if those
-// two seem to meet within it, when x and y are heard more often.
-spec fn shows_split(
-  seen: Sightings,
-  x: Size,
-  y: Size,
-  a: Size,
-  b: Size,
-  hour: Size,
-  span: Hours,
-) -> Bool {
-  stay_apart(seen, x, y, hour, span)
-    and if meet_within(seen, a, b, hour, span) {
-      seen.longer_gap(x, y, hour) < seen.longer_gap(a, b, hour)
-    }
-}
-
-// If two collars are parted, they don't report together again within the chosen time, and their two
-// groups hold a pair of former companions who show the split.
-spec fn are_splits_lasting(
-  seen: Sightings,
-  hour: Size,
-  span: Hours,
-  before: [Size?],
-  now: Groups,
-) -> Bool {
-  every a in 0..now.size {
-    every b in 0..a {
-      if are_together(before, a, b)
-          and now[a] is not none
-          and now[b] is not none
-          and now[a] != now[b] {
-        not report_together(seen, a, b, hour, span) and any x in 0..now.size {
-          any y in 0..now.size {
-            now[x] == now[a]
-              and now[y] == now[b]
-              and are_together(before, x, y)
-              and shows_split(seen, x, y, a, b, hour, span)
-          }
-        }
-      }
-    }
-  }
-}
-
-// Whatever a and b seem to do from `from` through `to`, x and y are heard more often. They're apart
-// at this hour, or one of their reports shows them apart in that time.
-spec fn overrules(
-  seen: Sightings,
-  x: Size,
-  y: Size,
-  a: Size,
-  b: Size,
-  hour: Size,
-  from: Int,
-  to: Int,
-) -> Bool {
-  seen.longer_gap(x, y, hour) < seen.longer_gap(a, b, hour)
-    and (is_seen(seen, x, y, :apart, hour)
-      or (is_seen(seen, x, y, :together, hour)
-        and (reports_away(seen, x, y, from, to) or reports_away(seen, y, x, from, to))))
-}
-
-// Collars that stay near each other for the chosen time are in one group, unless their two groups
-// hold a pair that overrules them before that time is up.
-spec fn are_meetings_shown(seen: Sightings, hour: Size, span: Hours, now: Groups) -> Bool {
-  every a in 0..now.size {
-    every b in 0..a {
-      every to in hour..seen.hours.size {
-        if has_lasted(seen, a, b, :together, hour, to, span) {
-          are_together(now, a, b) or any x in 0..now.size {
-            any y in 0..now.size {
-              now[x] == now[a] and now[y] == now[b] and overrules(seen, x, y, a, b, hour, hour, to)
-            }
-          }
-        }
-      }
-    }
-  }
-}
-
-// Between two reports from beside a host, a collar is in the host's group, wherever that goes. The
-// only exception is that it's with a companion who's shown apart from that group in the same time.
-spec fn are_stays_shown(seen: Sightings, hour: Size, span: Hours, now: Groups) -> Bool {
-  every collar in 0..now.size {
-    every host in 0..now.size {
-      gap = seen.gaps[hour][collar]
-      if gap.from <= hour < gap.to and reports_twice_beside(seen, collar, host, gap, span) {
-        are_together(now, collar, host) or any x in 0..now.size {
-          x != collar
-            and now[x] == now[collar]
-            and (reports_away(seen, x, host, gap.from, gap.to) or any y in 0..now.size {
-              now[y] == now[host] and overrules(seen, x, y, collar, host, hour, gap.from, gap.to)
-            })
-        }
-      }
-    }
-  }
-}
-
-pub spec fn follows_rules(seen: Sightings, span: Hours, hours: [Groups]) -> Bool {
-  every hour in 0..hours.size {
-    is_silence_listed(seen, hour, hours[hour])
-      and are_meetings_shown(seen, hour, span, hours[hour])
-      and are_stays_shown(seen, hour, span, hours[hour])
-      and if hour > 0 {
-        are_splits_lasting(seen, hour, span, hours[hour - 1], hours[hour])
-      }
-  }
 }
 
 // One hour to be decided. `before` has the groups of the hour before, less those now silent.
@@ -185,7 +49,7 @@ spec fn grew(earlier: Partition, later: Partition) -> Bool {
 }
 
 spec fn Step.keeps(self, sets: Partition, a: Size, b: Size) -> Bool {
-  if are_together(@before, a, b) and report_together(@seen, a, b, @hour, @span) {
+  if are_together(@before, a, b) and rules.report_together(@seen, a, b, @hour, @span) {
     sets.are_joined(a, b)
   }
 }
@@ -196,7 +60,7 @@ spec fn Step.has_witnesses(self, sets: Partition, a: Size, b: Size) -> Bool {
       sets.are_joined(x, a)
         and sets.are_joined(y, b)
         and are_together(@before, x, y)
-        and shows_split(@seen, x, y, a, b, @hour, @span)
+        and rules.shows_split(@seen, x, y, a, b, @hour, @span)
     }
   }
 }
@@ -210,7 +74,7 @@ spec fn Step.has_objectors(self, sets: Partition, a: Size, b: Size, from: Int, t
     any y in 0..@before.size {
       sets.are_joined(x, a)
         and sets.are_joined(y, b)
-        and overrules(@seen, x, y, a, b, @hour, from, to)
+        and rules.overrules(@seen, x, y, a, b, @hour, from, to)
     }
   }
 }
@@ -302,7 +166,7 @@ fn Step.absence(self, a: Size, b: Size) -> Absence {
 // heard of the two pairs shows that.
 fn Step.visit_known_by(self, visitor: Size, other: Size) -> Size? {
   require visitor < @before.size, other < @before.size
-  claim if result is not none { is_visiting(@seen, visitor, other, @hour, @span) }
+  claim if result is not none { rules.is_visiting(@seen, visitor, other, @hour, @span) }
 
   if stays.has_report_beside(@seen, visitor, other, @seen.gaps[@hour][visitor].to) { return none }
   for host in @possible_hosts[visitor] {
@@ -336,7 +200,7 @@ fn Step.visit_seen_by(self, host: Size, visitor: Size, other: Size) -> Stay? {
 // that their chain is broken, as it can be for days by one wild report from a seldom-heard link.
 fn Step.known_apart_by(self, x: Size, y: Size, must_move: Bool) -> Size? {
   require x < @before.size, y < @before.size
-  claim if result is not none { stay_apart(@seen, x, y, @hour, @span) }
+  claim if result is not none { rules.stay_apart(@seen, x, y, @hour, @span) }
 
   if @is_near_now(x, y) { return none }
   if @outlook(x, y, :apart) is :lasts(known)
@@ -644,10 +508,10 @@ fn possible_hosts(seen: Sightings, hour: Size, groups: Groups) -> List<List<Size
 
 fn regroup(seen: Sightings, hour: Size, span: Hours, last: [Size?]) -> Groups {
   require hour < seen.hours.size, last.size == seen.collar_count
-  claim is_silence_listed(seen, hour, result)
-  claim are_splits_lasting(seen, hour, span, last, result)
-  claim are_meetings_shown(seen, hour, span, result)
-  claim are_stays_shown(seen, hour, span, result)
+  claim rules.is_silence_listed(seen, hour, result)
+  claim rules.are_splits_lasting(seen, hour, span, last, result)
+  claim rules.are_meetings_shown(seen, hour, span, result)
+  claim rules.are_stays_shown(seen, hour, span, result)
 
   count = seen.collar_count
   before = List.filled_by(count, collar => if seen.hours[hour][collar] is :silent {
@@ -671,7 +535,7 @@ fn regroup(seen: Sightings, hour: Size, span: Hours, last: [Size?]) -> Groups {
 // Returns the groups at each hour.
 pub fn by_hour(seen: Sightings, span: Hours) -> List<Groups> {
   claim result.size == seen.hours.size
-  claim follows_rules(seen, span, result)
+  claim rules.follows_rules(seen, span, result)
 
   var hours = List<Groups>(), last: Groups = []
   last.grow_to(seen.collar_count, none)
@@ -679,7 +543,7 @@ pub fn by_hour(seen: Sightings, span: Hours) -> List<Groups> {
     invariant hours.size == hour
       and last.size == seen.collar_count
       and if hour > 0 { last == hours[hour - 1] }
-    invariant follows_rules(seen, span, hours)
+    invariant rules.follows_rules(seen, span, hours)
 
     last = regroup(seen, hour, span, last)
     hours.push(last)
