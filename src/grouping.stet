@@ -13,15 +13,18 @@ pub fn are_together(groups: [Size?], a: Size, b: Size) -> Bool {
   groups[a] is not none and groups[a] == groups[b]
 }
 
-// One hour to be decided. `before` has the groups of the hour before, less those now silent.
-// `possible_hosts` says where to look for a visitor's hosts.
+// One hour to be decided. `earlier` has the groups of each hour so far, and `before` has the last
+// of those, less the collars that are now silent. `possible_hosts` says where to look for a
+// visitor's hosts.
 type Step {
   seen: read Sightings,
   hour: Size,
   span: Hours,
+  earlier: [Groups],
   before: Groups,
   possible_hosts: List<List<Size>>,
-} where hour < seen.hours.size and before.size == seen.collar_count
+} where hour < seen.hours.size and earlier.size == hour and before.size == seen.collar_count
+  claim every groups in @earlier { groups.size == @seen.collar_count }
 
 fn Step.is_heard(self, collar: Size) -> Bool { @seen.hours[@hour][collar] is not :silent }
 
@@ -107,6 +110,7 @@ spec fn Step.shows_stay(self, sets: Partition, collar: Size, host: Size) -> Bool
   gap = @seen.gaps[@hour][collar]
   if reports_twice_beside(@seen, collar, host, gap, @span) {
     sets.are_joined(collar, host)
+      or rules.is_outdated(@seen, @earlier, collar, host)
       or @has_absentee(sets, collar, host, gap.from, gap.to)
       or @has_objectors(sets, collar, host, gap.from, gap.to)
   }
@@ -160,6 +164,30 @@ fn Step.absence(self, a: Size, b: Size) -> Absence {
   if is_brief { :brief } else { :until(meeting) }
 }
 
+// A stay that's under way was refused at its first report, or has been ended by a parting, if the
+// two are in different groups. It mustn't become a reunion just because a companion falls silent.
+fn Step.is_outdated(self, collar: Size, host: Size) -> Bool {
+  require collar < @before.size, host < @before.size
+  claim result == rules.is_outdated(@seen, @earlier, collar, host)
+
+  last = @earlier.last() else return false
+  if @is_near_now(collar, host) or are_together(last, collar, host) { return false }
+  for past in Size(@seen.gaps[@hour][collar].from)..@hour {
+    groups = @earlier[past]
+    if are_together(groups, collar, host)
+        or @seen.newly_silent[past + 1].any(other => are_together(groups, collar, other)) {
+      return true
+    }
+  }
+
+  false
+}
+
+inline fn Step.stay(self, collar: Size, host: Size) -> Stay? {
+  stay = try stays.at(@seen, collar, host, @hour, @span)
+  if @is_outdated(collar, host) { none } else { stay }
+}
+
 // An animal can stay with another group though the reports are too few to show it apart from its
 // companion. It has still left, if the companion stays apart from that group, and otherwise it
 // would drag the two together, or be kept from its hosts. Returns the hour by which the better
@@ -171,8 +199,7 @@ fn Step.visit_known_by(self, visitor: Size, other: Size) -> Size? {
   if stays.has_report_beside(@seen, visitor, other, @seen.gaps[@hour][visitor].to) { return none }
   for host in @possible_hosts[visitor] {
     if not @is_near_now(other, host)
-        and (stays.at(@seen, visitor, host, @hour, @span) else @visit_seen_by(host, visitor, other))
-          is some(stay)
+        and (@stay(visitor, host) else @visit_seen_by(host, visitor, other)) is some(stay)
         and @outlook(other, host, :apart) is :lasts(known) {
       return if @is_better_heard(other, host, visitor, host) { known } else { stay.to }
     }
@@ -184,7 +211,7 @@ fn Step.visit_known_by(self, visitor: Size, other: Size) -> Size? {
 // The host's reports can show a visit too, if the visitor reports away from the other in that time,
 // and none of the host's companions reports away from the visitor.
 fn Step.visit_seen_by(self, host: Size, visitor: Size, other: Size) -> Stay? {
-  stay = try stays.at(@seen, host, visitor, @hour, @span)
+  stay = try @stay(host, visitor)
   if not outlook.is_reported_away(@seen, visitor, other, @hour, stay.to) { return none }
   for x in 0..@before.size {
     if are_together(@before, x, host)
@@ -435,7 +462,7 @@ fn Step.join_stays(self, edit sets: Partition) {
       invariant every y in 0..host { @shows_stay(sets, collar, y) }
 
       if not sets.are_joined(collar, host)
-          and stays.at(@seen, collar, host, @hour, @span) is some(stay)
+          and @stay(collar, host) is some(stay)
           and not @is_meeting_overruled(sets, collar, host, stay.from, stay.to)
           and not @is_companion_away(sets, collar, host, stay) {
         sets.join(host, collar)
@@ -506,21 +533,50 @@ fn possible_hosts(seen: Sightings, hour: Size, groups: Groups) -> List<List<Size
   hosts
 }
 
-fn regroup(seen: Sightings, hour: Size, span: Hours, last: [Size?]) -> Groups {
-  require hour < seen.hours.size, last.size == seen.collar_count
-  claim rules.is_silence_listed(seen, hour, result)
-  claim rules.are_splits_lasting(seen, hour, span, last, result)
-  claim rules.are_meetings_shown(seen, hour, span, result)
-  claim rules.are_stays_shown(seen, hour, span, result)
+fn Step.groups(self, sets: Partition) -> Groups {
+  require sets.labels.size == @before.size
+  proved require every a in 0..@before.size {
+    every b in 0..a { @unites(sets, a, b) }
+  }
 
-  count = seen.collar_count
-  before = List.filled_by(count, collar => if seen.hours[hour][collar] is :silent {
+  claim rules.is_silence_listed(@seen, @hour, result)
+  claim every a in 0..result.size {
+    if @is_heard(a) { result[a] == sets.labels[a] }
+  }
+
+  claim rules.are_meetings_shown(@seen, @hour, @span, result)
+
+  List.filled_by(@before.size, collar => if @is_heard(collar) { sets.labels[collar] } else { none })
+}
+
+// Returns the groups of the hour that follows `earlier`.
+fn regroup(seen: Sightings, span: Hours, earlier: [Groups]) -> Groups {
+  require earlier.size < seen.hours.size
+  proved require every groups in earlier { groups.size == seen.collar_count }
+  claim rules.is_silence_listed(seen, earlier.size, result)
+  claim if earlier.last() is some(last) {
+    rules.are_splits_lasting(seen, earlier.size, span, last, result)
+  }
+
+  claim rules.are_meetings_shown(seen, earlier.size, span, result)
+  claim rules.are_stays_shown(seen, span, earlier, result)
+
+  (hour, count) = (earlier.size, seen.collar_count)
+  before = List.filled_by(count, collar => if hour == 0 or seen.hours[hour][collar] is :silent {
     none
   } else {
-    last[collar]
+    earlier[hour - 1][collar]
   })
 
-  step = Step { seen, hour, span, possible_hosts: possible_hosts(seen, hour, before), before }
+  step = Step {
+    seen,
+    hour,
+    span,
+    earlier,
+    possible_hosts: possible_hosts(seen, hour, before),
+    before,
+  }
+
   var sets = Partition.new(count)
   step.keep_companions(edit sets)
   step.place_seldom_heard(edit sets)
@@ -529,7 +585,7 @@ fn regroup(seen: Sightings, hour: Size, span: Hours, last: [Size?]) -> Groups {
   step.join_lasting_meetings(edit sets)
   step.join_stays(edit sets)
   step.place_newly_heard(edit sets)
-  List.filled_by(count, collar => if step.is_heard(collar) { sets.labels[collar] } else { none })
+  step.groups(sets)
 }
 
 // Returns the groups at each hour.
@@ -537,16 +593,12 @@ pub fn by_hour(seen: Sightings, span: Hours) -> List<Groups> {
   claim result.size == seen.hours.size
   claim rules.follows_rules(seen, span, result)
 
-  var hours = List<Groups>(), last: Groups = []
-  last.grow_to(seen.collar_count, none)
+  var hours = List<Groups>()
   for hour in 0..seen.hours.size {
-    invariant hours.size == hour
-      and last.size == seen.collar_count
-      and if hour > 0 { last == hours[hour - 1] }
-    invariant rules.follows_rules(seen, span, hours)
+    invariant hours.size == hour and rules.follows_rules(seen, span, hours)
 
-    last = regroup(seen, hour, span, last)
-    hours.push(last)
+    groups = regroup(seen, span, hours)
+    hours.push(groups)
   }
 
   hours

@@ -1,7 +1,7 @@
 // What the groups have to be, given who is near whom. grouping.stet is proved to follow all this.
 import ./grouping { Groups, are_together }
 import ./outlook { Hours, has_lasted, is_seen, lasts, meet_within, reports_away, reports_beside }
-import ./sightings { Sightings }
+import ./sightings { Sightings, falls_silent }
 import ./stays { keeps_beside, reports_twice_beside }
 
 // Each collar has one group, unless it's silent, and then it has none.
@@ -117,32 +117,54 @@ pub spec fn are_meetings_shown(seen: Sightings, hour: Size, span: Hours, now: Gr
   }
 }
 
+// The two are in different groups and different clusters, and the collar's latest report is too old
+// to reunite them. Since then they've been shown parting, or a companion that was keeping the
+// collar in its own group may have fallen silent. `earlier` has the groups of every hour before
+// this one.
+pub spec fn is_outdated(seen: Sightings, earlier: [Groups], collar: Size, host: Size) -> Bool {
+  hour = earlier.size
+  not is_seen(seen, collar, host, :together, hour)
+    and any past in seen.gaps[hour][collar].from..hour {
+      not are_together(earlier[hour - 1], collar, host)
+        and (are_together(earlier[past], collar, host) or any other in 0..seen.collar_count {
+          falls_silent(seen.hours, other, past + 1) and are_together(earlier[past], collar, other)
+        })
+    }
+}
+
 // Between two reports from beside a host, a collar is in the host's group, wherever that goes. The
-// only exception is that it's with a companion who's shown apart from that group in the same time.
-pub spec fn are_stays_shown(seen: Sightings, hour: Size, span: Hours, now: Groups) -> Bool {
+// exceptions are that it's with a companion who's shown apart from that group in the same time, or
+// that it has been until the first report became outdated.
+pub spec fn are_stays_shown(seen: Sightings, span: Hours, earlier: [Groups], now: Groups) -> Bool {
+  hour = earlier.size
   every collar in 0..now.size {
     every host in 0..now.size {
       gap = seen.gaps[hour][collar]
       if gap.from <= hour < gap.to and reports_twice_beside(seen, collar, host, gap, span) {
-        are_together(now, collar, host) or any x in 0..now.size {
-          x != collar
-            and now[x] == now[collar]
-            and (reports_away(seen, x, host, gap.from, gap.to) or any y in 0..now.size {
-              now[y] == now[host] and overrules(seen, x, y, collar, host, hour, gap.from, gap.to)
-            })
-        }
+        are_together(now, collar, host)
+          or is_outdated(seen, earlier, collar, host)
+          or any x in 0..now.size {
+            x != collar
+              and now[x] == now[collar]
+              and (reports_away(seen, x, host, gap.from, gap.to) or any y in 0..now.size {
+                now[y] == now[host] and overrules(seen, x, y, collar, host, hour, gap.from, gap.to)
+              })
+          }
       }
     }
   }
 }
 
+// `now` keeps every rule, as the groups of the hour after `earlier`.
+pub spec fn can_follow(seen: Sightings, span: Hours, earlier: [Groups], now: Groups) -> Bool {
+  hour = earlier.size
+  is_silence_listed(seen, hour, now)
+    and are_meetings_shown(seen, hour, span, now)
+    and are_stays_shown(seen, span, earlier, now)
+    and if hour > 0 { are_splits_lasting(seen, hour, span, earlier[hour - 1], now) }
+}
+
 pub spec fn follows_rules(seen: Sightings, span: Hours, hours: [Groups]) -> Bool {
-  every hour in 0..hours.size {
-    is_silence_listed(seen, hour, hours[hour])
-      and are_meetings_shown(seen, hour, span, hours[hour])
-      and are_stays_shown(seen, hour, span, hours[hour])
-      and if hour > 0 {
-        are_splits_lasting(seen, hour, span, hours[hour - 1], hours[hour])
-      }
-  }
+  (every groups in hours { groups.size == seen.collar_count })
+    and every hour in 0..hours.size { can_follow(seen, span, hours[..hour], hours[hour]) }
 }

@@ -22,14 +22,41 @@ pub type Sightings {
   pub readonly collar_count: Size,
   pub readonly hours: List<List<Sighting>>,
   pub readonly gaps: List<List<Gap>>,
+  pub readonly newly_silent: List<List<Size>>,  // Those who were heard the hour before.
   positions: List<List<Position>>,
   near: Meters,
 }
   where positions.size == hours.size,
+    newly_silent.size == hours.size,
     gaps.size == hours.size,
     every hour in hours { hour.size == collar_count },
     every hour in gaps { hour.size == collar_count },
     every hour in positions { hour.size == collar_count }
+  claim every hour in 0..@hours.size { lists_newly_silent(@newly_silent[hour], @hours, hour) }
+
+pub spec fn falls_silent(hours: [List<Sighting>], collar: Size, hour: Int) -> Bool {
+  0 < hour < hours.size
+    and collar < min(hours[hour - 1].size, hours[hour].size)
+    and hours[hour - 1][collar] is not :silent
+    and hours[hour][collar] is :silent
+}
+
+spec fn lists_newly_silent(collars: [Size], hours: [List<Sighting>], hour: Int) -> Bool {
+  every collar: Size { collars.has(collar) == falls_silent(hours, collar, hour) }
+}
+
+fn newly_silent_at(hours: [List<Sighting>], hour: Size) -> List<Size> {
+  claim lists_newly_silent(result, hours, hour)
+
+  var found = List<Size>()
+  for collar, sighting in hours[hour] {
+    if sighting is :silent and hour > 0 and hours[hour - 1][collar] is not :silent {
+      found.push(collar)
+    }
+  }
+
+  found
+}
 
 // A pair is as seldom heard as the more seldom of its collars.
 pub fn Sightings.longer_gap(self, a: Size, b: Size, hour: Size) -> Int {
@@ -256,5 +283,6 @@ pub fn Sightings.new(positions: [List<Position>], collar_count: Size, near: Mete
     hours.push(sight_hour(positions, hour, all_gaps[hour], edit points, near))
   }
 
-  Sightings { collar_count, hours, gaps: all_gaps, positions: copy positions, near }
+  newly_silent = List.filled_by(hours.size, hour => newly_silent_at(hours, hour))
+  Sightings { collar_count, hours, gaps: all_gaps, newly_silent, positions: copy positions, near }
 }

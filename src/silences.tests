@@ -1,0 +1,54 @@
+// Ten days of a herd in which one collar falls silent for a while. Near is 1 km, and a separation
+// or a meeting has to last for 12 hours.
+import ./reports { Report, Reports }
+import ./trips { collar, far, may, show }
+
+// An animal that's at home until an hour, and far from then on.
+fn leaver(period: Int, leaves: Int, first: Int = 0) -> List<Report> {
+  collar(period, hour => if hour >= leaves { far } else { 0 }, first)
+}
+
+// Three animals stay at home. Lead leaves on 3 May, and isn't heard from `from` through `to`.
+fn herd_with_lead(from: Int, to: Int) -> Reports {
+  var reports: Reports = Map()
+  for name in ["Home1", "Home2", "Home3"] { reports[name] = collar(1, _ => 0) }
+  reports["Lead"] = collar(1, hour => {
+    if from <= hour <= to { none } else if hour >= may(3, 1) { far } else { 0 }
+  })
+
+  reports
+}
+
+test "a daily collar isn't brought home by the silence of the animal that it left with" {
+  var reports = herd_with_lead(may(3, 14), may(3, 21))
+  reports["Late"] = leaver(3, may(3, 21))
+  reports["Daily"] = leaver(24, may(4, 0))
+  expect show(reports).changes() == [
+    "Parting 3 May 1h: Daily Lead | Home1 Home2 Home3 Late",
+    "Parting 3 May 19h: Home1 Home2 Home3 | Late",
+    "Reunion 3 May 22h: Daily | Late",
+  ]
+}
+
+test "a companion's silence doesn't move a daily collar to a group that's only there at night" {
+  // The two hourly collars meet for three hours around each of Daily's reports.
+  var reports: Reports = Map()
+  reports["Caller"] = collar(1, hour => if hour > 24 and (hour + 1) % 24 < 3 { 0 } else { far })
+  reports["Daily"] = collar(24, _ => 0)
+  reports["Home"] = collar(1, hour => if may(5, 8) <= hour <= may(5, 15) { none } else { 0 })
+  expect show(reports).changes() == []
+}
+
+test "a report from before two animals parted doesn't reunite them while they're still apart" {
+  // Daily is first put with Quiet, at home. Its reports are both beside Early, which has gone.
+  var reports: Reports = Map()
+  reports["Daily"] = leaver(24, may(4, 0))
+  reports["Early"] = leaver(3, may(3, 1))
+  reports["Home"] = collar(1, _ => 0)
+  reports["Quiet"] = collar(1, hour => {
+    if may(3, 5) <= hour <= may(3, 9) { none } else if hour >= may(3, 11) { far } else { 0 }
+  })
+
+  expect show(reports).changes().filter(change => change.starts_with("Reunion"))
+    == ["Reunion 3 May 11h: Early | Quiet", "Reunion 3 May 22h: Daily | Early Quiet"]
+}
