@@ -497,9 +497,17 @@ fn Step.place_newly_heard(self, edit sets: Partition) {
       continue
     }
 
+    // An animal may be about to come over from a group that stays away. That's no way into it.
+    distant = Set.of(
+      others
+        .filter(other => @outlook(collar, other, :apart) is :lasts(_))
+        .map(other => sets.labels[other])
+    )
     sizes = sets.sizes()
     met = others.filter(other => {
-      not sets.are_joined(collar, other) and @can_go_with(sets, collar, other)
+      not sets.are_joined(collar, other)
+        and (@is_near_now(collar, other) or not distant.has(sets.labels[other]))
+        and @can_go_with(sets, collar, other)
     })
 
     best = met.max_by(other => {

@@ -1,7 +1,7 @@
 // Ten days of a herd in which one collar falls silent for a while. Near is 1 km, and a separation
 // or a meeting has to last for 12 hours.
 import ./reports { Report, Reports }
-import ./trips { collar, far, may, show }
+import ./trips { Shown, collar, far, last_hour, may, show }
 
 // An animal that's at home until an hour, and far from then on.
 fn leaver(period: Int, leaves: Int, first: Int = 0) -> List<Report> {
@@ -17,6 +17,10 @@ fn herd_with_lead(from: Int, to: Int) -> Reports {
   })
 
   reports
+}
+
+fn reunions(reports: Reports) -> List<Text> {
+  show(reports).changes().filter(change => change.starts_with("Reunion"))
 }
 
 test "a daily collar isn't brought home by the silence of the animal that it left with" {
@@ -49,6 +53,24 @@ test "a report from before two animals parted doesn't reunite them while they're
     if may(3, 5) <= hour <= may(3, 9) { none } else if hour >= may(3, 11) { far } else { 0 }
   })
 
-  expect show(reports).changes().filter(change => change.starts_with("Reunion"))
+  expect reunions(reports)
     == ["Reunion 3 May 11h: Early | Quiet", "Reunion 3 May 22h: Daily | Early Quiet"]
+}
+
+test "a collar that's heard again far away isn't put at home by an animal that's about to come" {
+  var reports = herd_with_lead(may(3, 14), may(3, 17))
+  reports["Late"] = leaver(1, may(3, 21))
+  expect show(reports).changes() == [
+    "Parting 3 May 1h: Home1 Home2 Home3 Late | Lead",
+    "Parting 3 May 21h: Home1 Home2 Home3 | Late",
+    "Reunion 3 May 21h: Late | Lead",
+  ]
+}
+
+test "nor does it then bring its own companion home" {
+  var reports = herd_with_lead(may(3, 14), may(3, 17))
+  reports["Daily"] = leaver(24, may(4, 0))
+  reports["Late"] = leaver(3, may(4, 0))
+  reports["Later"] = leaver(3, may(4, 0), first: 1)
+  expect reunions(reports) == ["Reunion 4 May 0h: Daily Lead | Late Later"]
 }
