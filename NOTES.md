@@ -31,7 +31,8 @@
 - One collar is heard more often than another, at some hour, if the gap between its reports there is shorter.
 - A meeting isn't shown while a pair in the two groups that's heard more often is still apart, or reports apart again before the meeting has lasted.
 - A collar whose reports fit two groups is with just one: the one that it's in, or either if it's alone. Its reports don't bring along a companion that reports from elsewhere.
-- A collar's latest report can't reunite it with animals that it isn't near now, if it has been shown parting from them since, or one of its companions has fallen silent since. It stays where it's shown, alone if need be, until it's near them or reports again.
+- A collar's latest report can't reunite it with animals that it has since been shown parting from, until it's near them again.
+- When a collar falls silent, a companion that's between reports stays where it's shown, alone if need be. It makes no reunion until it next reports, or newly comes near the other side.
 - An animal that stays with another group for the chosen time has left its own, if one of its companions stays apart from that group. If none of its companions reports during the visit, they're taken to have come too, so the two groups are shown reuniting.
 - If an animal that's heard more often was near a collar at both ends of a gap, the collar's straight line only links that animal to those that its reports did. The collar is still near any animal that's with that one, or is taken to be.
 - A seldom-heard collar that may be the link in a chain holds it through a wild report, unless the two parts move farther apart by the chosen distance, for the chosen time.

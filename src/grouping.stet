@@ -85,7 +85,10 @@ spec fn Step.has_objectors(self, sets: Partition, a: Size, b: Size, from: Int, t
 spec fn Step.unites(self, sets: Partition, a: Size, b: Size) -> Bool {
   every to in @hour..@seen.hours.size {
     if has_lasted(@seen, a, b, :together, @hour, to, @span) {
-      sets.are_joined(a, b) or @has_objectors(sets, a, b, @hour, to)
+      sets.are_joined(a, b)
+        or rules.has_lost_witness(@seen, @earlier, a, b)
+        or rules.has_lost_witness(@seen, @earlier, b, a)
+        or @has_objectors(sets, a, b, @hour, to)
     }
   }
 }
@@ -110,7 +113,8 @@ spec fn Step.shows_stay(self, sets: Partition, collar: Size, host: Size) -> Bool
   gap = @seen.gaps[@hour][collar]
   if reports_twice_beside(@seen, collar, host, gap, @span) {
     sets.are_joined(collar, host)
-      or rules.is_outdated(@seen, @earlier, collar, host)
+      or rules.has_lost_witness(@seen, @earlier, collar, host)
+      or rules.have_parted(@seen, @earlier, collar, host)
       or @has_absentee(sets, collar, host, gap.from, gap.to)
       or @has_objectors(sets, collar, host, gap.from, gap.to)
   }
@@ -164,28 +168,43 @@ fn Step.absence(self, a: Size, b: Size) -> Absence {
   if is_brief { :brief } else { :until(meeting) }
 }
 
-// A stay that's under way was refused at its first report, or has been ended by a parting, if the
-// two are in different groups. It mustn't become a reunion just because a companion falls silent.
-fn Step.is_outdated(self, collar: Size, host: Size) -> Bool {
-  require collar < @before.size, host < @before.size
-  claim result == rules.is_outdated(@seen, @earlier, collar, host)
+// A meeting that was refused an hour ago mustn't become a reunion just because the collar that
+// showed the groups apart has fallen silent. So it waits for this collar's next report.
+fn Step.has_lost_witness(self, collar: Size, other: Size) -> Bool {
+  require collar < @before.size, other < @before.size
+  claim result == rules.has_lost_witness(@seen, @earlier, collar, other)
 
   last = @earlier.last() else return false
-  if @is_near_now(collar, host) or are_together(last, collar, host) { return false }
+  if are_together(last, collar, other) or @seen.have_just_met(collar, other, @hour) { return false }
   for past in Size(@seen.gaps[@hour][collar].from)..@hour {
     groups = @earlier[past]
-    if are_together(groups, collar, host)
-        or @seen.newly_silent[past + 1].any(other => are_together(groups, collar, other)) {
-      return true
-    }
+    is_lost = @seen.newly_silent[past + 1].any(lost => {
+      are_together(groups, lost, collar) or are_together(groups, lost, other)
+    })
+
+    if is_lost { return true }
   }
 
   false
 }
 
+fn Step.have_parted(self, collar: Size, other: Size) -> Bool {
+  require collar < @before.size, other < @before.size
+  claim result == rules.have_parted(@seen, @earlier, collar, other)
+
+  last = @earlier.last() else return false
+  if @is_near_now(collar, other) or are_together(last, collar, other) { return false }
+  for past in Size(@seen.gaps[@hour][collar].from)..@hour {
+    if are_together(@earlier[past], collar, other) { return true }
+  }
+
+  false
+}
+
+// Returns a stay, unless its first report has been overtaken by a parting or a silence.
 inline fn Step.stay(self, collar: Size, host: Size) -> Stay? {
   stay = try stays.at(@seen, collar, host, @hour, @span)
-  if @is_outdated(collar, host) { none } else { stay }
+  if @have_parted(collar, host) or @has_lost_witness(collar, host) { none } else { stay }
 }
 
 // An animal can stay with another group though the reports are too few to show it apart from its
@@ -417,7 +436,9 @@ fn Step.join_lasting_meetings(self, edit sets: Partition) {
 
       if not sets.are_joined(a, b)
           and @outlook(a, b, :together) is :lasts(known)
-          and not @is_meeting_overruled(sets, a, b, @hour, known) {
+          and not @is_meeting_overruled(sets, a, b, @hour, known)
+          and not @has_lost_witness(a, b)
+          and not @has_lost_witness(b, a) {
         sets.join(b, a)
       }
     }
@@ -506,7 +527,7 @@ fn Step.place_newly_heard(self, edit sets: Partition) {
     sizes = sets.sizes()
     met = others.filter(other => {
       not sets.are_joined(collar, other)
-        and (@is_near_now(collar, other) or not distant.has(sets.labels[other]))
+        and not distant.has(sets.labels[other])
         and @can_go_with(sets, collar, other)
     })
 
@@ -552,7 +573,7 @@ fn Step.groups(self, sets: Partition) -> Groups {
     if @is_heard(a) { result[a] == sets.labels[a] }
   }
 
-  claim rules.are_meetings_shown(@seen, @hour, @span, result)
+  claim rules.are_meetings_shown(@seen, @span, @earlier, result)
 
   List.filled_by(@before.size, collar => if @is_heard(collar) { sets.labels[collar] } else { none })
 }
@@ -566,7 +587,7 @@ fn regroup(seen: Sightings, span: Hours, earlier: [Groups]) -> Groups {
     rules.are_splits_lasting(seen, earlier.size, span, last, result)
   }
 
-  claim rules.are_meetings_shown(seen, earlier.size, span, result)
+  claim rules.are_meetings_shown(seen, span, earlier, result)
   claim rules.are_stays_shown(seen, span, earlier, result)
 
   (hour, count) = (earlier.size, seen.collar_count)

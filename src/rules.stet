@@ -99,42 +99,70 @@ pub spec fn overrules(
         and (reports_away(seen, x, y, from, to) or reports_away(seen, y, x, from, to))))
 }
 
+// The two were in different groups an hour ago, and haven't just come near each other. A companion
+// of either has fallen silent since the collar's latest report, and may have been all that showed
+// their groups apart. `earlier` has the groups of every hour before this one.
+pub spec fn has_lost_witness(
+  seen: Sightings,
+  earlier: [Groups],
+  collar: Size,
+  other: Size,
+) -> Bool {
+  hour = earlier.size
+  hour > 0
+    and not are_together(earlier[hour - 1], collar, other)
+    and not seen.have_just_met(collar, other, hour)
+    and any past in seen.gaps[hour][collar].from..hour {
+      any lost in 0..seen.collar_count {
+        falls_silent(seen.hours, lost, past + 1)
+          and (are_together(earlier[past], lost, collar)
+            or are_together(earlier[past], lost, other))
+      }
+    }
+}
+
 // Collars that stay near each other for the chosen time are in one group, unless their two groups
-// hold a pair that overrules them before that time is up.
-pub spec fn are_meetings_shown(seen: Sightings, hour: Size, span: Hours, now: Groups) -> Bool {
+// hold a pair that overrules them before that time is up, or did until one fell silent.
+pub spec fn are_meetings_shown(
+  seen: Sightings,
+  span: Hours,
+  earlier: [Groups],
+  now: Groups,
+) -> Bool {
+  hour = earlier.size
   every a in 0..now.size {
     every b in 0..a {
       every to in hour..seen.hours.size {
         if has_lasted(seen, a, b, :together, hour, to, span) {
-          are_together(now, a, b) or any x in 0..now.size {
-            any y in 0..now.size {
-              now[x] == now[a] and now[y] == now[b] and overrules(seen, x, y, a, b, hour, hour, to)
+          are_together(now, a, b)
+            or has_lost_witness(seen, earlier, a, b)
+            or has_lost_witness(seen, earlier, b, a)
+            or any x in 0..now.size {
+              any y in 0..now.size {
+                now[x] == now[a]
+                  and now[y] == now[b]
+                  and overrules(seen, x, y, a, b, hour, hour, to)
+              }
             }
-          }
         }
       }
     }
   }
 }
 
-// The two are in different groups and different clusters, and the collar's latest report is too old
-// to reunite them. Since then they've been shown parting, or a companion that was keeping the
-// collar in its own group may have fallen silent. `earlier` has the groups of every hour before
-// this one.
-pub spec fn is_outdated(seen: Sightings, earlier: [Groups], collar: Size, host: Size) -> Bool {
+// The two have been shown parting since the collar's latest report, and aren't near each other now.
+pub spec fn have_parted(seen: Sightings, earlier: [Groups], collar: Size, other: Size) -> Bool {
   hour = earlier.size
-  not is_seen(seen, collar, host, :together, hour)
+  not is_seen(seen, collar, other, :together, hour)
     and any past in seen.gaps[hour][collar].from..hour {
-      not are_together(earlier[hour - 1], collar, host)
-        and (are_together(earlier[past], collar, host) or any other in 0..seen.collar_count {
-          falls_silent(seen.hours, other, past + 1) and are_together(earlier[past], collar, other)
-        })
+      are_together(earlier[past], collar, other)
+        and not are_together(earlier[hour - 1], collar, other)
     }
 }
 
 // Between two reports from beside a host, a collar is in the host's group, wherever that goes. The
 // exceptions are that it's with a companion who's shown apart from that group in the same time, or
-// that it has been until the first report became outdated.
+// that it was until a silence, or at a parting from the host.
 pub spec fn are_stays_shown(seen: Sightings, span: Hours, earlier: [Groups], now: Groups) -> Bool {
   hour = earlier.size
   every collar in 0..now.size {
@@ -142,7 +170,8 @@ pub spec fn are_stays_shown(seen: Sightings, span: Hours, earlier: [Groups], now
       gap = seen.gaps[hour][collar]
       if gap.from <= hour < gap.to and reports_twice_beside(seen, collar, host, gap, span) {
         are_together(now, collar, host)
-          or is_outdated(seen, earlier, collar, host)
+          or has_lost_witness(seen, earlier, collar, host)
+          or have_parted(seen, earlier, collar, host)
           or any x in 0..now.size {
             x != collar
               and now[x] == now[collar]
@@ -159,7 +188,7 @@ pub spec fn are_stays_shown(seen: Sightings, span: Hours, earlier: [Groups], now
 pub spec fn can_follow(seen: Sightings, span: Hours, earlier: [Groups], now: Groups) -> Bool {
   hour = earlier.size
   is_silence_listed(seen, hour, now)
-    and are_meetings_shown(seen, hour, span, now)
+    and are_meetings_shown(seen, span, earlier, now)
     and are_stays_shown(seen, span, earlier, now)
     and if hour > 0 { are_splits_lasting(seen, hour, span, earlier[hour - 1], now) }
 }

@@ -63,6 +63,13 @@ pub fn Sightings.longer_gap(self, a: Size, b: Size, hour: Size) -> Int {
   max(@gaps[hour][a].hours(), @gaps[hour][b].hours())
 }
 
+// The two are in one cluster, and an hour ago they weren't, even with no escort to keep them apart.
+pub fn Sightings.have_just_met(self, a: Size, b: Size, hour: Size) -> Bool {
+  @hours[hour][a].cluster() == @hours[hour][b].cluster()
+    and @hours[hour - 1][a].cluster() != @hours[hour - 1][b].cluster()
+    and not are_near(@positions[hour - 1][a].point(), @positions[hour - 1][b].point(), @near)
+}
+
 // Returns how many times the chosen distance is between two collars, or none if either is silent.
 pub fn Sightings.links_between(self, a: Size, b: Size, hour: Size) -> F64? {
   here = try @positions[hour][a].point()

@@ -74,3 +74,62 @@ test "nor does it then bring its own companion home" {
   reports["Later"] = leaver(3, may(4, 0), first: 1)
   expect reunions(reports) == ["Reunion 4 May 0h: Daily Lead | Late Later"]
 }
+
+test "the silence doesn't bring a daily collar home through another's reports from beside it" {
+  var reports = herd_with_lead(may(3, 14), may(3, 17))
+  reports["Daily"] = leaver(24, may(4, 0))
+  reports["Guest"] = leaver(24, may(4, 0), first: 1)
+  reports["Late"] = leaver(3, may(4, 0))
+  expect reunions(reports) == ["Reunion 4 May 0h: Daily Lead | Guest Late"]
+}
+
+fn is_at_home(shown: Shown, name: Str, hour: Int) -> Bool {
+  shown.group(name, hour) == shown.group("Home1", hour)
+}
+
+// An animal that follows Lead half a day to a day later, and how often it reports.
+data Follower { schedule: u8, first: u8, haste: u8 }
+
+fn Follower.leaves(self) -> Int { may(4, 0) - @haste % 11 }
+
+fn Follower.period(self) -> Int { [3, 1, 2, 6, 12, 24][@schedule % 6] }
+
+fn Follower.reports(self) -> List<Report> { leaver(@period(), @leaves(), Int(@first) % @period()) }
+
+// It's far, or its straight line is on the way and will be there within the chosen time.
+fn Follower.has_set_out(self, hour: Int) -> Bool {
+  next_report = hour + (Int(@first) - hour).floor_mod(@period())
+  @leaves() <= if @period() <= 12 { next_report } else { hour }
+}
+
+test "no silence brings an animal that has left back to the home group, whoever follows it" (
+  followers: [Follower; 2],
+  start: u8,
+  length: u8,
+) {
+  from = may(3, 14) + start % 10
+  var reports = herd_with_lead(from, from + 3 + length % 30)
+  reports["Daily"] = leaver(24, may(4, 0))
+  for at, follower in followers { reports["{at}"] = follower.reports() }
+
+  shown = show(reports)
+  for hour in may(3, 2)..=last_hour {
+    // A follower can't part from the next while that's less than the chosen time behind. Until it
+    // can, it ties the animals that it has reached to those at home (NOTES.md).
+    is_tied = [0, 1].any(at => followers[at].has_set_out(hour) and is_at_home(shown, "{at}", hour))
+    if is_tied { continue }
+
+    expect not is_at_home(shown, "Lead", hour)
+    for name in shown.names {
+      expect is_at_home(shown, name, hour - 1) or not is_at_home(shown, name, hour)
+    }
+  }
+}
+
+test "nor does it when that other collar has only been taken to be elsewhere until now" {
+  var reports = herd_with_lead(may(3, 19), may(3, 22))
+  reports["Daily"] = leaver(24, may(4, 0))
+  reports["Guest"] = leaver(24, may(4, 0), first: 1)
+  reports["Late"] = leaver(3, may(4, 0), first: 2)
+  expect reunions(reports) == ["Reunion 4 May 2h: Daily Lead | Guest Late"]
+}
