@@ -13,17 +13,63 @@ pub fn Gap.next_report(self, hour: Size) -> Size {
   if @from == hour { @from } else { @to }
 }
 
+spec fn has_report(positions: [List<Position>], collar: Size, hour: Int) -> Bool {
+  0 <= hour < positions.size and positions[hour].get(collar) is some(:reported(_))
+}
+
+// The gap holds this hour. It has a report or an end of the season at each end, and none inside.
+pub spec fn Gap.is_around(self, positions: [List<Position>], collar: Size, hour: Int) -> Bool {
+  @from <= hour < @to <= positions.size
+    and (@from == 0 or has_report(positions, collar, @from))
+    and (@to == positions.size or has_report(positions, collar, @to))
+    and every inside in @from + 1..@to { not has_report(positions, collar, inside) }
+}
+
+pub spec fn are_right(gaps: [List<Gap>], positions: [List<Position>], collar_count: Size) -> Bool {
+  gaps.size == positions.size and every hour in 0..gaps.size {
+    gaps[hour].size == collar_count
+      and every collar in 0..collar_count { gaps[hour][collar].is_around(positions, collar, hour) }
+  }
+}
+
+fn starting_at(positions: [List<Position>], collar: Size, from: Size) -> Gap {
+  require from < positions.size
+  claim result.from == from
+  claim if from == 0 or has_report(positions, collar, from) {
+    result.is_around(positions, collar, from)
+  }
+
+  var to = from + 1
+  while to < positions.size and positions[to][collar] is not :reported(_) {
+    invariant every inside in from + 1..to { not has_report(positions, collar, inside) }
+
+    to += 1
+  }
+
+  Gap { from: u32(from), to: u32(to) }
+}
+
 // `positions` and the result are by hour, and then by collar.
 pub fn by_hour(positions: [List<Position>], collar_count: Size) -> List<List<Gap>> {
-  end = u32(positions.size)
-  var gaps = List.filled(end, List.filled(collar_count, Gap { from: 0, to: end }))
-  for collar in 0..collar_count {
-    var from: u32 = 0
-    for to in 1..=end {
-      if to < end and positions[to][collar] is not :reported(_) { continue }
-      for hour in from..to { gaps[hour][collar] = Gap { from, to } }
-      from = to
+  claim are_right(result, positions, collar_count)
+
+  var gaps = List<List<Gap>>()
+  for hour in 0..positions.size {
+    invariant gaps.size == hour and every done in 0..hour {
+      gaps[done].size == collar_count and every collar in 0..collar_count {
+        gaps[done][collar].is_around(positions, collar, done)
+      }
     }
+
+    now = List.filled_by(collar_count, collar => {
+      if hour > 0 and gaps[hour - 1][collar].to > hour {
+        gaps[hour - 1][collar]
+      } else {
+        starting_at(positions, collar, hour)
+      }
+    })
+
+    gaps.push(now)
   }
 
   gaps

@@ -23,8 +23,8 @@ pub type Sightings {
   pub readonly hours: List<List<Sighting>>,
   pub readonly gaps: List<List<Gap>>,
   pub readonly newly_silent: List<List<Size>>,  // Those who were heard the hour before.
-  positions: List<List<Position>>,
-  near: Meters,
+  pub readonly positions: List<List<Position>>,
+  pub readonly near: Meters,
 }
   where positions.size == hours.size,
     newly_silent.size == hours.size,
@@ -32,6 +32,7 @@ pub type Sightings {
     every hour in hours { hour.size == collar_count },
     every hour in gaps { hour.size == collar_count },
     every hour in positions { hour.size == collar_count }
+  claim gaps.are_right(@gaps, @positions, @collar_count)
   claim every hour in 0..@hours.size { lists_newly_silent(@newly_silent[hour], @hours, hour) }
 
 pub spec fn falls_silent(hours: [List<Sighting>], collar: Size, hour: Int) -> Bool {
@@ -279,6 +280,7 @@ fn sight_hour(
 // `positions` is by hour, and then by collar.
 pub fn Sightings.new(positions: [List<Position>], collar_count: Size, near: Meters) -> Sightings {
   claim result.collar_count == collar_count and result.hours.size == positions.size
+  claim result.positions == positions and result.near == near
   claim every hour in 0..positions.size {
     is_faithful(result.hours[hour], positions, hour, result.gaps[hour], near)
   }
