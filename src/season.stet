@@ -33,7 +33,33 @@ fn name_order(name: Str) -> (Text, Int, Text) {
   (text_search.fold(name[..name.size - digits]), digits, name)
 }
 
+spec fn track_of(positions: [List<Position>], collar: Int) -> [Position] {
+  positions.map(hour => hour.get(collar) else :silent)
+}
+
+fn add_track(edit positions: List<List<Position>>, added: [Position]) {
+  require added.size == positions.size
+  claim positions.size == added.size
+    and every hour, position in added { positions[hour] == (old positions)[hour] + [position] }
+
+  for hour, position in added { positions[hour].push(position) }
+}
+
 pub fn Season.new(reports: Reports, silent_after: Int? = none) -> Season {
+  // Every collar is there once, and its own reports decide when it's silent.
+  claim if succeeds { is_permutation(result.names, reports.keys()) }
+  claim if succeeds {
+    every collar, name in result.names {
+      reports.get(name) is some(own)
+        and track.fits_reports(
+          track_of(result.positions, collar),
+          own,
+          result.first_hour,
+          silent_after,
+        )
+    }
+  }
+
   times = reports.values().flat_map(collar => collar.map(report => report.time))
   earliest = times.min() else fail Unusable.no_positions
   latest = times.max() else fail Unusable.no_positions
@@ -42,11 +68,19 @@ pub fn Season.new(reports: Reports, silent_after: Int? = none) -> Season {
   (first, last) = (track.nearest_hour(earliest), track.nearest_hour(latest))
   names = reports.keys().sorted_by(name => name_order(name))
   var positions = List.filled(last - first + 1, List<Position>())
-  for name in names {
-    collar = reports.get(name) else panic("the names are the keys")
-    for hour, position in track.hourly(collar, first, last, silent_after) {
-      positions[hour].push(position)
+  for collar, name in names {
+    invariant positions.size == last - first + 1 and every hour in positions { hour.size == collar }
+    invariant every done in 0..collar {
+      reports.get(names[done]) is some(own)
+        and track.fits_reports(track_of(positions, done), own, first, silent_after)
     }
+
+    own = reports.get(name) else panic("the names are the keys")
+    added = track.hourly(own, first, last, silent_after)
+    spec before = positions
+    add_track(edit positions, added)
+    prove track_of(positions, collar) == added
+    prove every done in 0..collar { track_of(positions, done) == track_of(before, done) }
   }
 
   Season { names, positions, first_hour: first }

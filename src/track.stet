@@ -21,14 +21,113 @@ const gaps_on_each_side = 5
 const longest_usual_gap = 48
 
 // Hours are counted from the start of 1970.
-pub fn nearest_hour(time: Moment) -> Int { (time.seconds() + 1800).floor_div(3600) }
+pub fn nearest_hour(time: Moment) -> Int {
+  claim -1800 <= time.seconds() - result * 3600 < 1800
+
+  (time.seconds() + 1800).floor_div(3600)
+}
 
 pub fn time_of_hour(hour: Int) -> Moment { Moment.from_seconds(hour * 3600) }
 
 fn hours_between(from: Moment, to: Moment) -> F64 { (to - from).float_seconds() / 3600.0 }
 
+spec fn has_report(reports: [Report], hour: Int) -> Bool {
+  any report in reports { nearest_hour(report.time) == hour }
+}
+
+// `hours` has each hour with a report once, in order.
+spec fn are_report_hours(hours: [Int], reports: [Report]) -> Bool {
+  (every a in 0..hours.size {
+    every b in a + 1..hours.size { hours[a] < hours[b] }
+  })
+    and (every hour in hours { has_report(reports, hour) })
+    and every report in reports { hours.has(nearest_hour(report.time)) }
+}
+
+spec fn gaps_between(hours: [Int], from: Int, to: Int) -> [Int] {
+  range_list(from, to).map(at => hours[at + 1] - hours[at])
+}
+
+// It's no silence if the next report comes `wait` hours after the one at `index`. Unless the herder
+// has set a limit, that's at most 48 hours, and at most three times as long as most gaps nearby.
+spec fn is_in_time(hours: [Int], index: Int, wait: Int, silent_after: Int?) -> Bool {
+  if silent_after is some(limit) { return wait <= limit }
+  nearby = gaps_between(hours, max(index - 5, 0), min(index + 6, hours.size - 1))
+  if nearby.size == 0 { return wait <= 1 }
+  wait <= 48 and nearby.count(gap => wait <= gap * 3) * 2 > nearby.size
+}
+
+// A collar is silent before its first report, and for the whole of each gap that's too long. For
+// its last gap, the hour after the season stands in for a report.
+spec fn shows_silences(
+  positions: [Position],
+  hours: [Int],
+  first: Int,
+  silent_after: Int?,
+) -> Bool {
+  end = first + positions.size
+  every at in 0..positions.size {
+    hour = first + at
+    (positions[at] is :reported(_)) == hours.has(hour)
+      and (if hour < (hours.first() else end) { positions[at] is :silent })
+      and every index in 0..hours.size {
+        next = hours.get(index + 1) else end
+        if hours[index] < hour < next {
+          (positions[at] is :silent)
+            == not is_in_time(hours, index, next - hours[index], silent_after)
+        }
+      }
+  }
+}
+
+// One collar's positions, from the hour `first`, are reported and silent just when they should be.
+pub spec fn fits_reports(
+  positions: [Position],
+  reports: [Report],
+  first: Int,
+  silent_after: Int?,
+) -> Bool {
+  any hours: List<Int> {
+    are_report_hours(hours, reports) and shows_silences(positions, hours, first, silent_after)
+  }
+}
+
+// Whatever its schedule, a collar that stops is never left standing where it was last heard.
+pub proof fn old_reports_give_no_position(
+  positions: [Position],
+  reports: [Report],
+  first: Int,
+  silent_after: Int?,
+  at: Size,
+) {
+  require fits_reports(positions, reports, first, silent_after), at < positions.size
+  claim if positions[at] is :estimated(_, _) {
+    any report in reports {
+      0 < first + at - nearest_hour(report.time) < (silent_after else 48)
+    }
+  }
+
+  prove every hours: List<Int> {
+    if are_report_hours(hours, reports)
+        and shows_silences(positions, hours, first, silent_after)
+        and positions[at] is :estimated(_, _) {
+      any report in reports {
+        0 < first + at - nearest_hour(report.time) < (silent_after else 48)
+      }
+    }
+  } by {
+    if hours.find_last_where(hour => hour <= first + at) is some(index) {
+      prove hours[index] < first + at < (hours.get(index + 1) else (first + positions.size))
+      prove first + at - hours[index] < (silent_after else 48)
+      prove has_report(reports, hours[index])
+    }
+  }
+}
+
 // Keeps the report that's nearest to each hour, in order.
 fn one_per_hour(reports: [Report]) -> List<Report> {
+  claim are_report_hours(result.map(report => nearest_hour(report.time)), reports)
+
   var kept = reports.sorted_by(report => {
     hour = nearest_hour(report.time)
     (hour, (report.time - time_of_hour(hour)).ms().abs())
@@ -38,16 +137,45 @@ fn one_per_hour(reports: [Report]) -> List<Report> {
   kept
 }
 
+proof fn median_speaks_for_most(gaps: [Int], wait: Int) {
+  require gaps.size > 0,
+    every a in 0..gaps.size {
+      every b in a..gaps.size { gaps[a] <= gaps[b] }
+    }
+
+  claim (wait <= gaps[(gaps.size - 1) / 2] * 3)
+    == (gaps.count(gap => wait <= gap * 3) * 2 > gaps.size)
+
+  middle = (gaps.size - 1) / 2
+  if wait <= gaps[middle] * 3 {
+    prove gaps[middle..].count(gap => wait <= gap * 3) == gaps.size - middle
+  } else {
+    prove gaps[..middle + 1].count(gap => wait <= gap * 3) == 0
+  }
+}
+
 // Returns the most hours that may pass after the report at `index` without the collar being silent.
 // It goes by the gaps nearby, since herders change a collar's schedule with the season.
 fn longest_gap(hours: [Int], index: Size) -> Int {
+  claim every wait: Int { (wait <= result) == is_in_time(hours, index, wait, none) }
+
   var gaps = List<Int>()
   for at in max(index - gaps_on_each_side, 0)..min(index + gaps_on_each_side + 1, hours.size - 1) {
+    invariant gaps == gaps_between(hours, max(index - gaps_on_each_side, 0), at)
+
     gaps.push(hours[at + 1] - hours[at])
   }
 
   if gaps.is_empty() { return 1 }
+  spec nearby = gaps
   gaps.sort()
+  prove every wait: Int {
+    (wait <= gaps[(gaps.size - 1) / 2] * 3)
+      == (nearby.count(gap => wait <= gap * 3) * 2 > nearby.size)
+  } by {
+    median_speaks_for_most(gaps, wait)
+  }
+
   min(gaps[(gaps.size - 1) / 2] * usual_gaps_before_silence, longest_usual_gap)
 }
 
@@ -85,11 +213,38 @@ fn point_on_the_hour(report: Report, before: Leg?, after: Leg?) -> Point {
 // Returns one collar's position at each hour from `first` to `last`, which cover all its reports.
 // `silent_after` is the longest gap in hours that isn't silence, or none to go by its schedule.
 pub fn hourly(all: [Report], first: Int, last: Int, silent_after: Int?) -> List<Position> {
+  claim result.size == last - first + 1 and fits_reports(result, all, first, silent_after)
+
   reports = one_per_hour(all)
   hours = reports.map(report => nearest_hour(report.time))
   var positions = List.filled(last - first + 1, Position.silent), before: Leg? = none
 
   for index, report in reports {
+    invariant positions.size == last - first + 1
+    invariant every at in 0..positions.size {
+      if positions[at] is :reported(_) { hours.has(first + at) }
+    }
+
+    invariant every done in 0..index {
+      first <= hours[done] <= last and positions[hours[done] - first] is :reported(_)
+    }
+
+    invariant every at in 0..positions.size {
+      if not ((hours.first() else (last + 1)) <= first + at < (hours.get(index) else (last + 1))) {
+        positions[at] is :silent
+      }
+    }
+
+    invariant every done in 0..index {
+      next = hours.get(done + 1) else (last + 1)
+      every at in 0..positions.size {
+        if hours[done] < first + at < next {
+          (positions[at] is :silent)
+            == not is_in_time(hours, done, next - hours[done], silent_after)
+        }
+      }
+    }
+
     hour = hours[index]
     latest_next = hour + (silent_after else longest_gap(hours, index))
     var after: Leg? = none
@@ -112,5 +267,7 @@ pub fn hourly(all: [Report], first: Int, last: Int, silent_after: Int?) -> List<
     before = after
   }
 
+  prove are_report_hours(hours, all)
+  prove shows_silences(positions, hours, first, silent_after)
   positions
 }
