@@ -13,6 +13,15 @@ pub fn Partition.new(count: Size) -> Partition {
 
 pub fn Partition.are_joined(self, a: Size, b: Size) -> Bool { @labels[a] == @labels[b] }
 
+// No set has both a collar on this side and one that isn't.
+pub spec fn Partition.respects(self, side: Set<Size>) -> Bool {
+  every a in 0..@labels.size {
+    every b in 0..@labels.size {
+      if @are_joined(a, b) { side.has(a) == side.has(b) }
+    }
+  }
+}
+
 // Returns the size of each collar's set.
 pub fn Partition.sizes(self) -> List<Int> {
   var by_label = List.filled(@labels.size, 0)

@@ -33,6 +33,10 @@ pub type Sightings {
     every hour in gaps { hour.size == collar_count },
     every hour in positions { hour.size == collar_count }
   claim gaps.are_right(@gaps, @positions, @collar_count)
+  claim every hour in 0..@hours.size {
+    is_faithful(@hours[hour], @positions, hour, @gaps[hour], @near)
+  }
+  claim every hour in 0..@hours.size { are_chained(@hours[hour], @positions[hour], @near) }
   claim every hour in 0..@hours.size { lists_newly_silent(@newly_silent[hour], @hours, hour) }
 
 pub spec fn falls_silent(hours: [List<Sighting>], collar: Size, hour: Int) -> Bool {
@@ -117,6 +121,15 @@ pub fn Sightings.is_off_route(self, collar: Size, other: Size, hour: Size) -> Bo
   })
 }
 
+// No collar on this side is near any that isn't.
+spec fn is_cut_off(side: Set<Size>, points: [Point?], near: Meters) -> Bool {
+  every a in 0..points.size {
+    every b in 0..a {
+      if are_near(points[a], points[b], near) { side.has(a) == side.has(b) }
+    }
+  }
+}
+
 fn clusters_of(points: [Point?], near: Meters, escorts: Escorts) -> Partition {
   require points.size == escorts.by_collar.size
   claim result.labels.size == points.size
@@ -126,11 +139,20 @@ fn clusters_of(points: [Point?], near: Meters, escorts: Escorts) -> Partition {
     }
   }
 
+  claim every side: Set<Size> {
+    if is_cut_off(side, points, near) { result.respects(side) }
+  }
+
   var clusters = Partition.new(points.size), refused = List<(Size, Size)>()
   for a in 0..points.size {
     for b in 0..a {
       invariant clusters.labels.size == points.size
         and has_tried(clusters, refused, points, near, a)
+      invariant every pair in refused {
+        escorts.by_collar[pair.0] is not none or escorts.by_collar[pair.1] is not none
+      }
+
+      invariant has_only_near_links(clusters, refused, points, near)
 
       if not clusters.are_joined(a, b) and are_near(points[a], points[b], near) {
         if escorts.can_link(a, b) { clusters.join(b, a) } else { refused.push((a, b)) }
@@ -143,6 +165,7 @@ fn clusters_of(points: [Point?], near: Meters, escorts: Escorts) -> Partition {
   while has_grown {
     invariant clusters.labels.size == points.size
       and has_tried(clusters, refused, points, near, points.size)
+    invariant has_only_near_links(clusters, refused, points, near)
 
     has_grown = false
     for at, (a, b) in refused {
@@ -172,6 +195,20 @@ spec fn has_tried(
       if are_near(points[a], points[b], near) { clusters.are_joined(a, b) or refused.has((a, b)) }
     }
   }
+}
+
+spec fn has_only_near_links(
+  clusters: Partition,
+  refused: [(Size, Size)],
+  points: [Point?],
+  near: Meters,
+) -> Bool {
+  (every side: Set<Size> {
+    if is_cut_off(side, points, near) { clusters.respects(side) }
+  })
+    and every pair in refused {
+      pair.1 < pair.0 < points.size and are_near(points[pair.0], points[pair.1], near)
+    }
 }
 
 // Two animals that are near are only in different clusters if an escort takes one of them
@@ -242,6 +279,36 @@ spec fn is_faithful(
     }
 }
 
+// Animals are only in one cluster if a chain of near ones links them, so no cluster reaches out of
+// a side that's cut off. Each silent collar may be one link, at a guessed place.
+spec fn are_chained(sightings: [Sighting], positions: [Position], near: Meters) -> Bool {
+  any points: List<Point?> { are_chained_at(sightings, positions, points, near) }
+}
+
+spec fn are_chained_at(
+  sightings: [Sighting],
+  positions: [Position],
+  points: [Point?],
+  near: Meters,
+) -> Bool {
+  points.size == positions.size
+    and sightings.size == positions.size
+    and (every collar, position in positions {
+      position is :silent or points[collar] == position.point()
+    })
+    and every side: Set<Size> {
+      if is_cut_off(side, points, near) {
+        every a in 0..points.size {
+          every b in 0..points.size {
+            if sightings[a] is not :silent and sightings[a].cluster() == sightings[b].cluster() {
+              side.has(a) == side.has(b)
+            }
+          }
+        }
+      }
+    }
+}
+
 // When a link in a chain falls silent, the animals beyond it haven't left. So a silent collar keeps
 // a guessed place for as long as its cluster depends on one. `points` has the places from the hour
 // before, with those guesses, and is brought up to this hour.
@@ -254,6 +321,7 @@ fn sight_hour(
 ) -> List<Sighting> {
   require hour < season.size, gaps.size == season[hour].size
   claim is_faithful(result, season, hour, gaps, near)
+  claim are_chained(result, season[hour], near)
 
   positions = season[hour]
   heard = positions.map(position => position.point())
@@ -263,6 +331,7 @@ fn sight_hour(
 
   escorts = Escorts.new(season, hour, gaps, near)
   clusters = clusters_of(points, near, escorts)
+  spec linked = points
   if points != heard {
     held = held_by_silent(heard, clusters, near, escorts)
     for collar, label in clusters.labels {
@@ -270,20 +339,20 @@ fn sight_hour(
     }
   }
 
-  List.filled_by(positions.size, collar => match positions[collar] {
+  sightings = List.filled_by(positions.size, collar => match positions[collar] {
     :silent => Sighting.silent
     :estimated(_, _) => :estimated(clusters.labels[collar])
     :reported(_) => :reported(clusters.labels[collar])
   })
+
+  prove are_chained_at(sightings, positions, linked, near)
+  sightings
 }
 
 // `positions` is by hour, and then by collar.
 pub fn Sightings.new(positions: [List<Position>], collar_count: Size, near: Meters) -> Sightings {
   claim result.collar_count == collar_count and result.hours.size == positions.size
   claim result.positions == positions and result.near == near
-  claim every hour in 0..positions.size {
-    is_faithful(result.hours[hour], positions, hour, result.gaps[hour], near)
-  }
 
   var points = List<Point?>(), hours = List<List<Sighting>>()
   points.grow_to(collar_count, none)

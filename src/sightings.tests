@@ -57,3 +57,18 @@ test "two estimates that are near are in one cluster while their herd is elsewhe
   hour = sightings_in(["abba", "aAAa", "aAAa"]).hours[1]
   expect hour[1].cluster() == hour[2].cluster()
 }
+
+test "animals on a line are in one cluster exactly when no wide space lies between them" (
+  places: List<u8>,
+) {
+  // The spacing keeps every distance well clear of the limit.
+  meters = places.map(place => Int(place % 20) * 300).sorted()
+  found = clusters([meters.map(place => some(place))])[0]
+  for a in 0..meters.size {
+    var is_linked = true
+    for b in reverse 0..a {
+      is_linked = is_linked and meters[b + 1] - meters[b] < 1000
+      expect (found[a] == found[b]) == is_linked
+    }
+  }
+}
