@@ -1,10 +1,12 @@
 // Decides the groups, an hour at a time. They stay as they were, unless a separation or a meeting
 // that begins in this hour lasts for the chosen time.
+part proofs/grouping
+
 import ./outlook { Hours, has_lasted, is_seen, lasts, meet_within, reports_away, reports_beside }
 import ./partition { Partition }
+import ./rules
 import ./sightings { Sightings }
 import ./stays { Stay, keeps_beside, reports_twice_beside }
-import ./rules
 
 // For each collar, a label that it shares with the rest of its group, or none if it's silent.
 pub type Groups = List<Size?>
@@ -40,84 +42,6 @@ fn Step.gap(self, collar: Size) -> Int { @seen.gaps[@hour][collar].hours() }
 
 fn Step.is_better_heard(self, x: Size, y: Size, a: Size, b: Size) -> Bool {
   @seen.longer_gap(x, y, @hour) < @seen.longer_gap(a, b, @hour)
-}
-
-// Each pass below only joins sets, so it keeps what the earlier ones have made true of a pair.
-spec fn grew(earlier: Partition, later: Partition) -> Bool {
-  later.labels.size == earlier.labels.size and every a in 0..earlier.labels.size {
-    every b in 0..earlier.labels.size {
-      if earlier.are_joined(a, b) { later.are_joined(a, b) }
-    }
-  }
-}
-
-spec fn Step.keeps(self, sets: Partition, a: Size, b: Size) -> Bool {
-  if are_together(@before, a, b) and rules.report_together(@seen, a, b, @hour, @span) {
-    sets.are_joined(a, b)
-  }
-}
-
-spec fn Step.has_witnesses(self, sets: Partition, a: Size, b: Size) -> Bool {
-  any x in 0..@before.size {
-    any y in 0..@before.size {
-      sets.are_joined(x, a)
-        and sets.are_joined(y, b)
-        and are_together(@before, x, y)
-        and rules.shows_split(@seen, x, y, a, b, @hour, @span)
-    }
-  }
-}
-
-spec fn Step.accounts_for(self, sets: Partition, a: Size, b: Size) -> Bool {
-  if are_together(@before, a, b) { sets.are_joined(a, b) or @has_witnesses(sets, a, b) }
-}
-
-spec fn Step.has_objectors(self, sets: Partition, a: Size, b: Size, from: Int, to: Int) -> Bool {
-  any x in 0..@before.size {
-    any y in 0..@before.size {
-      sets.are_joined(x, a)
-        and sets.are_joined(y, b)
-        and rules.overrules(@seen, x, y, a, b, @hour, from, to)
-    }
-  }
-}
-
-spec fn Step.unites(self, sets: Partition, a: Size, b: Size) -> Bool {
-  every to in @hour..@seen.hours.size {
-    if has_lasted(@seen, a, b, :together, @hour, to, @span) {
-      sets.are_joined(a, b)
-        or rules.has_lost_witness(@seen, @earlier, a, b)
-        or rules.has_lost_witness(@seen, @earlier, b, a)
-        or @has_objectors(sets, a, b, @hour, to)
-    }
-  }
-}
-
-spec fn Step.has_absentee(
-  self,
-  sets: Partition,
-  collar: Size,
-  host: Size,
-  from: Int,
-  to: Int,
-) -> Bool {
-  any x in 0..@before.size {
-    x != collar
-      and sets.are_joined(x, collar)
-      and @is_heard(x)
-      and reports_away(@seen, x, host, from, to)
-  }
-}
-
-spec fn Step.shows_stay(self, sets: Partition, collar: Size, host: Size) -> Bool {
-  gap = @seen.gaps[@hour][collar]
-  if reports_twice_beside(@seen, collar, host, gap, @span) {
-    sets.are_joined(collar, host)
-      or rules.has_lost_witness(@seen, @earlier, collar, host)
-      or rules.have_parted(@seen, @earlier, collar, host)
-      or @has_absentee(sets, collar, host, gap.from, gap.to)
-      or @has_objectors(sets, collar, host, gap.from, gap.to)
-  }
 }
 
 fn Step.is_reported_together(self, a: Size, b: Size) -> Bool {
