@@ -27,6 +27,14 @@ type Step {
   possible_hosts: List<List<Size>>,
 } where hour < seen.hours.size and earlier.size == hour and before.size == seen.collar_count
   claim every groups in @earlier { groups.size == @seen.collar_count }
+  claim every collar in 0..@before.size {
+    @before[collar]
+      == if @hour == 0 or @seen.hours[@hour][collar] is :silent {
+        none
+      } else {
+        @earlier[@hour - 1][collar]
+      }
+  }
 
 fn Step.is_heard(self, collar: Size) -> Bool { @seen.hours[@hour][collar] is not :silent }
 
@@ -53,7 +61,9 @@ fn Step.is_reported_together(self, a: Size, b: Size) -> Bool {
 // An estimate isn't enough, since it could tie a collar to both sides of a parting.
 fn Step.keep_companions(self, edit sets: Partition) {
   require sets.labels.size == @before.size
+  proved require @has_only_companions(sets)
   claim grew(old sets, sets)
+  claim @has_only_companions(sets)
   claim every a in 0..@before.size {
     every b in 0..a { @keeps(sets, a, b) }
   }
@@ -219,7 +229,9 @@ fn Step.is_split_seen(self, sets: Partition, a: Size, b: Size) -> Bool {
 
 fn Step.undo_split_unless_seen(self, edit sets: Partition, a: Size, b: Size) {
   require sets.labels.size == @before.size, a < @before.size, b < @before.size
+  proved require @has_only_companions(sets)
   claim grew(old sets, sets) and @accounts_for(sets, a, b)
+  claim @has_only_companions(sets)
 
   if not sets.are_joined(a, b) and are_together(@before, a, b) and not @is_split_seen(sets, a, b) {
     sets.join(b, a)
@@ -259,7 +271,9 @@ fn Step.next_guide(self, collar: Size, ranked: [Size]) -> Size? {
 // heard most often go first, so that the others have sides to choose from.
 fn Step.place_seldom_heard(self, edit sets: Partition) {
   require sets.labels.size == @before.size
+  proved require @has_only_companions(sets)
   claim grew(old sets, sets)
+  claim @has_only_companions(sets)
 
   sizes = sets.sizes()
   var ranked = List.filled_by(@before.size, collar => Size(collar))
@@ -275,7 +289,9 @@ fn Step.place_seldom_heard(self, edit sets: Partition) {
 // splitting, it has to be put somewhere, and it mustn't be with the few who leave.
 fn Step.keep_doubtful_with_most(self, edit sets: Partition) {
   require sets.labels.size == @before.size
+  proved require @has_only_companions(sets)
   claim grew(old sets, sets)
+  claim @has_only_companions(sets)
 
   sizes = sets.sizes()
   var in_largest_part = Map<Size, Size>()
@@ -292,7 +308,9 @@ fn Step.keep_doubtful_with_most(self, edit sets: Partition) {
 
 fn Step.undo_unseen_splits(self, edit sets: Partition) {
   require sets.labels.size == @before.size
+  proved require @has_only_companions(sets)
   claim grew(old sets, sets)
+  claim @has_only_companions(sets)
   claim every a in 0..@before.size {
     every b in 0..a { @accounts_for(sets, a, b) }
   }
@@ -343,9 +361,22 @@ fn Step.is_meeting_overruled(
   false
 }
 
+// Every reunion is made here.
+fn Step.unite(self, edit sets: Partition, collar: Size, other: Size) {
+  require sets.labels.size == @before.size, collar < @before.size, other < @before.size
+  proved require @is_linked(sets), rules.have_met(@seen, @span, @earlier, collar, other)
+  claim grew(old sets, sets) and sets.are_joined(collar, other)
+  claim @is_linked(sets)
+
+  sets.join(other, collar)
+  proof merger_stays_linked(self, old sets, sets, other, collar)
+}
+
 fn Step.join_lasting_meetings(self, edit sets: Partition) {
   require sets.labels.size == @before.size
+  proved require @is_linked(sets)
   claim grew(old sets, sets)
+  claim @is_linked(sets)
   claim every a in 0..@before.size {
     every b in 0..a { @unites(sets, a, b) }
   }
@@ -363,7 +394,7 @@ fn Step.join_lasting_meetings(self, edit sets: Partition) {
           and not @is_meeting_overruled(sets, a, b, @hour, known)
           and not @has_lost_witness(a, b)
           and not @has_lost_witness(b, a) {
-        sets.join(b, a)
+        @unite(edit sets, a, b)
       }
     }
   }
@@ -391,7 +422,9 @@ fn Step.is_companion_away(self, sets: Partition, collar: Size, host: Size, stay:
 // This comes after the meetings that are seen at every hour, since a stay can fit two groups.
 fn Step.join_stays(self, edit sets: Partition) {
   require sets.labels.size == @before.size
+  proved require @is_linked(sets)
   claim grew(old sets, sets)
+  claim @is_linked(sets)
   claim every collar in 0..@before.size {
     every host in 0..@before.size { @shows_stay(sets, collar, host) }
   }
@@ -410,7 +443,7 @@ fn Step.join_stays(self, edit sets: Partition) {
           and @stay(collar, host) is some(stay)
           and not @is_meeting_overruled(sets, collar, host, stay.from, stay.to)
           and not @is_companion_away(sets, collar, host, stay) {
-        sets.join(host, collar)
+        @unite(edit sets, collar, host)
       }
     }
   }
@@ -433,6 +466,7 @@ fn Step.can_go_with(self, sets: Partition, collar: Size, other: Size) -> Bool {
 fn Step.place_newly_heard(self, edit sets: Partition) {
   require sets.labels.size == @before.size
   claim grew(old sets, sets)
+  claim @has_no_new_reunion(old sets, sets)
 
   count = @before.size
   for collar in 0..count {
@@ -486,22 +520,6 @@ fn possible_hosts(seen: Sightings, hour: Size, groups: Groups) -> List<List<Size
   hosts
 }
 
-fn Step.groups(self, sets: Partition) -> Groups {
-  require sets.labels.size == @before.size
-  proved require every a in 0..@before.size {
-    every b in 0..a { @unites(sets, a, b) }
-  }
-
-  claim rules.is_silence_listed(@seen, @hour, result)
-  claim every a in 0..result.size {
-    if @is_heard(a) { result[a] == sets.labels[a] }
-  }
-
-  claim rules.are_meetings_shown(@seen, @span, @earlier, result)
-
-  List.filled_by(@before.size, collar => if @is_heard(collar) { sets.labels[collar] } else { none })
-}
-
 // Returns the groups of the hour that follows `earlier`.
 fn regroup(seen: Sightings, span: Hours, earlier: [Groups]) -> Groups {
   require earlier.size < seen.hours.size
@@ -513,6 +531,7 @@ fn regroup(seen: Sightings, span: Hours, earlier: [Groups]) -> Groups {
 
   claim rules.are_meetings_shown(seen, span, earlier, result)
   claim rules.are_stays_shown(seen, span, earlier, result)
+  claim rules.are_reunions_real(seen, span, earlier, result)
 
   (hour, count) = (earlier.size, seen.collar_count)
   before = List.filled_by(count, collar => if hour == 0 or seen.hours[hour][collar] is :silent {
@@ -535,10 +554,18 @@ fn regroup(seen: Sightings, span: Hours, earlier: [Groups]) -> Groups {
   step.place_seldom_heard(edit sets)
   step.keep_doubtful_with_most(edit sets)
   step.undo_unseen_splits(edit sets)
+  proof companions_are_linked(step, sets)
   step.join_lasting_meetings(edit sets)
   step.join_stays(edit sets)
+  spec met = sets
   step.place_newly_heard(edit sets)
-  step.groups(sets)
+
+  groups =
+    List.filled_by(count, collar => if step.is_heard(collar) { sets.labels[collar] } else { none })
+  prove step.shows(sets, groups)
+  proof meetings_are_shown(step, sets, groups)
+  proof links_make_real_reunions(step, met, sets, groups)
+  groups
 }
 
 // Returns the groups at each hour.

@@ -184,12 +184,66 @@ pub spec fn are_stays_shown(seen: Sightings, span: Hours, earlier: [Groups], now
   }
 }
 
+// The two have come together for the chosen time. Either they're near each other from this hour on,
+// or the collar's reports keep coming from beside the other, starting now or at its latest. That
+// report doesn't count if they've parted since, and nobody's silence may be what lets them meet.
+pub spec fn have_met(
+  seen: Sightings,
+  span: Hours,
+  earlier: [Groups],
+  collar: Size,
+  other: Size,
+) -> Bool {
+  opaque
+  hour = earlier.size
+  (lasts(seen, collar, other, :together, hour, span)
+      or keeps_beside(seen, collar, other, hour, span))
+    and not have_parted(seen, earlier, collar, other)
+    and not has_lost_witness(seen, earlier, collar, other)
+}
+
+// The two were in one group an hour ago, or have met.
+pub spec fn are_linked(seen: Sightings, span: Hours, earlier: [Groups], x: Size, y: Size) -> Bool {
+  (earlier.last() is some(last) and are_together(last, x, y)) or have_met(seen, span, earlier, x, y)
+}
+
+// Two collars that were heard an hour ago are only in one group if a chain of its members links
+// them. That is, however the group is cut between the two, some link crosses the cut.
+pub spec fn are_reunions_real(
+  seen: Sightings,
+  span: Hours,
+  earlier: [Groups],
+  now: Groups,
+) -> Bool {
+  last = earlier.last() else return true
+  every side: Set<Size> {
+    every a in 0..now.size {
+      every b in 0..now.size {
+        if last[a] is not none
+            and last[b] is not none
+            and are_together(now, a, b)
+            and side.has(a) != side.has(b) {
+          any x in 0..now.size {
+            any y in 0..now.size {
+              now[x] == now[a]
+                and now[y] == now[a]
+                and side.has(x) != side.has(y)
+                and are_linked(seen, span, earlier, x, y)
+            }
+          }
+        }
+      }
+    }
+  }
+}
+
 // `now` keeps every rule, as the groups of the hour after `earlier`.
 pub spec fn can_follow(seen: Sightings, span: Hours, earlier: [Groups], now: Groups) -> Bool {
   hour = earlier.size
   is_silence_listed(seen, hour, now)
     and are_meetings_shown(seen, span, earlier, now)
     and are_stays_shown(seen, span, earlier, now)
+    and are_reunions_real(seen, span, earlier, now)
     and if hour > 0 { are_splits_lasting(seen, hour, span, earlier[hour - 1], now) }
 }
 

@@ -73,8 +73,8 @@ pub spec fn reports_twice_beside(
     }
 }
 
-// The collar has two reports from the host's cluster, the chosen time apart. None of its reports up
-// to then shows it elsewhere, and neither is silent.
+// The two start in one cluster, and the collar has two reports from the host's, the chosen time
+// apart. None of its reports up to then shows it elsewhere, and neither is silent.
 spec fn is_stay(
   seen: Sightings,
   collar: Size,
@@ -84,13 +84,14 @@ spec fn is_stay(
   span: Hours,
 ) -> Bool {
   outlook.reports_span(seen, collar, host, from, to, span)
+    and outlook.is_seen(seen, collar, host, :together, from)
     and not outlook.reports_away(seen, collar, host, from, to)
     and every hour in from..to + 1 {
       seen.hours[hour][collar] is not :silent and seen.hours[hour][host] is not :silent
     }
 }
 
-// There's a stay from this hour, or from the collar's latest report.
+// There's a stay from this hour, or from the collar's latest report, that goes on after this hour.
 pub spec fn keeps_beside(
   seen: Sightings,
   collar: Size,
@@ -98,7 +99,7 @@ pub spec fn keeps_beside(
   hour: Size,
   span: Hours,
 ) -> Bool {
-  any to in 0..seen.hours.size {
+  any to in hour + 1..seen.hours.size {
     is_stay(seen, collar, host, hour, to, span)
       or is_stay(seen, collar, host, seen.gaps[hour][collar].from, to, span)
   }
@@ -111,12 +112,17 @@ fn starting_at(seen: Sightings, collar: Size, host: Size, from: Size, span: Hour
   spec first = seen.gaps[from][collar]
   claim if result is some(stay) { stay.from == from and stay.to < seen.hours.size }
   claim if result is some(stay) { is_stay(seen, collar, host, from, stay.to, span) }
+  claim if result is some(stay) {
+    any hour in from + 1..stay.to + 1 { seen.positions[hour][collar] is :reported(_) }
+  }
+
   claim if first.from == from and reports_twice_beside(seen, collar, host, first, span) {
     result is some(stay) and stay.to <= first.to
   }
 
   var own: Heard? = none, hosts: Heard? = none
   for hour in from..seen.hours.size {
+    invariant hour == from or outlook.is_seen(seen, collar, host, :together, from)
     invariant not outlook.reports_away(seen, collar, host, from, hour - 1)
     invariant if own is some(heard) {
       from <= heard.first <= heard.latest < hour

@@ -78,3 +78,106 @@ spec fn Step.shows_stay(self, sets: Partition, collar: Size, host: Size) -> Bool
       or @has_objectors(sets, collar, host, gap.from, gap.to)
   }
 }
+
+// Until the meetings are added, only animals of one former group are joined.
+spec fn Step.has_only_companions(self, sets: Partition) -> Bool {
+  sets.labels.size == @before.size and every a in 0..@before.size {
+    every b in 0..@before.size {
+      if a != b and sets.are_joined(a, b) { are_together(@before, a, b) }
+    }
+  }
+}
+
+spec fn Step.is_link(self, x: Size, y: Size) -> Bool {
+  @is_heard(x) and @is_heard(y) and rules.are_linked(@seen, @span, @earlier, x, y)
+}
+
+// A link in a's set has just one end on this side.
+spec fn Step.has_crossing(self, sets: Partition, a: Size, side: Set<Size>) -> Bool {
+  any x in 0..@before.size {
+    any y in 0..@before.size {
+      sets.are_joined(x, a)
+        and sets.are_joined(y, a)
+        and side.has(x) != side.has(y)
+        and @is_link(x, y)
+    }
+  }
+}
+
+// Each set is held together by links.
+spec fn Step.is_linked(self, sets: Partition) -> Bool {
+  opaque
+  sets.labels.size == @before.size and every side: Set<Size> {
+    every a in 0..@before.size {
+      every b in 0..@before.size {
+        if sets.are_joined(a, b) and side.has(a) != side.has(b) { @has_crossing(sets, a, side) }
+      }
+    }
+  }
+}
+
+// `later` has the sets of `earlier`, with a's and b's made into one.
+spec fn is_merger(earlier: Partition, later: Partition, a: Size, b: Size) -> Bool {
+  max(a, b) < earlier.labels.size
+    and later.labels.size == earlier.labels.size
+    and every collar in 0..earlier.labels.size {
+      later.labels[collar]
+        == if earlier.are_joined(collar, b) { earlier.labels[a] } else { earlier.labels[collar] }
+    }
+}
+
+proof fn companions_are_linked(step: Step, sets: Partition) {
+  require step.has_only_companions(sets)
+  claim step.is_linked(sets)
+}
+
+proof fn merger_stays_linked(step: Step, earlier: Partition, later: Partition, a: Size, b: Size) {
+  require step.is_linked(earlier), is_merger(earlier, later, a, b), step.is_link(b, a)
+  claim step.is_linked(later)
+}
+
+spec fn Step.has_no_new_reunion(self, earlier: Partition, later: Partition) -> Bool {
+  every a in 0..@before.size {
+    every b in 0..@before.size {
+      if @before[a] is not none and @before[b] is not none and later.are_joined(a, b) {
+        earlier.are_joined(a, b)
+      }
+    }
+  }
+}
+
+// The groups are the sets, less the silent.
+spec fn Step.shows(self, sets: Partition, groups: Groups) -> Bool {
+  sets.labels.size == @before.size
+    and rules.is_silence_listed(@seen, @hour, groups)
+    and every collar in 0..groups.size {
+      if @is_heard(collar) { groups[collar] == sets.labels[collar] }
+    }
+}
+
+proof fn links_make_real_reunions(step: Step, met: Partition, sets: Partition, groups: Groups) {
+  require step.is_linked(met),
+    grew(met, sets),
+    step.shows(sets, groups),
+    step.has_no_new_reunion(met, sets)
+  claim rules.are_reunions_real(step.seen, step.span, step.earlier, groups)
+}
+
+proof fn meetings_are_shown(step: Step, sets: Partition, groups: Groups) {
+  require step.shows(sets, groups),
+    every a in 0..groups.size {
+      every b in 0..a { step.unites(sets, a, b) }
+    }
+
+  claim rules.are_meetings_shown(step.seen, step.span, step.earlier, groups)
+
+  prove every a in 0..groups.size {
+    every b in 0..a {
+      every to in step.hour..step.seen.hours.size {
+        if has_lasted(step.seen, a, b, :together, step.hour, to, step.span) {
+          is_seen(step.seen, a, b, :together, step.hour)
+        }
+      }
+    }
+  }
+}
