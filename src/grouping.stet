@@ -61,9 +61,9 @@ fn Step.is_reported_together(self, a: Size, b: Size) -> Bool {
 // An estimate isn't enough, since it could tie a collar to both sides of a parting.
 fn Step.keep_companions(self, edit sets: Partition) {
   require sets.labels.size == @before.size
-  proved require @has_only_companions(sets)
+  proved require @has_only_companions(sets), @respects_separations(sets)
   claim grew(old sets, sets)
-  claim @has_only_companions(sets)
+  claim @has_only_companions(sets) and @keeps_separations(sets)
   claim every a in 0..@before.size {
     every b in 0..a { @keeps(sets, a, b) }
   }
@@ -77,6 +77,7 @@ fn Step.keep_companions(self, edit sets: Partition) {
       }
 
       invariant every y in 0..b { @keeps(sets, a, y) }
+      invariant @respects_separations(sets)
 
       if not sets.are_joined(a, b)
           and are_together(@before, a, b)
@@ -96,6 +97,7 @@ type Absence = brief | until(Size) | unending
 fn Step.absence(self, a: Size, b: Size) -> Absence {
   require a < @before.size, b < @before.size
   claim if meet_within(@seen, a, b, @hour, @span) { result is :brief }
+  claim if lasts(@seen, a, b, :apart, @hour, @span) { result is :unending }
 
   :ends(meeting) = @outlook(a, b, :apart) else return :unending
   is_brief = meeting - @hour <= @span or outlook.of(@seen, a, b, :apart, @hour, 0) is :ends(_)
@@ -181,6 +183,10 @@ fn Step.visit_seen_by(self, host: Size, visitor: Size, other: Size) -> Stay? {
 fn Step.known_apart_by(self, x: Size, y: Size, must_move: Bool) -> Size? {
   require x < @before.size, y < @before.size
   claim if result is not none { rules.stay_apart(@seen, x, y, @hour, @span) }
+  claim if lasts(@seen, x, y, :apart, @hour, @span)
+      and (not must_move or rules.draw_apart(@seen, x, y, @hour, @span)) {
+    result is not none
+  }
 
   if @is_near_now(x, y) { return none }
   if @outlook(x, y, :apart) is :lasts(known)
@@ -205,7 +211,7 @@ fn Step.may_link(self, collar: Size, x: Size, y: Size) -> Bool {
 // the split while those two are apart as well.
 fn Step.is_split_seen(self, sets: Partition, a: Size, b: Size) -> Bool {
   require sets.labels.size == @before.size, a < @before.size, b < @before.size
-  claim if result { @has_witnesses(sets, a, b) }
+  claim if result { @has_witnesses(sets, a, b) } else { @has_no_clear_split(sets, a, b) }
 
   absence = @absence(a, b)
   seldom = if @gap(a) >= @gap(b) { a } else { b }
@@ -229,12 +235,14 @@ fn Step.is_split_seen(self, sets: Partition, a: Size, b: Size) -> Bool {
 
 fn Step.undo_split_unless_seen(self, edit sets: Partition, a: Size, b: Size) {
   require sets.labels.size == @before.size, a < @before.size, b < @before.size
-  proved require @has_only_companions(sets)
+  proved require @has_only_companions(sets), @keeps_separations(sets)
   claim grew(old sets, sets) and @accounts_for(sets, a, b)
-  claim @has_only_companions(sets)
+  claim @has_only_companions(sets) and @keeps_separations(sets)
 
   if not sets.are_joined(a, b) and are_together(@before, a, b) and not @is_split_seen(sets, a, b) {
+    proof unseen_split_is_no_separation(self, sets, a, b)
     sets.join(b, a)
+    proof merger_keeps_separations(self, old sets, sets, a, b)
   }
 }
 
@@ -271,9 +279,9 @@ fn Step.next_guide(self, collar: Size, ranked: [Size]) -> Size? {
 // heard most often go first, so that the others have sides to choose from.
 fn Step.place_seldom_heard(self, edit sets: Partition) {
   require sets.labels.size == @before.size
-  proved require @has_only_companions(sets)
+  proved require @has_only_companions(sets), @keeps_separations(sets)
   claim grew(old sets, sets)
-  claim @has_only_companions(sets)
+  claim @has_only_companions(sets) and @keeps_separations(sets)
 
   sizes = sets.sizes()
   var ranked = List.filled_by(@before.size, collar => Size(collar))
@@ -289,9 +297,9 @@ fn Step.place_seldom_heard(self, edit sets: Partition) {
 // splitting, it has to be put somewhere, and it mustn't be with the few who leave.
 fn Step.keep_doubtful_with_most(self, edit sets: Partition) {
   require sets.labels.size == @before.size
-  proved require @has_only_companions(sets)
+  proved require @has_only_companions(sets), @keeps_separations(sets)
   claim grew(old sets, sets)
-  claim @has_only_companions(sets)
+  claim @has_only_companions(sets) and @keeps_separations(sets)
 
   sizes = sets.sizes()
   var in_largest_part = Map<Size, Size>()
@@ -308,9 +316,9 @@ fn Step.keep_doubtful_with_most(self, edit sets: Partition) {
 
 fn Step.undo_unseen_splits(self, edit sets: Partition) {
   require sets.labels.size == @before.size
-  proved require @has_only_companions(sets)
+  proved require @has_only_companions(sets), @keeps_separations(sets)
   claim grew(old sets, sets)
-  claim @has_only_companions(sets)
+  claim @has_only_companions(sets) and @keeps_separations(sets)
   claim every a in 0..@before.size {
     every b in 0..a { @accounts_for(sets, a, b) }
   }
@@ -343,7 +351,11 @@ fn Step.is_meeting_overruled(
 ) -> Bool {
   require sets.labels.size == @before.size, a < @before.size, b < @before.size
   require to < @seen.hours.size
-  claim if result { @has_objectors(sets, a, b, from, to) }
+  claim if result {
+    @has_objectors(sets, a, b, from, to)
+  } else {
+    @has_no_clear_objection(sets, a, b)
+  }
 
   for x in 0..@before.size {
     if not sets.are_joined(x, a) or not @is_better_heard(x, x, a, b) { continue }
@@ -364,19 +376,24 @@ fn Step.is_meeting_overruled(
 // Every reunion is made here.
 fn Step.unite(self, edit sets: Partition, collar: Size, other: Size) {
   require sets.labels.size == @before.size, collar < @before.size, other < @before.size
-  proved require @is_linked(sets), rules.have_met(@seen, @span, @earlier, collar, other)
+  proved require @is_linked(sets),
+    rules.have_met(@seen, @span, @earlier, collar, other),
+    @keeps_separations(sets)
+  proved require @seem_to_meet(collar, other), @has_no_clear_objection(sets, collar, other)
   claim grew(old sets, sets) and sets.are_joined(collar, other)
-  claim @is_linked(sets)
+  claim @is_linked(sets) and @keeps_separations(sets)
 
+  proof meeting_is_no_separation(self, sets, collar, other)
   sets.join(other, collar)
+  proof merger_keeps_separations(self, old sets, sets, collar, other)
   proof merger_stays_linked(self, old sets, sets, other, collar)
 }
 
 fn Step.join_lasting_meetings(self, edit sets: Partition) {
   require sets.labels.size == @before.size
-  proved require @is_linked(sets)
+  proved require @is_linked(sets), @keeps_separations(sets)
   claim grew(old sets, sets)
-  claim @is_linked(sets)
+  claim @is_linked(sets) and @keeps_separations(sets)
   claim every a in 0..@before.size {
     every b in 0..a { @unites(sets, a, b) }
   }
@@ -422,9 +439,9 @@ fn Step.is_companion_away(self, sets: Partition, collar: Size, host: Size, stay:
 // This comes after the meetings that are seen at every hour, since a stay can fit two groups.
 fn Step.join_stays(self, edit sets: Partition) {
   require sets.labels.size == @before.size
-  proved require @is_linked(sets)
+  proved require @is_linked(sets), @keeps_separations(sets)
   claim grew(old sets, sets)
-  claim @is_linked(sets)
+  claim @is_linked(sets) and @keeps_separations(sets)
   claim every collar in 0..@before.size {
     every host in 0..@before.size { @shows_stay(sets, collar, host) }
   }
@@ -529,6 +546,10 @@ fn regroup(seen: Sightings, span: Hours, earlier: [Groups]) -> Groups {
     rules.are_splits_lasting(seen, earlier.size, span, last, result)
   }
 
+  claim if earlier.last() is some(last) {
+    rules.are_separations_shown(seen, earlier.size, span, last, result)
+  }
+
   claim rules.are_meetings_shown(seen, span, earlier, result)
   claim rules.are_stays_shown(seen, span, earlier, result)
   claim rules.are_reunions_real(seen, span, earlier, result)
@@ -564,6 +585,7 @@ fn regroup(seen: Sightings, span: Hours, earlier: [Groups]) -> Groups {
     List.filled_by(count, collar => if step.is_heard(collar) { sets.labels[collar] } else { none })
   prove step.shows(sets, groups)
   proof meetings_are_shown(step, sets, groups)
+  proof separations_are_shown(step, met, sets, groups)
   proof links_make_real_reunions(step, met, sets, groups)
   groups
 }

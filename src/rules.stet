@@ -237,6 +237,91 @@ pub spec fn are_reunions_real(
   }
 }
 
+// The collar isn't silent, and its reports around this hour are at most `limit` hours apart.
+pub spec fn is_well_heard(seen: Sightings, hour: Size, limit: Int, collar: Size) -> Bool {
+  seen.hours[hour][collar] is not :silent and seen.gaps[hour][collar].hours() <= limit
+}
+
+pub spec fn draw_apart(seen: Sightings, x: Size, y: Size, hour: Size, span: Hours) -> Bool {
+  opaque
+  if outlook.do_draw_apart(seen, x, y, hour, span) returns found { found }
+}
+
+// The two are apart now, and when x next reports. If they were in one group, they stay apart for
+// the chosen time. If that group has a collar that's heard less well, which might still be linking
+// them, they also have to have really moved apart.
+pub spec fn are_separated(
+  seen: Sightings,
+  hour: Size,
+  span: Hours,
+  before: [Size?],
+  limit: Int,
+  x: Size,
+  y: Size,
+) -> Bool {
+  is_seen(seen, x, y, :apart, hour)
+    and not stays.has_report_beside(seen, x, y, seen.gaps[hour][x].next_report(hour))
+    and if are_together(before, x, y) {
+      lasts(seen, x, y, :apart, hour, span)
+        and (draw_apart(seen, x, y, hour, span) or every other in 0..seen.collar_count {
+          if are_together(before, x, other) {
+            seen.hours[hour][other] is :silent or is_well_heard(seen, hour, limit, other)
+          }
+        })
+    }
+}
+
+// This side is separated from the rest, going by the collars that are well heard. Of the others it
+// only asks what rule 2 does, that no former companions on the two sides soon report together.
+pub spec fn is_separate(
+  seen: Sightings,
+  hour: Size,
+  span: Hours,
+  before: [Size?],
+  limit: Int,
+  side: Set<Size>,
+) -> Bool {
+  opaque
+  every x in 0..seen.collar_count {
+    every y in 0..seen.collar_count {
+      if side.has(x) != side.has(y) {
+        not (are_together(before, x, y) and report_together(seen, x, y, hour, span))
+          and if is_well_heard(seen, hour, limit, x) and is_well_heard(seen, hour, limit, y) {
+            are_separated(seen, hour, span, before, limit, x, y)
+          }
+      }
+    }
+  }
+}
+
+// Well heard collars on the two sides of a separation are in different groups, from its first hour,
+// whatever the collars that report less often do.
+pub spec fn are_separations_shown(
+  seen: Sightings,
+  hour: Size,
+  span: Hours,
+  before: [Size?],
+  now: Groups,
+) -> Bool {
+  every side: Set<Size> {
+    every limit: Int {
+      if is_separate(seen, hour, span, before, limit, side) {
+        every x in 0..now.size {
+          every y in 0..now.size {
+            if is_well_heard(seen, hour, limit, x)
+                and is_well_heard(seen, hour, limit, y)
+                and side.has(x) != side.has(y)
+                and before[x] is not none
+                and before[y] is not none {
+              now[x] != now[y]
+            }
+          }
+        }
+      }
+    }
+  }
+}
+
 // `now` keeps every rule, as the groups of the hour after `earlier`.
 pub spec fn can_follow(seen: Sightings, span: Hours, earlier: [Groups], now: Groups) -> Bool {
   hour = earlier.size
@@ -244,10 +329,54 @@ pub spec fn can_follow(seen: Sightings, span: Hours, earlier: [Groups], now: Gro
     and are_meetings_shown(seen, span, earlier, now)
     and are_stays_shown(seen, span, earlier, now)
     and are_reunions_real(seen, span, earlier, now)
-    and if hour > 0 { are_splits_lasting(seen, hour, span, earlier[hour - 1], now) }
+    and if hour > 0 {
+      are_splits_lasting(seen, hour, span, earlier[hour - 1], now)
+        and are_separations_shown(seen, hour, span, earlier[hour - 1], now)
+    }
 }
 
 pub spec fn follows_rules(seen: Sightings, span: Hours, hours: [Groups]) -> Bool {
   (every groups in hours { groups.size == seen.collar_count })
     and every hour in 0..hours.size { can_follow(seen, span, hours[..hour], hours[hour]) }
+}
+
+// The plainest case, which shows that `is_separate` doesn't ask too much. If every collar on one
+// side stays apart from every other for the chosen time, no group has collars from both.
+pub proof fn lasting_separation_is_shown(
+  seen: Sightings,
+  span: Hours,
+  hours: [Groups],
+  hour: Size,
+  side: Set<Size>,
+  a: Size,
+  b: Size,
+) {
+  require hours.size == seen.hours.size, follows_rules(seen, span, hours), 0 < hour < hours.size
+  require max(a, b) < seen.collar_count, side.has(a) != side.has(b)
+  require hours[hour - 1][a] is not none, hours[hour - 1][b] is not none
+  require every x in 0..seen.collar_count {
+    every y in 0..seen.collar_count {
+      if side.has(x) != side.has(y)
+          and seen.hours[hour][x] is not :silent
+          and seen.hours[hour][y] is not :silent {
+        lasts(seen, x, y, :apart, hour, span)
+      }
+    }
+  }
+
+  claim not are_together(hours[hour], a, b)
+
+  prove is_silence_listed(seen, hour, hours[hour])
+    and are_separations_shown(seen, hour, span, hours[hour - 1], hours[hour])
+  prove every x in 0..seen.collar_count { seen.gaps[hour][x].hours() <= hours.size }
+  prove every x in 0..seen.collar_count {
+    every y in 0..seen.collar_count {
+      if lasts(seen, x, y, :apart, hour, span) {
+        not reports_beside(seen, x, y, hour, span)
+          and not stays.has_report_beside(seen, x, y, seen.gaps[hour][x].next_report(hour))
+      }
+    }
+  }
+
+  prove is_separate(seen, hour, span, hours[hour - 1], hours.size, side)
 }

@@ -181,3 +181,134 @@ proof fn meetings_are_shown(step: Step, sets: Partition, groups: Groups) {
     }
   }
 }
+
+spec fn Step.is_separate(self, limit: Int, side: Set<Size>) -> Bool {
+  @hour > 0 and rules.is_separate(@seen, @hour, @span, @earlier[@hour - 1], limit, side)
+}
+
+spec fn Step.is_well_heard(self, limit: Int, collar: Size) -> Bool {
+  rules.is_well_heard(@seen, @hour, limit, collar)
+}
+
+// Both are well heard, and just one is on this side.
+spec fn Step.are_opposed(self, limit: Int, side: Set<Size>, x: Size, y: Size) -> Bool {
+  @is_well_heard(limit, x) and @is_well_heard(limit, y) and side.has(x) != side.has(y)
+}
+
+spec fn Step.keeps_apart(self, sets: Partition, limit: Int, side: Set<Size>) -> Bool {
+  sets.labels.size == @before.size and every x in 0..@before.size {
+    every y in 0..@before.size {
+      if @are_opposed(limit, side, x, y) { not sets.are_joined(x, y) }
+    }
+  }
+}
+
+spec fn Step.keeps_separations(self, sets: Partition) -> Bool {
+  opaque
+  every side: Set<Size> {
+    every limit: Int {
+      if @is_separate(limit, side) { @keeps_apart(sets, limit, side) }
+    }
+  }
+}
+
+// While only companions that report together are joined, no collar at all is on the wrong side.
+spec fn Step.respects_separations(self, sets: Partition) -> Bool {
+  every side: Set<Size> {
+    every limit: Int {
+      if @is_separate(limit, side) { sets.respects(side) }
+    }
+  }
+}
+
+// Neither a and b, nor any better heard pair in their sets, clearly shows them parting.
+spec fn Step.has_no_clear_split(self, sets: Partition, a: Size, b: Size) -> Bool {
+  every x in 0..@before.size {
+    every y in 0..@before.size { not @is_clear_witness(sets, x, y, a, b) }
+  }
+}
+
+spec fn Step.is_clear_witness(self, sets: Partition, x: Size, y: Size, a: Size, b: Size) -> Bool {
+  sets.are_joined(x, a)
+    and sets.are_joined(y, b)
+    and are_together(@before, x, y)
+    and lasts(@seen, x, y, :apart, @hour, @span)
+    and ((x == a and y == b)
+      or (@is_better_heard(x, y, a, b) and rules.draw_apart(@seen, x, y, @hour, @span)))
+}
+
+// No better heard pair in the sets of a and b is apart at this hour.
+spec fn Step.has_no_clear_objection(self, sets: Partition, a: Size, b: Size) -> Bool {
+  every x in 0..@before.size {
+    every y in 0..@before.size {
+      if sets.are_joined(x, a) and sets.are_joined(y, b) and @is_better_heard(x, y, a, b) {
+        not is_seen(@seen, x, y, :apart, @hour)
+      }
+    }
+  }
+}
+
+// Both are heard, and they're in one cluster now or when the collar next reports.
+spec fn Step.seem_to_meet(self, collar: Size, other: Size) -> Bool {
+  @is_heard(collar)
+    and @is_heard(other)
+    and (is_seen(@seen, collar, other, :together, @hour)
+      or stays.has_report_beside(
+        @seen,
+        collar,
+        other,
+        @seen.gaps[@hour][collar].next_report(@hour),
+      ))
+}
+
+// No separation has well heard collars of a's set and of b's on its two sides.
+spec fn Step.can_merge(self, sets: Partition, a: Size, b: Size) -> Bool {
+  every side: Set<Size> {
+    every limit: Int {
+      every x in 0..@before.size {
+        every y in 0..@before.size {
+          if @is_separate(limit, side) and sets.are_joined(x, a) and sets.are_joined(y, b) {
+            not @are_opposed(limit, side, x, y)
+          }
+        }
+      }
+    }
+  }
+}
+
+proof fn merger_keeps_separations(
+  step: Step,
+  earlier: Partition,
+  later: Partition,
+  a: Size,
+  b: Size,
+) {
+  require earlier.labels.size == step.before.size, is_merger(earlier, later, b, a)
+  require step.keeps_separations(earlier), step.can_merge(earlier, a, b)
+  claim step.keeps_separations(later)
+}
+
+// If a and b are well heard they're on the two sides themselves. If not, x and y are better heard.
+proof fn unseen_split_is_no_separation(step: Step, sets: Partition, a: Size, b: Size) {
+  require step.has_only_companions(sets), step.keeps_separations(sets), max(a, b) < step.before.size
+  require are_together(step.before, a, b), step.has_no_clear_split(sets, a, b)
+  claim step.can_merge(sets, a, b)
+}
+
+proof fn meeting_is_no_separation(step: Step, sets: Partition, a: Size, b: Size) {
+  require sets.labels.size == step.before.size,
+    step.keeps_separations(sets),
+    max(a, b) < step.before.size
+  require step.seem_to_meet(a, b), step.has_no_clear_objection(sets, a, b)
+  claim step.can_merge(sets, a, b)
+}
+
+proof fn separations_are_shown(step: Step, met: Partition, sets: Partition, groups: Groups) {
+  require step.keeps_separations(met),
+    met.labels.size == groups.size,
+    step.shows(sets, groups),
+    step.has_no_new_reunion(met, sets)
+  claim if step.earlier.last() is some(last) {
+    rules.are_separations_shown(step.seen, step.hour, step.span, last, groups)
+  }
+}
