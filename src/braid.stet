@@ -11,6 +11,7 @@ pub type Braid {
   pub readonly changes: List<Change>,  // In order of time.
   pub readonly bands: Bands,
 }
+  claim changes.are_all(@changes, @groups)
 
 pub fn Braid.new(seen: Sightings, span: Hours) -> Braid {
   claim result.groups.size == seen.hours.size and rules.follows_rules(seen, span, result.groups)

@@ -48,18 +48,19 @@ pub spec fn is_heard(groups: Groups, collar: Size) -> Bool {
   collar < groups.size and groups[collar] is not none
 }
 
-spec fn is_one_group(groups: Groups, collars: [Size]) -> Bool {
-  every a in collars {
-    a < groups.size
-      and every b in collars { b < groups.size and grouping.are_together(groups, a, b) }
+// These are all the collars of one group, or a lone animal's.
+pub spec fn is_one_group(groups: Groups, collars: [Size]) -> Bool {
+  collars.size > 0 and every a in collars {
+    is_heard(groups, a)
+      and every b in 0..groups.size { collars.has(b) == grouping.are_together(groups, a, b) }
   }
 }
 
 pub fn call(groups: Groups) -> Roll {
   claim every collar in 0..groups.size { result.times_listed(collar) == 1 }
   claim every collar in 0..groups.size { result.silent.has(collar) == (groups[collar] is none) }
-  claim every group in result.groups { is_one_group(groups, group) }
-  claim every collar in result.alone { is_heard(groups, collar) }
+  claim every group in result.groups { group.size > 1 and is_one_group(groups, group) }
+  claim every collar in result.alone { is_one_group(groups, [collar]) }
 
   var roll = Roll { groups: [], alone: [], silent: members(groups, none) }
   labels = labels_by_size(groups)
@@ -76,13 +77,39 @@ pub fn call(groups: Groups) -> Roll {
   roll
 }
 
+// Each group and each lone animal is there once.
+pub spec fn are_parts(found: [List<Size>], groups: Groups) -> Bool {
+  (every part in found { is_one_group(groups, part) }) and every collar in 0..groups.size {
+    if is_heard(groups, collar) { found.count(part => part.has(collar)) == 1 }
+  }
+}
+
+proof fn listed_once_is_in_one_part(found: [List<Size>], collar: Size) {
+  spec times = found.sum(part => part.count(each => each == collar))
+  claim if times <= 1 { found.count(part => part.has(collar)) == times }
+
+  if found.size > 0 { listed_once_is_in_one_part(found[..found.size - 1], collar) }
+}
+
 // Returns the groups and the lone animals alike, the largest first.
 pub fn parts(groups: Groups) -> List<List<Size>> {
-  claim every part in result {
-    every collar in part { is_heard(groups, collar) }
-  }
+  claim are_parts(result, groups)
 
   roll = call(groups)
+  spec found = roll.groups + roll.alone.map(collar => [collar])
+  prove every collar in 0..groups.size {
+    if found.sum(part => part.count(each => each == collar)) == 1 {
+      found.count(part => part.has(collar)) == 1
+    }
+  } by {
+    listed_once_is_in_one_part(found, collar)
+  }
+
+  prove every collar in 0..groups.size {
+    roll.alone.map(lone => [lone]).sum(part => part.count(each => each == collar))
+      == roll.alone.count(each => each == collar)
+  }
+
   roll.groups + roll.alone.map(collar => [collar])
 }
 
