@@ -22,6 +22,8 @@ pub type App {
   pub followed: Size? = none,  // A collar.
   last_jump: Size? = none,     // Says which change is shown, when several share an hour.
 }
+  // What's drawn is always for this season, at the distance and the time that the header gives.
+  claim @braid == Braid.new(Sightings.new(@season.positions, @season.names.size, @near), @span)
 
 fn braid_of(season: Season, near: Meters, span: Hours) -> Braid {
   Braid.new(Sightings.new(season.positions, season.names.size, near), span)
@@ -35,6 +37,8 @@ fn opening_hour(season: Season) -> Size {
 }
 
 pub fn App.new(take season: Season, take local: Zone, near: Meters, span: Hours) -> App {
+  claim result.near == near and result.span == span
+
   var timeline = Timeline.new(season.hour_count())
   timeline.center_on(opening_hour(season))
   App {
@@ -78,8 +82,31 @@ pub fn App.change(self) -> Change? { @braid.changes[try @change_index()] }
 
 pub type Direction = earlier | later
 
+// The change at `index` is a stop, and lies that way from the one at the cursor, or from the
+// cursor.
+spec fn App.is_ahead(self, index: Int, direction: Direction) -> Bool {
+  change = @braid.changes[index]
+  distance = if @change_index() is some(current) { index - current } else { change.hour - @hour() }
+  @is_stop(change) and if direction is :later { distance > 0 } else { distance < 0 }
+}
+
 // Goes to the next parting or reunion that way. Returns false if there isn't one.
 pub fn App.jump(edit self, direction: Direction) -> Bool {
+  spec count = (old @braid).changes.size
+  claim result == any index in 0..count { (old self).is_ahead(index, direction) }
+
+  // No stop is passed over, even within an hour.
+  claim if result {
+    @change_index() is some(target)
+      and target < count
+      and (old self).is_ahead(target, direction)
+      and every index in 0..count {
+        if (old self).is_ahead(index, direction) {
+          if direction is :later { target <= index } else { index <= target }
+        }
+      }
+  }
+
   current = @change_index()
   split = current else @braid.changes.partition_point(change => change.hour < @hour())
   stops = List
