@@ -1,6 +1,7 @@
 # Notes
 
 ## Open questions
+- Should a few animals that go between two groups be able to hold them together? Rule 2 is read as applying to every pair, so two animals that report together again within the chosen time are never parted, and that wins over rules 4 and 9. So one animal that goes back and forth every five hours hides its groups' parting for as long as it keeps on. And if two animals change groups five hours apart, the whole groups are shown as one for those five hours. The other choice is to list such animals with one side while they're with the other, and to show them parting from companions that they'll soon meet.
 - Two reports in a row can be beside only the straight line of an animal that's heard no more often, and which itself reports there just once. Is that two reports or one? It's taken as one, and so no reunion, unless that animal has barely moved. So in a moving herd of daily collars that report at different hours, a reunion can need a third report.
 - If a collar reports from a new group while its old companions are never away from that group for the chosen time, rules 2 and 8 clash. Rule 2 wins, so it stays with its companions until they are. Should it move at once?
 - Collars that report at different times of day can each be among the same better heard animals, and never near each other. They're shown as one herd that wanders. Two groups with one animal walking between them every day look the same. Does that happen?
@@ -9,7 +10,7 @@
 1. At any moment, each collar is in exactly one group, alone or listed as silent.
 2. I'm shown a split only when the separation lasts for the time I chose.
 3. A collar that stops reporting is never shown as an animal leaving the herd.
-4. Animals that stay near each other are shown in one group, and a separation that lasts is shown, even if another collar in the herd reports seldom or misses a report.
+4. Animals that stay near each other are shown in one group, and a separation that lasts is shown, even if another collar in the herd reports seldom or misses a report. Where an animal that goes between the sides makes this clash with rule 2, rule 2 wins (see the first question).
 5. A band with more collars is never drawn thinner than one with fewer.
 6. I can jump to every parting and reunion, and see who went with each side and where it was.
 7. I'm shown a reunion only when animals from its sides really came together.

@@ -40,6 +40,8 @@ Sometimes a collar's reports are too few to say which side of a parting it went 
 
 A visitor can make two groups seem reunited if none of its companions reports during the visit. In the same way, two groups seem to be one if all of one group's collars only report while they're meeting.
 
+**Animals that go between two groups can make them seem to be one, however far apart they are,** since two animals that are together again within the chosen time are never parted. One that goes back and forth that often hides the groups' parting until it stops. If animals change groups one after another, no more than the chosen time apart, the groups are shown as one from the first one's arrival until the last one leaves. A shorter time (`t`) shows them apart.
+
 | Key | What it does |
 |-|-|
 | ← → or h l, PgUp PgDn, Home End | Move through time |
