@@ -25,3 +25,9 @@ test "a map has east to the right and north at the top" {
   (east, north) = plane.project(at(69.1, 22.9))
   expect (east / 1000.0).round() == -4.0 and (north / 1000.0).round() == 11.0
 }
+
+test "two places are near up to exactly the chosen distance, and nothing is near a silent collar" {
+  (here, there) = (Point { x: 10, y: 20, z: 30 }, Point { x: 210, y: -280, z: 630 })
+  expect are_near(here, there, 700) and not are_near(there, here, 699)
+  expect not are_near(here, none, 700) and not are_near(none, none, 700)
+}

@@ -78,3 +78,34 @@ test "a report from the wrong year is refused, with a way around it" {
   Fs.files["june.csv"] = copy "collar,time,lat,lon\nb,1970-01-01 00:00,69,23\n".bytes
   expect main() == 1 and Log.lines.any(line => line.contains("1970") and line.contains("--from"))
 }
+
+// Collar b is 1.5 km from a, from 02:00 through 06:00, and misses its report of 08:00.
+fn screen_of_short_trip(option: Str, keys: Str) -> Text {
+  var text = "collar,time,latitude,longitude\n"
+  for hour in 0..12 {
+    when = "2026-05-01 {hour.zero_pad(2)}:00"
+    text.add("a,{when},69,23\n")
+    if hour != 8 {
+      text.add("b,{when},{if 2 <= hour <= 6 { "69.0135" } else { "69" }},23\n")
+    }
+  }
+
+  Fs.files["trip.csv"] = text.into_bytes()
+  Env.arguments = ["trip.csv", "--lasting=4", option]
+  Stdin.after(1s, keys)
+  Stdin.after(2s, "q")
+  if main() != 0 { panic("it didn't end cleanly") }
+  last_screen()
+}
+
+test "--lasting and --near decide whether there's a parting" {
+  run_as_written()
+  (option, text) = each(("--near=1400", "Parting 1 of 1"), ("--near=1600", "no later parting"))
+  expect screen_of_short_trip(option, "n").contains(text)
+}
+
+test "--silent-after decides whether a missed report is silence" {
+  run_as_written()
+  (option, text) = each(("--silent-after=1", "Silent    1  b"), ("--silent-after=2", "2  a, b"))
+  expect screen_of_short_trip(option, "llllllll").contains(text)
+}

@@ -72,3 +72,8 @@ test "animals on a line are in one cluster exactly when no wide space lies betwe
     }
   }
 }
+
+test "two animals have just met only in their first hour together, after a parting or a silence" {
+  seen = sightings_in(["aaaaaaa", "bbaa.aa"])
+  expect [1, 2, 3, 4, 5, 6].filter(hour => seen.have_just_met(0, 1, hour)) == [2, 5]
+}

@@ -133,3 +133,11 @@ test "nor does it when that other collar has only been taken to be elsewhere unt
   reports["Late"] = leaver(3, may(4, 0), first: 2)
   expect reunions(reports) == ["Reunion 4 May 2h: Daily Lead | Guest Late"]
 }
+
+test "a silence in the herd doesn't delay the reunion of a daily collar that's on its way" {
+  var reports: Reports = Map()
+  reports["Daily"] = collar(24, hour => if hour < may(5, 0) { far } else { 0 })
+  reports["Home"] = collar(1, _ => 0)
+  reports["Quiet"] = collar(1, hour => if hour < may(4, 10) { 0 } else { none })
+  expect show(reports).changes() == ["Reunion 4 May 22h: Daily | Home"]
+}

@@ -64,6 +64,29 @@ test "n and p jump between partings and reunions, and show who was on each side"
   reunion = screen_after("{end}pp")
   expect reunion.contains("1 May 2026 18:00") and reunion.contains("Reunion 1 of 1")
   expect reunion.contains("Group A   4  R1, R2, R4, R5") and reunion.contains("Alone     1  R3")
+  expect reunion.contains("X 69.000°N 23.000°E")
+}
+
+test "a parting three ways lists every side, and the hour after it every group" {
+  three_ways: List<Text> = ["aaaaaaaa", "aabbbbbb", "aacccccc"]
+  screen = screen_after(each("n", "nl"), three_ways + three_ways)
+  expect ["2  R1, R4", "2  R2, R5", "2  R3, R6"].all(names => screen.contains(names))
+}
+
+test "the list of everyone has each collar once at every hour, under the right title" (
+  script: Script,
+) {
+  var app = state_of(story_of(script) + ["a".repeat(24)]).app
+  for hour, groups in copy app.braid.groups {
+    app.timeline.center_on(hour)
+    entries = listing.roll_entries(app)
+    for collar, group in groups {
+      titles =
+        entries.filter(entry => entry.collars.has(collar)).map(entry => copy entry.title.cut(' ').0)
+      is_alone = groups.count(other => other == group) == 1
+      expect titles == [if group is none { "Silent" } else if is_alone { "Alone" } else { "Group" }]
+    }
+  }
 }
 
 test "a jump past the last one says so, until the next key" {
@@ -107,6 +130,15 @@ test "a longer time hides a short split, and a shorter one brings it back" {
   expect screen_after("nTT").contains("Group A   5") and not screen_after("nTT").contains("─R3─")
   expect screen_after("nTTt").contains("Parting 1 of 2") and screen_after("nTTt").contains("─R3─")
   expect screen_after("tttt").contains("lasting 1 h")
+}
+
+test "after a change of time or distance, the braid is drawn as if it had opened that way" {
+  (keys, near, span) = each(("TT", 1000, 12), ("t", 1000, 2), ("DDDDD", 10_000, 3))
+  var state = State { app: App.new(season_in(story), Zone.new_utc(), near, span) }
+  var session = ui.Session.new((80, 24))
+
+  // The last key clears the notice.
+  expect screen_after("{keys}h") == render(edit session, edit state).text()
 }
 
 test "a wider distance keeps the herd in one group" {
