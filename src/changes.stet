@@ -90,7 +90,6 @@ fn divisions(whole: Groups, parts: Groups) -> List<List<List<Size>>> {
   var found = List<List<List<Size>>>()
   groups = roll.parts(whole)
   for done, group in groups {
-    invariant every sides in found { are_sides(sides, whole, parts) }
     invariant every at in 0..done {
       every a in groups[at] {
         every b in 0..whole.size {

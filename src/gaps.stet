@@ -40,11 +40,7 @@ fn starting_at(positions: [List<Position>], collar: Size, from: Size) -> Gap {
   }
 
   var to = from + 1
-  while to < positions.size and positions[to][collar] is not :reported(_) {
-    invariant every inside in from + 1..to { not has_report(positions, collar, inside) }
-
-    to += 1
-  }
+  while to < positions.size and positions[to][collar] is not :reported(_) { to += 1 }
 
   Gap { from: u32(from), to: u32(to) }
 }
@@ -55,12 +51,6 @@ pub fn by_hour(positions: [List<Position>], collar_count: Size) -> List<List<Gap
 
   var gaps = List<List<Gap>>()
   for hour in 0..positions.size {
-    invariant gaps.size == hour and every done in 0..hour {
-      gaps[done].size == collar_count and every collar in 0..collar_count {
-        gaps[done][collar].is_around(positions, collar, done)
-      }
-    }
-
     now = List.filled_by(collar_count, collar => {
       if hour > 0 and gaps[hour - 1][collar].to > hour {
         gaps[hour - 1][collar]

@@ -385,7 +385,6 @@ fn Step.unite(self, edit sets: Partition, collar: Size, other: Size) {
 
   proof meeting_is_no_separation(self, sets, collar, other)
   sets.join(other, collar)
-  proof merger_keeps_separations(self, old sets, sets, collar, other)
   proof merger_stays_linked(self, old sets, sets, other, collar)
 }
 
@@ -575,7 +574,6 @@ fn regroup(seen: Sightings, span: Hours, earlier: [Groups]) -> Groups {
   step.place_seldom_heard(edit sets)
   step.keep_doubtful_with_most(edit sets)
   step.undo_unseen_splits(edit sets)
-  proof companions_are_linked(step, sets)
   step.join_lasting_meetings(edit sets)
   step.join_stays(edit sets)
   spec met = sets
@@ -583,7 +581,6 @@ fn regroup(seen: Sightings, span: Hours, earlier: [Groups]) -> Groups {
 
   groups =
     List.filled_by(count, collar => if step.is_heard(collar) { sets.labels[collar] } else { none })
-  prove step.shows(sets, groups)
   proof meetings_are_shown(step, sets, groups)
   proof separations_are_shown(step, met, sets, groups)
   proof links_make_real_reunions(step, met, sets, groups)

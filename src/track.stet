@@ -106,22 +106,6 @@ pub proof fn old_reports_give_no_position(
       0 < first + at - nearest_hour(report.time) < (silent_after else 48)
     }
   }
-
-  prove every hours: List<Int> {
-    if are_report_hours(hours, reports)
-        and shows_silences(positions, hours, first, silent_after)
-        and positions[at] is :estimated(_, _) {
-      any report in reports {
-        0 < first + at - nearest_hour(report.time) < (silent_after else 48)
-      }
-    }
-  } by {
-    if hours.find_last_where(hour => hour <= first + at) is some(index) {
-      prove hours[index] < first + at < (hours.get(index + 1) else (first + positions.size))
-      prove first + at - hours[index] < (silent_after else 48)
-      prove has_report(reports, hours[index])
-    }
-  }
 }
 
 // Keeps the report that's nearest to each hour, in order.
@@ -147,11 +131,7 @@ proof fn median_speaks_for_most(gaps: [Int], wait: Int) {
     == (gaps.count(gap => wait <= gap * 3) * 2 > gaps.size)
 
   middle = (gaps.size - 1) / 2
-  if wait <= gaps[middle] * 3 {
-    prove gaps[middle..].count(gap => wait <= gap * 3) == gaps.size - middle
-  } else {
-    prove gaps[..middle + 1].count(gap => wait <= gap * 3) == 0
-  }
+  if wait > gaps[middle] * 3 { prove gaps[..middle + 1].count(gap => wait <= gap * 3) == 0 }
 }
 
 // Returns the most hours that may pass after the report at `index` without the collar being silent.
@@ -220,7 +200,6 @@ pub fn hourly(all: [Report], first: Int, last: Int, silent_after: Int?) -> List<
   var positions = List.filled(last - first + 1, Position.silent), before: Leg? = none
 
   for index, report in reports {
-    invariant positions.size == last - first + 1
     invariant every at in 0..positions.size {
       if positions[at] is :reported(_) { hours.has(first + at) }
     }
@@ -267,7 +246,5 @@ pub fn hourly(all: [Report], first: Int, last: Int, silent_after: Int?) -> List<
     before = after
   }
 
-  prove are_report_hours(hours, all)
-  prove shows_silences(positions, hours, first, silent_after)
   positions
 }

@@ -126,11 +126,6 @@ spec fn is_merger(earlier: Partition, later: Partition, a: Size, b: Size) -> Boo
     }
 }
 
-proof fn companions_are_linked(step: Step, sets: Partition) {
-  require step.has_only_companions(sets)
-  claim step.is_linked(sets)
-}
-
 proof fn merger_stays_linked(step: Step, earlier: Partition, later: Partition, a: Size, b: Size) {
   require step.is_linked(earlier), is_merger(earlier, later, a, b), step.is_link(b, a)
   claim step.is_linked(later)
