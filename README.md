@@ -34,13 +34,13 @@ Semicolons, decimal commas, extra columns and headings such as `Collar ID`, `tim
 
 Animals are in one group if each is within `--near` meters of the next (1,000 at first). A split or a meeting has to last for `--lasting` hours (12 at first).
 
-Sometimes a collar's reports are too few to say which side of a parting it went with. **It's put with the side that it's next heard with.** If the sides have met again by then, or it falls silent first, that's only a guess: the side that it seems to be near, or else the best heard or the largest. And if it changes sides for just one report, that isn't shown. So don't rely on a daily collar's side until it has reported there.
+Sometimes a collar's reports are too few to say which side of a parting it went with. **It's put with the side that it's next heard with.** If the sides have met again by then, or it falls silent first, that's only a guess: the side that it seems to be near, or else the best heard or the largest. And if it changes sides for just one report, that isn't shown. So don't rely on a daily collar's side until it has reported there. If its only companion falls silent, it's shown alone for a time, and not moved to the other side.
 
 **An animal is with a group once two reports in a row come from among it,** the chosen time apart and with no silence, wherever the group went in between. A collar that reports more often has to keep reporting from there for that time. If its reports fit two groups that other collars show apart, it's with just one of them. And it only leaves its old group once that stays away for the chosen time.
 
 A visitor can make two groups seem reunited if none of its companions reports during the visit. In the same way, two groups seem to be one if all of one group's collars only report while they're meeting.
 
-**Animals that go between two groups can make them seem to be one, however far apart they are,** since two animals that are together again within the chosen time are never parted. One that goes back and forth that often hides the groups' parting until it stops. If animals change groups one after another, no more than the chosen time apart, the groups are shown as one from the first one's arrival until the last one leaves. A shorter time (`t`) shows them apart.
+**Animals that go between two groups can make them seem to be one, however far apart they are,** since two animals that are together again within the chosen time are never parted. One that goes back and forth that often hides the groups' parting until it stops. If animals change groups one after another, no more than the chosen time apart, the groups are shown as one from the first one's arrival until the last one leaves. A shorter time (`t`) can show them apart.
 
 | Key | What it does |
 |-|-|
@@ -55,16 +55,37 @@ A visitor can make two groups seem reunited if none of its companions reports du
 | ?, q | Help, and quit |
 
 ## What's proved
-These hold for any hourly positions:
-- At each hour, each collar is listed exactly once: in a group, alone or as silent. It's silent exactly when it has no position.
-- When a group splits, two collars that are parted don't each report from beside the other within the chosen time, unless one falls silent first. The two sides have at least one pair whose own reports show them apart for the whole time, or show one staying with a third collar while the other stays apart from that. Such a stay needs only one collar's reports, counting from its latest before the split.
-- A parting or a reunion has two sides or more, and every collar on them is heard both the hour before and at the hour itself. So a silent collar is never listed as leaving.
+**Silence,** for any reports that are accepted:
+- Every collar is in the season once. It counts as reporting at exactly the hours nearest to its reports, and as silent exactly when NOTES.md's rules say so. So it never has a position 48 hours after its latest report, or `--silent-after` hours. How often it's heard is measured from its latest report to its next.
+- At each hour, each collar is listed exactly once: with all of its group, alone or as silent. It's silent exactly when it has no position.
+
+**Who is near whom,** for any hourly positions:
 - Two animals within the chosen distance count as near, at their reports and between them. The one exception is a collar between reports that's taken to be with a better heard animal, which was near it at both. That only applies while this animal is silent, or apart from the other or from the one that the other is taken to be with.
+- Animals only count as near if a chain links them, with no step over the chosen distance. Each silent collar may be one link in it, and the proof doesn't say where.
+
+**Groups,** in src/rules.stet:
+- When a group splits, two collars that are parted don't each report from beside the other within the chosen time, unless one falls silent first. The two sides have at least one pair whose own reports show them apart for the whole time, or show one staying with a third collar while the other stays apart from that. Such a stay needs only one collar's reports, counting from its latest before the split.
+- If the collars that are heard fall into two sides, and every pair across them stays apart for the chosen time, the sides are in different groups from the first hour. That also holds of just the better heard collars, whatever the rest do, if they've really moved apart and no two companions on different sides report together within the chosen time. It doesn't cover a collar's first hour after silence, or a parting in which one of those collars falls silent too soon.
+- Animals from different groups only become one group through a chain of its members, in which each pair was in one group already or has met. To meet, two collars stay near each other for the chosen time from that hour, or one's reports keep coming from beside the other for that time, counting from its latest. If they aren't near at that hour, they haven't been shown parting since that report, and no companion has fallen silent since. One pair is enough, so this allows the limits on visitors above.
 - Two collars whose reports show them staying near each other for the chosen time are in one group, unless a pair in their two groups that's heard more often is apart at that hour, or reports apart before the meeting has lasted.
-- If two reports in a row, the chosen time apart, are beside the same animal, and neither is silent in between, the collar is in that animal's group from the first report until the second. That's proved where the animal is heard more often, or at the same hours. The one exception is that the collar is with a companion who's shown apart from that group, so it's never left alone.
+- If two reports in a row, the chosen time apart, are beside the same animal, and neither is silent in between, the collar is in that animal's group from the first report until the second. That's proved where the animal is heard more often, or at the same hours. It doesn't apply while the collar is with a companion who's shown apart from that group, or once the two have been shown parting, until they're near again.
+- Those last two have one more exception. Two animals in different groups can stay that way until one's next report, if a companion of either has fallen silent since its latest, and they haven't just come near each other.
+
+**What's shown:**
+- The partings and reunions are all the changes between one hour's groups and the next's, and no others, in order of time. Each has two sides or more, and a side is exactly those who went or came together. Every collar on them is heard both the hour before and at the hour itself, so a silent collar is never listed as leaving.
+- The braid is always the one for the season, the distance and the time that are chosen.
+- A jump goes to the very next parting or reunion that way, or the followed animal's next, and only fails if there's none.
 - More collars never give a band less thickness. Drawing it is only tested, and is rougher on slopes.
 
+The proofs are about calls that return. Indexes and arithmetic that the compiler can't prove safe are checked as the program runs.
+
 ## What's only tested
-Reading files, measuring distances, working out the hourly positions and deciding when a collar is silent, and how often it's heard. That an animal which comes back is with the herd on any other schedule, that one report is no reunion, and that groups which only meet briefly stay two. That a separation which lasts is shown however seldom other collars report, which side those go with, and that a reunion is shown only when its sides meet. That the partings and reunions are exactly the changes between groups. That a silent collar doesn't make the animals around it part. The bands, the map, the keys and everything else on the screen.
+- Reading files and options, which hours a season spans, measuring distances, and where an animal is taken to be between reports or while it's silent.
+- Two judgments that the proofs above share with the code: whether animals have really moved apart, and whether they've just come near each other.
+- Which side a seldom-heard collar goes with, or one that's about to fall silent, and where a collar is put when it's first heard or heard again.
+- That an animal which comes back is with the herd on any other schedule, and that one report beside another's straight line is no reunion.
+- That a seldom-heard collar doesn't join two groups while they meet briefly.
+- That a silent collar doesn't make the animals around it part, or bring one that has left back to the herd in some other way.
+- That no parting or reunion is listed twice, and where each is placed. The bands, the map, the keys and everything else on the screen.
 
 The built program is tested on 200 collars that report every hour for six months. A season of 40 collars opens at once. A year of 300 takes about ten seconds, and nearly as long again for each change of time or distance. Collars on mixed or daily schedules can take two or three times as long to group as hourly ones, and longer if two large groups meet whenever their daily collars report.

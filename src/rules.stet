@@ -122,7 +122,7 @@ pub spec fn has_lost_witness(
 }
 
 // Collars that stay near each other for the chosen time are in one group, unless their two groups
-// hold a pair that overrules them before that time is up, or did until one fell silent.
+// hold a pair that overrules them before that time is up, or may have until a silence.
 pub spec fn are_meetings_shown(
   seen: Sightings,
   span: Hours,
