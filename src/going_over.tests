@@ -89,3 +89,84 @@ test "an animal that's near both groups joins them" {
     "Parting 6 May 4h: Away1 Away2 | Home1 Home2 Home3 Link",
   ]
 }
+
+// An animal that's with the other group from some hour of 4 or 5 May, for good or for a while.
+data Goer { is_from_away: Bool, schedule: u8, first: u8, delay: u8, is_visit: Bool, length: u8 }
+
+fn Goer.is_far(self, hour: Int) -> Bool {
+  since = hour - may(4, 0) - @delay % 36
+  has_gone = since >= 0 and not (@is_visit and since > @length % 30)
+  has_gone != @is_from_away
+}
+
+// Home and Away are far apart throughout. They rest, or both walk the same way.
+data Traffic { schedules: [u8; 2], firsts: [u8; 2], pace: u8, goers: [Goer; 6] }
+
+fn Traffic.reports(self) -> Reports {
+  pace = [0, 100, -300][@pace % 3]
+  var reports: Reports = Map()
+  for side, name in ["Home", "Away"] {
+    period = [1, 4, 2, 6, 12][@schedules[side] % 5]
+    reports[name] = collar(period, hour => hour * pace + side * far, Int(@firsts[side]) % period)
+  }
+
+  for at, goer in @goers {
+    period = [1, 4, 2, 6, 12, 24][goer.schedule % 6]
+    reports["{at}"] = collar(
+      period,
+      hour => hour * pace + if goer.is_far(hour) { far } else { 0 },
+      Int(goer.first) % period,
+    )
+  }
+
+  reports
+}
+
+test "two groups that stay apart are never one, however many animals go over and come back" (
+  traffic: Traffic,
+) {
+  shown = show(traffic.reports())
+  expect hours_together(shown, "Home", "Away") == []
+  for at, goer in traffic.goers {
+    side = if goer.is_far(last_hour) { "Away" } else { "Home" }
+    expect shown.group("{at}", may(9, 0)) == shown.group(side, may(9, 0))
+  }
+}
+
+// Returns the hours at which some animals go over, from 3 May, each up to 15 hours after the last.
+fn departures(waits: [u8]) -> List<Int> {
+  List.filled_by(waits.size, at => may(3, 0) + waits[..at + 1].sum(wait => Int(wait % 16)))
+}
+
+// The model has each animal wait for the next, if that leaves within the chosen time.
+test "animals are listed with their old group until the last that follows them leaves, and no longer" (
+  waits: [u8; 6],
+) {
+  hours = departures(waits)
+  var reports = two_groups()
+  for at, hour in hours { reports["{at}"] = goes_over(hour) }
+
+  shown = show(reports)
+  var change = last_hour
+  for at, leaves in reverse hours {
+    if change == last_hour or hours[at + 1] - leaves > 12 { change = leaves }
+    expect hours_together(shown, "{at}", "Home1") == List.filled_by(change, hour => hour)
+    expect hours_together(shown, "{at}", "Away1")
+      == List.filled_by(last_hour + 1 - change, since => change + since)
+  }
+}
+
+test "a whole group that trickles over has its reunion by the time its last animal arrives" (
+  waits: [u8; 6],
+  schedule: u8,
+) {
+  (hours, period) = (departures(waits), [1, 2, 4, 6][schedule % 4])
+  var reports: Reports = Map()
+  reports["Away"] = collar(period, _ => far)
+  for at, hour in hours { reports["{at}"] = goes_over(hour, period) }
+
+  shown = show(reports)
+  for hour in hours[5].round_up(period)..=last_hour {
+    for name in shown.names { expect shown.group(name, hour) == shown.group("Away", hour) }
+  }
+}
