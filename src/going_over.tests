@@ -170,3 +170,54 @@ test "a whole group that trickles over has its reunion by the time its last anim
     for name in shown.names { expect shown.group(name, hour) == shown.group("Away", hour) }
   }
 }
+
+// Two animals walk off south from home, on 5 May at 02:00 and at 11:00.
+fn add_leavers(edit reports: Reports) {
+  for (name, at) in [("Early", may(5, 2)), ("Late", may(5, 11))] {
+    reports[name] = collar(1, hour => if hour < at { 0 } else { -far })
+  }
+}
+
+test "animals that are leaving a group don't hold up its reunion with one that comes to it" {
+  var reports = two_groups()
+  add_leavers(edit reports)
+  for name in ["Away1", "Away2"] { reports[name] = comes_home(may(5, 4)) }
+  expect show(reports).changes() == [
+    "Reunion 5 May 4h: Away1 Away2 | Early Home1 Home2 Home3 Late",
+    "Parting 5 May 11h: Away1 Away2 Home1 Home2 Home3 | Early Late",
+  ]
+}
+
+test "a collar that's heard again is with its old group, though some of that are on their way out" {
+  pace = each(0, 600)
+  var reports: Reports = Map()
+  for (name, leaves) in [("Early", may(5, 2)), ("Late", may(5, 11)), ("Home", last_hour + 1)] {
+    reports[name] = collar(1, hour => hour * pace - if hour < leaves { 0 } else { far })
+  }
+
+  reports["Quiet"] =
+    collar(1, hour => if may(4, 0) <= hour < may(5, 6) { none } else { hour * pace })
+  expect show(reports).changes() == ["Parting 5 May 11h: Early Late | Home Quiet"]
+}
+
+test "daily collars that are never near each other don't hold up the reunion of their herds" {
+  wander = List.filled_by(last_hour + 1, hour => if 6 <= hour % 24 <= 17 { -3000 } else { 0 })
+  var reports: Reports = Map()
+  reports["Home"] = collar(1, hour => wander[hour])
+  reports["Midnight"] = collar(24, hour => wander[hour])
+  for (name, period, first) in [("Away", 1, 0), ("Noon", 24, 12)] {
+    reports[name] = collar(period, hour => if hour < may(5, 4) { far } else { wander[hour] }, first)
+  }
+
+  expect show(reports).changes() == ["Reunion 5 May 4h: Away Noon | Home Midnight"]
+}
+
+test "companions that don't report during a visit are taken to have come too" {
+  var reports = two_groups()
+  for name in home_names { reports[name] = collar(24, _ => 0) }
+  reports["Visitor"] = collar(1, hour => if may(5, 2) <= hour <= may(5, 18) { far } else { 0 })
+  expect show(reports).changes() == [
+    "Reunion 5 May 2h: Away1 Away2 | Home1 Home2 Home3 Visitor",
+    "Parting 5 May 19h: Away1 Away2 | Home1 Home2 Home3 Visitor",
+  ]
+}
