@@ -1,21 +1,20 @@
 # Notes
 
 ## Open questions
-- Should a few animals that go between two groups be able to hold them together? Rule 2 is read as applying to every pair, so two animals that report together again within the chosen time are never parted, and that wins over rules 4 and 9. So one animal that goes back and forth every five hours hides its groups' parting for as long as it keeps on. And if two animals change groups five hours apart, the whole groups are shown as one for those five hours. The other choice is to list such animals with one side while they're with the other, and to show them parting from companions that they'll soon meet.
-- Two reports in a row can be beside only the straight line of an animal that's heard no more often, and which itself reports there just once. Is that two reports or one? It's taken as one, and so no reunion, unless that animal has barely moved. So in a moving herd of daily collars that report at different hours, a reunion can need a third report.
-- If a collar reports from a new group while its old companions are never away from that group for the chosen time, rules 2 and 8 clash. Rule 2 wins, so it stays with its companions until they are. Should it move at once?
-- Collars that report at different times of day can each be among the same better heard animals, and never near each other. They're shown as one herd that wanders. Two groups with one animal walking between them every day look the same. Does that happen?
+- A group can meet another while some of its own animals are elsewhere, still listed with it because others are following them. Rules 4 and 10 then clash, since it looks just like animals going over and leaving the rest behind. Rule 10 wins, and the reunion waits until those animals are parted, unless they've plainly gone ahead (see below). So it can be late in a herd that's on the move. Is that the right side to err on?
+- Animals that are strung out between two close groups can form a chain for only an hour, even by their straight lines. That's taken as a chain like any other, so the groups haven't stayed apart, and can be shown reuniting from the first animal's arrival. Should such a chain have to last?
 
 ## Rules that must always hold
 1. At any moment, each collar is in exactly one group, alone or listed as silent.
-2. I'm shown a split only when the separation lasts for the time I chose.
+2. I'm shown a split only when the separation lasts for the time I chose. This applies to every pair, and wins over rules 4, 8 and 9. So an animal that keeps going back and forth may hide a parting.
 3. A collar that stops reporting is never shown as an animal leaving the herd.
-4. Animals that stay near each other are shown in one group, and a separation that lasts is shown, even if another collar in the herd reports seldom or misses a report. Where an animal that goes between the sides makes this clash with rule 2, rule 2 wins (see the first question).
+4. Animals that stay near each other are shown in one group, and a separation that lasts is shown, even if another collar in the herd reports seldom or misses a report.
 5. A band with more collars is never drawn thinner than one with fewer.
 6. I can jump to every parting and reunion, and see who went with each side and where it was.
 7. I'm shown a reunion only when animals from its sides really came together.
 8. An animal whose reports keep coming from among a group is shown in that group, however seldom it reports and wherever the group goes in between.
 9. Two groups that meet for less than the chosen time are still shown as two.
+10. Two groups whose own reports show them staying apart are never shown reuniting, however many animals go over between them. Rules 4 and 8 give way for animals that follow each other too closely to be parted, which change groups together when the last one leaves.
 
 ## Other rules
 - The input is CSV, with a collar, a time, a latitude and a longitude on each row.
@@ -31,6 +30,10 @@
 - A report doesn't show a separation if the other animal, being between two reports, may have been there too.
 - One collar is heard more often than another, at some hour, if the gap between its reports there is shorter.
 - A meeting isn't shown while a pair in the two groups that's heard more often is still apart, or reports apart again before the meeting has lasted.
+- A meeting isn't shown while an animal in one of the two groups reports from elsewhere during it, and stays apart from an animal in the other for the chosen time. So a whole group that trickles over has its reunion once its last animal is within the chosen time of arriving.
+- An animal that has plainly gone ahead of its group doesn't hold up a meeting. It has walked off from the largest part, which has stayed within the chosen distance of where it was, and no companion is about to leave it. Nor is a collar that's heard again kept from its old companions in that way.
+- Two reports in a row beside only the straight line of a collar that's heard no more often, and reports there just once, count as one, unless that animal has barely moved.
+- Collars that are each among the same better heard animals, at different hours, are one herd.
 - A collar whose reports fit two groups is with just one: the one that it's in, or either if it's alone. Its reports don't bring along a companion that reports from elsewhere.
 - A collar's latest report can't reunite it with animals that it has since been shown parting from, until it's near them again.
 - When a collar falls silent, a companion that's between reports stays where it's shown, alone if need be. It makes no reunion until it next reports, or newly comes near the other side.

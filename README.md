@@ -38,9 +38,13 @@ Sometimes a collar's reports are too few to say which side of a parting it went 
 
 **An animal is with a group once two reports in a row come from among it,** the chosen time apart and with no silence, wherever the group went in between. A collar that reports more often has to keep reporting from there for that time. If its reports fit two groups that other collars show apart, it's with just one of them. And it only leaves its old group once that stays away for the chosen time.
 
+Two reports count as one if they're only beside the straight line of a collar that's heard just as seldom. So in a moving herd of daily collars that report at different hours, a reunion can need a third report.
+
 A visitor can make two groups seem reunited if none of its companions reports during the visit. In the same way, two groups seem to be one if all of one group's collars only report while they're meeting.
 
-**Animals that go between two groups can make them seem to be one, however far apart they are,** since two animals that are together again within the chosen time are never parted. One that goes back and forth that often hides the groups' parting until it stops. If animals change groups one after another, no more than the chosen time apart, the groups are shown as one from the first one's arrival until the last one leaves. A shorter time (`t`) can show them apart.
+**Animals that follow each other closely change groups together,** since two that are together again within the chosen time are never parted. Their parting is dated from when the last one leaves, and their reunion no earlier. Until then the first ones are listed with their old group, even if they've arrived. They make no reunion between the two groups while reports show those staying apart for the chosen time. Another reunion of either group may have to wait for the last one too.
+
+An animal that keeps going back and forth within the chosen time hides two groups' parting until it stops. A shorter time (`t`) can show them apart.
 
 | Key | What it does |
 |-|-|
@@ -69,7 +73,7 @@ A visitor can make two groups seem reunited if none of its companions reports du
 - Animals from different groups only become one group through a chain of its members, in which each pair was in one group already or has met. To meet, two collars stay near each other for the chosen time from that hour, or one's reports keep coming from beside the other for that time, counting from its latest. If they aren't near at that hour, they haven't been shown parting since that report, and no companion has fallen silent since. One pair is enough, so this allows the limits on visitors above.
 - Two collars whose reports show them staying near each other for the chosen time are in one group, unless a pair in their two groups that's heard more often is apart at that hour, or reports apart before the meeting has lasted.
 - If two reports in a row, the chosen time apart, are beside the same animal, and neither is silent in between, the collar is in that animal's group from the first report until the second. That's proved where the animal is heard more often, or at the same hours. It doesn't apply while the collar is with a companion who's shown apart from that group, or once the two have been shown parting, until they're near again.
-- Those last two have one more exception. Two animals in different groups can stay that way until one's next report, if a companion of either has fallen silent since its latest, and they haven't just come near each other.
+- Those last two have two more exceptions. One is that their groups hold a pair that stays apart for the chosen time, of whom one reports from elsewhere during the meeting, and neither has gone ahead of its group. The other is that two animals in different groups can stay that way until one's next report, if a companion of either has fallen silent since its latest, and they haven't just come near each other.
 
 **What's shown:**
 - The partings and reunions are all the changes between one hour's groups and the next's, and no others, in order of time. Each has two sides or more, and a side is exactly those who went or came together. Every collar on them is heard both the hour before and at the hour itself, so a silent collar is never listed as leaving.

@@ -2,6 +2,7 @@
 // that begins in this hour lasts for the chosen time.
 part proofs/grouping
 
+import ./crossings
 import ./outlook { Hours, has_lasted, is_seen, lasts, meet_within, reports_away, reports_beside }
 import ./partition { Partition }
 import ./rules
@@ -17,7 +18,7 @@ pub fn are_together(groups: [Size?], a: Size, b: Size) -> Bool {
 
 // One hour to be decided. `earlier` has the groups of each hour so far, and `before` has the last
 // of those, less the collars that are now silent. `possible_hosts` says where to look for a
-// visitor's hosts.
+// visitor's hosts, and `ahead` has those who are only in their group until others follow them.
 type Step {
   seen: read Sightings,
   hour: Size,
@@ -25,7 +26,11 @@ type Step {
   earlier: [Groups],
   before: Groups,
   possible_hosts: List<List<Size>>,
+  ahead: Set<Size>,
 } where hour < seen.hours.size and earlier.size == hour and before.size == seen.collar_count
+  claim every collar: Size {
+    @ahead.has(collar) == rules.is_ahead(@seen, @span, @earlier, collar)
+  }
   claim every groups in @earlier { groups.size == @seen.collar_count }
   claim every collar in 0..@before.size {
     @before[collar]
@@ -338,20 +343,31 @@ fn Step.undo_unseen_splits(self, edit sets: Partition) {
   }
 }
 
+// Two collars whose reports stand in the way of a meeting between their sets.
+data Objectors { x: Size, y: Size }
+
+// x and y are apart now, or report apart from `from` through `to`.
+fn Step.are_shown_apart(self, x: Size, y: Size, from: Size, to: Size) -> Bool {
+  now = outlook.relation_at(@seen, x, y, @hour) else return false
+  now is :apart
+    or outlook.is_reported_away(@seen, x, y, from, to)
+    or outlook.is_reported_away(@seen, y, x, from, to)
+}
+
 // A collar that's seldom heard may be on the wrong side, or ahead of its own, or only report while
 // two groups brush past each other. So its meeting, which is seen from `from` through `to`, waits
 // if collars in the two sets that are heard more often are apart now, or report apart in that time.
-fn Step.is_meeting_overruled(
+fn Step.find_overruling(
   self,
   sets: Partition,
   a: Size,
   b: Size,
   from: Size,
   to: Size,
-) -> Bool {
+) -> Objectors? {
   require sets.labels.size == @before.size, a < @before.size, b < @before.size
   require to < @seen.hours.size
-  claim if result {
+  claim if result is not none {
     @has_objectors(sets, a, b, from, to)
   } else {
     @has_no_clear_objection(sets, a, b)
@@ -360,17 +376,84 @@ fn Step.is_meeting_overruled(
   for x in 0..@before.size {
     if not sets.are_joined(x, a) or not @is_better_heard(x, x, a, b) { continue }
     for y in 0..@before.size {
-      if not sets.are_joined(y, b) or not @is_better_heard(x, y, a, b) { continue }
-      now = outlook.relation_at(@seen, x, y, @hour) else continue
-      if now is :apart
-          or outlook.is_reported_away(@seen, x, y, from, to)
-          or outlook.is_reported_away(@seen, y, x, from, to) {
-        return true
+      if sets.are_joined(y, b)
+          and @is_better_heard(x, y, a, b)
+          and @are_shown_apart(x, y, from, to) {
+        return Objectors { x, y }
       }
     }
   }
 
-  false
+  none
+}
+
+fn Step.is_left_behind(self, sets: Partition, x: Size, guest: Size, host: Size) -> Bool {
+  sets.are_joined(x, guest)
+    and not @ahead.has(x)
+    and crossings.is_left_behind(@seen, x, guest, host, @hour, @span)
+}
+
+fn Step.stays_away(self, sets: Partition, x: Size, y: Size, guest: Size, host: Size) -> Bool {
+  sets.are_joined(y, host)
+    and @outlook(x, y, :apart) is :lasts(_)
+    and not are_together(@before, x, y)
+    and not @ahead.has(y)
+    and not crossings.is_heard_again_with(@earlier, y, guest)
+}
+
+// Returns an animal that the guest has left behind in its set, and one in the host's set that it
+// stays apart from. Staying apart isn't enough, since seldom-heard collars can seem to in one herd.
+fn Step.find_holdouts(self, sets: Partition, guest: Size, host: Size) -> Objectors? {
+  require sets.labels.size == @before.size, guest < @before.size, host < @before.size
+  claim (result is not none) == @has_holdouts(sets, guest, host)
+
+  for x in 0..@before.size {
+    if not @is_left_behind(sets, x, guest, host) { continue }
+    for y in 0..@before.size {
+      if @stays_away(sets, x, y, guest, host) { return Objectors { x, y } }
+    }
+  }
+
+  none
+}
+
+// A meeting waits while it's overruled, or its two sets stay apart. `known` only saves time, since
+// a pair that objects to one meeting is likely to object to thousands more.
+fn Step.must_meeting_wait(
+  self,
+  sets: Partition,
+  a: Size,
+  b: Size,
+  from: Size,
+  to: Size,
+  edit known: List<Objectors>,
+) -> Bool {
+  require sets.labels.size == @before.size, a < @before.size, b < @before.size
+  require to < @seen.hours.size
+  claim if result {
+    @has_objectors(sets, a, b, from, to) or @is_held_up(sets, a, b)
+  } else {
+    @has_no_clear_objection(sets, a, b) and not @is_held_up(sets, a, b)
+  }
+
+  for Objectors { x, y } in known {
+    does_overrule = sets.are_joined(x, a)
+      and sets.are_joined(y, b)
+      and @is_better_heard(x, y, a, b)
+      and @are_shown_apart(x, y, from, to)
+    if does_overrule
+        or (@is_left_behind(sets, x, a, b) and @stays_away(sets, x, y, a, b))
+        or (@is_left_behind(sets, x, b, a) and @stays_away(sets, x, y, b, a)) {
+      return true
+    }
+  }
+
+  found = @find_overruling(sets, a, b, from, to)
+    else @find_holdouts(sets, a, b)
+    else @find_holdouts(sets, b, a)
+    else return false
+  known.push(found)
+  true
 }
 
 // Every reunion is made here.
@@ -397,6 +480,7 @@ fn Step.join_lasting_meetings(self, edit sets: Partition) {
     every b in 0..a { @unites(sets, a, b) }
   }
 
+  var objectors = List<Objectors>()
   for a in 0..@before.size {
     for b in 0..a {
       invariant grew(old sets, sets) and every x in 0..a {
@@ -407,9 +491,9 @@ fn Step.join_lasting_meetings(self, edit sets: Partition) {
 
       if not sets.are_joined(a, b)
           and @outlook(a, b, :together) is :lasts(known)
-          and not @is_meeting_overruled(sets, a, b, @hour, known)
           and not @has_lost_witness(a, b)
-          and not @has_lost_witness(b, a) {
+          and not @has_lost_witness(b, a)
+          and not @must_meeting_wait(sets, a, b, @hour, known, edit objectors) {
         @unite(edit sets, a, b)
       }
     }
@@ -445,6 +529,7 @@ fn Step.join_stays(self, edit sets: Partition) {
     every host in 0..@before.size { @shows_stay(sets, collar, host) }
   }
 
+  var objectors = List<Objectors>()
   for collar in 0..@before.size {
     // A collar that's heard every hour has no straight line to be left behind on.
     if @gap(collar) == 1 { continue }
@@ -457,7 +542,7 @@ fn Step.join_stays(self, edit sets: Partition) {
 
       if not sets.are_joined(collar, host)
           and @stay(collar, host) is some(stay)
-          and not @is_meeting_overruled(sets, collar, host, stay.from, stay.to)
+          and not @must_meeting_wait(sets, collar, host, stay.from, stay.to, edit objectors)
           and not @is_companion_away(sets, collar, host, stay) {
         @unite(edit sets, collar, host)
       }
@@ -566,6 +651,7 @@ fn regroup(seen: Sightings, span: Hours, earlier: [Groups]) -> Groups {
     span,
     earlier,
     possible_hosts: possible_hosts(seen, hour, before),
+    ahead: crossings.gone_ahead(seen, earlier, span),
     before,
   }
 

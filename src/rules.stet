@@ -1,4 +1,5 @@
 // What the groups have to be, given who is near whom. grouping.stet is proved to follow all this.
+import ./crossings { is_back_with, misses_meeting }
 import ./grouping { Groups, are_together }
 import ./outlook { Hours, has_lasted, is_seen, lasts, meet_within, reports_away, reports_beside }
 import ./sightings { Sightings, falls_silent }
@@ -121,8 +122,53 @@ pub spec fn has_lost_witness(
     }
 }
 
+pub spec fn is_ahead(seen: Sightings, span: Hours, earlier: [Groups], collar: Size) -> Bool {
+  opaque
+  if crossings.gone_ahead(seen, earlier, span) returns found { found.has(collar) }
+}
+
+// The guest is meeting the host, but has left x behind, and that stays apart from y for the chosen
+// time. x and y are from different groups, and neither has gone ahead of its own. A collar that's
+// heard again doesn't object to its old companions.
+pub spec fn hold_out(
+  seen: Sightings,
+  span: Hours,
+  earlier: [Groups],
+  x: Size,
+  y: Size,
+  guest: Size,
+  host: Size,
+) -> Bool {
+  hour = earlier.size
+  misses_meeting(seen, x, guest, host, hour, span)
+    and lasts(seen, x, y, :apart, hour, span)
+    and not (hour > 0 and are_together(earlier[hour - 1], x, y))
+    and not is_ahead(seen, span, earlier, x)
+    and not is_ahead(seen, span, earlier, y)
+    and not is_back_with(earlier, y, guest)
+}
+
+// The groups of a and b hold two animals that stay apart, though those two meet.
+pub spec fn is_held_up(
+  seen: Sightings,
+  span: Hours,
+  earlier: [Groups],
+  now: Groups,
+  a: Size,
+  b: Size,
+) -> Bool {
+  any x in 0..now.size {
+    any y in 0..now.size {
+      now[x] == now[a]
+        and now[y] == now[b]
+        and (hold_out(seen, span, earlier, x, y, a, b) or hold_out(seen, span, earlier, y, x, b, a))
+    }
+  }
+}
+
 // Collars that stay near each other for the chosen time are in one group, unless their two groups
-// hold a pair that overrules them before that time is up, or may have until a silence.
+// stay apart, or hold a pair that overrules them before that time is up, or may have until a
+// silence.
 pub spec fn are_meetings_shown(
   seen: Sightings,
   span: Hours,
@@ -137,6 +183,7 @@ pub spec fn are_meetings_shown(
           are_together(now, a, b)
             or has_lost_witness(seen, earlier, a, b)
             or has_lost_witness(seen, earlier, b, a)
+            or is_held_up(seen, span, earlier, now, a, b)
             or any x in 0..now.size {
               any y in 0..now.size {
                 now[x] == now[a]
@@ -162,7 +209,7 @@ pub spec fn have_parted(seen: Sightings, earlier: [Groups], collar: Size, other:
 
 // Between two reports from beside a host, a collar is in the host's group, wherever that goes. The
 // exceptions are that it's with a companion who's shown apart from that group in the same time, or
-// that it was until a silence, or at a parting from the host.
+// that it was until a silence, or at a parting from the host, or that their groups stay apart.
 pub spec fn are_stays_shown(seen: Sightings, span: Hours, earlier: [Groups], now: Groups) -> Bool {
   hour = earlier.size
   every collar in 0..now.size {
@@ -172,6 +219,7 @@ pub spec fn are_stays_shown(seen: Sightings, span: Hours, earlier: [Groups], now
         are_together(now, collar, host)
           or has_lost_witness(seen, earlier, collar, host)
           or have_parted(seen, earlier, collar, host)
+          or is_held_up(seen, span, earlier, now, collar, host)
           or any x in 0..now.size {
             x != collar
               and now[x] == now[collar]

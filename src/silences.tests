@@ -96,12 +96,6 @@ fn Follower.period(self) -> Int { [3, 1, 2, 6, 12, 24][@schedule % 6] }
 
 fn Follower.reports(self) -> List<Report> { leaver(@period(), @leaves(), Int(@first) % @period()) }
 
-// It's far, or its straight line is on the way and will be there within the chosen time.
-fn Follower.has_set_out(self, hour: Int) -> Bool {
-  next_report = hour + (Int(@first) - hour).floor_mod(@period())
-  @leaves() <= if @period() <= 12 { next_report } else { hour }
-}
-
 test "no silence brings an animal that has left back to the home group, whoever follows it" (
   followers: [Follower; 2],
   start: u8,
@@ -114,11 +108,6 @@ test "no silence brings an animal that has left back to the home group, whoever 
 
   shown = show(reports)
   for hour in may(3, 2)..=last_hour {
-    // A follower can't part from the next while that's less than the chosen time behind. Until it
-    // can, it ties the animals that it has reached to those at home (NOTES.md).
-    is_tied = [0, 1].any(at => followers[at].has_set_out(hour) and is_at_home(shown, "{at}", hour))
-    if is_tied { continue }
-
     expect not is_at_home(shown, "Lead", hour)
     for name in shown.names {
       expect is_at_home(shown, name, hour - 1) or not is_at_home(shown, name, hour)

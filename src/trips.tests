@@ -386,8 +386,7 @@ test "a collar that's heard again goes with those it meets within the chosen tim
   expect with_late.join(" ") == if hours_to_reach <= 12 { "Away1 Away2 Late" } else { "Late" }
 }
 
-// These two tests record a limit on rule 4, which follows from rule 2. See NOTES.md's first
-// question.
+// Rule 2 wins over rule 4 here.
 test "an animal that keeps going between two groups holds them together, but doesn't reunite them" {
   var reports = herd(may(3, 0), may(8, 23))
   reports["Rover"] = collar(1, hour => {
@@ -412,16 +411,4 @@ test "an animal that keeps going between two groups holds them together, but doe
     "Parting 3 May 0h: Away1 Away2 | Home1 Home2 Home3 Rover",
     "Reunion 9 May 0h: Away1 Away2 | Home1 Home2 Home3 Rover",
   ]
-}
-
-test "two animals that change groups tie them together in between, unless that's over the chosen time" {
-  delay = each(0, 1, 5, 12, 13, 30)
-  var reports = herd(0, last_hour)
-  reports["First"] = collar(1, hour => if hour >= may(3, 0) { far } else { 0 })
-  reports["Second"] = collar(1, hour => if hour >= may(3, delay) { far } else { 0 })
-  shown = show(reports)
-  for hour in 0..=last_hour {
-    is_tied = delay <= 12 and may(3, 0) <= hour < may(3, delay)
-    expect (shown.group("Home1", hour) == shown.group("Away1", hour)) == is_tied
-  }
 }

@@ -41,6 +41,20 @@ spec fn Step.has_objectors(self, sets: Partition, a: Size, b: Size, from: Int, t
   }
 }
 
+spec fn Step.has_holdouts(self, sets: Partition, guest: Size, host: Size) -> Bool {
+  any x in 0..@before.size {
+    any y in 0..@before.size {
+      sets.are_joined(x, guest)
+        and sets.are_joined(y, host)
+        and rules.hold_out(@seen, @span, @earlier, x, y, guest, host)
+    }
+  }
+}
+
+spec fn Step.is_held_up(self, sets: Partition, a: Size, b: Size) -> Bool {
+  @has_holdouts(sets, a, b) or @has_holdouts(sets, b, a)
+}
+
 spec fn Step.unites(self, sets: Partition, a: Size, b: Size) -> Bool {
   every to in @hour..@seen.hours.size {
     if has_lasted(@seen, a, b, :together, @hour, to, @span) {
@@ -48,6 +62,7 @@ spec fn Step.unites(self, sets: Partition, a: Size, b: Size) -> Bool {
         or rules.has_lost_witness(@seen, @earlier, a, b)
         or rules.has_lost_witness(@seen, @earlier, b, a)
         or @has_objectors(sets, a, b, @hour, to)
+        or @is_held_up(sets, a, b)
     }
   }
 }
@@ -76,6 +91,7 @@ spec fn Step.shows_stay(self, sets: Partition, collar: Size, host: Size) -> Bool
       or rules.have_parted(@seen, @earlier, collar, host)
       or @has_absentee(sets, collar, host, gap.from, gap.to)
       or @has_objectors(sets, collar, host, gap.from, gap.to)
+      or @is_held_up(sets, collar, host)
   }
 }
 
