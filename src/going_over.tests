@@ -221,3 +221,12 @@ test "companions that don't report during a visit are taken to have come too" {
     "Parting 5 May 19h: Away1 Away2 | Home1 Home2 Home3 Visitor",
   ]
 }
+
+test "an animal that comes over in the first hours doesn't make two groups start the season as one" {
+  var reports = two_groups()
+  reports["Back1"] = comes_home(may(1, 6))
+  shown = show(reports)
+  expect hours_together(shown, "Home1", "Away1") == []
+  expect shown.changes()
+    == ["Parting 1 May 6h: Away1 Away2 | Back1", "Reunion 1 May 6h: Back1 | Home1 Home2 Home3"]
+}
