@@ -90,11 +90,11 @@ test "an animal that's near both groups joins them" {
   ]
 }
 
-// An animal that's with the other group from some hour of 4 or 5 May, for good or for a while.
+// An animal that's with the other group from up to 35 hours after `start`, for good or for a while.
 data Goer { is_from_away: Bool, schedule: u8, first: u8, delay: u8, is_visit: Bool, length: u8 }
 
-fn Goer.is_far(self, hour: Int) -> Bool {
-  since = hour - may(4, 0) - @delay % 36
+fn Goer.is_far(self, start: Int, hour: Int) -> Bool {
+  since = hour - start - @delay % 36
   has_gone = since >= 0 and not (@is_visit and since > @length % 30)
   has_gone != @is_from_away
 }
@@ -102,7 +102,7 @@ fn Goer.is_far(self, hour: Int) -> Bool {
 // Home and Away are far apart throughout. They rest, or both walk the same way.
 data Traffic { schedules: [u8; 2], firsts: [u8; 2], pace: u8, goers: [Goer; 6] }
 
-fn Traffic.reports(self) -> Reports {
+fn Traffic.reports(self, start: Int) -> Reports {
   pace = [0, 100, -300][@pace % 3]
   var reports: Reports = Map()
   for side, name in ["Home", "Away"] {
@@ -114,7 +114,7 @@ fn Traffic.reports(self) -> Reports {
     period = [1, 4, 2, 6, 12, 24][goer.schedule % 6]
     reports["{at}"] = collar(
       period,
-      hour => hour * pace + if goer.is_far(hour) { far } else { 0 },
+      hour => hour * pace + if goer.is_far(start, hour) { far } else { 0 },
       Int(goer.first) % period,
     )
   }
@@ -125,10 +125,10 @@ fn Traffic.reports(self) -> Reports {
 test "two groups that stay apart are never one, however many animals go over and come back" (
   traffic: Traffic,
 ) {
-  shown = show(traffic.reports())
+  shown = show(traffic.reports(may(4, 0)))
   expect hours_together(shown, "Home", "Away") == []
   for at, goer in traffic.goers {
-    side = if goer.is_far(last_hour) { "Away" } else { "Home" }
+    side = if goer.is_far(may(4, 0), last_hour) { "Away" } else { "Home" }
     expect shown.group("{at}", may(9, 0)) == shown.group(side, may(9, 0))
   }
 }
@@ -229,4 +229,27 @@ test "an animal that comes over in the first hours doesn't make two groups start
   expect hours_together(shown, "Home1", "Away1") == []
   expect shown.changes()
     == ["Parting 1 May 6h: Away1 Away2 | Back1", "Reunion 1 May 6h: Back1 | Home1 Home2 Home3"]
+}
+
+test "two groups that stay apart never start the season as one, whoever goes over and however soon" (
+  traffic: Traffic,
+) {
+  expect hours_together(show(traffic.reports(0)), "Home", "Away") == []
+}
+
+test "animals that are about to go over start the season where they are, whatever their names" (
+  waits: [u8; 3],
+) {
+  (prefix, from) = (each("Aft", "Calf", "Last"), each(0, far))
+  var reports = two_groups()
+  for at, wait in waits {
+    reports["{prefix}{at}"] = collar(1, hour => if hour <= wait % 16 { from } else { far - from })
+  }
+
+  shown = show(reports)
+  expect hours_together(shown, "Home1", "Away1") == []
+  for at in 0..waits.size {
+    expect shown.group("{prefix}{at}", 0)
+      == shown.group(if from == 0 { "Home1" } else { "Away1" }, 0)
+  }
 }
