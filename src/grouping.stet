@@ -563,38 +563,47 @@ fn Step.can_go_with(self, sets: Partition, collar: Size, other: Size) -> Bool {
 }
 
 // A collar that's heard after silence goes with the animals that it's near, or soon will be, since
-// its first report is often a wild one. It joins one group only, so it can't make two into one.
+// its first report is often a wild one. Returns one of them, unless it has a group already.
+fn Step.company_for(self, sets: Partition, collar: Size) -> Size? {
+  require sets.labels.size == @before.size, collar < @before.size
+
+  if not @is_heard(collar) or @before[collar] is not none { return none }
+  all = List.filled_by(@before.size, other => Size(other))
+  own = all.filter(member => sets.are_joined(collar, member))
+  if own.any(member => @before[member] is not none) { return none }
+
+  // An animal may be about to go over between two groups that stay apart. That's no way to join
+  // them.
+  others = all.filter(other => not sets.are_joined(collar, other))
+  distant = Set.of(
+    others
+      .filter(other => own.any(member => @outlook(member, other, :apart) is :lasts(_)))
+      .map(other => sets.labels[other])
+  )
+  sizes = sets.sizes()
+  others
+    .filter(other => not distant.has(sets.labels[other]) and @can_go_with(sets, collar, other))
+    .max_by(other => {
+      (@is_reported_together(collar, other), @is_near_now(collar, other), sizes[other])
+    })
+}
+
+// Each collar joins one group only, so it can't make two into one. Those that are near their
+// company go first, so that an animal which is about to go over isn't taken by the group that it's
+// going to.
 fn Step.place_newly_heard(self, edit sets: Partition) {
   require sets.labels.size == @before.size
   claim grew(old sets, sets)
   claim @has_no_new_reunion(old sets, sets)
 
-  count = @before.size
-  for collar in 0..count {
-    if not @is_heard(collar) or @before[collar] is not none { continue }
-    others = List.filled_by(count, other => other)
-    if others.any(other => sets.are_joined(collar, other) and @before[other] is not none) {
-      continue
-    }
+  var waiting = List<Size>()
+  for collar in 0..@before.size {
+    other = @company_for(sets, collar) else continue
+    if @is_near_now(collar, other) { sets.join(other, collar) } else { waiting.push(collar) }
+  }
 
-    // An animal may be about to come over from a group that stays away. That's no way into it.
-    distant = Set.of(
-      others
-        .filter(other => @outlook(collar, other, :apart) is :lasts(_))
-        .map(other => sets.labels[other])
-    )
-    sizes = sets.sizes()
-    met = others.filter(other => {
-      not sets.are_joined(collar, other)
-        and not distant.has(sets.labels[other])
-        and @can_go_with(sets, collar, other)
-    })
-
-    best = met.max_by(other => {
-      (@is_reported_together(collar, other), @is_near_now(collar, other), sizes[other])
-    })
-
-    if best is some(other) { sets.join(other, collar) }
+  for collar in waiting {
+    if @company_for(sets, collar) is some(other) { sets.join(other, collar) }
   }
 }
 
