@@ -7,7 +7,8 @@ import ./sightings { Sightings }
 
 // The collar was silent an hour ago, and was in the other's group when they were last both heard.
 pub spec fn is_back_with(earlier: [Groups], collar: Size, other: Size) -> Bool {
-  any past in 0..earlier.size {
+  opaque
+  (every groups in earlier { max(collar, other) < groups.size }) and any past in 0..earlier.size {
     earlier[earlier.size - 1][collar] is none
       and are_together(earlier[past], collar, other)
       and every later in past + 1..earlier.size {
@@ -17,7 +18,7 @@ pub spec fn is_back_with(earlier: [Groups], collar: Size, other: Size) -> Bool {
 }
 
 pub fn is_heard_again_with(earlier: [Groups], collar: Size, other: Size) -> Bool {
-  proved require every groups in earlier { collar < groups.size and other < groups.size }
+  proved require every groups in earlier { max(collar, other) < groups.size }
   claim result == is_back_with(earlier, collar, other)
 
   earlier.last() is some(last)
@@ -37,6 +38,8 @@ pub spec fn misses_meeting(
   hour: Size,
   span: Hours,
 ) -> Bool {
+  opaque
+  if hour >= seen.hours.size or max(collar, max(guest, host)) >= seen.collar_count { return false }
   end = min(hour + span, seen.hours.size - 1)
   next = seen.gaps[end][collar].next_report(end)
   reports_away(seen, collar, guest, hour, end)

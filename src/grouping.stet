@@ -387,13 +387,20 @@ fn Step.find_overruling(
   none
 }
 
-fn Step.is_left_behind(self, sets: Partition, x: Size, guest: Size, host: Size) -> Bool {
+inline fn Step.is_left_behind(self, sets: Partition, x: Size, guest: Size, host: Size) -> Bool {
   sets.are_joined(x, guest)
     and not @ahead.has(x)
     and crossings.is_left_behind(@seen, x, guest, host, @hour, @span)
 }
 
-fn Step.stays_away(self, sets: Partition, x: Size, y: Size, guest: Size, host: Size) -> Bool {
+inline fn Step.stays_away(
+  self,
+  sets: Partition,
+  x: Size,
+  y: Size,
+  guest: Size,
+  host: Size,
+) -> Bool {
   sets.are_joined(y, host)
     and @outlook(x, y, :apart) is :lasts(_)
     and not are_together(@before, x, y)
@@ -676,7 +683,9 @@ fn regroup(seen: Sightings, span: Hours, earlier: [Groups]) -> Groups {
 
   groups =
     List.filled_by(count, collar => if step.is_heard(collar) { sets.labels[collar] } else { none })
+  proof splits_are_lasting(step, sets, groups)
   proof meetings_are_shown(step, sets, groups)
+  proof stays_are_shown(step, sets, groups)
   proof separations_are_shown(step, met, sets, groups)
   proof links_make_real_reunions(step, met, sets, groups)
   groups

@@ -139,6 +139,7 @@ pub spec fn hold_out(
   guest: Size,
   host: Size,
 ) -> Bool {
+  opaque
   hour = earlier.size
   misses_meeting(seen, x, guest, host, hour, span)
     and lasts(seen, x, y, :apart, hour, span)

@@ -86,7 +86,9 @@ pub fn Sightings.links_between(self, a: Size, b: Size, hour: Size) -> F64? {
 // in another cluster than an estimate of `other`, but still where that animal may have been.
 // Collars that report seldom, at different times of day, look apart like that on any winding route.
 pub spec fn Sightings.tells(self, collar: Size, other: Size, hour: Int) -> Bool {
-  @hours[hour][collar] is :reported(cluster)
+  0 <= hour < @hours.size
+    and max(collar, other) < @collar_count
+    and @hours[hour][collar] is :reported(cluster)
     and (@hours[hour][other].cluster() == cluster
       or not (@positions[hour][collar] is :reported(point)
         and @positions[hour][other] is :estimated(guess, doubt)

@@ -174,6 +174,17 @@ proof fn links_make_real_reunions(step: Step, met: Partition, sets: Partition, g
   claim rules.are_reunions_real(step.seen, step.span, step.earlier, groups)
 }
 
+proof fn splits_are_lasting(step: Step, sets: Partition, groups: Groups) {
+  require step.shows(sets, groups),
+    every a in 0..groups.size {
+      every b in 0..a { step.keeps(sets, a, b) and step.accounts_for(sets, a, b) }
+    }
+
+  claim if step.earlier.last() is some(last) {
+    rules.are_splits_lasting(step.seen, step.hour, step.span, last, groups)
+  }
+}
+
 proof fn meetings_are_shown(step: Step, sets: Partition, groups: Groups) {
   require step.shows(sets, groups),
     every a in 0..groups.size {
@@ -188,6 +199,23 @@ proof fn meetings_are_shown(step: Step, sets: Partition, groups: Groups) {
         if has_lasted(step.seen, a, b, :together, step.hour, to, step.span) {
           is_seen(step.seen, a, b, :together, step.hour)
         }
+      }
+    }
+  }
+}
+
+proof fn stays_are_shown(step: Step, sets: Partition, groups: Groups) {
+  require step.shows(sets, groups),
+    every collar in 0..groups.size {
+      every host in 0..groups.size { step.shows_stay(sets, collar, host) }
+    }
+
+  claim rules.are_stays_shown(step.seen, step.span, step.earlier, groups)
+
+  prove every a in 0..groups.size {
+    every b in 0..groups.size {
+      if step.is_heard(a) and step.is_heard(b) and step.is_held_up(sets, a, b) {
+        rules.is_held_up(step.seen, step.span, step.earlier, groups, a, b)
       }
     }
   }
