@@ -470,19 +470,22 @@ fn Step.unite(self, edit sets: Partition, collar: Size, other: Size) {
     rules.have_met(@seen, @span, @earlier, collar, other),
     @keeps_separations(sets)
   proved require @seem_to_meet(collar, other), @has_no_clear_objection(sets, collar, other)
+  proved require @joins_none_apart(sets), not @is_held_up(sets, collar, other)
   claim grew(old sets, sets) and sets.are_joined(collar, other)
-  claim @is_linked(sets) and @keeps_separations(sets)
+  claim @is_linked(sets) and @keeps_separations(sets) and @joins_none_apart(sets)
 
   proof meeting_is_no_separation(self, sets, collar, other)
+  proof meeting_joins_none_apart(self, sets, collar, other)
   sets.join(other, collar)
+  proof merger_joins_none_apart(self, old sets, sets, collar, other)
   proof merger_stays_linked(self, old sets, sets, other, collar)
 }
 
 fn Step.join_lasting_meetings(self, edit sets: Partition) {
   require sets.labels.size == @before.size
-  proved require @is_linked(sets), @keeps_separations(sets)
+  proved require @is_linked(sets), @keeps_separations(sets), @joins_none_apart(sets)
   claim grew(old sets, sets)
-  claim @is_linked(sets) and @keeps_separations(sets)
+  claim @is_linked(sets) and @keeps_separations(sets) and @joins_none_apart(sets)
   claim every a in 0..@before.size {
     every b in 0..a { @unites(sets, a, b) }
   }
@@ -529,9 +532,9 @@ fn Step.is_companion_away(self, sets: Partition, collar: Size, host: Size, stay:
 // This comes after the meetings that are seen at every hour, since a stay can fit two groups.
 fn Step.join_stays(self, edit sets: Partition) {
   require sets.labels.size == @before.size
-  proved require @is_linked(sets), @keeps_separations(sets)
+  proved require @is_linked(sets), @keeps_separations(sets), @joins_none_apart(sets)
   claim grew(old sets, sets)
-  claim @is_linked(sets) and @keeps_separations(sets)
+  claim @is_linked(sets) and @keeps_separations(sets) and @joins_none_apart(sets)
   claim every collar in 0..@before.size {
     every host in 0..@before.size { @shows_stay(sets, collar, host) }
   }
@@ -569,27 +572,63 @@ fn Step.can_go_with(self, sets: Partition, collar: Size, other: Size) -> Bool {
   true
 }
 
+// Returns the labels of the sets that stay apart from some member of the collar's. An animal may be
+// about to go over between the two, and that's no way to join them.
+fn Step.distant_sets(self, sets: Partition, collar: Size) -> Set<Size> {
+  require sets.labels.size == @before.size, collar < @before.size
+  claim every x in 0..@before.size {
+    every y in 0..@before.size {
+      if sets.are_joined(x, collar) and lasts(@seen, x, y, :apart, @hour, @span) {
+        result.has(sets.labels[y])
+      }
+    }
+  }
+
+  var found = Set<Size>()
+  for member in 0..@before.size {
+    if not sets.are_joined(member, collar) { continue }
+    for other in 0..@before.size {
+      if not found.has(sets.labels[other]) and @outlook(member, other, :apart) is :lasts(_) {
+        found.add(sets.labels[other])
+      }
+    }
+  }
+
+  found
+}
+
 // A collar that's heard after silence goes with the animals that it's near, or soon will be, since
 // its first report is often a wild one. Returns one of them, unless it has a group already.
 fn Step.company_for(self, sets: Partition, collar: Size) -> Size? {
   require sets.labels.size == @before.size, collar < @before.size
+  claim if result is some(other) { other < @before.size and @can_be_one(sets, collar, other) }
 
   if not @is_heard(collar) or @before[collar] is not none { return none }
   all = List.filled_by(@before.size, other => Size(other))
-  own = all.filter(member => sets.are_joined(collar, member))
-  if own.any(member => @before[member] is not none) { return none }
+  if all.any(other => sets.are_joined(collar, other) and @before[other] is not none) { return none }
 
-  // An animal may be about to go over between two groups that stay apart. That's no way to join
-  // them.
-  others = all.filter(other => not sets.are_joined(collar, other))
-  distant = Set.of(
-    others
-      .filter(other => own.any(member => @outlook(member, other, :apart) is :lasts(_)))
-      .map(other => sets.labels[other])
-  )
+  distant = @distant_sets(sets, collar)
+  prove every x in 0..@before.size {
+    every y in 0..@before.size {
+      if @must_stay_apart(x, y) or @must_stay_apart(y, x) {
+        lasts(@seen, x, y, :apart, @hour, @span)
+      }
+    }
+  } by {
+    apartness_is_mutual(self, x, y)
+  }
+
+  prove every other in 0..@before.size {
+    if not distant.has(sets.labels[other]) { @can_be_one(sets, collar, other) }
+  }
+
   sizes = sets.sizes()
-  others
-    .filter(other => not distant.has(sets.labels[other]) and @can_go_with(sets, collar, other))
+  all
+    .filter(
+      other => not sets.are_joined(collar, other)
+        and not distant.has(sets.labels[other])
+        and @can_go_with(sets, collar, other)
+    )
     .max_by(other => {
       (@is_reported_together(collar, other), @is_near_now(collar, other), sizes[other])
     })
@@ -600,8 +639,9 @@ fn Step.company_for(self, sets: Partition, collar: Size) -> Size? {
 // going to.
 fn Step.place_newly_heard(self, edit sets: Partition) {
   require sets.labels.size == @before.size
+  proved require @joins_none_apart(sets)
   claim grew(old sets, sets)
-  claim @has_no_new_reunion(old sets, sets)
+  claim @has_no_new_reunion(old sets, sets) and @joins_none_apart(sets)
 
   var waiting = List<Size>()
   for collar in 0..@before.size {
@@ -653,6 +693,7 @@ fn regroup(seen: Sightings, span: Hours, earlier: [Groups]) -> Groups {
   claim rules.are_meetings_shown(seen, span, earlier, result)
   claim rules.are_stays_shown(seen, span, earlier, result)
   claim rules.are_reunions_real(seen, span, earlier, result)
+  claim rules.are_kept_apart(seen, span, earlier, result)
 
   (hour, count) = (earlier.size, seen.collar_count)
   before = List.filled_by(count, collar => if hour == 0 or seen.hours[hour][collar] is :silent {
@@ -676,6 +717,7 @@ fn regroup(seen: Sightings, span: Hours, earlier: [Groups]) -> Groups {
   step.place_seldom_heard(edit sets)
   step.keep_doubtful_with_most(edit sets)
   step.undo_unseen_splits(edit sets)
+  proof companions_need_not_part(step, sets)
   step.join_lasting_meetings(edit sets)
   step.join_stays(edit sets)
   spec met = sets
@@ -688,6 +730,7 @@ fn regroup(seen: Sightings, span: Hours, earlier: [Groups]) -> Groups {
   proof stays_are_shown(step, sets, groups)
   proof separations_are_shown(step, met, sets, groups)
   proof links_make_real_reunions(step, met, sets, groups)
+  proof groups_are_kept_apart(step, sets, groups)
   groups
 }
 

@@ -286,6 +286,53 @@ pub spec fn are_reunions_real(
   }
 }
 
+// For all that their reports show, x was with a when that met b, and y was with b. That's asked of
+// neither if the other is being heard again among its old companions.
+pub spec fn may_have_come(
+  seen: Sightings,
+  span: Hours,
+  earlier: [Groups],
+  x: Size,
+  y: Size,
+  a: Size,
+  b: Size,
+) -> Bool {
+  hour = earlier.size
+  (have_met(seen, span, earlier, a, b) or have_met(seen, span, earlier, b, a))
+    and (not misses_meeting(seen, x, a, b, hour, span) or is_back_with(earlier, y, a))
+    and (not misses_meeting(seen, y, b, a, hour, span) or is_back_with(earlier, x, b))
+}
+
+// The two weren't in one group an hour ago, and stay apart for the chosen time. Neither has gone
+// ahead of its own group, and there's no meeting to which they may both have come.
+pub spec fn must_stay_apart(
+  seen: Sightings,
+  span: Hours,
+  earlier: [Groups],
+  x: Size,
+  y: Size,
+) -> Bool {
+  opaque
+  hour = earlier.size
+  lasts(seen, x, y, :apart, hour, span)
+    and not (hour > 0 and are_together(earlier[hour - 1], x, y))
+    and not is_ahead(seen, span, earlier, x)
+    and not is_ahead(seen, span, earlier, y)
+    and every a in 0..seen.collar_count {
+      every b in 0..seen.collar_count { not may_have_come(seen, span, earlier, x, y, a, b) }
+    }
+}
+
+// Animals that stay apart aren't put in one group, whoever goes between them. This covers the
+// season's first hour, and a collar's first after silence.
+pub spec fn are_kept_apart(seen: Sightings, span: Hours, earlier: [Groups], now: Groups) -> Bool {
+  every x in 0..now.size {
+    every y in 0..now.size {
+      if must_stay_apart(seen, span, earlier, x, y) { not are_together(now, x, y) }
+    }
+  }
+}
+
 // The collar isn't silent, and its reports around this hour are at most `limit` hours apart.
 pub spec fn is_well_heard(seen: Sightings, hour: Size, limit: Int, collar: Size) -> Bool {
   seen.hours[hour][collar] is not :silent and seen.gaps[hour][collar].hours() <= limit
@@ -378,6 +425,7 @@ pub spec fn can_follow(seen: Sightings, span: Hours, earlier: [Groups], now: Gro
     and are_meetings_shown(seen, span, earlier, now)
     and are_stays_shown(seen, span, earlier, now)
     and are_reunions_real(seen, span, earlier, now)
+    and are_kept_apart(seen, span, earlier, now)
     and if hour > 0 {
       are_splits_lasting(seen, hour, span, earlier[hour - 1], now)
         and are_separations_shown(seen, hour, span, earlier[hour - 1], now)
@@ -428,4 +476,48 @@ pub proof fn lasting_separation_is_shown(
   }
 
   prove is_separate(seen, hour, span, hours[hour - 1], hours.size, side)
+}
+
+// The plainest case, which shows that `must_stay_apart` doesn't ask too much. At an hour when every
+// collar reports, two from different groups that stay apart are still in different groups, unless
+// one has gone ahead of its own.
+pub proof fn groups_that_stay_apart_never_reunite(
+  seen: Sightings,
+  span: Hours,
+  hours: [Groups],
+  hour: Size,
+  x: Size,
+  y: Size,
+) {
+  require hours.size == seen.hours.size, follows_rules(seen, span, hours), hour < hours.size
+  require max(x, y) < seen.collar_count, lasts(seen, x, y, :apart, hour, span)
+  require every sighting in seen.hours[hour] { sighting is :reported(_) }
+  require hour == 0
+    or (hours[hour - 1][x] is some(here) and hours[hour - 1][y] is some(there) and here != there)
+  require not is_ahead(seen, span, hours[..hour], x), not is_ahead(seen, span, hours[..hour], y)
+  claim not are_together(hours[hour], x, y)
+
+  prove is_silence_listed(seen, hour, hours[hour])
+    and are_kept_apart(seen, span, hours[..hour], hours[hour])
+  prove every a in 0..seen.collar_count { seen.gaps[hour][a].from == hour }
+  prove every a in 0..seen.collar_count {
+    every b in 0..seen.collar_count {
+      if have_met(seen, span, hours[..hour], a, b) { is_seen(seen, a, b, :together, hour) }
+    }
+  }
+
+  prove every a in 0..seen.collar_count {
+    not is_back_with(hours[..hour], x, a) and not is_back_with(hours[..hour], y, a)
+  }
+
+  prove every c in 0..seen.collar_count {
+    every a in 0..seen.collar_count {
+      every b in 0..seen.collar_count {
+        if is_seen(seen, c, a, :apart, hour) { misses_meeting(seen, c, a, b, hour, span) }
+      }
+    }
+  }
+
+  prove is_seen(seen, x, y, :apart, hour)
+  prove must_stay_apart(seen, span, hours[..hour], x, y)
 }

@@ -351,3 +351,75 @@ proof fn separations_are_shown(step: Step, met: Partition, sets: Partition, grou
     rules.are_separations_shown(step.seen, step.hour, step.span, last, groups)
   }
 }
+
+spec fn Step.must_stay_apart(self, x: Size, y: Size) -> Bool {
+  rules.must_stay_apart(@seen, @span, @earlier, x, y)
+}
+
+spec fn Step.joins_none_apart(self, sets: Partition) -> Bool {
+  opaque
+  sets.labels.size == @before.size and every x in 0..@before.size {
+    every y in 0..@before.size {
+      if @must_stay_apart(x, y) { not sets.are_joined(x, y) }
+    }
+  }
+}
+
+// No collar in a's set has to stay apart from one in b's.
+spec fn Step.can_be_one(self, sets: Partition, a: Size, b: Size) -> Bool {
+  every x in 0..@before.size {
+    every y in 0..@before.size {
+      if sets.are_joined(x, a) and sets.are_joined(y, b) {
+        not @must_stay_apart(x, y) and not @must_stay_apart(y, x)
+      }
+    }
+  }
+}
+
+proof fn apartness_is_mutual(step: Step, x: Size, y: Size) {
+  require max(x, y) < step.before.size
+  claim lasts(step.seen, x, y, :apart, step.hour, step.span)
+    == lasts(step.seen, y, x, :apart, step.hour, step.span)
+}
+
+proof fn companions_need_not_part(step: Step, sets: Partition) {
+  require step.has_only_companions(sets)
+  claim step.joins_none_apart(sets)
+}
+
+proof fn meeting_joins_none_apart(step: Step, sets: Partition, a: Size, b: Size) {
+  require sets.labels.size == step.before.size, max(a, b) < step.before.size
+  require rules.have_met(step.seen, step.span, step.earlier, a, b), not step.is_held_up(sets, a, b)
+  claim step.can_be_one(sets, a, b)
+
+  prove every x in 0..step.before.size {
+    every y in 0..step.before.size {
+      if sets.are_joined(x, a) and sets.are_joined(y, b) {
+        not step.must_stay_apart(x, y) and not step.must_stay_apart(y, x)
+      }
+    }
+  } by {
+    apartness_is_mutual(step, x, y)
+    prove not rules.hold_out(step.seen, step.span, step.earlier, x, y, a, b)
+    prove not rules.hold_out(step.seen, step.span, step.earlier, y, x, b, a)
+    prove rules.may_have_come(step.seen, step.span, step.earlier, x, y, a, b)
+      == rules.may_have_come(step.seen, step.span, step.earlier, y, x, b, a)
+  }
+}
+
+proof fn merger_joins_none_apart(
+  step: Step,
+  earlier: Partition,
+  later: Partition,
+  a: Size,
+  b: Size,
+) {
+  require earlier.labels.size == step.before.size, is_merger(earlier, later, b, a)
+  require step.joins_none_apart(earlier), step.can_be_one(earlier, a, b)
+  claim step.joins_none_apart(later)
+}
+
+proof fn groups_are_kept_apart(step: Step, sets: Partition, groups: Groups) {
+  require step.shows(sets, groups), step.joins_none_apart(sets)
+  claim rules.are_kept_apart(step.seen, step.span, step.earlier, groups)
+}
