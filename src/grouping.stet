@@ -247,7 +247,6 @@ fn Step.undo_split_unless_seen(self, edit sets: Partition, a: Size, b: Size) {
   if not sets.are_joined(a, b) and are_together(@before, a, b) and not @is_split_seen(sets, a, b) {
     proof unseen_split_is_no_separation(self, sets, a, b)
     sets.join(b, a)
-    proof merger_keeps_separations(self, old sets, sets, a, b)
   }
 }
 
@@ -477,7 +476,6 @@ fn Step.unite(self, edit sets: Partition, collar: Size, other: Size) {
   proof meeting_is_no_separation(self, sets, collar, other)
   proof meeting_joins_none_apart(self, sets, collar, other)
   sets.join(other, collar)
-  proof merger_joins_none_apart(self, old sets, sets, collar, other)
   proof merger_stays_linked(self, old sets, sets, other, collar)
 }
 
@@ -730,7 +728,6 @@ fn regroup(seen: Sightings, span: Hours, earlier: [Groups]) -> Groups {
   proof stays_are_shown(step, sets, groups)
   proof separations_are_shown(step, met, sets, groups)
   proof links_make_real_reunions(step, met, sets, groups)
-  proof groups_are_kept_apart(step, sets, groups)
   groups
 }
 

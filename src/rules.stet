@@ -500,11 +500,6 @@ pub proof fn groups_that_stay_apart_never_reunite(
   prove is_silence_listed(seen, hour, hours[hour])
     and are_kept_apart(seen, span, hours[..hour], hours[hour])
   prove every a in 0..seen.collar_count { seen.gaps[hour][a].from == hour }
-  prove every a in 0..seen.collar_count {
-    every b in 0..seen.collar_count {
-      if have_met(seen, span, hours[..hour], a, b) { is_seen(seen, a, b, :together, hour) }
-    }
-  }
 
   prove every a in 0..seen.collar_count {
     not is_back_with(hours[..hour], x, a) and not is_back_with(hours[..hour], y, a)

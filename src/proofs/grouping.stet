@@ -315,18 +315,6 @@ spec fn Step.can_merge(self, sets: Partition, a: Size, b: Size) -> Bool {
   }
 }
 
-proof fn merger_keeps_separations(
-  step: Step,
-  earlier: Partition,
-  later: Partition,
-  a: Size,
-  b: Size,
-) {
-  require earlier.labels.size == step.before.size, is_merger(earlier, later, b, a)
-  require step.keeps_separations(earlier), step.can_merge(earlier, a, b)
-  claim step.keeps_separations(later)
-}
-
 // If a and b are well heard they're on the two sides themselves. If not, x and y are better heard.
 proof fn unseen_split_is_no_separation(step: Step, sets: Partition, a: Size, b: Size) {
   require step.has_only_companions(sets), step.keeps_separations(sets), max(a, b) < step.before.size
@@ -405,21 +393,4 @@ proof fn meeting_joins_none_apart(step: Step, sets: Partition, a: Size, b: Size)
     prove rules.may_have_come(step.seen, step.span, step.earlier, x, y, a, b)
       == rules.may_have_come(step.seen, step.span, step.earlier, y, x, b, a)
   }
-}
-
-proof fn merger_joins_none_apart(
-  step: Step,
-  earlier: Partition,
-  later: Partition,
-  a: Size,
-  b: Size,
-) {
-  require earlier.labels.size == step.before.size, is_merger(earlier, later, b, a)
-  require step.joins_none_apart(earlier), step.can_be_one(earlier, a, b)
-  claim step.joins_none_apart(later)
-}
-
-proof fn groups_are_kept_apart(step: Step, sets: Partition, groups: Groups) {
-  require step.shows(sets, groups), step.joins_none_apart(sets)
-  claim rules.are_kept_apart(step.seen, step.span, step.earlier, groups)
 }
