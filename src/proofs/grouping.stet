@@ -185,6 +185,17 @@ proof fn splits_are_lasting(step: Step, sets: Partition, groups: Groups) {
   }
 }
 
+proof fn holdouts_are_in_groups(step: Step, sets: Partition, groups: Groups) {
+  require step.shows(sets, groups)
+  claim every a in 0..groups.size {
+    every b in 0..groups.size {
+      if step.is_heard(a) and step.is_heard(b) and step.is_held_up(sets, a, b) {
+        rules.is_held_up(step.seen, step.span, step.earlier, groups, a, b)
+      }
+    }
+  }
+}
+
 proof fn meetings_are_shown(step: Step, sets: Partition, groups: Groups) {
   require step.shows(sets, groups),
     every a in 0..groups.size {
@@ -193,6 +204,7 @@ proof fn meetings_are_shown(step: Step, sets: Partition, groups: Groups) {
 
   claim rules.are_meetings_shown(step.seen, step.span, step.earlier, groups)
 
+  holdouts_are_in_groups(step, sets, groups)
   prove every a in 0..groups.size {
     every b in 0..a {
       every to in step.hour..step.seen.hours.size {
@@ -212,13 +224,7 @@ proof fn stays_are_shown(step: Step, sets: Partition, groups: Groups) {
 
   claim rules.are_stays_shown(step.seen, step.span, step.earlier, groups)
 
-  prove every a in 0..groups.size {
-    every b in 0..groups.size {
-      if step.is_heard(a) and step.is_heard(b) and step.is_held_up(sets, a, b) {
-        rules.is_held_up(step.seen, step.span, step.earlier, groups, a, b)
-      }
-    }
-  }
+  holdouts_are_in_groups(step, sets, groups)
 }
 
 spec fn Step.is_separate(self, limit: Int, side: Set<Size>) -> Bool {
