@@ -253,3 +253,92 @@ test "animals that are about to go over start the season where they are, whateve
       == shown.group(if from == 0 { "Home1" } else { "Away1" }, 0)
   }
 }
+
+test "most of a group can go over, and one turn back, without the rest being shown going too" {
+  var reports = two_groups()
+  for name in ["1", "2", "3", "4"] { reports[name] = goes_over(may(5, 4)) }
+  reports["Turns"] = collar(1, hour => if may(5, 4) <= hour < may(5, 9) { far } else { 0 })
+  expect show(reports).changes() == [
+    "Parting 5 May 9h: 1 2 3 4 | Home1 Home2 Home3 Turns",
+    "Reunion 5 May 9h: 1 2 3 4 | Away1 Away2",
+  ]
+}
+
+test "nor does it matter if they only have a short way to go" {
+  var reports = two_groups(away: 2300)
+  for (name, until) in [
+    ("1", last_hour),
+    ("2", last_hour),
+    ("3", last_hour),
+    ("Turns", may(5, 8)),
+  ] {
+    reports[name] =
+      collar(1, hour => if hour < may(5, 4) { 700 } else if hour <= until { 1500 } else { 0 })
+  }
+
+  expect hours_together(show(reports), "Home1", "Away1") == []
+}
+
+// Home walks off south on 5 May at 02:00, and at 04:00 Away comes to the animals that it has left.
+// Late follows Home at 09:00, or else it goes with Home and comes back then.
+fn home_moves_on(left: Int, does_late_follow: Bool) -> Shown {
+  var reports: Reports = Map()
+  for name in home_names {
+    reports[name] = collar(1, hour => if hour < may(5, 2) { 0 } else { -far })
+  }
+
+  for at in 0..left { reports["{at}"] = collar(1, _ => 0) }
+  reports["Away"] = comes_home(may(5, 4))
+  reports["Late"] = collar(1, hour => {
+    if hour >= may(5, 2) and (hour >= may(5, 9)) == does_late_follow { -far } else { 0 }
+  })
+
+  show(reports)
+}
+
+test "animals that drop behind a group don't unite it with the one that picks them up" {
+  (left, does_late_follow) = each((1, true), (2, true), (1, false), (6, false))
+  shown = home_moves_on(left, does_late_follow)
+  expect hours_together(shown, "Home1", "Away") == []
+  expect hours_together(shown, "0", "Away")[0] == may(5, 9)
+}
+
+test "a few that walk off from most of their group, with another to follow, have gone ahead of it" {
+  expect hours_together(home_moves_on(3, does_late_follow: true), "0", "Away")[0] == may(5, 4)
+}
+
+test "a whole group that goes over isn't held up by animals that are leaving the other" {
+  var reports = two_go_over(9)
+  for name in home_names { reports[name] = goes_over(may(5, 10)) }
+  for (name, at) in [("Early", may(5, 2)), ("Late", may(5, 11))] {
+    reports[name] = collar(1, hour => if hour < at { far } else { 2 * far })
+  }
+
+  expect hours_together(show(reports), "Home1", "Away1")[0] == may(5, 4)
+}
+
+test "animals that go over for good don't bring along companions that only report much later" {
+  var reports = two_go_over(9)
+  for name in home_names { reports[name] = collar(24, _ => 0) }
+  expect show(reports).changes() == moves("First Second", "5 May 9h")
+}
+
+test "a visitor that goes home with one of its hosts doesn't unite the groups" {
+  var reports = two_groups()
+  reports["Visitor"] = collar(1, hour => if may(5, 4) <= hour < may(5, 10) { far } else { 0 })
+  reports["Back"] = comes_home(may(5, 10))
+  expect show(reports).changes() == [
+    "Parting 5 May 10h: Away1 Away2 | Back",
+    "Reunion 5 May 10h: Back | Home1 Home2 Home3 Visitor",
+  ]
+}
+
+test "a collar that's heard again beside the first to come over is with its own group" {
+  var reports = two_go_over(9)
+  reports["Quiet"] = collar(1, hour => if may(4, 0) <= hour < may(5, 6) { none } else { far })
+  reports["Aft"] = goes_over(may(5, 4))
+  expect show(reports).changes() == [
+    "Parting 5 May 9h: Aft First Second | Home1 Home2 Home3",
+    "Reunion 5 May 9h: Aft First Second | Away1 Away2 Quiet",
+  ]
+}
