@@ -42,7 +42,7 @@ Two reports count as one if they're only beside the straight line of a collar th
 
 A visitor can make two groups seem reunited if none of its companions reports during the visit. In the same way, two groups seem to be one if all of one group's collars only report while they're meeting.
 
-**Animals that follow each other closely change groups together,** since two that are together again within the chosen time are never parted. Their parting is dated from when the last one leaves, and their reunion no earlier. Until then the first ones are listed with their old group, even if they've arrived. They make no reunion between the two groups while reports show those staying apart for the chosen time. Another reunion of either group may have to wait for the last one too.
+**Animals that follow each other closely change groups together,** since two that are together again within the chosen time are never parted. Their parting is dated from when the last one leaves, and their reunion no earlier. Until then the first ones are listed with their old group, even if they've arrived. They make no reunion between the two groups while reports show those staying apart for the chosen time, which they can't if one group's collars all fall silent first. Another reunion of either group may have to wait for the last one too.
 
 An animal that keeps going back and forth within the chosen time hides two groups' parting until it stops. A shorter time (`t`) can show them apart.
 
@@ -71,7 +71,7 @@ An animal that keeps going back and forth within the chosen time hides two group
 - When a group splits, two collars that are parted don't each report from beside the other within the chosen time, unless one falls silent first. The two sides have at least one pair whose own reports show them apart for the whole time, or show one staying with a third collar while the other stays apart from that. Such a stay needs only one collar's reports, counting from its latest before the split.
 - If the collars that are heard fall into two sides, and every pair across them stays apart for the chosen time, the sides are in different groups from the first hour. That also holds of just the better heard collars, whatever the rest do, if they've really moved apart and no two companions on different sides report together within the chosen time. It doesn't cover a collar's first hour after silence, or a parting in which one of those collars falls silent too soon.
 - Animals from different groups only become one group through a chain of its members, in which each pair was in one group already or has met. To meet, two collars stay near each other for the chosen time from that hour, or one's reports keep coming from beside the other for that time, counting from its latest. If they aren't near at that hour, they haven't been shown parting since that report, and no companion has fallen silent since. One pair is enough, so this allows the limits on visitors above.
-- Two animals from different groups whose reports show them staying apart for the chosen time aren't put in one group, whoever goes between them. That holds at the start of the season too. There are three exceptions. One of them has gone ahead of its own group. Or each may have been with one of two collars that meet, for all that its reports in that time show, as with the limit on visitors. Or one is being heard again, and meets an old companion. At an hour when every collar reports, and neither of the two was just silent, only the first applies.
+- Two animals from different groups whose reports show them staying apart for the chosen time aren't put in one group, whoever goes between them. That holds at the start of the season too. There are three exceptions. One of them has gone ahead of its own group. Or each may have been with one of two collars that meet, for all that its reports in that time show, as with the limit on visitors. Or one is being heard again, and an old companion is in that meeting. At an hour when every collar reports, and neither of the two was just silent, only the first applies.
 - Two collars whose reports show them staying near each other for the chosen time are in one group, unless a pair in their two groups that's heard more often is apart at that hour, or reports apart before the meeting has lasted.
 - If two reports in a row, the chosen time apart, are beside the same animal, and neither is silent in between, the collar is in that animal's group from the first report until the second. That's proved where the animal is heard more often, or at the same hours. It doesn't apply while the collar is with a companion who's shown apart from that group, or once the two have been shown parting, until they're near again.
 - Those last two have two more exceptions. One is that their groups hold a pair that stays apart for the chosen time, of whom one reports from elsewhere during the meeting, and neither has gone ahead of its group. The other is that two animals in different groups can stay that way until one's next report, if a companion of either has fallen silent since its latest, and they haven't just come near each other.

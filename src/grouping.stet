@@ -570,42 +570,18 @@ fn Step.can_go_with(self, sets: Partition, collar: Size, other: Size) -> Bool {
   true
 }
 
-// Returns the labels of the sets that stay apart from some member of the collar's. An animal may be
-// about to go over between the two, and that's no way to join them.
-fn Step.distant_sets(self, sets: Partition, collar: Size) -> Set<Size> {
-  require sets.labels.size == @before.size, collar < @before.size
-  claim every x in 0..@before.size {
-    every y in 0..@before.size {
-      if sets.are_joined(x, collar) and lasts(@seen, x, y, :apart, @hour, @span) {
-        result.has(sets.labels[y])
-      }
+// Whether any collar in a's set stays apart from one in b's.
+fn Step.do_any_stay_apart(self, sets: Partition, a: Size, b: Size) -> Bool {
+  require sets.labels.size == @before.size, a < @before.size, b < @before.size
+  claim result or @can_be_one(sets, a, b)
+
+  for x in 0..@before.size {
+    if not sets.are_joined(x, a) { continue }
+    for y in 0..@before.size {
+      if sets.are_joined(y, b) and @outlook(x, y, :apart) is :lasts(_) { return true }
     }
   }
 
-  var found = Set<Size>()
-  for member in 0..@before.size {
-    if not sets.are_joined(member, collar) { continue }
-    for other in 0..@before.size {
-      if not found.has(sets.labels[other]) and @outlook(member, other, :apart) is :lasts(_) {
-        found.add(sets.labels[other])
-      }
-    }
-  }
-
-  found
-}
-
-// A collar that's heard after silence goes with the animals that it's near, or soon will be, since
-// its first report is often a wild one. Returns one of them, unless it has a group already.
-fn Step.company_for(self, sets: Partition, collar: Size) -> Size? {
-  require sets.labels.size == @before.size, collar < @before.size
-  claim if result is some(other) { other < @before.size and @can_be_one(sets, collar, other) }
-
-  if not @is_heard(collar) or @before[collar] is not none { return none }
-  all = List.filled_by(@before.size, other => Size(other))
-  if all.any(other => sets.are_joined(collar, other) and @before[other] is not none) { return none }
-
-  distant = @distant_sets(sets, collar)
   prove every x in 0..@before.size {
     every y in 0..@before.size {
       if @must_stay_apart(x, y) or @must_stay_apart(y, x) {
@@ -616,20 +592,34 @@ fn Step.company_for(self, sets: Partition, collar: Size) -> Size? {
     apartness_is_mutual(self, x, y)
   }
 
-  prove every other in 0..@before.size {
-    if not distant.has(sets.labels[other]) { @can_be_one(sets, collar, other) }
+  false
+}
+
+// A collar that's heard after silence goes with the animals that it's near, or soon will be, since
+// its first report is often a wild one. Returns one of them, unless it has a group already.
+fn Step.company_for(self, sets: Partition, collar: Size) -> Size? {
+  require sets.labels.size == @before.size, collar < @before.size
+  claim if result is some(other) { other < @before.size and @can_be_one(sets, collar, other) }
+  claim every member in 0..@before.size {
+    if result is not none and sets.are_joined(collar, member) { @before[member] is none }
   }
 
+  if not @is_heard(collar) or @before[collar] is not none { return none }
+  all = List.filled_by(@before.size, other => Size(other))
+  if all.any(other => sets.are_joined(collar, other) and @before[other] is not none) { return none }
+
   sizes = sets.sizes()
-  all
-    .filter(
-      other => not sets.are_joined(collar, other)
-        and not distant.has(sets.labels[other])
-        and @can_go_with(sets, collar, other)
-    )
-    .max_by(other => {
+  var met =
+    all.filter(other => not sets.are_joined(collar, other) and @can_go_with(sets, collar, other))
+  loop {
+    best = try met.max_by(other => {
       (@is_reported_together(collar, other), @is_near_now(collar, other), sizes[other])
     })
+
+    // An animal may be about to go over between two sets that stay apart. That doesn't join them.
+    if not @do_any_stay_apart(sets, collar, best) { return best }
+    met.retain(other => not sets.are_joined(other, best))
+  }
 }
 
 // Each collar joins one group only, so it can't make two into one. Those that are near their
