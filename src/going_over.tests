@@ -342,3 +342,22 @@ test "a collar that's heard again beside the first to come over is with its own 
     "Reunion 5 May 9h: Aft First Second | Away1 Away2 Quiet",
   ]
 }
+
+test "a report from during a stay still counts against it when the host is about to go home" {
+  // Slow's reports at 02:00 and 14:00 are both beside Caller, first at home and then far.
+  var reports: Reports = Map()
+  reports["Home"] = collar(4, _ => 0)
+  reports["Away"] = collar(12, _ => far)
+  reports["Caller"] = collar(1, hour => if may(4, 10) <= hour <= may(4, 14) { far } else { 0 })
+  reports["Slow"] = collar(12, hour => if hour == may(4, 2) { 0 } else { far }, first: 2)
+  expect hours_together(show(reports), "Home", "Away") == []
+}
+
+test "so does one from before a seldom-heard group's latest report from beside its visitor" {
+  var reports: Reports = Map()
+  reports["Home"] = collar(12, _ => 0, first: 1)
+  reports["Away"] = collar(12, _ => far, first: 6)
+  reports["First"] = collar(6, hour => if 76 <= hour <= 104 { 0 } else { far }, first: 3)
+  reports["Second"] = collar(1, hour => if 92 <= hour <= 106 { 0 } else { far })
+  expect hours_together(show(reports), "Home", "Away") == []
+}
