@@ -29,12 +29,14 @@ pub fn is_heard_again_with(earlier: [Groups], collar: Size, other: Size) -> Bool
 }
 
 // The collar reports from elsewhere while its companion, the guest, is meeting the host. That's
-// within the chosen time, or at its next report after that, unless the meeting is over by then.
+// between the hour `from`, when the meeting was first seen, and the chosen time from now, or at its
+// next report after that, unless the meeting is over by then.
 pub spec fn misses_meeting(
   seen: Sightings,
   collar: Size,
   guest: Size,
   host: Size,
+  from: Size,
   hour: Size,
   span: Hours,
 ) -> Bool {
@@ -42,7 +44,7 @@ pub spec fn misses_meeting(
   if hour >= seen.hours.size or max(collar, max(guest, host)) >= seen.collar_count { return false }
   end = min(hour + span, seen.hours.size - 1)
   next = seen.gaps[end][collar].next_report(end)
-  reports_away(seen, collar, guest, hour, end)
+  reports_away(seen, collar, guest, min(from, hour), end)
     or (next < seen.hours.size
       and not is_seen(seen, guest, host, :apart, next)
       and reports_away(seen, collar, host, next, next))
@@ -53,14 +55,15 @@ pub fn is_left_behind(
   collar: Size,
   guest: Size,
   host: Size,
+  from: Size,
   hour: Size,
   span: Hours,
 ) -> Bool {
   require max(collar, max(guest, host)) < seen.collar_count, hour < seen.hours.size
-  claim result == misses_meeting(seen, collar, guest, host, hour, span)
+  claim result == misses_meeting(seen, collar, guest, host, from, hour, span)
 
   end = min(hour + span, seen.hours.size - 1)
-  if outlook.is_reported_away(seen, collar, guest, hour, end) { return true }
+  if outlook.is_reported_away(seen, collar, guest, min(from, hour), end) { return true }
   next = seen.gaps[end][collar].next_report(end)
   next < seen.hours.size
     and relation_at(seen, guest, host, next) != :apart

@@ -386,10 +386,17 @@ fn Step.find_overruling(
   none
 }
 
-inline fn Step.is_left_behind(self, sets: Partition, x: Size, guest: Size, host: Size) -> Bool {
+inline fn Step.is_left_behind(
+  self,
+  sets: Partition,
+  x: Size,
+  guest: Size,
+  host: Size,
+  from: Size,
+) -> Bool {
   sets.are_joined(x, guest)
     and not @ahead.has(x)
-    and crossings.is_left_behind(@seen, x, guest, host, @hour, @span)
+    and crossings.is_left_behind(@seen, x, guest, host, from, @hour, @span)
 }
 
 inline fn Step.stays_away(
@@ -409,12 +416,12 @@ inline fn Step.stays_away(
 
 // Returns an animal that the guest has left behind in its set, and one in the host's set that it
 // stays apart from. Staying apart isn't enough, since seldom-heard collars can seem to in one herd.
-fn Step.find_holdouts(self, sets: Partition, guest: Size, host: Size) -> Objectors? {
+fn Step.find_holdouts(self, sets: Partition, guest: Size, host: Size, from: Size) -> Objectors? {
   require sets.labels.size == @before.size, guest < @before.size, host < @before.size
-  claim (result is not none) == @has_holdouts(sets, guest, host)
+  claim (result is not none) == @has_holdouts(sets, guest, host, from)
 
   for x in 0..@before.size {
-    if not @is_left_behind(sets, x, guest, host) { continue }
+    if not @is_left_behind(sets, x, guest, host, from) { continue }
     for y in 0..@before.size {
       if @stays_away(sets, x, y, guest, host) { return Objectors { x, y } }
     }
@@ -437,26 +444,27 @@ fn Step.must_meeting_wait(
   require sets.labels.size == @before.size, a < @before.size, b < @before.size
   require to < @seen.hours.size
   claim if result {
-    @has_objectors(sets, a, b, from, to) or @is_held_up(sets, a, b)
+    @has_objectors(sets, a, b, from, to) or @is_held_up(sets, a, b, from)
   } else {
-    @has_no_clear_objection(sets, a, b) and not @is_held_up(sets, a, b)
+    @has_no_clear_objection(sets, a, b) and not @is_held_up(sets, a, b, @hour)
   }
 
+  proof earlier_start_holds_up_more(self, sets, a, b, from)
   for Objectors { x, y } in known {
     does_overrule = sets.are_joined(x, a)
       and sets.are_joined(y, b)
       and @is_better_heard(x, y, a, b)
       and @are_shown_apart(x, y, from, to)
     if does_overrule
-        or (@is_left_behind(sets, x, a, b) and @stays_away(sets, x, y, a, b))
-        or (@is_left_behind(sets, x, b, a) and @stays_away(sets, x, y, b, a)) {
+        or (@is_left_behind(sets, x, a, b, from) and @stays_away(sets, x, y, a, b))
+        or (@is_left_behind(sets, x, b, a, from) and @stays_away(sets, x, y, b, a)) {
       return true
     }
   }
 
   found = @find_overruling(sets, a, b, from, to)
-    else @find_holdouts(sets, a, b)
-    else @find_holdouts(sets, b, a)
+    else @find_holdouts(sets, a, b, from)
+    else @find_holdouts(sets, b, a, from)
     else return false
   known.push(found)
   true
@@ -469,7 +477,7 @@ fn Step.unite(self, edit sets: Partition, collar: Size, other: Size) {
     rules.have_met(@seen, @span, @earlier, collar, other),
     @keeps_separations(sets)
   proved require @seem_to_meet(collar, other), @has_no_clear_objection(sets, collar, other)
-  proved require @joins_none_apart(sets), not @is_held_up(sets, collar, other)
+  proved require @joins_none_apart(sets), not @is_held_up(sets, collar, other, @hour)
   claim grew(old sets, sets) and sets.are_joined(collar, other)
   claim @is_linked(sets) and @keeps_separations(sets) and @joins_none_apart(sets)
 

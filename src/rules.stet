@@ -138,10 +138,11 @@ pub spec fn hold_out(
   y: Size,
   guest: Size,
   host: Size,
+  from: Size,
 ) -> Bool {
   opaque
   hour = earlier.size
-  misses_meeting(seen, x, guest, host, hour, span)
+  misses_meeting(seen, x, guest, host, from, hour, span)
     and lasts(seen, x, y, :apart, hour, span)
     and not (hour > 0 and are_together(earlier[hour - 1], x, y))
     and not is_ahead(seen, span, earlier, x)
@@ -149,7 +150,7 @@ pub spec fn hold_out(
     and not is_back_with(earlier, y, guest)
 }
 
-// The groups of a and b hold two animals that stay apart, though those two meet.
+// The groups of a and b hold two animals that stay apart, though those two meet from `from` on.
 pub spec fn is_held_up(
   seen: Sightings,
   span: Hours,
@@ -157,12 +158,14 @@ pub spec fn is_held_up(
   now: Groups,
   a: Size,
   b: Size,
+  from: Size,
 ) -> Bool {
   any x in 0..now.size {
     any y in 0..now.size {
       now[x] == now[a]
         and now[y] == now[b]
-        and (hold_out(seen, span, earlier, x, y, a, b) or hold_out(seen, span, earlier, y, x, b, a))
+        and (hold_out(seen, span, earlier, x, y, a, b, from)
+          or hold_out(seen, span, earlier, y, x, b, a, from))
     }
   }
 }
@@ -184,7 +187,7 @@ pub spec fn are_meetings_shown(
           are_together(now, a, b)
             or has_lost_witness(seen, earlier, a, b)
             or has_lost_witness(seen, earlier, b, a)
-            or is_held_up(seen, span, earlier, now, a, b)
+            or is_held_up(seen, span, earlier, now, a, b, hour)
             or any x in 0..now.size {
               any y in 0..now.size {
                 now[x] == now[a]
@@ -220,7 +223,7 @@ pub spec fn are_stays_shown(seen: Sightings, span: Hours, earlier: [Groups], now
         are_together(now, collar, host)
           or has_lost_witness(seen, earlier, collar, host)
           or have_parted(seen, earlier, collar, host)
-          or is_held_up(seen, span, earlier, now, collar, host)
+          or is_held_up(seen, span, earlier, now, collar, host, gap.from)
           or any x in 0..now.size {
             x != collar
               and now[x] == now[collar]
@@ -299,8 +302,8 @@ pub spec fn may_have_come(
 ) -> Bool {
   hour = earlier.size
   (have_met(seen, span, earlier, a, b) or have_met(seen, span, earlier, b, a))
-    and (not misses_meeting(seen, x, a, b, hour, span) or is_back_with(earlier, y, a))
-    and (not misses_meeting(seen, y, b, a, hour, span) or is_back_with(earlier, x, b))
+    and (not misses_meeting(seen, x, a, b, hour, hour, span) or is_back_with(earlier, y, a))
+    and (not misses_meeting(seen, y, b, a, hour, hour, span) or is_back_with(earlier, x, b))
 }
 
 // The two weren't in one group an hour ago, and stay apart for the chosen time. Neither has gone
@@ -508,7 +511,7 @@ pub proof fn groups_that_stay_apart_never_reunite(
   prove every c in 0..seen.collar_count {
     every a in 0..seen.collar_count {
       every b in 0..seen.collar_count {
-        if is_seen(seen, c, a, :apart, hour) { misses_meeting(seen, c, a, b, hour, span) }
+        if is_seen(seen, c, a, :apart, hour) { misses_meeting(seen, c, a, b, hour, hour, span) }
       }
     }
   }

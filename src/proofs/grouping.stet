@@ -41,18 +41,18 @@ spec fn Step.has_objectors(self, sets: Partition, a: Size, b: Size, from: Int, t
   }
 }
 
-spec fn Step.has_holdouts(self, sets: Partition, guest: Size, host: Size) -> Bool {
+spec fn Step.has_holdouts(self, sets: Partition, guest: Size, host: Size, from: Size) -> Bool {
   any x in 0..@before.size {
     any y in 0..@before.size {
       sets.are_joined(x, guest)
         and sets.are_joined(y, host)
-        and rules.hold_out(@seen, @span, @earlier, x, y, guest, host)
+        and rules.hold_out(@seen, @span, @earlier, x, y, guest, host, from)
     }
   }
 }
 
-spec fn Step.is_held_up(self, sets: Partition, a: Size, b: Size) -> Bool {
-  @has_holdouts(sets, a, b) or @has_holdouts(sets, b, a)
+spec fn Step.is_held_up(self, sets: Partition, a: Size, b: Size, from: Size) -> Bool {
+  @has_holdouts(sets, a, b, from) or @has_holdouts(sets, b, a, from)
 }
 
 spec fn Step.unites(self, sets: Partition, a: Size, b: Size) -> Bool {
@@ -62,7 +62,7 @@ spec fn Step.unites(self, sets: Partition, a: Size, b: Size) -> Bool {
         or rules.has_lost_witness(@seen, @earlier, a, b)
         or rules.has_lost_witness(@seen, @earlier, b, a)
         or @has_objectors(sets, a, b, @hour, to)
-        or @is_held_up(sets, a, b)
+        or @is_held_up(sets, a, b, @hour)
     }
   }
 }
@@ -91,7 +91,7 @@ spec fn Step.shows_stay(self, sets: Partition, collar: Size, host: Size) -> Bool
       or rules.have_parted(@seen, @earlier, collar, host)
       or @has_absentee(sets, collar, host, gap.from, gap.to)
       or @has_objectors(sets, collar, host, gap.from, gap.to)
-      or @is_held_up(sets, collar, host)
+      or @is_held_up(sets, collar, host, gap.from)
   }
 }
 
@@ -189,8 +189,10 @@ proof fn holdouts_are_in_groups(step: Step, sets: Partition, groups: Groups) {
   require step.shows(sets, groups)
   claim every a in 0..groups.size {
     every b in 0..groups.size {
-      if step.is_heard(a) and step.is_heard(b) and step.is_held_up(sets, a, b) {
-        rules.is_held_up(step.seen, step.span, step.earlier, groups, a, b)
+      every from: Size {
+        if step.is_heard(a) and step.is_heard(b) and step.is_held_up(sets, a, b, from) {
+          rules.is_held_up(step.seen, step.span, step.earlier, groups, a, b, from)
+        }
       }
     }
   }
@@ -381,9 +383,16 @@ proof fn companions_need_not_part(step: Step, sets: Partition) {
   claim step.joins_none_apart(sets)
 }
 
+// Looking further back can only find more reports from elsewhere.
+proof fn earlier_start_holds_up_more(step: Step, sets: Partition, a: Size, b: Size, from: Size) {
+  require sets.labels.size == step.before.size, max(a, b) < step.before.size
+  claim if step.is_held_up(sets, a, b, step.hour) { step.is_held_up(sets, a, b, from) }
+}
+
 proof fn meeting_joins_none_apart(step: Step, sets: Partition, a: Size, b: Size) {
   require sets.labels.size == step.before.size, max(a, b) < step.before.size
-  require rules.have_met(step.seen, step.span, step.earlier, a, b), not step.is_held_up(sets, a, b)
+  require rules.have_met(step.seen, step.span, step.earlier, a, b),
+    not step.is_held_up(sets, a, b, step.hour)
   claim step.can_be_one(sets, a, b)
 
   prove every x in 0..step.before.size {
@@ -394,8 +403,8 @@ proof fn meeting_joins_none_apart(step: Step, sets: Partition, a: Size, b: Size)
     }
   } by {
     apartness_is_mutual(step, x, y)
-    prove not rules.hold_out(step.seen, step.span, step.earlier, x, y, a, b)
-    prove not rules.hold_out(step.seen, step.span, step.earlier, y, x, b, a)
+    prove not rules.hold_out(step.seen, step.span, step.earlier, x, y, a, b, step.hour)
+    prove not rules.hold_out(step.seen, step.span, step.earlier, y, x, b, a, step.hour)
     prove rules.may_have_come(step.seen, step.span, step.earlier, x, y, a, b)
       == rules.may_have_come(step.seen, step.span, step.earlier, y, x, b, a)
   }
