@@ -361,3 +361,30 @@ test "so does one from before a seldom-heard group's latest report from beside i
   reports["Second"] = collar(1, hour => if 92 <= hour <= 106 { 0 } else { far })
   expect hours_together(show(reports), "Home", "Away") == []
 }
+
+test "a migrating group isn't taken to have gone ahead of straight lines that happen to stand still" {
+  var reports: Reports = Map()
+  for (name, period, first, from, until) in [
+    ("Home", 12, 11, 0, -1),
+    ("Away", 12, 7, 0, last_hour),
+    ("Slow1", 24, 23, 76, last_hour),
+    ("Slow2", 24, 0, 89, last_hour),
+    ("Slow3", 24, 17, 90, last_hour),
+    ("Turns", 12, 0, 88, 102),
+    ("Back1", 1, 0, 0, 99),
+  ] {
+    reports[name] =
+      collar(period, hour => hour * -300 + if from <= hour <= until { far } else { 0 }, first)
+  }
+
+  expect hours_together(show(reports), "Home", "Away") == []
+}
+
+test "a companion's report from early in a visit counts, though the visitor only meets a host later" {
+  var reports: Reports = Map()
+  reports["Home"] = collar(12, _ => 0, first: 2)
+  reports["Away"] = collar(12, _ => far, first: 4)
+  reports["Visitor"] = collar(4, hour => if 55 <= hour <= 73 { far } else { 0 }, first: 3)
+  reports["Back"] = collar(12, hour => if hour < 71 { far } else { 0 }, first: 6)
+  expect hours_together(show(reports), "Home", "Away") == []
+}
