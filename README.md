@@ -74,7 +74,7 @@ An animal that keeps going back and forth within the chosen time hides two group
 - Two animals from different groups whose reports show them staying apart for the chosen time aren't put in one group, whoever goes between them. That holds at the start of the season too. There are three exceptions. One of them has gone ahead of its own group. Or each may have been with one of two collars that meet, for all that its reports in that time show, as with the limit on visitors. Or one is being heard again, and an old companion is in that meeting. At an hour when every collar reports, and neither of the two was just silent, only the first applies.
 - Two collars whose reports show them staying near each other for the chosen time are in one group, unless a pair in their two groups that's heard more often is apart at that hour, or reports apart before the meeting has lasted.
 - If two reports in a row, the chosen time apart, are beside the same animal, and neither is silent in between, the collar is in that animal's group from the first report until the second. That's proved where the animal is heard more often, or at the same hours. It doesn't apply while the collar is with a companion who's shown apart from that group, or once the two have been shown parting, until they're near again.
-- Those last two have two more exceptions. One is that their groups hold a pair that stays apart for the chosen time, of whom one reports from elsewhere during the meeting, and neither has gone ahead of its group. The other is that two animals in different groups can stay that way until one's next report, if a companion of either has fallen silent since its latest, and they haven't just come near each other.
+- Those last two have two more exceptions. One is that their groups hold a pair that stays apart for the chosen time, of whom one reports from elsewhere during the meeting or just before it, and neither has gone ahead of its group. The other is that two animals in different groups can stay that way until one's next report, if a companion of either has fallen silent since its latest, and they haven't just come near each other.
 
 **What's shown:**
 - The partings and reunions are all the changes between one hour's groups and the next's, and no others, in order of time. Each has two sides or more, and a side is exactly those who went or came together. Every collar on them is heard both the hour before and at the hour itself, so a silent collar is never listed as leaving.

@@ -1,5 +1,6 @@
 // Animals that follow each other closely can't be parted, so a group can be in two places for a
 // while. Those that have reached another group mustn't unite it with those that they've left.
+import ./gaps { Gap }
 import ./geo { are_near }
 import ./grouping { Groups, are_together }
 import ./outlook { Hours, is_seen, relation_at, reports_away }
@@ -28,9 +29,14 @@ pub fn is_heard_again_with(earlier: [Groups], collar: Size, other: Size) -> Bool
     and both[collar] == both[other]
 }
 
-// The collar reports from elsewhere while its companion, the guest, is meeting the host. That's
-// between the hour `from`, when the meeting was first seen, and the chosen time from now, or at its
-// next report after that, unless the meeting is over by then.
+// Returns the first hour at which a collar's reports count against a meeting that's seen from
+// `from`. Its latest report does too, if it's heard at least once in the chosen time.
+fn first_that_counts(gap: Gap, from: Size, hour: Size, span: Hours) -> Size {
+  min(min(from, hour), if gap.hours() <= span { Size(gap.from) } else { hour })
+}
+
+// The collar reports from elsewhere while its companion, the guest, is meeting the host. That's by
+// the chosen time from now, or at its next report after that, unless the meeting is over by then.
 pub spec fn misses_meeting(
   seen: Sightings,
   collar: Size,
@@ -42,9 +48,10 @@ pub spec fn misses_meeting(
 ) -> Bool {
   opaque
   if hour >= seen.hours.size or max(collar, max(guest, host)) >= seen.collar_count { return false }
+  start = first_that_counts(seen.gaps[hour][collar], from, hour, span)
   end = min(hour + span, seen.hours.size - 1)
   next = seen.gaps[end][collar].next_report(end)
-  reports_away(seen, collar, guest, min(from, hour), end)
+  reports_away(seen, collar, guest, start, end)
     or (next < seen.hours.size
       and not is_seen(seen, guest, host, :apart, next)
       and reports_away(seen, collar, host, next, next))
@@ -62,8 +69,9 @@ pub fn is_left_behind(
   require max(collar, max(guest, host)) < seen.collar_count, hour < seen.hours.size
   claim result == misses_meeting(seen, collar, guest, host, from, hour, span)
 
+  start = first_that_counts(seen.gaps[hour][collar], from, hour, span)
   end = min(hour + span, seen.hours.size - 1)
-  if outlook.is_reported_away(seen, collar, guest, min(from, hour), end) { return true }
+  if outlook.is_reported_away(seen, collar, guest, start, end) { return true }
   next = seen.gaps[end][collar].next_report(end)
   next < seen.hours.size
     and relation_at(seen, guest, host, next) != :apart
@@ -74,10 +82,13 @@ fn has_moved(seen: Sightings, collar: Size, from: Size, to: Size) -> Bool {
   not are_near(seen.positions[from][collar].point(), seen.positions[to][collar].point(), seen.near)
 }
 
-// Since the two were last near each other, the collar has moved, and the other has stayed put.
+// Since the two were last near each other, the collar has moved, and the other has stayed put. That
+// goes by the other's reports, since a straight line can hardly move for hours on its way
+// elsewhere.
 fn has_walked_off(seen: Sightings, collar: Size, other: Size, hour: Size) -> Bool {
+  next = min(seen.gaps[hour][other].next_report(hour), seen.hours.size - 1)
   for past in reverse 0..hour {
-    if has_moved(seen, other, past, hour) { break }
+    if has_moved(seen, other, seen.gaps[past][other].from, next) { break }
     if relation_at(seen, collar, other, past) == :together {
       return has_moved(seen, collar, past, hour)
     }

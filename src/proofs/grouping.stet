@@ -216,6 +216,23 @@ proof fn meetings_are_shown(step: Step, sets: Partition, groups: Groups) {
       }
     }
   }
+
+  prove every a in 0..groups.size {
+    every b in 0..a {
+      every to in step.hour..step.seen.hours.size {
+        if is_seen(step.seen, a, b, :together, step.hour)
+            and step.has_objectors(sets, a, b, step.hour, to) {
+          any x in 0..groups.size {
+            any y in 0..groups.size {
+              groups[x] == groups[a]
+                and groups[y] == groups[b]
+                and rules.overrules(step.seen, x, y, a, b, step.hour, step.hour, to)
+            }
+          }
+        }
+      }
+    }
+  }
 }
 
 proof fn stays_are_shown(step: Step, sets: Partition, groups: Groups) {
