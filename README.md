@@ -40,7 +40,7 @@ Sometimes a collar's reports are too few to say which side of a parting it went 
 
 Two reports count as one if they're only beside the straight line of a collar that's heard just as seldom. So in a moving herd of daily collars that report at different hours, a reunion can need a third report.
 
-A visitor can make two groups seem reunited if none of its companions reports during the visit. In the same way, two groups seem to be one if all of one group's collars only report while they're meeting.
+A visitor can make two groups seem reunited if none of its companions reports during the visit. So can two that keep together for the chosen time, and visit each group between its reports. In the same way, two groups seem to be one if all of one group's collars only report while they're meeting.
 
 **Animals that follow each other closely change groups together,** since two that are together again within the chosen time are never parted. Their parting is dated from when the last one leaves, and their reunion no earlier. Until then the first ones are listed with their old group, even if they've arrived. They make no reunion between the two groups while reports show those staying apart for the chosen time, which they can't if one group's collars all fall silent first. Another reunion of either group may have to wait for the last one too.
 

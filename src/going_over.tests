@@ -99,19 +99,23 @@ fn Goer.is_far(self, start: Int, hour: Int) -> Bool {
   has_gone != @is_from_away
 }
 
+fn Goer.period(self) -> Int { [1, 4, 2, 6, 12, 24][@schedule % 6] }
+
 // Home and Away are far apart throughout. They rest, or both walk the same way.
 data Traffic { schedules: [u8; 2], firsts: [u8; 2], pace: u8, goers: [Goer; 6] }
+
+fn Traffic.period(self, side: Size) -> Int { [1, 4, 2, 6, 12][@schedules[side] % 5] }
 
 fn Traffic.reports(self, start: Int) -> Reports {
   pace = [0, 100, -300][@pace % 3]
   var reports: Reports = Map()
   for side, name in ["Home", "Away"] {
-    period = [1, 4, 2, 6, 12][@schedules[side] % 5]
+    period = @period(side)
     reports[name] = collar(period, hour => hour * pace + side * far, Int(@firsts[side]) % period)
   }
 
   for at, goer in @goers {
-    period = [1, 4, 2, 6, 12, 24][goer.schedule % 6]
+    period = goer.period()
     reports["{at}"] = collar(
       period,
       hour => hour * pace + if goer.is_far(start, hour) { far } else { 0 },
@@ -122,11 +126,33 @@ fn Traffic.reports(self, start: Int) -> Reports {
   reports
 }
 
+// A group that's heard every 12 hours may have no report between its visitor's first and last from
+// the other side. It's then taken to have come too, which is README.md's limit on visitors.
+fn Traffic.may_come_along(self, start: Int, hour: Int) -> Bool {
+  @goers.any(goer => {
+    side = if goer.is_from_away { 1 } else { 0 }
+    visit = List
+      .filled_by(last_hour + 1, at => at)
+      .filter(
+        at => (at - goer.first) % goer.period() == 0 and goer.is_far(start, at) != goer.is_from_away
+      )
+    (some(first), some(last)) = (visit.first(), visit.last()) else return false
+    @period(side) == 12
+      and first + (Int(@firsts[side]) - first).floor_mod(12) > last
+      and first - 24 < hour < last + 24
+  })
+}
+
+// Returns the hours at which Home and Away are one group, and that limit is no excuse.
+fn Traffic.false_hours(self, shown: Shown, start: Int) -> List<Int> {
+  hours_together(shown, "Home", "Away").filter(hour => not @may_come_along(start, hour))
+}
+
 test "two groups that stay apart are never one, however many animals go over and come back" (
   traffic: Traffic,
 ) {
   shown = show(traffic.reports(may(4, 0)))
-  expect hours_together(shown, "Home", "Away") == []
+  expect traffic.false_hours(shown, may(4, 0)) == []
   for at, goer in traffic.goers {
     side = if goer.is_far(may(4, 0), last_hour) { "Away" } else { "Home" }
     expect shown.group("{at}", may(9, 0)) == shown.group(side, may(9, 0))
@@ -234,7 +260,7 @@ test "an animal that comes over in the first hours doesn't make two groups start
 test "two groups that stay apart never start the season as one, whoever goes over and however soon" (
   traffic: Traffic,
 ) {
-  expect hours_together(show(traffic.reports(0)), "Home", "Away") == []
+  expect traffic.false_hours(show(traffic.reports(0)), 0) == []
 }
 
 test "animals that are about to go over start the season where they are, whatever their names" (
@@ -387,4 +413,13 @@ test "a companion's report from early in a visit counts, though the visitor only
   reports["Visitor"] = collar(4, hour => if 55 <= hour <= 73 { far } else { 0 }, first: 3)
   reports["Back"] = collar(12, hour => if hour < 71 { far } else { 0 }, first: 6)
   expect hours_together(show(reports), "Home", "Away") == []
+}
+
+test "the limit on visitors covers two that keep together, and visit each group between its reports" {
+  var reports: Reports = Map()
+  reports["Home"] = collar(12, _ => 0, first: 4)
+  reports["Away"] = collar(12, _ => far, first: 9)
+  reports["Guest"] = collar(2, hour => if 84 <= hour <= 93 { 0 } else { far })
+  reports["Host"] = collar(6, hour => if 95 <= hour <= 100 { far } else { 0 }, first: 1)
+  expect hours_together(show(reports), "Home", "Away") == List.filled_by(14, since => 84 + since)
 }
