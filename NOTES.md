@@ -1,7 +1,7 @@
 # Notes
 
 ## Open questions
-- A group can meet another while some of its own animals are elsewhere, still listed with it because others are following them. Rules 4 and 10 then clash, since it looks just like animals going over and leaving the rest behind. Rule 10 wins, and the reunion waits until those animals are parted, unless they've plainly gone ahead (see below). So it can be late in a herd that's on the move. Is that the right side to err on?
+- A group can meet another while some of its own animals are elsewhere, still listed with it because others are following them. Rules 4 and 10 then clash, since it looks just like animals going over and leaving the rest behind. Rule 10 wins, and the reunion waits until those animals are parted, unless they've plainly gone ahead (see below). So it can be late in a herd that's on the move. If such a herd has only seldom-heard collars, on different schedules, they can also seem to be left behind, and a real reunion can be missed. Is that the right side to err on?
 - Animals that are strung out between two close groups can form a chain for only an hour, even by their straight lines. That's taken as a chain like any other, so the groups haven't stayed apart, and can be shown reuniting from the first animal's arrival. Should such a chain have to last?
 
 ## Rules that must always hold
