@@ -130,3 +130,30 @@ test "a silence in the herd doesn't delay the reunion of a daily collar that's o
   reports["Quiet"] = collar(1, hour => if hour < may(4, 10) { 0 } else { none })
   expect show(reports).changes() == ["Reunion 4 May 22h: Daily | Home"]
 }
+
+// Home and Away are too far apart to be near each other, but an animal between them is near both.
+fn close_groups() -> Reports {
+  var reports: Reports = Map()
+  for name in ["Home1", "Home2", "Home3"] { reports[name] = collar(1, _ => 0) }
+  for name in ["Away1", "Away2"] { reports[name] = collar(1, _ => 1800) }
+  reports
+}
+
+// An animal that's at one place until an hour, at another then, and is never heard again.
+fn last_heard(at: Int, meters: Int, before: Int) -> List<Report> {
+  collar(1, hour => if hour < at { before } else if hour == at { meters } else { none })
+}
+
+test "a collar that's last heard on its way between two groups doesn't reunite them" {
+  var reports = close_groups()
+  reports["Walker"] = last_heard(may(3, 2), 900, before: 0)
+  expect show(reports).changes() == []
+}
+
+test "an animal that comes to where a silent collar used to be hasn't joined its group" {
+  var reports = close_groups()
+  reports["Link"] = last_heard(may(3, 2), 900, before: 900)
+  reports["Outer"] = last_heard(may(3, 2), 2700, before: 2700)
+  reports["Stranger"] = collar(1, hour => if hour < may(7, 0) { far } else { 3600 })
+  expect show(reports).changes() == []
+}
