@@ -157,3 +157,69 @@ test "an animal that comes to where a silent collar used to be hasn't joined its
   reports["Stranger"] = collar(1, hour => if hour < may(7, 0) { far } else { 3600 })
   expect show(reports).changes() == []
 }
+
+// An animal that steps between two groups for less than the chosen time. It then goes on to the
+// other, or its collar falls silent, and may be heard again with either.
+data Walker {
+  is_from_away: Bool,
+  first: u8,
+  last: u8,
+  goes_on: Bool,
+  silence: u8,
+  turns_back: Bool,
+}
+
+// It's between them at some time in the 11 hours from `start`.
+fn Walker.meters(self, since_start: Int, apart: Int) -> Int? {
+  (from, to) = if @is_from_away { (apart, 0) } else { (0, apart) }
+  if since_start < min(@first % 11, @last % 11) { return from }
+  since_last = since_start - max(@first % 11, @last % 11)
+  if since_last <= 0 { return apart / 2 }
+  if @goes_on { return to }
+  if since_last < 4 + Int(@silence) { none } else if @turns_back { from } else { to }
+}
+
+test "no silence keeps two groups together after a brief link, whoever goes between them" (
+  walkers: [Walker; 3],
+  schedules: [u8; 2],
+  spacing: u8,
+  pace: u8,
+  start: u8,
+) {
+  (apart, speed, from) = (1100 + Int(spacing) * 3, [0, 100, -300][pace % 3], 1 + Int(start % 100))
+  var reports: Reports = Map()
+  for side, name in ["Home", "Away"] {
+    reports[name] =
+      collar([1, 2, 4, 6, 12, 24][schedules[side] % 6], hour => hour * speed + side * apart)
+  }
+
+  for at, walker in walkers {
+    reports["{at}"] =
+      collar(1, hour => walker.meters(hour - from, apart).map(at_rest => hour * speed + at_rest))
+  }
+
+  shown = show(reports)
+  for hour in from + 11..=last_hour {
+    expect shown.group("Home", hour) != shown.group("Away", hour)
+  }
+}
+
+test "a silent link keeps its group together, and brings in nobody who isn't near a heard animal" (
+  silence: u8,
+  arrivals: [u8; 2],
+) {
+  last = Int(silence % 100)
+  var reports = close_groups()
+  reports["Link"] = last_heard(last, 900, before: 900)
+  reports["Outer"] = last_heard(last, 2700, before: 2700)
+  reports["Newcomer"] =
+    collar(1, hour => if hour <= last + arrivals[0] % 100 + 1 { -far } else { 0 })
+  reports["Stranger"] = collar(1, hour => if hour <= last + arrivals[1] % 100 { far } else { 3600 })
+
+  shown = show(reports)
+  expect shown.group("Newcomer", last_hour) == shown.group("Home1", last_hour)
+  for hour in 0..=last_hour {
+    expect shown.group("Away1", hour) == shown.group("Home1", hour)
+    expect shown.group("Stranger", hour) != shown.group("Home1", hour)
+  }
+}
