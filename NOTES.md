@@ -41,6 +41,7 @@
 - If an animal that's heard more often was near a collar at both ends of a gap, the collar's straight line only links that animal to those that its reports did. The collar is still near any animal that's with that one, or is taken to be.
 - A seldom-heard collar that may be the link in a chain holds it through a wild report, unless the two parts move farther apart by the chosen distance, for the chosen time.
 - If a collar falls silent while it links two parts of a group, they stay one group until they move away from where it should be.
+- A silent collar never brings animals together. It only holds parts that have been together for the chosen time, or ever since they were first heard or heard again, and doesn't reach anyone else who comes to where it should be. If an animal has gone from one part to another since shortly before the silence, and some there have been apart, it holds nothing, so they can be shown parting.
 - A collar that's heard again goes with the animals that it's near, or meets within the chosen time. Meeting them later doesn't count, and nor does an animal that comes over from a group which stays away. Otherwise it's alone. Neither is a reunion or a parting.
 - Collars that are first heard, or heard again, at the same hour aren't put together if any two of them stay apart for the chosen time. So an animal that's about to go over starts with the group that it's near.
 - A collar that's heard again, or for the first time, also counts as near a group whose collars are all between reports and may have been where it was. It has to meet them before reports show it apart, even if that's after the chosen time.

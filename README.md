@@ -91,7 +91,7 @@ The proofs are about calls that return. Indexes and arithmetic that the compiler
 - Which side a seldom-heard collar goes with, or one that's about to fall silent, and where a collar is put when it's first heard or heard again.
 - That an animal which comes back is with the herd on any other schedule, and that one report beside another's straight line is no reunion.
 - That a seldom-heard collar doesn't join two groups while they meet briefly.
-- That a silent collar doesn't make the animals around it part, or bring one that has left back to the herd in some other way.
+- That a silent collar doesn't make the animals around it part, or link two groups, or bring one that has left back to the herd in some other way.
 - That no parting or reunion is listed twice, and where each is placed. The bands, the map, the keys and everything else on the screen.
 
 The built program is tested on 200 collars that report every hour for six months. A season of 40 collars opens at once. A year of 300 takes about ten seconds, and nearly as long again for each change of time or distance. Collars on mixed or daily schedules can take two or three times as long to group as hourly ones, and longer if two large groups meet whenever their daily collars report.

@@ -23,10 +23,11 @@ pub type App {
   last_jump: Size? = none,     // Says which change is shown, when several share an hour.
 }
   // What's drawn is always for this season, at the distance and the time that the header gives.
-  claim @braid == Braid.new(Sightings.new(@season.positions, @season.names.size, @near), @span)
+  claim @braid
+    == Braid.new(Sightings.new(@season.positions, @season.names.size, @near, @span), @span)
 
 fn braid_of(season: Season, near: Meters, span: Hours) -> Braid {
-  Braid.new(Sightings.new(season.positions, season.names.size, near), span)
+  Braid.new(Sightings.new(season.positions, season.names.size, near, span), span)
 }
 
 // Most collars haven't reported yet in the season's first hour, so this is the earliest hour of the

@@ -2,7 +2,7 @@ import ./helpers { Script, report, sightings_in, story_of }
 import ./reports { Reports }
 import ./season { Season }
 
-fn braid_of(story: [Text]) -> Braid { Braid.new(sightings_in(story), 2) }
+fn braid_of(story: [Text]) -> Braid { Braid.new(sightings_in(story, 2), 2) }
 
 fn outlines(braid: Braid) -> List<(Size, List<Size>)> {
   braid.bands.all.map(band => (band.first, band.sizes))
@@ -88,7 +88,7 @@ fn daily_changes(meters: fn(Int, Int) -> Int) -> Size {
     )
   }))
 
-  Braid.new(Sightings.new(season.positions, 2, 1000), 12).changes.size
+  Braid.new(Sightings.new(season.positions, 2, 1000, 12), 12).changes.size
 }
 
 test "collars that report at different times of day don't part because their herd moves in fits" {
@@ -114,6 +114,6 @@ test "a herd on the move never parts, whenever its collars report or fail" (
   }
 
   season = Season.new(reports)
-  found = Braid.new(Sightings.new(season.positions, reports.size, 1000), 2).changes
+  found = Braid.new(Sightings.new(season.positions, reports.size, 1000, 2), 2).changes
   expect found.all(change => change.kind is not :parting)
 }

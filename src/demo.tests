@@ -5,7 +5,7 @@ import ./sightings { Sightings }
 
 test "the outings are found, and the stroll, the wild reports and the dead collars add nothing" {
   season = Season.new(reports())
-  found = Braid.new(Sightings.new(season.positions, collar_count, 1000), 12).changes
+  found = Braid.new(Sightings.new(season.positions, collar_count, 1000, 12), 12).changes
   outings = Outing.all.filter(outing => outing is not :short_stroll)
   expect found.size == outings.size * 2
 

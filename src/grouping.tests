@@ -3,7 +3,7 @@ import ./helpers { Script, sightings_in, story_of }
 // Returns a line for each collar. At each hour it has a dot for silence, or else the number of the
 // first collar in its group.
 fn grouped(story: [Text], span: Hours = 3) -> List<Text> {
-  hours = by_hour(sightings_in(story), span)
+  hours = by_hour(sightings_in(story, span), span)
   List.filled_by(story.size, collar => {
     marks = hours.map(groups => {
       if groups[collar] is none {
@@ -62,7 +62,7 @@ test "however collars fall silent, a herd that keeps together is one group" (
   span: u8,
 ) {
   story = story_of(script).map(line => line.replace("b", "a").replace("c", "a").replace("B", "A"))
-  for groups in by_hour(sightings_in(story), 1 + span % 5) {
+  for groups in by_hour(sightings_in(story, 1 + span % 5), 1 + span % 5) {
     expect Set.of(groups.filter_map(group => group)).size <= 1
   }
 }

@@ -1,5 +1,6 @@
 // Made-up collars on a straight line, for the other tests.
 import ./geo { Point }
+import ./outlook { Hours }
 import ./reports { Report, Reports }
 import ./season { Season }
 import ./sightings { Sightings }
@@ -34,8 +35,8 @@ pub fn positions_in(story: [Text]) -> List<List<Position>> {
   }))
 }
 
-pub fn sightings_in(story: [Text]) -> Sightings {
-  Sightings.new(positions_in(story), story.size, 1000)
+pub fn sightings_in(story: [Text], span: Hours = 3) -> Sightings {
+  Sightings.new(positions_in(story), story.size, 1000, span)
 }
 
 // Has only the story's reports, from collars named R1, R2 and so on.

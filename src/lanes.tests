@@ -3,12 +3,12 @@ import ./helpers { Script, sightings_in, story_of }
 
 test "groups that are out at the same time go on each side of the herd" {
   story: List<Text> = ["aaaaaaaaa", "aaaaaaaaa", "aaaaaaaaa", "abbbbbbba", "aaaccccaa"]
-  lanes = Lanes.new(Braid.new(sightings_in(story), 2).bands, 20)
+  lanes = Lanes.new(Braid.new(sightings_in(story, 2), 2).bands, 20)
   expect lanes.levels == [3, 9, 0] and lanes.height == 10
 }
 
 test "no band covers another, or lies outside the picture" (script: Script, rows: u8) {
-  bands = Braid.new(sightings_in(story_of(script) + ["a".repeat(24)]), 1).bands
+  bands = Braid.new(sightings_in(story_of(script) + ["a".repeat(24)], 1), 1).bands
   lanes = Lanes.new(bands, Size(rows % 20))
   var cells = Set<(Int, Int)>()
   for id, band in bands.all {

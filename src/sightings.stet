@@ -3,6 +3,8 @@
 import ./escorts { Escorts, stands_in }
 import ./gaps { Gap }
 import ./geo { Point, are_near }
+import ./guesses { Past, carried_along }
+import ./outlook { Hours }
 import ./partition { Partition }
 import ./track { Position }
 
@@ -100,10 +102,7 @@ pub fn Sightings.is_telling(self, collar: Size, other: Size, hour: Size) -> Bool
 
   :reported(cluster) = @hours[hour][collar] else return false
   if @hours[hour][other].cluster() == cluster { return true }
-  (:reported(point), :estimated(guess, doubt)) =
-    (@positions[hour][collar], @positions[hour][other]) else return true
-  reach = @near + doubt
-  point.squared_distance(guess) >= reach * reach
+  not @positions[hour][collar].may_be_near(@positions[hour][other], @near)
 }
 
 // The collar reports at this hour, and is near wherever the other's estimate allows it to be.
@@ -132,7 +131,17 @@ spec fn is_cut_off(side: Set<Size>, points: [Point?], near: Meters) -> Bool {
   }
 }
 
-fn clusters_of(points: [Point?], near: Meters, escorts: Escorts) -> Partition {
+spec fn divides_none(side: Set<Size>, pairs: [(Size, Size)]) -> Bool {
+  every pair in pairs { side.has(pair.0) == side.has(pair.1) }
+}
+
+// `held` has pairs that are in one cluster however far apart they are.
+fn clusters_of(
+  points: [Point?],
+  near: Meters,
+  escorts: Escorts,
+  held: [(Size, Size)] = [],
+) -> Partition {
   require points.size == escorts.by_collar.size
   claim result.labels.size == points.size
   claim every a in 0..points.size {
@@ -142,10 +151,17 @@ fn clusters_of(points: [Point?], near: Meters, escorts: Escorts) -> Partition {
   }
 
   claim every side: Set<Size> {
-    if is_cut_off(side, points, near) { result.respects(side) }
+    if is_cut_off(side, points, near) and divides_none(side, held) { result.respects(side) }
   }
 
   var clusters = Partition.new(points.size), refused = List<(Size, Size)>()
+  for (a, b) in held {
+    invariant clusters.labels.size == points.size
+      and has_only_near_links(clusters, refused, held, points, near)
+
+    clusters.join(a, b)
+  }
+
   for a in 0..points.size {
     for b in 0..a {
       invariant clusters.labels.size == points.size
@@ -154,7 +170,7 @@ fn clusters_of(points: [Point?], near: Meters, escorts: Escorts) -> Partition {
         escorts.by_collar[pair.0] is not none or escorts.by_collar[pair.1] is not none
       }
 
-      invariant has_only_near_links(clusters, refused, points, near)
+      invariant has_only_near_links(clusters, refused, held, points, near)
 
       if not clusters.are_joined(a, b) and are_near(points[a], points[b], near) {
         if escorts.can_link(a, b) { clusters.join(b, a) } else { refused.push((a, b)) }
@@ -167,7 +183,7 @@ fn clusters_of(points: [Point?], near: Meters, escorts: Escorts) -> Partition {
   while has_grown {
     invariant clusters.labels.size == points.size
       and has_tried(clusters, refused, points, near, points.size)
-    invariant has_only_near_links(clusters, refused, points, near)
+    invariant has_only_near_links(clusters, refused, held, points, near)
 
     has_grown = false
     for at, (a, b) in refused {
@@ -202,11 +218,12 @@ spec fn has_tried(
 spec fn has_only_near_links(
   clusters: Partition,
   refused: [(Size, Size)],
+  held: [(Size, Size)],
   points: [Point?],
   near: Meters,
 ) -> Bool {
   (every side: Set<Size> {
-    if is_cut_off(side, points, near) { clusters.respects(side) }
+    if is_cut_off(side, points, near) and divides_none(side, held) { clusters.respects(side) }
   })
     and every pair in refused {
       pair.1 < pair.0 < points.size and are_near(points[pair.0], points[pair.1], near)
@@ -218,35 +235,6 @@ spec fn has_only_near_links(
 spec fn is_settled(clusters: Partition, escorts: Escorts, a: Size, b: Size) -> Bool {
   (x, y) = (escorts.stand_in(a), escorts.stand_in(b))
   clusters.are_joined(a, b) or ((x, y) != (a, b) and not clusters.are_joined(x, y))
-}
-
-// Guesses where a silent collar is now, by moving it as the nearest animal has moved.
-fn carried_along(point: Point, before: [Point?], now: [Point?]) -> Point {
-  var moves = List<(Point, Point)>()
-  for collar, was in before {
-    if was is some(from) and now[collar] is some(to) { moves.push((from, to)) }
-  }
-
-  (from, to) = moves.min_by(((from, _)) => from.squared_distance(point)) else return point
-  point.moved(from, to)
-}
-
-// Returns the clusters that would fall apart without their silent collars, by label.
-fn held_by_silent(
-  heard: [Point?],
-  clusters: Partition,
-  near: Meters,
-  escorts: Escorts,
-) -> Set<Size> {
-  without_silent = clusters_of(heard, near, escorts)
-  var first_part = Map<Size, Size>(), held = Set<Size>()
-  for collar, point in heard {
-    if point is none { continue }
-    (cluster, part) = (clusters.labels[collar], without_silent.labels[collar])
-    if first_part.get_or_insert(cluster, part) != part { held.add(cluster) }
-  }
-
-  held
 }
 
 // Nobody's silence or report is made up or lost, and animals that are near are in one cluster. If
@@ -311,35 +299,40 @@ spec fn are_chained_at(
     }
 }
 
-// When a link in a chain falls silent, the animals beyond it haven't left. So a silent collar keeps
-// a guessed place for as long as its cluster depends on one. `points` has the places from the hour
-// before, with those guesses, and is brought up to this hour.
+// Returns the sightings of the hour that follows `earlier`. `places` has each collar's from the
+// hour before, with the guesses that are still needed, and is brought up to this hour.
 fn sight_hour(
   season: [List<Position>],
-  hour: Size,
+  earlier: [List<Sighting>],
   gaps: [Gap],
-  edit points: List<Point?>,
+  edit places: List<Point?>,
   near: Meters,
+  span: Hours,
 ) -> List<Sighting> {
-  require hour < season.size, gaps.size == season[hour].size
-  claim is_faithful(result, season, hour, gaps, near)
-  claim are_chained(result, season[hour], near)
+  require earlier.size < season.size, gaps.size == season[earlier.size].size
+  claim is_faithful(result, season, earlier.size, gaps, near)
+  claim are_chained(result, season[earlier.size], near)
 
-  positions = season[hour]
+  positions = season[earlier.size]
   heard = positions.map(position => position.point())
   points = List.filled_by(heard.size, collar => {
-    heard[collar] else points[collar].map(point => carried_along(point, points, heard))
+    heard[collar] else places[collar].map(point => carried_along(point, places, heard))
   })
 
-  escorts = Escorts.new(season, hour, gaps, near)
-  clusters = clusters_of(points, near, escorts)
-  spec linked = points
-  if points != heard {
-    held = held_by_silent(heard, clusters, near, escorts)
-    for collar, label in clusters.labels {
-      if not held.has(label) { points[collar] = heard[collar] }
+  escorts = Escorts.new(season, earlier.size, gaps, near)
+  unaided = clusters_of(heard, near, escorts)
+  linked = if points == heard { unaided } else { clusters_of(points, near, escorts) }
+  past = Past { hours: earlier, positions: season, gaps, near, span }
+  held = past.held_pairs(heard, unaided, linked)
+  clusters = if held.is_empty() { unaided } else { clusters_of(heard, near, escorts, held) }
+
+  places = List.filled_by(heard.size, collar => {
+    if held.any(((member, _)) => linked.are_joined(collar, member)) {
+      points[collar]
+    } else {
+      heard[collar]
     }
-  }
+  })
 
   sightings = List.filled_by(positions.size, collar => match positions[collar] {
     :silent => Sighting.silent
@@ -347,20 +340,26 @@ fn sight_hour(
     :reported(_) => :reported(clusters.labels[collar])
   })
 
-  prove are_chained_at(sightings, positions, linked, near)
+  prove are_chained_at(sightings, positions, points, near)
   sightings
 }
 
 // `positions` is by hour, and then by collar.
-pub fn Sightings.new(positions: [List<Position>], collar_count: Size, near: Meters) -> Sightings {
+pub fn Sightings.new(
+  positions: [List<Position>],
+  collar_count: Size,
+  near: Meters,
+  span: Hours,
+) -> Sightings {
   claim result.collar_count == collar_count and result.hours.size == positions.size
   claim result.positions == positions and result.near == near
 
-  var points = List<Point?>(), hours = List<List<Sighting>>()
-  points.grow_to(collar_count, none)
+  var places = List<Point?>()
+  var hours = List<List<Sighting>>()
+  places.grow_to(collar_count, none)
   all_gaps = gaps.by_hour(positions, collar_count)
   for hour in 0..positions.size {
-    hours.push(sight_hour(positions, hour, all_gaps[hour], edit points, near))
+    hours.push(sight_hour(positions, hours, all_gaps[hour], edit places, near, span))
   }
 
   newly_silent = List.filled_by(hours.size, hour => newly_silent_at(hours, hour))

@@ -6,7 +6,7 @@ fn clusters(hours: [List<Int?>]) -> List<Text> {
     if meters is some(found) { Position.reported(north(found)) } else { :silent }
   }))
 
-  Sightings.new(positions, hours[0].size, 1000).hours.map(hour => {
+  Sightings.new(positions, hours[0].size, 1000, 3).hours.map(hour => {
     var labels = List<Size>(), text = ""
     for sighting in hour {
       if sighting.cluster() is some(label) {

@@ -188,9 +188,9 @@ test "no silence keeps two groups together after a brief link, whoever goes betw
 ) {
   (apart, speed, from) = (1100 + Int(spacing) * 3, [0, 100, -300][pace % 3], 1 + Int(start % 100))
   var reports: Reports = Map()
+  periods = schedules.map(schedule => [1, 2, 4, 6, 12, 24][schedule % 6])
   for side, name in ["Home", "Away"] {
-    reports[name] =
-      collar([1, 2, 4, 6, 12, 24][schedules[side] % 6], hour => hour * speed + side * apart)
+    reports[name] = collar(periods[side], hour => hour * speed + side * apart)
   }
 
   for at, walker in walkers {
@@ -198,8 +198,10 @@ test "no silence keeps two groups together after a brief link, whoever goes betw
       collar(1, hour => walker.meters(hour - from, apart).map(at_rest => hour * speed + at_rest))
   }
 
+  // A seldom-heard collar's side is only a guess until it next reports.
+  both_heard = max((from + 11).round_up(periods[0]), (from + 11).round_up(periods[1]))
   shown = show(reports)
-  for hour in from + 11..=last_hour {
+  for hour in both_heard..=last_hour {
     expect shown.group("Home", hour) != shown.group("Away", hour)
   }
 }
@@ -222,4 +224,50 @@ test "a silent link keeps its group together, and brings in nobody who isn't nea
     expect shown.group("Away1", hour) == shown.group("Home1", hour)
     expect shown.group("Stranger", hour) != shown.group("Home1", hour)
   }
+}
+
+test "an animal that comes to a group just before its link falls silent doesn't part it" {
+  var reports = close_groups()
+  reports["Link"] = last_heard(may(3, 2), 900, before: 900)
+  reports["Newcomer"] = collar(1, hour => if hour < may(3, 0) { -far } else { 0 })
+  expect show(reports).changes()
+    == ["Reunion 3 May 0h: Away1 Away2 Home1 Home2 Home3 Link | Newcomer"]
+}
+
+test "a silent link doesn't bring in a group that one of its own animals goes over to" {
+  var reports = close_groups()
+  reports["Link"] = last_heard(may(3, 2), 900, before: 900)
+  reports["Outer"] = last_heard(may(3, 2), 2700, before: 2700)
+  reports["Stranger"] = collar(1, hour => if hour < may(5, 0) { far } else { 3600 })
+  reports["Walker"] = collar(1, hour => if hour < may(7, 0) { 1800 } else { 3600 })
+  expect reunions(reports) == ["Reunion 7 May 0h: Stranger | Walker"]
+}
+
+test "a collar that's heard again during a brief link isn't taken for a companion of both sides" {
+  var reports = close_groups()
+  reports["Back"] = collar(1, hour => if may(2, 0) <= hour <= may(3, 0) { none } else { 0 })
+  reports["Walker"] =
+    collar(1, hour => if hour < may(3, 0) { 0 } else if hour <= may(3, 2) { 900 } else { none })
+  expect reunions(reports) == []
+}
+
+test "nor is it held to the far side while nobody on its own side reports" {
+  // Home's straight line is taken to be with Walker, so it isn't in Back's cluster.
+  var reports: Reports = Map()
+  reports["Away"] = collar(1, _ => 1100)
+  reports["Back"] = collar(1, hour => if hour < 2 { 1100 } else if hour < 5 { none } else { 0 })
+  reports["Home"] = collar(24, _ => 0)
+  reports["Walker"] =
+    collar(1, hour => if 1 <= hour < 10 { 550 } else if 10 <= hour < 13 { none } else { 0 })
+  shown = show(reports)
+  expect shown.group("Home", 12) != shown.group("Away", 12)
+}
+
+test "an animal that left just before the link fell silent doesn't bring home those it meets" {
+  var reports: Reports = Map()
+  reports["Away"] = collar(1, hour => if hour < may(5, 0) { far } else { 1800 })
+  reports["First"] = collar(1, hour => if hour < may(3, 0) { 0 } else { 1800 })
+  reports["Home"] = collar(1, _ => 0)
+  reports["Walker"] = last_heard(may(3, 0), 900, before: 0)
+  expect reunions(reports) == ["Reunion 5 May 0h: Away | First"]
 }

@@ -15,6 +15,12 @@ pub fn Position.point(self) -> Point? {
   }
 }
 
+// Whether a report is near anywhere that the other's estimate allows it to be.
+pub fn Position.may_be_near(self, other: Position, near: Int) -> Bool {
+  (:reported(point), :estimated(guess, doubt)) = (self, other) else return false
+  point.squared_distance(guess) < (near + doubt) * (near + doubt)
+}
+
 // A gap between reports is silence if it's this many times as long as the gaps around it.
 const usual_gaps_before_silence = 3
 const gaps_on_each_side = 5

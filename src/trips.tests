@@ -36,7 +36,7 @@ pub data Shown { names: List<Text>, braid: Braid }
 
 pub fn show(reports: Reports) -> Shown {
   season = Season.new(reports) catch _ { panic("there are ten days of reports") }
-  braid = Braid.new(Sightings.new(season.positions, reports.size, 1000), 12)
+  braid = Braid.new(Sightings.new(season.positions, reports.size, 1000, 12), 12)
   Shown { names: season.names, braid }
 }
 

@@ -265,7 +265,7 @@ test "in a herd that wanders together, near animals are in one cluster, even bet
   others: [Other; 4],
 ) {
   season = Season.new(route.reports(others))
-  seen = Sightings.new(season.positions, season.names.size, 1000)
+  seen = Sightings.new(season.positions, season.names.size, 1000, 12)
   for hour, positions in season.positions {
     // After its last report, a collar is taken to stay where it was, and not with the herd.
     if seen.gaps[hour].any(gap => gap.to > last_hour) { break }

@@ -1,0 +1,136 @@
+// When a link in a chain falls silent, the animals beyond it haven't left. So a silent collar keeps
+// a guessed place for as long as its group depends on one. A guess never brings animals together.
+import ./gaps { Gap }
+import ./geo { Point, are_near }
+import ./outlook { Heard, Hours, Relation, covers, heard_after }
+import ./partition { Partition }
+import ./sightings { Meters, Sighting }
+import ./track { Position }
+
+// Guesses where a collar is now, by moving it as the nearest animal has moved.
+pub fn carried_along(point: Point, before: [Point?], now: [Point?]) -> Point {
+  var moves = List<(Point, Point)>()
+  for collar, was in before {
+    if was is some(from) and now[collar] is some(to) { moves.push((from, to)) }
+  }
+
+  (from, to) = moves.min_by(((from, _)) => from.squared_distance(point)) else return point
+  point.moved(from, to)
+}
+
+// `hours` has the clusters of each hour so far, `positions` has the whole season, and `gaps` is for
+// the hour that's being worked out.
+pub data Past {
+  hours: [List<Sighting>],
+  positions: [List<Position>],
+  gaps: [Gap],
+  near: Meters,
+  span: Hours,
+}
+
+fn Past.relation_at(self, a: Size, b: Size, hour: Size) -> Relation? {
+  if try @hours[hour][a].cluster() == try @hours[hour][b].cluster() { :together } else { :apart }
+}
+
+fn Past.is_telling(self, collar: Size, other: Size, hour: Size, relation: Relation) -> Bool {
+  own = @positions[hour][collar]
+  own is :reported(_)
+    and (relation is :together or not own.may_be_near(@positions[hour][other], @near))
+}
+
+// Two animals are `just_heard` if they've been together since a silence, but not for the chosen
+// time.
+type Bond = companions | just_heard | strangers
+
+// This goes by whichever they last were for the chosen time, together or apart, or else by what
+// they were when they were first heard.
+fn Past.bond(self, a: Size, b: Size) -> Bond? {
+  var relation: Relation? = none, heard_a: Heard? = none, heard_b: Heard? = none
+  for ago in 0..@hours.size {
+    hour = @hours.size - 1 - ago
+    found = @relation_at(a, b, hour)
+      else return if try relation is :together { :just_heard } else { :strangers }
+    if found != relation { (relation, heard_a, heard_b) = (found, none, none) }
+    heard_a = heard_after(heard_a, @is_telling(a, b, hour, found), ago)
+    heard_b = heard_after(heard_b, @is_telling(b, a, hour, found), ago)
+    if covers(heard_a, @span) and covers(heard_b, @span) { break }
+  }
+
+  if try relation is :together { :companions } else { :strangers }
+}
+
+// Two clusters that only guesses link, and the label that they'd share with those.
+data Link { first: [Size], second: [Size], label: Size }
+
+fn Link.has_pair(self, fits: fn(Size, Size) -> Bool) -> Bool {
+  @first.any(a => @second.any(b => fits(a, b)))
+}
+
+fn Past.has_bond(self, link: Link, bond: Bond) -> Bool {
+  link.has_pair((a, b) => @bond(a, b) == bond)
+}
+
+// Whether an animal may have gone from one cluster to the other, since the chosen time before the
+// latest reports of the collars that link them.
+fn Past.may_have_crossed(self, link: Link, linked: Partition) -> Bool {
+  var since = @hours.size
+  for collar, position in @positions[@hours.size] {
+    if position is :silent and linked.labels[collar] == link.label {
+      since = min(since, @gaps[collar].from)
+    }
+  }
+
+  @positions[max(since - @span, 0)..@hours.size].any(hour => {
+    link.has_pair((a, b) => are_near(hour[a].point(), hour[b].point(), @near))
+  })
+}
+
+// Returns a collar from each of two clusters, wherever guesses hold those together. `clusters` has
+// only the collars that are `heard`, and `linked` has the guesses too.
+pub fn Past.held_pairs(
+  self,
+  heard: [Point?],
+  clusters: Partition,
+  linked: Partition,
+) -> List<(Size, Size)> {
+  require linked.labels.size == heard.size
+  claim every pair in result {
+    max(pair.0, pair.1) < heard.size and linked.are_joined(pair.0, pair.1)
+  }
+
+  var by_label = Map<Size, List<Size>>(), links = List<Link>(), held = List<(Size, Size)>()
+  for collar, point in heard {
+    if point is not none {
+      by_label.get_or_insert(clusters.labels[collar], []).push(collar)
+    }
+  }
+
+  members = by_label.values()
+  for at, first in members {
+    for second in members[..at] {
+      if linked.are_joined(first[0], second[0]) {
+        links.push(Link { first, second, label: linked.labels[first[0]] })
+      }
+    }
+  }
+
+  // Among strangers, only companions are held. Even that could join two groups if an animal has
+  // gone over, since it still has companions on the side that it left.
+  mixed = Set.of(links.filter(link => @has_bond(link, :strangers)).map(link => link.label))
+  crossed = Set.of(
+    links
+      .filter(link => mixed.has(link.label) and @may_have_crossed(link, linked))
+      .map(link => link.label)
+  )
+  for link in links {
+    is_held = if mixed.has(link.label) {
+      not crossed.has(link.label) and @has_bond(link, :companions)
+    } else {
+      link.has_pair((a, b) => @bond(a, b) is not none)
+    }
+
+    if is_held { held.push((link.first[0], link.second[0])) }
+  }
+
+  held
+}
