@@ -271,3 +271,14 @@ test "an animal that left just before the link fell silent doesn't bring home th
   reports["Walker"] = last_heard(may(3, 0), 900, before: 0)
   expect reunions(reports) == ["Reunion 5 May 0h: Away | First"]
 }
+
+test "a herd on the move doesn't part because the season ends before its link reports again" {
+  // The link is last heard on 10 May at 01:00 or at 09:00, and isn't yet overdue.
+  (period, last) = each((24, may(10, 1)), (6, may(10, 9)))
+  var reports: Reports = Map()
+  reports["Back"] = collar(1, hour => hour * 200)
+  reports["Front"] = collar(1, hour => hour * 200 + 1600)
+  reports["Link"] =
+    collar(period, hour => if hour <= last { hour * 200 + 800 } else { none }, last % period)
+  expect show(reports).changes() == []
+}
