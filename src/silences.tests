@@ -282,3 +282,25 @@ test "a herd on the move doesn't part because the season ends before its link re
     collar(period, hour => if hour <= last { hour * 200 + 800 } else { none }, last % period)
   expect show(reports).changes() == []
 }
+
+// One animal in a line, whose collar may stop in the last two days and a half.
+data Marcher { schedule: u8, first: u8, stop: u8 }
+
+test "animals that keep their places in a moving herd never part, whenever their reports end" (
+  line: [Marcher; 5],
+  pace: u8,
+) {
+  var reports: Reports = Map()
+  for at, marcher in line {
+    period = [1, 24, 2, 4, 6, 12][marcher.schedule % 6]
+    reports["{at}"] = collar(period, hour => {
+      if hour > last_hour - marcher.stop % 60 {
+        none
+      } else {
+        hour * (Int(pace) * 4 - 400) + at * 800
+      }
+    }, Int(marcher.first) % period)
+  }
+
+  expect show(reports).changes().filter(change => change.starts_with("Parting")) == []
+}
