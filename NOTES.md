@@ -23,7 +23,7 @@
 - A change of group during silence isn't a parting. The animal is shown where it's heard again.
 - Time goes in whole hours. Each report counts for its nearest hour, and between reports an animal is taken to walk straight.
 - A collar is silent for the whole of a gap that's over three times its usual one at that time of year, or over 48 hours. `--silent-after` sets one limit for all instead.
-- It's also silent before its first report, and after its last unless the season ends before it's overdue.
+- It's also silent before its first report, and after its last unless the season ends before it's overdue. Until then it's taken to move with the animals around it, though the map shows where it was last heard.
 - A separation or a meeting is dated from its first hour, but is measured between reports. Each collar of a pair has to report twice in it, the chosen time apart, with no silence. So one that begins just before the end of the data isn't shown yet.
 - For a meeting, two reports in a row from just one collar are enough, if they're beside the same animals, the chosen time apart, with no silence. It's dated from when the collar's straight line reaches them, so no later than the first report.
 - A meeting isn't broken by where animals wander between two of a collar's reports from beside them, if they're heard at least as often. Nor is it broken by a report from where the other animal was last heard or is next heard, if that may have been there too, and the two are together again within the chosen time.

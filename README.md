@@ -85,7 +85,7 @@ An animal that keeps going back and forth within the chosen time hides two group
 The proofs are about calls that return. Indexes and arithmetic that the compiler can't prove safe are checked as the program runs.
 
 ## What's only tested
-- Reading files and options, which hours a season spans, measuring distances, and where an animal is taken to be between reports or while it's silent.
+- Reading files and options, which hours a season spans, measuring distances, and where an animal is taken to be between reports, after its last or while it's silent.
 - Three judgments that the proofs above share with the code: whether animals have really moved apart, whether they've just come near each other, and whether one has gone ahead of its group.
 - The hour at which animals that follow each other change groups, and that a whole group which trickles over has its reunion.
 - Which side a seldom-heard collar goes with, or one that's about to fall silent, and where a collar is put when it's first heard or heard again.

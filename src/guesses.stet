@@ -18,6 +18,71 @@ pub fn carried_along(point: Point, before: [Point?], now: [Point?]) -> Point {
   point.moved(from, to)
 }
 
+// A collar stays where it is if no chain could link it to an animal whose place is known, even with
+// all the rest in it.
+fn carried_unless_alone(point: Point, before: [Point?], now: [Point?], near: Meters) -> Point {
+  reach = near * now.count(place => place is none)
+  for collar, was in before {
+    if now[collar] is not none and are_near(point, was, reach) {
+      return carried_along(point, before, now)
+    }
+  }
+
+  point
+}
+
+// `guessed` has the same positions, except for where collars are estimated after their last
+// reports.
+pub spec fn keeps_known(guessed: [List<Position>], positions: [List<Position>]) -> Bool {
+  guessed.size == positions.size and every hour, known in positions {
+    guessed[hour].size == known.size and every collar, position in known {
+      guessed[hour][collar] == position
+        or (guessed[hour][collar] is :estimated(_, _)
+          and position is :estimated(_, _)
+          and every later in hour..positions.size {
+            positions[later].get(collar) is not some(:reported(_))
+          })
+    }
+  }
+}
+
+// At the end of a season, a collar that isn't yet overdue has no next report to walk toward. It's
+// carried along too, or its herd would leave it standing.
+pub fn after_last_reports(
+  positions: [List<Position>],
+  collar_count: Size,
+  near: Meters,
+) -> List<List<Position>> {
+  claim keeps_known(result, positions)
+
+  all_gaps = gaps.by_hour(positions, collar_count)
+  var guessed = List<List<Position>>()
+  for hour, known in positions {
+    invariant keeps_known(guessed + positions[hour..], positions)
+
+    is_awaited = List.filled_by(
+      known.size,
+      collar => known[collar] is :estimated(_, _) and all_gaps[hour][collar].to == positions.size,
+    )
+    before = (guessed.last() else known).map(position => position.point())
+    now = List.filled_by(known.size, collar => if is_awaited[collar] {
+      none
+    } else {
+      known[collar].point()
+    })
+
+    guessed.push(
+      List.filled_by(known.size, collar => if is_awaited[collar] and before[collar] is some(point) {
+        Position.estimated(carried_unless_alone(point, before, now, near), 0)
+      } else {
+        known[collar]
+      })
+    )
+  }
+
+  guessed
+}
+
 // `hours` has the clusters of each hour so far, `positions` has the whole season, and `gaps` is for
 // the hour that's being worked out.
 pub data Past {

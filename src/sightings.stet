@@ -344,16 +344,17 @@ fn sight_hour(
   sightings
 }
 
-// `positions` is by hour, and then by collar.
+// `known` is by hour, and then by collar.
 pub fn Sightings.new(
-  positions: [List<Position>],
+  known: [List<Position>],
   collar_count: Size,
   near: Meters,
   span: Hours,
 ) -> Sightings {
-  claim result.collar_count == collar_count and result.hours.size == positions.size
-  claim result.positions == positions and result.near == near
+  claim result.collar_count == collar_count and result.hours.size == known.size
+  claim guesses.keeps_known(result.positions, known) and result.near == near
 
+  positions = guesses.after_last_reports(known, collar_count, near)
   var places = List<Point?>()
   var hours = List<List<Sighting>>()
   places.grow_to(collar_count, none)
@@ -363,5 +364,5 @@ pub fn Sightings.new(
   }
 
   newly_silent = List.filled_by(hours.size, hour => newly_silent_at(hours, hour))
-  Sightings { collar_count, hours, gaps: all_gaps, newly_silent, positions: copy positions, near }
+  Sightings { collar_count, hours, gaps: all_gaps, newly_silent, positions, near }
 }

@@ -302,5 +302,7 @@ test "animals that keep their places in a moving herd never part, whenever their
     }, Int(marcher.first) % period)
   }
 
-  expect show(reports).changes().filter(change => change.starts_with("Parting")) == []
+  // A collar links nobody before its first report, which comes within a day.
+  expect show(reports).braid.changes.filter(change => change.kind is :parting and change.hour >= 24)
+    == []
 }
