@@ -1,6 +1,6 @@
 // Types into the built program, PROGRAM, on a terminal of its own, and checks what it draws.
 //
-// The file is larger than a family is likely to have: 200 collars, every hour for six months.
+// The files are larger than a family is likely to have: 200 collars for six months.
 import exec
 import io
 import net
@@ -19,7 +19,7 @@ fn wait_for(terminal: net.Conn, edit screen: tui.Pane, text: Str) {
 
 // The herd walks north. From day 60 to day 100, 50 collars are off to the east, and on day 80
 // another falls silent.
-fn positions() -> Text {
+fn hourly_positions() -> Text {
   var text = "collar,time,latitude,longitude\n"
   for hour in 0..183 * 24 {
     (day, when) = (hour / 24, time.format(Moment.from_seconds(1_775_001_600 + hour * 3600)))
@@ -34,7 +34,23 @@ fn positions() -> Text {
   text
 }
 
-fn main() {
+// Two groups of daily collars are apart for 20 days. Then they keep meeting for 13 days, which is
+// just short of the longest time that the keys can choose.
+fn daily_positions() -> Text {
+  var text = "collar,time,latitude,longitude\n"
+  for day in 0..183 {
+    for collar in 0..200 {
+      when = time.format(Moment.from_seconds(1_775_001_600 + (day * 24 + collar % 24) * 3600))
+      longitude = if collar < 100 and (day < 20 or day % 14 == 0) { 23.5 } else { 23.0 }
+      text.add("C{collar},{when},69.0,{longitude}\n")
+    }
+  }
+
+  text
+}
+
+// Opens the positions, and types each step's keys, which have to bring up its text.
+fn play(positions: Str, steps: [(Str, Str)]) {
   program = settings.program("PROGRAM") else panic("PROGRAM isn't set")
   options = exec.Start {
     input: :terminal,
@@ -44,18 +60,12 @@ fn main() {
     input_permit: exec.any_input(),
   }
 
-  io.save("herd.csv", positions())
+  io.save("herd.csv", positions)
   :started(child) = exec.start("{program} herd.csv", options) else panic("it didn't start")
   terminal = Exec.stream(child, :input) else panic("it has no terminal")
   var screen = tui.Pane.new(80, 24, 0)
   wait_for(terminal, edit screen, "200 collars")
-  for (keys, text) in [
-    ("n", "Parting 1 of 1"),
-    ("++++", "Day"),
-    ("fC7\r", "C7: Group B"),
-    ("n", "Group A 149"),
-    ("T", "1 parting and 1 reunion"),
-  ] {
+  for (keys, text) in steps {
     terminal.add(keys.bytes)
     wait_for(terminal, edit screen, text)
   }
@@ -65,4 +75,16 @@ fn main() {
   // Read to the end, since it can't end while the terminal's buffer is full.
   while tasks.limit_waits(10s, () => terminal.next()) is not none {}
   if not exec.wait_for_end(child) is :exited(0) { panic("it didn't end cleanly") }
+}
+
+fn main() {
+  play(hourly_positions(), [
+    ("n", "Parting 1 of 1"),
+    ("++++", "Day"),
+    ("fC7\r", "C7: Group B"),
+    ("n", "Group A 149"),
+    ("T", "1 parting and 1 reunion"),
+  ])
+
+  play(daily_positions(), [("TTTTTT", "lasting 14 days"), ("\r", "Group B 100")])
 }
