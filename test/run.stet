@@ -1,6 +1,6 @@
 // Types into the built program, PROGRAM, on a terminal of its own, and checks what it draws.
 //
-// The files are larger than a family is likely to have: 200 collars for six months.
+// The files are larger than a family is likely to have: 200 collars, for up to six months.
 import exec
 import io
 import net
@@ -34,13 +34,13 @@ fn hourly_positions() -> Text {
   text
 }
 
-// Two groups of daily collars are apart for 20 days. Then they keep meeting for 13 days, which is
-// just short of the longest time that the keys can choose.
-fn daily_positions() -> Text {
+// Two groups are apart for 20 days. Then they keep meeting for 13 days, which is just short of the
+// longest time that the keys can choose. Each collar reports every `period` hours.
+fn meeting_positions(period: Int) -> Text {
   var text = "collar,time,latitude,longitude\n"
-  for day in 0..183 {
-    for collar in 0..200 {
-      when = time.format(Moment.from_seconds(1_775_001_600 + (day * 24 + collar % 24) * 3600))
+  for collar in 0..200 {
+    for hour in collar % period..56 * 24 by period {
+      (day, when) = (hour / 24, time.format(Moment.from_seconds(1_775_001_600 + hour * 3600)))
       longitude = if collar < 100 and (day < 20 or day % 14 == 0) { 23.5 } else { 23.0 }
       text.add("C{collar},{when},69.0,{longitude}\n")
     }
@@ -86,5 +86,10 @@ fn main() {
     ("T", "1 parting and 1 reunion"),
   ])
 
-  play(daily_positions(), [("TTTTTT", "lasting 14 days"), ("\r", "Group B 100")])
+  for period in [1, 4, 24] {
+    play(meeting_positions(period), [
+      ("TTTTTT", "lasting 14 days"),
+      ("", "0 partings and 0 reunions"),
+    ])
+  }
 }
