@@ -408,9 +408,9 @@ inline fn Step.stays_away(
   host: Size,
 ) -> Bool {
   sets.are_joined(y, host)
-    and @outlook(x, y, :apart) is :lasts(_)
     and not are_together(@before, x, y)
     and not @ahead.has(y)
+    and @outlook(x, y, :apart) is :lasts(_)
     and not crossings.is_heard_again_with(@earlier, y, guest)
 }
 
@@ -506,7 +506,7 @@ fn Step.join_lasting_meetings(self, edit sets: Partition) {
       invariant every y in 0..b { @unites(sets, a, y) }
 
       if not sets.are_joined(a, b)
-          and @outlook(a, b, :together) is :lasts(known)
+          and outlook.known_together_by(@seen, a, b, @hour, @span) is some(known)
           and not @has_lost_witness(a, b)
           and not @has_lost_witness(b, a)
           and not @must_meeting_wait(sets, a, b, @hour, known, edit objectors) {
@@ -518,21 +518,50 @@ fn Step.join_lasting_meetings(self, edit sets: Partition) {
 
 // A collar's stay says nothing of its companions, so it can't bring one that reports from
 // elsewhere.
-fn Step.is_companion_away(self, sets: Partition, collar: Size, host: Size, stay: Stay) -> Bool {
+inline fn Step.is_absentee(
+  self,
+  sets: Partition,
+  x: Size,
+  collar: Size,
+  host: Size,
+  stay: Stay,
+) -> Bool {
+  x != collar
+    and sets.are_joined(x, collar)
+    and @is_heard(x)
+    and outlook.is_reported_away(@seen, x, host, stay.from, stay.to)
+}
+
+fn Step.find_absentee(self, sets: Partition, collar: Size, host: Size, stay: Stay) -> Size? {
   require sets.labels.size == @before.size, collar < @before.size, host < @before.size
   require stay.to < @seen.hours.size
-  claim if result { @has_absentee(sets, collar, host, stay.from, stay.to) }
+  claim if result is not none { @has_absentee(sets, collar, host, stay.from, stay.to) }
 
   for x in 0..@before.size {
-    if x != collar
-        and sets.are_joined(x, collar)
-        and @is_heard(x)
-        and outlook.is_reported_away(@seen, x, host, stay.from, stay.to) {
-      return true
-    }
+    if @is_absentee(sets, x, collar, host, stay) { return x }
   }
 
-  false
+  none
+}
+
+// Returns a stay that no companion misses. `known` only saves time, since a companion that misses
+// one stay is likely to miss thousands more, and they then needn't be followed to their ends.
+inline fn Step.unopposed_stay(
+  self,
+  sets: Partition,
+  collar: Size,
+  host: Size,
+  edit known: Size?,
+) -> Stay? {
+  if known is some(x)
+      and stays.least_hours(@seen, collar, host, @hour, @span) is some(least)
+      and @is_absentee(sets, x, collar, host, least) {
+    return none
+  }
+
+  stay = try @stay(collar, host)
+  known = @find_absentee(sets, collar, host, stay) else return stay
+  none
 }
 
 // This comes after the meetings that are seen at every hour, since a stay can fit two groups.
@@ -545,7 +574,7 @@ fn Step.join_stays(self, edit sets: Partition) {
     every host in 0..@before.size { @shows_stay(sets, collar, host) }
   }
 
-  var objectors = List<Objectors>()
+  var objectors = List<Objectors>(), absentee: Size? = none
   for collar in 0..@before.size {
     // A collar that's heard every hour has no straight line to be left behind on.
     if @gap(collar) == 1 { continue }
@@ -557,9 +586,8 @@ fn Step.join_stays(self, edit sets: Partition) {
       invariant every y in 0..host { @shows_stay(sets, collar, y) }
 
       if not sets.are_joined(collar, host)
-          and @stay(collar, host) is some(stay)
-          and not @must_meeting_wait(sets, collar, host, stay.from, stay.to, edit objectors)
-          and not @is_companion_away(sets, collar, host, stay) {
+          and @unopposed_stay(sets, collar, host, edit absentee) is some(stay)
+          and not @must_meeting_wait(sets, collar, host, stay.from, stay.to, edit objectors) {
         @unite(edit sets, collar, host)
       }
     }

@@ -119,9 +119,19 @@ pub fn is_reported_away(seen: Sightings, collar: Size, other: Size, from: Size, 
   require collar < seen.collar_count, other < seen.collar_count, to < seen.hours.size
   claim result == reports_away(seen, collar, other, from, to)
 
-  for hour in from..to + 1 {
+  var hour = from
+  while hour <= to {
+    invariant from <= hour and not reports_away(seen, collar, other, from, hour - 1)
+
     if relation_at(seen, collar, other, hour) == :apart and seen.is_telling(collar, other, hour) {
       return true
+    }
+
+    // Only a report can tell, so this skips the rest of a gap.
+    hour = if seen.hours[hour][collar] is :reported(_) {
+      hour + 1
+    } else {
+      seen.gaps[hour][collar].to
     }
   }
 
@@ -187,6 +197,25 @@ pub fn of(seen: Sightings, a: Size, b: Size, relation: Relation, from: Size, spa
   }
 
   :unknown
+}
+
+// Returns the hour by which two animals are known to stay together for the chosen time.
+pub fn known_together_by(seen: Sightings, a: Size, b: Size, from: Size, span: Hours) -> Size? {
+  require a < seen.collar_count, b < seen.collar_count, from < seen.hours.size
+  claim (result is not none) == lasts(seen, a, b, :together, from, span)
+  claim if result is some(known) {
+    known < seen.hours.size
+      and every to in from..known { not has_lasted(seen, a, b, :together, from, to, span) }
+  }
+
+  // This only saves time, or a meeting that's too short would be followed to its end from each of
+  // its hours.
+  if relation_at(seen, a, b, from) != :together or from + span >= seen.hours.size { return none }
+  for back in 0..span by 24 {
+    if relation_at(seen, a, b, from + span - back) != :together { return none }
+  }
+
+  if of(seen, a, b, :together, from, span) is :lasts(known) { known } else { none }
 }
 
 // Whether two animals that are apart have really moved apart, and haven't only lost a link in their

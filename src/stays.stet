@@ -120,6 +120,15 @@ fn starting_at(seen: Sightings, collar: Size, host: Size, from: Size, span: Hour
     result is some(stay) and stay.to <= first.to
   }
 
+  // This only saves time. Most stays that are too short are broken by one of these few reports.
+  if from + span >= seen.hours.size { return none }
+  for back in 0..span by 24 {
+    due = seen.gaps[from + span - back][collar].next_report(from + span - back)
+    if due >= seen.hours.size or outlook.is_reported_away(seen, collar, host, due, due) {
+      return none
+    }
+  }
+
   var own: Heard? = none, hosts: Heard? = none
   for hour in from..seen.hours.size {
     invariant hour == from or outlook.is_seen(seen, collar, host, :together, from)
@@ -151,6 +160,23 @@ fn starting_at(seen: Sightings, collar: Size, host: Size, from: Size, span: Hour
   none
 }
 
+// Returns hours that any stay at this hour would cover, unless there plainly isn't one.
+pub inline fn least_hours(
+  seen: Sightings,
+  collar: Size,
+  host: Size,
+  hour: Size,
+  span: Hours,
+) -> Stay? {
+  gap = seen.gaps[hour][collar]
+  to = gap.from + span
+  if to < seen.hours.size and has_report_beside(seen, collar, host, gap.next_report(hour)) {
+    Stay { from: hour, to }
+  } else {
+    none
+  }
+}
+
 // Returns a stay that's under way at this hour, since the collar's latest report, or begins now.
 pub inline fn at(seen: Sightings, collar: Size, host: Size, hour: Size, span: Hours) -> Stay? {
   require collar < seen.collar_count, host < seen.collar_count, hour < seen.hours.size
@@ -165,6 +191,7 @@ pub inline fn at(seen: Sightings, collar: Size, host: Size, hour: Size, span: Ho
     return none
   }
 
-  starting_at(seen, collar, host, seen.gaps[hour][collar].from, span)
-    else starting_at(seen, collar, host, hour, span)
+  latest = seen.gaps[hour][collar].from
+  starting_at(seen, collar, host, latest, span)
+    else if latest == hour { none } else { starting_at(seen, collar, host, hour, span) }
 }
