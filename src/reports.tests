@@ -36,6 +36,11 @@ test "a collar's own number is used before a name, which may be its owner's" {
   expect read("id,name,collar_id,time,lat,lon\n1,Sara,77,2026-01-14 06:00,,") == ["77 never"]
 }
 
+test "a name is one collar whether its accent is a character of its own or not" {
+  expect read("{header}Čuoivi,2026-05-14 06:00,,\nC\u{30c}uoivi,2026-05-14 07:00,,")
+    == ["Čuoivi never"]
+}
+
 test "a row with no position isn't a report, but its collar is known" {
   expect read("{header}a,2026-05-14 06:00,,\nb,2026-05-14 06:00,0.0,0\n") == ["a never", "b never"]
 }
