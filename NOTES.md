@@ -18,6 +18,7 @@
 
 ## Other rules
 - The input is CSV, with a collar, a time, a latitude and a longitude on each row.
+- Names that differ only in how an accent is stored are one collar. Upper and lower case are different.
 - Near is 1 km and the chosen time is 12 hours, until the herder changes them.
 - The chosen time applies to meetings too. So two groups that mix for less time, and part with the same animals, are shown as two throughout.
 - A change of group during silence isn't a parting. The animal is shown where it's heard again.

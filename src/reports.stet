@@ -81,7 +81,7 @@ fn read_rows(edit reports: Reports, text: Str, local: Zone) {
     (row, line) = (reader.row[..], reader.line)
     if row.all(cell => cell.is_blank()) { continue }
 
-    name = unicode.trim(row[collar_at])
+    name = unicode.nfc(unicode.trim(row[collar_at]))
     if name.is_empty() { fail BadFile { line, problem: :no_collar } }
 
     // A collar that never finds its position is still listed, as silent.
