@@ -2,7 +2,10 @@
 
 ## Open questions
 - A group can meet another while some of its own animals are elsewhere, still listed with it because others are following them. Rules 4 and 10 then clash, since it looks just like animals going over and leaving the rest behind. Rule 10 wins, and the reunion waits until those animals are parted, unless they've plainly gone ahead (see below). So it can be late in a herd that's on the move. If such a herd has only seldom-heard collars, on different schedules, they can also seem to be left behind, and a real reunion can be missed. Is that the right side to err on?
-- Animals that are strung out between two close groups can form a chain for only an hour, even by their straight lines. That's taken as a chain like any other, so the groups haven't stayed apart, and can be shown reuniting from the first animal's arrival. Should such a chain have to last?
+- A chain joins two groups however briefly it links them, even by a straight line between reports. One animal that walks over between groups 1.8 km apart makes both whole groups reunite, and part an hour later. One daily report from midway between groups 1.5 km apart makes them one for 17 hours. Several animals strung out can do the same between groups that are farther apart. Here rule 4 wins over rules 9 and 10. Should a chain have to last, by its own reports? The animal would then be listed with its old group until it's clear of it.
+- A separation isn't listed as a parting if either side is silent in its first hours. Two hourly collars that are heard 9 km away for eight hours, miss four reports and then stay away for a week get a band of their own, but no parting to jump to. With collars that are switched off each night, there are no partings at all unless `--silent-after` covers the night. Should reports from both sides of a short silence count?
+- Groups that migrate side by side can stay one if their collars only report daily, at different hours, since each may have been where the other was. Two that were 5 km apart for a week, at 14 km a day, were never parted. Should many such reports in a row show a separation?
+- A silent link is forgotten after one hour in which it doesn't hold its group together. So one wild report can part that group. Should it be remembered for the chosen time?
 
 ## Rules that must always hold
 1. At any moment, each collar is in exactly one group, alone or listed as silent.

@@ -34,11 +34,15 @@ Semicolons, decimal commas, extra columns and headings such as `Collar ID`, `tim
 
 Animals are in one group if each is within `--near` meters of the next (1,000 at first). A split or a meeting has to last for `--lasting` hours (12 at first).
 
-Sometimes a collar's reports are too few to say which side of a parting it went with. **It's put with the side that it's next heard with.** If the sides have met again by then, or it falls silent first, that's only a guess: the side that it seems to be near, or else the best heard or the largest. And if it changes sides for just one report, that isn't shown. So don't rely on a daily collar's side until it has reported there. If its only companion falls silent, it's shown alone for a time, and not moved to the other side.
+Sometimes a collar's reports are too few to say which side of a parting it went with. **It's put with the side that it's next heard with.** If the sides have met again by then, or it falls silent first, that's only a guess: the side that it seems to be near, or else the best heard or the largest. And if it changes sides for just one report, that isn't shown. So don't rely on a daily collar's side until it has reported there. Groups that migrate side by side, with only daily collars that report at different hours, may not be parted at all. If its only companion falls silent, it's shown alone for a time, and not moved to the other side.
 
 **An animal is with a group once two reports in a row come from among it,** the chosen time apart and with no silence, wherever the group went in between. A collar that reports more often has to keep reporting from there for that time. If its reports fit two groups that other collars show apart, it's with just one of them. And it only leaves its old group once that stays away for the chosen time.
 
 Two reports count as one if they're only beside the straight line of a collar that's heard just as seldom. So in a moving herd of daily collars that report at different hours, a reunion can need a third report.
+
+Groups less than twice the chosen distance apart can be shown reuniting, for as little as an hour, while an animal walks from one to the other.
+
+A separation that a silence interrupts before it has lasted isn't listed as a parting. If your collars are off at night, set `--silent-after` to more hours than that.
 
 A visitor can make two groups seem reunited if none of its companions reports during the visit. So can two that keep together for the chosen time, and visit each group between its reports. In the same way, two groups seem to be one if all of one group's collars only report while they're meeting.
 
@@ -65,7 +69,7 @@ An animal that keeps going back and forth within the chosen time hides two group
 
 **Who is near whom,** for any hourly positions:
 - Two animals within the chosen distance count as near, at their reports and between them. The one exception is a collar between reports that's taken to be with a better heard animal, which was near it at both. That only applies while this animal is silent, or apart from the other or from the one that the other is taken to be with.
-- Animals only count as near if a chain links them, with no step over the chosen distance. Each silent collar may be one link in it, and the proof doesn't say where.
+- Animals only count as near if a chain links them, with no step over the chosen distance. Each silent collar may be one link in it, and the proof doesn't say where. The rules for groups below take near and apart from this, so none of them rules out a false link through a silent collar.
 
 **Groups,** in src/rules.stet:
 - When a group splits, two collars that are parted don't each report from beside the other within the chosen time, unless one falls silent first. The two sides have at least one pair whose own reports show them apart for the whole time, or show one staying with a third collar while the other stays apart from that. Such a stay needs only one collar's reports, counting from its latest before the split.
