@@ -125,7 +125,10 @@ fn Past.bond(self, a: Size, b: Size) -> Bond? {
 }
 
 // Two clusters that only guesses link, and the label that they'd share with those.
-data Link { first: [Size], second: [Size], label: Size }
+data Link { first: List<Size>, second: List<Size>, label: Size }
+
+// Whether each link holds, by its two clusters.
+pub type Verdicts = Map<(List<Size>, List<Size>), Bool>
 
 fn Link.has_pair(self, fits: fn(Size, Size) -> Bool) -> Bool {
   @first.any(a => @second.any(b => fits(a, b)))
@@ -150,13 +153,26 @@ fn Past.may_have_crossed(self, link: Link, linked: Partition) -> Bool {
   })
 }
 
+// Among strangers, only companions are held. Even that could join two groups if an animal has gone
+// over, since it still has companions on the side that it left.
+fn Past.holds(self, link: Link, links: [Link], linked: Partition) -> Bool {
+  around = links.filter(other => other.label == link.label)
+  if around.any(other => @has_bond(other, :strangers)) {
+    @has_bond(link, :companions) and not around.any(other => @may_have_crossed(other, linked))
+  } else {
+    link.has_pair((a, b) => @bond(a, b) is not none)
+  }
+}
+
 // Returns a collar from each of two clusters, wherever guesses hold those together. `clusters` has
-// only the collars that are `heard`, and `linked` has the guesses too.
+// only the collars that are `heard`, and `linked` has the guesses too. A link can last for months,
+// so it keeps its verdict from the hour before until its clusters change.
 pub fn Past.held_pairs(
   self,
   heard: [Point?],
   clusters: Partition,
   linked: Partition,
+  edit verdicts: Verdicts,
 ) -> List<(Size, Size)> {
   require linked.labels.size == heard.size
   claim every pair in result {
@@ -179,21 +195,11 @@ pub fn Past.held_pairs(
     }
   }
 
-  // Among strangers, only companions are held. Even that could join two groups if an animal has
-  // gone over, since it still has companions on the side that it left.
-  mixed = Set.of(links.filter(link => @has_bond(link, :strangers)).map(link => link.label))
-  crossed = Set.of(
-    links
-      .filter(link => mixed.has(link.label) and @may_have_crossed(link, linked))
-      .map(link => link.label)
-  )
+  last = replace(edit verdicts, Map())
   for link in links {
-    is_held = if mixed.has(link.label) {
-      not crossed.has(link.label) and @has_bond(link, :companions)
-    } else {
-      link.has_pair((a, b) => @bond(a, b) is not none)
-    }
-
+    key = (link.first, link.second)
+    is_held = last.get(key) else @holds(link, links, linked)
+    verdicts[key] = is_held
     if is_held { held.push((link.first[0], link.second[0])) }
   }
 

@@ -3,7 +3,7 @@
 import ./escorts { Escorts, stands_in }
 import ./gaps { Gap }
 import ./geo { Point, are_near }
-import ./guesses { Past, carried_along }
+import ./guesses { Past, Verdicts, carried_along }
 import ./outlook { Hours }
 import ./partition { Partition }
 import ./track { Position }
@@ -306,6 +306,7 @@ fn sight_hour(
   earlier: [List<Sighting>],
   gaps: [Gap],
   edit places: List<Point?>,
+  edit verdicts: Verdicts,
   near: Meters,
   span: Hours,
 ) -> List<Sighting> {
@@ -323,7 +324,7 @@ fn sight_hour(
   unaided = clusters_of(heard, near, escorts)
   linked = if points == heard { unaided } else { clusters_of(points, near, escorts) }
   past = Past { hours: earlier, positions: season, gaps, near, span }
-  held = past.held_pairs(heard, unaided, linked)
+  held = past.held_pairs(heard, unaided, linked, edit verdicts)
   clusters = if held.is_empty() { unaided } else { clusters_of(heard, near, escorts, held) }
 
   places = List.filled_by(heard.size, collar => {
@@ -355,12 +356,12 @@ pub fn Sightings.new(
   claim guesses.keeps_known(result.positions, known) and result.near == near
 
   positions = guesses.after_last_reports(known, collar_count, near)
-  var places = List<Point?>()
+  var places = List<Point?>(), verdicts: Verdicts = Map()
   var hours = List<List<Sighting>>()
   places.grow_to(collar_count, none)
   all_gaps = gaps.by_hour(positions, collar_count)
   for hour in 0..positions.size {
-    hours.push(sight_hour(positions, hours, all_gaps[hour], edit places, near, span))
+    hours.push(sight_hour(positions, hours, all_gaps[hour], edit places, edit verdicts, near, span))
   }
 
   newly_silent = List.filled_by(hours.size, hour => newly_silent_at(hours, hour))

@@ -49,6 +49,23 @@ fn meeting_positions(period: Int) -> Text {
   text
 }
 
+// Two collars fall silent in the first week. One is the link between two halves of a resting herd,
+// and a stranger later settles beside where the other was.
+fn silent_link_positions() -> Text {
+  var text = "collar,time,latitude,longitude\n"
+  for hour in 0..183 * 24 {
+    when = time.format(Moment.from_seconds(1_775_001_600 + hour * 3600))
+    for collar in 0..197 {
+      text.add("C{collar},{when},{if collar < 100 { 69.0 } else { 69.016 }},23\n")
+    }
+
+    if hour < 100 { text.add("Link,{when},69.008,23\nOuter,{when},69.024,23\n") }
+    text.add("Stranger,{when},{if hour < 200 { 69.1 } else { 69.032 }},23\n")
+  }
+
+  text
+}
+
 // Opens the positions, and types each step's keys, which have to bring up its text.
 fn play(positions: Str, steps: [(Str, Str)]) {
   program = settings.program("PROGRAM") else panic("PROGRAM isn't set")
@@ -86,6 +103,7 @@ fn main() {
     ("T", "1 parting and 1 reunion"),
   ])
 
+  play(silent_link_positions(), [("n", "no later parting or reunion")])
   for period in [1, 4, 24] {
     play(meeting_positions(period), [
       ("TTTTTT", "lasting 14 days"),
