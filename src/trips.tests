@@ -32,23 +32,29 @@ fn herd(from: Int, to: Int, period: Int = 1) -> Reports {
   reports
 }
 
-pub data Shown { names: List<Text>, braid: Braid }
+// `first_hour` is that of the earliest report.
+pub data Shown { names: List<Text>, braid: Braid, first_hour: Int }
 
 pub fn show(reports: Reports) -> Shown {
   season = Season.new(reports) catch _ { panic("there are ten days of reports") }
   braid = Braid.new(Sightings.new(season.positions, reports.size, 1000, 12), 12)
-  Shown { names: season.names, braid }
+  Shown { names: season.names, braid, first_hour: (season.time(0) - may_day).seconds() / 3600 }
 }
 
 pub fn Shown.changes(self) -> List<Text> {
   @braid.changes.map(change => {
     sides = change.sides.map(side => side.map(at => @names[at]).join(" "))
-    "{change.kind.title} {change.hour / 24 + 1} May {change.hour % 24}h: {sides.sorted().join(" | ")}"
+    hour = @first_hour + change.hour
+    "{change.kind.title} {hour / 24 + 1} May {hour % 24}h: {sides.sorted().join(" | ")}"
   })
 }
 
 pub fn Shown.group(self, name: Str, hour: Int) -> Size? {
   @braid.groups[hour][@names.find_where(known => known == name) else panic("{name} has no collar")]
+}
+
+pub fn Shown.silent_hours(self, name: Str) -> List<Int> {
+  List.filled_by(@braid.groups.size, hour => hour).filter(hour => @group(name, hour) is none)
 }
 
 test "a daily collar at home doesn't hide a trip" {

@@ -1,0 +1,71 @@
+// Ten days of a herd in which some collars miss reports for up to a day, or a little longer. Near
+// is 1 km, and a separation or a meeting has to last for 12 hours.
+import ./reports { Reports }
+import ./trips { Shown, collar, far, last_hour, may, show }
+
+// Three animals and two, whose collars report every hour, unless they're given no place.
+fn three_and_two(three: fn(Int) -> Int?, two: fn(Int) -> Int?) -> Reports {
+  var reports: Reports = Map()
+  for name in ["Home1", "Home2", "Home3"] { reports[name] = collar(1, three) }
+  for name in ["Away1", "Away2"] { reports[name] = collar(1, two) }
+  reports
+}
+
+fn on_trip(leaves: Int, hour: Int) -> Int {
+  if leaves <= hour <= may(9, 7) { far } else { 0 }
+}
+
+// The two leave on 3 May at 02:00, and have no reports between 09:00 and `next`.
+fn trip_with_gap(next: Int) -> Shown {
+  show(
+    three_and_two(
+      _ => 0,
+      hour => {
+        if may(3, 9) < hour < next { none } else { on_trip(may(3, 2), hour) }
+      },
+    )
+  )
+}
+
+const sides = "Away1 Away2 | Home1 Home2 Home3"
+
+test "a gap of up to a day doesn't lose a parting" {
+  shown = trip_with_gap(each(may(3, 14), may(4, 9)))
+  expect shown.changes() == ["Parting 3 May 2h: {sides}", "Reunion 9 May 8h: {sides}"]
+  expect shown.silent_hours("Away1") == []
+}
+
+test "a longer one is silence, and does" {
+  shown = trip_with_gap(may(4, 10))
+  expect shown.changes() == ["Reunion 9 May 8h: {sides}"]
+  expect shown.silent_hours("Away1") == List.filled_by(24, since => may(3, 10) + since)
+}
+
+test "collars that are off at night show their partings" {
+  shown = show(
+    three_and_two(
+      hour => if 6 <= hour % 24 <= 17 { 0 } else { none },
+      hour => if 6 <= hour % 24 <= 17 { on_trip(may(3, 10), hour) } else { none },
+    )
+  )
+  expect shown.changes() == ["Parting 3 May 10h: {sides}", "Reunion 9 May 8h: {sides}"]
+}
+
+test "animals aren't parted from a herd that's elsewhere while they miss their reports" {
+  shown = show(
+    three_and_two(
+      hour => if may(5, 4) <= hour <= may(5, 19) { -3002 } else { 0 },
+      hour => if may(5, 4) <= hour <= may(5, 19) { none } else { 0 },
+    )
+  )
+  expect shown.changes() == []
+  for hour in 0..=last_hour {
+    expect shown.group("Away1", hour) is not none
+    for name in shown.names { expect shown.group(name, hour) == shown.group("Away1", hour) }
+  }
+}
+
+test "a collar is silent as soon as it has stopped, even in the last day" {
+  shown = show(three_and_two(_ => 0, hour => if hour <= may(10, 19) { 0 } else { none }))
+  expect shown.silent_hours("Away1") == List.filled_by(5, since => may(10, 20) + since)
+}
