@@ -1,7 +1,8 @@
 // Ten days of a herd in which some collars miss reports for up to a day, or a little longer. Near
 // is 1 km, and a separation or a meeting has to last for 12 hours.
-import ./reports { Reports }
+import ./reports { Report, Reports }
 import ./trips { Shown, collar, far, last_hour, may, show }
+import ./wandering { Route }
 
 // Three animals and two, whose collars report every hour, unless they're given no place.
 fn three_and_two(three: fn(Int) -> Int?, two: fn(Int) -> Int?) -> Reports {
@@ -68,4 +69,50 @@ test "animals aren't parted from a herd that's elsewhere while they miss their r
 test "a collar is silent as soon as it has stopped, even in the last day" {
   shown = show(three_and_two(_ => 0, hour => if hour <= may(10, 19) { 0 } else { none }))
   expect shown.silent_hours("Away1") == List.filled_by(5, since => may(10, 20) + since)
+}
+
+// A collar's schedule, and three spells in which it misses every report. Each is on a different
+// pair of days from the second, and leaves a gap of at most 24 hours.
+data Patchy { schedule: u8, spells: [(u8, u8); 3] }
+
+fn Patchy.reports(self, meters: fn(Int) -> Int) -> List<Report> {
+  period = [1, 2, 4][@schedule % 3]
+  starts = List.filled_by(3, at => (24 + at * 48 + @spells[at].0 % 24).round_up(period))
+  collar(period, hour => {
+    for at, start in starts {
+      if start < hour < start + 24 - @spells[at].1 % 24 { return none }
+    }
+
+    meters(hour)
+  })
+}
+
+test "a trip of several days has one parting and one reunion, wherever short gaps fall" (
+  collars: [Patchy; 4],
+  delay: u8,
+) {
+  leaves = may(2, 0) + delay % 96
+  var reports: Reports = Map()
+  for at, patchy in collars {
+    reports["{at}"] = patchy.reports(hour => if at < 2 { 0 } else { on_trip(leaves, hour) })
+  }
+
+  shown = show(reports)
+  expect shown.braid.changes.map(change => change.kind) == [:parting, :reunion]
+  expect shown.group("0", may(8, 0)) != shown.group("2", may(8, 0))
+}
+
+test "short gaps neither silence nor part animals that keep their places, wherever the herd goes" (
+  collars: [Patchy; 4],
+  route: Route,
+  spacing: u8,
+) {
+  var reports: Reports = Map()
+  for at, patchy in collars {
+    reports["{at}"] = patchy.reports(hour => route.meters(hour) + at * Int(spacing % 4) * 290)
+  }
+
+  shown = show(reports)
+  expect shown.changes() == []
+  for name in shown.names { expect shown.silent_hours(name) == [] }
 }

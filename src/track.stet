@@ -55,9 +55,11 @@ spec fn gaps_between(hours: [Int], from: Int, to: Int) -> [Int] {
 }
 
 // It's no silence if the next report comes `wait` hours after the one at `index`. Unless the herder
-// has set a limit, that's at most 48 hours, and at most three times as long as most gaps nearby.
+// has set a limit, that's at most 48 hours, and at most three times as long as most gaps nearby. A
+// day is never too long, if the report does come.
 spec fn is_in_time(hours: [Int], index: Int, wait: Int, silent_after: Int?) -> Bool {
   if silent_after is some(limit) { return wait <= limit }
+  if index + 1 < hours.size and wait <= 24 { return true }
   nearby = gaps_between(hours, max(index - 5, 0), min(index + 6, hours.size - 1))
   if nearby.size == 0 { return wait <= 1 }
   wait <= 48 and nearby.count(gap => wait <= gap * 3) * 2 > nearby.size

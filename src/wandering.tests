@@ -62,9 +62,9 @@ test "an animal that only meets the herd at night has no reunion, even if some c
 }
 
 // A herd goes around these stops, up to 5 km south of home, and is at each for up to 8 hours.
-data Route { stops: [(u8, u8); 6] }
+pub data Route { stops: [(u8, u8); 6] }
 
-fn Route.meters(self, hour: Int) -> Int {
+pub fn Route.meters(self, hour: Int) -> Int {
   round = @stops.flat_map(((place, hours)) => List.filled(1 + hours % 8, Int(place % 8) * -700))
   round[hour % round.size]
 }
