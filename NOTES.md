@@ -3,7 +3,7 @@
 ## Open questions
 - A group can meet another while some of its own animals are elsewhere, still listed with it because others are following them. Rules 4 and 10 then clash, since it looks just like animals going over and leaving the rest behind. Rule 10 wins, and the reunion waits until those animals are parted, unless they've plainly gone ahead (see below). So it can be late in a herd that's on the move. If such a herd has only seldom-heard collars, on different schedules, they can also seem to be left behind, and a real reunion can be missed. Is that the right side to err on?
 - A chain joins two groups however briefly it links them, even by a straight line between reports. One animal that walks over between groups 1.8 km apart makes both whole groups reunite, and part an hour later. One daily report from midway between groups 1.5 km apart makes them one for 17 hours. Several animals strung out can do the same between groups that are farther apart. Here rule 4 wins over rules 9 and 10. Should a chain have to last, by its own reports? The animal would then be listed with its old group until it's clear of it.
-- A separation isn't listed as a parting if either side is silent in its first hours. Two hourly collars that are heard 9 km away for eight hours, miss four reports and then stay away for a week get a band of their own, but no parting to jump to. With collars that are switched off each night, there are no partings at all unless `--silent-after` covers the night. Should reports from both sides of a short silence count?
+- A collar in a gap of up to 24 hours counts as seldom heard, and its straight line is left behind when its herd wanders. That can show a false parting, against rule 3, if all the collars around it have gaps at different hours, or if it's a link in a thin line whose neighbors aren't heard every hour either. Asking more of a parting while collars are between reports removed most of the second kind in made-up herds, but lost some real partings altogether, against rule 4. Which is worse?
 - Groups that migrate side by side can stay one if their collars only report daily, at different hours, since each may have been where the other was. Two that were 5 km apart for a week, at 14 km a day, were never parted. Should many such reports in a row show a separation?
 - A silent link is forgotten after one hour in which it doesn't hold its group together. So one wild report can part that group. Should it be remembered for the chosen time?
 
@@ -26,8 +26,8 @@
 - The chosen time applies to meetings too. So two groups that mix for less time, and part with the same animals, are shown as two throughout.
 - A change of group during silence isn't a parting. The animal is shown where it's heard again.
 - Time goes in whole hours. Each report counts for its nearest hour, and between reports an animal is taken to walk straight.
-- A collar is silent for the whole of a gap that's over three times its usual one at that time of year, or over 48 hours. `--silent-after` sets one limit for all instead.
-- It's also silent before its first report, and after its last unless the season ends before it's overdue. Until then it's taken to move with the animals around it, though the map shows where it was last heard.
+- A collar is silent for the whole of a gap that's over three times its usual one at that time of year, or over 48 hours. But a gap of up to 24 hours between two reports is never silence, and the collar then counts as one that's heard that seldom. `--silent-after` sets one limit for all instead.
+- It's also silent before its first report, and after its last unless the season ends before it's overdue, which goes by its usual gap alone. Until then it's taken to move with the animals around it, though the map shows where it was last heard.
 - A separation or a meeting is dated from its first hour, but is measured between reports. Each collar of a pair has to report twice in it, the chosen time apart, with no silence. So one that begins just before the end of the data isn't shown yet.
 - For a meeting, two reports in a row from just one collar are enough, if they're beside the same animals, the chosen time apart, with no silence. It's dated from when the collar's straight line reaches them, so no later than the first report.
 - A meeting isn't broken by where animals wander between two of a collar's reports from beside them, if they're heard at least as often. Nor is it broken by a report from where the other animal was last heard or is next heard, if that may have been there too, and the two are together again within the chosen time.

@@ -42,7 +42,9 @@ Two reports count as one if they're only beside the straight line of a collar th
 
 Groups less than twice the chosen distance apart can be shown reuniting, for as little as an hour, while an animal walks from one to the other.
 
-A separation that a silence interrupts before it has lasted isn't listed as a parting. If your collars are off at night, set `--silent-after` to more hours than that.
+**A gap of up to 24 hours between two reports isn't silence,** unless you set `--silent-after` lower. The collar counts as one that's heard that seldom. A longer silence can still lose a parting: a separation that it interrupts before it has lasted gets its own band, but no parting to jump to.
+
+Like daily collars, collars in such gaps can be shown parting from a herd that wanders meanwhile, if no animal near them is heard every hour. So can a thin line that has one for a link, if its neighbors aren't heard every hour either.
 
 A visitor can make two groups seem reunited if none of its companions reports during the visit. So can two that keep together for the chosen time, and visit each group between its reports. In the same way, two groups seem to be one if all of one group's collars only report while they're meeting.
 
@@ -64,7 +66,7 @@ An animal that keeps going back and forth within the chosen time hides two group
 
 ## What's proved
 **Silence,** for any reports that are accepted:
-- Every collar is in the season once. It counts as reporting at exactly the hours nearest to its reports, and as silent exactly when NOTES.md's rules say so. So it never has a position 48 hours after its latest report, or `--silent-after` hours. How often it's heard is measured from its latest report to its next.
+- Every collar is in the season once. It counts as reporting at exactly the hours nearest to its reports, and as silent exactly when NOTES.md's rules say so. So a gap of up to 24 hours between two reports is no silence, unless `--silent-after` says so, and it never has a position 48 hours after its latest report, or `--silent-after` hours. How often it's heard is measured from its latest report to its next.
 - At each hour, each collar is listed exactly once: with all of its group, alone or as silent. It's silent exactly when it has no position.
 
 **Who is near whom,** for any hourly positions:

@@ -108,7 +108,7 @@ test "a herd on the move never parts, whenever its collars report or fail" (
     edit own = reports.get_or_insert("{at}", [])
     for hour in 0..200 by 1 + Int(every_hours % 6) {
       minute = hour * 60 + Int(offset)
-      is_down = outages.any(((from, length)) => from <= hour < Int(from) + length % 40)
+      is_down = outages.any(((from, length)) => from <= hour < Int(from) + length % 64)
       if not is_down { own.push(report(1m * minute, minute * 15 + at * 20)) }
     }
   }

@@ -39,7 +39,8 @@ pub fn sightings_in(story: [Text], span: Hours = 3) -> Sightings {
   Sightings.new(positions_in(story), story.size, 1000, span)
 }
 
-// Has only the story's reports, from collars named R1, R2 and so on.
+// Has only the story's reports, from collars named R1, R2 and so on. Stories are short, so a gap of
+// over three hours is silence.
 pub fn season_in(story: [Text]) -> Season {
   var reports: Reports = Map()
   for hour, positions in positions_in(story) {
@@ -49,7 +50,7 @@ pub fn season_in(story: [Text]) -> Season {
     }
   }
 
-  Season.new(reports) catch _ { panic("a story needs a report") }
+  Season.new(reports, silent_after: 3) catch _ { panic("a story needs a report") }
 }
 
 // What a collar does for a few hours of a generated story.

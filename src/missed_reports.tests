@@ -87,7 +87,7 @@ fn Patchy.reports(self, meters: fn(Int) -> Int) -> List<Report> {
   })
 }
 
-test "a trip of several days has one parting and one reunion, wherever short gaps fall" (
+test "each animal on a trip of several days has a parting to jump to, wherever short gaps fall" (
   collars: [Patchy; 4],
   delay: u8,
 ) {
@@ -98,21 +98,77 @@ test "a trip of several days has one parting and one reunion, wherever short gap
   }
 
   shown = show(reports)
-  expect shown.braid.changes.map(change => change.kind) == [:parting, :reunion]
-  expect shown.group("0", may(8, 0)) != shown.group("2", may(8, 0))
+  for leaver in [2, 3] {
+    partings = shown.braid.changes.filter(change => {
+      change.kind is :parting
+        and change.involves(leaver)
+        and change.sides.any(side => side.has(0) and not side.has(leaver))
+    })
+
+    expect partings.size == 1 and (partings[0].hour - leaves).abs() < 24
+  }
+
+  expect shown.changes().last() == "Reunion 9 May 8h: 0 1 | 2 3"
 }
 
-test "short gaps neither silence nor part animals that keep their places, wherever the herd goes" (
+test "short gaps neither silence nor part animals that are near an hourly one, wherever they go" (
   collars: [Patchy; 4],
   route: Route,
   spacing: u8,
 ) {
   var reports: Reports = Map()
+  reports["Hourly"] = collar(1, hour => route.meters(hour))
   for at, patchy in collars {
-    reports["{at}"] = patchy.reports(hour => route.meters(hour) + at * Int(spacing % 4) * 290)
+    reports["{at}"] = patchy.reports(hour => route.meters(hour) + at * Int(spacing))
   }
 
   shown = show(reports)
   expect shown.changes() == []
   for name in shown.names { expect shown.silent_hours(name) == [] }
+}
+
+test "nor do one collar's gaps part a line of hourly ones, even if it's needed as a link" (
+  patchy: Patchy,
+  place: u8,
+  route: Route,
+  spacing: u8,
+) {
+  var reports: Reports = Map()
+  for at in 0..4 {
+    ahead = at * Int(spacing % 4) * 290
+    reports["{at}"] = if at == place % 4 {
+      patchy.reports(hour => route.meters(hour) + ahead)
+    } else {
+      collar(1, hour => route.meters(hour) + ahead)
+    }
+  }
+
+  expect show(reports).changes() == []
+}
+
+// These two are README.md's limit on gaps, and an open question in NOTES.md.
+test "gaps in several collars at once can part a line that wanders, as seldom-heard collars can" {
+  var reports: Reports = Map()
+  for at, (period, from, to) in [(1, 24, 48), (4, 40, 64), (1, 24, 48), (1, 28, 47)] {
+    reports["{at}"] = collar(period, hour => {
+      if from < hour < to {
+        none
+      } else {
+        at * 870 - if hour % 7 == 6 { 1400 } else { 0 }
+      }
+    })
+  }
+
+  expect show(reports).changes() == ["Parting 2 May 4h: 0 1 2 | 3", "Reunion 3 May 0h: 0 1 2 | 3"]
+}
+
+test "so can gaps in every collar of a herd that wanders, if they're at different hours" {
+  route = Route { stops: [(0, 0), (0, 0), (2, 6), (0, 2), (2, 4), (0, 2)] }
+  var reports: Reports = Map()
+  for at, (period, from, to) in [(1, 129, 151), (1, 120, 144), (1, 120, 144), (4, 132, 148)] {
+    reports["{at}"] =
+      collar(period, hour => if from < hour < to { none } else { route.meters(hour) })
+  }
+
+  expect show(reports).changes() == ["Parting 6 May 9h: 0 | 1 2 3", "Reunion 7 May 5h: 0 | 1 2 3"]
 }

@@ -19,15 +19,22 @@ fn herd_with_lead(from: Int, to: Int) -> Reports {
   reports
 }
 
-fn reunions(reports: Reports) -> List<Text> {
-  show(reports).changes().filter(change => change.starts_with("Reunion"))
+// These collars are silent in all of their gaps, however short, and each has to have one.
+fn show_silenced(reports: Reports, names: [Str]) -> Shown {
+  shown = show(reports, silenced: names)
+  for name in names { expect shown.silent_hours(name) != [] }
+  shown
+}
+
+fn reunions(reports: Reports, silenced: [Str]) -> List<Text> {
+  show_silenced(reports, silenced).changes().filter(change => change.starts_with("Reunion"))
 }
 
 test "a daily collar isn't brought home by the silence of the animal that it left with" {
   var reports = herd_with_lead(may(3, 14), may(3, 21))
   reports["Late"] = leaver(3, may(3, 21))
   reports["Daily"] = leaver(24, may(4, 0))
-  expect show(reports).changes() == [
+  expect show_silenced(reports, ["Lead"]).changes() == [
     "Parting 3 May 1h: Daily Lead | Home1 Home2 Home3 Late",
     "Parting 3 May 19h: Home1 Home2 Home3 | Late",
     "Reunion 3 May 22h: Daily | Late",
@@ -40,7 +47,7 @@ test "a companion's silence doesn't move a daily collar to a group that's only t
   reports["Caller"] = collar(1, hour => if hour > 24 and (hour + 1) % 24 < 3 { 0 } else { far })
   reports["Daily"] = collar(24, _ => 0)
   reports["Home"] = collar(1, hour => if may(5, 8) <= hour <= may(5, 15) { none } else { 0 })
-  expect show(reports).changes() == []
+  expect show_silenced(reports, ["Home"]).changes() == []
 }
 
 test "a report from before two animals parted doesn't reunite them while they're still apart" {
@@ -53,14 +60,14 @@ test "a report from before two animals parted doesn't reunite them while they're
     if may(3, 5) <= hour <= may(3, 9) { none } else if hour >= may(3, 11) { far } else { 0 }
   })
 
-  expect reunions(reports)
+  expect reunions(reports, ["Quiet"])
     == ["Reunion 3 May 11h: Early | Quiet", "Reunion 3 May 22h: Daily | Early Quiet"]
 }
 
 test "a collar that's heard again far away isn't put at home by an animal that's about to come" {
   var reports = herd_with_lead(may(3, 14), may(3, 17))
   reports["Late"] = leaver(1, may(3, 21))
-  expect show(reports).changes() == [
+  expect show_silenced(reports, ["Lead"]).changes() == [
     "Parting 3 May 1h: Home1 Home2 Home3 Late | Lead",
     "Parting 3 May 21h: Home1 Home2 Home3 | Late",
     "Reunion 3 May 21h: Late | Lead",
@@ -72,7 +79,7 @@ test "nor does it then bring its own companion home" {
   reports["Daily"] = leaver(24, may(4, 0))
   reports["Late"] = leaver(3, may(4, 0))
   reports["Later"] = leaver(3, may(4, 0), first: 1)
-  expect reunions(reports) == ["Reunion 4 May 0h: Daily Lead | Late Later"]
+  expect reunions(reports, ["Lead"]) == ["Reunion 4 May 0h: Daily Lead | Late Later"]
 }
 
 test "the silence doesn't bring a daily collar home through another's reports from beside it" {
@@ -80,7 +87,7 @@ test "the silence doesn't bring a daily collar home through another's reports fr
   reports["Daily"] = leaver(24, may(4, 0))
   reports["Guest"] = leaver(24, may(4, 0), first: 1)
   reports["Late"] = leaver(3, may(4, 0))
-  expect reunions(reports) == ["Reunion 4 May 0h: Daily Lead | Guest Late"]
+  expect reunions(reports, ["Lead"]) == ["Reunion 4 May 0h: Daily Lead | Guest Late"]
 }
 
 fn is_at_home(shown: Shown, name: Str, hour: Int) -> Bool {
@@ -100,13 +107,14 @@ test "no silence brings an animal that has left back to the home group, whoever 
   followers: [Follower; 2],
   start: u8,
   length: u8,
+  is_silenced: Bool,
 ) {
   from = may(3, 14) + start % 10
   var reports = herd_with_lead(from, from + 3 + length % 30)
   reports["Daily"] = leaver(24, may(4, 0))
   for at, follower in followers { reports["{at}"] = follower.reports() }
 
-  shown = show(reports)
+  shown = if is_silenced { show_silenced(reports, ["Lead"]) } else { show(reports) }
   for hour in may(3, 2)..=last_hour {
     expect not is_at_home(shown, "Lead", hour)
     for name in shown.names {
@@ -120,7 +128,7 @@ test "nor does it when that other collar has only been taken to be elsewhere unt
   reports["Daily"] = leaver(24, may(4, 0))
   reports["Guest"] = leaver(24, may(4, 0), first: 1)
   reports["Late"] = leaver(3, may(4, 0), first: 2)
-  expect reunions(reports) == ["Reunion 4 May 2h: Daily Lead | Guest Late"]
+  expect reunions(reports, ["Lead"]) == ["Reunion 4 May 2h: Daily Lead | Guest Late"]
 }
 
 test "a silence in the herd doesn't delay the reunion of a daily collar that's on its way" {
@@ -200,7 +208,7 @@ test "no silence keeps two groups together after a brief link, whoever goes betw
 
   // A seldom-heard collar's side is only a guess until it next reports.
   both_heard = max((from + 11).round_up(periods[0]), (from + 11).round_up(periods[1]))
-  shown = show(reports)
+  shown = show(reports, silenced: ["0", "1", "2"])
   for hour in both_heard..=last_hour {
     expect shown.group("Home", hour) != shown.group("Away", hour)
   }
@@ -240,7 +248,7 @@ test "a silent link doesn't bring in a group that one of its own animals goes ov
   reports["Outer"] = last_heard(may(3, 2), 2700, before: 2700)
   reports["Stranger"] = collar(1, hour => if hour < may(5, 0) { far } else { 3600 })
   reports["Walker"] = collar(1, hour => if hour < may(7, 0) { 1800 } else { 3600 })
-  expect reunions(reports) == ["Reunion 7 May 0h: Stranger | Walker"]
+  expect reunions(reports, ["Link", "Outer"]) == ["Reunion 7 May 0h: Stranger | Walker"]
 }
 
 test "a collar that's heard again during a brief link isn't taken for a companion of both sides" {
@@ -248,7 +256,7 @@ test "a collar that's heard again during a brief link isn't taken for a companio
   reports["Back"] = collar(1, hour => if may(2, 0) <= hour <= may(3, 0) { none } else { 0 })
   reports["Walker"] =
     collar(1, hour => if hour < may(3, 0) { 0 } else if hour <= may(3, 2) { 900 } else { none })
-  expect reunions(reports) == []
+  expect reunions(reports, ["Back", "Walker"]) == []
 }
 
 test "nor is it held to the far side while nobody on its own side reports" {
@@ -259,7 +267,7 @@ test "nor is it held to the far side while nobody on its own side reports" {
   reports["Home"] = collar(24, _ => 0)
   reports["Walker"] =
     collar(1, hour => if 1 <= hour < 10 { 550 } else if 10 <= hour < 13 { none } else { 0 })
-  shown = show(reports)
+  shown = show_silenced(reports, ["Back", "Walker"])
   expect shown.group("Home", 12) != shown.group("Away", 12)
 }
 
@@ -269,7 +277,7 @@ test "an animal that left just before the link fell silent doesn't bring home th
   reports["First"] = collar(1, hour => if hour < may(3, 0) { 0 } else { 1800 })
   reports["Home"] = collar(1, _ => 0)
   reports["Walker"] = last_heard(may(3, 0), 900, before: 0)
-  expect reunions(reports) == ["Reunion 5 May 0h: Away | First"]
+  expect reunions(reports, ["Walker"]) == ["Reunion 5 May 0h: Away | First"]
 }
 
 test "a herd on the move doesn't part because the season ends before its link reports again" {

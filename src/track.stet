@@ -26,6 +26,9 @@ const usual_gaps_before_silence = 3
 const gaps_on_each_side = 5
 const longest_usual_gap = 48
 
+// A gap of this many hours between two reports is no silence on any schedule.
+const longest_short_gap = 24
+
 // Hours are counted from the start of 1970.
 pub fn nearest_hour(time: Moment) -> Int {
   claim -1800 <= time.seconds() - result * 3600 < 1800
@@ -164,7 +167,8 @@ fn longest_gap(hours: [Int], index: Size) -> Int {
     median_speaks_for_most(gaps, wait)
   }
 
-  min(gaps[(gaps.size - 1) / 2] * usual_gaps_before_silence, longest_usual_gap)
+  by_schedule = min(gaps[(gaps.size - 1) / 2] * usual_gaps_before_silence, longest_usual_gap)
+  if index + 1 < hours.size { max(by_schedule, longest_short_gap) } else { by_schedule }
 }
 
 // The way from one report to the next, with no silence between them.

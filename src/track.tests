@@ -22,9 +22,21 @@ fn meters(reports: [Report], last: Int) -> List<Int> {
   positions(reports, last).map(position => meters_north(position.point() else panic("it's silent")))
 }
 
+// Returns the marks for a gap of so many hours, among others of the usual length.
+fn gap_among(usual: Int, hours: Int) -> Text {
+  before = [0, usual, usual * 2]
+  found = pattern(before + before.map(hour => usual * 2 + hours + hour), usual * 4 + hours)
+  copy found[usual * 2 + 1..usual * 2 + hours]
+}
+
 test "a collar is silent in a gap of more than three of its usual ones" {
-  expect pattern([0, 1, 2, 5, 6, 10, 11], 11) == "RRR--RR...RR"
-  expect pattern([0, 2, 4, 10, 12, 19], 19) == "R-R-R-----R-R......R"
+  expect gap_among(9, 27) == "-".repeat(26) and gap_among(9, 28) == ".".repeat(27)
+  expect gap_among(12, 36) == "-".repeat(35) and gap_among(12, 37) == ".".repeat(36)
+}
+
+test "but not if the gap is a day or less" {
+  usual = each(1, 2, 8)
+  expect gap_among(usual, 24) == "-".repeat(23) and gap_among(usual, 25) == ".".repeat(24)
 }
 
 test "a collar whose schedule changes isn't silent" {

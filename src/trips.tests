@@ -35,9 +35,19 @@ fn herd(from: Int, to: Int, period: Int = 1) -> Reports {
 // `first_hour` is that of the earliest report.
 pub data Shown { names: List<Text>, braid: Braid, first_hour: Int }
 
-pub fn show(reports: Reports) -> Shown {
+// The collars in `silenced` are silent whenever they miss a report, as with `--silent-after 1`.
+// That lets a test have a silence between two reports of a daily collar.
+pub fn show(reports: Reports, silenced: [Str] = []) -> Shown {
   season = Season.new(reports) catch _ { panic("there are ten days of reports") }
-  braid = Braid.new(Sightings.new(season.positions, reports.size, 1000, 12), 12)
+  var positions = copy season.positions
+  for collar, name in season.names {
+    if not silenced.has(name) { continue }
+    for edit hour in positions {
+      if hour[collar] is :estimated(_, _) { hour[collar] = :silent }
+    }
+  }
+
+  braid = Braid.new(Sightings.new(positions, reports.size, 1000, 12), 12)
   Shown { names: season.names, braid, first_hour: (season.time(0) - may_day).seconds() / 3600 }
 }
 
@@ -364,7 +374,8 @@ test "two groups that stay far apart are never one, whatever one other collar do
 ) {
   var places = List.filled(49, if other.goes { far } else { 0 }).map(meters => some(meters))
   for (spell, hours) in spells {
-    places.grow_by(1 + hours % 30, match spell {
+    // A spell has to be over a day to be silence.
+    places.grow_by(1 + hours % if spell is :unheard { 60 } else { 30 }, match spell {
       :with_home => 0
       :with_away => far
       :beyond_away => far + 1500
