@@ -1,5 +1,8 @@
 import zone { Zone }
 import ./helpers { season_in }
+import ./reports { Reports }
+import ./season { Season }
+import ./trips { collar, far, may }
 
 // Returns what's in the middle column of the map, from the north down, at the first change.
 fn marks(story: [Text], reach: Reach) -> Text {
@@ -25,4 +28,25 @@ test "a reunion is marked between where its sides came from" {
 test "a wild report isn't part of the land" {
   land = App.new(season_in(["aaaazaaaa", "zaaaaaaaz"]), Zone.new_utc(), 1000, 3).land
   expect Set.of(land.spots.map(spot => spot.1.bits())).size == 1
+}
+
+// Three animals are at home, and two are far. The walkers set out from home to join those two.
+fn walkers_app(departures: [Int], pace: Int) -> App {
+  var reports: Reports = Map()
+  for name in ["Home1", "Home2", "Home3"] { reports[name] = collar(1, _ => 0) }
+  for name in ["Away1", "Away2"] { reports[name] = collar(1, _ => far) }
+  for at, leaves in departures {
+    reports["Walker{at}"] = collar(1, hour => ((hour - leaves) * pace).clamp(0, far))
+  }
+
+  season = Season.new(reports) catch _ { panic("there are ten days of reports") }
+  App.new(season, Zone.new_utc(), 1000, 12)
+}
+
+test "animals that follow each other are marked where the last one left, and the first arrived" {
+  app = walkers_app([may(5, 4), may(5, 9)], pace: 1112)
+  found = app.braid.changes.map(
+    change => (change.kind, change.hour, place_of(app, change).degrees().0.to_fixed(3))
+  )
+  expect found == [(:parting, may(5, 10), "69.010"), (:reunion, may(5, 12), "69.080")]
 }
