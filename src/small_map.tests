@@ -50,3 +50,19 @@ test "animals that follow each other are marked where the last one left, and the
   )
   expect found == [(:parting, may(5, 10), "69.010"), (:reunion, may(5, 12), "69.080")]
 }
+
+test "X is never far from the group that animals leave or join, however they're strung out" (
+  waits: [u8; 2],
+  speed: u8,
+) {
+  (first, pace) = (may(3, 0) + waits[0] % 24, 100 + Int(speed) * 4)
+  app = walkers_app([first, first + waits[1] % 48], pace)
+  for change in app.braid.changes {
+    positions = app.season.positions[change.hour]
+    place = place_of(app, change)
+    expect change.sides[1].any(mover => positions[mover].point() == place)
+
+    // It takes an hour's walk to get clear of the chosen distance.
+    expect change.sides[0].any(other => geo.are_near(place, positions[other].point(), 1010 + pace))
+  }
+}
