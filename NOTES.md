@@ -50,7 +50,7 @@
 - Collars that are first heard, or heard again, at the same hour aren't put together if any two of them stay apart for the chosen time. So an animal that's about to go over starts with the group that it's near.
 - A collar that's heard again, or for the first time, also counts as near a group whose collars are all between reports and may have been where it was. It has to meet them before reports show it apart, even if that's after the chosen time.
 - The largest side of a parting keeps the band's letter and color. A letter is used again after its band ends.
-- A parting or a reunion is placed where its second largest side was at that hour.
+- A parting or a reunion is placed where, at that hour, the second largest side's animal was that was nearest to any of the largest side's. Either will do in a tie.
 - When a column covers many hours, it shows every band that was in any of them, at its size near the middle one.
 - A row whose position is blank or 0, 0 is passed over. Any other mistake stops the program, which names the file and the line.
 - Positions that span over three years are refused, since that's usually a wrong date. `--from` and `--to` choose a part, and leave out collars with no reports in it.

@@ -84,6 +84,7 @@ An animal that keeps going back and forth within the chosen time hides two group
 
 **What's shown:**
 - The partings and reunions are all the changes between one hour's groups and the next's, and no others, in order of time. Each has two sides or more, and a side is exactly those who went or came together. Every collar on them is heard both the hour before and at the hour itself, so a silent collar is never listed as leaving.
+- A parting or a reunion is placed at the animal of its second side that's nearest to any of its first, at that hour. That the sides are in order of size is only tested.
 - The braid is always the one for the season, the distance and the time that are chosen.
 - A jump goes to the very next parting or reunion that way, or the followed animal's next, and only fails if there's none.
 - More collars never give a band less thickness. Drawing it is only tested, and is rougher on slopes.
@@ -98,6 +99,6 @@ The proofs are about calls that return. Indexes and arithmetic that the compiler
 - That an animal which comes back is with the herd on any other schedule, and that one report beside another's straight line is no reunion.
 - That a seldom-heard collar doesn't join two groups while they meet briefly.
 - That a silent collar doesn't make the animals around it part, or link two groups, or bring one that has left back to the herd in some other way.
-- That no parting or reunion is listed twice, and where each is placed. The bands, the map, the keys and everything else on the screen.
+- That no parting or reunion is listed twice. The bands, the map, the keys and everything else on the screen.
 
 The built program is tested on 200 collars that report every hour for six months. A season of 40 collars opens at once. A year of 300 takes about ten seconds, and nearly as long again for each change of time or distance. Longer times are slower: at 14 days, six months of 300 collars can take half a minute, and no key works meanwhile. Collars on mixed or daily schedules can take two or three times as long to group as hourly ones, and longer if two large groups meet whenever their daily collars report.

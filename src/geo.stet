@@ -61,6 +61,44 @@ pub fn center(points: [Point]) -> Point {
   }
 }
 
+// The place is one of the points, and none of them is nearer to any of the others.
+pub spec fn is_nearest(place: Point, points: [Point], others: [Point]) -> Bool {
+  points.has(place) and any beside in others {
+    every point in points {
+      every other in others {
+        place.squared_distance(beside) <= point.squared_distance(other)
+      }
+    }
+  }
+}
+
+pub fn nearest(points: [Point], others: [Point]) -> Point {
+  require not points.is_empty(), not others.is_empty()
+  claim is_nearest(result, points, others)
+
+  var place = points[0], beside = others[0]
+  for at, point in points {
+    for done, other in others {
+      invariant points.has(place) and others.has(beside)
+      invariant every earlier in points[..at] {
+        every each in others {
+          place.squared_distance(beside) <= earlier.squared_distance(each)
+        }
+      }
+
+      invariant every each in others[..done] {
+        place.squared_distance(beside) <= point.squared_distance(each)
+      }
+
+      if point.squared_distance(other) < place.squared_distance(beside) {
+        (place, beside) = (point, other)
+      }
+    }
+  }
+
+  place
+}
+
 // A flat map that touches the globe at one place, with north at the top.
 pub type Plane { east: [F64; 3], north: [F64; 3] }
 

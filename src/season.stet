@@ -90,7 +90,14 @@ pub fn Season.hour_count(self) -> Size { @positions.size }
 
 pub fn Season.time(self, hour: Int) -> Moment { track.time_of_hour(@first_hour + hour) }
 
-// Returns the middle of some collars, which are all heard at this hour.
+// Returns where some collars are, which are all heard at this hour.
+pub fn Season.points_of(self, collars: [Size], hour: Size) -> List<Point> {
+  claim result.size == collars.size
+    and every at, collar in collars { @positions[hour][collar].point() == result[at] }
+
+  collars.map(collar => @positions[hour][collar].point() else panic("it's heard"))
+}
+
 pub fn Season.center_of(self, collars: [Size], hour: Size) -> Point {
-  geo.center(collars.map(collar => @positions[hour][collar].point() else panic("it's heard")))
+  geo.center(@points_of(collars, hour))
 }

@@ -6,7 +6,6 @@ import ./geo { Point }
 import ./labels
 import ./land { Spot }
 import ./roll
-import ./track { Position }
 
 pub type Reach = whole_land | close_up
 
@@ -69,28 +68,18 @@ fn Window.put_scale(self, edit frame: Frame, row: Int) {
   frame.put(@columns - 2, row, "N↑", labels.muted)
 }
 
-// One of the movers is at this place, and none of them is nearer to any of the rest.
-spec fn is_nearest(place: Point, movers: [Size], rest: [Size], positions: [Position]) -> Bool {
-  (any mover in movers { point_of(positions, mover) == place }) and any other in rest {
-    point_of(positions, other) is some(beside) and every a in movers {
-      every b in rest {
-        point_of(positions, a) is some(here)
-          and point_of(positions, b) is some(there)
-          and place.squared_distance(beside) <= here.squared_distance(there)
-      }
-    }
-  }
-}
-
-spec fn point_of(positions: [Position], collar: Size) -> Point? {
-  (try positions.get(collar)).point()
-}
-
-// It happened where those who left or arrived were at the time.
+// It happened where the last of the second largest side left the largest, or the first reached it.
 pub fn place_of(app: App, change: Change) -> Point {
-  claim is_nearest(result, change.sides[1], change.sides[0], app.season.positions[change.hour])
+  claim geo.is_nearest(
+    result,
+    app.season.points_of(change.sides[1], change.hour),
+    app.season.points_of(change.sides[0], change.hour),
+  )
 
-  app.season.center_of(change.sides[1], change.hour)
+  geo.nearest(
+    app.season.points_of(change.sides[1], change.hour),
+    app.season.points_of(change.sides[0], change.hour),
+  )
 }
 
 // Some collars that are together at `hour`, and where they walked in the hours around it.
