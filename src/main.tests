@@ -109,3 +109,29 @@ test "--silent-after decides whether a missed report is silence" {
   (option, text) = each(("--silent-after=1", "Silent    1  b"), ("--silent-after=2", "2  a, b"))
   expect screen_of_short_trip(option, "llllllll").contains(text)
 }
+
+// Returns each screen that the program drew, as its top row and its bottom row.
+fn screens() -> List<(Text, Text)> {
+  var pane = tui.Pane.new(80, 24, 0), found = List<(Text, Text)>()
+  for byte in Stdout.out.cut_bytes("\x1b[?1049l").0 {
+    // Any text is followed by an escape sequence, if only to end the frame.
+    if byte == 0x1b {
+      rows = pane.frame(0).text().lines().map(row => copy row)
+      if rows.size == 24 { found.push((rows[0], rows[23])) }
+    }
+
+    _ = pane.push([byte])
+  }
+
+  found.dedup()
+  found
+}
+
+test "after T, it says that it's working until the new braid is shown" {
+  run_as_written()
+  Stdin.after(1s, "T")
+  Stdin.after(2s, "q")
+  expect main() == 0
+  expect screens().any(((top, bottom)) => top.contains("12 h") and bottom.contains("Working"))
+  expect last_screen().contains("lasting 24 h") and not last_screen().contains("Working")
+}
