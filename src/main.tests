@@ -135,3 +135,27 @@ test "after T, it says that it's working until the new braid is shown" {
   expect screens().any(((top, bottom)) => top.contains("12 h") and bottom.contains("Working"))
   expect last_screen().contains("lasting 24 h") and not last_screen().contains("Working")
 }
+
+// Returns the distance and the time that a top row gives, once it's drawn in full.
+fn choices_in(top: Str) -> Text? { copy try top.cut_text("near ").1 }
+
+test "it says so before every change of time or distance, however fast the keys come" (
+  presses: [(u8, Bool); 6],
+) {
+  run_as_written()
+  var at = 1s
+  for (key, is_after_pause) in presses {
+    if is_after_pause { at += 1s }
+    Stdin.after(at, ["T", "t", "D", "d", "n", "l"][key % 6])
+  }
+
+  Stdin.after(at + 1s, "q")
+  expect main() == 0 and not last_screen().contains("Working")
+
+  var shown: Text = "1 km · lasting 12 h"
+  for (top, bottom) in screens() {
+    choices = choices_in(top) else continue
+    expect choices == shown or bottom.contains("Working")
+    shown = choices
+  }
+}
