@@ -64,7 +64,9 @@ fn run_on_screen(take app: App) -> ui.Ending {
     ui.run(
       edit state,
       ui.Options { uses_mouse: false, uses_alt: false },
-      (edit draft, edit provider) => with ui.View = edit provider { view.show(edit draft) },
+      (edit draft, edit provider) => with ui.View = edit provider {
+        view.show(edit draft, text => ScreenIo.write(text))
+      },
     )
   })
 

@@ -136,7 +136,7 @@ test "after T, it says that it's working until the new braid is shown" {
   expect last_screen().contains("lasting 24 h") and not last_screen().contains("Working")
 }
 
-// Returns the distance and the time that a top row gives, once it's drawn in full.
+// Returns the distance and the time that a top row gives.
 fn choices_in(top: Str) -> Text? { copy try top.cut_text("near ").1 }
 
 test "it says so before every change of time or distance, however fast the keys come" (
@@ -152,10 +152,11 @@ test "it says so before every change of time or distance, however fast the keys 
   Stdin.after(at + 1s, "q")
   expect main() == 0 and not last_screen().contains("Working")
 
-  var shown: Text = "1 km · lasting 12 h"
-  for (top, bottom) in screens() {
-    choices = choices_in(top) else continue
-    expect choices == shown or bottom.contains("Working")
-    shown = choices
+  // A row is drawn in parts, and the choices come last.
+  shown = screens().filter(((top, _)) => choices_in(top) is not none)
+  for next in 1..shown.size {
+    if choices_in(shown[next].0) != choices_in(shown[next - 1].0) {
+      expect shown[next - 1].1.contains("Working")
+    }
   }
 }

@@ -26,8 +26,8 @@ pub data State {
 }
 
 // This runs again after every key, so apart from the layout, it changes the state only in a
-// handler.
-pub fn show(edit state: State) {
+// handler. `write` sends text straight to the terminal.
+pub fn show(edit state: State, write: fn(Str)) {
   header(state.app)
   ui.canvas(height: :fixed(1), (edit frame) => axis.draw_dates(edit frame, state.app))
   ui.canvas(height: :fixed(1), (edit frame) => axis.draw_marks(edit frame, state.app))
@@ -47,10 +47,10 @@ pub fn show(edit state: State) {
     (state.dialog, state.query, state.selected) = (:follow, "", 0)
   }
 
-  if ui.is_pressed(:char('t')) { adjust(edit state, :span, :less) }
-  if ui.is_pressed(:char('T')) { adjust(edit state, :span, :more) }
-  if ui.is_pressed(:char('d')) { adjust(edit state, :near, :less) }
-  if ui.is_pressed(:char('D')) { adjust(edit state, :near, :more) }
+  if ui.is_pressed(:char('t')) { adjust(edit state, :span, :less, write) }
+  if ui.is_pressed(:char('T')) { adjust(edit state, :span, :more, write) }
+  if ui.is_pressed(:char('d')) { adjust(edit state, :near, :less, write) }
+  if ui.is_pressed(:char('D')) { adjust(edit state, :near, :more, write) }
   if ui.is_pressed(:char('?')) { state.dialog = :help }
   if ui.is_pressed(:escape) { state.app.followed = none }
   if ui.is_pressed(:enter) { state.dialog = :everyone }
@@ -88,7 +88,17 @@ fn jump(edit state: State, direction: Direction) {
   state.notice = "There's no {direction} parting or reunion{whose}."
 }
 
-fn adjust(edit state: State, setting: Setting, turn: Turn) {
+// No frame is drawn until every key that has been typed is handled, so this writes over the bottom
+// row itself. The next frame then replaces the whole screen.
+fn say_working(write: fn(Str)) {
+  write("\x1b[999;1H\x1b[0;1mWorking…\x1b[0m\x1b[K")
+  ui.repaint()
+}
+
+fn adjust(edit state: State, setting: Setting, turn: Turn, write: fn(Str)) {
+  claim before App.adjust(_, _, _) { say_working called }
+
+  say_working(write)
   state.app.adjust(setting, turn)
   (state.layout, state.scroll) = (none, 0)
   partings = state.app.braid.changes.count(change => change.kind is :parting)

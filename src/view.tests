@@ -22,7 +22,9 @@ fn state_of(lines: [Text]) -> State {
 }
 
 fn render(edit session: ui.Session, edit state: State) -> Frame {
-  session.render((edit provider) => with ui.View = edit provider { show(edit state) })
+  session.render((edit provider) => with ui.View = edit provider {
+    show(edit state, _ => {})
+  })
 }
 
 fn screen_after(keys: Str, lines: [Text] = story) -> Text {
