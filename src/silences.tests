@@ -314,3 +314,57 @@ test "animals that keep their places in a moving herd never part, whenever their
   expect show(reports).braid.changes.filter(change => change.kind is :parting and change.hour >= 24)
     == []
 }
+
+test "a link that falls silent doesn't reunite groups before both have reported through it" {
+  var reports = close_groups()
+  for name in ["Away1", "Away2"] { reports[name] = collar(24, _ => 1779) }
+  reports["Link"] = collar(1, hour => {
+    if hour < may(5, 4) { 0 } else if hour <= may(5, 17) { 890 } else { none }
+  })
+
+  shown = show(reports)
+  expect shown.changes() == []
+  for hour in 0..=last_hour {
+    expect shown.group("Away1", hour) != shown.group("Home1", hour)
+  }
+}
+
+test "nor does it on any schedule, whichever group is the seldom heard one" (
+  schedule: u8,
+  first: u8,
+  length: u8,
+) {
+  // The link is there between two of that group's reports.
+  period = [24, 48, 18][schedule % 3]
+  from = may(7, 0) + 1 + first % (period - 1)
+  to = from + length % (may(7, 0) + period - from)
+  for (seldom, often) in [("Away", "Home"), ("Home", "Away")] {
+    var reports: Reports = Map()
+    reports[often] = collar(1, _ => 0)
+    reports[seldom] = collar(period, _ => 1779)
+    reports["Link"] =
+      collar(1, hour => if hour < from { 0 } else if hour <= to { 890 } else { none })
+    shown = show(reports)
+    for hour in 0..=last_hour {
+      expect shown.group("Away", hour) != shown.group("Home", hour)
+    }
+  }
+}
+
+// The two are first heard on 5 May at 00:00, or heard again then, and their link soon falls silent.
+test "a silent link holds animals that have been with the rest ever since they were heard" {
+  (is_first, hours) = (each(true, false), each(3, 0, 11))
+  var reports = close_groups()
+  for name in ["Away1", "Away2"] {
+    reports[name] = collar(1, hour => {
+      if hour >= may(5, 0) or (not is_first and hour < may(3, 0)) { 1779 } else { none }
+    })
+  }
+
+  reports["Link"] = last_heard(may(5, hours), 890, before: 890)
+  shown = show(reports)
+  expect shown.changes() == []
+  for hour in may(5, 0)..=last_hour {
+    expect shown.group("Away1", hour) == shown.group("Home1", hour)
+  }
+}
