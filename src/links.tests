@@ -68,3 +68,91 @@ test "collars may take turns as the link" {
   sides = "Away1 Away2 | Home1 Home2 Home3 Link1 Link2"
   expect show(reports).changes() == ["Reunion 5 May 4h: {sides}", "Parting 5 May 20h: {sides}"]
 }
+
+// Where an animal is, on its way between Home and Away.
+type Stop = at_home | between | at_away
+
+// From 4 May, it's at each stop for up to 16 hours, and then with one of the groups for good.
+data Walk { starts_away: Bool, delay: u8, stops: [(Stop, u8); 3], ends_away: Bool }
+
+fn Walk.stop_at(self, hour: Int) -> Stop {
+  var until = may(4, 0) + @delay % 36
+  if hour < until {
+    return if @starts_away { :at_away } else { :at_home }
+  }
+
+  for (stop, hours) in @stops {
+    until += 1 + hours % 16
+    if hour < until { return stop }
+  }
+
+  if @ends_away { :at_away } else { :at_home }
+}
+
+// Home and Away are from 1.1 to 1.9 km apart throughout. They rest, or both walk the same way.
+data Neighbors { spacing: u8, pace: u8, walks: [Walk; 4] }
+
+fn Neighbors.meters(self, stop: Stop, hour: Int) -> Int {
+  hour * [0, 100, -300][@pace % 3] + (1100 + Int(@spacing) * 3) * Int(stop) / 2
+}
+
+fn Neighbors.groups(self, periods: [Int]) -> Reports {
+  var reports: Reports = Map()
+  reports["Home"] = collar(periods[0], hour => @meters(:at_home, hour))
+  reports["Away"] = collar(periods[1], hour => @meters(:at_away, hour))
+  reports
+}
+
+fn hours_as_one(shown: Shown) -> List<Int> {
+  List
+    .filled_by(shown.braid.groups.size, hour => hour)
+    .filter(hour => shown.group("Home", hour) == shown.group("Away", hour))
+}
+
+// The model only knows that the groups are linked while some animal is between them.
+test "two groups reunite if animals are between them for the chosen time, and not otherwise" (
+  near: Neighbors,
+) {
+  var reports = near.groups([1, 1])
+  for at, walk in near.walks {
+    reports["{at}"] = collar(1, hour => near.meters(walk.stop_at(hour), hour))
+  }
+
+  is_linked =
+    List.filled_by(last_hour + 1, hour => near.walks.any(walk => walk.stop_at(hour) is :between))
+  lasting = List
+    .filled_by(last_hour - 12, hour => hour)
+    .first_where(hour => is_linked[hour..hour + 13].all(linked => linked))
+  shown = show(reports)
+  as_one = hours_as_one(shown)
+  if lasting is some(start) {
+    // As with any meeting, an animal that has already gone over can date it earlier.
+    expect as_one.has(start) and as_one[0] >= start - 12
+    expect not is_linked[as_one[0]..start].has(true)
+  } else {
+    expect as_one == []
+  }
+
+  for at, walk in near.walks {
+    side = if walk.ends_away { "Away" } else { "Home" }
+    expect shown.group("{at}", may(9, 0)) == shown.group(side, may(9, 0))
+  }
+}
+
+test "nor do straight lines reunite them, if the reports from between are all within that time" (
+  near: Neighbors,
+  schedules: [u8; 6],
+  firsts: [u8; 4],
+) {
+  var reports = near.groups(schedules[4..].map(schedule => [1, 2, 4][schedule % 3]))
+  for at, walk in near.walks {
+    period = [24, 1, 4, 12, 48][schedules[at] % 5]
+    reports["{at}"] = collar(period, hour => {
+      stop = walk.stop_at(hour)
+      is_too_late = stop is :between and not (may(5, 0) <= hour < may(5, 12))
+      near.meters(if is_too_late { :at_home } else { stop }, hour)
+    }, Int(firsts[at]) % period)
+  }
+
+  expect hours_as_one(show(reports)) == []
+}
