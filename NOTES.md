@@ -2,7 +2,7 @@
 
 ## Open questions
 - A group can meet another while some of its own animals are elsewhere, still listed with it because others are following them. Rules 4 and 10 then clash, since it looks just like animals going over and leaving the rest behind. Rule 10 wins, and the reunion waits until those animals are parted, unless they've plainly gone ahead (see below). So it can be late in a herd that's on the move. If such a herd has only seldom-heard collars, on different schedules, they can also seem to be left behind, and a real reunion can be missed. Is that the right side to err on?
-- A chain joins two groups however briefly it links them, even by a straight line between reports. One animal that walks over between groups 1.8 km apart makes both whole groups reunite, and part an hour later. One daily report from midway between groups 1.5 km apart makes them one for 17 hours. Several animals strung out can do the same between groups that are farther apart. Here rule 4 wins over rules 9 and 10. Should a chain have to last, by its own reports? The animal would then be listed with its old group until it's clear of it.
+- If one whole group comes within the chosen distance of another for a few hours, and leaves an animal with it, both are shown reuniting for those hours. No chain is needed there, so rule 4 still wins over rule 9. It looks just like a real reunion that most of one group soon leaves. Should that animal wait too, as one in a chain does?
 - A collar in a gap of up to 24 hours counts as seldom heard, and its straight line is left behind when its herd wanders. That can show a false parting, against rule 3, if all the collars around it have gaps at different hours, or if it's a link in a thin line whose neighbors aren't heard every hour either. Asking more of a parting while collars are between reports removed most of the second kind in made-up herds, but lost some real partings altogether, against rule 4. Which is worse?
 - Groups that migrate side by side can stay one if their collars only report daily, at different hours, since each may have been where the other was. Two that were 5 km apart for a week, at 14 km a day, were never parted. Should many such reports in a row show a separation?
 - A silent link is forgotten after one hour in which it doesn't hold its group together. So one wild report can part that group. Should it be remembered for the chosen time?
@@ -16,7 +16,7 @@
 6. I can jump to every parting and reunion, and see who went with each side and where it was.
 7. I'm shown a reunion only when animals from its sides really came together.
 8. An animal whose reports keep coming from among a group is shown in that group, however seldom it reports and wherever the group goes in between.
-9. Two groups that meet for less than the chosen time are still shown as two.
+9. Two groups that meet, or that a chain links, for less than the chosen time are still shown as two. Rules 4 and 8 give way for an animal in such a chain, which is listed with its old group until it's clear of it, and has its own parting and reunion then.
 10. Two groups whose own reports show them staying apart are never shown reuniting, however many animals go over between them. Rules 4 and 8 give way for animals that follow each other too closely to be parted, which change groups together when the last one leaves.
 
 ## Other rules
@@ -30,6 +30,8 @@
 - It's also silent before its first report, and after its last unless the season ends before it's overdue, which goes by its usual gap alone. Until then it's taken to move with the animals around it, though the map shows where it was last heard.
 - A separation or a meeting is dated from its first hour, but is measured between reports. Each collar of a pair has to report twice in it, the chosen time apart, with no silence. So one that begins just before the end of the data isn't shown yet.
 - For a meeting, two reports in a row from just one collar are enough, if they're beside the same animals, the chosen time apart, with no silence. It's dated from when the collar's straight line reaches them, so no later than the first report.
+- A chain only reunites two groups if it's unbroken for the chosen time, measured between reports from the collars that link them. Those may take turns. One report, or a straight line between reports, isn't enough. It's dated from when the chain first links them, even by a straight line. This doesn't apply to a chain that holds a group together, or places a collar that's first heard or heard again.
+- A chain that doesn't last holds up a meeting if it's all that links the two that meet, or half of the pairs across their groups, or a pair whose distance changes by less than a quarter of the chosen one. So an animal that's leaving, or in and out of a herd's edge, doesn't. Nor does one that falls silent before the chain breaks, or a seldom-heard one that may only have missed the meeting.
 - A meeting isn't broken by where animals wander between two of a collar's reports from beside them, if they're heard at least as often. Nor is it broken by a report from where the other animal was last heard or is next heard, if that may have been there too, and the two are together again within the chosen time.
 - A report doesn't show a separation if the other animal, being between two reports, may have been there too.
 - One collar is heard more often than another, at some hour, if the gap between its reports there is shorter.

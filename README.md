@@ -40,7 +40,9 @@ Sometimes a collar's reports are too few to say which side of a parting it went 
 
 Two reports count as one if they're only beside the straight line of a collar that's heard just as seldom. So in a moving herd of daily collars that report at different hours, a reunion can need a third report.
 
-Groups less than twice the chosen distance apart can be shown reuniting, for as little as an hour, while an animal walks from one to the other.
+**A chain only reunites two groups if it lasts for the chosen time,** measured between reports from the collars that link them, which may take turns. One report or a straight line isn't enough. So an animal that walks over is listed with its old group until it's clear of it, and has its own parting and reunion then. A thin herd whose chain keeps breaking has its reunion late, or not at all.
+
+A walker can still make two close groups seem reunited in three ways. They migrate with collars that report at different hours, so that each may have been where the other was. Or most of one group walks over while the distance between the groups is changing. Or one whole group comes near the other for a few hours, and leaves the animal there. The limits on visitors below apply too.
 
 **A gap of up to 24 hours between two reports isn't silence,** unless you set `--silent-after` lower. The collar counts as one that's heard that seldom. A longer silence can still lose a parting: a separation that it interrupts before it has lasted gets its own band, but no parting to jump to.
 
@@ -80,7 +82,7 @@ An animal that keeps going back and forth within the chosen time hides two group
 - Two animals from different groups whose reports show them staying apart for the chosen time aren't put in one group, whoever goes between them. That holds at the start of the season too. There are three exceptions. One of them has gone ahead of its own group. Or each may have been with one of two collars that meet, for all that its reports in that time show, as with the limit on visitors. Or one is being heard again, and an old companion is in that meeting. At an hour when every collar reports, and neither of the two was just silent, only the first applies.
 - Two collars whose reports show them staying near each other for the chosen time are in one group, unless a pair in their two groups that's heard more often is apart at that hour, or reports apart before the meeting has lasted.
 - If two reports in a row, the chosen time apart, are beside the same animal, and neither is silent in between, the collar is in that animal's group from the first report until the second. That's proved where the animal is heard more often, or at the same hours. It doesn't apply while the collar is with a companion who's shown apart from that group, or once the two have been shown parting, until they're near again.
-- Those last two have two more exceptions. One is that their groups hold a pair that stays apart for the chosen time, of whom one reports from elsewhere during the meeting or just before it, and neither has gone ahead of its group. The other is that two animals in different groups can stay that way until one's next report, if a companion of either has fallen silent since its latest, and they haven't just come near each other.
+- Those last two have three more exceptions. One is that their groups hold a pair that stays apart for the chosen time, of whom one reports from elsewhere during the meeting or just before it, and neither has gone ahead of its group. Another is that two animals in different groups can stay that way until one's next report, if a companion of either has fallen silent since its latest, and they haven't just come near each other. The third is that their groups hold a pair from different groups that's only linked through others, then or later, unless it's linked for the whole chosen time and no collar is between reports at its start or end. That's a wide exception for a spread-out herd on mixed schedules, where it's only tested that a real meeting is shown.
 
 **What's shown:**
 - The partings and reunions are all the changes between one hour's groups and the next's, and no others, in order of time. Each has two sides or more, and a side is exactly those who went or came together. Every collar on them is heard both the hour before and at the hour itself, so a silent collar is never listed as leaving.
@@ -94,6 +96,7 @@ The proofs are about calls that return. Indexes and arithmetic that the compiler
 ## What's only tested
 - Reading files and options, which hours a season spans, measuring distances, and where an animal is taken to be between reports, after its last or while it's silent.
 - Three judgments that the proofs above share with the code: whether animals have really moved apart, whether they've just come near each other, and whether one has gone ahead of its group.
+- That a chain which doesn't last makes no reunion, and how its time is measured between reports.
 - The hour at which animals that follow each other change groups, and that a whole group which trickles over has its reunion.
 - Which side a seldom-heard collar goes with, or one that's about to fall silent, and where a collar is put when it's first heard or heard again.
 - That an animal which comes back is with the herd on any other schedule, and that one report beside another's straight line is no reunion.

@@ -2,6 +2,7 @@
 // that begins in this hour lasts for the chosen time.
 part proofs/grouping
 
+import ./chains { Judged, Outset, Sides }
 import ./crossings
 import ./outlook { Hours, has_lasted, is_seen, lasts, meet_within, reports_away, reports_beside }
 import ./partition { Partition }
@@ -430,8 +431,41 @@ fn Step.find_holdouts(self, sets: Partition, guest: Size, host: Size, from: Size
   none
 }
 
-// A meeting waits while it's overruled, or its two sets stay apart. `known` only saves time, since
-// a pair that objects to one meeting is likely to object to thousands more.
+fn Step.outset(self) -> Outset {
+  Outset { seen: @seen, before: @before, hour: @hour, span: @span }
+}
+
+// Returns the collar's set, less any that were just silent, since placing those is no reunion.
+fn Step.side_of(self, sets: Partition, collar: Size) -> List<Size> {
+  require sets.labels.size == @before.size, collar < @before.size
+  claim @is_side(sets, collar, result)
+
+  List
+    .filled_by(@before.size, other => Size(other))
+    .filter(other => sets.are_joined(other, collar) and @before[other] is not none)
+}
+
+fn Step.waits_for_chain(
+  self,
+  sets: Partition,
+  sides: Sides,
+  a: Size,
+  b: Size,
+  edit judged: Judged,
+) -> Bool {
+  require sets.labels.size == @before.size, a < @before.size, b < @before.size
+  proved require @outset().has_found(judged),
+    @is_side(sets, a, sides.guests),
+    @is_side(sets, b, sides.hosts)
+  claim @outset().has_found(judged)
+  claim if result { @may_be_briefly_linked(sets, a, b) }
+
+  @outset().must_wait(sides, a, b, edit judged)
+}
+
+// A meeting waits while it's overruled, or its two sets stay apart, or only brief chains link them.
+// `known` only saves time, since a pair that objects to one meeting is likely to object to
+// thousands more.
 fn Step.must_meeting_wait(
   self,
   sets: Partition,
@@ -440,11 +474,16 @@ fn Step.must_meeting_wait(
   from: Size,
   to: Size,
   edit known: List<Objectors>,
+  edit judged: Judged,
 ) -> Bool {
   require sets.labels.size == @before.size, a < @before.size, b < @before.size
   require to < @seen.hours.size
+  proved require @outset().has_found(judged)
+  claim @outset().has_found(judged)
   claim if result {
-    @has_objectors(sets, a, b, from, to) or @is_held_up(sets, a, b, from)
+    @has_objectors(sets, a, b, from, to)
+      or @is_held_up(sets, a, b, from)
+      or @may_be_briefly_linked(sets, a, b)
   } else {
     @has_no_clear_objection(sets, a, b) and not @is_held_up(sets, a, b, @hour)
   }
@@ -462,10 +501,14 @@ fn Step.must_meeting_wait(
     }
   }
 
+  // Chains are the slowest to judge at first, and the quickest after that.
+  sides = Sides { guests: @side_of(sets, a), hosts: @side_of(sets, b) }
+  if judged.has(sides) and @waits_for_chain(sets, sides, a, b, edit judged) { return true }
+
   found = @find_overruling(sets, a, b, from, to)
     else @find_holdouts(sets, a, b, from)
     else @find_holdouts(sets, b, a, from)
-    else return false
+    else return @waits_for_chain(sets, sides, a, b, edit judged)
   known.push(found)
   true
 }
@@ -496,7 +539,7 @@ fn Step.join_lasting_meetings(self, edit sets: Partition) {
     every b in 0..a { @unites(sets, a, b) }
   }
 
-  var objectors = List<Objectors>()
+  var objectors = List<Objectors>(), judged: Judged = Map()
   for a in 0..@before.size {
     for b in 0..a {
       invariant grew(old sets, sets) and every x in 0..a {
@@ -504,12 +547,13 @@ fn Step.join_lasting_meetings(self, edit sets: Partition) {
       }
 
       invariant every y in 0..b { @unites(sets, a, y) }
+      invariant @outset().has_found(judged)
 
       if not sets.are_joined(a, b)
           and outlook.known_together_by(@seen, a, b, @hour, @span) is some(known)
           and not @has_lost_witness(a, b)
           and not @has_lost_witness(b, a)
-          and not @must_meeting_wait(sets, a, b, @hour, known, edit objectors) {
+          and not @must_meeting_wait(sets, a, b, @hour, known, edit objectors, edit judged) {
         @unite(edit sets, a, b)
       }
     }
@@ -574,7 +618,7 @@ fn Step.join_stays(self, edit sets: Partition) {
     every host in 0..@before.size { @shows_stay(sets, collar, host) }
   }
 
-  var objectors = List<Objectors>(), absentee: Size? = none
+  var objectors = List<Objectors>(), judged: Judged = Map(), absentee: Size? = none
   for collar in 0..@before.size {
     // A collar that's heard every hour has no straight line to be left behind on.
     if @gap(collar) == 1 { continue }
@@ -584,10 +628,19 @@ fn Step.join_stays(self, edit sets: Partition) {
       }
 
       invariant every y in 0..host { @shows_stay(sets, collar, y) }
+      invariant @outset().has_found(judged)
 
       if not sets.are_joined(collar, host)
           and @unopposed_stay(sets, collar, host, edit absentee) is some(stay)
-          and not @must_meeting_wait(sets, collar, host, stay.from, stay.to, edit objectors) {
+          and not @must_meeting_wait(
+            sets,
+            collar,
+            host,
+            stay.from,
+            stay.to,
+            edit objectors,
+            edit judged,
+          ) {
         @unite(edit sets, collar, host)
       }
     }

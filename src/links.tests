@@ -69,6 +69,87 @@ test "collars may take turns as the link" {
   expect show(reports).changes() == ["Reunion 5 May 4h: {sides}", "Parting 5 May 20h: {sides}"]
 }
 
+test "a break of one hour is enough, and a chain that lasts is dated from after it" {
+  var reports = two_groups()
+  reports["Link"] = collar(1, hour => {
+    if hour == may(5, 10) { away } else if may(5, 4) <= hour { midway } else { 0 }
+  })
+
+  expect show(reports).changes() == ["Reunion 5 May 11h: Away1 Away2 | Home1 Home2 Home3 Link"]
+}
+
+test "an animal that has gone over doesn't reunite the groups because another follows it on foot" {
+  var reports = with_walker(may(5, 4))
+  reports["First"] = collar(1, hour => if hour < may(5, 0) { 0 } else { away })
+  expect show(reports).changes() == walker_moves("5 May 5h").map(text => {
+    text
+      .replace("Home1 Home2 Home3 | Walker", "First Walker | Home1 Home2 Home3")
+      .replace("Away2 | ", "Away2 | First ")
+  })
+}
+
+test "nor does a walker reunite groups that are only passing each other" {
+  var reports = with_walker(may(5, 4))
+  for name in ["Home1", "Home2", "Home3"] {
+    reports[name] = collar(1, hour => (hour - may(5, 4)).abs() * -500)
+  }
+
+  reports["Walker"] = collar(1, hour => {
+    if hour < may(5, 4) {
+      (may(5, 4) - hour) * -500
+    } else if hour == may(5, 4) {
+      midway
+    } else {
+      away
+    }
+  })
+
+  expect show(reports).changes() == walker_moves("5 May 5h")
+}
+
+test "a chain that lasts is a reunion from its first hour, though one animal doesn't stay with it" {
+  var reports = two_groups()
+  reports["Link"] = collar(1, hour => if hour < may(5, 4) { 0 } else { midway })
+  after: Int? = each(none, -far)
+  reports["Home3"] = collar(1, hour => if hour < may(5, 9) { 0 } else { after })
+  expect show(reports).changes()[0] == "Reunion 5 May 4h: Away1 Away2 | Home1 Home2 Home3 Link"
+}
+
+test "an animal that's always in and out of a herd's edge doesn't hold up its reunion" {
+  var reports = two_groups()
+  for name in ["Away1", "Away2"] {
+    reports[name] = collar(1, hour => if hour < may(5, 4) { far } else { midway })
+  }
+
+  reports["Edge"] = collar(1, hour => if hour % 6 == 5 { -1050 } else { -950 })
+  expect show(reports).changes() == ["Reunion 5 May 4h: Away1 Away2 | Edge Home1 Home2 Home3"]
+}
+
+test "nor does a daily collar that has no report from the meeting" {
+  var reports = two_groups()
+  for name in ["Home1", "Home2", "Home3"] {
+    reports[name] = collar(1, hour => if may(5, 4) <= hour < may(5, 20) { away } else { 0 })
+  }
+
+  reports["Daily"] = collar(24, _ => 0)
+  reports["Slow"] = collar(1, hour => {
+    if hour == may(5, 4) { midway } else if may(5, 4) < hour < may(5, 20) { away } else { 0 }
+  })
+
+  expect show(reports).changes()[0]
+    == "Reunion 5 May 4h: Away1 Away2 | Daily Home1 Home2 Home3 Slow"
+}
+
+test "nor do animals that a silent link holds to their group" {
+  var reports: Reports = Map()
+  for name in ["Home1", "Home2", "Home3"] { reports[name] = collar(4, _ => 0) }
+  reports["Link"] = collar(1, hour => if hour < may(3, 0) { midway } else { none })
+  reports["Front"] = collar(1, _ => away)
+  reports["Guest"] = collar(1, hour => if hour < may(5, 4) { far } else { away })
+  reports["Daily"] = collar(24, _ => 0, first: 1)
+  expect show(reports).changes() == ["Reunion 5 May 4h: Daily Front Home1 Home2 Home3 | Guest"]
+}
+
 // Where an animal is, on its way between Home and Away.
 type Stop = at_home | between | at_away
 
@@ -144,7 +225,9 @@ test "nor do straight lines reunite them, if the reports from between are all wi
   schedules: [u8; 6],
   firsts: [u8; 4],
 ) {
-  var reports = near.groups(schedules[4..].map(schedule => [1, 2, 4][schedule % 3]))
+  // Groups that migrate this close, on different schedules, are README.md's limit on chains.
+  choices = if near.pace % 3 == 0 { 3 } else { 1 }
+  var reports = near.groups(schedules[4..].map(schedule => [1, 2, 4][schedule % choices]))
   for at, walk in near.walks {
     period = [24, 1, 4, 12, 48][schedules[at] % 5]
     reports["{at}"] = collar(period, hour => {

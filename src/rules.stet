@@ -1,4 +1,5 @@
 // What the groups have to be, given who is near whom. grouping.stet is proved to follow all this.
+import ./chains
 import ./crossings { is_back_with, misses_meeting }
 import ./grouping { Groups, are_together }
 import ./outlook { Hours, has_lasted, is_seen, lasts, meet_within, reports_away, reports_beside }
@@ -170,9 +171,42 @@ pub spec fn is_held_up(
   }
 }
 
+// The groups of a and b hold two animals, from different groups an hour ago, whose chain may not
+// last.
+pub spec fn may_be_briefly_linked(
+  seen: Sightings,
+  span: Hours,
+  earlier: [Groups],
+  now: Groups,
+  a: Size,
+  b: Size,
+) -> Bool {
+  any x in 0..now.size {
+    any y in 0..now.size {
+      now[x] == now[a] and now[y] == now[b] and is_doubtful_pair(seen, span, earlier, x, y)
+    }
+  }
+}
+
+pub spec fn is_doubtful_pair(
+  seen: Sightings,
+  span: Hours,
+  earlier: [Groups],
+  x: Size,
+  y: Size,
+) -> Bool {
+  opaque
+  hour = earlier.size
+  earlier.last() is some(last)
+    and last.get(x) is some(some(here))
+    and last.get(y) is some(some(there))
+    and here != there
+    and (chains.may_be_brief(seen, hour, span, x, y) or chains.may_be_brief(seen, hour, span, y, x))
+}
+
 // Collars that stay near each other for the chosen time are in one group, unless their two groups
-// stay apart, or hold a pair that overrules them before that time is up, or may have until a
-// silence.
+// stay apart, or may only be briefly linked, or hold a pair that overrules them before that time is
+// up, or may have until a silence.
 pub spec fn are_meetings_shown(
   seen: Sightings,
   span: Hours,
@@ -188,6 +222,7 @@ pub spec fn are_meetings_shown(
             or has_lost_witness(seen, earlier, a, b)
             or has_lost_witness(seen, earlier, b, a)
             or is_held_up(seen, span, earlier, now, a, b, hour)
+            or may_be_briefly_linked(seen, span, earlier, now, a, b)
             or any x in 0..now.size {
               any y in 0..now.size {
                 now[x] == now[a]
@@ -213,7 +248,8 @@ pub spec fn have_parted(seen: Sightings, earlier: [Groups], collar: Size, other:
 
 // Between two reports from beside a host, a collar is in the host's group, wherever that goes. The
 // exceptions are that it's with a companion who's shown apart from that group in the same time, or
-// that it was until a silence, or at a parting from the host, or that their groups stay apart.
+// that it was until a silence, or at a parting from the host, or that their groups stay apart or
+// may only be briefly linked.
 pub spec fn are_stays_shown(seen: Sightings, span: Hours, earlier: [Groups], now: Groups) -> Bool {
   hour = earlier.size
   every collar in 0..now.size {
@@ -224,6 +260,7 @@ pub spec fn are_stays_shown(seen: Sightings, span: Hours, earlier: [Groups], now
           or has_lost_witness(seen, earlier, collar, host)
           or have_parted(seen, earlier, collar, host)
           or is_held_up(seen, span, earlier, now, collar, host, gap.from)
+          or may_be_briefly_linked(seen, span, earlier, now, collar, host)
           or any x in 0..now.size {
             x != collar
               and now[x] == now[collar]

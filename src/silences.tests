@@ -193,6 +193,7 @@ test "no silence keeps two groups together after a brief link, whoever goes betw
   spacing: u8,
   pace: u8,
   start: u8,
+  is_silenced: Bool,
 ) {
   (apart, speed, from) = (1100 + Int(spacing) * 3, [0, 100, -300][pace % 3], 1 + Int(start % 100))
   var reports: Reports = Map()
@@ -206,9 +207,11 @@ test "no silence keeps two groups together after a brief link, whoever goes betw
       collar(1, hour => walker.meters(hour - from, apart).map(at_rest => hour * speed + at_rest))
   }
 
-  // A seldom-heard collar's side is only a guess until it next reports.
-  both_heard = max((from + 11).round_up(periods[0]), (from + 11).round_up(periods[1]))
-  shown = show(reports, silenced: ["0", "1", "2"])
+  // A seldom-heard collar's side is only a guess until it next reports. A gap that isn't silence
+  // has a straight line, which for a day can hold groups that the season's start has put together.
+  end = from + 11 + if is_silenced { 0 } else { 24 }
+  both_heard = max(end.round_up(periods[0]), end.round_up(periods[1]))
+  shown = if is_silenced { show(reports, silenced: ["0", "1", "2"]) } else { show(reports) }
   for hour in both_heard..=last_hour {
     expect shown.group("Home", hour) != shown.group("Away", hour)
   }

@@ -55,6 +55,24 @@ spec fn Step.is_held_up(self, sets: Partition, a: Size, b: Size, from: Size) -> 
   @has_holdouts(sets, a, b, from) or @has_holdouts(sets, b, a, from)
 }
 
+spec fn Step.is_side(self, sets: Partition, collar: Size, side: [Size]) -> Bool {
+  every other in side {
+    other < @before.size and sets.are_joined(other, collar) and @before[other] is not none
+  }
+}
+
+spec fn Step.may_be_briefly_linked(self, sets: Partition, a: Size, b: Size) -> Bool {
+  any x in 0..@before.size {
+    any y in 0..@before.size {
+      sets.are_joined(x, a)
+        and sets.are_joined(y, b)
+        and @is_heard(x)
+        and @is_heard(y)
+        and rules.is_doubtful_pair(@seen, @span, @earlier, x, y)
+    }
+  }
+}
+
 spec fn Step.unites(self, sets: Partition, a: Size, b: Size) -> Bool {
   every to in @hour..@seen.hours.size {
     if has_lasted(@seen, a, b, :together, @hour, to, @span) {
@@ -63,6 +81,7 @@ spec fn Step.unites(self, sets: Partition, a: Size, b: Size) -> Bool {
         or rules.has_lost_witness(@seen, @earlier, b, a)
         or @has_objectors(sets, a, b, @hour, to)
         or @is_held_up(sets, a, b, @hour)
+        or @may_be_briefly_linked(sets, a, b)
     }
   }
 }
@@ -92,6 +111,7 @@ spec fn Step.shows_stay(self, sets: Partition, collar: Size, host: Size) -> Bool
       or @has_absentee(sets, collar, host, gap.from, gap.to)
       or @has_objectors(sets, collar, host, gap.from, gap.to)
       or @is_held_up(sets, collar, host, gap.from)
+      or @may_be_briefly_linked(sets, collar, host)
   }
 }
 
@@ -187,6 +207,14 @@ proof fn splits_are_lasting(step: Step, sets: Partition, groups: Groups) {
 
 proof fn holdouts_are_in_groups(step: Step, sets: Partition, groups: Groups) {
   require step.shows(sets, groups)
+  claim every a in 0..groups.size {
+    every b in 0..groups.size {
+      if step.is_heard(a) and step.is_heard(b) and step.may_be_briefly_linked(sets, a, b) {
+        rules.may_be_briefly_linked(step.seen, step.span, step.earlier, groups, a, b)
+      }
+    }
+  }
+
   claim every a in 0..groups.size {
     every b in 0..groups.size {
       every from: Size {

@@ -1,0 +1,274 @@
+// An animal between two groups puts them in one cluster. That only reunites them if the chain lasts
+// for the chosen time, by the reports of the collars that link them.
+import ./crossings
+import ./geo { Point, are_near }
+import ./grouping { are_together }
+import ./outlook { Heard, Hours, Relation, covers, heard_after, is_seen, relation_at }
+import ./sightings { Sightings }
+
+// Two animals have kept their distance if it changes by less than this share of the chosen one.
+const least_move = 0.25
+
+// The hour at which a meeting would begin. `before` has the groups of the hour before.
+pub data Outset { seen: read Sightings, before: [Size?], hour: Size, span: Hours }
+  where before.size == seen.collar_count
+
+fn Outset.is_near(self, a: Size, b: Size, hour: Size) -> Bool {
+  are_near(@seen.positions[hour][a].point(), @seen.positions[hour][b].point(), @seen.near)
+}
+
+// Where a collar that's between reports is put: on its straight line, or as in one of those
+// reports.
+type Basis = line | latest_report | next_report
+
+// A report's place is moved as the anchor has moved since, because both groups may be migrating.
+fn Outset.place(self, collar: Size, anchor: Size, hour: Size, basis: Basis) -> Point? {
+  gap = @seen.gaps[hour][collar]
+  at = match basis {
+    :line => hour
+    :latest_report => Size(gap.from)
+    :next_report => gap.next_report(hour)
+  }
+
+  (then, now) = (try @seen.positions.get(at), @seen.positions[hour])
+  (try then[collar].point()).moved(try then[anchor].point(), try now[anchor].point())
+}
+
+// Returns whether a chain leads from the anchor to each collar.
+fn Outset.reach(self, anchor: Size, hour: Size, basis: Basis) -> List<Bool> {
+  var unreached = List<(Size, Point)>()
+  for collar in 0..@seen.collar_count {
+    if relation_at(@seen, collar, anchor, hour) == :together {
+      unreached.push((collar, @place(collar, anchor, hour, basis) else continue))
+    }
+  }
+
+  var is_reached = List.filled(@seen.collar_count, false), ends = List<Point>()
+  ends.push(@seen.positions[hour][anchor].point() else panic("the anchor is heard"))
+  while ends.pop() is some(end) {
+    for at in reverse 0..unreached.size {
+      if are_near(end, unreached[at].1, @seen.near) {
+        (collar, point) = unreached.swap_remove(at)
+        is_reached[collar] = true
+        ends.push(point)
+      }
+    }
+  }
+
+  is_reached
+}
+
+// Those that have been worked out, by their anchor, hour and basis.
+type Reaches = Map<(Size, Size, Basis), List<Bool>>
+
+fn Outset.reaches(self, x: Size, y: Size, hour: Size, basis: Basis, edit known: Reaches) -> Bool {
+  known.get_or_insert_by((x, hour, basis), () => @reach(x, hour, basis))[y]
+}
+
+spec fn has_no_estimate(seen: Sightings, hour: Int) -> Bool {
+  every sighting in seen.hours[hour] { sighting is not :estimated(_) }
+}
+
+// Whether reports bear out the chain between two collars that are in one cluster. If even straight
+// lines don't link them, a silent link is holding a group together, and that needs no reports.
+fn Outset.is_reported(
+  self,
+  x: Size,
+  y: Size,
+  hour: Size,
+  basis: Basis,
+  edit known: Reaches,
+) -> Bool {
+  claim if has_no_estimate(@seen, hour) { result }
+
+  @seen.hours[hour].all(sighting => sighting is not :estimated(_))
+    or @reaches(x, y, hour, basis, edit known)
+    or not @reaches(x, y, hour, :line, edit known)
+}
+
+// The two seem apart, but the more seldom heard doesn't next report from away from the other.
+fn Outset.only_seem_apart(self, x: Size, y: Size, hour: Size) -> Bool {
+  gaps = @seen.gaps[hour]
+  (seldom, other) = if gaps[x].hours() >= gaps[y].hours() { (x, y) } else { (y, x) }
+  next = gaps[seldom].next_report(hour)
+  next < @seen.hours.size and not outlook.is_reported_away(@seen, seldom, other, next, next)
+}
+
+// Returns the latest hour before `end` at which the two were in this relation.
+fn Outset.last_hour(self, a: Size, b: Size, relation: Relation, end: Size) -> Size? {
+  for hour in reverse 0..end {
+    if relation_at(@seen, a, b, hour) == relation { return hour }
+  }
+
+  none
+}
+
+// The two are linked for the chosen time, with no collar between reports at its start or its end.
+spec fn is_plain(seen: Sightings, from: Size, span: Hours, x: Size, y: Size) -> Bool {
+  from + span < seen.hours.size
+    and has_no_estimate(seen, from)
+    and has_no_estimate(seen, from + span)
+    and every hour in from..from + span + 1 { is_seen(seen, x, y, :together, hour) }
+}
+
+// At some hour from this one on, the two are only linked through others.
+spec fn are_chained_later(seen: Sightings, from: Size, x: Size, y: Size) -> Bool {
+  any hour in from..seen.hours.size {
+    is_seen(seen, x, y, :together, hour)
+      and not are_near(seen.positions[hour][x].point(), seen.positions[hour][y].point(), seen.near)
+  }
+}
+
+// Only such a pair can hold up a meeting.
+pub spec fn may_be_brief(seen: Sightings, hour: Size, span: Hours, x: Size, y: Size) -> Bool {
+  opaque
+  max(x, y) < seen.collar_count
+    and are_chained_later(seen, hour, x, y)
+    and not is_plain(seen, hour, span, x, y)
+}
+
+// Whether a chain that doesn't last links two animals, within the chosen time or just before one
+// that does. It doesn't count if they come near each other themselves, or if one falls silent
+// before it breaks, or if it may only seem to break because one's straight line is left behind.
+fn Outset.is_brief(self, x: Size, y: Size, edit known: Reaches) -> Bool {
+  require max(x, y) < @seen.collar_count, @hour < @seen.hours.size
+  claim if result { may_be_brief(@seen, @hour, @span, x, y) }
+
+  var heard_x: Heard? = none, heard_y: Heard? = none, has_broken = false
+
+  // These are for the latest chain.
+  var length: F64? = none, began = @hour, first_report: Size? = none
+  for hour in @hour..@seen.hours.size {
+    invariant if length is not none or has_broken { are_chained_later(@seen, @hour, x, y) }
+    invariant if is_plain(@seen, @hour, @span, x, y) {
+      hour <= @hour + @span
+        and began == @hour
+        and if hour == @hour { first_report is none } else { first_report == @hour }
+    }
+
+    relation = relation_at(@seen, x, y, hour) else return has_broken
+    links = @seen.links_between(x, y, hour) else panic("both are heard")
+    heard_x = heard_after(heard_x, @seen.is_telling(x, y, hour), hour)
+    heard_y = heard_after(heard_y, @seen.is_telling(y, x, hour), hour)
+    if relation is :apart {
+      has_drifted = length is some(then) and links >= then + least_move
+      if has_drifted and @only_seem_apart(x, y, hour) { return false }
+      (has_broken, began, first_report) = (length is not none, hour + 1, none)
+      if covers(heard_x, @span) and covers(heard_y, @span) { return has_broken }
+      continue
+    }
+
+    if @is_near(x, y, hour) { return false }
+    length = links
+    if first_report is some(first) {
+      if hour - first >= @span and @is_reported(x, y, hour, :next_report, edit known) {
+        return began > @hour
+          and @last_hour(x, y, :together, began) is some(linked)
+          and linked >= @hour - @span
+      }
+    } else if @is_reported(x, y, hour, :latest_report, edit known) {
+      first_report = hour
+    }
+  }
+
+  length is not none
+}
+
+// The collars of two sets that are meeting.
+pub data Sides { guests: List<Size>, hosts: List<Size> }
+
+// Each guest and host that only a brief chain links.
+pub type Pairs = Set<(Size, Size)>
+
+pub spec fn Outset.is_doubtful(self, sides: Sides, x: Size, y: Size) -> Bool {
+  sides.guests.has(x)
+    and sides.hosts.has(y)
+    and max(x, y) < @before.size
+    and not are_together(@before, x, y)
+    and (may_be_brief(@seen, @hour, @span, x, y) or may_be_brief(@seen, @hour, @span, y, x))
+}
+
+fn Outset.brief_pairs(self, sides: Sides) -> Pairs {
+  claim every pair in result { @is_doubtful(sides, pair.0, pair.1) }
+
+  var known: Reaches = Map(), found: Pairs = Set()
+  for x in sides.guests {
+    for y in sides.hosts {
+      invariant every pair in found { @is_doubtful(sides, pair.0, pair.1) }
+
+      if are_together(@before, x, y) { continue }
+
+      // Each anchor takes a search, so they come from the smaller side.
+      (anchor, other) = if sides.guests.size <= sides.hosts.size { (x, y) } else { (y, x) }
+      if @is_brief(anchor, other, edit known) { found.add((x, y)) }
+    }
+  }
+
+  found
+}
+
+// Whether two animals keep their distance, from an earlier hour until the chosen time after this.
+fn Outset.keep_distance(self, a: Size, b: Size, since: Size) -> Bool {
+  var least = F64.infinity(), most = 0.0
+  for hour in since..min(@hour + @span + 1, @seen.hours.size) {
+    links = @seen.links_between(a, b, hour) else continue
+    (least, most) = (min(least, links), max(most, links))
+    if most - least >= least_move { return false }
+  }
+
+  true
+}
+
+// The collar next reports while the guest and the host are in one cluster.
+fn Outset.reports_during(self, collar: Size, guest: Size, host: Size) -> Bool {
+  next = @seen.gaps[@hour][collar].next_report(@hour)
+  next < @seen.hours.size and relation_at(@seen, guest, host, next) == :together
+}
+
+fn Outset.left_behind(self, side: [Size], guest: Size, host: Size) -> List<Size> {
+  side.filter(collar => crossings.is_left_behind(@seen, collar, guest, host, @hour, @hour, @span))
+}
+
+// A meeting waits if only brief chains link the two that meet, or half of the pairs across their
+// sets, or a pair that keeps its distance throughout. Just any pair wouldn't do, since an animal
+// may be leaving, and at the edge of a large herd one is always in and out of it.
+fn Outset.holds_up(self, pairs: Pairs, sides: Sides, guest: Size, host: Size) -> Bool {
+  if pairs.has((guest, host)) { return true }
+
+  left = Set.of(@left_behind(sides.guests, guest, host) + @left_behind(sides.hosts, host, guest))
+  since = max((@last_hour(guest, host, :apart, @hour) else 0) - @span, 0)
+  var count = 0
+  for (x, y) in pairs {
+    // A seldom-heard pair may only have missed a real meeting, unless one is shown left behind.
+    is_sure = @seen.longer_gap(x, y, @hour) <= @span or left.has(x) or left.has(y)
+    if is_sure { count += 1 }
+    if (is_sure or [x, y].all(collar => @reports_during(collar, guest, host)))
+        and @keep_distance(x, y, since) {
+      return true
+    }
+  }
+
+  count * 2 >= sides.guests.size * sides.hosts.size
+}
+
+// What's been found in an hour, for each two sets that have been asked about.
+pub type Judged = Map<Sides, Pairs>
+
+pub spec fn Outset.has_found(self, judged: Judged) -> Bool {
+  every sides, pairs in judged {
+    every pair in pairs { @is_doubtful(sides, pair.0, pair.1) }
+  }
+}
+
+pub fn Outset.must_wait(self, sides: Sides, guest: Size, host: Size, edit judged: Judged) -> Bool {
+  proved require @has_found(judged)
+  claim @has_found(judged)
+  claim if result {
+    any x in sides.guests {
+      any y in sides.hosts { @is_doubtful(sides, x, y) }
+    }
+  }
+
+  pairs = judged.get_or_insert_by(sides, () => @brief_pairs(sides))
+  not pairs.is_empty() and @holds_up(pairs, sides, guest, host)
+}
