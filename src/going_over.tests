@@ -423,3 +423,20 @@ test "the limit on visitors covers two that keep together, and visit each group 
   reports["Host"] = collar(6, hour => if 95 <= hour <= 100 { far } else { 0 }, first: 1)
   expect hours_together(show(reports), "Home", "Away") == List.filled_by(14, since => 84 + since)
 }
+
+test "a migrating group hasn't gone ahead of animals that left it backward, and so seem to stand still" {
+  var reports: Reports = Map()
+  for (name, from, until) in [
+    ("Home", 0, -1),
+    ("Away", 0, last_hour),
+    ("Goes", 75, last_hour),
+    ("Caller1", 98, 101),
+    ("Caller2", 101, 101),
+  ] {
+    reports[name] = collar(1, hour => hour * -300 + if from <= hour <= until { 1100 } else { 0 })
+  }
+
+  reports["Back"] =
+    collar(1, hour => hour * -300 + if hour < 98 or 100 <= hour < 102 { 1100 } else { 0 })
+  expect hours_together(show(reports), "Home", "Away") == []
+}
