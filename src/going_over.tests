@@ -424,19 +424,29 @@ test "the limit on visitors covers two that keep together, and visit each group 
   expect hours_together(show(reports), "Home", "Away") == List.filled_by(14, since => 84 + since)
 }
 
-test "a migrating group hasn't gone ahead of animals that left it backward, and so seem to stand still" {
+// Two groups migrate at this pace. Caller1 is with Away for the `hours` up to 5 May at 05:00, and
+// Caller2 for the last of them. Back then goes home with them.
+fn callers_on_the_move(pace: Int, apart: Int, hours: Int) -> Shown {
+  end = may(5, 5)
   var reports: Reports = Map()
   for (name, from, until) in [
     ("Home", 0, -1),
     ("Away", 0, last_hour),
-    ("Goes", 75, last_hour),
-    ("Caller1", 98, 101),
-    ("Caller2", 101, 101),
+    ("Caller1", end + 1 - hours, end),
+    ("Caller2", end, end),
+    ("Back", 0, end),
   ] {
-    reports[name] = collar(1, hour => hour * -300 + if from <= hour <= until { 1100 } else { 0 })
+    reports[name] = collar(1, hour => hour * pace + if from <= hour <= until { apart } else { 0 })
   }
 
-  reports["Back"] =
-    collar(1, hour => hour * -300 + if hour < 98 or 100 <= hour < 102 { 1100 } else { 0 })
-  expect hours_together(show(reports), "Home", "Away") == []
+  show(reports)
+}
+
+test "a migrating group hasn't gone ahead of animals that left it backward, and so seem to stand still" {
+  expect hours_together(callers_on_the_move(-300, 1100, 4), "Home", "Away") == []
+}
+
+test "nor has it at any pace, however close the other group is and however long they're with that" {
+  (pace, apart, hours) = (each(-450, -300, -170, -100, 0, 300), each(1100, 1900), each(2..12))
+  expect hours_together(callers_on_the_move(pace, apart, hours), "Home", "Away") == []
 }
