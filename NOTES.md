@@ -37,7 +37,7 @@
 - One collar is heard more often than another, at some hour, if the gap between its reports there is shorter.
 - A meeting isn't shown while a pair in the two groups that's heard more often is still apart, or reports apart again before the meeting has lasted.
 - A meeting isn't shown while an animal in one of the two groups reports from elsewhere during it, and stays apart from an animal in the other for the chosen time. Its latest report counts too, if it's heard at least once in the chosen time. So a whole group that trickles over has its reunion once its last animal is within the chosen time of arriving.
-- An animal that has plainly gone ahead of its group doesn't hold up a meeting. It has walked off from the largest part, which has stayed within the chosen distance of where it was, and no companion is about to leave it. Nor is a collar that's heard again kept from its old companions in that way.
+- An animal that has plainly gone ahead of its group doesn't hold up a meeting. It has walked off from the largest part, which has stayed within the chosen distance of where it was and moved less than half as far, and no companion is about to leave it. Nor is a collar that's heard again kept from its old companions in that way.
 - Two reports in a row beside only the straight line of a collar that's heard no more often, and reports there just once, count as one, unless that animal has barely moved.
 - Collars that are each among the same better heard animals, at different hours, are one herd.
 - A collar whose reports fit two groups is with just one: the one that it's in, or either if it's alone. Its reports don't bring along a companion that reports from elsewhere.

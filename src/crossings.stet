@@ -1,7 +1,6 @@
 // Animals that follow each other closely can't be parted, so a group can be in two places for a
 // while. Those that have reached another group mustn't unite it with those that they've left.
 import ./gaps { Gap }
-import ./geo { are_near }
 import ./grouping { Groups, are_together }
 import ./outlook { Hours, is_seen, relation_at, reports_away }
 import ./sightings { Sightings }
@@ -78,19 +77,26 @@ pub fn is_left_behind(
     and outlook.is_reported_away(seen, collar, host, next, next)
 }
 
-fn has_moved(seen: Sightings, collar: Size, from: Size, to: Size) -> Bool {
-  not are_near(seen.positions[from][collar].point(), seen.positions[to][collar].point(), seen.near)
+// Returns none if the collar is silent at either hour.
+fn squared_move(seen: Sightings, collar: Size, from: Size, to: Size) -> Int? {
+  (try seen.positions[from][collar].point()).squared_distance(
+    try seen.positions[to][collar].point()
+  )
 }
 
 // Since the two were last near each other, the collar has moved, and the other has stayed put. That
 // goes by the other's reports, since a straight line can hardly move for hours on its way
-// elsewhere.
+// elsewhere. In a slow migration both move, so the collar has to have gone over twice as far.
 fn has_walked_off(seen: Sightings, collar: Size, other: Size, hour: Size) -> Bool {
   next = min(seen.gaps[hour][other].next_report(hour), seen.hours.size - 1)
+  var farthest = 0
   for past in reverse 0..hour {
-    if has_moved(seen, other, seen.gaps[past][other].from, next) { break }
+    farthest =
+      max(farthest, squared_move(seen, other, seen.gaps[past][other].from, next) else break)
+    if farthest > seen.near * seen.near { break }
     if relation_at(seen, collar, other, past) == :together {
-      return has_moved(seen, collar, past, hour)
+      moved = squared_move(seen, collar, past, hour) else panic("it's heard at both")
+      return moved > max(seen.near * seen.near, farthest * 4)
     }
   }
 

@@ -446,7 +446,7 @@ test "a migrating group hasn't gone ahead of animals that left it backward, and 
   expect hours_together(callers_on_the_move(-300, 1100, 4), "Home", "Away") == []
 }
 
-test "nor has it at any pace, however close the other group is and however long they're with that" {
+test "nor has it at other paces, however close the other group is and however long they're with that" {
   (pace, apart, hours) = (each(-450, -300, -170, -100, 0, 300), each(1100, 1900), each(2..12))
   expect hours_together(callers_on_the_move(pace, apart, hours), "Home", "Away") == []
 }
