@@ -1,11 +1,8 @@
 # Notes
 
 ## Open questions
-- A group can meet another while some of its own animals are elsewhere, still listed with it because others are following them. Rules 4 and 10 then clash, since it looks just like animals going over and leaving the rest behind. Rule 10 wins, and the reunion waits until those animals are parted, unless they've plainly gone ahead (see below). So it can be late in a herd that's on the move. If such a herd has only seldom-heard collars, on different schedules, they can also seem to be left behind, and a real reunion can be missed. Is that the right side to err on?
 - If one whole group comes within the chosen distance of another for a few hours, and leaves an animal with it, both are shown reuniting for those hours. No chain is needed there, so rule 4 still wins over rule 9. It looks just like a real reunion that most of one group soon leaves. Should that animal wait too, as one in a chain does?
 - A collar in a gap of up to 24 hours counts as seldom heard, and its straight line is left behind when its herd wanders. That can show a false parting, against rule 3, if all the collars around it have gaps at different hours, or if it's a link in a thin line whose neighbors aren't heard every hour either. Asking more of a parting while collars are between reports removed most of the second kind in made-up herds, but lost some real partings altogether, against rule 4. Which is worse?
-- Groups that migrate side by side can stay one if their collars only report daily, at different hours, since each may have been where the other was. Two that were 5 km apart for a week, at 14 km a day, were never parted. Should many such reports in a row show a separation?
-- A silent link is forgotten after one hour in which it doesn't hold its group together. So one wild report can part that group. Should it be remembered for the chosen time?
 
 ## Rules that must always hold
 1. At any moment, each collar is in exactly one group, alone or listed as silent.
@@ -17,7 +14,7 @@
 7. I'm shown a reunion only when animals from its sides really came together.
 8. An animal whose reports keep coming from among a group is shown in that group, however seldom it reports and wherever the group goes in between.
 9. Two groups that meet, or that a chain links, for less than the chosen time are still shown as two. Rules 4 and 8 give way for an animal in such a chain, which is listed with its old group until it's clear of it, and has its own parting and reunion then.
-10. Two groups whose own reports show them staying apart are never shown reuniting, however many animals go over between them. Rules 4 and 8 give way for animals that follow each other too closely to be parted, which change groups together when the last one leaves.
+10. Two groups whose own reports show them staying apart are never shown reuniting, however many animals go over between them. Rules 4 and 8 give way for animals that follow each other too closely to be parted, which change groups together when the last one leaves. Wherever this rule and rule 4 clash, this one wins.
 
 ## Other rules
 - The input is CSV, with a collar, a time, a latitude and a longitude on each row.
@@ -34,9 +31,11 @@
 - A chain that doesn't last holds up a meeting if it's all that links the two that meet, or half of the pairs across their groups, or a pair whose distance changes by less than a quarter of the chosen one. So an animal that's leaving, or in and out of a herd's edge, doesn't. Nor does one that falls silent before the chain breaks, or a seldom-heard one that may only have missed the meeting.
 - A meeting isn't broken by where animals wander between two of a collar's reports from beside them, if they're heard at least as often. Nor is it broken by a report from where the other animal was last heard or is next heard, if that may have been there too, and the two are together again within the chosen time.
 - A report doesn't show a separation if the other animal, being between two reports, may have been there too.
+- That holds however many such reports come in a row. So groups that migrate side by side, with only daily collars that report at different hours, may not be parted.
 - One collar is heard more often than another, at some hour, if the gap between its reports there is shorter.
 - A meeting isn't shown while a pair in the two groups that's heard more often is still apart, or reports apart again before the meeting has lasted.
 - A meeting isn't shown while an animal in one of the two groups reports from elsewhere during it, and stays apart from an animal in the other for the chosen time. Its latest report counts too, if it's heard at least once in the chosen time. So a whole group that trickles over has its reunion once its last animal is within the chosen time of arriving.
+- A group's reunion waits while some of its own animals are elsewhere and still listed with it, since that looks just like animals going over and leaving the rest behind. Seldom-heard collars on different schedules can seem to be elsewhere too. So a real reunion can be days late, or missed.
 - An animal that has plainly gone ahead of its group doesn't hold up a meeting. It has walked off from the largest part, which has stayed within the chosen distance of where it was and moved less than half as far, and no companion is about to leave it. Nor is a collar that's heard again kept from its old companions in that way.
 - Two reports in a row beside only the straight line of a collar that's heard no more often, and reports there just once, count as one, unless that animal has barely moved.
 - Collars that are each among the same better heard animals, at different hours, are one herd.
@@ -47,6 +46,7 @@
 - If an animal that's heard more often was near a collar at both ends of a gap, the collar's straight line only links that animal to those that its reports did. The collar is still near any animal that's with that one, or is taken to be.
 - A seldom-heard collar that may be the link in a chain holds it through a wild report, unless the two parts move farther apart by the chosen distance, for the chosen time.
 - If a collar falls silent while it links two parts of a group, they stay one group until they move away from where it should be.
+- A silent link is forgotten after one hour in which it doesn't hold its group together. So one wild report can end it, and part that group.
 - A silent collar never brings animals together. It only holds parts that have been together for the chosen time, or ever since they were first heard or heard again, and doesn't reach anyone else who comes to where it should be. If an animal has gone from one part to another since shortly before the silence, and some there have been apart, it holds nothing, so they can be shown parting.
 - A collar that's heard again goes with the animals that it's near, or meets within the chosen time. Meeting them later doesn't count, and nor does an animal that comes over from a group which stays away. Otherwise it's alone. Neither is a reunion or a parting.
 - Collars that are first heard, or heard again, at the same hour aren't put together if any two of them stay apart for the chosen time. So an animal that's about to go over starts with the group that it's near.

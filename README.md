@@ -52,6 +52,10 @@ A visitor can make two groups seem reunited if none of its companions reports du
 
 **Animals that follow each other closely change groups together,** since two that are together again within the chosen time are never parted. Their parting is dated from when the last one leaves, and their reunion no earlier. Until then the first ones are listed with their old group, even if they've arrived. They make no reunion between the two groups while reports show those staying apart for the chosen time, which they can't if one group's collars all fall silent first. Another reunion of either group may have to wait for the last one too.
 
+**A real reunion can be days late, or missed,** because groups whose reports show them staying apart are never shown reuniting. It waits while some of a group's own animals are elsewhere, or seem to be. That's likeliest in a herd on the move whose collars are all seldom heard, on different schedules.
+
+A collar that falls silent while it links two parts of a group goes on holding them together. But one wild report from an animal beside it can end that, and the group is then shown parting.
+
 An animal that keeps going back and forth within the chosen time hides two groups' parting until it stops. A shorter time (`t`) can show them apart.
 
 | Key | What it does |
