@@ -28,7 +28,7 @@
 - A separation or a meeting is dated from its first hour, but is measured between reports. Each collar of a pair has to report twice in it, the chosen time apart, with no silence. So one that begins just before the end of the data isn't shown yet.
 - For a meeting, two reports in a row from just one collar are enough, if they're beside the same animals, the chosen time apart, with no silence. It's dated from when the collar's straight line reaches them, so no later than the first report.
 - A chain only reunites two groups if it's unbroken for the chosen time, measured between reports from the collars that link them. Those may take turns. One report, or a straight line between reports, isn't enough. It's dated from when the chain first links them, even by a straight line. This doesn't apply to a chain that holds a group together, or places a collar that's first heard or heard again.
-- A chain that doesn't last holds up a meeting if it's all that links the two that meet, or half of the pairs across their groups, or a pair whose distance changes by less than a quarter of the chosen one. So an animal that's leaving, or in and out of a herd's edge, doesn't. Nor does one that falls silent before the chain breaks, or a seldom-heard one that may only have missed the meeting.
+- A chain that doesn't last holds up a meeting if it's all that links the two that meet, or half of the pairs across their groups or across a sample of ten collars from each, or a pair whose distance changes by less than a quarter of the chosen one. So an animal that's leaving, or in and out of a herd's edge, doesn't. Nor does one that falls silent before the chain breaks, or a seldom-heard one that may only have missed the meeting.
 - A meeting isn't broken by where animals wander between two of a collar's reports from beside them, if they're heard at least as often. Nor is it broken by a report from where the other animal was last heard or is next heard, if that may have been there too, and the two are together again within the chosen time.
 - A report doesn't show a separation if the other animal, being between two reports, may have been there too.
 - That holds however many such reports come in a row. So groups that migrate side by side, with only daily collars that report at different hours, may not be parted.

@@ -2,12 +2,14 @@
 // for the chosen time, by the reports of the collars that link them.
 import ./crossings
 import ./geo { Point, are_near }
-import ./grouping { are_together }
-import ./outlook { Heard, Hours, Relation, covers, heard_after, is_seen, relation_at }
+import ./outlook { Heard, Hours, covers, heard_after, is_seen, relation_at }
 import ./sightings { Sightings }
 
 // Two animals have kept their distance if it changes by less than this share of the chosen one.
 const least_move = 0.25
+
+// Judging every pair in two large sets is slow, so this many collars from each are judged first.
+const sample_size = 10
 
 // The hour at which a meeting would begin. `before` has the groups of the hour before.
 pub data Outset { seen: read Sightings, before: [Size?], hour: Size, span: Hours }
@@ -83,7 +85,7 @@ fn Outset.is_reported(
 
   @seen.hours[hour].all(sighting => sighting is not :estimated(_))
     or @reaches(x, y, hour, basis, edit known)
-    or not @reaches(x, y, hour, :line, edit known)
+    or (@seen.hours[hour].has(:silent) and not @reaches(x, y, hour, :line, edit known))
 }
 
 // The two seem apart, but the more seldom heard doesn't next report from away from the other.
@@ -94,13 +96,13 @@ fn Outset.only_seem_apart(self, x: Size, y: Size, hour: Size) -> Bool {
   next < @seen.hours.size and not outlook.is_reported_away(@seen, seldom, other, next, next)
 }
 
-// Returns the latest hour before `end` at which the two were in this relation.
-fn Outset.last_hour(self, a: Size, b: Size, relation: Relation, end: Size) -> Size? {
-  for hour in reverse 0..end {
-    if relation_at(@seen, a, b, hour) == relation { return hour }
+// Whether the two were in one cluster before `end`, since the chosen time before this hour.
+fn Outset.were_lately_linked(self, x: Size, y: Size, end: Size) -> Bool {
+  for hour in max(@hour - @span, 0)..end {
+    if relation_at(@seen, x, y, hour) == :together { return true }
   }
 
-  none
+  false
 }
 
 // The two are linked for the chosen time, with no collar between reports at its start or its end.
@@ -162,9 +164,7 @@ fn Outset.is_brief(self, x: Size, y: Size, edit known: Reaches) -> Bool {
     length = links
     if first_report is some(first) {
       if hour - first >= @span and @is_reported(x, y, hour, :next_report, edit known) {
-        return began > @hour
-          and @last_hour(x, y, :together, began) is some(linked)
-          and linked >= @hour - @span
+        return began > @hour and @were_lately_linked(x, y, began)
       }
     } else if @is_reported(x, y, hour, :latest_report, edit known) {
       first_report = hour
@@ -177,40 +177,64 @@ fn Outset.is_brief(self, x: Size, y: Size, edit known: Reaches) -> Bool {
 // The collars of two sets that are meeting.
 pub data Sides { guests: List<Size>, hosts: List<Size> }
 
+// Returns up to `sample_size` of the collars, evenly spaced.
+fn sample_of(side: [Size]) -> List<Size> {
+  claim every collar in result { side.has(collar) }
+
+  count = min(side.size, sample_size)
+  List.filled_by(count, at => side[at * side.size / count])
+}
+
 // Each guest and host that only a brief chain links.
 pub type Pairs = Set<(Size, Size)>
 
-pub spec fn Outset.is_doubtful(self, sides: Sides, x: Size, y: Size) -> Bool {
-  sides.guests.has(x)
-    and sides.hosts.has(y)
-    and max(x, y) < @before.size
-    and not are_together(@before, x, y)
+pub spec fn Outset.is_doubtful(self, x: Size, y: Size) -> Bool {
+  max(x, y) < @before.size
+    and @before[x] is some(here)
+    and @before[y] is some(there)
+    and here != there
     and (may_be_brief(@seen, @hour, @span, x, y) or may_be_brief(@seen, @hour, @span, y, x))
 }
 
+// Only animals from different groups count.
+fn Outset.is_brief_pair(self, sides: Sides, x: Size, y: Size, edit known: Reaches) -> Bool {
+  claim if result { @is_doubtful(x, y) }
+
+  if @before[x] is none or @before[y] is none or @before[x] == @before[y] { return false }
+
+  // Each anchor takes a search, so they come from the smaller side.
+  (anchor, other) = if sides.guests.size <= sides.hosts.size { (x, y) } else { (y, x) }
+  @is_brief(anchor, other, edit known)
+}
+
+spec fn Outset.are_doubtful(self, sides: Sides, pairs: Pairs) -> Bool {
+  every pair in pairs {
+    sides.guests.has(pair.0) and sides.hosts.has(pair.1) and @is_doubtful(pair.0, pair.1)
+  }
+}
+
 fn Outset.brief_pairs(self, sides: Sides) -> Pairs {
-  claim every pair in result { @is_doubtful(sides, pair.0, pair.1) }
+  claim @are_doubtful(sides, result)
 
   var known: Reaches = Map(), found: Pairs = Set()
   for x in sides.guests {
     for y in sides.hosts {
-      invariant every pair in found { @is_doubtful(sides, pair.0, pair.1) }
+      invariant @are_doubtful(sides, found)
 
-      if are_together(@before, x, y) { continue }
-
-      // Each anchor takes a search, so they come from the smaller side.
-      (anchor, other) = if sides.guests.size <= sides.hosts.size { (x, y) } else { (y, x) }
-      if @is_brief(anchor, other, edit known) { found.add((x, y)) }
+      if @is_brief_pair(sides, x, y, edit known) { found.add((x, y)) }
     }
   }
 
   found
 }
 
-// Whether two animals keep their distance, from an earlier hour until the chosen time after this.
-fn Outset.keep_distance(self, a: Size, b: Size, since: Size) -> Bool {
-  var least = F64.infinity(), most = 0.0
-  for hour in since..min(@hour + @span + 1, @seen.hours.size) {
+// Whether two animals keep their distance, from when they were last apart for the chosen time until
+// that long after this hour.
+fn Outset.keep_distance(self, a: Size, b: Size) -> Bool {
+  var least = F64.infinity(), most = 0.0, last_linked = @hour
+  for hour in reverse 0..min(@hour + @span + 1, @seen.hours.size) {
+    if last_linked - hour > @span { break }
+    if relation_at(@seen, a, b, hour) == :together { last_linked = min(last_linked, hour) }
     links = @seen.links_between(a, b, hour) else continue
     (least, most) = (min(least, links), max(most, links))
     if most - least >= least_move { return false }
@@ -218,6 +242,8 @@ fn Outset.keep_distance(self, a: Size, b: Size, since: Size) -> Bool {
 
   true
 }
+
+fn Outset.are_often_heard(self, x: Size, y: Size) -> Bool { @seen.longer_gap(x, y, @hour) <= @span }
 
 // The collar next reports while the guest and the host are in one cluster.
 fn Outset.reports_during(self, collar: Size, guest: Size, host: Size) -> Bool {
@@ -229,46 +255,83 @@ fn Outset.left_behind(self, side: [Size], guest: Size, host: Size) -> List<Size>
   side.filter(collar => crossings.is_left_behind(@seen, collar, guest, host, @hour, @hour, @span))
 }
 
-// A meeting waits if only brief chains link the two that meet, or half of the pairs across their
-// sets, or a pair that keeps its distance throughout. Just any pair wouldn't do, since an animal
-// may be leaving, and at the edge of a large herd one is always in and out of it.
-fn Outset.holds_up(self, pairs: Pairs, sides: Sides, guest: Size, host: Size) -> Bool {
-  if pairs.has((guest, host)) { return true }
+// Returns one of the pairs, if it keeps its distance throughout, or they're half of all across the
+// two sets. Just any pair wouldn't do, since an animal may be leaving, and at the edge of a large
+// herd one is always in and out of it.
+fn Outset.bystanders_among(
+  self,
+  pairs: Pairs,
+  sides: Sides,
+  guest: Size,
+  host: Size,
+) -> (Size, Size)? {
+  claim if result is some(pair) { pairs.has(pair) }
 
+  if pairs.is_empty() { return none }
   left = Set.of(@left_behind(sides.guests, guest, host) + @left_behind(sides.hosts, host, guest))
-  since = max((@last_hour(guest, host, :apart, @hour) else 0) - @span, 0)
   var count = 0
   for (x, y) in pairs {
     // A seldom-heard pair may only have missed a real meeting, unless one is shown left behind.
-    is_sure = @seen.longer_gap(x, y, @hour) <= @span or left.has(x) or left.has(y)
-    if is_sure { count += 1 }
-    if (is_sure or [x, y].all(collar => @reports_during(collar, guest, host)))
-        and @keep_distance(x, y, since) {
-      return true
+    if @are_often_heard(x, y) or left.has(x) or left.has(y) {
+      count += 1
+    } else if not [x, y].all(collar => @reports_during(collar, guest, host)) {
+      continue
+    }
+
+    if count * 2 >= sides.guests.size * sides.hosts.size or @keep_distance(x, y) { return (x, y) }
+  }
+
+  none
+}
+
+// What's been found in an hour. Bystanders hold up every meeting of their two sets.
+pub data Judged { bystanders: List<(Size, Size)> = [], pairs: Map<Sides, Pairs> = Map() }
+
+fn Judged.has_pair(self, sides: Sides, x: Size, y: Size) -> Bool {
+  @pairs.get(sides) is some(pairs) and pairs.has((x, y))
+}
+
+pub spec fn Outset.has_found(self, judged: Judged) -> Bool {
+  (every pair in judged.bystanders { @is_doubtful(pair.0, pair.1) })
+    and every sides, pairs in judged.pairs { @are_doubtful(sides, pairs) }
+}
+
+// Returns whether there are any, and notes them.
+fn Outset.find_bystanders(
+  self,
+  sides: Sides,
+  guest: Size,
+  host: Size,
+  edit judged: Judged,
+) -> Bool {
+  proved require @has_found(judged)
+  claim @has_found(judged)
+  claim if result {
+    any x in sides.guests {
+      any y in sides.hosts { @is_doubtful(x, y) }
     }
   }
 
-  count * 2 >= sides.guests.size * sides.hosts.size
+  pairs = judged.pairs.get_or_insert_by(sides, () => @brief_pairs(sides))
+  (x, y) = @bystanders_among(pairs, sides, guest, host) else return false
+  judged.bystanders.extend([(x, y), (y, x)])
+  true
 }
 
-// What's been found in an hour, for each two sets that have been asked about.
-pub type Judged = Map<Sides, Pairs>
-
-pub spec fn Outset.has_found(self, judged: Judged) -> Bool {
-  every sides, pairs in judged {
-    every pair in pairs { @is_doubtful(sides, pair.0, pair.1) }
-  }
-}
-
+// A meeting waits if only brief chains link the two that meet, or its two sets have bystanders.
 pub fn Outset.must_wait(self, sides: Sides, guest: Size, host: Size, edit judged: Judged) -> Bool {
   proved require @has_found(judged)
   claim @has_found(judged)
   claim if result {
     any x in sides.guests {
-      any y in sides.hosts { @is_doubtful(sides, x, y) }
+      any y in sides.hosts { @is_doubtful(x, y) }
     }
   }
 
-  pairs = judged.get_or_insert_by(sides, () => @brief_pairs(sides))
-  not pairs.is_empty() and @holds_up(pairs, sides, guest, host)
+  if judged.has_pair(sides, guest, host) { return true }
+
+  sample = Sides { guests: sample_of(sides.guests), hosts: sample_of(sides.hosts) }
+  @find_bystanders(sample, guest, host, edit judged)
+    or @find_bystanders(sides, guest, host, edit judged)
+    or judged.has_pair(sides, guest, host)
 }

@@ -445,6 +445,15 @@ fn Step.side_of(self, sets: Partition, collar: Size) -> List<Size> {
     .filter(other => sets.are_joined(other, collar) and @before[other] is not none)
 }
 
+// A pair that holds up every meeting of these two sets has been found already.
+inline fn Step.has_bystanders(self, sets: Partition, a: Size, b: Size, judged: Judged) -> Bool {
+  require sets.labels.size == @before.size, a < @before.size, b < @before.size
+  proved require @outset().has_found(judged)
+  claim if result { @may_be_briefly_linked(sets, a, b) }
+
+  judged.bystanders.any(((x, y)) => sets.are_joined(x, a) and sets.are_joined(y, b))
+}
+
 fn Step.waits_for_chain(
   self,
   sets: Partition,
@@ -503,7 +512,7 @@ fn Step.must_meeting_wait(
 
   // Chains are the slowest to judge at first, and the quickest after that.
   sides = Sides { guests: @side_of(sets, a), hosts: @side_of(sets, b) }
-  if judged.has(sides) and @waits_for_chain(sets, sides, a, b, edit judged) { return true }
+  if judged.pairs.has(sides) and @waits_for_chain(sets, sides, a, b, edit judged) { return true }
 
   found = @find_overruling(sets, a, b, from, to)
     else @find_holdouts(sets, a, b, from)
@@ -539,7 +548,7 @@ fn Step.join_lasting_meetings(self, edit sets: Partition) {
     every b in 0..a { @unites(sets, a, b) }
   }
 
-  var objectors = List<Objectors>(), judged: Judged = Map()
+  var objectors = List<Objectors>(), judged = Judged {}
   for a in 0..@before.size {
     for b in 0..a {
       invariant grew(old sets, sets) and every x in 0..a {
@@ -550,6 +559,7 @@ fn Step.join_lasting_meetings(self, edit sets: Partition) {
       invariant @outset().has_found(judged)
 
       if not sets.are_joined(a, b)
+          and not @has_bystanders(sets, a, b, judged)
           and outlook.known_together_by(@seen, a, b, @hour, @span) is some(known)
           and not @has_lost_witness(a, b)
           and not @has_lost_witness(b, a)
@@ -618,7 +628,7 @@ fn Step.join_stays(self, edit sets: Partition) {
     every host in 0..@before.size { @shows_stay(sets, collar, host) }
   }
 
-  var objectors = List<Objectors>(), judged: Judged = Map(), absentee: Size? = none
+  var objectors = List<Objectors>(), judged = Judged {}, absentee: Size? = none
   for collar in 0..@before.size {
     // A collar that's heard every hour has no straight line to be left behind on.
     if @gap(collar) == 1 { continue }
@@ -631,6 +641,7 @@ fn Step.join_stays(self, edit sets: Partition) {
       invariant @outset().has_found(judged)
 
       if not sets.are_joined(collar, host)
+          and not @has_bystanders(sets, collar, host, judged)
           and @unopposed_stay(sets, collar, host, edit absentee) is some(stay)
           and not @must_meeting_wait(
             sets,

@@ -66,6 +66,23 @@ fn silent_link_positions() -> Text {
   text
 }
 
+// Two groups rest 1.1 km apart. Every fourth day, a daily collar reports from between them.
+fn close_positions() -> Text {
+  var text = "collar,time,latitude,longitude\n"
+  for hour in 0..183 * 24 {
+    when = time.format(Moment.from_seconds(1_775_001_600 + hour * 3600))
+    for collar in 0..199 {
+      text.add("C{collar},{when},{if collar % 2 == 0 { 69.0 } else { 69.01 }},23\n")
+    }
+
+    if hour % 24 == 0 {
+      text.add("Daily,{when},{if hour % 96 == 72 { 69.005 } else { 69.0 }},23\n")
+    }
+  }
+
+  text
+}
+
 // Opens the positions, and types each step's keys, which have to bring up its text.
 fn play(positions: Str, steps: [(Str, Str)]) {
   program = settings.program("PROGRAM") else panic("PROGRAM isn't set")
@@ -104,6 +121,7 @@ fn main() {
   ])
 
   play(silent_link_positions(), [("n", "no later parting or reunion")])
+  play(close_positions(), [("n", "no later parting or reunion")])
   for period in [1, 4, 24] {
     play(meeting_positions(period), [
       ("TTTTTT", "lasting 14 days"),
