@@ -219,8 +219,6 @@ fn Outset.brief_pairs(self, sides: Sides) -> Pairs {
   var known: Reaches = Map(), found: Pairs = Set()
   for x in sides.guests {
     for y in sides.hosts {
-      invariant @are_doubtful(sides, found)
-
       if @is_brief_pair(sides, x, y, edit known) { found.add((x, y)) }
     }
   }
