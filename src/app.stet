@@ -3,7 +3,7 @@ import text_search
 import zone { Zone }
 import ./bands { Band }
 import ./braid { Braid }
-import ./changes { Change }
+import ./events { Event }
 import ./land { Land }
 import ./outlook { Hours }
 import ./season { Season }
@@ -20,7 +20,7 @@ pub type App {
   pub readonly braid: Frozen<Braid>,
   pub timeline: Timeline,
   pub followed: Size? = none,  // A collar.
-  last_jump: Size? = none,     // Says which change is shown, when several share an hour.
+  last_jump: Size? = none,     // Says which event is shown, when several share an hour.
 }
   // What's drawn is always for this season, at the distance and the time that the header gives.
   claim @braid
@@ -68,37 +68,37 @@ pub fn App.band_of(self, collar: Size, hour: Size) -> read Band {
 }
 
 // While an animal is followed, jumps go only to what it was part of.
-pub fn App.is_stop(self, change: Change) -> Bool {
-  if @followed is some(collar) { change.involves(collar) } else { true }
+pub fn App.is_stop(self, event: Event) -> Bool {
+  if @followed is some(collar) { event.involves(collar) } else { true }
 }
 
-// Returns the place in `braid.changes` of the parting or reunion at the cursor.
-pub fn App.change_index(self) -> Size? {
-  if @last_jump is some(index) and @braid.changes[index].hour == @hour() { return index }
-  @braid.changes.find_where(change => change.hour == @hour() and @is_stop(change))
-    else @braid.changes.find_where(change => change.hour == @hour())
+// Returns the place in `braid.events` of the one at the cursor.
+pub fn App.event_index(self) -> Size? {
+  if @last_jump is some(index) and @braid.events[index].hour() == @hour() { return index }
+  @braid.events.find_where(event => event.hour() == @hour() and @is_stop(event))
+    else @braid.events.find_where(event => event.hour() == @hour())
 }
 
-pub fn App.change(self) -> Change? { @braid.changes[try @change_index()] }
+pub fn App.event(self) -> Event? { @braid.events[try @event_index()] }
 
 pub type Direction = earlier | later
 
-// The change at `index` is a stop, and lies that way from the one at the cursor, or from the
+// The event at `index` is a stop, and lies that way from the one at the cursor, or from the
 // cursor.
 spec fn App.is_ahead(self, index: Int, direction: Direction) -> Bool {
-  change = @braid.changes[index]
-  distance = if @change_index() is some(current) { index - current } else { change.hour - @hour() }
-  @is_stop(change) and if direction is :later { distance > 0 } else { distance < 0 }
+  event = @braid.events[index]
+  distance = if @event_index() is some(current) { index - current } else { event.hour() - @hour() }
+  @is_stop(event) and if direction is :later { distance > 0 } else { distance < 0 }
 }
 
-// Goes to the next parting or reunion that way. Returns false if there isn't one.
+// Goes to the next parting, reunion or turn-up that way. Returns false if there isn't one.
 pub fn App.jump(edit self, direction: Direction) -> Bool {
-  spec count = (old @braid).changes.size
+  spec count = (old @braid).events.size
   claim result == any index in 0..count { (old self).is_ahead(index, direction) }
 
   // No stop is passed over, even within an hour.
   claim if result {
-    @change_index() is some(target)
+    @event_index() is some(target)
       and target < count
       and (old self).is_ahead(target, direction)
       and every index in 0..count {
@@ -108,27 +108,27 @@ pub fn App.jump(edit self, direction: Direction) -> Bool {
       }
   }
 
-  current = @change_index()
-  split = current else @braid.changes.partition_point(change => change.hour < @hour())
+  current = @event_index()
+  split = current else @braid.events.partition_point(event => event.hour() < @hour())
   stops = List
-    .filled_by(@braid.changes.size, index => index)
-    .filter(index => index != current and @is_stop(@braid.changes[index]))
+    .filled_by(@braid.events.size, index => index)
+    .filter(index => index != current and @is_stop(@braid.events[index]))
   found = match direction {
     :earlier => stops.last_where(index => index < split)
     :later => stops.first_where(index => index >= split)
   }
 
   target = found else return false
-  @timeline.center_on(@braid.changes[target].hour)
+  @timeline.center_on(@braid.events[target].hour())
   @last_jump = target
   true
 }
 
 // Returns the collars whose names have `query` in them. An exact name comes first, and then those
-// who left or arrived at the cursor, since they're the likeliest to be followed.
+// who left, arrived or turned up at the cursor, since they're the likeliest to be followed.
 pub fn App.search(self, query: Str) -> List<Size> {
   names = @season.names[..]
-  movers = Set.of(if @change() is some(change) { change.movers() } else { [] })
+  movers = Set.of(if @event() is some(event) { event.movers() } else { [] })
   List
     .filled_by(names.size, collar => Size(collar))
     .filter(collar => text_search.contains(names[collar], query) or query.is_empty())

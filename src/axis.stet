@@ -1,8 +1,8 @@
-// The rows above and below the braid: dates, a mark for each parting and reunion, and the silent.
+// The rows above and below the braid: dates, a mark for each event, and the silent.
 import zone { LocalTime }
 import extra/tui { Frame, Style }
 import ./app { App }
-import ./changes { Kind }
+import ./events { Kind }
 import ./labels
 
 // `hours` is about how far apart these ticks are.
@@ -53,23 +53,28 @@ pub fn draw_dates(edit frame: Frame, app: App) {
   }
 }
 
-// The marks have the shape of what they stand for.
-table mark(has_parting: Bool, has_reunion: Bool) -> Str {
-  true  | true  => "×"
-  true  | false => "<"
-  false | true  => ">"
-  false | false => "─"
+// A parting's mark and a reunion's have the shape of what they stand for.
+table mark(has_parting: Bool, has_reunion: Bool, has_turn_up: Bool) -> Str {
+  true  | true  | _     => "×"
+  true  | false | _     => "<"
+  false | true  | _     => ">"
+  false | false | true  => "*"
+  false | false | false => "─"
 }
 
 pub fn draw_marks(edit frame: Frame, app: App) {
   marked = Set.of(
-    app.braid.changes
-      .filter(change => app.is_stop(change))
-      .map(change => (app.timeline.column_of(change.hour, frame.columns), change.kind))
+    app.braid.events
+      .filter(event => app.is_stop(event))
+      .map(event => (app.timeline.column_of(event.hour(), frame.columns), event.kind()))
   )
   cursor = app.timeline.column_of(app.hour(), frame.columns)
   for column in 0..frame.columns {
-    glyph = mark(marked.has((column, Kind.parting)), marked.has((column, Kind.reunion)))
+    glyph = mark(
+      marked.has((column, Kind.parting)),
+      marked.has((column, Kind.reunion)),
+      marked.has((column, Kind.turn_up)),
+    )
     if column == cursor {
       frame.put(column, 0, if glyph == "─" { "▼" } else { glyph }, Style {
         bold: true,

@@ -1,11 +1,12 @@
 // Lists animals by name, under the groups that they're in.
 import extra/tui { Frame, Run, Style }
 import ./app { App }
-import ./changes { Change }
+import ./events { Event }
 import ./labels
 import ./roll
+import ./turn_ups { TurnUp }
 
-pub data Entry { title: Text, style: Style, collars: List<Size> }
+pub data Entry { title: Text, style: Style, collars: List<Size>, notes: List<Text> = [] }
 
 const title_width = 11
 
@@ -19,8 +20,52 @@ fn band_entry(app: App, collars: [Size], hour: Size) -> Entry {
   }
 }
 
-pub fn side_entries(app: App, change: Change) -> List<Entry> {
-  change.sides.map(side => band_entry(app, side, change.hour_apart()))
+// Says which groups a collar's old companions are in, at the hour when it's heard again.
+fn companions_note(app: App, collar: Size, hour: Size) -> Text {
+  companions = turn_ups.old_companions(app.braid.groups, hour, collar)
+  if companions.is_empty() { return "No old companions are heard" }
+
+  parts = companions.group_by(other => app.braid.groups[hour][other]).values()
+  places = parts.sorted_by(part => -part.size).map(part => {
+    band = app.band_of(part[0], hour)
+    if band.size_at(hour) == 1 {
+      "{app.season.names[part[0]]} alone"
+    } else {
+      "{part.size} in Group {labels.letter(band)}"
+    }
+  })
+
+  "Old companions: {places.join(", ")}"
+}
+
+fn last_heard_note(app: App, collar: Size, hour: Size) -> Text {
+  heard = turn_ups.last_heard(app.braid.groups, hour, collar) else panic("it's heard again")
+  app.format("Last heard on %-d %B at %H:%M", heard)
+}
+
+// Gives each different note once. One that isn't true of all the collars says whose it is.
+fn shared_notes(app: App, collars: [Size], note_of: fn(Size) -> Text) -> List<Text> {
+  followed_first(app, collars).group_by(note_of).map((note, own) => if own.size == collars.size {
+    note
+  } else {
+    "{note} (for {own.map(collar => app.season.names[collar]).join(", ")})"
+  })
+}
+
+fn turn_up_entry(app: App, turn_up: TurnUp) -> Entry {
+  (collars, hour) = (turn_up.collars[..], turn_up.hour)
+  Entry {
+    ..band_entry(app, collars, hour),
+    notes: shared_notes(app, collars, collar => companions_note(app, collar, hour))
+      + shared_notes(app, collars, collar => last_heard_note(app, collar, hour)),
+  }
+}
+
+pub fn event_entries(app: App, event: Event) -> List<Entry> {
+  match event {
+    :change(change) => change.sides.map(side => band_entry(app, side, change.hour_apart()))
+    :turn_up(turn_up) => [turn_up_entry(app, turn_up)]
+  }
 }
 
 // Lists every collar, at the cursor's hour.
@@ -46,9 +91,13 @@ pub fn whereabouts(app: App, collar: Size) -> Run {
 }
 
 // The animal that's followed comes first, so that it's never cut off.
+fn followed_first(app: App, collars: [Size]) -> List<Size> {
+  collars.sorted_by(collar => collar != app.followed)
+}
+
 fn name_runs(app: App, collars: [Size]) -> List<Run> {
   var runs = List<Run>()
-  for at, collar in collars.sorted_by(collar => collar != app.followed) {
+  for at, collar in followed_first(app, collars) {
     if at > 0 { runs.push(Run { text: ", " }) }
     runs.push(Run {
       text: app.season.names[collar],
@@ -59,8 +108,8 @@ fn name_runs(app: App, collars: [Size]) -> List<Run> {
   runs
 }
 
-// Returns an entry's rows, with the names wrapped beside its title.
-pub fn rows_of(app: App, entry: Entry, columns: Size) -> List<List<Run>> {
+// Returns an entry's names, wrapped beside its title.
+fn name_rows(app: App, entry: Entry, columns: Size) -> List<List<Run>> {
   count = "{entry.collars.size}"
   title = "{entry.title.pad_end(max(title_width - count.size - 1, 0))} {count}  "
   var rows = tui.wrap(name_runs(app, entry.collars), max(columns - title.size, 1))
@@ -78,8 +127,14 @@ pub fn rows_of(app: App, entry: Entry, columns: Size) -> List<List<Run>> {
   rows
 }
 
-// Shares out the rows. Each entry gets one if it can, and the rest go to the shortest first, since
-// the few who left say more than the many who stayed.
+// Returns the rows of an entry's names, and those of each of its notes.
+pub fn paragraphs_of(app: App, entry: Entry, columns: Size) -> List<List<List<Run>>> {
+  [name_rows(app, entry, columns)]
+    + entry.notes.map(note => tui.wrap([Run { text: note }], max(columns, 1)))
+}
+
+// Shares out the rows. Each paragraph gets one if it can, and the rest go to the shortest first,
+// since the few who left say more than the many who stayed.
 fn share_rows(needs: [Int], available: Int) -> List<Int> {
   var given = List.filled_by(needs.size, at => if at < available { 1 } else { 0 })
   for at in List.filled_by(needs.size, at => at).sorted_by(at => needs[at]) {
@@ -93,8 +148,8 @@ expect share_rows([5, 2, 1], 5) == [2, 2, 1] and share_rows([2, 2, 2], 2) == [1,
 
 // Draws as much as fits, and marks where names are left out.
 pub fn draw(edit frame: Frame, app: App, entries: [Entry]) {
-  wrapped = entries.map(entry => rows_of(app, entry, max(frame.columns - 2, 0)))
-  is_crowded = entries.size > frame.rows
+  wrapped = entries.flat_map(entry => paragraphs_of(app, entry, max(frame.columns - 2, 0)))
+  is_crowded = wrapped.size > frame.rows
   given =
     share_rows(wrapped.map(rows => rows.size), max(frame.rows - if is_crowded { 1 } else { 0 }, 0))
 

@@ -82,12 +82,13 @@ fn sketch_thread(edit sketch: Sketch, app: App, ribbons: Ribbons, collar: Size, 
   }
 }
 
-// Returns the band to keep in sight: the followed animal's, or the one that parts or joins.
+// Returns the band to keep in sight: the followed animal's, or the one that parts, joins or turns
+// up.
 fn focus(app: App) -> Size {
   bands = app.braid.bands
   if app.followed is some(collar) and bands.of_collar(collar, app.hour()) is some(id) { return id }
-  change = app.change() else return 0
-  bands.of_collar(change.movers()[0], change.hour_apart()) else panic("a mover is heard")
+  event = app.event() else return 0
+  bands.of_collar(event.movers()[0], event.hour_apart()) else panic("a mover is heard")
 }
 
 // Returns the level to show in the top row.

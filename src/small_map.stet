@@ -1,7 +1,8 @@
-// Draws where the groups are at the cursor, and where its parting or reunion happened.
+// Draws where the groups are at the cursor, and where its event happened.
 import extra/tui { Frame, Style }
 import ./app { App }
 import ./changes { Change }
+import ./events { Event }
 import ./geo { Point }
 import ./labels
 import ./land { Spot }
@@ -82,6 +83,14 @@ pub fn place_of(app: App, change: Change) -> Point {
   )
 }
 
+// Returns where X is. A turn-up is at the first of its collars by name.
+pub fn place_of_event(app: App, event: Event) -> Point {
+  match event {
+    :change(change) => place_of(app, change)
+    :turn_up(turn_up) => app.season.points_of(turn_up.collars, turn_up.hour)[0]
+  }
+}
+
 // Some collars that are together at `hour`, and where they walked in the hours around it.
 type Party { mark: Text, style: Style, spot: Spot, trail: List<Spot> }
 
@@ -104,7 +113,7 @@ fn party(app: App, collars: [Size], hour: Size, from: Int, to: Int) -> Party {
 // At a parting, each side is marked where it has got to, and at a reunion, where it came from.
 fn parties(app: App) -> List<Party> {
   hour = app.hour()
-  change = app.change() else return roll.parts(app.braid.groups[hour])
+  some(:change(change)) = app.event() else return roll.parts(app.braid.groups[hour])
     .map(part => party(app, part, hour, hour - app.span, hour))
 
   change.sides.map(side => {
@@ -119,7 +128,7 @@ fn parties(app: App) -> List<Party> {
 pub fn draw(edit frame: Frame, app: App, reach: Reach) {
   if frame.columns == 0 or frame.rows < 2 { return }
   shown = parties(app)
-  place = app.change().map(change => app.land.plane.project(place_of(app, change)))
+  place = app.event().map(event => app.land.plane.project(place_of_event(app, event)))
   followed = app.followed.map(collar => app.season.positions[app.hour()][collar].point()) else none
 
   var in_view = shown.flat_map(one => one.trail)

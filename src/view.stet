@@ -158,13 +158,13 @@ fn braid_picture(edit state: State, rows: Size) {
   ui.canvas((edit frame) => picture.draw(edit frame, state.app, lanes, state.scroll))
 }
 
-// Returns the title and the sides of the parting or reunion at the cursor.
-fn change_listing(app: App) -> (Text, List<listing.Entry>)? {
-  index = try app.change_index()
-  change = app.braid.changes[index]
-  number = app.braid.changes[..index + 1].count(each => each.kind == change.kind)
-  total = app.braid.changes.count(each => each.kind == change.kind)
-  ("{change.kind.title} {number} of {total}", listing.side_entries(app, change))
+// Returns the title and the collars of the parting, reunion or turn-up at the cursor.
+fn event_listing(app: App) -> (Text, List<listing.Entry>)? {
+  index = try app.event_index()
+  event = app.braid.events[index]
+  number = app.braid.events[..index + 1].count(each => each.kind() == event.kind())
+  total = app.braid.events.count(each => each.kind() == event.kind())
+  ("{event.kind().title} {number} of {total}", listing.event_entries(app, event))
 }
 
 fn roll_listing(app: App) -> (Text, List<listing.Entry>) {
@@ -172,15 +172,15 @@ fn roll_listing(app: App) -> (Text, List<listing.Entry>) {
 }
 
 fn details(app: App) {
-  (title, entries) = change_listing(app) else roll_listing(app)
+  (title, entries) = event_listing(app) else roll_listing(app)
   ui.panel(title, width: :fill, border_style: labels.muted, () => {
     ui.canvas((edit frame) => listing.draw(edit frame, app, entries))
   })
 }
 
 fn map_panel(edit state: State) {
-  title: Text = if state.app.change() is some(change) {
-    "X {labels.place(small_map.place_of(state.app, change))}"
+  title: Text = if state.app.event() is some(event) {
+    "X {labels.place(small_map.place_of_event(state.app, event))}"
   } else {
     "Map"
   }
@@ -200,10 +200,12 @@ fn is_closed() -> Bool {
 
 fn everyone_rows(app: App, columns: Size) -> List<List<Run>> {
   var rows = List<List<Run>>()
-  for (title, entries) in [change_listing(app), roll_listing(app)].filter_map(found => found) {
+  for (title, entries) in [event_listing(app), roll_listing(app)].filter_map(found => found) {
     if not rows.is_empty() { rows.push([]) }
     rows.push([Run { text: title, style: Style { underline: true } }])
-    for entry in entries { rows.append(listing.rows_of(app, entry, columns)) }
+    for entry in entries {
+      rows.append(listing.paragraphs_of(app, entry, columns).join([]))
+    }
   }
 
   rows
@@ -248,7 +250,7 @@ fn follow_dialog(edit state: State) {
 const help = """
   ← →     Move through time. PgUp, PgDn, Home and End go further.
   + -     Zoom between the season and a day.
-  n p     Jump to the next or previous parting or reunion.
+  n p     Jump to the next or previous parting, reunion or turn-up.
   f       Follow one animal. Esc lets it go.
   Enter   List every collar at this hour.
   m       Switch the map between the whole land and a close-up.
@@ -262,6 +264,7 @@ const help = """
   ░░      Silent collars. Nobody knows where those animals are.
   ┄┄      A group whose collars are all silent.
   < > ×   A parting, a reunion, or both.
+  *       A turn-up: heard again, away from its old companions.
   X @ •   On the map: where it happened, your animal, a lone one.
   """
 

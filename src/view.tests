@@ -96,16 +96,16 @@ test "a jump past the last one says so, until the next key" {
   expect screen_after("p").contains("no earlier") and not screen_after("p+").contains("no earlier")
 }
 
-test "jumping reaches every change in each direction, even within an hour" (script: Script) {
+test "jumping reaches every event in each direction, even within an hour" (script: Script) {
   var app = state_of(story_of(script) + ["a".repeat(24)]).app, visited = List<Size?>()
   app.timeline.center_on(0)
-  while app.jump(:later) { visited.push(app.change_index()) }
-  expect visited.size == app.braid.changes.size
+  while app.jump(:later) { visited.push(app.event_index()) }
+  expect visited.size == app.braid.events.size
   for at, index in visited { expect index == at }
 
   _ = visited.pop()
   while app.jump(:earlier) {
-    expect visited.pop() is some(index) and app.change_index() == index
+    expect visited.pop() is some(index) and app.event_index() == index
   }
 
   expect visited.is_empty()
