@@ -10,6 +10,8 @@ import ./season { Season }
 import ./sightings { Meters, Sightings }
 import ./timeline { Timeline }
 
+pub type EventSize = Int where it >= 1
+
 // The state is copied for each key, so what's large in it is frozen.
 pub type App {
   pub readonly season: Frozen<Season>,
@@ -20,7 +22,8 @@ pub type App {
   pub readonly braid: Frozen<Braid>,
   pub timeline: Timeline,
   pub followed: Size? = none,  // A collar.
-  last_jump: Size? = none,     // Says which event is shown, when several share an hour.
+  pub at_least: EventSize = 1,
+  last_jump: Size? = none,  // Says which event is shown, when several share an hour.
 }
   // What's drawn is always for this season, at the distance and the time that the header gives.
   claim @braid
@@ -67,9 +70,13 @@ pub fn App.band_of(self, collar: Size, hour: Size) -> read Band {
   ]
 }
 
-// While an animal is followed, jumps go only to what it was part of.
-pub fn App.is_stop(self, event: Event) -> Bool {
-  if @followed is some(collar) { event.involves(collar) } else { true }
+pub fn App.is_stop(self, event: Event) -> Bool { event.is_kept(@at_least, @followed) }
+
+// Returns the places in `braid.events` of those that the herder's choices keep.
+pub fn App.stops(self) -> List<Size> {
+  List
+    .filled_by(@braid.events.size, index => Size(index))
+    .filter(index => @is_stop(@braid.events[index]))
 }
 
 // Returns the place in `braid.events` of the one at the cursor.
@@ -110,9 +117,7 @@ pub fn App.jump(edit self, direction: Direction) -> Bool {
 
   current = @event_index()
   split = current else @braid.events.partition_point(event => event.hour() < @hour())
-  stops = List
-    .filled_by(@braid.events.size, index => index)
-    .filter(index => index != current and @is_stop(@braid.events[index]))
+  stops = @stops().filter(index => index != current)
   found = match direction {
     :earlier => stops.last_where(index => index < split)
     :later => stops.first_where(index => index >= split)
@@ -139,6 +144,7 @@ pub fn App.search(self, query: Str) -> List<Size> {
 
 const span_choices: [Hours; 11] = [1, 2, 3, 6, 12, 24, 48, 72, 120, 168, 336]
 const near_choices: [Meters; 11] = [100, 200, 300, 500, 750, 1000, 1500, 2000, 3000, 5000, 10_000]
+const size_choices: [EventSize; 7] = [1, 2, 3, 5, 10, 20, 50]
 
 pub type Setting = span | near
 pub type Turn = less | more
@@ -159,4 +165,9 @@ pub fn App.adjust(edit self, setting: Setting, turn: Turn) {
 
   @braid = Frozen.of(braid_of(@season, @near, @span))
   @last_jump = none
+}
+
+// Takes the next choice of size, if there is one.
+pub fn App.step_size(edit self, turn: Turn) {
+  @at_least = next_choice(size_choices, @at_least, turn) else return
 }

@@ -63,11 +63,11 @@ table mark(has_parting: Bool, has_reunion: Bool, has_turn_up: Bool) -> Str {
 }
 
 pub fn draw_marks(edit frame: Frame, app: App) {
-  marked = Set.of(
-    app.braid.events
-      .filter(event => app.is_stop(event))
-      .map(event => (app.timeline.column_of(event.hour(), frame.columns), event.kind()))
-  )
+  marked = Set.of(app.stops().map(index => {
+    event = app.braid.events[index]
+    (app.timeline.column_of(event.hour(), frame.columns), event.kind())
+  }))
+
   cursor = app.timeline.column_of(app.hour(), frame.columns)
   for column in 0..frame.columns {
     glyph = mark(

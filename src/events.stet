@@ -48,6 +48,28 @@ pub fn Event.involves(self, collar: Size) -> Bool {
   }
 }
 
+// Returns how many collars turned up, or are outside the largest side.
+pub fn Event.size(self) -> Int {
+  match self {
+    :change(change) => change.sides[1..].sum(side => side.size)
+    :turn_up(turn_up) => turn_up.collars.size
+  }
+}
+
+// The collar's side is larger than every other. A turn-up has no sides.
+fn Event.is_with_most(self, collar: Size) -> Bool {
+  self is :change(change)
+    and change.sides[0].has(collar)
+    and change.sides[0].size > change.sides[1].size
+}
+
+// Says whether the log, the marks and the jumps have this event. Size never hides a followed
+// animal's own leaving or arriving.
+pub fn Event.is_kept(self, at_least: Int, followed: Size?) -> Bool {
+  collar = followed else return @size() >= at_least
+  @involves(collar) and (@size() >= at_least or not @is_with_most(collar))
+}
+
 // The sort is stable, so each list keeps its order, and an hour's turn-ups come last.
 pub fn in_order(found: [Change], turned_up: [TurnUp]) -> List<Event> {
   var all = found.map(change => Event.change(change)) + turned_up.map(each => Event.turn_up(each))

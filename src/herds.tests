@@ -2,7 +2,7 @@
 import zone { Zone }
 import extra/term_ui as ui
 import extra/tui { Frame }
-import ./app { App }
+import ./app { App, EventSize }
 import ./reports { Report, Reports }
 import ./season { Season }
 import ./trips { collar, far, may }
@@ -65,9 +65,21 @@ pub fn late_follower(place: Int) -> Reports {
   ])
 }
 
-pub fn app_of(herd: Reports) -> App {
+// The two are away from 5 through 7 May, and Stray for the days that are given.
+pub fn with_stray(first_day: Int = 2, last_day: Int = 2) -> Reports {
+  stray = collar(1, hour => if may(first_day, 0) <= hour <= may(last_day, 23) { -far } else { 0 })
+  joined([
+    at_home(),
+    herd_of(two, collar(1, hour => if may(5, 0) <= hour <= may(7, 23) { far } else { 0 })),
+    herd_of(["Stray"], stray),
+  ])
+}
+
+pub fn app_of(herd: Reports, at_least: EventSize = 1) -> App {
   season = Season.new(herd) catch _ { panic("there are ten days of reports") }
-  App.new(season, Zone.new_utc(), 1000, 12)
+  var app = App.new(season, Zone.new_utc(), 1000, 12)
+  app.at_least = at_least
+  app
 }
 
 pub fn frame_after(take app: App, keys: Str) -> Frame {

@@ -9,7 +9,7 @@ import terminal
 import time
 import zone { Zone }
 import extra/term_ui as ui
-import ./app { App }
+import ./app { App, EventSize }
 import ./demo
 import ./reports { Reports }
 import ./season { Season }
@@ -20,12 +20,13 @@ import ./view
 // with the columns collar, time, latitude and longitude.
 data Options {
   files: List<cli.File>,
-  demo: Bool,            // show a made-up season
-  near: Meters = 1000,   // how far an animal can be from the next in its group, in meters
-  lasting: Hours = 12,   // how long a separation or a meeting has to last, in hours
-  from: time.Date?,      // leave out the days before this one, such as 2026-04-01
-  to: time.Date?,        // leave out the days after this one
-  silent_after: Hours?,  // the longest gap between reports that isn't silence, in hours
+  demo: Bool,               // show a made-up season
+  near: Meters = 1000,      // how far an animal can be from the next in its group, in meters
+  lasting: Hours = 12,      // how long a separation or a meeting has to last, in hours
+  at_least: EventSize = 1,  // keep to entries in which this many collars left, joined or turned up
+  from: time.Date?,         // leave out the days before this one, such as 2026-04-01
+  to: time.Date?,           // leave out the days after this one
+  silent_after: Hours?,     // the longest gap between reports that isn't silence, in hours
 } where files.is_empty() == demo, "give either files of collar positions or --demo"
 
 type Hours = Int where 1 <= it <= 24 * 366
@@ -54,7 +55,9 @@ fn load(options: Options) -> App {
   var collars = if options.demo { demo.reports() } else { read_files(options.files, local) }
   reports.keep_days(edit collars, options.from, options.to, local)
   tracks = Season.new(collars, options.silent_after) catch e { fail Failure { message: "{e}" } }
-  App.new(tracks, local, options.near, options.lasting)
+  var app = App.new(tracks, local, options.near, options.lasting)
+  app.at_least = options.at_least
+  app
 }
 
 // Takes over the terminal, runs the view until it ends, and then puts the terminal back.

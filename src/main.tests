@@ -160,3 +160,22 @@ test "it says so before every change of time or distance, however fast the keys 
     }
   }
 }
+
+test "--at-least chooses the size" {
+  run_as_written()
+  screen = screen_of_short_trip("--at-least=2", "n")
+  expect screen.contains("size 2+") and screen.contains("nothing later of size 2 or more")
+}
+
+test "--at-least 0 is refused as --near 0 is" {
+  option = each("--at-least", "--near")
+  Env.arguments.extend([option, "0"])
+  expect main() == 2 and Log.lines.any(line => line.contains("braid: {option} must be"))
+}
+
+test "s and S never wait" {
+  run_as_written()
+  Stdin.after(1s, "SSs")
+  Stdin.after(2s, "q")
+  expect main() == 0 and last_screen().contains("size 2+") and not Stdout.out.contains("Working")
+}

@@ -28,7 +28,7 @@ pub data State {
 // This runs again after every key, so apart from the layout, it changes the state only in a
 // handler. `write` sends text straight to the terminal.
 pub fn show(edit state: State, write: fn(Str)) {
-  header(state.app)
+  ui.with_size(height: :fixed(1), (columns, _) => header(state.app, columns))
   ui.canvas(height: :fixed(1), (edit frame) => axis.draw_dates(edit frame, state.app))
   ui.canvas(height: :fixed(1), (edit frame) => axis.draw_marks(edit frame, state.app))
   ui.with_size((_, rows) => braid_picture(edit state, rows))
@@ -41,6 +41,7 @@ pub fn show(edit state: State, write: fn(Str)) {
   status_line(edit state)
 
   time_keys(edit state.app)
+  size_keys(edit state.app)
   if ui.is_pressed(:char('n')) { jump(edit state, :later) }
   if ui.is_pressed(:char('p')) { jump(edit state, :earlier) }
   if ui.is_pressed(:char('f')) {
@@ -76,16 +77,27 @@ fn time_keys(edit app: App) {
   if ui.is_pressed(:char('-')) { timeline.zoom_out() }
 }
 
+fn size_keys(edit app: App) {
+  if ui.is_pressed(:char('s')) { app.step_size(:less) }
+  if ui.is_pressed(:char('S')) { app.step_size(:more) }
+}
+
+// Returns words such as " of size 3 or more for Muzet", or nothing if every event is kept.
+fn choices_phrase(app: App) -> Text {
+  var phrase = ""
+  if app.at_least > 1 { phrase.add(" of size {app.at_least} or more") }
+  if app.followed is some(collar) { phrase.add(" for {app.season.names[collar]}") }
+  phrase
+}
+
 fn jump(edit state: State, direction: Direction) {
   state.scroll = 0
   if state.app.jump(direction) { return }
-  whose = if state.app.followed is some(collar) {
-    " for {state.app.season.names[collar]}"
+  state.notice = if state.app.at_least > 1 {
+    "There's nothing {direction}{choices_phrase(state.app)}."
   } else {
-    ""
+    "There's no {direction} parting or reunion{choices_phrase(state.app)}."
   }
-
-  state.notice = "There's no {direction} parting or reunion{whose}."
 }
 
 // No frame is drawn until every key that has been typed is handled, so this writes over the bottom
@@ -128,17 +140,23 @@ fn status_line(edit state: State) {
   )
 }
 
-fn header(app: App) {
+// The size comes early, so that it's never cut off. The number of collars makes room for it.
+fn header(app: App, columns: Size) {
+  var runs: List<Run> = [
+    Run { text: app.format("%a %e %b %Y %H:%M", app.hour()), style: Style { bold: true } },
+    Run { text: "  {app.timeline.zoom.title}" },
+  ]
+
   collars = app.season.names.size.with_noun("collar", "collars")
   choices = "near {labels.distance(app.near)} · lasting {labels.duration(app.span)}"
-  ui.styled_text(
-    [
-      Run { text: app.format("%a %e %b %Y %H:%M", app.hour()), style: Style { bold: true } },
-      Run { text: "  {app.timeline.zoom.title}" },
-      Run { text: "  {collars} · {choices}", style: labels.muted },
-    ],
-    wraps: false,
-  )
+  var rest = "  {collars} · {choices}"
+  if app.at_least > 1 {
+    runs.push(Run { text: "  size {app.at_least}+", style: Style { bold: true } })
+    if tui.row_width(runs) + tui.display_width(rest) > columns { rest = "  {choices}" }
+  }
+
+  runs.push(Run { text: rest, style: labels.muted })
+  ui.styled_text(runs, wraps: false)
 }
 
 fn braid_picture(edit state: State, rows: Size) {
@@ -251,6 +269,7 @@ const help = """
   ← →     Move through time. PgUp, PgDn, Home and End go further.
   + -     Zoom between the season and a day.
   n p     Jump to the next or previous parting, reunion or turn-up.
+  s S     Step down or up the least size of the entries to show.
   f       Follow one animal. Esc lets it go.
   Enter   List every collar at this hour.
   m       Switch the map between the whole land and a close-up.
