@@ -123,10 +123,20 @@ pub fn App.jump(edit self, direction: Direction) -> Bool {
     :later => stops.first_where(index => index >= split)
   }
 
-  target = found else return false
-  @timeline.center_on(@braid.events[target].hour())
-  @last_jump = target
+  @jump_to(found else return false)
   true
+}
+
+pub fn App.jump_to(edit self, index: Size) {
+  @timeline.center_on(@braid.events[index].hour())
+  @last_jump = index
+}
+
+// Returns the place in `braid.events` of the stop at the cursor, or else of the first event that
+// isn't before the cursor, which may be hidden or past the end.
+pub fn App.place_in_log(self) -> Size {
+  if @event_index() is some(index) and @is_stop(@braid.events[index]) { return index }
+  @braid.events.partition_point(event => event.hour() < @hour())
 }
 
 // Returns the collars whose names have `query` in them. An exact name comes first, and then those

@@ -25,6 +25,14 @@ pub fn Event.hour(self) -> Size {
   }
 }
 
+// Returns each side's collars, the largest first, or one list of those who turned up.
+pub fn Event.parties(self) -> List<List<Size>> {
+  match self {
+    :change(change) => change.sides
+    :turn_up(turn_up) => [turn_up.collars]
+  }
+}
+
 // Returns those who left the largest side, joined it or turned up.
 pub fn Event.movers(self) -> List<Size> {
   match self {

@@ -108,6 +108,25 @@ fn name_runs(app: App, collars: [Size]) -> List<Run> {
   runs
 }
 
+// Returns an event's row in the log, with as many whole names as fit.
+pub fn log_row(app: App, event: Event, columns: Size) -> List<Run> {
+  when = app.format("%e %b %Y %H:%M", event.hour())
+  counts = event.parties().map(party => "{party.size}").join("+")
+  start = Run { text: "{when}  {event.kind().title.pad_end(9)}  {counts.pad_end(7)}  " }
+  var row = [start] + name_runs(app, event.movers())
+  if tui.row_width(row) <= columns { return row }
+
+  // The names and the commas take turns, after the start.
+  var end = 1, width = tui.row_width(row[..1]) + 1
+  while end + 2 <= row.size and width + tui.row_width(row[end..end + 2]) <= columns {
+    width += tui.row_width(row[end..end + 2])
+    end += 2
+  }
+
+  row.truncate(end)
+  row + [Run { text: "…" }]
+}
+
 // Returns an entry's names, wrapped beside its title.
 fn name_rows(app: App, entry: Entry, columns: Size) -> List<List<Run>> {
   count = "{entry.collars.size}"

@@ -9,7 +9,7 @@ import ./listing
 import ./picture
 import ./small_map
 
-pub type Dialog = everyone | follow | help
+pub type Dialog = everyone | follow | log | help
 
 // The lanes take a while to work out, so they're kept for as long as the height is the same.
 pub data Layout { rows: Size, lanes: Frozen<Lanes> }
@@ -23,6 +23,7 @@ pub data State {
   notice: Text = "",
   query: Text = "",
   selected: Size = 0,
+  place_in_log: Size = 0,  // Among all the events, so that it outlasts a change of size.
 }
 
 // This runs again after every key, so apart from the layout, it changes the state only in a
@@ -48,6 +49,10 @@ pub fn show(edit state: State, write: fn(Str)) {
     (state.dialog, state.query, state.selected) = (:follow, "", 0)
   }
 
+  if ui.is_pressed(:char('e')) {
+    (state.dialog, state.place_in_log) = (:log, state.app.place_in_log())
+  }
+
   if ui.is_pressed(:char('t')) { adjust(edit state, :span, :less, write) }
   if ui.is_pressed(:char('T')) { adjust(edit state, :span, :more, write) }
   if ui.is_pressed(:char('d')) { adjust(edit state, :near, :less, write) }
@@ -61,6 +66,7 @@ pub fn show(edit state: State, write: fn(Str)) {
     none => {}
     some(:everyone) => everyone_dialog(edit state)
     some(:follow) => follow_dialog(edit state)
+    some(:log) => log_dialog(edit state)
     some(:help) => help_dialog(edit state)
   }
 }
@@ -127,7 +133,7 @@ fn status_line(edit state: State) {
 
   if not state.notice.is_empty() { return ui.label(state.notice, style: Style { bold: true }) }
   collar = state.app.followed else return ui.label(
-    "←→ move  +- zoom  n p jump  f follow  m map  Enter list  ? help  q quit",
+    "←→ move  +- zoom  n p jump  e log  f follow  m map  Enter list  ? help  q quit",
     style: labels.muted,
   )
   ui.styled_text(
@@ -265,10 +271,47 @@ fn follow_dialog(edit state: State) {
   })
 }
 
+fn log_dialog(edit state: State) {
+  ui.dialog("log", "Log of the season", width: :percent(90), height: :percent(80), () => {
+    stops = state.app.stops()
+    total = state.app.braid.events.size.with_noun("entry", "entries")
+    phrase = choices_phrase(state.app)
+    listed: Text = if phrase.is_empty() { "" } else { ": those{phrase}" }
+    ui.label("{stops.size} of {total}{listed}", style: Style { bold: true })
+
+    // If the chosen event is hidden, the next one stands in for it, or else the last.
+    row = stops.find_where(index => index >= state.place_in_log) else max(stops.size - 1, 0)
+    ui.with_size((columns, _) => {
+      // The scroll bar takes a column.
+      chosen = ui.list("events", stops.size, row, at => {
+        runs = listing.log_row(state.app, state.app.braid.events[stops[at]], max(columns - 1, 0))
+        ui.styled_text(runs, wraps: false)
+      })
+
+      if chosen != row { state.place_in_log = stops[chosen] }
+    })
+
+    ui.label("↑↓ choose  Enter jump  s S size  Esc close", style: labels.muted)
+    size_keys(edit state.app)
+    if ui.is_pressed(:enter) {
+      state.dialog = none
+      if stops.get(row) is some(index) {
+        state.app.jump_to(index)
+        state.scroll = 0
+      }
+    }
+
+    if ui.is_pressed(:escape) or ui.is_pressed(:char('e')) or ui.is_pressed(:char('q')) {
+      state.dialog = none
+    }
+  })
+}
+
 const help = """
   ← →     Move through time. PgUp, PgDn, Home and End go further.
   + -     Zoom between the season and a day.
   n p     Jump to the next or previous parting, reunion or turn-up.
+  e       Open the log of them all. Enter there jumps to one.
   s S     Step down or up the least size of the entries to show.
   f       Follow one animal. Esc lets it go.
   Enter   List every collar at this hour.

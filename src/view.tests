@@ -150,6 +150,9 @@ test "a wider distance keeps the herd in one group" {
 
 test "the help fits a small screen" {
   expect screen_after("?").contains("End go further.") and screen_after("?").contains("a lone one.")
+  expect ["e       Open the log", "s S     Step", "*       A turn-up"].all(
+    text => screen_after("?").contains(text)
+  )
   expect screen_after("??") == screen_after("")
 }
 
