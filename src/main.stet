@@ -11,6 +11,7 @@ import zone { Zone }
 import extra/term_ui as ui
 import ./app { App, EventSize }
 import ./demo
+import ./printout
 import ./reports { Reports }
 import ./season { Season }
 import ./sightings { Meters }
@@ -21,6 +22,7 @@ import ./view
 data Options {
   files: List<cli.File>,
   demo: Bool,               // show a made-up season
+  log: Bool,                // print the partings, reunions and turn-ups as CSV, and exit
   near: Meters = 1000,      // how far an animal can be from the next in its group, in meters
   lasting: Hours = 12,      // how long a separation or a meeting has to last, in hours
   at_least: EventSize = 1,  // keep to entries in which this many collars left, joined or turned up
@@ -78,9 +80,20 @@ fn run_on_screen(take app: App) -> ui.Ending {
   ending
 }
 
+fn print_log(app: App) -> u8 {
+  io.write_stdout(printout.text_of(app)) catch e {
+    if e.reason is :closed { return 141 }  // as a shell reports a closed pipe, such as `| head`
+    return io.report(1, "braid: can't print the log: {e}")
+  }
+
+  0
+}
+
 fn main() -> u8 {
   options = cli.read<Options>("braid") catch e { return cli.report(e) }
   app = load(options) catch e { return io.report(1, "braid: {e.message}") }
+  if options.log { return print_log(app) }
+
   ending = run_on_screen(app) catch e { return io.report(1, "braid: can't use the terminal: {e}") }
 
   match ending {

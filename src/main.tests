@@ -3,6 +3,7 @@ import sockets { FakeSignals }
 import system { FakeDisk, FakeEnv, FakeLog, FakeStdin, FakeStdout }
 import unix { FakeTerminal }
 import extra/tui
+import ./herds { interrupted_trip, with_stray }
 
 fn disk_with_positions() -> FakeDisk {
   var disk = FakeDisk.new()
@@ -178,4 +179,109 @@ test "s and S never wait" {
   Stdin.after(1s, "SSs")
   Stdin.after(2s, "q")
   expect main() == 0 and last_screen().contains("size 2+") and not Stdout.out.contains("Working")
+}
+
+// Runs `--log` on a file of these reports, with no terminal.
+fn printed(herd: Reports, options: [Text] = []) -> Text {
+  var text = "collar,time,latitude,longitude\n"
+  for name, own in herd {
+    for one in own {
+      text.add("{name},{one.time},{one.point.degrees().0.to_fixed(3)},23\n")
+    }
+  }
+
+  Fs.files["herd.csv"] = text.into_bytes()
+  Env.arguments = ["herd.csv", "--log"]
+  Env.arguments.extend(options)
+  Terminal.attached = false
+  expect main() == 0 and Log.lines.is_empty()
+  Stdout.out.utf8_lossy()
+}
+
+const heading = "entry,time,kind,latitude,longitude,count,collars\n"
+
+test "--log prints the log, with no terminal" {
+  run_as_written()
+  expect printed(interrupted_trip()) == """
+    entry,time,kind,latitude,longitude,count,collars
+    1,2026-05-04 10:00,turned up,69.081,23.000,2,"Away1, Away2"
+    2,2026-05-09 08:00,reunion,69.000,23.000,3,"Home1, Home2, Home3"
+    2,2026-05-09 08:00,reunion,69.000,23.000,2,"Away1, Away2"
+
+    """
+}
+
+test "an empty log has only the heading" {
+  run_as_written()
+  expect printed(each(interrupted_trip(none), interrupted_trip(0, first_place: 0))) == heading
+}
+
+test "--log has a row for each side" {
+  run_as_written()
+  expect printed(with_stray(5, 7), ["--at-least", "3"]) == heading + """
+    1,2026-05-05 00:00,parting,69.081,23.000,3,"Home1, Home2, Home3"
+    1,2026-05-05 00:00,parting,69.081,23.000,2,"Away1, Away2"
+    1,2026-05-05 00:00,parting,69.081,23.000,1,Stray
+    2,2026-05-08 00:00,reunion,69.000,23.000,3,"Home1, Home2, Home3"
+    2,2026-05-08 00:00,reunion,69.000,23.000,2,"Away1, Away2"
+    2,2026-05-08 00:00,reunion,69.000,23.000,1,Stray
+
+    """
+}
+
+test "--log leaves out what's too small" {
+  run_as_written()
+  expect printed(with_stray(5, 7), ["--at-least", "4"]) == heading
+}
+
+test "--log obeys the other options, and numbers the entries as they're printed" {
+  run_as_written()
+  option = each("--at-least=2", "--lasting=24", "--from=2026-05-04")
+  expect printed(with_stray(), [option]) == heading + """
+    1,2026-05-05 00:00,parting,69.081,23.000,4,"Home1, Home2, Home3, Stray"
+    1,2026-05-05 00:00,parting,69.081,23.000,2,"Away1, Away2"
+    2,2026-05-08 00:00,reunion,69.000,23.000,4,"Home1, Home2, Home3, Stray"
+    2,2026-05-08 00:00,reunion,69.000,23.000,2,"Away1, Away2"
+
+    """
+}
+
+test "--log gives local times" {
+  run_as_written()
+  Env.vars["TZ"] = "CET-1CEST,M3.5.0,M10.5.0/3"
+  expect printed(interrupted_trip()).contains("1,2026-05-04 12:00,turned up")
+}
+
+test "--log quotes names as CSV requires, orders them as the screen does, and signs its degrees" {
+  run_as_written()
+  Fs.files["south.csv"] = copy """
+    collar,time,latitude,longitude
+    "a,b",2026-05-01 00:00,-54,-37
+    "a,b",2026-05-04 00:00,-54.1,-37
+    "R""10",2026-05-01 00:00,-54,-37
+    "R""10",2026-05-04 00:00,-54.25,-36.5
+    "R""9",2026-05-01 00:00,-54,-37
+    "R""9",2026-05-04 00:00,-54.251,-36.5
+    """.bytes
+  Env.arguments = ["south.csv", "--log"]
+  expect main() == 0 and Stdout.out.utf8_lossy() == heading + """
+    1,2026-05-04 00:00,turned up,-54.100,-37.000,1,"a,b"
+    2,2026-05-04 00:00,turned up,-54.251,-36.500,2,"R""9, R""10"
+
+    """
+}
+
+test "--log prints no heading if a file has a mistake" {
+  run_as_written()
+  Fs.files["june.csv"] = copy "collar,time,lat,lon\nb,yesterday,69,23\n".bytes
+  Env.arguments.extend(["--log"])
+  expect main() == 1 and Stdout.out.is_empty()
+  expect Log.lines.any(line => line.contains("june.csv") and line.contains("line 2"))
+}
+
+test "a log that can't be written isn't a success" {
+  run_as_written()
+  Env.arguments.extend(["--log"])
+  Stdout.write_unbuffered.answer_next(:failed(:full))
+  expect main() == 1 and Log.lines.any(line => line.contains("can't print the log"))
 }
