@@ -22,7 +22,7 @@ pub fn Braid.new(seen: Sightings, span: Hours) -> Braid {
   groups = grouping.by_hour(seen, span)
   found = changes.all(groups)
   Braid {
-    events: events.in_order(found, turn_ups.all(groups)),
+    events: events.in_order(found, turn_ups.all(groups, seen.collar_count)),
     changes: found,
     bands: Bands.new(groups, seen.collar_count),
     groups,

@@ -4,11 +4,12 @@ import ./app { App }
 import ./events { Event }
 import ./labels
 import ./roll
-import ./turn_ups { TurnUp }
+import ./turn_ups { Absence, TurnUp }
 
 pub data Entry { title: Text, style: Style, collars: List<Size>, notes: List<Text> = [] }
 
 const title_width = 11
+const last_heard_pattern = "Last heard on %-d %B at %H:%M"
 
 // The collars were all in one band at this hour.
 fn band_entry(app: App, collars: [Size], hour: Size) -> Entry {
@@ -21,43 +22,37 @@ fn band_entry(app: App, collars: [Size], hour: Size) -> Entry {
 }
 
 // Says which groups a collar's old companions are in, at the hour when it's heard again.
-fn companions_note(app: App, collar: Size, hour: Size) -> Text {
-  companions = turn_ups.old_companions(app.braid.groups, hour, collar)
-  if companions.is_empty() { return "No old companions are heard" }
+fn companions_note(app: App, absence: Absence, hour: Size) -> Text {
+  if absence.companies.is_empty() { return "No old companions are heard" }
 
-  parts = companions.group_by(other => app.braid.groups[hour][other]).values()
-  places = parts.sorted_by(part => -part.size).map(part => {
-    band = app.band_of(part[0], hour)
+  places = absence.companies.map(company => {
+    band = app.band_of(company.first, hour)
     if band.size_at(hour) == 1 {
-      "{app.season.names[part[0]]} alone"
+      "{app.season.names[company.first]} alone"
     } else {
-      "{part.size} in Group {labels.letter(band)}"
+      "{company.count} in Group {labels.letter(band)}"
     }
   })
 
   "Old companions: {places.join(", ")}"
 }
 
-fn last_heard_note(app: App, collar: Size, hour: Size) -> Text {
-  heard = turn_ups.last_heard(app.braid.groups, hour, collar) else panic("it's heard again")
-  app.format("Last heard on %-d %B at %H:%M", heard)
-}
-
 // Gives each different note once. One that isn't true of all the collars says whose it is.
-fn shared_notes(app: App, collars: [Size], note_of: fn(Size) -> Text) -> List<Text> {
-  followed_first(app, collars).group_by(note_of).map((note, own) => if own.size == collars.size {
-    note
-  } else {
-    "{note} (for {own.map(collar => app.season.names[collar]).join(", ")})"
-  })
+fn shared_notes(app: App, turn_up: TurnUp, note_of: fn(Absence) -> Text) -> List<Text> {
+  var owners = Map<Text, List<Size>>()
+  for at, collar in turn_up.collars {
+    owners.get_or_insert(note_of(turn_up.absences[at]), []).push(collar)
+  }
+
+  if owners.size == 1 { return owners.keys() }
+  owners.map((note, own) => "{note} (for {own.map(collar => app.season.names[collar]).join(", ")})")
 }
 
 fn turn_up_entry(app: App, turn_up: TurnUp) -> Entry {
-  (collars, hour) = (turn_up.collars[..], turn_up.hour)
   Entry {
-    ..band_entry(app, collars, hour),
-    notes: shared_notes(app, collars, collar => companions_note(app, collar, hour))
-      + shared_notes(app, collars, collar => last_heard_note(app, collar, hour)),
+    ..band_entry(app, turn_up.collars, turn_up.hour),
+    notes: shared_notes(app, turn_up, absence => companions_note(app, absence, turn_up.hour))
+      + shared_notes(app, turn_up, absence => app.format(last_heard_pattern, absence.last_heard)),
   }
 }
 
@@ -91,13 +86,9 @@ pub fn whereabouts(app: App, collar: Size) -> Run {
 }
 
 // The animal that's followed comes first, so that it's never cut off.
-fn followed_first(app: App, collars: [Size]) -> List<Size> {
-  collars.sorted_by(collar => collar != app.followed)
-}
-
 fn name_runs(app: App, collars: [Size]) -> List<Run> {
   var runs = List<Run>()
-  for at, collar in followed_first(app, collars) {
+  for at, collar in collars.sorted_by(collar => collar != app.followed) {
     if at > 0 { runs.push(Run { text: ", " }) }
     runs.push(Run {
       text: app.season.names[collar],

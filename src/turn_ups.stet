@@ -1,45 +1,47 @@
 // Finds the collars that are heard again after silence, and aren't with their old companions.
 import ./grouping { Groups, are_together }
 
-// Those that turn up in one group at one hour, in the order of their names.
-pub data TurnUp { hour: Size, collars: List<Size> }
+// How many of a collar's old companions are in one group, and the first of those.
+pub data Company { first: Size, count: Size }
 
-// Returns the last hour before this one at which a collar wasn't silent.
-pub fn last_heard(hours: [Groups], hour: Size, collar: Size) -> Size? {
-  hours[..hour].find_last_where(groups => groups[collar] is not none)
+// `companies` has each group that its old companions are in now, those with the most first.
+pub data Absence { last_heard: Size, companies: List<Company> }
+
+// Those that turn up in one group at one hour, in the order of their names, and each one's absence.
+pub data TurnUp { hour: Size, collars: List<Size>, absences: List<Absence> }
+
+// For each two collars, whether they were in one group the last time that neither was silent, if
+// ever. It's only written when one falls silent, so it's out of date while both are heard.
+type Standings = List<List<Bool?>>
+
+fn note_silences(edit standings: Standings, before: Groups, now: Groups) {
+  for a in 0..now.size {
+    if before[a] is none or now[a] is not none { continue }
+    for b in 0..now.size {
+      if before[b] is none { continue }
+      standings[a][b] = before[a] == before[b]
+      standings[b][a] = before[a] == before[b]
+    }
+  }
 }
 
-// Says whether two collars were in one group the last time that neither was silent, if ever.
-fn were_together(earlier: [Groups], a: Size, b: Size) -> Bool? {
-  last = try earlier.last_where(groups => groups[a] is not none and groups[b] is not none)
-  last[a] == last[b]
-}
+fn everyone(groups: Groups) -> List<Size> { List.filled_by(groups.size, collar => Size(collar)) }
 
-// Returns the hours before a collar's silence, if it's heard again at this hour.
-fn before_silence(hours: [Groups], hour: Size, collar: Size) -> [Groups]? {
-  if hour == 0 or hours[hour][collar] is none or hours[hour - 1][collar] is not none { return none }
-  hours[..(try last_heard(hours, hour, collar)) + 1]
-}
-
-pub fn old_companions(hours: [Groups], hour: Size, collar: Size) -> List<Size> {
-  earlier = before_silence(hours, hour, collar) else panic("it's heard again")
-  now = hours[hour]
-  List.filled_by(now.size, other => Size(other)).filter(other => {
-    has_come_with_it = are_together(now, collar, other) and hours[hour - 1][other] is none
-    now[other] is not none
-      and not has_come_with_it
-      and were_together(earlier, collar, other) == true
+fn old_companions(standings: Standings, before: Groups, now: Groups, collar: Size) -> List<Size> {
+  everyone(now).filter(other => {
+    has_come_with_it = are_together(now, collar, other) and before[other] is none
+    now[other] is not none and not has_come_with_it and standings[collar][other] == true
   })
 }
 
-fn has_turned_up(hours: [Groups], hour: Size, collar: Size) -> Bool {
-  earlier = before_silence(hours, hour, collar) else return false
-  now = hours[hour]
-  companions = old_companions(hours, hour, collar)
+// A collar that's heard for the first time has no standing with any other, so it never has.
+fn has_turned_up(standings: Standings, before: Groups, now: Groups, collar: Size) -> Bool {
+  if before[collar] is not none or now[collar] is none { return false }
+
+  companions = old_companions(standings, before, now, collar)
   if companions.is_empty() {
-    return List.filled_by(now.size, other => Size(other)).any(other => {
-      are_together(now, collar, other) and were_together(earlier, collar, other) == false
-    })
+    return everyone(now)
+      .any(other => are_together(now, collar, other) and standings[collar][other] == false)
   }
 
   beside = companions.count(other => now[other] == now[collar])
@@ -47,18 +49,38 @@ fn has_turned_up(hours: [Groups], hour: Size, collar: Size) -> Bool {
   elsewhere.any((_, others) => others.size >= beside)
 }
 
-// Returns one hour's turn-ups, in the order of their first names.
-fn at_hour(hours: [Groups], hour: Size) -> List<TurnUp> {
+fn absence_of(standings: Standings, hours: [Groups], hour: Size, collar: Size) -> Absence {
   now = hours[hour]
-  List
-    .filled_by(now.size, collar => Size(collar))
-    .filter(collar => has_turned_up(hours, hour, collar))
-    .group_by(collar => now[collar])
-    .map((_, collars) => TurnUp { hour, collars })
+  Absence {
+    last_heard: hours[..hour].find_last_where(groups => groups[collar] is not none)
+      else panic("it's heard again"),
+    companies: old_companions(standings, hours[hour - 1], now, collar)
+      .group_by(other => now[other])
+      .map((_, others) => Company { first: others[0], count: others.size })
+      .sorted_by(company => -company.count),
+  }
 }
 
-pub fn all(hours: [Groups]) -> List<TurnUp> {
+// Returns one hour's turn-ups, in the order of their first names.
+fn at_hour(standings: Standings, hours: [Groups], hour: Size) -> List<TurnUp> {
+  now = hours[hour]
+  everyone(now)
+    .filter(collar => has_turned_up(standings, hours[hour - 1], now, collar))
+    .group_by(collar => now[collar])
+    .map((_, collars) => TurnUp {
+      hour,
+      collars,
+      absences: collars.map(collar => absence_of(standings, hours, hour, collar)),
+    })
+}
+
+pub fn all(hours: [Groups], collar_count: Size) -> List<TurnUp> {
   var found = List<TurnUp>()
-  for hour in 0..hours.size { found.append(at_hour(hours, hour)) }
+  var standings: Standings = List.filled(collar_count, List.filled(collar_count, none))
+  for hour in 1..hours.size {
+    found.append(at_hour(standings, hours, hour))
+    note_silences(edit standings, hours[hour - 1], hours[hour])
+  }
+
   found
 }

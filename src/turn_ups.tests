@@ -11,7 +11,9 @@ fn groups_in(story: [Text]) -> List<Groups> {
 
 // Returns who turns up at the story's last hour.
 fn last_in(story: [Text]) -> List<List<Size>> {
-  all(groups_in(story)).filter(found => found.hour == story[0].size - 1).map(found => found.collars)
+  all(groups_in(story), story.size)
+    .filter(found => found.hour == story[0].size - 1)
+    .map(found => found.collars)
 }
 
 test "it has turned up unless its group holds more old companions than any other" {
@@ -45,20 +47,29 @@ test "companions that are heard again with it are left out, but not those heard 
 }
 
 test "a collar that's first heard, or stays silent, has no turn-up" {
-  expect all(groups_in(["..a", "a..", "...", "aab"])) == []
+  expect all(groups_in(["..a", "a..", "...", "aab"]), 4) == []
 }
 
-// This keeps each pair's last standing as it goes forward, and shares nothing with the code.
+// This writes each pair's standing at every hour, and shares nothing with the code.
 fn model(hours: [Groups], count: Size) -> List<TurnUp> {
   var found = List<TurnUp>(), was_together = Map<(Int, Int), Bool>()
+  var last_heard = Map<Size, Size>(), absences = Map<Size, Absence>()
   collars = List.filled_by(count, collar => Size(collar))
   for hour, now in hours {
     heard = collars.filter(a => now[a] is not none)
-    back = heard.filter(a => was_together.has((a, a)) and hours[hour - 1][a] is none)
+    back = heard.filter(a => last_heard.has(a) and hours[hour - 1][a] is none)
     turned_up = back.filter(a => {
       companions = heard.filter(
         b => was_together.get((a, b)) == true and not (back.has(b) and now[b] == now[a])
       )
+      companies = companions
+        .filter(b => companions.first_where(each => now[each] == now[b]) == b)
+        .map(b => Company { first: b, count: companions.count(each => now[each] == now[b]) })
+      absences[a] = Absence {
+        last_heard: last_heard.get(a) else panic("it's back"),
+        companies: companies.sorted_by(company => -company.count),
+      }
+
       held = heard.map(b => companions.count(each => now[each] == now[b]))
       own = companions.count(each => now[each] == now[a])
       if companions.is_empty() {
@@ -72,10 +83,13 @@ fn model(hours: [Groups], count: Size) -> List<TurnUp> {
 
     for a in turned_up {
       shared = turned_up.filter(b => now[b] == now[a])
-      if shared[0] == a { found.push(TurnUp { hour, collars: shared }) }
+      if shared[0] != a { continue }
+      own = shared.map(b => absences.get(b) else panic("it's back"))
+      found.push(TurnUp { hour, collars: shared, absences: own })
     }
 
     for a in heard {
+      last_heard[a] = hour
       for b in heard { was_together[(a, b)] = now[a] == now[b] }
     }
   }
@@ -92,5 +106,5 @@ test "the turn-ups are a model's, for any groups" (seed: u64) {
     Size(rng.below(places))
   }))
 
-  expect all(hours) == model(hours, count)
+  expect all(hours, count) == model(hours, count)
 }
