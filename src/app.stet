@@ -74,6 +74,14 @@ pub fn App.is_stop(self, event: Event) -> Bool { event.is_kept(@at_least, @follo
 
 // Returns the places in `braid.events` of those that the herder's choices keep.
 pub fn App.stops(self) -> List<Size> {
+  claim every at, index in result {
+    index < @braid.events.size and every earlier in 0..at { result[earlier] < index }
+  }
+
+  claim every index, event in @braid.events {
+    result.has(index) == event.is_wanted(@at_least, @followed)
+  }
+
   List
     .filled_by(@braid.events.size, index => Size(index))
     .filter(index => @is_stop(@braid.events[index]))
@@ -95,7 +103,8 @@ pub type Direction = earlier | later
 spec fn App.is_ahead(self, index: Int, direction: Direction) -> Bool {
   event = @braid.events[index]
   distance = if @event_index() is some(current) { index - current } else { event.hour() - @hour() }
-  @is_stop(event) and if direction is :later { distance > 0 } else { distance < 0 }
+  event.is_wanted(@at_least, @followed)
+    and if direction is :later { distance > 0 } else { distance < 0 }
 }
 
 // Goes to the next parting, reunion or turn-up that way. Returns false if there isn't one.
@@ -128,6 +137,8 @@ pub fn App.jump(edit self, direction: Direction) -> Bool {
 }
 
 pub fn App.jump_to(edit self, index: Size) {
+  claim @event_index() == index
+
   @timeline.center_on(@braid.events[index].hour())
   @last_jump = index
 }

@@ -15,9 +15,12 @@ pub type Braid {
   pub readonly bands: Bands,
 }
   claim changes.are_all(@changes, @groups)
+  claim events.are_in_order(@events)
 
 pub fn Braid.new(seen: Sightings, span: Hours) -> Braid {
   claim result.groups.size == seen.hours.size and rules.follows_rules(seen, span, result.groups)
+  claim result.events
+    == events.in_order(result.changes, turn_ups.all(result.groups, seen.collar_count))
 
   groups = grouping.by_hour(seen, span)
   found = changes.all(groups)

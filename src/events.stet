@@ -71,15 +71,51 @@ fn Event.is_with_most(self, collar: Size) -> Bool {
     and change.sides[0].size > change.sides[1].size
 }
 
+// The first side is taken to be the largest, and the second the next.
+pub spec fn Event.is_wanted(self, at_least: Int, followed: Size?) -> Bool {
+  match self {
+    :turn_up(turn_up) => {
+      if followed is some(own) {
+        turn_up.collars.has(own)
+      } else {
+        turn_up.collars.size >= at_least
+      }
+    }
+
+    :change(change) => {
+      sides = change.sides
+      if sides.size == 0 { return false }
+      is_large = sides.sum(side => side.size) - sides[0].size >= at_least
+      own = followed else return is_large
+      is_with_most = sides.size > 1 and sides[0].has(own) and sides[0].size > sides[1].size
+      (any side in sides { side.has(own) }) and (is_large or not is_with_most)
+    }
+  }
+}
+
 // Says whether the log, the marks and the jumps have this event. Size never hides a followed
 // animal's own leaving or arriving.
 pub fn Event.is_kept(self, at_least: Int, followed: Size?) -> Bool {
+  claim result == @is_wanted(at_least, followed)
+
   collar = followed else return @size() >= at_least
   @involves(collar) and (@size() >= at_least or not @is_with_most(collar))
 }
 
+pub spec fn are_in_order(all: [Event]) -> Bool {
+  every later in 0..all.size {
+    every earlier in 0..later { all[earlier].hour() <= all[later].hour() }
+  }
+}
+
 // The sort is stable, so each list keeps its order, and an hour's turn-ups come last.
 pub fn in_order(found: [Change], turned_up: [TurnUp]) -> List<Event> {
+  claim are_in_order(result)
+  claim is_permutation(
+    result,
+    found.map(change => Event.change(change)) + turned_up.map(each => Event.turn_up(each)),
+  )
+
   var all = found.map(change => Event.change(change)) + turned_up.map(each => Event.turn_up(each))
   all.sort_by_int(event => event.hour())
   all
