@@ -83,6 +83,21 @@ fn close_positions() -> Text {
   text
 }
 
+// For three days in every ten, 50 collars are silent. Each time, they've changed sides meanwhile.
+fn turn_up_positions() -> Text {
+  var text = "collar,time,latitude,longitude\n"
+  for hour in 0..183 * 24 {
+    (day, when) = (hour / 24, time.format(Moment.from_seconds(1_775_001_600 + hour * 3600)))
+    for collar in 0..200 {
+      if collar < 50 and day % 10 >= 7 { continue }
+      is_north = if collar < 50 { day / 10 % 2 == 1 } else { collar % 2 == 0 }
+      text.add("C{collar},{when},{if is_north { 69.1 } else { 69.0 }},23\n")
+    }
+  }
+
+  text
+}
+
 // Opens the positions, and types each step's keys, which have to bring up its text.
 fn play(positions: Str, steps: [(Str, Str)]) {
   program = settings.program("PROGRAM") else panic("PROGRAM isn't set")
@@ -118,6 +133,13 @@ fn main() {
     ("fC7\r", "C7: Group B"),
     ("n", "Group A 149"),
     ("T", "1 parting and 1 reunion"),
+  ])
+
+  play(turn_up_positions(), [
+    ("e", "18 of 18 entries"),
+    ("\x1b[F\r", "Turned up 18 of 18"),
+    ("", "Old companions: 75 in Group"),
+    ("SSSSSSp", "Turned up 17 of 18"),
   ])
 
   play(silent_link_positions(), [("n", "no later parting or reunion")])
