@@ -277,7 +277,7 @@ fn log_dialog(edit state: State) {
     total = state.app.braid.events.size.with_noun("entry", "entries")
     phrase = choices_phrase(state.app)
     listed: Text = if phrase.is_empty() { "" } else { ": those{phrase}" }
-    ui.label("{stops.size} of {total}{listed}", style: Style { bold: true })
+    ui.label("{stops.size.with_commas()} of {total}{listed}", style: Style { bold: true })
 
     // If the chosen event is hidden, the next one stands in for it, or else the last.
     row = stops.find_where(index => index >= state.place_in_log) else max(stops.size - 1, 0)
