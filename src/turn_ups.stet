@@ -156,10 +156,12 @@ fn has_rival(places: Groups, own: Size?) -> Bool {
   var counts = Map<Size, Size>()
   for at, place in places {
     invariant every label: Size {
-      (counts.get(label) else 0) == places[..at].count(each => each == label)
+      if own != label {
+        (counts.get(label) else 0) == places[..at].count(each => each == label)
+      }
     }
 
-    if place is some(label) { counts.get_or_insert(label, 0) += 1 }
+    if place is some(label) and place != own { counts.get_or_insert(label, 0) += 1 }
   }
 
   places.any(
