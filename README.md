@@ -23,6 +23,7 @@ Build it with `stet build`, which writes tmp/main. It's best in a terminal of 80
     tmp/main --demo
     tmp/main herd.csv
     tmp/main herd.csv --near 2000 --lasting 24 --from 2026-04-01 --to 2026-10-31
+    tmp/main herd.csv --log --at-least 3 > log.csv
 
 `--demo` shows a made-up season. Otherwise give it one CSV file or several, in UTF-8, with rows in any order:
 
@@ -42,11 +43,11 @@ Two reports count as one if they're only beside the straight line of a collar th
 
 **A chain only reunites two groups if it lasts for the chosen time,** measured between reports from the collars that link them, which may take turns. One report or a straight line isn't enough. So an animal that walks over is listed with its old group until it's clear of it, and has its own parting and reunion then. A thin herd whose chain keeps breaking has its reunion late, or not at all.
 
-A walker can still make two close groups seem reunited in three ways. They migrate with collars that report at different hours, so that each may have been where the other was. Or most of one group walks over while the distance between the groups is changing. Or one whole group comes near the other for a few hours, and leaves the animal there. The limits on visitors below apply too.
+A walker can still make two close groups seem reunited in three ways. They migrate with collars that report at different hours, so that each may have been where the other was. Or most of one group walks over while the distance between the groups is changing. Or one whole group comes near the other for a few hours, and leaves the animal there, which looks just like a real reunion that most of that group soon leaves. The limits on visitors below apply too.
 
 **A gap of up to 24 hours between two reports isn't silence,** unless you set `--silent-after` lower. The collar counts as one that's heard that seldom. A longer silence can still lose a parting: a separation that it interrupts before it has lasted gets its own band, but no parting to jump to.
 
-Like daily collars, collars in such gaps can be shown parting from a herd that wanders meanwhile, if no animal near them is heard every hour. So can a thin line that has one for a link, if its neighbors aren't heard every hour either.
+Like daily collars, collars in such gaps can be shown parting from a herd that wanders meanwhile, if no animal near them is heard every hour. So can a thin line that has one for a link, if its neighbors aren't heard every hour either. Asking more of a parting would lose real ones.
 
 A visitor can make two groups seem reunited if none of its companions reports during the visit. So can two that keep together for the chosen time, and visit each group between its reports. In the same way, two groups seem to be one if all of one group's collars only report while they're meeting.
 
@@ -62,13 +63,31 @@ An animal that keeps going back and forth within the chosen time hides two group
 |-|-|
 | ← → or h l, PgUp PgDn, Home End | Move through time |
 | + - | Zoom between the season, a month, a week, three days and a day |
-| n p | Jump to the next or previous parting or reunion. X on the map is where it happened |
-| f, Esc | Follow one animal's thread, and let it go. Jumps then keep to that animal |
+| n p | Jump to the next or previous parting, reunion or turn-up. X on the map is where it happened |
+| e | Open the log. ↑ ↓, PgUp PgDn and Home End choose an entry, Enter jumps to it, and Esc or e closes the log |
+| s S | Step the size down or up, through 1, 2, 3, 5, 10, 20 and 50. They work in the log too |
+| f, Esc | Follow one animal's thread, and let it go. The log, marks and jumps then keep to that animal |
 | Enter | List every collar at this hour |
 | m | Switch the map between the whole land and a close-up |
 | t T, d D | Shorten or lengthen the time, and the distance |
 | ↑ ↓ or k j | Scroll a braid that's too tall |
 | ?, q | Help, and quit |
+
+## The log
+The log has an entry for each parting, reunion and turn-up. Their marks above the braid are `<`, `>` and `*`. A column with both a parting and a reunion has `×`, and a turn-up's mark gives way to either.
+
+**A turn-up is a collar that's heard again after silence, away from its old companions.** Those are the collars that aren't silent now, and were in its group the last time that neither was silent, apart from any that are heard again with it at that hour. It has turned up unless its group holds more of them than any other does, and a lone animal counts as a group. If it has none, it has only turned up if it's with an animal that it was last apart from. The panel says when each was last heard, and where it and its old companions are now.
+
+A turn-up doesn't say who moved, or when. One report is enough, even a wild one. And if a whole herd is heard again at once, while one animal that left it kept reporting, it's the herd that has turned up.
+
+**An entry's size** is how many collars turned up, or are outside its largest side. The log, the marks and the jumps keep to entries of at least the size that you choose with s and S, or `--at-least`. Above 1, the top row shows it, as in `size 3+`. While you follow an animal, size only hides the entries in which its side was larger than every other. The bands don't change, and a hidden entry still has its panel at its hour, and its number.
+
+`--log` prints the log as CSV and exits. Each side has a row, the largest first, and a turn-up has one. Times are local, and the place is X's, negative for south and west.
+
+    entry,time,kind,latitude,longitude,count,collars
+    1,2026-05-04 10:00,turned up,69.081,23.000,2,"Away1, Away2"
+    2,2026-05-09 08:00,reunion,69.000,23.000,3,"Home1, Home2, Home3"
+    2,2026-05-09 08:00,reunion,69.000,23.000,2,"Away1, Away2"
 
 ## What's proved
 **Silence,** for any reports that are accepted:
@@ -92,7 +111,9 @@ An animal that keeps going back and forth within the chosen time hides two group
 - The partings and reunions are all the changes between one hour's groups and the next's, and no others, in order of time. Each has two sides or more, and a side is exactly those who went or came together. Every collar on them is heard both the hour before and at the hour itself, so a silent collar is never listed as leaving.
 - A parting or a reunion is placed at the animal of its second side that's nearest to any of its first, at that hour. That the sides are in order of size is only tested.
 - The braid is always the one for the season, the distance and the time that are chosen.
-- A jump goes to the very next parting or reunion that way, or the followed animal's next, and only fails if there's none.
+- The turn-ups are just those that the rule above gives for the groups. Each collar that turns up is in one entry at that hour, with just the others that turn up in its group. It's silent the hour before and heard then, so it's in none of that hour's partings or reunions, and a collar that stays silent has no turn-up.
+- The season's entries are just its partings, reunions and turn-ups, in order of time. The list that the log, the marks and the printout are made from has just those that the size and the followed animal keep, once each and in order. That takes the sides to be in order of size. Turning the list into rows and marks is only tested.
+- A jump goes to the very next of those entries that way, and only fails if there's none.
 - More collars never give a band less thickness. Drawing it is only tested, and is rougher on slopes.
 
 The proofs are about calls that return. Indexes and arithmetic that the compiler can't prove safe are checked as the program runs.
@@ -106,6 +127,7 @@ The proofs are about calls that return. Indexes and arithmetic that the compiler
 - That an animal which comes back is with the herd on any other schedule, and that one report beside another's straight line is no reunion.
 - That a seldom-heard collar doesn't join two groups while they meet briefly.
 - That a silent collar doesn't make the animals around it part, or link two groups, or bring one that has left back to the herd in some other way.
-- That no parting or reunion is listed twice. The bands, the map, the keys and everything else on the screen.
+- The order of one hour's entries, what a turn-up's panel says, and where its X is.
+- That no parting or reunion is listed twice. The log's rows, the printout, the bands, the map, the keys and everything else on the screen.
 
 The built program is tested on 200 collars that report every hour for six months. A season of 40 collars opens at once. A year of 300 takes about ten seconds, and nearly as long again for each change of time or distance. Longer times are slower: at 14 days, six months of 300 collars can take half a minute, and meanwhile the bottom row says that it's working, and keys wait their turn. Collars on mixed or daily schedules can take two or three times as long to group as hourly ones, and longer if two large groups meet whenever their daily collars report. Two large groups that straight lines keep linking can take ten times as long.
