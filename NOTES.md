@@ -1,7 +1,8 @@
 # Notes
 
 ## Open questions
-- Old companions that are heard again in a collar's own group at the same hour are left out. So if a whole herd is heard again at once, and one animal that left it meanwhile kept reporting, it's the herd that has turned up, in one large entry. Should it be the one animal, or nobody?
+- By the ticket's words, an animal of the herd whose collar is silent at the later hour has Left, which rule 3 forbids. So the comparison lists it last, under Silent. Is that how you want it shown?
+- A collar that's silent at the earlier hour, or not yet heard, and is in the herd at the later, is listed under Joined, as the ticket says. But it may have been with the herd all along. Should it be listed apart too?
 
 ## Rules that must always hold
 1. At any moment, each collar is in exactly one group, alone or listed as silent.
@@ -16,6 +17,8 @@
 10. Two groups whose own reports show them staying apart are never shown reuniting, however many animals go over between them. Rules 4 and 8 give way for animals that follow each other too closely to be parted, which change groups together when the last one leaves. Wherever this rule and rule 4 clash, this one wins.
 11. The log, the jumps and the printout each have every entry that my choices keep, once, and no other.
 12. A turn-up is never shown or counted as a parting or a reunion, and a collar that stays silent never has one.
+13. Nobody is named twice in a comparison, and each count matches its names.
+14. Neither b nor c moves the cursor, or changes a band, a mark, a jump or the log.
 
 ## Other rules
 - The input is CSV, with a collar, a time, a latitude and a longitude on each row.
@@ -56,7 +59,7 @@
 - A collar that's heard again, or for the first time, also counts as near a group whose collars are all between reports and may have been where it was. It has to meet them before reports show it apart, even if that's after the chosen time.
 - The largest side of a parting keeps the band's letter and color. A letter is used again after its band ends.
 - A parting or a reunion is placed where, at that hour, the second largest side's animal was that was nearest to any of the largest side's. Either will do in a tie.
-- When a collar is heard again, its old companions are those that aren't silent now, and were in its group the last time that neither was silent. Any that are heard again in its group at that same hour are left out.
+- When a collar is heard again, its old companions are those that aren't silent now, and were in its group the last time that neither was silent. Any that are heard again in its group at that same hour are left out. So if a whole herd is heard again at once, and one animal that left it meanwhile kept reporting, it's the herd that has turned up, in one large entry.
 - It has turned up unless its group holds more of them than any other group does. A lone animal counts as a group. With no old companions, it has only turned up if it's with an animal that it was last apart from, even one that's heard again at that hour.
 - A collar that's heard for the first time hasn't turned up. Two that were never heard at the same hour were neither together nor apart.
 - Those that turn up in one group at one hour share an entry, dated then and placed at the first by name. One report is enough. "Last heard" is the hour nearest to the report before the silence.
@@ -66,6 +69,9 @@
 - A hidden entry still has its panel at its hour, unless one that's kept shares that hour and the last jump wasn't to it. It's still counted in titles such as "Parting 2 of 11". A hidden parting or reunion doesn't take a turn-up's column.
 - The log opens on the listed entry at the cursor, or else the next, or else the last. If s or S hides the chosen row, the next is chosen, or else the last. Enter closes an empty log too, and q closes it as it does the other lists.
 - `--log` ends its rows with LF, and prints names exactly, even one that a spreadsheet would take for a formula.
+- A comparison runs from the earlier to the later of the bookmark's hour and the cursor's, and goes by the groups at those two hours alone. Size and the followed animal make no difference, even to the order of the names.
+- The herd is the largest group at the earlier hour, if that has two animals or more. At the later hour it's the group or lone animal with the most of them, and there's none if they're all silent. A tie goes to the first of the herd's animals by name, or at the earlier hour to the first name, where R9 comes before R10.
+- The bottom row tells of a new bookmark until the next key. The bookmark keeps its hour until the next b, or until the program ends. Enter does nothing in a comparison.
 - When a column covers many hours, it shows every band that was in any of them, at its size near the middle one.
 - A row whose position is blank or 0, 0 is passed over. Any other mistake stops the program, which names the file and the line.
 - Positions that span over three years are refused, since that's usually a wrong date. `--from` and `--to` choose a part, and leave out collars with no reports in it.
