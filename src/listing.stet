@@ -1,12 +1,19 @@
 // Lists animals by name, under the groups that they're in.
 import extra/tui { Frame, Run, Style }
 import ./app { App }
+import ./comparison { Comparison }
 import ./events { Event }
 import ./labels
 import ./roll
 import ./turn_ups { Absence, TurnUp }
 
-pub data Entry { title: Text, style: Style, collars: List<Size>, notes: List<Text> = [] }
+pub data Entry {
+  title: Text,
+  style: Style,
+  collars: List<Size>,
+  notes: List<Text> = [],
+  marks_followed: Bool = true,
+}
 
 const title_width = 11
 const last_heard_pattern = "Last heard on %-d %B at %H:%M"
@@ -75,6 +82,25 @@ pub fn roll_entries(app: App) -> List<Entry> {
     + others.filter(entry => not entry.collars.is_empty())
 }
 
+// Lists the parts that aren't empty, in the same way whichever animal is followed.
+pub fn comparison_entries(found: Comparison) -> List<Entry> {
+  plain = Entry { title: "", style: Style { bold: true }, collars: [], marks_followed: false }
+  entries = [
+    Entry { ..plain, title: "Left", collars: found.left },
+    Entry { ..plain, title: "Joined", collars: found.joined },
+    Entry { ..plain, title: "Stayed", collars: found.stayed },
+    Entry {
+      ..plain,
+      title: "Silent",
+      style: Style { ..labels.muted, bold: true },
+      collars: found.silent,
+      notes: ["In the herd at the earlier hour, and not heard at the later."],
+    },
+  ]
+
+  entries.filter(entry => not entry.collars.is_empty())
+}
+
 // Says where one collar is at the cursor's hour.
 pub fn whereabouts(app: App, collar: Size) -> Run {
   if app.braid.groups[app.hour()][collar] is none {
@@ -86,14 +112,11 @@ pub fn whereabouts(app: App, collar: Size) -> Run {
 }
 
 // The animal that's followed comes first, so that it's never cut off.
-fn name_runs(app: App, collars: [Size]) -> List<Run> {
+fn name_runs(app: App, collars: [Size], followed: Size?) -> List<Run> {
   var runs = List<Run>()
-  for at, collar in collars.sorted_by(collar => collar != app.followed) {
+  for at, collar in collars.sorted_by(collar => collar != followed) {
     if at > 0 { runs.push(Run { text: ", " }) }
-    runs.push(Run {
-      text: app.season.names[collar],
-      style: Style { reverse: collar == app.followed },
-    })
+    runs.push(Run { text: app.season.names[collar], style: Style { reverse: collar == followed } })
   }
 
   runs
@@ -104,7 +127,7 @@ pub fn log_row(app: App, event: Event, columns: Size) -> List<Run> {
   when = app.format("%e %b %Y %H:%M", event.hour())
   counts = event.parties().map(party => "{party.size}").join("+")
   start = Run { text: "{when}  {event.kind().title.pad_end(9)}  {counts.pad_end(7)}  " }
-  var row = [start] + name_runs(app, event.movers())
+  var row = [start] + name_runs(app, event.movers(), app.followed)
   if tui.row_width(row) <= columns { return row }
 
   // The names and the commas take turns, after the start.
@@ -122,7 +145,8 @@ pub fn log_row(app: App, event: Event, columns: Size) -> List<Run> {
 fn name_rows(app: App, entry: Entry, columns: Size) -> List<List<Run>> {
   count = "{entry.collars.size}"
   title = "{entry.title.pad_end(max(title_width - count.size - 1, 0))} {count}  "
-  var rows = tui.wrap(name_runs(app, entry.collars), max(columns - title.size, 1))
+  followed = if entry.marks_followed { app.followed } else { none }
+  var rows = tui.wrap(name_runs(app, entry.collars, followed), max(columns - title.size, 1))
   for at, edit row in rows {
     row.insert(
       0,

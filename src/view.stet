@@ -3,13 +3,19 @@ import extra/term_ui as ui
 import extra/tui { Run, Style }
 import ./app { App, Direction, Setting, Turn }
 import ./axis
+import ./comparison { Comparison }
 import ./labels
 import ./lanes { Lanes }
 import ./listing
 import ./picture
 import ./small_map
 
-pub type Dialog = everyone | follow | log | help
+pub type Dialog =
+  | everyone
+  | follow
+  | log
+  | comparison(earlier: Size, later: Size, Comparison)
+  | help
 
 // The lanes take a while to work out, so they're kept for as long as the height is the same.
 pub data Layout { rows: Size, lanes: Frozen<Lanes> }
@@ -24,6 +30,7 @@ pub data State {
   query: Text = "",
   selected: Size = 0,
   place_in_log: Size = 0,  // Among all the events, so that it outlasts a change of size.
+  bookmark: Size? = none,  // An hour.
 }
 
 // This runs again after every key, so apart from the layout, it changes the state only in a
@@ -53,6 +60,8 @@ pub fn show(edit state: State, write: fn(Str)) {
     (state.dialog, state.place_in_log) = (:log, state.app.place_in_log())
   }
 
+  if ui.is_pressed(:char('b')) { set_bookmark(edit state) }
+  if ui.is_pressed(:char('c')) { compare(edit state) }
   if ui.is_pressed(:char('t')) { adjust(edit state, :span, :less, write) }
   if ui.is_pressed(:char('T')) { adjust(edit state, :span, :more, write) }
   if ui.is_pressed(:char('d')) { adjust(edit state, :near, :less, write) }
@@ -67,6 +76,7 @@ pub fn show(edit state: State, write: fn(Str)) {
     some(:everyone) => everyone_dialog(edit state)
     some(:follow) => follow_dialog(edit state)
     some(:log) => log_dialog(edit state)
+    some(:comparison(earlier, later, found)) => comparison_dialog(edit state, earlier, later, found)
     some(:help) => help_dialog(edit state)
   }
 }
@@ -103,6 +113,29 @@ fn jump(edit state: State, direction: Direction) {
     "There's nothing {direction}{choices_phrase(state.app)}."
   } else {
     "There's no {direction} parting or reunion{choices_phrase(state.app)}."
+  }
+}
+
+fn date_and_hour(app: App, hour: Size) -> Text { app.format("%-d %b %Y %H:%M", hour) }
+
+fn set_bookmark(edit state: State) {
+  state.bookmark = state.app.hour()
+  state.notice =
+    "Bookmark set at {date_and_hour(state.app, state.app.hour())}. Move, and press c to compare."
+}
+
+// Opens the comparison of the bookmark's hour and the cursor's, or says why there's none.
+fn compare(edit state: State) {
+  bookmark = state.bookmark else {
+    state.notice = "Set a bookmark with b first."
+    return
+  }
+
+  (earlier, later) = (min(bookmark, state.app.hour()), max(bookmark, state.app.hour()))
+  groups = state.app.braid.groups[..]
+  match comparison.between(groups[earlier], groups[later]) {
+    some(found) => state.dialog = :comparison(earlier, later, found)
+    none => state.notice = "There's no herd at {date_and_hour(state.app, earlier)}."
   }
 }
 
@@ -235,17 +268,35 @@ fn everyone_rows(app: App, columns: Size) -> List<List<Run>> {
   rows
 }
 
+// `rows_for` wraps the names to a number of columns.
+fn scrolling_names(rows_for: fn(Size) -> List<List<Run>>) {
+  ui.with_size((columns, _) => {
+    // The scroll bar takes a column.
+    rows = rows_for(max(columns - 1, 0))
+    ui.scroll_list("names", rows.size, at => ui.styled_text(rows[at], wraps: false))
+  })
+
+  ui.label("↑↓ scroll  Esc close", style: labels.muted)
+}
+
 fn everyone_dialog(edit state: State) {
   title = state.app.format("Everyone on %-d %B at %H:%M", state.app.hour())
   ui.dialog("everyone", title, width: :percent(90), height: :percent(80), () => {
-    ui.with_size((columns, _) => {
-      // The scroll bar takes a column.
-      rows = everyone_rows(state.app, max(columns - 1, 0))
-      ui.scroll_list("names", rows.size, at => ui.styled_text(rows[at], wraps: false))
-    })
-
-    ui.label("↑↓ scroll  Esc close", style: labels.muted)
+    scrolling_names(columns => everyone_rows(state.app, columns))
     if is_closed() { state.dialog = none }
+  })
+}
+
+fn comparison_dialog(edit state: State, earlier: Size, later: Size, found: Comparison) {
+  title = "The herd from {date_and_hour(state.app, earlier)} to {date_and_hour(state.app, later)}"
+  ui.dialog("comparison", title, width: :percent(90), height: :percent(80), () => {
+    scrolling_names(
+      columns => listing.comparison_entries(found)
+        .flat_map(entry => listing.paragraphs_of(state.app, entry, columns).join([]))
+    )
+    if ui.is_pressed(:escape) or ui.is_pressed(:char('c')) or ui.is_pressed(:char('q')) {
+      state.dialog = none
+    }
   })
 }
 
