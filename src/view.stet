@@ -358,12 +358,14 @@ fn log_dialog(edit state: State) {
   })
 }
 
+// At 80 by 24, one more line would cover the top row.
 const help = """
   ← →     Move through time. PgUp, PgDn, Home and End go further.
   + -     Zoom between the season and a day.
   n p     Jump to the next or previous parting, reunion or turn-up.
   e       Open the log of them all. Enter there jumps to one.
   s S     Step down or up the least size of the entries to show.
+  b c     Set a bookmark, then list who left or joined the herd.
   f       Follow one animal. Esc lets it go.
   Enter   List every collar at this hour.
   m       Switch the map between the whole land and a close-up.
@@ -372,8 +374,7 @@ const help = """
   ↑ ↓     Scroll a braid that's too tall for the screen.
 
   █▆ ━━   A group, with its letter and how many collars it has.
-  ──      An animal that's alone.
-  ══      The animal that you follow.
+  ── ══   An animal that's alone, and the animal that you follow.
   ░░      Silent collars. Nobody knows where those animals are.
   ┄┄      A group whose collars are all silent.
   < > ×   A parting, a reunion, or both.
