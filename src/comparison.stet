@@ -9,23 +9,166 @@ pub data Comparison {
   silent: List<Size> = [],
 }
 
-fn all_collars(groups: Groups) -> List<Size> { List.filled_by(groups.size, collar => Size(collar)) }
+spec fn Comparison.times_named(self, collar: Size) -> Int {
+  @left.count(each => each == collar)
+    + @joined.count(each => each == collar)
+    + @stayed.count(each => each == collar)
+    + @silent.count(each => each == collar)
+}
+
+spec fn share_group(groups: Groups, a: Size, b: Size) -> Bool {
+  a < groups.size and b < groups.size and groups[a] is not none and groups[a] == groups[b]
+}
+
+// Returns how many of `animals` are in this collar's group.
+spec fn held(groups: Groups, animals: [Size], collar: Size) -> Int {
+  animals.count(animal => share_group(groups, collar, animal))
+}
+
+// No group holds more of `animals` than this one's, and none that holds as many has an earlier one.
+spec fn is_first_with_most(groups: Groups, animals: [Size], first: Size) -> Bool {
+  most = held(groups, animals, first)
+  every other in animals {
+    held(groups, animals, other) < most or (held(groups, animals, other) == most and first <= other)
+  }
+}
+
+spec fn is_group_with_most(groups: Groups, animals: [Size], found: [Size]) -> Bool {
+  any first in animals {
+    is_first_with_most(groups, animals, first)
+      and every collar in 0..groups.size { found.has(collar) == share_group(groups, first, collar) }
+  }
+}
+
+spec fn are_in_order(collars: [Size]) -> Bool {
+  every later in 0..collars.size {
+    every earlier in 0..later { collars[earlier] < collars[later] }
+  }
+}
+
+fn all_collars(groups: Groups) -> List<Size> {
+  claim result.size == groups.size and every at, collar in result { collar == at }
+
+  List.filled_by(groups.size, collar => Size(collar))
+}
 
 // Returns the group or the lone animal that has the most of `animals`, or nobody if they're all
 // silent. A tie goes to the one with the first of them.
 fn group_with_most(groups: Groups, animals: [Size]) -> List<Size> {
+  proved require are_in_order(animals), every animal in animals { animal < groups.size }
+  claim are_in_order(result) and every collar in result { collar < groups.size }
+  claim result.is_empty() == every animal in animals { groups[animal] is none }
+  claim animals.is_empty() or is_group_with_most(groups, animals, result)
+
   counts = animals.map(animal => animals.count(other => are_together(groups, animal, other)))
-  first = counts.find_max_by(count => count) else return []
-  all_collars(groups).filter(collar => are_together(groups, animals[first], collar))
+  prove every at, animal in animals { counts[at] == held(groups, animals, animal) }
+  prove every at, animal in animals { (counts[at] > 0) == (groups[animal] is not none) }
+  best = counts.find_max_by(count => count) else return []
+  first = animals[best]
+  prove is_first_with_most(groups, animals, first)
+
+  found = all_collars(groups).filter(collar => are_together(groups, first, collar))
+  prove every collar in 0..groups.size { found.has(collar) == share_group(groups, first, collar) }
+  prove found.has(first) == (counts[best] > 0)
+  found
+}
+
+proof fn a_pair_makes_a_herd(groups: Groups, all: [Size], herd: [Size], a: Size, b: Size) {
+  require all.size == groups.size, every at, collar in all { collar == at }
+  require is_group_with_most(groups, all, herd), a < b, share_group(groups, a, b)
+  claim herd.size >= 2
+
+  prove all[a] == a and all[b] == b
+  prove all[..b].count(each => share_group(groups, a, each)) >= 1 by { prove all[..b][a] == a }
+  prove all[b..].count(each => share_group(groups, a, each)) >= 1 by { prove all[b..][0] == b }
+  prove held(groups, all, a) >= 2 by {
+    count_join(all[..b], all[b..], each => share_group(groups, a, each))
+    prove all[..b] + all[b..] == all
+  }
+
+  prove every first in all {
+    if held(groups, all, first) >= 2 {
+      any other in all { other != first and share_group(groups, first, other) }
+    }
+  }
 }
 
 // Returns none if there's no herd at the earlier hour.
 pub fn between(earlier: Groups, later: Groups) -> Comparison? {
   require earlier.size == later.size
+  spec herd = group_with_most(earlier, all_collars(earlier))
+  spec later_herd = group_with_most(later, herd)
+  claim (result is not none) == any b in 0..earlier.size {
+    any a in 0..b { share_group(earlier, a, b) }
+  }
+
+  claim if result is some(found) {
+    every collar in 0..later.size {
+      (was_in, is_in, is_silent) = (herd.has(collar), later_herd.has(collar), later[collar] is none)
+      found.left.has(collar) == (was_in and not is_in and not is_silent)
+        and found.joined.has(collar) == (is_in and not was_in)
+        and found.stayed.has(collar) == (was_in and is_in)
+        and found.silent.has(collar) == (was_in and is_silent)
+    }
+  }
+
+  claim if result is some(found) {
+    every collar: Size { found.times_named(collar) <= 1 }
+  }
+
+  // An animal has only left if it's heard, and is apart from one that it was with, who has stayed.
+  claim if result is some(found) {
+    every gone in found.left {
+      gone < later.size
+        and later[gone] is not none
+        and not found.stayed.is_empty()
+        and every kept in found.stayed {
+          share_group(earlier, gone, kept) and not share_group(later, gone, kept)
+        }
+    }
+  }
 
   before = group_with_most(earlier, all_collars(earlier))
+  prove every b in 0..earlier.size {
+    every a in 0..b {
+      if share_group(earlier, a, b) { before.size >= 2 }
+    }
+  } by {
+    a_pair_makes_a_herd(earlier, all_collars(earlier), before, a, b)
+  }
+
   if before.size < 2 { return none }
+  prove before[0] < before[1] and share_group(earlier, before[0], before[1]) by {
+    prove before.has(before[0]) and before.has(before[1])
+  }
+
+  prove every a in before {
+    every b in before { share_group(earlier, a, b) }
+  }
+
   after = group_with_most(later, before)
+  prove if not after.is_empty() {
+    any first in before { after.has(first) }
+  }
+
+  prove every a in after {
+    every b in 0..later.size { after.has(b) == share_group(later, a, b) }
+  }
+
+  sorted_out(before, after, later)
+}
+
+fn sorted_out(before: [Size], after: [Size], later: Groups) -> Comparison {
+  proved require are_in_order(before),
+    are_in_order(after),
+    every collar in before { collar < later.size }
+  proved require every collar in after { collar < later.size and later[collar] is not none }
+  claim every collar: Size { result.times_named(collar) <= 1 }
+
+  prove every collar: Size {
+    before.count(each => each == collar) <= 1 and after.count(each => each == collar) <= 1
+  }
+
   Comparison {
     left: before.filter(collar => later[collar] is not none and not after.has(collar)),
     joined: after.filter(collar => not before.has(collar)),

@@ -119,6 +119,9 @@ fn jump(edit state: State, direction: Direction) {
 fn date_and_hour(app: App, hour: Size) -> Text { app.format("%-d %b %Y %H:%M", hour) }
 
 fn set_bookmark(edit state: State) {
+  claim state.bookmark == state.app.hour()
+  claim identical(state, State { ..old state, bookmark: state.bookmark, notice: state.notice })
+
   state.bookmark = state.app.hour()
   state.notice =
     "Bookmark set at {date_and_hour(state.app, state.app.hour())}. Move, and press c to compare."
@@ -126,6 +129,8 @@ fn set_bookmark(edit state: State) {
 
 // Opens the comparison of the bookmark's hour and the cursor's, or says why there's none.
 fn compare(edit state: State) {
+  claim identical(state, State { ..old state, dialog: state.dialog, notice: state.notice })
+
   bookmark = state.bookmark else {
     state.notice = "Set a bookmark with b first."
     return
