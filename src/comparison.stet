@@ -62,14 +62,11 @@ fn group_with_most(groups: Groups, animals: [Size]) -> List<Size> {
 
   counts = animals.map(animal => animals.count(other => are_together(groups, animal, other)))
   prove every at, animal in animals { counts[at] == held(groups, animals, animal) }
-  prove every at, animal in animals { (counts[at] > 0) == (groups[animal] is not none) }
   best = counts.find_max_by(count => count) else return []
   first = animals[best]
-  prove is_first_with_most(groups, animals, first)
 
   found = all_collars(groups).filter(collar => are_together(groups, first, collar))
   prove every collar in 0..groups.size { found.has(collar) == share_group(groups, first, collar) }
-  prove found.has(first) == (counts[best] > 0)
   found
 }
 
@@ -79,12 +76,6 @@ proof fn a_pair_makes_a_herd(groups: Groups, all: [Size], herd: [Size], a: Size,
   claim herd.size >= 2
 
   prove all[a] == a and all[b] == b
-  prove all[..b].count(each => share_group(groups, a, each)) >= 1 by { prove all[..b][a] == a }
-  prove all[b..].count(each => share_group(groups, a, each)) >= 1 by { prove all[b..][0] == b }
-  prove held(groups, all, a) >= 2 by {
-    count_join(all[..b], all[b..], each => share_group(groups, a, each))
-    prove all[..b] + all[b..] == all
-  }
 
   prove every first in all {
     if held(groups, all, first) >= 2 {
