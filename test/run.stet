@@ -133,6 +133,11 @@ fn main() {
     ("fC7\r", "C7: Group B"),
     ("n", "Group A 149"),
     ("T", "1 parting and 1 reunion"),
+    ("\x1b[Hb", "Bookmark set at"),
+    ("nc", "Left     50  C0, C1,"),
+    ("c\x1b[Fc", "Stayed  199  C0, C1,"),
+    ("\x1b[F", "not heard at the later"),
+    ("cp", "Reunion 1 of 1"),
   ])
 
   play(turn_up_positions(), [
