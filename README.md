@@ -66,6 +66,8 @@ An animal that keeps going back and forth within the chosen time hides two group
 | n p | Jump to the next or previous parting, reunion or turn-up. X on the map is where it happened |
 | e | Open the log. ↑ ↓, PgUp PgDn and Home End choose an entry, Enter jumps to it, and Esc or e closes the log |
 | s S | Step the size down or up, through 1, 2, 3, 5, 10, 20 and 50. They work in the log too |
+| b | Set a bookmark at the cursor's hour, in place of any other |
+| c | List who has left the herd, joined it or stayed, between the bookmark and the cursor. ↑ ↓, PgUp PgDn and Home End scroll, and Esc, c or q closes the list |
 | f, Esc | Follow one animal's thread, and let it go. The log, marks and jumps then keep to that animal |
 | Enter | List every collar at this hour |
 | m | Switch the map between the whole land and a close-up |
@@ -88,6 +90,20 @@ A turn-up doesn't say who moved, or when. One report is enough, even a wild one.
     1,2026-05-04 10:00,turned up,69.081,23.000,2,"Away1, Away2"
     2,2026-05-09 08:00,reunion,69.000,23.000,3,"Home1, Home2, Home3"
     2,2026-05-09 08:00,reunion,69.000,23.000,2,"Away1, Away2"
+
+## Who has left the herd
+Press b at a gathering, move to another hour, and press c. The list runs from the earlier of the two hours to the later, and goes by those two alone, whatever happened between.
+
+    Left      2  Away1, Away2
+    Joined    1  Stray
+    Stayed    3  Home1, Home2, Home3
+    Silent    1  Muzet
+
+**The herd** is the largest group at the earlier hour, and there's none unless two animals are in one group then. At the later hour it's the group that holds the most of those animals, even if that's a lone one. A tie goes to the group with the first of the herd's animals by name, or at the earlier hour to the one with the first name.
+
+**A silent collar is never listed as having left.** The herd's animals that are silent at the later hour come last, under Silent, and don't count toward which group is the herd. So if most of it is silent, a few strays can be taken for it. A collar that's silent at the earlier hour isn't in the herd then, so it has Joined if it's there at the later, even if it was with the herd all along.
+
+The size and the animal that you follow make no difference. After t, T, d or D, the bookmark keeps its hour, and the list goes by the new groups.
 
 ## What's proved
 **Silence,** for any reports that are accepted:
@@ -114,6 +130,8 @@ A turn-up doesn't say who moved, or when. One report is enough, even a wild one.
 - The turn-ups are just those that the rule above gives for the groups. Each collar that turns up is in one entry at that hour, with just the others that turn up in its group. It's silent the hour before and heard then, so it's in none of that hour's partings or reunions, and a collar that stays silent has no turn-up.
 - The season's entries are just its partings, reunions and turn-ups, in order of time. The list that the log, the marks and the printout are made from has just those that the size and the followed animal keep, once each and in order. That takes the sides to be in order of size. Turning the list into rows and marks is only tested.
 - A jump goes to the very next of those entries that way, and only fails if there's none.
+- For any two hours' groups, the herd at each and those who left, joined, stayed or are silent are just as above, and there's only no herd if no two animals are together. Nobody is named twice. An animal has only left if it's heard at the later hour, and is apart from those who stayed, of whom there's at least one. Ties go by the order of the collars, and that this is their order by name is only tested.
+- Setting a bookmark changes only the bookmark and the bottom row, and asking for a comparison only opens the list or changes that row. Which hours it compares, the list's rows and counts, and closing it are only tested.
 - More collars never give a band less thickness. Drawing it is only tested, and is rougher on slopes.
 
 The proofs are about calls that return. Indexes and arithmetic that the compiler can't prove safe are checked as the program runs.
