@@ -106,38 +106,57 @@ Press b at a gathering, move to another hour, and press c. The list runs from th
 The size and the animal that you follow make no difference. After t, T, d or D, the bookmark keeps its hour, and the list goes by the new groups.
 
 ## What's proved
+Here a collar is **heard** whenever it isn't silent, even between reports or just after its last. Two animals **stay apart,** or **stay near,** if they do so without a break until each has reported twice, the chosen time apart. A report doesn't show them apart if the other animal may have been there too, between its own reports.
+
 **Silence,** for any reports that are accepted:
-- Every collar is in the season once. It counts as reporting at exactly the hours nearest to its reports, and as silent exactly when NOTES.md's rules say so. So a gap of up to 24 hours between two reports is no silence, unless `--silent-after` says so, and it never has a position 48 hours after its latest report, or `--silent-after` hours. How often it's heard is measured from its latest report to its next.
-- At each hour, each collar is listed exactly once: with all of its group, alone or as silent. It's silent exactly when it has no position.
+- Every collar is in the season once, and counts as reporting at just the hours nearest to its reports.
+- It's silent exactly when NOTES.md's rules say so. So a gap of up to 24 hours between two reports is no silence, and a collar is always silent 48 hours after its latest report. `--silent-after` replaces both limits.
+- At each hour, each collar is listed exactly once: with all of its group, alone or as silent.
 
 **Who is near whom,** for any hourly positions:
-- Two animals within the chosen distance count as near, at their reports and between them. The one exception is a collar between reports that's taken to be with a better heard animal, which was near it at both. That only applies while this animal is silent, or apart from the other or from the one that the other is taken to be with.
-- Animals only count as near if a chain links them, with no step over the chosen distance. Each silent collar may be one link in it, and the proof doesn't say where. The rules for groups below take near and apart from this, so none of them rules out a false link through a silent collar.
+- Two animals within the chosen distance count as near. The exception is a collar between two reports that were both near a better heard animal. It may be taken to be with that animal instead.
+- Animals only count as near if a chain links them, with no step over the chosen distance. A silent collar may be a link, and the proof doesn't say where. So no rule below excludes a false link through a silent collar.
 
-**Groups,** in src/rules.stet:
-- When a group splits, two collars that are parted don't each report from beside the other within the chosen time, unless one falls silent first. The two sides have at least one pair whose own reports show them apart for the whole time, or show one staying with a third collar while the other stays apart from that. Such a stay needs only one collar's reports, counting from its latest before the split.
-- If the collars that are heard fall into two sides, and every pair across them stays apart for the chosen time, the sides are in different groups from the first hour. That also holds of just the better heard collars, whatever the rest do, if they've really moved apart and no two companions on different sides report together within the chosen time. It doesn't cover a collar's first hour after silence, or a parting in which one of those collars falls silent too soon.
-- Animals from different groups only become one group through a chain of its members, in which each pair was in one group already or has met. To meet, two collars stay near each other for the chosen time from that hour, or one's reports keep coming from beside the other for that time, counting from its latest. If they aren't near at that hour, they haven't been shown parting since that report, and no companion has fallen silent since. One pair is enough, so this allows the limits on visitors above.
-- Two animals from different groups whose reports show them staying apart for the chosen time aren't put in one group, whoever goes between them. That holds at the start of the season too. There are three exceptions. One of them has gone ahead of its own group. Or each may have been with one of two collars that meet, for all that its reports in that time show, as with the limit on visitors. Or one is being heard again, and an old companion is in that meeting. At an hour when every collar reports, and neither of the two was just silent, only the first applies.
-- Two collars whose reports show them staying near each other for the chosen time are in one group, unless a pair in their two groups that's heard more often is apart at that hour, or reports apart before the meeting has lasted.
-- If two reports in a row, the chosen time apart, are beside the same animal, and neither is silent in between, the collar is in that animal's group from the first report until the second. That's proved where the animal is heard more often, or at the same hours. It doesn't apply while the collar is with a companion who's shown apart from that group, or once the two have been shown parting, until they're near again.
-- Those last two have three more exceptions. One is that their groups hold a pair that stays apart for the chosen time, of whom one reports from elsewhere during the meeting or just before it, and neither has gone ahead of its group. Another is that two animals in different groups can stay that way until one's next report, if a companion of either has fallen silent since its latest, and they haven't just come near each other. The third is that their groups hold a pair from different groups that's only linked through others, then or later, unless it's linked for the whole chosen time and no collar is between reports at its start or end. That's a wide exception for a spread-out herd on mixed schedules, where it's only tested that a real meeting is shown.
+**Splits** (these and the reunions are in src/rules.stet):
+- A split needs at least one pair, across its two sides, that stays apart. It's also enough that one of the pair keeps with a third animal for the chosen time, while the other stays apart from that third.
+- Two collars aren't parted if each reports from beside the other within the chosen time, with no silence first. That's all that's proved of every pair. Two seldom-heard collars can still be shown apart for less than the chosen time.
+- If the collars that are heard fall into two sides, and every pair across them stays apart, they're in different groups from the first hour. A collar's first hour after silence isn't covered.
+- The same goes for just the better heard collars, if they've really moved apart, and no two companions on different sides report together within the chosen time. Which side the other collars go with isn't proved. One that stops reporting, or whose next report would come after the data ends, can be put on the wrong side.
 
-**What's shown:**
-- The partings and reunions are all the changes between one hour's groups and the next's, and no others, in order of time. Each has two sides or more, and a side is exactly those who went or came together. Every collar on them is heard both the hour before and at the hour itself, so a silent collar is never listed as leaving.
-- A parting or a reunion is placed at the animal of its second side that's nearest to any of its first, at that hour. That the sides are in order of size is only tested.
-- The braid is always the one for the season, the distance and the time that are chosen.
-- The turn-ups are just those that the rule above gives for the groups. Each collar that turns up is in one entry at that hour, with just the others that turn up in its group. It's silent the hour before and heard then, so it's in none of that hour's partings or reunions, and a collar that stays silent has no turn-up.
-- The season's entries are just its partings, reunions and turn-ups, in order of time. The list that the log, the marks and the printout are made from has just those that the size and the followed animal keep, once each and in order. That takes the sides to be in order of size. Turning the list into rows and marks is only tested.
+**Reunions:**
+- Groups only become one through animals that meet. Two meet if they stay near, or if one keeps reporting from beside the other for the chosen time, counting from its latest report. One pair is enough, so this allows the limits on visitors above.
+- An earlier report can't reunite two that aren't near now, if they've been shown parting since, or a companion has fallen silent.
+- Two animals that stay apart, and aren't in one group already, aren't put in one, whoever goes between them. The exceptions are below. Only the first applies at an hour when every collar reports and neither of the two was just silent.
+  - One has gone ahead of its own group.
+  - There's a meeting, and no report shows that either of the two missed it, as with visitors.
+  - One is being heard again, and an old companion is in that meeting.
+- Two collars that stay near are in one group. One exception is that a better heard pair across their groups is apart then, or reports apart before the meeting has lasted.
+- A collar is in an animal's group between two reports in a row from beside it, the chosen time apart and with no silence. That animal has to be heard more often, or at the same hours. It doesn't apply while a companion of the collar is shown apart from that group, or after the two have been shown parting, until they're near again.
+- Those last two rules share three more exceptions:
+  - A pair across the two groups stays apart, and one of them reports from elsewhere during the meeting or just before it.
+  - A companion of either has fallen silent since one's latest report. The meeting can then wait for its next.
+  - A pair across the two groups is only linked through others, then or later, by a chain that may not last. This is a wide exception: in a spread-out herd on mixed schedules, it's only tested that a real meeting is shown.
+
+**The log,** for the groups above:
+- The groups and the entries are always those for the season, the distance and the time that are chosen.
+- Every change between one hour's groups and the next's, among collars that are heard at both, is a parting or a reunion, and nothing else is. A side is exactly those who went or came together. So a collar is never listed as leaving once it counts as silent.
+- A parting or a reunion is placed at the animal of its second side that's nearest to any of its first.
+- The turn-ups are just those that the rule above gives. Those that turn up in one group at one hour share one entry, and are in none of that hour's partings or reunions. A collar that stays silent has no turn-up.
+- The list behind the log, the marks and the printout has just the entries that the size and the followed animal keep, once each and in order of time.
 - A jump goes to the very next of those entries that way, and only fails if there's none.
-- For any two hours' groups, the herd at each and those who left, joined, stayed or are silent are just as above, and there's only no herd if no two animals are together. Nobody is named twice. An animal has only left if it's heard at the later hour, and is apart from those who stayed, of whom there's at least one. Ties go by the order of the collars, and that this is their order by name is only tested.
-- Setting a bookmark changes only the bookmark and the bottom row, and asking for a comparison only opens the list or changes that row. Which hours it compares, the list's rows and counts, and closing it are only tested.
-- More collars never give a band less thickness. Drawing it is only tested, and is rougher on slopes.
+
+**Who has left the herd,** for any two hours' groups:
+- The herd at each hour, and who has left, joined, stayed or is silent, are just as above. There's a herd whenever two animals are together at the earlier hour.
+- Nobody is named twice.
+- An animal has only left if it's heard at the later hour, and is apart from those who stayed, of whom there's at least one.
+- Setting a bookmark changes only the bookmark and the bottom row. Asking for a comparison only opens the list or changes that row.
+
+**The bands:** more collars never give a band less thickness. Counting a band's collars and drawing it are only tested, and it's rougher on slopes.
 
 The proofs are about calls that return. Indexes and arithmetic that the compiler can't prove safe are checked as the program runs.
 
 ## What's only tested
-- Reading files and options, which hours a season spans, measuring distances, and where an animal is taken to be between reports, after its last or while it's silent.
+- Reading files and options, which hours a season spans, measuring distances, and where an animal is taken to be at each hour, even one with a report.
 - Three judgments that the proofs above share with the code: whether animals have really moved apart, whether they've just come near each other, and whether one has gone ahead of its group.
 - That a chain which doesn't last makes no reunion, and how its time is measured between reports.
 - The hour at which animals that follow each other change groups, and that a whole group which trickles over has its reunion.
@@ -145,7 +164,9 @@ The proofs are about calls that return. Indexes and arithmetic that the compiler
 - That an animal which comes back is with the herd on any other schedule, and that one report beside another's straight line is no reunion.
 - That a seldom-heard collar doesn't join two groups while they meet briefly.
 - That a silent collar doesn't make the animals around it part, or link two groups, or bring one that has left back to the herd in some other way.
-- The order of one hour's entries, what a turn-up's panel says, and where its X is.
+- That a parting's or a reunion's sides are in order of size. Its place and its size both depend on that.
+- The order of one hour's entries, and which one a jump starts from. What a turn-up's panel says, and where its X is.
+- Which two hours a comparison takes, and its rows and counts. That collars are in order of name, which settles its ties.
 - That no parting or reunion is listed twice. The log's rows, the printout, the bands, the map, the keys and everything else on the screen.
 
 The built program is tested on 200 collars that report every hour for six months. A season of 40 collars opens at once. A year of 300 takes about ten seconds, and nearly as long again for each change of time or distance. Longer times are slower: at 14 days, six months of 300 collars can take half a minute, and meanwhile the bottom row says that it's working, and keys wait their turn. Collars on mixed or daily schedules can take two or three times as long to group as hourly ones, and longer if two large groups meet whenever their daily collars report. Two large groups that straight lines keep linking can take ten times as long.
