@@ -44,3 +44,46 @@ README.md or NOTES.md names all but the last of these gaps. I saw each, and each
 - **Collars that report every three days, at different hours, are never a herd.** They're silent between reports, unless `--silent-after` is given.
 - **`--log` prints a name such as `=1+1` as it is,** and a spreadsheet may run it.
 - **A file that's cut inside its last number is read without a warning.** That makes one wild report, and it changed nothing in my case.
+
+## 8 January 2027, second review, at e0a08e5
+I ran the built program where the review above hadn't looked, and didn't try its four bugs again. I tried:
+- 18,000 made-up herds whose real movements I knew, mostly with reports off the hour, from every 15 minutes to daily, and with lasting at 1 to 72 hours. Some had lorry trips, outages or a wild report.
+- 6,000 of those again, renamed and with their rows shuffled, and again with a distant herd in the same file. That changed the log of only one, with lasting under 12 hours.
+- The bands, the map and following an animal, with Sami and other odd names.
+- `--from`, `--to` and `--silent-after`, both clock changes, the date line, the pole and the three-year limit.
+- Thinly spread herds of 200 and 300, with thousands of entries. Once one had opened, no key that I timed took over 0.2 seconds. Nothing panicked.
+
+The cases have the same defaults as those above.
+
+### Bugs, worst first
+**5. One daily collar in a migrating herd hides another animal's whole trip, though hourly collars show it.**
+- Input: the data ends on 16 May 00:00. Everyone walks north from 69.000, at 0.003° an hour. Home1 to Home3 report hourly, Daily at 12:00 and Away at 00:00. Away's six reports from 5 to 10 May are at longitude 23.1, which is 3.9 km off.
+- Right: Away parts from the other four, and has a reunion. NOTES.md's rule 4 shows a lasting separation "even if another collar in the herd reports seldom". The limit in README.md is for groups with only daily collars.
+- Seen: the log is empty, the braid is one band, and from 1 to 9 May c has all five under Stayed. Without Daily, Away parts on 4 May at 07:00 and is back on 10 May at 18:00. With `--to 2026-05-10` the parting is shown too, so a later download takes away a parting that the herder has seen.
+- It's also hidden with ten hourly collars, with two animals away, and for a trip of three weeks. So it is at 0.006° an hour, with Daily and Away reporting every 12 hours, 6 hours apart.
+
+**6. One wild report shows a collar leaving the herd as it stops, if it reports off the hour.**
+- Input: there are Home1 to Home3. Last reports at 00:15 and 12:15, and stops after 5 May 12:15. Every report is from 69.000, including that last one, but for one from 69.5 on 5 May at 00:15.
+- Right: there's no parting. A separation needs two reports the chosen time apart, and by SPEC.md a collar that stops is never shown leaving.
+- Seen: Last parts from the Homes on 4 May at 13:00, and its line ends away from the herd. With the same reports on the hour, the log is empty.
+- It also happens at the end of the data. If the wild report is a collar's second after a silence, there's a false turn-up and a false reunion. A real turn-up's X can be wrong too: an hourly collar that's heard again at 00:15 from 69.081, and then once from 69.5, has X at 68.976, on the herd's other side.
+
+**7. A year of 300 daily collars takes 15 minutes to open.**
+- Input: three wide herds that keep passing each other, for 365 days. Collar i, from 1 to 300, reports daily at the hour (i div 3) mod 24. With g = i mod 3, and h the hours since the start, its latitude is `69 + 0.1 sin(h/(60+10g)) + 0.04 sin(i + h/(200+i))`, and its longitude is `23 + 0.2 (g-1) sin(h/300) + 0.12 sin(2i + h/(600-i))`. That's 109,500 rows.
+- Right: it takes seconds, or a minute or two. README.md gives about ten seconds for a year of 300, and ten times as long at worst. The same movements with hourly reports, 24 times as many rows, took 39 seconds.
+- Seen: `--log` took 15 minutes 10 seconds, and 7 minutes for the first six months. Three herds that wander at random, with 300 such collars, took 3.5 minutes, and hadn't finished after 9 with `--lasting 168`.
+
+**8. A herd in which nobody moves has a reunion on its first day, and a turn-up and a reunion after an outage.**
+- Input: South1 to South3 report daily at 00:00 from 69.000, North1 to North3 at 01:00 from 69.014, and Link at 20:00 from 69.007. For the outage, leave out every report of 4 to 6 May.
+- Right: there's no reunion. NOTES.md's rule 7 shows one only when animals "really came together", and every report has them in the same unbroken chain.
+- Seen: North and South have a reunion on 1 May at 20:00. With the outage, the Norths have also turned up on 7 May at 01:00, and there's a second reunion at 20:00. `--from 2026-05-05` gives the reunion on that day. If Link reports at 10:00, the log is empty.
+- Of 200 still herds of 20, each one chain within a 4 km square, with daily reports at random hours, 60 had such a reunion.
+
+Bug 3 above needs neither different schedules nor a missed report. Two 8-hour collars that report at different hours, and leave together, were shown apart for 8 hours.
+
+### For the owner to decide
+- **A wild report starts a meeting's time again.** An hourly animal comes back for good, but has one wild report every five days. With `--lasting 120` it's shown alone for the remaining 50 days. One such report made another reunion 42 hours late, at 72 hours.
+- **After an outage, the herd's band can go on as one stray.** A herd of 21 is silent for three days, and a stray is heard an hour before the rest. The band runs on into the stray's line. The other 20, which never moved, start a new band with a new letter, and have turned up.
+- **With `--silent-after 1`, the autumn clock change silences every hourly collar,** if the file has local times. Both 02:00 reports are taken for the first. In my case a parting became two turn-ups.
+- **The braid of a thinly spread herd can't be read at the season's zoom.** With 200 collars and thousands of entries it's a mesh of lines, names run together as in `R7R151`, and it can open with the main herd scrolled out of sight. The size doesn't thin it.
+- **One report with the wrong year is accepted, if it's within three years.** One that was two years early made a season that's mostly empty, and 200 collars took a minute to open.
