@@ -38,6 +38,7 @@
 - A meeting isn't broken by where animals wander between two of a collar's reports from beside them, if they're heard at least as often. Nor is it broken by a report from where the other animal was last heard or is next heard, if that may have been there too, and the two are together again within the chosen time.
 - A report doesn't show a separation if the other animal, being between two reports, may have been there too.
 - That holds however many such reports come in a row. So groups that migrate side by side, with only daily collars that report at different hours, may not be parted.
+- Two collars whose reports can't tell each other apart are still parted, if each keeps with one side of a separation that's better heard on either side, or is reported at the same hours on both. Its two animals have to have really moved apart, and not only lost a link in their chain.
 - One collar is heard more often than another, at some hour, if the gap between its reports there is shorter.
 - A meeting isn't shown while a pair in the two groups that's heard more often is still apart, or reports apart again before the meeting has lasted.
 - A meeting isn't shown while an animal in one of the two groups reports from elsewhere during it, and stays apart from an animal in the other for the chosen time. Its latest report counts too, if it's heard at least once in the chosen time. So a whole group that trickles over has its reunion once its last animal is within the chosen time of arriving.

@@ -97,8 +97,17 @@ fn Step.keep_companions(self, edit sets: Partition) {
 }
 
 // How long two animals are apart, as far as their own collars say. It's `brief` if they seem to
-// meet within the chosen time, or before each has reported from elsewhere.
-type Absence = brief | until(Size) | unending
+// meet within the chosen time, and `unreported` if they seem to later, but before each has reported
+// from elsewhere. Both that and `until` hold the hour of the meeting.
+type Absence = brief | unreported(Size) | until(Size) | unending
+
+fn Absence.is_over_by(self, hour: Size) -> Bool {
+  match self {
+    :brief => true
+    :unreported(meeting) | :until(meeting) => meeting <= hour
+    :unending => false
+  }
+}
 
 fn Step.absence(self, a: Size, b: Size) -> Absence {
   require a < @before.size, b < @before.size
@@ -106,8 +115,9 @@ fn Step.absence(self, a: Size, b: Size) -> Absence {
   claim if lasts(@seen, a, b, :apart, @hour, @span) { result is :unending }
 
   :ends(meeting) = @outlook(a, b, :apart) else return :unending
-  is_brief = meeting - @hour <= @span or outlook.of(@seen, a, b, :apart, @hour, 0) is :ends(_)
-  if is_brief { :brief } else { :until(meeting) }
+  if meeting - @hour <= @span { return :brief }
+  is_reported = outlook.of(@seen, a, b, :apart, @hour, 0) is :lasts(_)
+  if is_reported { :until(meeting) } else { :unreported(meeting) }
 }
 
 // A meeting that was refused an hour ago mustn't become a reunion just because the collar that
@@ -211,10 +221,55 @@ fn Step.may_link(self, collar: Size, x: Size, y: Size) -> Bool {
   (next[collar].cluster() == next[x].cluster()) == (next[collar].cluster() == next[y].cluster())
 }
 
+// None of the collar's reports begins a lasting separation from the other, from now through its
+// next one at the hour `to`.
+fn Step.keeps_with(self, collar: Size, other: Size, to: Size) -> Bool {
+  for hour in @hour..min(@seen.gaps[to][collar].next_report(to) + 1, @seen.hours.size) {
+    if @seen.hours[hour][collar] is :reported(_)
+        and outlook.of(@seen, collar, other, :apart, hour, @span) is :lasts(_) {
+      return false
+    }
+  }
+
+  true
+}
+
+// On migration, two seldom-heard collars may each have been wherever the other reports from. x and
+// y can tell more if either is heard more often than its companion, or they report at the same
+// hours.
+fn Step.can_tell_more(self, x: Size, y: Size, a: Size, b: Size) -> Bool {
+  @gap(x) < @gap(a) or @gap(y) < @gap(b) or @seen.gaps[@hour][x] == @seen.gaps[@hour][y]
+}
+
+// By the hour `to`, reports show that x and y haven't only lost a link in their chain. They were
+// near each other and no longer are, or they're a whole link farther apart.
+fn Step.have_moved_apart(self, x: Size, y: Size, to: Size) -> Bool {
+  @seen.reported_links(x, y, @hour - 1) is some(earlier)
+    and @seen.reported_links(x, y, to - 1) is some(later)
+    and (earlier <= 1.0 < later or later > earlier + 1.0)
+}
+
+// x and y stay apart, and that's known before a and b seem to meet. Until then, a keeps with x, and
+// b with y.
+fn Step.is_split_vouched_for(self, x: Size, y: Size, a: Size, b: Size, absence: Absence) -> Bool {
+  require x < @before.size, y < @before.size
+  claim if result {
+    rules.stay_apart(@seen, x, y, @hour, @span) and absence is not :brief
+  }
+
+  absence is :unreported(_) | :until(_)
+    and @can_tell_more(x, y, a, b)
+    and @outlook(x, y, :apart) is :lasts(known)
+    and not absence.is_over_by(known)
+    and @have_moved_apart(x, y, known)
+    and @keeps_with(a, x, known)
+    and @keeps_with(b, y, known)
+}
+
 // Whether a collar in a's set and one in b's were together, and now stay apart. One pair is enough,
 // since in a large herd some collar is always about to fall silent. But collars that report seldom
 // can look apart when they aren't. So unless the pair is better heard than a and b, it has to show
-// the split while those two are apart as well.
+// the split while those two are apart as well, by their own reports or by keeping with the pair.
 fn Step.is_split_seen(self, sets: Partition, a: Size, b: Size) -> Bool {
   require sets.labels.size == @before.size, a < @before.size, b < @before.size
   claim if result { @has_witnesses(sets, a, b) } else { @has_no_clear_split(sets, a, b) }
@@ -229,10 +284,11 @@ fn Step.is_split_seen(self, sets: Partition, a: Size, b: Size) -> Bool {
     for y in 0..@before.size {
       if not sets.are_joined(y, b) or not are_together(@before, x, y) { continue }
       is_better = @is_better_heard(x, y, a, b)
-      if absence is :brief and not is_better { continue }
+      if not is_better and @is_split_vouched_for(x, y, a, b, absence) { return true }
+      if not is_better and absence is :brief | :unreported(_) { continue }
       must_move = absence is not :unending and (not is_better or @may_link(seldom, x, y))
       known = @known_apart_by(x, y, must_move) else continue
-      if is_better or not (absence is :until(meeting) and meeting <= known) { return true }
+      if is_better or not absence.is_over_by(known) { return true }
     }
   }
 

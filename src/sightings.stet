@@ -84,6 +84,14 @@ pub fn Sightings.links_between(self, a: Size, b: Size, hour: Size) -> F64? {
   F64(here.squared_distance(there)).sqrt() / F64(@near)
 }
 
+// Returns the same for the more seldom heard one's report at this hour. If it has none, that's the
+// lesser for its two around this hour, since one may be wild.
+pub fn Sightings.reported_links(self, a: Size, b: Size, hour: Size) -> F64? {
+  gap = @gaps[hour][if @gaps[hour][a].hours() >= @gaps[hour][b].hours() { a } else { b }]
+  next = min(gap.next_report(hour), @hours.size - 1)
+  min(try @links_between(a, b, gap.from), try @links_between(a, b, next))
+}
+
 // The collar reports at this hour, and that settles whether it's with `other`. It doesn't if it's
 // in another cluster than an estimate of `other`, but still where that animal may have been.
 // Collars that report seldom, at different times of day, look apart like that on any winding route.
