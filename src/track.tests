@@ -1,4 +1,4 @@
-import ./helpers { may_day, meters_north, report }
+import ./helpers { may_day, meters_north, north, report }
 
 fn positions(reports: [Report], last: Int, silent_after: Int? = none) -> List<Position> {
   first = nearest_hour(may_day)
@@ -82,4 +82,54 @@ test "exactly the hours with a report are reported" (minutes: List<u16>) {
   for hour, position in found {
     expect (position is :reported(_)) == minutes.any(minute => -30 <= Int(minute) - hour * 60 < 30)
   }
+}
+
+// An animal walks up to 900 m an hour, and its collar is silent for three days after each run of
+// reports.
+data Walk { schedule: u8, minute: u8, pace: u8, runs: [u8; 3] }
+
+fn Walk.meters_an_hour(self) -> Int { Int(@pace % 4) * 300 }
+
+fn Walk.reports(self) -> List<Report> {
+  var found = List<Report>(), minutes = Int(@minute % 60)
+  for run in @runs {
+    for _ in 0..=run % 6 {
+      found.push(report(1m * minutes, minutes * @meters_an_hour() / 60))
+      minutes += [1, 4, 12, 24][@schedule % 4] * 60
+    }
+
+    minutes += 72 * 60
+  }
+
+  found
+}
+
+// Returns how far a report is from where it's taken to be at its hour.
+fn meters_moved(own: Report, found: [Position]) -> Int {
+  point = found[nearest_hour(own.time) - nearest_hour(may_day)].point() else panic("it's reported")
+  point.squared_distance(own.point).isqrt()
+}
+
+test "whichever report is wild, no other is moved farther than the animal walks meanwhile" (
+  walk: Walk,
+  kilometers: i8,
+) {
+  good = walk.reports()
+  for wild in 0..good.size {
+    var reports = copy good
+    reports[wild].point = north(meters_north(good[wild].point) + Int(kilometers) * 1000)
+    found = positions(reports, 600)
+    for at, own in good {
+      seconds = (own.time - time_of_hour(nearest_hour(own.time))).seconds().abs()
+
+      // Points are rounded to whole meters on each axis.
+      expect at == wild or meters_moved(own, found) <= walk.meters_an_hour() * seconds / 3600 + 2
+    }
+  }
+}
+
+test "a report between a lorry trip and a wild one stays where it is" {
+  (places, minutes) = ([0, 0, 100_000, 300_000, 100_000], each(15m, 45m))
+  reports = List.filled_by(5, at => report(12h * at + minutes, places[at]))
+  expect meters_moved(reports[2], positions(reports, 49)) == 0
 }
