@@ -27,6 +27,7 @@
 - The chosen time applies to meetings too. So two groups that mix for less time, and part with the same animals, are shown as two throughout.
 - A change of group during silence isn't a parting. The animal is shown where it's heard again, and may have a turn-up there.
 - Time goes in whole hours. Each report counts for its nearest hour, and between reports an animal is taken to walk straight.
+- A report that's off the hour is moved to its hour at the slowest pace that the reports around it show, so one wild report doesn't drag a good one. It isn't moved if there's only one other between the same silences.
 - A collar is silent for the whole of a gap that's over three times its usual one at that time of year, or over 48 hours. But a gap of up to 24 hours between two reports is never silence, and the collar then counts as one that's heard that seldom. `--silent-after` sets one limit for all instead.
 - It's also silent before its first report, and after its last unless the season ends before it's overdue, which goes by its usual gap alone. Until then it's taken to move with the animals around it, though the map shows where it was last heard.
 - A separation or a meeting is dated from its first hour, but is measured between reports. Each collar of a pair has to report twice in it, the chosen time apart, with no silence. So one that begins just before the end of the data isn't shown yet.

@@ -29,6 +29,9 @@ const longest_usual_gap = 48
 // A gap of this many hours between two reports is no silence on any schedule.
 const longest_short_gap = 24
 
+// A report looks wild from its neighbor if it's this many times as far off as the one beyond it.
+const wild_ratio = 4.0
+
 // Hours are counted from the start of 1970.
 pub fn nearest_hour(time: Moment) -> Int {
   claim -1800 <= time.seconds() - result * 3600 < 1800
@@ -194,12 +197,33 @@ fn Leg.point_at(self, hour: Int, report: Report) -> Point {
   report.point.moved(@from.point, @to.point, share)
 }
 
+// Returns the way between two reports, unless either doesn't exist, or there's silence between
+// them. `is_followed` says of each report whether the next comes with no silence.
+fn leg_between(reports: [Report], is_followed: [Bool], a: Int, b: Int) -> Leg? {
+  (from, to) = (min(a, b), max(a, b))
+  if from < 0 or to >= reports.size or is_followed[from..to].has(false) { return none }
+  Leg { from: reports[from], to: reports[to] }
+}
+
 // Moves a report to its hour, or a herd on the move would be strung out by when each collar
-// reports. It goes by the slower leg, so that one wild report doesn't drag its neighbors with it.
-fn point_on_the_hour(report: Report, before: Leg?, after: Leg?) -> Point {
-  legs = [before, after].filter_map(leg => leg)
-  slower = legs.min_by(leg => leg.speed()) else return report.point
-  slower.point_at(nearest_hour(report.time), report)
+// reports. It goes by the slowest of two legs or more, so that one wild report doesn't drag its
+// neighbors with it. A leg may pass over a neighbor that's the only one, or looks wild.
+fn point_on_the_hour(reports: [Report], is_followed: [Bool], index: Size) -> Point {
+  report = reports[index]
+  has_both_neighbors = index > 0 and is_followed[index - 1] and is_followed[index]
+  var legs = List<Leg>()
+  for step in [-1, 1] {
+    leg = leg_between(reports, is_followed, index, index + step) else continue
+    legs.push(leg)
+    if leg_between(reports, is_followed, index, index + step * 2) is some(longer)
+        and (not has_both_neighbors or longer.meters() * wild_ratio < leg.meters()) {
+      legs.push(longer)
+    }
+  }
+
+  if legs.size < 2 { return report.point }
+  slowest = legs.min_by(leg => leg.speed()) else panic("there are two")
+  slowest.point_at(nearest_hour(report.time), report)
 }
 
 // Returns one collar's position at each hour from `first` to `last`, which cover all its reports.
@@ -209,7 +233,10 @@ pub fn hourly(all: [Report], first: Int, last: Int, silent_after: Int?) -> List<
 
   reports = one_per_hour(all)
   hours = reports.map(report => nearest_hour(report.time))
-  var positions = List.filled(last - first + 1, Position.silent), before: Leg? = none
+  due = List.filled_by(hours.size, at => hours[at] + (silent_after else longest_gap(hours, at)))
+  is_followed =
+    List.filled_by(hours.size, at => hours.get(at + 1) is some(next) and next <= due[at])
+  var positions = List.filled(last - first + 1, Position.silent)
 
   for index, report in reports {
     invariant every at in 0..positions.size {
@@ -237,25 +264,18 @@ pub fn hourly(all: [Report], first: Int, last: Int, silent_after: Int?) -> List<
     }
 
     hour = hours[index]
-    latest_next = hour + (silent_after else longest_gap(hours, index))
-    var after: Leg? = none
-    if reports.get(index + 1) is some(next) {
-      if hours[index + 1] <= latest_next {
-        leg = Leg { from: report, to: next }
-        for between in hour + 1..hours[index + 1] {
-          positions[between - first] =
-            :estimated(leg.point_at(between, report), leg.doubt_at(between))
-        }
-
-        after = leg
+    if is_followed[index] {
+      leg = Leg { from: report, to: reports[index + 1] }
+      for between in hour + 1..hours[index + 1] {
+        positions[between - first] =
+          :estimated(leg.point_at(between, report), leg.doubt_at(between))
       }
-    } else if last < latest_next {
+    } else if index + 1 == reports.size and last < due[index] {
       // The season ends before this collar is overdue.
       for later in hour + 1..=last { positions[later - first] = :estimated(report.point, 0) }
     }
 
-    positions[hour - first] = :reported(point_on_the_hour(report, before, after))
-    before = after
+    positions[hour - first] = :reported(point_on_the_hour(reports, is_followed, index))
   }
 
   positions
