@@ -4,7 +4,7 @@ import ./geo { Point }
 import ./helpers { may_day }
 import ./herds { herd_of, three }
 import ./reports { Report, Reports }
-import ./trips { may, show }
+import ./trips { Schedule, may, show }
 
 // `pace` is in degrees an hour, and `east` says how many degrees it's off the herd's route.
 fn walker(period: Int, first: Int, pace: F64, east: fn(Int) -> F64) -> List<Report> {
@@ -51,13 +51,6 @@ test "nor does one that reports twice a day, in a herd that's twice as fast" {
   ]
 }
 
-data Schedule { choice: u8, first: u8 }
-
-fn Schedule.reports(self, pace: F64, east: fn(Int) -> F64) -> List<Report> {
-  period = [24, 12, 8, 6, 1][@choice % 5]
-  walker(period, Int(@first) % period, pace, east)
-}
-
 // The herd walks up to 1 km an hour. Away is 2.3 to 12 km from it, for two to eight days.
 data Migration { speed: u8, delay: u8, length: u8, distance: u8, away: Schedule }
 
@@ -65,8 +58,16 @@ fn Migration.reports(self, others: [Schedule]) -> Reports {
   (pace, start) = (F64(@speed % 10) * 0.001, 72 + Int(@delay % 24))
   (end, east) = (start + 48 + @length % 145, 0.06 + F64(@distance) * 0.001)
   var reports = herd_of(["Home"], walker(1, 0, pace, _ => 0.0))
-  reports["Away"] = @away.reports(pace, hour => if start <= hour < end { east } else { 0.0 })
-  for at, other in others { reports["Other{at}"] = other.reports(pace, _ => 0.0) }
+  reports["Away"] = walker(@away.period(), @away.first(), pace, hour => if start <= hour < end {
+    east
+  } else {
+    0.0
+  })
+
+  for at, other in others {
+    reports["Other{at}"] = walker(other.period(), other.first(), pace, _ => 0.0)
+  }
+
   reports
 }
 

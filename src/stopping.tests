@@ -1,7 +1,7 @@
 // Ten days of a herd that parts just as a collar stops. Near is 1 km, and a separation has to last
 // for 12 hours.
 import ./herds { herd_of, joined, three }
-import ./trips { collar, may, show }
+import ./trips { Schedule, collar, may, show }
 
 const four: [Str; 4] = ["Away1", "Away2", "Away3", "Away4"]
 
@@ -14,4 +14,42 @@ test "a collar that's last heard beside those that stay isn't listed with the ma
 
   expect show(reports).changes()
     == ["Parting 4 May 23h: Away1 Away2 Away3 Away4 | Home1 Home2 Home3 Last"]
+}
+
+// The four go from 1.5 to 14 km away. Last is with either side, and stops up to 30 hours after its
+// first report since they left.
+data Farewell {
+  home: Schedule,
+  away: Schedule,
+  last: Schedule,
+  delay: u8,
+  distance: u8,
+  length: u8,
+  goes: Bool,
+}
+
+test "it goes with the side that it's last heard with, on any schedules" (farewell: Farewell) {
+  (start, place) = (80 + Int(farewell.delay % 24), 1500 + Int(farewell.distance) * 50)
+  end = start + farewell.last.period() + farewell.length % 30
+  own = farewell.last.reports(hour => {
+    if hour >= end { none } else if farewell.goes and hour >= start { place } else { 0 }
+  })
+
+  reports = joined([
+    herd_of(three, farewell.home.reports(_ => 0)),
+    herd_of(four, farewell.away.reports(hour => if hour < start { 0 } else { place })),
+    herd_of(["Last"], own),
+  ])
+
+  // A straight line can date the parting from after it has stopped.
+  shown = show(reports)
+  sides = if shown.group("Last", shown.braid.changes[0].hour) is none {
+    "Away1 Away2 Away3 Away4 | Home1 Home2 Home3"
+  } else if farewell.goes {
+    "Away1 Away2 Away3 Away4 Last | Home1 Home2 Home3"
+  } else {
+    "Away1 Away2 Away3 Away4 | Home1 Home2 Home3 Last"
+  }
+
+  expect shown.changes().map(change => Text(change.cut_text(": ").1 else "")) == [sides]
 }

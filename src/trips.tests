@@ -21,6 +21,17 @@ pub fn collar(period: Int, meters: fn(Int) -> Int?, first: Int = 0) -> List<Repo
   found
 }
 
+// A generated collar reports every `period` hours, from the hour `first`.
+pub data Schedule { choice: u8, offset: u8 }
+
+pub fn Schedule.period(self) -> Int { [24, 12, 8, 6, 4, 1][@choice % 6] }
+
+pub fn Schedule.first(self) -> Int { Int(@offset) % @period() }
+
+pub fn Schedule.reports(self, meters: fn(Int) -> Int?) -> List<Report> {
+  collar(@period(), meters, @first())
+}
+
 // Three animals stay at home, and two are far from the hour `from` through the hour `to`.
 fn herd(from: Int, to: Int, period: Int = 1) -> Reports {
   var reports: Reports = Map()
