@@ -49,6 +49,7 @@
 - Collars that are each among the same better heard animals, at different hours, are one herd.
 - A collar whose reports fit two groups is with just one: the one that it's in, or either if it's alone. Its reports don't bring along a companion that reports from elsewhere.
 - A collar's latest report can't reunite it with animals that it has since been shown parting from, until it's near them again.
+- A collar that falls silent before its side of a parting is known goes with the side that its last report is near, at that report's hour. If that's both, it goes with the better heard, and if neither, with the largest. One that has already reported together with a side stays with that.
 - When a collar falls silent, a companion that's between reports stays where it's shown, alone if need be. It makes no reunion until it next reports, or newly comes near the other side.
 - An animal that stays with another group for the chosen time has left its own, if one of its companions stays apart from that group. If none of its companions reports during the visit, they're taken to have come too, so the two groups are shown reuniting.
 - If an animal that's heard more often was near a collar at both ends of a gap, the collar's straight line only links that animal to those that its reports did. The collar is still near any animal that's with that one, or is taken to be.

@@ -354,8 +354,58 @@ fn Step.place_seldom_heard(self, edit sets: Partition) {
   }
 }
 
-// An animal whose collar is about to fall silent hasn't been seen to leave anyone. If its group is
-// splitting, it has to be put somewhere, and it mustn't be with the few who leave.
+// Whether the collar falls silent, after the hour `last`, before it's known whether it stays with
+// some other set of its companions. Each set's label is one of its collars, and stands for it here.
+fn Step.stops_too_soon(self, sets: Partition, collar: Size, last: Size) -> Bool {
+  for other, label in sets.labels {
+    if other == label
+        and not sets.are_joined(collar, other)
+        and are_together(@before, collar, other)
+        and outlook.relation_at(@seen, collar, other, @hour) is some(relation)
+        and @outlook(collar, other, relation) is :unknown
+        and @seen.hours[@hour..=last].all(then => then[other] is not :silent) {
+      return true
+    }
+  }
+
+  false
+}
+
+// Returns a companion that the collar's last report is beside, and that goes on being heard. A
+// rough estimate may only have been left behind there, so it's the last choice.
+fn Step.last_heard_with(self, sets: Partition, collar: Size, last: Size) -> Size? {
+  sizes = sets.sizes()
+  List
+    .filled_by(@before.size, other => Size(other))
+    .filter(other => {
+      are_together(@before, collar, other)
+        and stays.has_report_beside(@seen, collar, other, last)
+        and @seen.hours[last + 1][other] is not :silent
+    })
+    .max_by(other => {
+      is_sure =
+        @seen.hours[last][other] is :reported(_) or @seen.is_surely_near(collar, other, last)
+      (is_sure, -@seen.gaps[last][other].hours(), sizes[other])
+    })
+}
+
+// A collar that's about to fall silent goes with the side that it's last heard with. Those that are
+// heard for longest go first, since the others may be last heard with them.
+fn Step.place_stopping(self, edit sets: Partition) {
+  require sets.labels.size == @before.size
+  proved require @has_only_companions(sets), @keeps_separations(sets)
+  claim grew(old sets, sets)
+  claim @has_only_companions(sets) and @keeps_separations(sets)
+
+  for (collar, last) in reverse @seen.last_reports_from(@hour) {
+    if @stops_too_soon(sets, collar, last) and @last_heard_with(sets, collar, last) is some(other) {
+      @undo_split_unless_seen(edit sets, collar, other)
+    }
+  }
+}
+
+// An animal whose collar falls silent beside neither side hasn't been seen to leave anyone. If its
+// group is splitting, it has to be put somewhere, and it mustn't be with the few who leave.
 fn Step.keep_doubtful_with_most(self, edit sets: Partition) {
   require sets.labels.size == @before.size
   proved require @has_only_companions(sets), @keeps_separations(sets)
@@ -859,6 +909,7 @@ fn regroup(seen: Sightings, span: Hours, earlier: [Groups]) -> Groups {
   var sets = Partition.new(count)
   step.keep_companions(edit sets)
   step.place_seldom_heard(edit sets)
+  step.place_stopping(edit sets)
   step.keep_doubtful_with_most(edit sets)
   step.undo_unseen_splits(edit sets)
   proof companions_need_not_part(step, sets)

@@ -65,6 +65,17 @@ fn newly_silent_at(hours: [List<Sighting>], hour: Size) -> List<Size> {
   found
 }
 
+// Returns each collar that falls silent after this hour, with the hour of its last report before it
+// next does. The earliest comes first.
+pub fn Sightings.last_reports_from(self, hour: Size) -> List<(Size, Size)> {
+  var found = Map<Size, Size>()
+  for later in hour + 1..@hours.size {
+    for collar in @newly_silent[later] { _ = found.get_or_insert(collar, later - 1) }
+  }
+
+  found.map((collar, last) => (collar, last))
+}
+
 // A pair is as seldom heard as the more seldom of its collars.
 pub fn Sightings.longer_gap(self, a: Size, b: Size, hour: Size) -> Int {
   max(@gaps[hour][a].hours(), @gaps[hour][b].hours())
