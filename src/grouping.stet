@@ -354,6 +354,20 @@ fn Step.place_seldom_heard(self, edit sets: Partition) {
   }
 }
 
+// Both are heard through the hour `last`, and neither stay together nor stay apart before a
+// silence.
+fn Step.are_undecided(self, a: Size, b: Size, last: Size) -> Bool {
+  var from = @hour
+  loop {
+    relation = outlook.relation_at(@seen, a, b, from) else return false
+    match outlook.of(@seen, a, b, relation, from, @span) {
+      :lasts(_) => return false
+      :ends(hour) => from = hour
+      :unknown => return @seen.hours[from..=last].all(then => then[b] is not :silent)
+    }
+  }
+}
+
 // Whether the collar falls silent, after the hour `last`, before it's known whether it stays with
 // some other set of its companions. Each set's label is one of its collars, and stands for it here.
 fn Step.stops_too_soon(self, sets: Partition, collar: Size, last: Size) -> Bool {
@@ -361,9 +375,7 @@ fn Step.stops_too_soon(self, sets: Partition, collar: Size, last: Size) -> Bool 
     if other == label
         and not sets.are_joined(collar, other)
         and are_together(@before, collar, other)
-        and outlook.relation_at(@seen, collar, other, @hour) is some(relation)
-        and @outlook(collar, other, relation) is :unknown
-        and @seen.hours[@hour..=last].all(then => then[other] is not :silent) {
+        and @are_undecided(collar, other, last) {
       return true
     }
   }

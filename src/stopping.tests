@@ -16,8 +16,25 @@ test "a collar that's last heard beside those that stay isn't listed with the ma
     == ["Parting 4 May 23h: Away1 Away2 Away3 Away4 | Home1 Home2 Home3 Last"]
 }
 
+test "one that's last heard with daily collars isn't shown leaving before them" {
+  reports = joined([
+    herd_of(three, collar(12, _ => 0)),
+    herd_of(four, collar(24, hour => if hour < 80 { 0 } else { 2000 }, first: 1)),
+    herd_of(["Last"], collar(12, hour => if hour > 96 {
+      none
+    } else if hour < 80 {
+      0
+    } else {
+      2000
+    })),
+  ])
+
+  expect show(reports).changes()
+    == ["Parting 4 May 11h: Away1 Away2 Away3 Away4 Last | Home1 Home2 Home3"]
+}
+
 // The four go from 1.5 to 14 km away. Last is with either side, and stops up to 30 hours after its
-// first report since they left.
+// first report from beside it since they left.
 data Farewell {
   home: Schedule,
   away: Schedule,
@@ -30,7 +47,8 @@ data Farewell {
 
 test "it goes with the side that it's last heard with, on any schedules" (farewell: Farewell) {
   (start, place) = (80 + Int(farewell.delay % 24), 1500 + Int(farewell.distance) * 50)
-  end = start + farewell.last.period() + farewell.length % 30
+  arrival = if farewell.goes { start + farewell.away.period() } else { start }
+  end = arrival + farewell.last.period() + farewell.length % 30
   own = farewell.last.reports(hour => {
     if hour >= end { none } else if farewell.goes and hour >= start { place } else { 0 }
   })
