@@ -1,7 +1,7 @@
 // Ten days of a herd that some animals leave side by side. Near is 1 km, and a separation has to
 // last for 12 hours.
-import ./herds { app_of, at_home }
-import ./trips { collar, may, show }
+import ./herds { app_of, at_home, herd_of, three }
+import ./trips { Schedule, collar, may, show }
 
 fn walked(hour: Int) -> Int { (hour - may(5, 0)).clamp(0, 9) * 1001 }
 
@@ -11,4 +11,35 @@ test "two that leave side by side change groups together, though one reports les
   reports["Away2"] = collar(12, hour => walked(hour))
   expect show(reports).changes() == ["Parting 5 May 1h: Away1 Away2 | Home1 Home2 Home3"]
   expect app_of(reports, at_least: 2).stops() == [0]
+}
+
+// Two to four animals walk 3 to 16 km together, in up to a day. They may come back three days
+// later.
+data Outing {
+  home: Schedule,
+  walkers: [Schedule; 4],
+  count: u8,
+  delay: u8,
+  hours: u8,
+  distance: u8,
+  does_return: Bool,
+}
+
+fn Outing.meters(self, hour: Int) -> Int {
+  (since, hours) = (hour - 50 - @delay % 24, 1 + Int(@hours % 24))
+  out = if @does_return { min(since, 96 - since) } else { since }
+  out.clamp(0, hours) * (3000 + Int(@distance) * 50) / hours
+}
+
+test "animals that keep side by side are on one side of every change, on any schedules" (
+  outing: Outing,
+) {
+  names = List.filled_by(2 + outing.count % 3, at => "Away{at}")
+  var reports = herd_of(three, outing.home.reports(_ => 0))
+  for at, name in names {
+    reports[name] = outing.walkers[at].reports(hour => outing.meters(hour))
+  }
+
+  sides = "{names.join(" ")} | Home1 Home2 Home3"
+  expect show(reports).sides() == List.filled(if outing.does_return { 2 } else { 1 }, sides)
 }

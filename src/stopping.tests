@@ -69,5 +69,5 @@ test "it goes with the side that it's last heard with, on any schedules" (farewe
     "Away1 Away2 Away3 Away4 | Home1 Home2 Home3 Last"
   }
 
-  expect shown.changes().map(change => Text(change.cut_text(": ").1 else "")) == [sides]
+  expect shown.sides() == [sides]
 }

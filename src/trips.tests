@@ -70,6 +70,11 @@ pub fn Shown.changes(self) -> List<Text> {
   })
 }
 
+// Returns the same without their kinds and times.
+pub fn Shown.sides(self) -> List<Text> {
+  @changes().map(change => Text(change.cut_text(": ").1 else panic("it has sides")))
+}
+
 pub fn Shown.group(self, name: Str, hour: Int) -> Size? {
   @braid.groups[hour][@names.find_where(known => known == name) else panic("{name} has no collar")]
 }
