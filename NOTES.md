@@ -40,6 +40,7 @@
 - A report doesn't show a separation if the other animal, being between two reports, may have been there too.
 - That holds however many such reports come in a row. So groups that migrate side by side, with only daily collars that report at different hours, may not be parted.
 - Two collars whose reports can't tell each other apart are still parted, if each keeps with one side of a separation that's better heard on either side, or is reported at the same hours on both. Its two animals have to have really moved apart, and not only lost a link in their chain.
+- A parting that only a straight line has begun waits for a companion that reports from home before the leaver next reports, and then from where the leaver may be. It doesn't wait if the separation would then be too short.
 - One collar is heard more often than another, at some hour, if the gap between its reports there is shorter.
 - A meeting isn't shown while a pair in the two groups that's heard more often is still apart, or reports apart again before the meeting has lasted.
 - A meeting isn't shown while an animal in one of the two groups reports from elsewhere during it, and stays apart from an animal in the other for the chosen time. Its latest report counts too, if it's heard at least once in the chosen time. So a whole group that trickles over has its reunion once its last animal is within the chosen time of arriving.

@@ -4,6 +4,7 @@ part proofs/grouping
 
 import ./chains { Judged, Outset, Sides }
 import ./crossings
+import ./followers
 import ./outlook { Hours, has_lasted, is_seen, lasts, meet_within, reports_away, reports_beside }
 import ./partition { Partition }
 import ./rules
@@ -275,6 +276,8 @@ fn Step.is_split_seen(self, sets: Partition, a: Size, b: Size) -> Bool {
   claim if result { @has_witnesses(sets, a, b) } else { @has_no_clear_split(sets, a, b) }
 
   absence = @absence(a, b)
+  after_a = followers.find(@seen, b, a, @hour)
+  after_b = followers.find(@seen, a, b, @hour)
   seldom = if @gap(a) >= @gap(b) { a } else { b }
   for x in 0..@before.size {
     if not sets.are_joined(x, a) or absence is :brief and not @is_better_heard(x, x, a, b) {
@@ -283,6 +286,9 @@ fn Step.is_split_seen(self, sets: Partition, a: Size, b: Size) -> Bool {
 
     for y in 0..@before.size {
       if not sets.are_joined(y, b) or not are_together(@before, x, y) { continue }
+      if after_a is some(follower) and follower.holds_up(@seen, x, y, @hour, @span) { continue }
+      if after_b is some(follower) and follower.holds_up(@seen, y, x, @hour, @span) { continue }
+
       is_better = @is_better_heard(x, y, a, b)
       if not is_better and @is_split_vouched_for(x, y, a, b, absence) { return true }
       if not is_better and absence is :brief | :unreported(_) { continue }

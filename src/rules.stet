@@ -1,6 +1,7 @@
 // What the groups have to be, given who is near whom. grouping.stet is proved to follow all this.
 import ./chains
 import ./crossings { is_back_with, misses_meeting }
+import ./followers { may_wait }
 import ./grouping { Groups, are_together }
 import ./outlook { Hours, has_lasted, is_seen, lasts, meet_within, reports_away, reports_beside }
 import ./sightings { Sightings, falls_silent }
@@ -383,9 +384,16 @@ pub spec fn draw_apart(seen: Sightings, x: Size, y: Size, hour: Size, span: Hour
   if outlook.do_draw_apart(seen, x, y, hour, span) returns found { found }
 }
 
+// The two have really moved apart, and their parting needn't wait for a follower's report.
+pub spec fn clearly_part(seen: Sightings, x: Size, y: Size, hour: Size, span: Hours) -> Bool {
+  draw_apart(seen, x, y, hour, span)
+    and not may_wait(seen, x, y, hour, span)
+    and not may_wait(seen, y, x, hour, span)
+}
+
 // The two are apart now, and when x next reports. If they were in one group, they stay apart for
 // the chosen time. If that group has a collar that's heard less well, which might still be linking
-// them, they also have to have really moved apart.
+// them or about to follow one, they also have to part clearly.
 pub spec fn are_separated(
   seen: Sightings,
   hour: Size,
@@ -399,7 +407,7 @@ pub spec fn are_separated(
     and not stays.has_report_beside(seen, x, y, seen.gaps[hour][x].next_report(hour))
     and if are_together(before, x, y) {
       lasts(seen, x, y, :apart, hour, span)
-        and (draw_apart(seen, x, y, hour, span) or every other in 0..seen.collar_count {
+        and (clearly_part(seen, x, y, hour, span) or every other in 0..seen.collar_count {
           if are_together(before, x, other) {
             seen.hours[hour][other] is :silent or is_well_heard(seen, hour, limit, other)
           }

@@ -326,7 +326,7 @@ spec fn Step.is_clear_witness(self, sets: Partition, x: Size, y: Size, a: Size, 
     and are_together(@before, x, y)
     and lasts(@seen, x, y, :apart, @hour, @span)
     and ((x == a and y == b)
-      or (@is_better_heard(x, y, a, b) and rules.draw_apart(@seen, x, y, @hour, @span)))
+      or (@is_better_heard(x, y, a, b) and rules.clearly_part(@seen, x, y, @hour, @span)))
 }
 
 // No better heard pair in the sets of a and b is apart at this hour.
