@@ -4,24 +4,6 @@ import ./outlook { Hours, lasts }
 import ./sightings { Sightings }
 import ./stays { has_report_beside }
 
-// A collar that may be about to leave with another, after it reports at the hour `report`.
-pub data Follower { collar: Size, report: Size }
-
-// The collar reports from this hour on, but before the leader next does. It may be following if its
-// report after that is from where the leader may be.
-pub fn find(seen: Sightings, collar: Size, leader: Size, hour: Size) -> Follower? {
-  next = seen.gaps[hour][leader].next_report(hour)
-  if next == hour { return none }
-  gap = seen.gaps[next - 1][collar]
-  if gap.from < hour or gap.to == seen.hours.size or seen.hours[gap.to - 1][collar] is :silent {
-    return none
-  }
-
-  is_elsewhere = outlook.is_reported_away(seen, collar, leader, gap.to, gap.to)
-    and seen.is_off_route(collar, leader, gap.to)
-  if is_elsewhere { none } else { Follower { collar, report: gap.from } }
-}
-
 // Before x next reports, a collar reports from beside y, and its next report isn't from there. x
 // and y stay apart from the hour after that too.
 pub spec fn may_wait(seen: Sightings, x: Size, y: Size, hour: Size, span: Hours) -> Bool {
@@ -35,14 +17,31 @@ pub spec fn may_wait(seen: Sightings, x: Size, y: Size, hour: Size, span: Hours)
   }
 }
 
-// Whether x's parting from y waits for the follower. It doesn't if that would lose the parting.
-pub fn Follower.holds_up(self, seen: Sightings, x: Size, y: Size, hour: Size, span: Hours) -> Bool {
-  claim if result { may_wait(seen, x, y, hour, span) and y != @collar }
+// Whether x's parting from y waits for this collar, whose report after the one from beside y is
+// from where x may be. It doesn't if that would lose the parting.
+pub fn is_awaited(
+  seen: Sightings,
+  collar: Size,
+  x: Size,
+  y: Size,
+  hour: Size,
+  span: Hours,
+) -> Bool {
+  require max(collar, max(x, y)) < seen.collar_count, hour < seen.hours.size
+  claim if result {
+    may_wait(seen, x, y, hour, span) and collar != x and collar != y
+  }
 
-  next = seen.gaps[@report][@collar].to
-  y != @collar
-    and hour <= @report < seen.gaps[hour][x].next_report(hour)
-    and has_report_beside(seen, @collar, y, @report)
-    and not has_report_beside(seen, @collar, y, next)
-    and outlook.of(seen, x, y, :apart, @report + 1, span) is :lasts(_)
+  due = seen.gaps[hour][x].next_report(hour)
+  if due == hour or collar == x or collar == y { return false }
+  report = Size(seen.gaps[due - 1][collar].from)
+  next = seen.gaps[report][collar].to
+  report >= hour
+    and next < seen.hours.size
+    and seen.hours[next - 1][collar] is not :silent
+    and has_report_beside(seen, collar, y, report)
+    and not has_report_beside(seen, collar, y, next)
+    and not (outlook.is_reported_away(seen, collar, x, next, next)
+      and seen.is_off_route(collar, x, next))
+    and outlook.of(seen, x, y, :apart, report + 1, span) is :lasts(_)
 }

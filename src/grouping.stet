@@ -267,6 +267,12 @@ fn Step.is_split_vouched_for(self, x: Size, y: Size, a: Size, b: Size, absence: 
     and @keeps_with(b, y, known)
 }
 
+// The collar may be about to leave one of the two with the other.
+fn Step.is_follower(self, collar: Size, x: Size, y: Size) -> Bool {
+  followers.is_awaited(@seen, collar, x, y, @hour, @span)
+    or followers.is_awaited(@seen, collar, y, x, @hour, @span)
+}
+
 // Whether a collar in a's set and one in b's were together, and now stay apart. One pair is enough,
 // since in a large herd some collar is always about to fall silent. But collars that report seldom
 // can look apart when they aren't. So unless the pair is better heard than a and b, it has to show
@@ -276,8 +282,6 @@ fn Step.is_split_seen(self, sets: Partition, a: Size, b: Size) -> Bool {
   claim if result { @has_witnesses(sets, a, b) } else { @has_no_clear_split(sets, a, b) }
 
   absence = @absence(a, b)
-  after_a = followers.find(@seen, b, a, @hour)
-  after_b = followers.find(@seen, a, b, @hour)
   seldom = if @gap(a) >= @gap(b) { a } else { b }
   for x in 0..@before.size {
     if not sets.are_joined(x, a) or absence is :brief and not @is_better_heard(x, x, a, b) {
@@ -286,8 +290,7 @@ fn Step.is_split_seen(self, sets: Partition, a: Size, b: Size) -> Bool {
 
     for y in 0..@before.size {
       if not sets.are_joined(y, b) or not are_together(@before, x, y) { continue }
-      if after_a is some(follower) and follower.holds_up(@seen, x, y, @hour, @span) { continue }
-      if after_b is some(follower) and follower.holds_up(@seen, y, x, @hour, @span) { continue }
+      if @is_follower(a, x, y) or @is_follower(b, x, y) { continue }
 
       is_better = @is_better_heard(x, y, a, b)
       if not is_better and @is_split_vouched_for(x, y, a, b, absence) { return true }

@@ -13,6 +13,13 @@ test "two that leave side by side change groups together, though one reports les
   expect app_of(reports, at_least: 2).stops() == [0]
 }
 
+test "so do they if the herd isn't heard again until the second has gone" {
+  var reports = herd_of(three, collar(12, _ => 0, first: 11))
+  reports["Away1"] = collar(12, hour => if hour < may(4, 6) { 0 } else { 4050 }, first: 6)
+  reports["Away2"] = collar(24, hour => if hour < may(4, 6) { 0 } else { 4050 }, first: 5)
+  expect show(reports).changes() == ["Parting 4 May 6h: Away1 Away2 | Home1 Home2 Home3"]
+}
+
 // Two to four animals walk 3 to 16 km together, in up to a day. They may come back three days
 // later.
 data Outing {
