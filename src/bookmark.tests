@@ -141,6 +141,37 @@ test "a collar that stops reporting is listed as silent, and has only left once 
     == ["Left 1 Late", "Stayed {the_three}"]
 }
 
+const present_note = "Not heard at the earlier hour, and in the herd at the later."
+
+test "collars that were silent at the earlier hour are present or elsewhere, and haven't joined" {
+  var herd = at_home()
+  for at, name in two {
+    herd[name] = collar(1, hour => {
+      if may(1, 10) <= hour <= may(3, 11) { return none }
+      if hour < may(5, 0) { 0 } else { at * far }
+    })
+  }
+
+  herd["Stops"] = collar(1, hour => if hour <= may(3, 0) { 0 } else { none })
+  herd["Never"] = collar(1, hour => if hour <= may(1, 9) { 0 } else { none })
+  expect list_after(app_of(herd), compare(2, 6)) == [
+    "Stayed {the_three}",
+    "Silent 1 Stops",
+    "In the herd at the earlier hour, and not heard at the later.",
+    "Present 1 Away1",
+    present_note,
+    "Elsewhere 1 Away2",
+    "Not heard at the earlier hour, and outside the herd at the later.",
+  ]
+}
+
+test "nor have those that weren't yet heard" {
+  var herd: Reports = Map()
+  for at in 0..12 { herd["R{at + 1}"] = collar(4, _ => 0, first: at % 4) }
+  expect list_after(app_of(herd), compare(1, 11))
+    == ["Stayed 3 R1, R5, R9", "Present 9 R2, R3, R4, R6, R7, R8, R10, R11, R12", present_note]
+}
+
 test "Esc, c or q closes the list, and other keys do nothing there" {
   keys = "fHome1\r{compare(2, 6)}"
   expect screen_after(short_trip(), "{keys}{each(escape, "c", "q")}")
