@@ -119,6 +119,20 @@ pub fn between(earlier: Groups, later: Groups) -> Comparison? {
     }
   }
 
+  // An animal has only joined if it was heard outside the herd.
+  claim if result is some(found) {
+    every come in found.joined {
+      come < earlier.size and earlier[come] is not none and not herd.has(come)
+    }
+  }
+
+  // No collar that has been heard again is left out.
+  claim if result is some(found) {
+    every collar in 0..later.size {
+      if earlier[collar] is none and later[collar] is not none { found.times_named(collar) >= 1 }
+    }
+  }
+
   before = group_with_most(earlier, all_collars(earlier))
   prove every b in 0..earlier.size {
     every a in 0..b {
