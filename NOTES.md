@@ -1,9 +1,5 @@
 # Notes
 
-## Open questions
-- By the ticket's words, an animal of the herd whose collar is silent at the later hour has Left, which rule 3 forbids. So the comparison lists it last, under Silent. Is that how you want it shown?
-- A collar that's silent at the earlier hour, or not yet heard, and is in the herd at the later, is listed under Joined, as the ticket says. But it may have been with the herd all along. Should it be listed apart too?
-
 ## Rules that must always hold
 1. At any moment, each collar is in exactly one group, alone or listed as silent.
 2. I'm shown a split only when the separation lasts for the time I chose. This applies to every pair, and wins over rules 4, 8 and 9. So an animal that keeps going back and forth may hide a parting.
@@ -17,7 +13,7 @@
 10. Two groups whose own reports show them staying apart are never shown reuniting, however many animals go over between them. Rules 4 and 8 give way for animals that follow each other too closely to be parted, which change groups together when the last one leaves. Wherever this rule and rule 4 clash, this one wins.
 11. The log, the jumps and the printout each have every entry that my choices keep, once, and no other.
 12. A turn-up is never shown or counted as a parting or a reunion, and a collar that stays silent never has one.
-13. Nobody is named twice in a comparison, and each count matches its names.
+13. Nobody is named twice in a comparison, and each count matches its names. A collar that isn't heard at the earlier hour is never under Joined.
 14. Neither b nor c moves the cursor, or changes a band, a mark, a jump or the log.
 
 ## Other rules

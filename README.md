@@ -98,10 +98,14 @@ Press b at a gathering, move to another hour, and press c. The list runs from th
     Joined    1  Stray
     Stayed    3  Home1, Home2, Home3
     Silent    1  Muzet
+    Present   1  Gabba
+    Elsewhere 1  Nulpu
 
 **The herd** is the largest group at the earlier hour, and there's none unless two animals are in one group then. At the later hour it's the group that holds the most of those animals, even if that's a lone one. A tie goes to the group with the first of the herd's animals by name, or at the earlier hour to the one with the first name.
 
-**A silent collar is never listed as having left.** The herd's animals that are silent at the later hour come last, under Silent, and don't count toward which group is the herd. So if most of it is silent, a few strays can be taken for it. A collar that's silent at the earlier hour isn't in the herd then, so it has Joined if it's there at the later, even if it was with the herd all along.
+**A silent collar is never listed as having left.** The herd's animals that are silent at the later hour are under Silent, and don't count toward which group is the herd. So if most of it is silent, a few strays can be taken for it.
+
+**A collar that's silent at the earlier hour, or not yet heard, is never listed as having joined.** It's under Present if it's in the herd at the later hour, and under Elsewhere if it's heard outside it. One that's silent at both hours isn't listed.
 
 The size and the animal that you follow make no difference. After t, T, d or D, the bookmark keeps its hour, and the list goes by the new groups.
 
@@ -146,9 +150,10 @@ Here a collar is **heard** whenever it isn't silent, even between reports or jus
 - A jump goes to the very next of those entries that way, and only fails if there's none.
 
 **Who has left the herd,** for any two hours' groups:
-- The herd at each hour, and who has left, joined, stayed or is silent, are just as above. There's a herd whenever two animals are together at the earlier hour.
+- The herd at each hour, and who has left, joined or stayed, or is silent, present or elsewhere, are just as above. There's a herd whenever two animals are together at the earlier hour.
 - Nobody is named twice.
 - An animal has only left if it's heard at the later hour, and is apart from those who stayed, of whom there's at least one.
+- An animal has only joined if it was heard outside the herd at the earlier hour. Every collar that's only heard at the later hour is named.
 - Setting a bookmark changes only the bookmark and the bottom row. Asking for a comparison only opens the list or changes that row.
 
 **The bands:** more collars never give a band less thickness. Counting a band's collars and drawing it are only tested, and it's rougher on slopes.

@@ -2,11 +2,15 @@
 import ./grouping { Groups, are_together }
 
 // `silent` has those of the herd that aren't heard at the later hour, so may not have left.
+// `present` and `elsewhere` have those that are only heard at the later hour, so may not have
+// moved.
 pub data Comparison {
   left: List<Size> = [],
   joined: List<Size> = [],
   stayed: List<Size> = [],
   silent: List<Size> = [],
+  present: List<Size> = [],
+  elsewhere: List<Size> = [],
 }
 
 spec fn Comparison.times_named(self, collar: Size) -> Int {
@@ -14,6 +18,27 @@ spec fn Comparison.times_named(self, collar: Size) -> Int {
     + @joined.count(each => each == collar)
     + @stayed.count(each => each == collar)
     + @silent.count(each => each == collar)
+    + @present.count(each => each == collar)
+    + @elsewhere.count(each => each == collar)
+}
+
+// The collar is in just the part that it should be.
+spec fn Comparison.places(
+  self,
+  collar: Size,
+  herd: [Size],
+  later_herd: [Size],
+  earlier: Groups,
+  later: Groups,
+) -> Bool {
+  (was_in, is_in, is_silent) = (herd.has(collar), later_herd.has(collar), later[collar] is none)
+  was_silent = earlier[collar] is none
+  @left.has(collar) == (was_in and not is_in and not is_silent)
+    and @joined.has(collar) == (is_in and not was_in and not was_silent)
+    and @stayed.has(collar) == (was_in and is_in)
+    and @silent.has(collar) == (was_in and is_silent)
+    and @present.has(collar) == (was_silent and is_in)
+    and @elsewhere.has(collar) == (was_silent and not is_in and not is_silent)
 }
 
 spec fn share_group(groups: Groups, a: Size, b: Size) -> Bool {
@@ -94,13 +119,7 @@ pub fn between(earlier: Groups, later: Groups) -> Comparison? {
   }
 
   claim if result is some(found) {
-    every collar in 0..later.size {
-      (was_in, is_in, is_silent) = (herd.has(collar), later_herd.has(collar), later[collar] is none)
-      found.left.has(collar) == (was_in and not is_in and not is_silent)
-        and found.joined.has(collar) == (is_in and not was_in)
-        and found.stayed.has(collar) == (was_in and is_in)
-        and found.silent.has(collar) == (was_in and is_silent)
-    }
+    every collar in 0..later.size { found.places(collar, herd, later_herd, earlier, later) }
   }
 
   claim if result is some(found) {
@@ -160,24 +179,41 @@ pub fn between(earlier: Groups, later: Groups) -> Comparison? {
     every b in 0..later.size { after.has(b) == share_group(later, a, b) }
   }
 
-  sorted_out(before, after, later)
+  sorted_out(before, after, earlier, later)
 }
 
-fn sorted_out(before: [Size], after: [Size], later: Groups) -> Comparison {
-  proved require are_in_order(before),
-    are_in_order(after),
-    every collar in before { collar < later.size }
+fn sorted_out(before: [Size], after: [Size], earlier: Groups, later: Groups) -> Comparison {
+  proved require earlier.size == later.size
+  proved require every collar in before { collar < earlier.size and earlier[collar] is not none }
   proved require every collar in after { collar < later.size and later[collar] is not none }
   claim every collar: Size { result.times_named(collar) <= 1 }
+  claim every collar in 0..later.size { result.places(collar, before, after, earlier, later) }
 
-  prove every collar: Size {
-    before.count(each => each == collar) <= 1 and after.count(each => each == collar) <= 1
+  var found = Comparison {}
+  for collar in 0..later.size {
+    invariant every each: Size {
+      found.times_named(each) <= if each < collar { 1 } else { 0 }
+    }
+
+    invariant every done in 0..collar { found.places(done, before, after, earlier, later) }
+
+    is_in = after.has(collar)
+    if before.has(collar) {
+      if is_in {
+        found.stayed.push(collar)
+      } else if later[collar] is none {
+        found.silent.push(collar)
+      } else {
+        found.left.push(collar)
+      }
+    } else if earlier[collar] is not none {
+      if is_in { found.joined.push(collar) }
+    } else if is_in {
+      found.present.push(collar)
+    } else if later[collar] is not none {
+      found.elsewhere.push(collar)
+    }
   }
 
-  Comparison {
-    left: before.filter(collar => later[collar] is not none and not after.has(collar)),
-    joined: after.filter(collar => not before.has(collar)),
-    stayed: before.filter(collar => after.has(collar)),
-    silent: before.filter(collar => later[collar] is none),
-  }
+  found
 }

@@ -38,8 +38,8 @@ test "nobody has joined a herd that's all silent" {
   expect compared("bcaa", "bb..") == Comparison { silent: [2, 3] }
 }
 
-test "a collar that was silent has joined, if it's in the herd at the later hour" {
-  expect compared("..aa", "abaa") == Comparison { joined: [0], stayed: [2, 3] }
+test "a collar that was silent is present or elsewhere, if it's heard at the later hour" {
+  expect compared("..aa.", "abaa.") == Comparison { stayed: [2, 3], present: [0], elsewhere: [1] }
 }
 
 // This ranks whole groups, as the ticket does, and shares nothing with the code.
@@ -58,6 +58,9 @@ fn model(earlier: Groups, later: Groups) -> Comparison? {
       (true, true) => found.stayed.push(collar)
       (true, false) if group is none => found.silent.push(collar)
       (true, false) => found.left.push(collar)
+      (false, true) if earlier[collar] is none => found.present.push(collar)
+      (false, false) if earlier[collar] is none and group is not none =>
+        found.elsewhere.push(collar)
       (false, true) => found.joined.push(collar)
       (false, false) => {}
     }

@@ -96,6 +96,18 @@ pub fn comparison_entries(found: Comparison) -> List<Entry> {
       collars: found.silent,
       notes: ["In the herd at the earlier hour, and not heard at the later."],
     },
+    Entry {
+      ..plain,
+      title: "Present",
+      collars: found.present,
+      notes: ["Not heard at the earlier hour, and in the herd at the later."],
+    },
+    Entry {
+      ..plain,
+      title: "Elsewhere",
+      collars: found.elsewhere,
+      notes: ["Not heard at the earlier hour, and outside the herd at the later."],
+    },
   ]
 
   entries.filter(entry => not entry.collars.is_empty())
