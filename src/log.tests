@@ -66,6 +66,22 @@ test "it says how many entries are listed, even if none" {
   expect screen_after(app_of(at_home()), "e").contains("0 of 0 entries")
 }
 
+fn heading_after(app: App, keys: Str) -> Text {
+  line = screen_after(app, keys).lines().first_where(line => line.contains(" entr"))
+    else panic("the log is open")
+  squeezed(
+    line.split_text("│").first_where(part => part.contains(" entr")) else panic("it's in that line")
+  )
+}
+
+test "a followed animal's own small entries aren't said to be of the chosen size" {
+  stray = trips.collar(1, hour => if may(2, 0) <= hour <= may(2, 23) { -far } else { 0 })
+  app = app_of(joined([at_home(), herd_of(["Stray"], stray)]), at_least: 3)
+  expect rows_after(app, "fStray\re")
+    == ["2 May 2026 00:00 Parting 3+1 Stray", "3 May 2026 00:00 Reunion 3+1 Stray"]
+  expect heading_after(app, "fStray\re") == "2 of 2 entries: those for Stray"
+}
+
 test "it opens on the entry at the cursor, or else the next, or else the last" {
   expect chosen_after(stray_at(3), "e").starts_with("3 May")
   expect chosen_after(stray_at(4), "e").starts_with("5 May")
