@@ -140,3 +140,15 @@ test "the log has the same events as the jumps, and Enter goes to each" (
 
   expect chosen_after(app, "e{down.repeat(stops.size)}") == chosen_after(app, "e{end}")
 }
+
+test "the heading is true of what's listed" (script: Script, size: u8, collar: u8?) {
+  var app = App.new(season_in(story_of(script) + ["a".repeat(24)]), Zone.new_utc(), 1000, 3)
+  (app.at_least, app.followed) = (1 + size % 3, collar.map(number => Size(number % 6)))
+  (heading, listed) = (heading_after(app, "e"), app.stops().map(at => app.braid.events[at]))
+  if heading.contains("or more") { expect listed.all(event => event.size() >= app.at_least) }
+
+  followed = app.followed else return
+  hidden = app.braid.events.count(event => event.involves(followed)) - listed.size
+  expect heading.contains(app.season.names[followed])
+  expect heading.contains("less {hidden} ") == (hidden > 0)
+}
