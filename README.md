@@ -82,7 +82,7 @@ The log has an entry for each parting, reunion and turn-up. Their marks above th
 
 A turn-up doesn't say who moved, or when. One report is enough, even a wild one. And if a whole herd is heard again at once, while one animal that left it kept reporting, it's the herd that has turned up.
 
-**An entry's size** is how many collars turned up, or are outside its largest side. The log, the marks and the jumps keep to entries of at least the size that you choose with s and S, or `--at-least`. Above 1, the top row shows it, as in `size 3+`. While you follow an animal, size only hides the entries in which its side was larger than every other. The bands don't change, and a hidden entry still has its panel at its hour, and its number.
+**An entry's size** is how many collars turned up, or are outside its largest side. The log, the marks and the jumps keep to entries of at least the size that you choose with s and S, or `--at-least`. Above 1, the top row shows it, as in `size 3+`. While you follow an animal, size only hides the entries in which its side was larger than every other, and the log's heading counts those. The bands don't change, and a hidden entry still has its panel at its hour, and its number.
 
 `--log` prints the log as CSV and exits. Each side has a row, the largest first, and a turn-up has one. Times are local, and the place is X's, negative for south and west.
 

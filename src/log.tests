@@ -61,7 +61,7 @@ test "it says how many entries are listed, even if none" {
   expect screen_after(app, each("Se", "eS")).contains("2 of 4 entries: those of size 2 or more")
   expect screen_after(app, "eSS").contains("0 of 4 entries") and rows_after(app, "eSS") == []
   expect screen_after(app, "SSfStray\re")
-    .contains("2 of 4 entries: those of size 3 or more for Stray")
+    .contains("2 of 4 entries: those for Stray, less 2 hidden by size")
   expect screen_after(app, "Te").contains("2 of 2 entries")
   expect screen_after(app_of(at_home()), "e").contains("0 of 0 entries")
 }

@@ -106,6 +106,16 @@ fn choices_phrase(app: App) -> Text {
   phrase
 }
 
+// A followed animal's own entries are listed at any size, so then this counts those that aren't.
+fn log_heading(app: App, listed: Size) -> Text {
+  counts = "{listed.with_commas()} of {app.braid.events.size.with_noun("entry", "entries")}"
+  collar = app.followed
+    else return if app.at_least > 1 { "{counts}: those{choices_phrase(app)}" } else { counts }
+  heading = "{counts}: those for {app.season.names[collar]}"
+  hidden = app.braid.events.count(event => event.involves(collar)) - listed
+  if hidden == 0 { heading } else { "{heading}, less {hidden.with_commas()} hidden by size" }
+}
+
 fn jump(edit state: State, direction: Direction) {
   state.scroll = 0
   if state.app.jump(direction) { return }
@@ -330,10 +340,7 @@ fn follow_dialog(edit state: State) {
 fn log_dialog(edit state: State) {
   ui.dialog("log", "Log of the season", width: :percent(90), height: :percent(80), () => {
     stops = state.app.stops()
-    total = state.app.braid.events.size.with_noun("entry", "entries")
-    phrase = choices_phrase(state.app)
-    listed: Text = if phrase.is_empty() { "" } else { ": those{phrase}" }
-    ui.label("{stops.size.with_commas()} of {total}{listed}", style: Style { bold: true })
+    ui.label(log_heading(state.app, stops.size), style: Style { bold: true })
 
     // If the chosen event is hidden, the next one stands in for it, or else the last.
     row = stops.find_where(index => index >= state.place_in_log) else max(stops.size - 1, 0)
