@@ -187,6 +187,8 @@ fn sorted_out(before: [Size], after: [Size], earlier: Groups, later: Groups) -> 
   proved require every collar in before { collar < earlier.size and earlier[collar] is not none }
   proved require every collar in after { collar < later.size and later[collar] is not none }
   claim every collar: Size { result.times_named(collar) <= 1 }
+  claim (every collar in result.left { collar < later.size })
+    and every collar in result.joined { collar < later.size }
   claim every collar in 0..later.size { result.places(collar, before, after, earlier, later) }
 
   var found = Comparison {}
@@ -195,6 +197,8 @@ fn sorted_out(before: [Size], after: [Size], earlier: Groups, later: Groups) -> 
       found.times_named(each) <= if each < collar { 1 } else { 0 }
     }
 
+    invariant (every each in found.left { each < collar })
+      and every each in found.joined { each < collar }
     invariant every done in 0..collar { found.places(done, before, after, earlier, later) }
 
     is_in = after.has(collar)
