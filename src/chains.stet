@@ -38,18 +38,22 @@ fn Outset.place(self, collar: Size, anchor: Size, hour: Size, basis: Basis) -> P
 
 // Returns whether a chain leads from the anchor to each collar.
 fn Outset.reach(self, anchor: Size, hour: Size, basis: Basis) -> List<Bool> {
+  cluster = @seen.hours[hour][anchor].cluster()
   var unreached = List<(Size, Point)>()
-  for collar in 0..@seen.collar_count {
-    if relation_at(@seen, collar, anchor, hour) == :together {
+  unreached.reserve(@seen.collar_count)
+  for collar, sighting in @seen.hours[hour] {
+    if sighting.cluster() == cluster {
       unreached.push((collar, @place(collar, anchor, hour, basis) else continue))
     }
   }
 
   var is_reached = List.filled(@seen.collar_count, false), ends = List<Point>()
+  ends.reserve(unreached.size + 1)
   ends.push(@seen.positions[hour][anchor].point() else panic("the anchor is heard"))
+  squared_near = @seen.near * @seen.near
   while ends.pop() is some(end) {
     for at in reverse 0..unreached.size {
-      if are_near(end, unreached[at].1, @seen.near) {
+      if end.squared_distance(unreached[at].1) <= squared_near {
         (collar, point) = unreached.swap_remove(at)
         is_reached[collar] = true
         ends.push(point)
@@ -60,11 +64,14 @@ fn Outset.reach(self, anchor: Size, hour: Size, basis: Basis) -> List<Bool> {
   is_reached
 }
 
-// Those that have been worked out, by their anchor, hour and basis.
-type Reaches = Map<(Size, Size, Basis), List<Bool>>
+// By hour, anchor and basis. Those that haven't been worked out are empty.
+pub type Reaches = List<List<[List<Bool>; 3]>>
 
 fn Outset.reaches(self, x: Size, y: Size, hour: Size, basis: Basis, edit known: Reaches) -> Bool {
-  known.get_or_insert_by((x, hour, basis), () => @reach(x, hour, basis))[y]
+  if known[hour].is_empty() { known[hour].grow_to(@seen.collar_count, [[], [], []]) }
+  edit reach = known[hour][x][Int(basis)]
+  if reach.is_empty() { reach = @reach(x, hour, basis) }
+  reach[y]
 }
 
 spec fn has_no_estimate(seen: Sightings, hour: Int) -> Bool {
@@ -85,7 +92,7 @@ fn Outset.is_reported(
 
   @seen.hours[hour].all(sighting => sighting is not :estimated(_))
     or @reaches(x, y, hour, basis, edit known)
-    or (@seen.hours[hour].has(:silent) and not @reaches(x, y, hour, :line, edit known))
+    or (@seen.has_silent[hour] and not @reaches(x, y, hour, :line, edit known))
 }
 
 // The two seem apart, but the more seldom heard doesn't next report from away from the other.
@@ -196,15 +203,30 @@ pub spec fn Outset.is_doubtful(self, x: Size, y: Size) -> Bool {
     and (may_be_brief(@seen, @hour, @span, x, y) or may_be_brief(@seen, @hour, @span, y, x))
 }
 
+// This only saves time. A pair is judged again whenever one of its sets grows, and a meeting that
+// waits asks for the same reaches at every hour.
+pub data Known { is_brief: Map<(Size, Size), Bool> = Map(), reaches: Reaches = [] }
+
+spec fn Outset.knows(self, known: Known) -> Bool {
+  every pair, is_brief in known.is_brief {
+    if is_brief { may_be_brief(@seen, @hour, @span, pair.0, pair.1) }
+  }
+}
+
 // Only animals from different groups count.
-fn Outset.is_brief_pair(self, sides: Sides, x: Size, y: Size, edit known: Reaches) -> Bool {
+fn Outset.is_brief_pair(self, sides: Sides, x: Size, y: Size, edit known: Known) -> Bool {
+  proved require @knows(known)
+  claim @knows(known)
   claim if result { @is_doubtful(x, y) }
 
   if @before[x] is none or @before[y] is none or @before[x] == @before[y] { return false }
 
   // Each anchor takes a search, so they come from the smaller side.
   (anchor, other) = if sides.guests.size <= sides.hosts.size { (x, y) } else { (y, x) }
-  @is_brief(anchor, other, edit known)
+  if known.is_brief.get((anchor, other)) is some(found) { return found }
+  is_brief = @is_brief(anchor, other, edit known.reaches)
+  known.is_brief[(anchor, other)] = is_brief
+  is_brief
 }
 
 spec fn Outset.are_doubtful(self, sides: Sides, pairs: Pairs) -> Bool {
@@ -213,10 +235,12 @@ spec fn Outset.are_doubtful(self, sides: Sides, pairs: Pairs) -> Bool {
   }
 }
 
-fn Outset.brief_pairs(self, sides: Sides) -> Pairs {
+fn Outset.brief_pairs(self, sides: Sides, edit known: Known) -> Pairs {
+  proved require @knows(known)
+  claim @knows(known)
   claim @are_doubtful(sides, result)
 
-  var known: Reaches = Map(), found: Pairs = Set()
+  var found: Pairs = Set()
   for x in sides.guests {
     for y in sides.hosts {
       if @is_brief_pair(sides, x, y, edit known) { found.add((x, y)) }
@@ -282,8 +306,23 @@ fn Outset.bystanders_among(
   none
 }
 
-// What's been found in an hour. Bystanders hold up every meeting of their two sets.
-pub data Judged { bystanders: List<(Size, Size)> = [], pairs: Map<Sides, Pairs> = Map() }
+// What's been found in one pass over an hour's meetings. Bystanders hold up every meeting of their
+// two sets.
+pub data Judged {
+  bystanders: List<(Size, Size)> = [],
+  pairs: Map<Sides, Pairs> = Map(),
+  known: Known = Known {},
+}
+
+// Keeps only the reaches of this hour and later ones.
+pub fn Outset.begin_hour(self, edit judged: Judged) {
+  claim @has_found(judged)
+
+  (judged.bystanders, judged.pairs) = ([], Map())
+  judged.known.is_brief = Map()
+  judged.known.reaches.grow_to(@seen.hours.size, [])
+  if @hour > 0 { judged.known.reaches[@hour - 1] = [] }
+}
 
 fn Judged.has_pair(self, sides: Sides, x: Size, y: Size) -> Bool {
   @pairs.get(sides) is some(pairs) and pairs.has((x, y))
@@ -291,7 +330,8 @@ fn Judged.has_pair(self, sides: Sides, x: Size, y: Size) -> Bool {
 
 pub spec fn Outset.has_found(self, judged: Judged) -> Bool {
   (every pair in judged.bystanders { @is_doubtful(pair.0, pair.1) })
-    and every sides, pairs in judged.pairs { @are_doubtful(sides, pairs) }
+    and (every sides, pairs in judged.pairs { @are_doubtful(sides, pairs) })
+    and @knows(judged.known)
 }
 
 // Returns whether there are any, and notes them.
@@ -310,7 +350,7 @@ fn Outset.find_bystanders(
     }
   }
 
-  pairs = judged.pairs.get_or_insert_by(sides, () => @brief_pairs(sides))
+  pairs = judged.pairs.get_or_insert_by(sides, () => @brief_pairs(sides, edit judged.known))
   (x, y) = @bystanders_among(pairs, sides, guest, host) else return false
   judged.bystanders.extend([(x, y), (y, x)])
   true

@@ -49,6 +49,10 @@ fn Step.outlook(self, a: Size, b: Size, relation: outlook.Relation) -> outlook.O
   outlook.of(@seen, a, b, relation, @hour, @span)
 }
 
+fn Step.known_by(self, a: Size, b: Size, relation: outlook.Relation) -> Size? {
+  outlook.known_by(@seen, a, b, relation, @hour, @span)
+}
+
 fn Step.is_near_now(self, a: Size, b: Size) -> Bool {
   outlook.relation_at(@seen, a, b, @hour) == :together
 }
@@ -171,8 +175,8 @@ fn Step.visit_known_by(self, visitor: Size, other: Size) -> Size? {
   if stays.has_report_beside(@seen, visitor, other, @seen.gaps[@hour][visitor].to) { return none }
   for host in @possible_hosts[visitor] {
     if not @is_near_now(other, host)
-        and (@stay(visitor, host) else @visit_seen_by(host, visitor, other)) is some(stay)
-        and @outlook(other, host, :apart) is :lasts(known) {
+        and @known_by(other, host, :apart) is some(known)
+        and (@stay(visitor, host) else @visit_seen_by(host, visitor, other)) is some(stay) {
       return if @is_better_heard(other, host, visitor, host) { known } else { stay.to }
     }
   }
@@ -206,7 +210,7 @@ fn Step.known_apart_by(self, x: Size, y: Size, must_move: Bool) -> Size? {
   }
 
   if @is_near_now(x, y) { return none }
-  if @outlook(x, y, :apart) is :lasts(known)
+  if @known_by(x, y, :apart) is some(known)
       and (not must_move or outlook.do_draw_apart(@seen, x, y, @hour, @span)) {
     return known
   }
@@ -260,7 +264,7 @@ fn Step.is_split_vouched_for(self, x: Size, y: Size, a: Size, b: Size, absence: 
 
   absence is :unreported(_) | :until(_)
     and @can_tell_more(x, y, a, b)
-    and @outlook(x, y, :apart) is :lasts(known)
+    and @known_by(x, y, :apart) is some(known)
     and not absence.is_over_by(known)
     and @have_moved_apart(x, y, known)
     and @keeps_with(a, x, known)
@@ -538,7 +542,7 @@ inline fn Step.stays_away(
   sets.are_joined(y, host)
     and not are_together(@before, x, y)
     and not @ahead.has(y)
-    and @outlook(x, y, :apart) is :lasts(_)
+    and @known_by(x, y, :apart) is not none
     and not crossings.is_heard_again_with(@earlier, y, guest)
 }
 
@@ -666,16 +670,18 @@ fn Step.unite(self, edit sets: Partition, collar: Size, other: Size) {
   proof merger_stays_linked(self, old sets, sets, other, collar)
 }
 
-fn Step.join_lasting_meetings(self, edit sets: Partition) {
+fn Step.join_lasting_meetings(self, edit sets: Partition, edit judged: Judged) {
   require sets.labels.size == @before.size
+  proved require @outset().has_found(judged)
   proved require @is_linked(sets), @keeps_separations(sets), @joins_none_apart(sets)
   claim grew(old sets, sets)
   claim @is_linked(sets) and @keeps_separations(sets) and @joins_none_apart(sets)
+  claim @outset().has_found(judged)
   claim every a in 0..@before.size {
     every b in 0..a { @unites(sets, a, b) }
   }
 
-  var objectors = List<Objectors>(), judged = Judged {}
+  var objectors = List<Objectors>()
   for a in 0..@before.size {
     for b in 0..a {
       invariant grew(old sets, sets) and every x in 0..a {
@@ -686,8 +692,9 @@ fn Step.join_lasting_meetings(self, edit sets: Partition) {
       invariant @outset().has_found(judged)
 
       if not sets.are_joined(a, b)
+          and @is_near_now(a, b)
           and not @has_bystanders(sets, a, b, judged)
-          and outlook.known_together_by(@seen, a, b, @hour, @span) is some(known)
+          and @known_by(a, b, :together) is some(known)
           and not @has_lost_witness(a, b)
           and not @has_lost_witness(b, a)
           and not @must_meeting_wait(sets, a, b, @hour, known, edit objectors, edit judged) {
@@ -734,20 +741,21 @@ inline fn Step.unopposed_stay(
   host: Size,
   edit known: Size?,
 ) -> Stay? {
-  if known is some(x)
-      and stays.least_hours(@seen, collar, host, @hour, @span) is some(least)
-      and @is_absentee(sets, x, collar, host, least) {
-    return none
-  }
+  least = try stays.least_hours(@seen, collar, host, @hour, @span)
+  if known is some(x) and @is_absentee(sets, x, collar, host, least) { return none }
 
   stay = try @stay(collar, host)
-  known = @find_absentee(sets, collar, host, stay) else return stay
+  if known is some(x) and @is_absentee(sets, x, collar, host, stay) { return none }
+
+  found = @find_absentee(sets, collar, host, stay) else return stay
+  known = @find_absentee(sets, collar, host, least) else found
   none
 }
 
 // This comes after the meetings that are seen at every hour, since a stay can fit two groups.
-fn Step.join_stays(self, edit sets: Partition) {
+fn Step.join_stays(self, edit sets: Partition, edit judged: Judged) {
   require sets.labels.size == @before.size
+  proved require @outset().has_found(judged)
   proved require @is_linked(sets), @keeps_separations(sets), @joins_none_apart(sets)
   claim grew(old sets, sets)
   claim @is_linked(sets) and @keeps_separations(sets) and @joins_none_apart(sets)
@@ -755,10 +763,12 @@ fn Step.join_stays(self, edit sets: Partition) {
     every host in 0..@before.size { @shows_stay(sets, collar, host) }
   }
 
-  var objectors = List<Objectors>(), judged = Judged {}, absentee: Size? = none
+  (judged.bystanders, judged.pairs) = ([], Map())
+  var objectors = List<Objectors>(), absentee: Size? = none
   for collar in 0..@before.size {
     // A collar that's heard every hour has no straight line to be left behind on.
     if @gap(collar) == 1 { continue }
+    next = @seen.gaps[@hour][collar].next_report(@hour)
     for host in 0..@before.size {
       invariant grew(old sets, sets) and every x in 0..collar {
         every y in 0..@before.size { @shows_stay(sets, x, y) }
@@ -768,6 +778,7 @@ fn Step.join_stays(self, edit sets: Partition) {
       invariant @outset().has_found(judged)
 
       if not sets.are_joined(collar, host)
+          and stays.has_report_beside(@seen, collar, host, next)
           and not @has_bystanders(sets, collar, host, judged)
           and @unopposed_stay(sets, collar, host, edit absentee) is some(stay)
           and not @must_meeting_wait(
@@ -805,7 +816,7 @@ fn Step.do_any_stay_apart(self, sets: Partition, a: Size, b: Size) -> Bool {
   for x in 0..@before.size {
     if not sets.are_joined(x, a) { continue }
     for y in 0..@before.size {
-      if sets.are_joined(y, b) and @outlook(x, y, :apart) is :lasts(_) { return true }
+      if sets.are_joined(y, b) and @known_by(x, y, :apart) is not none { return true }
     }
   }
 
@@ -893,7 +904,7 @@ fn possible_hosts(seen: Sightings, hour: Size, groups: Groups) -> List<List<Size
 }
 
 // Returns the groups of the hour that follows `earlier`.
-fn regroup(seen: Sightings, span: Hours, earlier: [Groups]) -> Groups {
+fn regroup(seen: Sightings, span: Hours, earlier: [Groups], edit judged: Judged) -> Groups {
   require earlier.size < seen.hours.size
   proved require every groups in earlier { groups.size == seen.collar_count }
   claim rules.is_silence_listed(seen, earlier.size, result)
@@ -934,8 +945,9 @@ fn regroup(seen: Sightings, span: Hours, earlier: [Groups]) -> Groups {
   step.keep_doubtful_with_most(edit sets)
   step.undo_unseen_splits(edit sets)
   proof companions_need_not_part(step, sets)
-  step.join_lasting_meetings(edit sets)
-  step.join_stays(edit sets)
+  step.outset().begin_hour(edit judged)
+  step.join_lasting_meetings(edit sets, edit judged)
+  step.join_stays(edit sets, edit judged)
   spec met = sets
   step.place_newly_heard(edit sets)
 
@@ -954,11 +966,11 @@ pub fn by_hour(seen: Sightings, span: Hours) -> List<Groups> {
   claim result.size == seen.hours.size
   claim rules.follows_rules(seen, span, result)
 
-  var hours = List<Groups>()
+  var hours = List<Groups>(), judged = Judged {}
   for hour in 0..seen.hours.size {
     invariant hours.size == hour and rules.follows_rules(seen, span, hours)
 
-    groups = regroup(seen, span, hours)
+    groups = regroup(seen, span, hours, edit judged)
     hours.push(groups)
   }
 

@@ -199,23 +199,47 @@ pub fn of(seen: Sightings, a: Size, b: Size, relation: Relation, from: Size, spa
   :unknown
 }
 
-// Returns the hour by which two animals are known to stay together for the chosen time.
-pub fn known_together_by(seen: Sightings, a: Size, b: Size, from: Size, span: Hours) -> Size? {
+// Returns the first hour by which the collar can have reported twice from `from` on, the chosen
+// time apart. That may be after the season.
+fn earliest_span(seen: Sightings, collar: Size, from: Size, span: Hours) -> Int {
+  require collar < seen.collar_count, from < seen.hours.size
+  claim result >= from + span
+  claim every other in 0..seen.collar_count {
+    every to in from..seen.hours.size {
+      if reports_span(seen, collar, other, from, to, span) { result <= to }
+    }
+  }
+
+  due = seen.gaps[from][collar].next_report(from) + span
+  if due < seen.hours.size { seen.gaps[due][collar].next_report(due) } else { due }
+}
+
+// Returns the hour by which a relation is known to last for the chosen time.
+pub fn known_by(
+  seen: Sightings,
+  a: Size,
+  b: Size,
+  relation: Relation,
+  from: Size,
+  span: Hours,
+) -> Size? {
   require a < seen.collar_count, b < seen.collar_count, from < seen.hours.size
-  claim (result is not none) == lasts(seen, a, b, :together, from, span)
+  claim (result is not none) == lasts(seen, a, b, relation, from, span)
   claim if result is some(known) {
     known < seen.hours.size
-      and every to in from..known { not has_lasted(seen, a, b, :together, from, to, span) }
+      and every to in from..known { not has_lasted(seen, a, b, relation, from, to, span) }
   }
 
-  // This only saves time, or a meeting that's too short would be followed to its end from each of
-  // its hours.
-  if relation_at(seen, a, b, from) != :together or from + span >= seen.hours.size { return none }
-  for back in 0..span by 24 {
-    if relation_at(seen, a, b, from + span - back) != :together { return none }
+  // This only saves time, or one that's too short would be followed to its end from each of its
+  // hours.
+  if relation_at(seen, a, b, from) != relation { return none }
+  end = max(earliest_span(seen, a, from, span), earliest_span(seen, b, from, span))
+  if end >= seen.hours.size { return none }
+  for back in 0..end - from by 8 {
+    if relation_at(seen, a, b, end - back) != relation { return none }
   }
 
-  if of(seen, a, b, :together, from, span) is :lasts(known) { known } else { none }
+  if of(seen, a, b, relation, from, span) is :lasts(known) { known } else { none }
 }
 
 // Whether two animals that are apart have really moved apart, and haven't only lost a link in their

@@ -25,6 +25,7 @@ pub type Sightings {
   pub readonly hours: List<List<Sighting>>,
   pub readonly gaps: List<List<Gap>>,
   pub readonly newly_silent: List<List<Size>>,  // Those who were heard the hour before.
+  pub readonly has_silent: List<Bool>,          // By hour.
   pub readonly positions: List<List<Position>>,
   pub readonly near: Meters,
 }
@@ -384,5 +385,6 @@ pub fn Sightings.new(
   }
 
   newly_silent = List.filled_by(hours.size, hour => newly_silent_at(hours, hour))
-  Sightings { collar_count, hours, gaps: all_gaps, newly_silent, positions, near }
+  has_silent = hours.map(sightings => sightings.has(:silent))
+  Sightings { collar_count, hours, gaps: all_gaps, newly_silent, has_silent, positions, near }
 }

@@ -169,7 +169,7 @@ pub inline fn least_hours(
   span: Hours,
 ) -> Stay? {
   gap = seen.gaps[hour][collar]
-  to = gap.from + span
+  to = max(gap.from + span, Int(gap.to))
   if to < seen.hours.size and has_report_beside(seen, collar, host, gap.next_report(hour)) {
     Stay { from: hour, to }
   } else {
