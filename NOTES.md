@@ -3,18 +3,19 @@
 ## Rules that must always hold
 1. At any moment, each collar is in exactly one group, alone or listed as silent.
 2. I'm shown a split only when the separation lasts for the time I chose. This applies to every pair, and wins over rules 4, 8 and 9. So an animal that keeps going back and forth may hide a parting.
-3. A collar that stops reporting is never shown as an animal leaving the herd. A gap of up to 24 hours isn't stopping: the collar counts as seldom heard, and rule 4 wins.
-4. Animals that stay near each other are shown in one group, and a separation that lasts is shown, even if another collar in the herd reports seldom or misses a report.
+3. A collar that stops reporting is never shown as an animal leaving the herd. A gap of up to 24 hours isn't stopping: the collar counts as seldom heard, and rule 4 wins. Nor is the end of the data, where a collar whose next report isn't in yet can be put with the wrong side, so that c has the wrong animals under Left.
+4. Animals that stay near each other are shown in one group, and a separation that lasts is shown, even if another collar in the herd reports seldom or misses a report, and even on migration. But a wild report starts a meeting's time again.
 5. A band with more collars is never drawn thinner than one with fewer.
 6. At size 1, I can jump to every parting and reunion, and see who went with each side and where it was.
-7. I'm shown a reunion only when animals from its sides really came together.
-8. An animal whose reports keep coming from among a group is shown in that group, however seldom it reports and wherever the group goes in between.
+7. I'm shown a reunion only when animals from its sides really came together. The exception is a spread-out herd of daily collars, which can have a false reunion on its first day, and a false turn-up and reunion after an outage.
+8. An animal whose reports keep coming from among a group is shown in that group, however seldom it reports and wherever the group goes in between. A collar that reports less often than every 48 hours needs `--silent-after` for that.
 9. Two groups that meet, or that a chain links, for less than the chosen time are still shown as two. Rules 4 and 8 give way for an animal in such a chain, which is listed with its old group until it's clear of it, and has its own parting and reunion then. Rule 4 wins if one whole group comes near the other and leaves an animal with it.
 10. Two groups whose own reports show them staying apart are never shown reuniting, however many animals go over between them. Rules 4 and 8 give way for animals that follow each other too closely to be parted, which change groups together when the last one leaves. Wherever this rule and rule 4 clash, this one wins.
 11. The log, the jumps and the printout each have every entry that my choices keep, once, and no other.
 12. A turn-up is never shown or counted as a parting or a reunion, and a collar that stays silent never has one.
 13. Nobody is named twice in a comparison, and each count matches its names. A collar that isn't heard at the earlier hour is never under Joined.
 14. Neither b nor c moves the cursor, or changes a band, a mark, a jump or the log.
+15. One wild report never makes a good one count as being from elsewhere, even a collar's first or last, or one next to a silence.
 
 ## Other rules
 - The input is CSV, with a collar, a time, a latitude and a longitude on each row.
@@ -57,7 +58,7 @@
 - A collar that's heard again goes with the animals that it's near, or meets within the chosen time. Meeting them later doesn't count, and nor does an animal that comes over from a group which stays away. Otherwise it's alone. Neither is a reunion or a parting.
 - Collars that are first heard, or heard again, at the same hour aren't put together if any two of them stay apart for the chosen time. So an animal that's about to go over starts with the group that it's near.
 - A collar that's heard again, or for the first time, also counts as near a group whose collars are all between reports and may have been where it was. It has to meet them before reports show it apart, even if that's after the chosen time.
-- The largest side of a parting keeps the band's letter and color. A letter is used again after its band ends.
+- The largest side of a parting keeps the band's letter and color. A letter is used again after its band ends. After an outage, a herd's band can go on as a stray's.
 - A parting or a reunion is placed where, at that hour, the second largest side's animal was that was nearest to any of the largest side's. Either will do in a tie.
 - When a collar is heard again, its old companions are those that aren't silent now, and were in its group the last time that neither was silent. Any that are heard again in its group at that same hour are left out. So if a whole herd is heard again at once, and one animal that left it meanwhile kept reporting, it's the herd that has turned up, in one large entry.
 - It has turned up unless its group holds more of them than any other group does. A lone animal counts as a group. With no old companions, it has only turned up if it's with an animal that it was last apart from, even one that's heard again at that hour.
@@ -70,7 +71,7 @@
 - The log opens on the listed entry at the cursor, or else the next, or else the last. If s or S hides the chosen row, the next is chosen, or else the last. Enter closes an empty log too, and q closes it as it does the other lists.
 - `--log` ends its rows with LF, and prints names exactly, even one that a spreadsheet would take for a formula.
 - A comparison runs from the earlier to the later of the bookmark's hour and the cursor's, and goes by the groups at those two hours alone. Size and the followed animal make no difference, even to the order of the names.
-- The herd is the largest group at the earlier hour, if that has two animals or more. At the later hour it's the group or lone animal with the most of them, and there's none if they're all silent. A tie goes to the first of the herd's animals by name, or at the earlier hour to the first name, where R9 comes before R10.
+- The herd is the largest group at the earlier hour, if that has two animals or more. At the later hour it's the group or lone animal with the most of them, and there's none if they're all silent. A tie goes to the first of the herd's animals by name, or at the earlier hour to the first name, where R9 comes before R10. That's only so without leading zeros, so R20 comes before R010.
 - The bottom row tells of a new bookmark until the next key. The bookmark keeps its hour until the next b, or until the program ends. Enter does nothing in a comparison.
 - When a column covers many hours, it shows every band that was in any of them, at its size near the middle one.
 - A row whose position is blank or 0, 0 is passed over. Any other mistake stops the program, which names the file and the line.

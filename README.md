@@ -35,7 +35,7 @@ Semicolons, decimal commas, extra columns and headings such as `Collar ID`, `tim
 
 Animals are in one group if each is within `--near` meters of the next (1,000 at first). A split or a meeting has to last for `--lasting` hours (12 at first).
 
-Sometimes a collar's reports are too few to say which side of a parting it went with. **It's put with the side that it's next heard with.** If the sides have met again by then, or it falls silent first, that's only a guess: the side that it seems to be near, or else the best heard or the largest. And if it changes sides for just one report, that isn't shown. So don't rely on a daily collar's side until it has reported there. Groups that migrate side by side, with only daily collars that report at different hours, may not be parted at all. If its only companion falls silent, it's shown alone for a time, and not moved to the other side.
+Sometimes a collar's reports are too few to say which side of a parting it went with. **It's put with the side that it's next heard with.** If the sides have met again by then, that's only a guess: the side that it seems to be near, or else the best heard or the largest. One that falls silent first goes with the side that its last report is near, or else the largest. And if it changes sides for just one report, that isn't shown. So don't rely on a daily collar's side until it has reported there. Groups that migrate side by side, with only daily collars that report at different hours, may not be parted at all. Where better heard collars show the separation, a daily collar in the herd doesn't hide it, though it can if the sides are so close that it may link them. If a collar's only companion falls silent, it's shown alone for a time, and not moved to the other side.
 
 **An animal is with a group once two reports in a row come from among it,** the chosen time apart and with no silence, wherever the group went in between. A collar that reports more often has to keep reporting from there for that time. If its reports fit two groups that other collars show apart, it's with just one of them. And it only leaves its old group once that stays away for the chosen time.
 
@@ -51,13 +51,20 @@ Like daily collars, collars in such gaps can be shown parting from a herd that w
 
 A visitor can make two groups seem reunited if none of its companions reports during the visit. So can two that keep together for the chosen time, and visit each group between its reports. In the same way, two groups seem to be one if all of one group's collars only report while they're meeting.
 
-**Animals that follow each other closely change groups together,** since two that are together again within the chosen time are never parted. Their parting is dated from when the last one leaves, and their reunion no earlier. Until then the first ones are listed with their old group, even if they've arrived. They make no reunion between the two groups while reports show those staying apart for the chosen time, which they can't if one group's collars all fall silent first. Another reunion of either group may have to wait for the last one too.
+**Animals that follow each other closely change groups together,** since two that are together again within the chosen time are never parted. Their parting is dated from when the last one leaves, and their reunion no earlier. Seldom-heard collars that leave side by side wait for the last one's report from home, unless that would lose the parting. Until then the first ones are listed with their old group, even if they've arrived. They make no reunion between the two groups while reports show those staying apart for the chosen time, which they can't if one group's collars all fall silent first. Another reunion of either group may have to wait for the last one too.
 
 **A real reunion can be days late, or missed,** because groups whose reports show them staying apart are never shown reuniting. It waits while some of a group's own animals are elsewhere, or seem to be. That's likeliest in a herd on the move whose collars are all seldom heard, on different schedules.
 
 A collar that falls silent while it links two parts of a group goes on holding them together. But one wild report from an animal beside it can end that, and the group is then shown parting.
 
 An animal that keeps going back and forth within the chosen time hides two groups' parting until it stops. A shorter time (`t`) can show them apart.
+
+Some other limits:
+- At the end of the data, collars whose next report isn't in yet can be put with the wrong side, and c then has the wrong animals under Left.
+- A spread-out herd of daily collars can have a false reunion on its first day, and a false turn-up and reunion after an outage. Its band can also go on as a stray's after an outage.
+- A wild report starts a meeting's time again.
+- Collars that report less often than every 48 hours need `--silent-after`.
+- Names are only in order of number without leading zeros, so R20 comes before R010.
 
 | Key | What it does |
 |-|-|
@@ -125,7 +132,7 @@ Here a collar is **heard** whenever it isn't silent, even between reports or jus
 - A split needs at least one pair, across its two sides, that stays apart. It's also enough that one of the pair keeps with a third animal for the chosen time, while the other stays apart from that third.
 - Two collars aren't parted if each reports from beside the other within the chosen time, with no silence first. That's all that's proved of every pair. Two seldom-heard collars can still be shown apart for less than the chosen time.
 - If the collars that are heard fall into two sides, and every pair across them stays apart, they're in different groups from the first hour. A collar's first hour after silence isn't covered.
-- The same goes for just the better heard collars, if they've really moved apart, and no two companions on different sides report together within the chosen time. Which side the other collars go with isn't proved. One that stops reporting, or whose next report would come after the data ends, can be put on the wrong side.
+- The same goes for just the better heard collars, if they've really moved apart, and no two companions on different sides report together within the chosen time. It may wait while one of them is between reports, and another collar has yet to report for the last time from beside the other, but only if they still stay apart after that. Which side the other collars go with isn't proved. One whose next report would come after the data ends can be put on the wrong side.
 
 **Reunions:**
 - Groups only become one through animals that meet. Two meet if they stay near, or if one keeps reporting from beside the other for the chosen time, counting from its latest report. One pair is enough, so this allows the limits on visitors above.
@@ -164,6 +171,8 @@ The proofs are about calls that return. Indexes and arithmetic that the compiler
 - Reading files and options, which hours a season spans, measuring distances, and where an animal is taken to be at each hour, even one with a report.
 - Three judgments that the proofs above share with the code: whether animals have really moved apart, whether they've just come near each other, and whether one has gone ahead of its group.
 - That a chain which doesn't last makes no reunion, and how its time is measured between reports.
+- That a seldom-heard collar in a migrating herd doesn't hide the trip of one that's heard as seldom, and that one wild report doesn't move a good one.
+- That seldom-heard collars which leave side by side aren't parted.
 - The hour at which animals that follow each other change groups, and that a whole group which trickles over has its reunion.
 - Which side a seldom-heard collar goes with, or one that's about to fall silent, and where a collar is put when it's first heard or heard again.
 - That an animal which comes back is with the herd on any other schedule, and that one report beside another's straight line is no reunion.

@@ -1,4 +1,5 @@
 # Reviews
+Bugs 2, 3, 5, 6 and 7 are fixed, and collars that aren't heard yet no longer have Joined. The owner has left the rest as they are.
 
 ## 8 January 2027, at 5ba7ce1
 I ran the built program, in a terminal and with `--log`. I tried:
