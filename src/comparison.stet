@@ -22,6 +22,12 @@ spec fn Comparison.times_named(self, collar: Size) -> Int {
     + @elsewhere.count(each => each == collar)
 }
 
+spec fn Comparison.is_below(self, count: Size) -> Bool {
+  (every collar in @left { collar < count })
+    and (every collar in @joined { collar < count })
+    and every collar in @stayed { collar < count }
+}
+
 // The collar is in just the part that it should be.
 spec fn Comparison.places(
   self,
@@ -109,6 +115,12 @@ proof fn a_pair_makes_a_herd(groups: Groups, all: [Size], herd: [Size], a: Size,
   }
 }
 
+proof fn listed_is_named(found: Comparison, collar: Size) {
+  claim if found.present.has(collar) or found.elsewhere.has(collar) {
+    found.times_named(collar) >= 1
+  }
+}
+
 // Returns none if there's no herd at the earlier hour.
 pub fn between(earlier: Groups, later: Groups) -> Comparison? {
   require earlier.size == later.size
@@ -179,7 +191,26 @@ pub fn between(earlier: Groups, later: Groups) -> Comparison? {
     every b in 0..later.size { after.has(b) == share_group(later, a, b) }
   }
 
-  sorted_out(before, after, earlier, later)
+  found = sorted_out(before, after, earlier, later)
+  prove every gone in found.left {
+    gone < later.size and before.has(gone) and not after.has(gone)
+  } by {
+    prove found.left.has(gone) and found.places(gone, before, after, earlier, later)
+  }
+
+  prove every kept in found.stayed {
+    kept < later.size and before.has(kept) and after.has(kept)
+  } by {
+    prove found.stayed.has(kept) and found.places(kept, before, after, earlier, later)
+  }
+
+  prove every collar: Size {
+    if found.present.has(collar) or found.elsewhere.has(collar) { found.times_named(collar) >= 1 }
+  } by {
+    listed_is_named(found, collar)
+  }
+
+  found
 }
 
 fn sorted_out(before: [Size], after: [Size], earlier: Groups, later: Groups) -> Comparison {
@@ -187,8 +218,7 @@ fn sorted_out(before: [Size], after: [Size], earlier: Groups, later: Groups) -> 
   proved require every collar in before { collar < earlier.size and earlier[collar] is not none }
   proved require every collar in after { collar < later.size and later[collar] is not none }
   claim every collar: Size { result.times_named(collar) <= 1 }
-  claim (every collar in result.left { collar < later.size })
-    and every collar in result.joined { collar < later.size }
+  claim result.is_below(later.size)
   claim every collar in 0..later.size { result.places(collar, before, after, earlier, later) }
 
   var found = Comparison {}
@@ -197,8 +227,7 @@ fn sorted_out(before: [Size], after: [Size], earlier: Groups, later: Groups) -> 
       found.times_named(each) <= if each < collar { 1 } else { 0 }
     }
 
-    invariant (every each in found.left { each < collar })
-      and every each in found.joined { each < collar }
+    invariant found.is_below(collar)
     invariant every done in 0..collar { found.places(done, before, after, earlier, later) }
 
     is_in = after.has(collar)

@@ -944,16 +944,19 @@ fn regroup(seen: Sightings, span: Hours, earlier: [Groups], edit judged: Judged)
   step.place_stopping(edit sets)
   step.keep_doubtful_with_most(edit sets)
   step.undo_unseen_splits(edit sets)
+  spec parted = sets
   proof companions_need_not_part(step, sets)
   step.outset().begin_hour(edit judged)
   step.join_lasting_meetings(edit sets, edit judged)
+  spec united = sets
   step.join_stays(edit sets, edit judged)
   spec met = sets
   step.place_newly_heard(edit sets)
 
   groups =
     List.filled_by(count, collar => if step.is_heard(collar) { sets.labels[collar] } else { none })
-  proof splits_are_lasting(step, sets, groups)
+  proof splits_are_lasting(step, parted, sets, groups)
+  proof growth_keeps_meetings(step, united, sets)
   proof meetings_are_shown(step, sets, groups)
   proof stays_are_shown(step, sets, groups)
   proof separations_are_shown(step, met, sets, groups)

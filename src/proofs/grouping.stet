@@ -194,10 +194,11 @@ proof fn links_make_real_reunions(step: Step, met: Partition, sets: Partition, g
   claim rules.are_reunions_real(step.seen, step.span, step.earlier, groups)
 }
 
-proof fn splits_are_lasting(step: Step, sets: Partition, groups: Groups) {
+proof fn splits_are_lasting(step: Step, parted: Partition, sets: Partition, groups: Groups) {
   require step.shows(sets, groups),
+    grew(parted, sets),
     every a in 0..groups.size {
-      every b in 0..a { step.keeps(sets, a, b) and step.accounts_for(sets, a, b) }
+      every b in 0..a { step.keeps(parted, a, b) and step.accounts_for(parted, a, b) }
     }
 
   claim if step.earlier.last() is some(last) {
@@ -223,6 +224,17 @@ proof fn holdouts_are_in_groups(step: Step, sets: Partition, groups: Groups) {
         }
       }
     }
+  }
+}
+
+proof fn growth_keeps_meetings(step: Step, earlier: Partition, later: Partition) {
+  require earlier.labels.size == step.before.size, grew(earlier, later)
+  require every a in 0..step.before.size {
+    every b in 0..a { step.unites(earlier, a, b) }
+  }
+
+  claim every a in 0..step.before.size {
+    every b in 0..a { step.unites(later, a, b) }
   }
 }
 
