@@ -183,4 +183,4 @@ The proofs are about calls that return. Indexes and arithmetic that the compiler
 - Which two hours a comparison takes, and its rows and counts. That collars are in order of name, which settles its ties.
 - That no parting or reunion is listed twice. The log's rows, the printout, the bands, the map, the keys and everything else on the screen.
 
-The built program is tested on 200 collars that report every hour for six months. A season of 40 collars opens at once. A year of 300 takes about ten seconds, and nearly as long again for each change of time or distance. Longer times are slower: at 14 days, six months of 300 collars can take half a minute, and meanwhile the bottom row says that it's working, and keys wait their turn. Collars on mixed or daily schedules can take two or three times as long to group as hourly ones, and longer if two large groups meet whenever their daily collars report. Two large groups that straight lines keep linking can take ten times as long.
+The built program is tested on 200 collars that report every hour for six months. A season of 40 collars opens at once. A year of 300 takes about ten seconds, and nearly as long again for each change of time or distance. Longer times are slower: at 14 days, six months of 300 collars can take half a minute, and meanwhile the bottom row says that it's working, and keys wait their turn. Collars on mixed or daily schedules can take two or three times as long to group as hourly ones, and longer if two large groups meet whenever their daily collars report. Three wide herds of 100 daily collars that keep passing each other take about 20 seconds for six months and 40 for a year, which is up to four times as long. Two large groups that straight lines keep linking can take ten times as long.
