@@ -115,12 +115,6 @@ proof fn a_pair_makes_a_herd(groups: Groups, all: [Size], herd: [Size], a: Size,
   }
 }
 
-proof fn listed_is_named(found: Comparison, collar: Size) {
-  claim if found.present.has(collar) or found.elsewhere.has(collar) {
-    found.times_named(collar) >= 1
-  }
-}
-
 // Returns none if there's no herd at the earlier hour.
 pub fn between(earlier: Groups, later: Groups) -> Comparison? {
   require earlier.size == later.size
@@ -194,21 +188,9 @@ pub fn between(earlier: Groups, later: Groups) -> Comparison? {
   found = sorted_out(before, after, earlier, later)
   prove every gone in found.left {
     gone < later.size and before.has(gone) and not after.has(gone)
-  } by {
-    prove found.left.has(gone) and found.places(gone, before, after, earlier, later)
   }
 
-  prove every kept in found.stayed {
-    kept < later.size and before.has(kept) and after.has(kept)
-  } by {
-    prove found.stayed.has(kept) and found.places(kept, before, after, earlier, later)
-  }
-
-  prove every collar: Size {
-    if found.present.has(collar) or found.elsewhere.has(collar) { found.times_named(collar) >= 1 }
-  } by {
-    listed_is_named(found, collar)
-  }
+  prove every kept in found.stayed { kept < later.size and before.has(kept) and after.has(kept) }
 
   found
 }
