@@ -1,6 +1,6 @@
 import ./helpers { Script, season_in, story_of }
 import ./herds { app_of, late_follower, marks_after, scattered, screen_after, with_stray }
-import ./trips { far, may }
+import ./collars { far, may }
 
 fn App.follow(edit self, name: Str) { @followed = @season.names.find_where(known => known == name) }
 

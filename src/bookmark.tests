@@ -4,7 +4,7 @@ import ./app { App }
 import ./helpers { Script, season_in, story_of }
 import ./herds { app_of, at_home, herd_of, joined, late_follower, screen_after, two, with_gap }
 import ./reports { Report, Reports }
-import ./trips { collar, far, may }
+import ./collars { collar, far, may }
 
 const down = "\x1b[B"
 const home = "\x1b[H"

@@ -4,7 +4,7 @@ import ./herds {
   screen_after, three, two, with_gap,
 }
 import ./reports { Reports }
-import ./trips { collar, far, may }
+import ./collars { collar, far, may }
 
 fn log_of(herd: Reports) -> List<Text> {
   app = app_of(herd)

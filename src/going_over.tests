@@ -1,7 +1,8 @@
 // Ten days of two groups, with animals that go over from one to the other. Near is 1 km, and a
 // separation or a meeting has to last for 12 hours.
 import ./reports { Report, Reports }
-import ./trips { Shown, collar, far, last_hour, may, show }
+import ./collars { collar, far, last_hour, may }
+import ./shown { Shown, show }
 
 const home_names: [Str; 3] = ["Home1", "Home2", "Home3"]
 
@@ -32,15 +33,6 @@ fn moves(names: Str, when: Str) -> List<Text> {
   ["Parting {when}: {names} | Home1 Home2 Home3", "Reunion {when}: Away1 Away2 | {names}"]
 }
 
-// Returns the hours at which the two are in one group.
-fn hours_together(shown: Shown, a: Str, b: Str) -> List<Int> {
-  List
-    .filled_by(shown.braid.groups.size, hour => hour)
-    .filter(
-      hour => shown.group(a, hour) is not none and shown.group(a, hour) == shown.group(b, hour)
-    )
-}
-
 test "two animals that go over a few hours apart change groups together, when the second leaves" {
   expect show(two_go_over(9)).changes() == moves("First Second", "5 May 9h")
   expect show(two_go_over(16)).changes() == moves("First Second", "5 May 16h")
@@ -67,7 +59,7 @@ test "animals that go over both ways at once don't unite the groups" {
   reports["Back1"] = comes_home(may(5, 6))
   reports["Back2"] = comes_home(may(5, 11))
   shown = show(reports)
-  expect hours_together(shown, "Home1", "Away1") == []
+  expect shown.hours_together("Home1", "Away1") == []
   for hour in may(5, 11)..=last_hour {
     for name in ["First", "Second"] { expect shown.group(name, hour) == shown.group("Away1", hour) }
     for name in ["Back1", "Back2"] { expect shown.group(name, hour) == shown.group("Home1", hour) }
@@ -145,7 +137,7 @@ fn Traffic.may_come_along(self, start: Int, hour: Int) -> Bool {
 
 // Returns the hours at which Home and Away are one group, and that limit is no excuse.
 fn Traffic.false_hours(self, shown: Shown, start: Int) -> List<Int> {
-  hours_together(shown, "Home", "Away").filter(hour => not @may_come_along(start, hour))
+  shown.hours_together("Home", "Away").filter(hour => not @may_come_along(start, hour))
 }
 
 test "two groups that stay apart are never one, however many animals go over and come back" (
@@ -176,8 +168,8 @@ test "animals are listed with their old group until the last that follows them l
   var change = last_hour
   for at, leaves in reverse hours {
     if change == last_hour or hours[at + 1] - leaves > 12 { change = leaves }
-    expect hours_together(shown, "{at}", "Home1") == List.filled_by(change, hour => hour)
-    expect hours_together(shown, "{at}", "Away1")
+    expect shown.hours_together("{at}", "Home1") == List.filled_by(change, hour => hour)
+    expect shown.hours_together("{at}", "Away1")
       == List.filled_by(last_hour + 1 - change, since => change + since)
   }
 }
@@ -252,7 +244,7 @@ test "an animal that comes over in the first hours doesn't make two groups start
   var reports = two_groups()
   reports["Back1"] = comes_home(may(1, 6))
   shown = show(reports)
-  expect hours_together(shown, "Home1", "Away1") == []
+  expect shown.hours_together("Home1", "Away1") == []
   expect shown.changes()
     == ["Parting 1 May 6h: Away1 Away2 | Back1", "Reunion 1 May 6h: Back1 | Home1 Home2 Home3"]
 }
@@ -273,7 +265,7 @@ test "animals that are about to go over start the season where they are, whateve
   }
 
   shown = show(reports)
-  expect hours_together(shown, "Home1", "Away1") == []
+  expect shown.hours_together("Home1", "Away1") == []
   for at in 0..waits.size {
     expect shown.group("{prefix}{at}", 0)
       == shown.group(if from == 0 { "Home1" } else { "Away1" }, 0)
@@ -302,7 +294,7 @@ test "nor does it matter if they only have a short way to go" {
       collar(1, hour => if hour < may(5, 4) { 700 } else if hour <= until { 1500 } else { 0 })
   }
 
-  expect hours_together(show(reports), "Home1", "Away1") == []
+  expect show(reports).hours_together("Home1", "Away1") == []
 }
 
 // Home walks off south on 5 May at 02:00, and at 04:00 Away comes to the animals that it has left.
@@ -325,12 +317,12 @@ fn home_moves_on(left: Int, does_late_follow: Bool) -> Shown {
 test "animals that drop behind a group don't unite it with the one that picks them up" {
   (left, does_late_follow) = each((1, true), (2, true), (1, false), (6, false))
   shown = home_moves_on(left, does_late_follow)
-  expect hours_together(shown, "Home1", "Away") == []
-  expect hours_together(shown, "0", "Away")[0] == may(5, 9)
+  expect shown.hours_together("Home1", "Away") == []
+  expect shown.hours_together("0", "Away")[0] == may(5, 9)
 }
 
 test "a few that walk off from most of their group, with another to follow, have gone ahead of it" {
-  expect hours_together(home_moves_on(3, does_late_follow: true), "0", "Away")[0] == may(5, 4)
+  expect home_moves_on(3, does_late_follow: true).hours_together("0", "Away")[0] == may(5, 4)
 }
 
 test "a whole group that goes over isn't held up by animals that are leaving the other" {
@@ -340,7 +332,7 @@ test "a whole group that goes over isn't held up by animals that are leaving the
     reports[name] = collar(1, hour => if hour < at { far } else { 2 * far })
   }
 
-  expect hours_together(show(reports), "Home1", "Away1")[0] == may(5, 4)
+  expect show(reports).hours_together("Home1", "Away1")[0] == may(5, 4)
 }
 
 test "animals that go over for good don't bring along companions that only report much later" {
@@ -376,7 +368,7 @@ test "a report from during a stay still counts against it when the host is about
   reports["Away"] = collar(12, _ => far)
   reports["Caller"] = collar(1, hour => if may(4, 10) <= hour <= may(4, 14) { far } else { 0 })
   reports["Slow"] = collar(12, hour => if hour == may(4, 2) { 0 } else { far }, first: 2)
-  expect hours_together(show(reports), "Home", "Away") == []
+  expect show(reports).hours_together("Home", "Away") == []
 }
 
 test "so does one from before a seldom-heard group's latest report from beside its visitor" {
@@ -385,7 +377,7 @@ test "so does one from before a seldom-heard group's latest report from beside i
   reports["Away"] = collar(12, _ => far, first: 6)
   reports["First"] = collar(6, hour => if 76 <= hour <= 104 { 0 } else { far }, first: 3)
   reports["Second"] = collar(1, hour => if 92 <= hour <= 106 { 0 } else { far })
-  expect hours_together(show(reports), "Home", "Away") == []
+  expect show(reports).hours_together("Home", "Away") == []
 }
 
 test "a migrating group isn't taken to have gone ahead of straight lines that happen to stand still" {
@@ -403,7 +395,7 @@ test "a migrating group isn't taken to have gone ahead of straight lines that ha
       collar(period, hour => hour * -300 + if from <= hour <= until { far } else { 0 }, first)
   }
 
-  expect hours_together(show(reports), "Home", "Away") == []
+  expect show(reports).hours_together("Home", "Away") == []
 }
 
 test "a companion's report from early in a visit counts, though the visitor only meets a host later" {
@@ -412,7 +404,7 @@ test "a companion's report from early in a visit counts, though the visitor only
   reports["Away"] = collar(12, _ => far, first: 4)
   reports["Visitor"] = collar(4, hour => if 55 <= hour <= 73 { far } else { 0 }, first: 3)
   reports["Back"] = collar(12, hour => if hour < 71 { far } else { 0 }, first: 6)
-  expect hours_together(show(reports), "Home", "Away") == []
+  expect show(reports).hours_together("Home", "Away") == []
 }
 
 test "the limit on visitors covers two that keep together, and visit each group between its reports" {
@@ -421,7 +413,7 @@ test "the limit on visitors covers two that keep together, and visit each group 
   reports["Away"] = collar(12, _ => far, first: 9)
   reports["Guest"] = collar(2, hour => if 84 <= hour <= 93 { 0 } else { far })
   reports["Host"] = collar(6, hour => if 95 <= hour <= 100 { far } else { 0 }, first: 1)
-  expect hours_together(show(reports), "Home", "Away") == List.filled_by(14, since => 84 + since)
+  expect show(reports).hours_together("Home", "Away") == List.filled_by(14, since => 84 + since)
 }
 
 // Two groups migrate at this pace. Caller1 is with Away for the `hours` up to 5 May at 05:00, and
@@ -443,10 +435,10 @@ fn callers_on_the_move(pace: Int, apart: Int, hours: Int) -> Shown {
 }
 
 test "a migrating group hasn't gone ahead of animals that left it backward, and so seem to stand still" {
-  expect hours_together(callers_on_the_move(-300, 1100, 4), "Home", "Away") == []
+  expect callers_on_the_move(-300, 1100, 4).hours_together("Home", "Away") == []
 }
 
 test "nor has it at other paces, however close the other group is and however long they're with that" {
   (pace, apart, hours) = (each(-450, -300, -170, -100, 0, 300), each(1100, 1900), each(2..12))
-  expect hours_together(callers_on_the_move(pace, apart, hours), "Home", "Away") == []
+  expect callers_on_the_move(pace, apart, hours).hours_together("Home", "Away") == []
 }

@@ -1,4 +1,5 @@
-// Made-up collars on a straight line, for the other tests.
+// Made-up places on a straight line, and short stories of who is where. It has only helpers for
+// other tests.
 import ./geo { Point }
 import ./outlook { Hours }
 import ./reports { Report, Reports }

@@ -5,7 +5,7 @@ import extra/tui { Frame }
 import ./app { App, EventSize }
 import ./reports { Report, Reports }
 import ./season { Season }
-import ./trips { collar, far, may }
+import ./collars { collar, far, may }
 import ./view
 
 pub const three: [Str; 3] = ["Home1", "Home2", "Home3"]

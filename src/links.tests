@@ -1,7 +1,8 @@
 // Ten days of two groups that are less than twice the chosen distance apart, and of animals that
 // link them. Near is 1 km, and a meeting has to last for 12 hours.
 import ./reports { Report, Reports }
-import ./trips { Shown, collar, far, last_hour, may, show }
+import ./collars { collar, far, last_hour, may }
+import ./shown { Shown, show }
 
 const away = 1779  // Latitude 69.016, in meters north of home.
 const midway = 890
@@ -184,12 +185,6 @@ fn Neighbors.groups(self, periods: [Int]) -> Reports {
   reports
 }
 
-fn hours_as_one(shown: Shown) -> List<Int> {
-  List
-    .filled_by(shown.braid.groups.size, hour => hour)
-    .filter(hour => shown.group("Home", hour) == shown.group("Away", hour))
-}
-
 // The model only knows that the groups are linked while some animal is between them.
 test "two groups reunite if animals are between them for the chosen time, and not otherwise" (
   near: Neighbors,
@@ -205,7 +200,7 @@ test "two groups reunite if animals are between them for the chosen time, and no
     .filled_by(last_hour - 12, hour => hour)
     .first_where(hour => is_linked[hour..hour + 13].all(linked => linked))
   shown = show(reports)
-  as_one = hours_as_one(shown)
+  as_one = shown.hours_together("Home", "Away")
   if lasting is some(start) {
     // As with any meeting, an animal that has already gone over can date it earlier.
     expect as_one.has(start) and as_one[0] >= start - 12
@@ -237,5 +232,5 @@ test "nor do straight lines reunite them, if the reports from between are all wi
     }, Int(firsts[at]) % period)
   }
 
-  expect hours_as_one(show(reports)) == []
+  expect show(reports).hours_together("Home", "Away") == []
 }

@@ -4,7 +4,8 @@ import ./geo { Point }
 import ./helpers { may_day }
 import ./herds { herd_of, three }
 import ./reports { Report, Reports }
-import ./trips { Schedule, may, show }
+import ./collars { Schedule, may }
+import ./shown { show }
 
 // `pace` is in degrees an hour, and `east` says how many degrees it's off the herd's route.
 fn walker(period: Int, first: Int, pace: F64, east: fn(Int) -> F64) -> List<Report> {

@@ -1,8 +1,8 @@
 // Ten days of a herd in which some collars miss reports for up to a day, or a little longer. Near
 // is 1 km, and a separation or a meeting has to last for 12 hours.
 import ./reports { Report, Reports }
-import ./trips { Shown, collar, far, last_hour, may, show }
-import ./wandering { Route }
+import ./collars { Route, collar, far, last_hour, may }
+import ./shown { Shown, show }
 
 // Three animals and two, whose collars report every hour, unless they're given no place.
 fn three_and_two(three: fn(Int) -> Int?, two: fn(Int) -> Int?) -> Reports {

@@ -1,7 +1,8 @@
 // Ten days of a herd in which one collar falls silent for a while. Near is 1 km, and a separation
 // or a meeting has to last for 12 hours.
 import ./reports { Report, Reports }
-import ./trips { Shown, collar, far, last_hour, may, show }
+import ./collars { collar, far, last_hour, may }
+import ./shown { Shown, show }
 
 // An animal that's at home until an hour, and far from then on.
 fn leaver(period: Int, leaves: Int, first: Int = 0) -> List<Report> {

@@ -2,7 +2,7 @@ import zone { Zone }
 import ./helpers { season_in }
 import ./reports { Reports }
 import ./season { Season }
-import ./trips { collar, far, may }
+import ./collars { collar, far, may }
 
 // Returns what's in the middle column of the map, from the north down, at the first change.
 fn marks(story: [Text], reach: Reach) -> Text {

@@ -1,7 +1,8 @@
 // Ten days of a herd that parts just as a collar stops. Near is 1 km, and a separation has to last
 // for 12 hours.
 import ./herds { herd_of, joined, three }
-import ./trips { Schedule, collar, may, show }
+import ./collars { Schedule, collar, may }
+import ./shown { show }
 
 const four: [Str; 4] = ["Away1", "Away2", "Away3", "Away4"]
 

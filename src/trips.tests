@@ -1,36 +1,9 @@
 // Ten days of a herd whose collars report on different schedules, from the reports to the partings
 // and reunions. Near is 1 km, and a separation has to last for 12 hours.
-import ./braid { Braid }
-import ./helpers { may_day, report }
-import ./reports { Report, Reports }
-import ./season { Season }
-import ./sightings { Sightings }
-
-pub const last_hour = 240
-pub const far = 9007  // Latitude 69.081, in meters north of home.
-
-pub fn may(day: Int, hour: Int) -> Int { (day - 1) * 24 + hour }
-
-// `meters` says where the animal is at an hour, or none if that report is missing.
-pub fn collar(period: Int, meters: fn(Int) -> Int?, first: Int = 0) -> List<Report> {
-  var found = List<Report>()
-  for hour in first..=last_hour by period {
-    found.push(report(1h * hour, meters(hour) else continue))
-  }
-
-  found
-}
-
-// A generated collar reports every `period` hours, from the hour `first`.
-pub data Schedule { choice: u8, offset: u8 }
-
-pub fn Schedule.period(self) -> Int { [24, 12, 8, 6, 4, 1][@choice % 6] }
-
-pub fn Schedule.first(self) -> Int { Int(@offset) % @period() }
-
-pub fn Schedule.reports(self, meters: fn(Int) -> Int?) -> List<Report> {
-  collar(@period(), meters, @first())
-}
+import ./collars { Other, collar, far, last_hour, may }
+import ./helpers { may_day }
+import ./reports { Reports }
+import ./shown { show }
 
 // Three animals stay at home, and two are far from the hour `from` through the hour `to`.
 fn herd(from: Int, to: Int, period: Int = 1) -> Reports {
@@ -41,46 +14,6 @@ fn herd(from: Int, to: Int, period: Int = 1) -> Reports {
   }
 
   reports
-}
-
-// `first_hour` is that of the earliest report.
-pub data Shown { names: List<Text>, braid: Braid, first_hour: Int }
-
-// The collars in `silenced` are silent whenever they miss a report, as with `--silent-after 1`.
-// That lets a test have a silence between two reports of a daily collar.
-pub fn show(reports: Reports, silenced: [Str] = []) -> Shown {
-  season = Season.new(reports) catch _ { panic("there are ten days of reports") }
-  var positions = copy season.positions
-  for collar, name in season.names {
-    if not silenced.has(name) { continue }
-    for edit hour in positions {
-      if hour[collar] is :estimated(_, _) { hour[collar] = :silent }
-    }
-  }
-
-  braid = Braid.new(Sightings.new(positions, reports.size, 1000, 12), 12)
-  Shown { names: season.names, braid, first_hour: (season.time(0) - may_day).seconds() / 3600 }
-}
-
-pub fn Shown.changes(self) -> List<Text> {
-  @braid.changes.map(change => {
-    sides = change.sides.map(side => side.map(at => @names[at]).join(" "))
-    hour = @first_hour + change.hour
-    "{change.kind.title} {hour / 24 + 1} May {hour % 24}h: {sides.sorted().join(" | ")}"
-  })
-}
-
-// Returns the same without their kinds and times.
-pub fn Shown.sides(self) -> List<Text> {
-  @changes().map(change => Text(change.cut_text(": ").1 else panic("it has sides")))
-}
-
-pub fn Shown.group(self, name: Str, hour: Int) -> Size? {
-  @braid.groups[hour][@names.find_where(known => known == name) else panic("{name} has no collar")]
-}
-
-pub fn Shown.silent_hours(self, name: Str) -> List<Int> {
-  List.filled_by(@braid.groups.size, hour => hour).filter(hour => @group(name, hour) is none)
 }
 
 test "a daily collar at home doesn't hide a trip" {
@@ -267,24 +200,6 @@ test "nor does a visitor that reports as often as its group, but at other hours"
   shown = show(reports)
   expect shown.group("Visitor", 53) == shown.group("Away1", 53)
   expect shown.group("Home1", 53) != shown.group("Away1", 53)
-}
-
-// Another collar in the herd, which misses one of its reports after the second day.
-pub data Other { schedule: u8, first: u8, missed: u8, goes: Bool }
-
-fn Other.period(self) -> Int { [24, 48, 12, 6, 3, 2, 1][@schedule % 7] }
-
-pub fn Other.reports(self, meters: fn(Int) -> Int?) -> List<Report> {
-  missed = 48 + Int(@missed % 120)
-  collar(
-    @period(),
-    hour => if @period() < 48 and missed <= hour < missed + @period() {
-      none
-    } else {
-      meters(hour)
-    },
-    Int(@first) % @period(),
-  )
 }
 
 // Away goes from 1.1 to 14 km from Home for 13 hours or more, and those two report every hour. It

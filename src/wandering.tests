@@ -5,7 +5,8 @@ import ./helpers { may_day }
 import ./reports { Report, Reports }
 import ./season { Season }
 import ./sightings { Sightings }
-import ./trips { Other, collar, far, last_hour, may, show }
+import ./collars { Other, Route, collar, far, last_hour, may }
+import ./shown { show }
 
 const hill = -3002  // Latitude 68.973, in meters north of home.
 
@@ -59,14 +60,6 @@ test "an animal that only meets the herd at night has no reunion, even if some c
       .changes()
       .filter(change => change.starts_with("Reunion") and change.contains("Home"))
     == []
-}
-
-// A herd goes around these stops, up to 5 km south of home, and is at each for up to 8 hours.
-pub data Route { stops: [(u8, u8); 6] }
-
-pub fn Route.meters(self, hour: Int) -> Int {
-  round = @stops.flat_map(((place, hours)) => List.filled(1 + hours % 8, Int(place % 8) * -700))
-  round[hour % round.size]
 }
 
 // Home and Away report every hour. From the third day, Away is with Home for up to 11 hours a day.

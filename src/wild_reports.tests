@@ -4,7 +4,7 @@ import ./app { App }
 import ./helpers { report }
 import ./herds { app_of, at_home }
 import ./printout
-import ./trips { far, may }
+import ./collars { far, may }
 
 const wild = 55_598  // Latitude 69.5, in meters north of home.
 
