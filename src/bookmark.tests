@@ -2,9 +2,12 @@
 import zone { Zone }
 import ./app { App }
 import ./helpers { Script, season_in, story_of }
-import ./herds { app_of, at_home, herd_of, joined, late_follower, screen_after, two, with_gap }
+import ./herds {
+  app_of, at_home, day_of_straying, herd_of, joined, late_follower, screen_after, two, with_gap,
+  with_trip,
+}
 import ./reports { Report, Reports }
-import ./collars { collar, far, may }
+import ./collars { collar, far, goes_over, may }
 
 const down = "\x1b[B"
 const home = "\x1b[H"
@@ -36,11 +39,9 @@ fn list_after(app: App, keys: Str) -> List<Text> {
 
 fn text_of(chars: [Char]) -> Text { chars.map(char => "{char}").join("") }
 
-fn away(first_day: Int, last_day: Int = 11) -> List<Report> {
-  collar(1, hour => if may(first_day, 0) <= hour <= may(last_day, 23) { far } else { 0 })
-}
+fn away(first_day: Int) -> List<Report> { goes_over(may(first_day, 0)) }
 
-fn short_trip() -> App { app_of(joined([at_home(), herd_of(two, away(5, 7))])) }
+fn short_trip() -> App { app_of(with_trip(may(5, 0), may(7, 23))) }
 
 test "the two have left while they're away, and have stayed before and after" {
   expect list_after(short_trip(), compare(2, each(5, 6)))
@@ -83,20 +84,16 @@ test "a tie goes to the first name" {
   expect list_after(app, compare(6, 7)) == ["Stayed {the_two}"]
 }
 
-fn day_of_straying() -> App {
-  stray = collar(1, hour => if may(2, 0) <= hour <= may(2, 23) { -far } else { 0 })
-  app_of(joined([at_home(), herd_of(["Stray"], stray)]))
-}
-
 test "the size and the followed animal make no difference" {
   keys = "{each("", "SS", "fStray\r", "fHome3\r")}{go(1, 12)}b{go(2, 12)}c"
-  expect list_after(day_of_straying(), keys) == ["Left 1 Stray", "Stayed {the_three}"]
+  expect list_after(app_of(day_of_straying()), keys) == ["Left 1 Stray", "Stayed {the_three}"]
 }
 
 test "after a change of time or distance, the same hours are compared by the new groups" {
   keys = "{go(1, 12)}b{go(2, 12)}cc{each("T", "DDDDD")}c"
-  expect list_after(day_of_straying(), keys) == ["Stayed 4 Home1, Home2, Home3, Stray"]
-  expect screen_after(day_of_straying(), keys).contains("1 May 2026 12:00 to 2 May 2026 12:00")
+  expect list_after(app_of(day_of_straying()), keys) == ["Stayed 4 Home1, Home2, Home3, Stray"]
+  expect screen_after(app_of(day_of_straying()), keys)
+    .contains("1 May 2026 12:00 to 2 May 2026 12:00")
 }
 
 test "with no bookmark, or no herd, c only says so" {

@@ -17,6 +17,16 @@ pub fn collar(period: Int, meters: fn(Int) -> Int?, first: Int = 0) -> List<Repo
   found
 }
 
+// An animal that's at home until the hour `at`, and far from then on.
+pub fn goes_over(at: Int, period: Int = 1, first: Int = 0) -> List<Report> {
+  collar(period, hour => if hour < at { 0 } else { far }, first)
+}
+
+// An animal that's at `place` from the hour `from` through the hour `to`, and otherwise at home.
+pub fn on_trip(from: Int, to: Int, place: Int = far, period: Int = 1) -> List<Report> {
+  collar(period, hour => if from <= hour <= to { place } else { 0 })
+}
+
 // A generated collar reports every `period` hours, from the hour `first`.
 pub data Schedule { choice: u8, offset: u8 }
 

@@ -1,7 +1,7 @@
 import ./helpers
 import ./herds {
   app_of, at_home, herd_of, interrupted_trip, joined, late_follower, marks_after, scattered,
-  screen_after, three, two, with_gap,
+  screen_after, three_and_two, with_gap,
 }
 import ./reports { Reports }
 import ./collars { collar, far, may }
@@ -57,7 +57,7 @@ test "a herd that moves while it's all silent hasn't turned up" {
 test "a herd that divides or gathers while it's all silent has a turn-up for each group" {
   expect log_of(scattered())
     == ["Turned up 6 May 00:00: Away1 Away2", "Turned up 6 May 00:00: Home1 Home2 Home3"]
-  expect log_of(joined([herd_of(three, with_gap(0, 0)), herd_of(two, with_gap(far, 0))]))
+  expect log_of(three_and_two(with_gap(0, 0), with_gap(far, 0)))
     == ["Turned up 6 May 00:00: Away1 Away2 Home1 Home2 Home3"]
 }
 

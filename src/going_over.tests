@@ -1,21 +1,9 @@
 // Ten days of two groups, with animals that go over from one to the other. Near is 1 km, and a
 // separation or a meeting has to last for 12 hours.
+import ./herds { three, two, two_groups }
 import ./reports { Report, Reports }
-import ./collars { collar, far, last_hour, may }
+import ./collars { collar, far, goes_over, last_hour, may }
 import ./shown { Shown, show }
-
-const home_names: [Str; 3] = ["Home1", "Home2", "Home3"]
-
-fn two_groups(period: Int = 1, away: Int = far) -> Reports {
-  var reports: Reports = Map()
-  for name in home_names { reports[name] = collar(period, _ => 0) }
-  for name in ["Away1", "Away2"] { reports[name] = collar(period, _ => away) }
-  reports
-}
-
-fn goes_over(at: Int, period: Int = 1) -> List<Report> {
-  collar(period, hour => if hour < at { 0 } else { far })
-}
 
 fn comes_home(at: Int) -> List<Report> {
   collar(1, hour => if hour < at { far } else { 0 })
@@ -23,7 +11,7 @@ fn comes_home(at: Int) -> List<Report> {
 
 // First goes over on 5 May at 04:00, and Second at another hour of that day.
 fn two_go_over(second: Int, period: Int = 1) -> Reports {
-  var reports = two_groups(period)
+  var reports = two_groups(period: period)
   reports["First"] = goes_over(may(5, 4), period)
   reports["Second"] = goes_over(may(5, second), period)
   reports
@@ -68,13 +56,13 @@ test "animals that go over both ways at once don't unite the groups" {
 
 test "a whole group that goes over within the chosen time has one reunion, when the first arrives" {
   var reports = two_go_over(9)
-  for name in home_names { reports[name] = goes_over(may(5, 14)) }
+  for name in three { reports[name] = goes_over(may(5, 14)) }
   expect show(reports).changes()
     == ["Reunion 5 May 4h: Away1 Away2 | First Home1 Home2 Home3 Second"]
 }
 
 test "an animal that's near both groups joins them" {
-  var reports = two_groups(away: 1779)
+  var reports = two_groups(apart: 1779)
   reports["Link"] = collar(1, hour => if may(5, 4) <= hour <= may(6, 3) { 890 } else { 0 })
   expect show(reports).changes() == [
     "Reunion 5 May 4h: Away1 Away2 | Home1 Home2 Home3 Link",
@@ -199,7 +187,7 @@ fn add_leavers(edit reports: Reports) {
 test "animals that are leaving a group don't hold up its reunion with one that comes to it" {
   var reports = two_groups()
   add_leavers(edit reports)
-  for name in ["Away1", "Away2"] { reports[name] = comes_home(may(5, 4)) }
+  for name in two { reports[name] = comes_home(may(5, 4)) }
   expect show(reports).changes() == [
     "Reunion 5 May 4h: Away1 Away2 | Early Home1 Home2 Home3 Late",
     "Parting 5 May 11h: Away1 Away2 Home1 Home2 Home3 | Early Late",
@@ -232,7 +220,7 @@ test "daily collars that are never near each other don't hold up the reunion of 
 
 test "companions that don't report during a visit are taken to have come too" {
   var reports = two_groups()
-  for name in home_names { reports[name] = collar(24, _ => 0) }
+  for name in three { reports[name] = collar(24, _ => 0) }
   reports["Visitor"] = collar(1, hour => if may(5, 2) <= hour <= may(5, 18) { far } else { 0 })
   expect show(reports).changes() == [
     "Reunion 5 May 2h: Away1 Away2 | Home1 Home2 Home3 Visitor",
@@ -283,7 +271,7 @@ test "most of a group can go over, and one turn back, without the rest being sho
 }
 
 test "nor does it matter if they only have a short way to go" {
-  var reports = two_groups(away: 2300)
+  var reports = two_groups(apart: 2300)
   for (name, until) in [
     ("1", last_hour),
     ("2", last_hour),
@@ -301,7 +289,7 @@ test "nor does it matter if they only have a short way to go" {
 // Late follows Home at 09:00, or else it goes with Home and comes back then.
 fn home_moves_on(left: Int, does_late_follow: Bool) -> Shown {
   var reports: Reports = Map()
-  for name in home_names {
+  for name in three {
     reports[name] = collar(1, hour => if hour < may(5, 2) { 0 } else { -far })
   }
 
@@ -327,7 +315,7 @@ test "a few that walk off from most of their group, with another to follow, have
 
 test "a whole group that goes over isn't held up by animals that are leaving the other" {
   var reports = two_go_over(9)
-  for name in home_names { reports[name] = goes_over(may(5, 10)) }
+  for name in three { reports[name] = goes_over(may(5, 10)) }
   for (name, at) in [("Early", may(5, 2)), ("Late", may(5, 11))] {
     reports[name] = collar(1, hour => if hour < at { far } else { 2 * far })
   }
@@ -337,7 +325,7 @@ test "a whole group that goes over isn't held up by animals that are leaving the
 
 test "animals that go over for good don't bring along companions that only report much later" {
   var reports = two_go_over(9)
-  for name in home_names { reports[name] = collar(24, _ => 0) }
+  for name in three { reports[name] = collar(24, _ => 0) }
   expect show(reports).changes() == moves("First Second", "5 May 9h")
 }
 

@@ -5,7 +5,7 @@ import extra/tui { Frame }
 import ./app { App, EventSize }
 import ./reports { Report, Reports }
 import ./season { Season }
-import ./collars { collar, far, may }
+import ./collars { collar, far, goes_over, may, on_trip }
 import ./view
 
 pub const three: [Str; 3] = ["Home1", "Home2", "Home3"]
@@ -24,7 +24,23 @@ pub fn joined(herds: [Reports]) -> Reports {
   all
 }
 
-pub fn at_home() -> Reports { herd_of(three, collar(1, _ => 0)) }
+pub fn at_home(period: Int = 1, first: Int = 0) -> Reports {
+  herd_of(three, collar(period, _ => 0, first))
+}
+
+pub fn three_and_two(of_three: [Report], of_two: [Report]) -> Reports {
+  joined([herd_of(three, of_three), herd_of(two, of_two)])
+}
+
+// The three rest at home, and the two rest so many meters away.
+pub fn two_groups(apart: Int = far, period: Int = 1) -> Reports {
+  joined([at_home(period), herd_of(two, collar(period, _ => apart))])
+}
+
+// The three stay at home, and the two are far from the hour `from` through the hour `to`.
+pub fn with_trip(from: Int, to: Int, period: Int = 1) -> Reports {
+  joined([at_home(period), herd_of(two, on_trip(from, to, period: period))])
+}
 
 // It has no reports between 3 May and 6 May, or `delay` hours after each. Places are in meters.
 pub fn with_gap(before: Int, after: Int, delay: Int = 0) -> List<Report> {
@@ -52,27 +68,22 @@ pub fn interrupted_trip(place: Int? = far, first_place: Int = far) -> Reports {
 }
 
 // All five have the gap, and are then heard from two places.
-pub fn scattered() -> Reports {
-  joined([herd_of(three, with_gap(0, 0)), herd_of(two, with_gap(0, far))])
-}
+pub fn scattered() -> Reports { three_and_two(with_gap(0, 0), with_gap(0, far)) }
 
 // The two leave on 4 May, while Late is silent.
 pub fn late_follower(place: Int) -> Reports {
-  joined([
-    at_home(),
-    herd_of(two, collar(1, hour => if hour < may(4, 0) { 0 } else { far })),
-    herd_of(["Late"], with_gap(0, place)),
-  ])
+  joined([at_home(), herd_of(two, goes_over(may(4, 0))), herd_of(["Late"], with_gap(0, place))])
 }
 
 // The two are away from 5 through 7 May, and Stray for the days that are given.
 pub fn with_stray(first_day: Int = 2, last_day: Int = 2) -> Reports {
-  stray = collar(1, hour => if may(first_day, 0) <= hour <= may(last_day, 23) { -far } else { 0 })
-  joined([
-    at_home(),
-    herd_of(two, collar(1, hour => if may(5, 0) <= hour <= may(7, 23) { far } else { 0 })),
-    herd_of(["Stray"], stray),
-  ])
+  stray = on_trip(may(first_day, 0), may(last_day, 23), -far)
+  joined([with_trip(may(5, 0), may(7, 23)), herd_of(["Stray"], stray)])
+}
+
+// Stray leaves the three for all of 2 May.
+pub fn day_of_straying() -> Reports {
+  joined([at_home(), herd_of(["Stray"], on_trip(may(2, 0), may(2, 23), -far))])
 }
 
 pub fn app_of(herd: Reports, at_least: EventSize = 1) -> App {

@@ -1,5 +1,6 @@
 // Ten days of two groups that are less than twice the chosen distance apart, and of animals that
 // link them. Near is 1 km, and a meeting has to last for 12 hours.
+import ./herds { at_home, three, two, two_groups }
 import ./reports { Report, Reports }
 import ./collars { collar, far, last_hour, may }
 import ./shown { Shown, show }
@@ -7,16 +8,9 @@ import ./shown { Shown, show }
 const away = 1779  // Latitude 69.016, in meters north of home.
 const midway = 890
 
-fn two_groups(apart: Int = away, period: Int = 1) -> Reports {
-  var reports: Reports = Map()
-  for name in ["Home1", "Home2", "Home3"] { reports[name] = collar(period, _ => 0) }
-  for name in ["Away1", "Away2"] { reports[name] = collar(period, _ => apart) }
-  reports
-}
-
 // Walker is midway from 5 May at 04:00 through the hour `to`, and then with the two.
 fn with_walker(to: Int, period: Int = 1) -> Reports {
-  var reports = two_groups(period: period)
+  var reports = two_groups(away, period)
   reports["Walker"] =
     collar(period, hour => if hour < may(5, 4) { 0 } else if hour <= to { midway } else { away })
   reports
@@ -71,7 +65,7 @@ test "collars may take turns as the link" {
 }
 
 test "a break of one hour is enough, and a chain that lasts is dated from after it" {
-  var reports = two_groups()
+  var reports = two_groups(away)
   reports["Link"] = collar(1, hour => {
     if hour == may(5, 10) { away } else if may(5, 4) <= hour { midway } else { 0 }
   })
@@ -91,7 +85,7 @@ test "an animal that has gone over doesn't reunite the groups because another fo
 
 test "nor does a walker reunite groups that are only passing each other" {
   var reports = with_walker(may(5, 4))
-  for name in ["Home1", "Home2", "Home3"] {
+  for name in three {
     reports[name] = collar(1, hour => (hour - may(5, 4)).abs() * -500)
   }
 
@@ -109,7 +103,7 @@ test "nor does a walker reunite groups that are only passing each other" {
 }
 
 test "a chain that lasts is a reunion from its first hour, though one animal doesn't stay with it" {
-  var reports = two_groups()
+  var reports = two_groups(away)
   reports["Link"] = collar(1, hour => if hour < may(5, 4) { 0 } else { midway })
   after: Int? = each(none, -far)
   reports["Home3"] = collar(1, hour => if hour < may(5, 9) { 0 } else { after })
@@ -117,8 +111,8 @@ test "a chain that lasts is a reunion from its first hour, though one animal doe
 }
 
 test "an animal that's always in and out of a herd's edge doesn't hold up its reunion" {
-  var reports = two_groups()
-  for name in ["Away1", "Away2"] {
+  var reports = two_groups(away)
+  for name in two {
     reports[name] = collar(1, hour => if hour < may(5, 4) { far } else { midway })
   }
 
@@ -127,8 +121,8 @@ test "an animal that's always in and out of a herd's edge doesn't hold up its re
 }
 
 test "nor does a daily collar that has no report from the meeting" {
-  var reports = two_groups()
-  for name in ["Home1", "Home2", "Home3"] {
+  var reports = two_groups(away)
+  for name in three {
     reports[name] = collar(1, hour => if may(5, 4) <= hour < may(5, 20) { away } else { 0 })
   }
 
@@ -142,8 +136,7 @@ test "nor does a daily collar that has no report from the meeting" {
 }
 
 test "nor do animals that a silent link holds to their group" {
-  var reports: Reports = Map()
-  for name in ["Home1", "Home2", "Home3"] { reports[name] = collar(4, _ => 0) }
+  var reports = at_home(period: 4)
   reports["Link"] = collar(1, hour => if hour < may(3, 0) { midway } else { none })
   reports["Front"] = collar(1, _ => away)
   reports["Guest"] = collar(1, hour => if hour < may(5, 4) { far } else { away })

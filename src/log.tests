@@ -4,8 +4,8 @@ import extra/term_ui as ui
 import ./app { App }
 import ./helpers { Script, season_in, story_of }
 import ./herds {
-  app_of, at_home, frame_after, herd_of, interrupted_trip, joined, scattered, screen_after,
-  with_gap, with_stray,
+  app_of, at_home, day_of_straying, frame_after, herd_of, interrupted_trip, joined, scattered,
+  screen_after, with_gap, with_stray,
 }
 import ./collars { far, may }
 
@@ -75,8 +75,7 @@ fn heading_after(app: App, keys: Str) -> Text {
 }
 
 test "a followed animal's own small entries aren't said to be of the chosen size" {
-  stray = collars.collar(1, hour => if may(2, 0) <= hour <= may(2, 23) { -far } else { 0 })
-  app = app_of(joined([at_home(), herd_of(["Stray"], stray)]), at_least: 3)
+  app = app_of(day_of_straying(), at_least: 3)
   expect rows_after(app, "fStray\re")
     == ["2 May 2026 00:00 Parting 3+1 Stray", "3 May 2026 00:00 Reunion 3+1 Stray"]
   expect heading_after(app, "fStray\re") == "2 of 2 entries: those for Stray"

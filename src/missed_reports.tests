@@ -1,31 +1,18 @@
 // Ten days of a herd in which some collars miss reports for up to a day, or a little longer. Near
 // is 1 km, and a separation or a meeting has to last for 12 hours.
+import ./herds { at_home, herd_of, joined, three_and_two, two }
 import ./reports { Report, Reports }
 import ./collars { Route, collar, far, last_hour, may }
 import ./shown { Shown, show }
 
-// Three animals and two, whose collars report every hour, unless they're given no place.
-fn three_and_two(three: fn(Int) -> Int?, two: fn(Int) -> Int?) -> Reports {
-  var reports: Reports = Map()
-  for name in ["Home1", "Home2", "Home3"] { reports[name] = collar(1, three) }
-  for name in ["Away1", "Away2"] { reports[name] = collar(1, two) }
-  reports
-}
-
-fn on_trip(leaves: Int, hour: Int) -> Int {
+fn far_from(leaves: Int, hour: Int) -> Int {
   if leaves <= hour <= may(9, 7) { far } else { 0 }
 }
 
 // The two leave on 3 May at 02:00, and have no reports between 09:00 and `next`.
 fn trip_with_gap(next: Int) -> Shown {
-  show(
-    three_and_two(
-      _ => 0,
-      hour => {
-        if may(3, 9) < hour < next { none } else { on_trip(may(3, 2), hour) }
-      },
-    )
-  )
+  own = collar(1, hour => if may(3, 9) < hour < next { none } else { far_from(may(3, 2), hour) })
+  show(joined([at_home(), herd_of(two, own)]))
 }
 
 const sides = "Away1 Away2 | Home1 Home2 Home3"
@@ -45,8 +32,8 @@ test "a longer one is silence, and does" {
 test "collars that are off at night show their partings" {
   shown = show(
     three_and_two(
-      hour => if 6 <= hour % 24 <= 17 { 0 } else { none },
-      hour => if 6 <= hour % 24 <= 17 { on_trip(may(3, 10), hour) } else { none },
+      collar(1, hour => if 6 <= hour % 24 <= 17 { 0 } else { none }),
+      collar(1, hour => if 6 <= hour % 24 <= 17 { far_from(may(3, 10), hour) } else { none }),
     )
   )
   expect shown.changes() == ["Parting 3 May 10h: {sides}", "Reunion 9 May 8h: {sides}"]
@@ -55,8 +42,8 @@ test "collars that are off at night show their partings" {
 test "animals aren't parted from a herd that's elsewhere while they miss their reports" {
   shown = show(
     three_and_two(
-      hour => if may(5, 4) <= hour <= may(5, 19) { -3002 } else { 0 },
-      hour => if may(5, 4) <= hour <= may(5, 19) { none } else { 0 },
+      collar(1, hour => if may(5, 4) <= hour <= may(5, 19) { -3002 } else { 0 }),
+      collar(1, hour => if may(5, 4) <= hour <= may(5, 19) { none } else { 0 }),
     )
   )
   expect shown.changes() == []
@@ -67,7 +54,8 @@ test "animals aren't parted from a herd that's elsewhere while they miss their r
 }
 
 test "a collar is silent as soon as it has stopped, even in the last day" {
-  shown = show(three_and_two(_ => 0, hour => if hour <= may(10, 19) { 0 } else { none }))
+  own = collar(1, hour => if hour <= may(10, 19) { 0 } else { none })
+  shown = show(joined([at_home(), herd_of(two, own)]))
   expect shown.silent_hours("Away1") == List.filled_by(5, since => may(10, 20) + since)
 }
 
@@ -94,7 +82,7 @@ test "each animal on a trip of several days has a parting to jump to, wherever s
   leaves = may(2, 0) + delay % 96
   var reports: Reports = Map()
   for at, patchy in collars {
-    reports["{at}"] = patchy.reports(hour => if at < 2 { 0 } else { on_trip(leaves, hour) })
+    reports["{at}"] = patchy.reports(hour => if at < 2 { 0 } else { far_from(leaves, hour) })
   }
 
   shown = show(reports)

@@ -15,7 +15,7 @@ test "two that leave side by side change groups together, though one reports les
 }
 
 test "so do they if the herd isn't heard again until the second has gone" {
-  var reports = herd_of(three, collar(12, _ => 0, first: 11))
+  var reports = at_home(period: 12, first: 11)
   reports["Away1"] = collar(12, hour => if hour < may(4, 6) { 0 } else { 4050 }, first: 6)
   reports["Away2"] = collar(24, hour => if hour < may(4, 6) { 0 } else { 4050 }, first: 5)
   expect show(reports).changes() == ["Parting 4 May 6h: Away1 Away2 | Home1 Home2 Home3"]

@@ -1,18 +1,13 @@
 // Ten days of a herd in which one collar falls silent for a while. Near is 1 km, and a separation
 // or a meeting has to last for 12 hours.
+import ./herds { at_home, two, two_groups }
 import ./reports { Report, Reports }
-import ./collars { collar, far, last_hour, may }
+import ./collars { collar, far, goes_over, last_hour, may }
 import ./shown { Shown, show }
-
-// An animal that's at home until an hour, and far from then on.
-fn leaver(period: Int, leaves: Int, first: Int = 0) -> List<Report> {
-  collar(period, hour => if hour >= leaves { far } else { 0 }, first)
-}
 
 // Three animals stay at home. Lead leaves on 3 May, and isn't heard from `from` through `to`.
 fn herd_with_lead(from: Int, to: Int) -> Reports {
-  var reports: Reports = Map()
-  for name in ["Home1", "Home2", "Home3"] { reports[name] = collar(1, _ => 0) }
+  var reports = at_home()
   reports["Lead"] = collar(1, hour => {
     if from <= hour <= to { none } else if hour >= may(3, 1) { far } else { 0 }
   })
@@ -33,8 +28,8 @@ fn reunions(reports: Reports, silenced: [Str]) -> List<Text> {
 
 test "a daily collar isn't brought home by the silence of the animal that it left with" {
   var reports = herd_with_lead(may(3, 14), may(3, 21))
-  reports["Late"] = leaver(3, may(3, 21))
-  reports["Daily"] = leaver(24, may(4, 0))
+  reports["Late"] = goes_over(may(3, 21), period: 3)
+  reports["Daily"] = goes_over(may(4, 0), period: 24)
   expect show_silenced(reports, ["Lead"]).changes() == [
     "Parting 3 May 1h: Daily Lead | Home1 Home2 Home3 Late",
     "Parting 3 May 19h: Home1 Home2 Home3 | Late",
@@ -54,8 +49,8 @@ test "a companion's silence doesn't move a daily collar to a group that's only t
 test "a report from before two animals parted doesn't reunite them while they're still apart" {
   // Daily is first put with Quiet, at home. Its reports are both beside Early, which has gone.
   var reports: Reports = Map()
-  reports["Daily"] = leaver(24, may(4, 0))
-  reports["Early"] = leaver(3, may(3, 1))
+  reports["Daily"] = goes_over(may(4, 0), period: 24)
+  reports["Early"] = goes_over(may(3, 1), period: 3)
   reports["Home"] = collar(1, _ => 0)
   reports["Quiet"] = collar(1, hour => {
     if may(3, 5) <= hour <= may(3, 9) { none } else if hour >= may(3, 11) { far } else { 0 }
@@ -67,7 +62,7 @@ test "a report from before two animals parted doesn't reunite them while they're
 
 test "a collar that's heard again far away isn't put at home by an animal that's about to come" {
   var reports = herd_with_lead(may(3, 14), may(3, 17))
-  reports["Late"] = leaver(1, may(3, 21))
+  reports["Late"] = goes_over(may(3, 21))
   expect show_silenced(reports, ["Lead"]).changes() == [
     "Parting 3 May 1h: Home1 Home2 Home3 Late | Lead",
     "Parting 3 May 21h: Home1 Home2 Home3 | Late",
@@ -77,17 +72,17 @@ test "a collar that's heard again far away isn't put at home by an animal that's
 
 test "nor does it then bring its own companion home" {
   var reports = herd_with_lead(may(3, 14), may(3, 17))
-  reports["Daily"] = leaver(24, may(4, 0))
-  reports["Late"] = leaver(3, may(4, 0))
-  reports["Later"] = leaver(3, may(4, 0), first: 1)
+  reports["Daily"] = goes_over(may(4, 0), period: 24)
+  reports["Late"] = goes_over(may(4, 0), period: 3)
+  reports["Later"] = goes_over(may(4, 0), period: 3, first: 1)
   expect reunions(reports, ["Lead"]) == ["Reunion 4 May 0h: Daily Lead | Late Later"]
 }
 
 test "the silence doesn't bring a daily collar home through another's reports from beside it" {
   var reports = herd_with_lead(may(3, 14), may(3, 17))
-  reports["Daily"] = leaver(24, may(4, 0))
-  reports["Guest"] = leaver(24, may(4, 0), first: 1)
-  reports["Late"] = leaver(3, may(4, 0))
+  reports["Daily"] = goes_over(may(4, 0), period: 24)
+  reports["Guest"] = goes_over(may(4, 0), period: 24, first: 1)
+  reports["Late"] = goes_over(may(4, 0), period: 3)
   expect reunions(reports, ["Lead"]) == ["Reunion 4 May 0h: Daily Lead | Guest Late"]
 }
 
@@ -102,7 +97,9 @@ fn Follower.leaves(self) -> Int { may(4, 0) - @haste % 11 }
 
 fn Follower.period(self) -> Int { [3, 1, 2, 6, 12, 24][@schedule % 6] }
 
-fn Follower.reports(self) -> List<Report> { leaver(@period(), @leaves(), Int(@first) % @period()) }
+fn Follower.reports(self) -> List<Report> {
+  goes_over(@leaves(), @period(), Int(@first) % @period())
+}
 
 test "no silence brings an animal that has left back to the home group, whoever follows it" (
   followers: [Follower; 2],
@@ -112,7 +109,7 @@ test "no silence brings an animal that has left back to the home group, whoever 
 ) {
   from = may(3, 14) + start % 10
   var reports = herd_with_lead(from, from + 3 + length % 30)
-  reports["Daily"] = leaver(24, may(4, 0))
+  reports["Daily"] = goes_over(may(4, 0), period: 24)
   for at, follower in followers { reports["{at}"] = follower.reports() }
 
   shown = if is_silenced { show_silenced(reports, ["Lead"]) } else { show(reports) }
@@ -126,9 +123,9 @@ test "no silence brings an animal that has left back to the home group, whoever 
 
 test "nor does it when that other collar has only been taken to be elsewhere until now" {
   var reports = herd_with_lead(may(3, 19), may(3, 22))
-  reports["Daily"] = leaver(24, may(4, 0))
-  reports["Guest"] = leaver(24, may(4, 0), first: 1)
-  reports["Late"] = leaver(3, may(4, 0), first: 2)
+  reports["Daily"] = goes_over(may(4, 0), period: 24)
+  reports["Guest"] = goes_over(may(4, 0), period: 24, first: 1)
+  reports["Late"] = goes_over(may(4, 0), period: 3, first: 2)
   expect reunions(reports, ["Lead"]) == ["Reunion 4 May 2h: Daily Lead | Guest Late"]
 }
 
@@ -140,13 +137,9 @@ test "a silence in the herd doesn't delay the reunion of a daily collar that's o
   expect show(reports).changes() == ["Reunion 4 May 22h: Daily | Home"]
 }
 
-// Home and Away are too far apart to be near each other, but an animal between them is near both.
-fn close_groups() -> Reports {
-  var reports: Reports = Map()
-  for name in ["Home1", "Home2", "Home3"] { reports[name] = collar(1, _ => 0) }
-  for name in ["Away1", "Away2"] { reports[name] = collar(1, _ => 1800) }
-  reports
-}
+// Groups that are this many meters apart aren't near each other, but an animal between them is near
+// both.
+const close = 1800
 
 // An animal that's at one place until an hour, at another then, and is never heard again.
 fn last_heard(at: Int, meters: Int, before: Int) -> List<Report> {
@@ -154,13 +147,13 @@ fn last_heard(at: Int, meters: Int, before: Int) -> List<Report> {
 }
 
 test "a collar that's last heard on its way between two groups doesn't reunite them" {
-  var reports = close_groups()
+  var reports = two_groups(apart: close)
   reports["Walker"] = last_heard(may(3, 2), 900, before: 0)
   expect show(reports).changes() == []
 }
 
 test "an animal that comes to where a silent collar used to be hasn't joined its group" {
-  var reports = close_groups()
+  var reports = two_groups(apart: close)
   reports["Link"] = last_heard(may(3, 2), 900, before: 900)
   reports["Outer"] = last_heard(may(3, 2), 2700, before: 2700)
   reports["Stranger"] = collar(1, hour => if hour < may(7, 0) { far } else { 3600 })
@@ -223,7 +216,7 @@ test "a silent link keeps its group together, and brings in nobody who isn't nea
   arrivals: [u8; 2],
 ) {
   last = Int(silence % 100)
-  var reports = close_groups()
+  var reports = two_groups(apart: close)
   reports["Link"] = last_heard(last, 900, before: 900)
   reports["Outer"] = last_heard(last, 2700, before: 2700)
   reports["Newcomer"] =
@@ -239,7 +232,7 @@ test "a silent link keeps its group together, and brings in nobody who isn't nea
 }
 
 test "an animal that comes to a group just before its link falls silent doesn't part it" {
-  var reports = close_groups()
+  var reports = two_groups(apart: close)
   reports["Link"] = last_heard(may(3, 2), 900, before: 900)
   reports["Newcomer"] = collar(1, hour => if hour < may(3, 0) { -far } else { 0 })
   expect show(reports).changes()
@@ -247,7 +240,7 @@ test "an animal that comes to a group just before its link falls silent doesn't 
 }
 
 test "a silent link doesn't bring in a group that one of its own animals goes over to" {
-  var reports = close_groups()
+  var reports = two_groups(apart: close)
   reports["Link"] = last_heard(may(3, 2), 900, before: 900)
   reports["Outer"] = last_heard(may(3, 2), 2700, before: 2700)
   reports["Stranger"] = collar(1, hour => if hour < may(5, 0) { far } else { 3600 })
@@ -256,7 +249,7 @@ test "a silent link doesn't bring in a group that one of its own animals goes ov
 }
 
 test "a collar that's heard again during a brief link isn't taken for a companion of both sides" {
-  var reports = close_groups()
+  var reports = two_groups(apart: close)
   reports["Back"] = collar(1, hour => if may(2, 0) <= hour <= may(3, 0) { none } else { 0 })
   reports["Walker"] =
     collar(1, hour => if hour < may(3, 0) { 0 } else if hour <= may(3, 2) { 900 } else { none })
@@ -320,8 +313,8 @@ test "animals that keep their places in a moving herd never part, whenever their
 }
 
 test "a link that falls silent doesn't reunite groups before both have reported through it" {
-  var reports = close_groups()
-  for name in ["Away1", "Away2"] { reports[name] = collar(24, _ => 1779) }
+  var reports = two_groups(apart: close)
+  for name in two { reports[name] = collar(24, _ => 1779) }
   reports["Link"] = collar(1, hour => {
     if hour < may(5, 4) { 0 } else if hour <= may(5, 17) { 890 } else { none }
   })
@@ -358,8 +351,8 @@ test "nor does it on any schedule, whichever group is the seldom heard one" (
 // The two are first heard on 5 May at 00:00, or heard again then, and their link soon falls silent.
 test "a silent link holds animals that have been with the rest ever since they were heard" {
   (is_first, hours) = (each(true, false), each(3, 0, 11))
-  var reports = close_groups()
-  for name in ["Away1", "Away2"] {
+  var reports = two_groups(apart: close)
+  for name in two {
     reports[name] = collar(1, hour => {
       if hour >= may(5, 0) or (not is_first and hour < may(3, 0)) { 1779 } else { none }
     })

@@ -1,7 +1,6 @@
 import zone { Zone }
 import ./helpers { season_in }
-import ./reports { Reports }
-import ./season { Season }
+import ./herds { app_of, two_groups }
 import ./collars { collar, far, may }
 
 // Returns what's in the middle column of the map, from the north down, at the first change.
@@ -32,15 +31,12 @@ test "a wild report isn't part of the land" {
 
 // Three animals are at home, and two are far. The walkers set out from home to join those two.
 fn walkers_app(departures: [Int], pace: Int) -> App {
-  var reports: Reports = Map()
-  for name in ["Home1", "Home2", "Home3"] { reports[name] = collar(1, _ => 0) }
-  for name in ["Away1", "Away2"] { reports[name] = collar(1, _ => far) }
+  var reports = two_groups()
   for at, leaves in departures {
     reports["Walker{at}"] = collar(1, hour => ((hour - leaves) * pace).clamp(0, far))
   }
 
-  season = Season.new(reports) catch _ { panic("there are ten days of reports") }
-  App.new(season, Zone.new_utc(), 1000, 12)
+  app_of(reports)
 }
 
 test "animals that follow each other are marked where the last one left, and the first arrived" {

@@ -1,6 +1,6 @@
 // Ten days of a herd that parts just as a collar stops. Near is 1 km, and a separation has to last
 // for 12 hours.
-import ./herds { herd_of, joined, three }
+import ./herds { at_home, herd_of, joined, three }
 import ./collars { Schedule, collar, may }
 import ./shown { show }
 
@@ -8,7 +8,7 @@ const four: [Str; 4] = ["Away1", "Away2", "Away3", "Away4"]
 
 test "a collar that's last heard beside those that stay isn't listed with the many that leave" {
   reports = joined([
-    herd_of(three, collar(4, _ => 0, first: 2)),
+    at_home(period: 4, first: 2),
     herd_of(four, collar(4, hour => if hour < may(5, 0) { 0 } else { 1557 })),
     herd_of(["Last"], collar(4, hour => if hour <= may(5, 0) { 0 } else { none })),
   ])
@@ -19,7 +19,7 @@ test "a collar that's last heard beside those that stay isn't listed with the ma
 
 test "one that's last heard with daily collars isn't shown leaving before them" {
   reports = joined([
-    herd_of(three, collar(12, _ => 0)),
+    at_home(period: 12),
     herd_of(four, collar(24, hour => if hour < 80 { 0 } else { 2000 }, first: 1)),
     herd_of(["Last"], collar(12, hour => if hour > 96 {
       none

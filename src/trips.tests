@@ -1,23 +1,13 @@
 // Ten days of a herd whose collars report on different schedules, from the reports to the partings
 // and reunions. Near is 1 km, and a separation has to last for 12 hours.
-import ./collars { Other, collar, far, last_hour, may }
+import ./collars { Other, collar, far, last_hour, may, on_trip }
 import ./helpers { may_day }
+import ./herds { at_home, joined, two, two_groups, with_trip }
 import ./reports { Reports }
 import ./shown { show }
 
-// Three animals stay at home, and two are far from the hour `from` through the hour `to`.
-fn herd(from: Int, to: Int, period: Int = 1) -> Reports {
-  var reports: Reports = Map()
-  for name in ["Home1", "Home2", "Home3"] { reports[name] = collar(period, _ => 0) }
-  for name in ["Away1", "Away2"] {
-    reports[name] = collar(period, hour => if from <= hour <= to { far } else { 0 })
-  }
-
-  reports
-}
-
 test "a daily collar at home doesn't hide a trip" {
-  var reports = herd(may(3, 2), may(4, 17))
+  var reports = with_trip(may(3, 2), may(4, 17))
   reports["Daily"] = collar(24, _ => 0)
   expect show(reports).changes() == [
     "Parting 3 May 2h: Away1 Away2 | Daily Home1 Home2 Home3",
@@ -26,7 +16,7 @@ test "a daily collar at home doesn't hide a trip" {
 }
 
 test "one missed report doesn't hide a trip" {
-  var reports = herd(may(3, 6), may(3, 18), period: 6)
+  var reports = with_trip(may(3, 6), may(3, 18), period: 6)
   missed = may(3, each(6, 12, 18))
   reports["Home1"] = collar(6, hour => if hour == missed { none } else { 0 })
   expect show(reports).changes() == [
@@ -36,7 +26,7 @@ test "one missed report doesn't hide a trip" {
 }
 
 test "a daily collar that's heard once on a trip goes with it" {
-  var reports = herd(may(3, 2), may(4, 17))
+  var reports = with_trip(may(3, 2), may(4, 17))
   reports["Daily"] = collar(24, hour => if hour == may(4, 0) { far } else { 0 })
   expect show(reports).changes() == [
     "Parting 3 May 2h: Away1 Away2 Daily | Home1 Home2 Home3",
@@ -46,7 +36,7 @@ test "a daily collar that's heard once on a trip goes with it" {
 
 test "a daily collar that misses a whole trip stays where it seems to be, or else with the most" {
   // The animals at home are the fewer.
-  var reports = herd(may(3, 2), may(3, 20))
+  var reports = with_trip(may(3, 2), may(3, 20))
   reports["Daily"] = collar(24, _ => 0)
   _ = reports.swap_remove("Home2")
   _ = reports.swap_remove("Home3")
@@ -54,7 +44,7 @@ test "a daily collar that misses a whole trip stays where it seems to be, or els
 
   // The herd moves on that day, so the daily collar seems to be between the two sides.
   reports["Home1"] = collar(1, hour => if hour > may(4, 3) { far } else { 0 })
-  for name in ["Away1", "Away2"] {
+  for name in two {
     reports[name] = collar(1, hour => if hour >= may(3, 14) { far } else { 0 })
   }
 
@@ -80,11 +70,8 @@ test "daily collars that report together don't settle each other's side" {
 }
 
 test "a daily collar's straight line between two close groups doesn't link them" {
-  var reports = herd(0, -1)
-  for name in ["Away1", "Away2"] {
-    reports[name] = collar(1, hour => if may(3, 2) <= hour <= may(4, 17) { 1200 } else { 0 })
-  }
-
+  var reports = at_home()
+  for name in two { reports[name] = on_trip(may(3, 2), may(4, 17), 1200) }
   reports["Daily"] = collar(24, hour => if hour == may(4, 0) { 1200 } else { 0 })
   expect show(reports).changes() == [
     "Parting 3 May 2h: Away1 Away2 Daily | Home1 Home2 Home3",
@@ -124,7 +111,7 @@ test "a daily collar that's really between two others links them, despite a wild
 }
 
 test "a trip that's too short isn't shown, with a daily collar in the herd" {
-  var reports = herd(may(3, 2), may(3, 11))
+  var reports = with_trip(may(3, 2), may(3, 11))
   reports["Daily"] = collar(24, _ => 0)
   expect show(reports).changes() == []
 }
@@ -132,7 +119,7 @@ test "a trip that's too short isn't shown, with a daily collar in the herd" {
 // Late is far with the two others until 7 May. After three days of silence, it's heard 1.5 km
 // beyond them, and it takes so many hours to reach them.
 fn herd_with_late(hours_to_reach: Int) -> Reports {
-  var reports = herd(may(2, 0), may(7, 15))
+  var reports = with_trip(may(2, 0), may(7, 15))
   reports["Daily"] = collar(24, _ => 0)
   reports["Late"] = collar(1, hour => {
     if may(3, 0) <= hour < may(6, 2) { return none }
@@ -163,7 +150,7 @@ test "a daily collar that's first heard where the others may well be is with the
 }
 
 test "a daily collar that's home before its side doesn't bring that side home" {
-  var reports = herd(may(3, 2), may(5, 17))
+  var reports = with_trip(may(3, 2), may(5, 17))
   reports["Daily"] = collar(24, hour => if hour == may(4, 0) { far } else { 0 })
   expect show(reports).changes() == [
     "Parting 3 May 2h: Away1 Away2 Daily | Home1 Home2 Home3",
@@ -173,7 +160,7 @@ test "a daily collar that's home before its side doesn't bring that side home" {
   ]
 
   // If its side is less than the chosen time behind, that's no separation.
-  reports = herd(may(3, 2), may(5, 5))
+  reports = with_trip(may(3, 2), may(5, 5))
   reports["Daily"] = collar(24, hour => if hour == may(4, 0) { far } else { 0 })
   expect show(reports).changes() == [
     "Parting 3 May 2h: Away1 Away2 Daily | Home1 Home2 Home3",
@@ -182,8 +169,7 @@ test "a daily collar that's home before its side doesn't bring that side home" {
 }
 
 test "a visitor from a group that reports less often doesn't bring that group along" {
-  var reports = herd(0, last_hour)
-  for name in ["Home1", "Home2", "Home3"] { reports[name] = collar(6, _ => 0) }
+  var reports = joined([two_groups(), at_home(period: 6)])
   reports["Visitor"] = collar(1, hour => if may(3, 1) <= hour <= may(3, 14) { far } else { 0 })
   expect show(reports).changes() == [
     "Parting 3 May 1h: Home1 Home2 Home3 | Visitor",
@@ -194,8 +180,7 @@ test "a visitor from a group that reports less often doesn't bring that group al
 }
 
 test "nor does a visitor that reports as often as its group, but at other hours" {
-  var reports = herd(0, last_hour)
-  for name in ["Home1", "Home2", "Home3"] { reports[name] = collar(2, _ => 0) }
+  var reports = joined([two_groups(), at_home(period: 2)])
   reports["Visitor"] = collar(2, hour => if 53 <= hour <= 65 { far } else { 0 }, first: 1)
   shown = show(reports)
   expect shown.group("Visitor", 53) == shown.group("Away1", 53)
@@ -336,7 +321,7 @@ test "a collar that's heard again goes with those it meets within the chosen tim
 
 // Rule 2 wins over rule 4 here.
 test "an animal that keeps going between two groups holds them together, but doesn't reunite them" {
-  var reports = herd(may(3, 0), may(8, 23))
+  var reports = with_trip(may(3, 0), may(8, 23))
   reports["Rover"] = collar(1, hour => {
     if may(3, 0) <= hour < may(9, 0) and hour / 5 % 2 == 0 { far } else { 0 }
   })

@@ -2,6 +2,7 @@
 // Near is 1 km, and a meeting has to last for 12 hours.
 import ./geo { are_near }
 import ./helpers { may_day }
+import ./herds { at_home, herd_of, three, two }
 import ./reports { Report, Reports }
 import ./season { Season }
 import ./sightings { Sightings }
@@ -14,18 +15,13 @@ fn hill_by_day(hour: Int) -> Int {
   if 6 <= hour % 24 <= 17 { hill } else { 0 }
 }
 
-fn home_herd(meters: fn(Int) -> Int, period: Int = 1, first: Int = 0) -> Reports {
-  var reports: Reports = Map()
-  for name in ["Home1", "Home2", "Home3"] {
-    reports[name] = collar(period, hour => meters(hour), first)
-  }
-
-  reports
+fn wandering_herd(period: Int = 1) -> Reports {
+  herd_of(three, collar(period, hour => hill_by_day(hour)))
 }
 
 // Two animals are far, but are at home for three hours of each day from the hour `first`.
 fn add_callers(edit reports: Reports, first: Int) {
-  for name in ["Away1", "Away2"] {
+  for name in two {
     reports[name] =
       collar(1, hour => if hour >= first and (hour - first) % 24 < 3 { 0 } else { far })
   }
@@ -38,7 +34,7 @@ fn far_on(days: [Int], hour: Int) -> Int {
 
 test "a daily collar that reports whenever two groups meet doesn't join them" {
   does_wander = each(true, false)
-  var reports = home_herd(hour => if does_wander { hill_by_day(hour) } else { 0 })
+  var reports = if does_wander { wandering_herd() } else { at_home() }
   add_callers(edit reports, may(3, 23))
   reports["Daily"] = collar(24, hour => far_on([1, 2, 3], hour))
   shown = show(reports)
@@ -48,7 +44,7 @@ test "a daily collar that reports whenever two groups meet doesn't join them" {
 }
 
 test "an animal that only meets the herd at night has no reunion, even if some collars only report then" {
-  var reports = home_herd(hill_by_day)
+  var reports = wandering_herd()
   reports["Still"] = collar(1, hour => far_on([3, 4], hour))
   expect show(reports).changes() == ["Parting 3 May 0h: Home1 Home2 Home3 | Still"]
 
@@ -97,7 +93,7 @@ fn out_and_back(others: Str = "Home1 Home2 Home3") -> List<Text> {
 }
 
 test "a daily collar that comes back is with the herd, though the herd wanders by day" {
-  var reports = home_herd(hill_by_day, period: each(1, 4))
+  var reports = wandering_herd(period: each(1, 4))
   reports["Daily"] = collar(24, hour => far_on([3, 4], hour))
   expect show(reports).changes() == out_and_back()
 
@@ -106,15 +102,15 @@ test "a daily collar that comes back is with the herd, though the herd wanders b
 }
 
 test "a daily collar that comes from another group joins the wandering herd" {
-  var reports = home_herd(hill_by_day)
-  for name in ["Away1", "Away2"] { reports[name] = collar(1, _ => far) }
+  var reports = wandering_herd()
+  for name in two { reports[name] = collar(1, _ => far) }
   reports["Daily"] = collar(24, hour => far_on([1, 2, 3, 4], hour))
   expect show(reports).changes()
     == ["Parting 4 May 3h: Away1 Away2 | Daily", "Reunion 4 May 22h: Daily | Home1 Home2 Home3"]
 }
 
 test "two reports from among a wandering herd are a reunion, and one isn't" {
-  var reports = home_herd(hill_by_day)
+  var reports = wandering_herd()
   reports["Daily"] = collar(24, hour => far_on([3, 4, 6, 7, 8, 9, 10, 11], hour))
   expect show(reports).changes() == ["Parting 2 May 3h: Daily | Home1 Home2 Home3"]
 
@@ -123,7 +119,7 @@ test "two reports from among a wandering herd are a reunion, and one isn't" {
 }
 
 test "two reports from among a resting herd are a reunion, however seldom that herd reports" {
-  var reports = home_herd(_ => 0, period: each(16, 24, 48), first: 12)
+  var reports = at_home(period: each(16, 24, 48), first: 12)
   reports["Daily"] = collar(24, hour => if may(5, 0) <= hour <= may(6, 0) { 0 } else { far })
   expect show(reports).changes() == [
     "Reunion 4 May 22h: Daily | Home1 Home2 Home3",
@@ -132,13 +128,13 @@ test "two reports from among a resting herd are a reunion, however seldom that h
 }
 
 test "one report is no reunion, even if the herd reports twice beside its straight lines" {
-  var reports = home_herd(_ => 0, period: each(1, 4, 12, 24))
+  var reports = at_home(period: each(1, 4, 12, 24))
   reports["Daily"] = collar(24, hour => if hour == may(5, 12) { 0 } else { 1500 }, first: 12)
   expect show(reports).changes() == []
 }
 
 test "a collar that comes back is with the herd, though some of its reports fall while the herd is on its way" {
-  var reports = home_herd(hill_by_day, period: 4)
+  var reports = wandering_herd(period: 4)
   period = each(2, 3, 4, 6)
   first = each(0..6) % period
   reports["Stray"] = collar(
@@ -153,7 +149,7 @@ test "a collar that comes back is with the herd, though some of its reports fall
 }
 
 test "two reports with silence between them are no reunion" {
-  var reports = home_herd(hill_by_day)
+  var reports = wandering_herd()
   reports["Daily"] = collar(24, hour => {
     if may(6, 0) <= hour <= may(7, 0) { none } else { far_on([3, 4, 9, 10, 11], hour) }
   })
@@ -162,7 +158,7 @@ test "two reports with silence between them are no reunion" {
 }
 
 test "a daily collar in the herd doesn't bring in one that's never heard with it" {
-  var reports = home_herd(hill_by_day)
+  var reports = wandering_herd()
   reports["Daily"] = collar(24, _ => 0)
   reports["Noon"] = collar(24, hour => far_on([3, 4], hour), first: 12)
   expect show(reports).changes().filter(change => change.starts_with("Reunion")) == []
@@ -214,7 +210,7 @@ test "a collar that keeps with one of two groups is always with one of them, tho
 }
 
 test "a daily collar isn't kept from the herd by old companions that call between its reports" {
-  var reports = home_herd(hill_by_day)
+  var reports = wandering_herd()
   add_callers(edit reports, may(4, 3))
   reports["Daily"] = collar(24, hour => far_on([1, 2, 3], hour))
   expect show(reports).changes()
@@ -222,7 +218,7 @@ test "a daily collar isn't kept from the herd by old companions that call betwee
 }
 
 test "a visitor to a wandering herd of daily collars doesn't bring its own group along" {
-  var reports = home_herd(hill_by_day, period: 24)
+  var reports = wandering_herd(period: 24)
   reports["Away"] = collar(24, _ => far, first: 12)
   reports["Visitor"] =
     collar(1, hour => if may(4, 0) <= hour <= may(5, 0) { hill_by_day(hour) } else { far })
