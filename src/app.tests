@@ -1,6 +1,7 @@
-import ./helpers { Script, season_in, story_of }
-import ./herds { app_of, late_follower, marks_after, scattered, screen_after, with_stray }
 import ./collars { far, may }
+import ./helpers { Script, app_in, whole_story_of }
+import ./herds { app_of, late_follower, scattered, with_stray }
+import ./screens { marks_after, screen_after }
 
 fn App.follow(edit self, name: Str) { @followed = @season.names.find_where(known => known == name) }
 
@@ -44,7 +45,7 @@ test "size never hides a followed animal's turn-up, or a tie for the largest sid
   app.follow("Late")
   expect app.stops() == [1]
 
-  var even = App.new(season_in(["aaaaaaaa", "aaaabbbb"]), Zone.new_utc(), 1000, 3)
+  var even = app_in(["aaaaaaaa", "aaaabbbb"])
   (even.at_least, even.followed) = (50, each(0, 1))
   expect even.stops() == [0]
 }
@@ -68,7 +69,7 @@ test "s and S step through the sizes, from wherever --at-least starts" {
 }
 
 test "a size above 1 is always on the screen, with the distance and the time" {
-  var app = App.new(season_in(List.filled(100, Text("aa"))), Zone.new_utc(), 1500, 336)
+  var app = app_in(List.filled(100, Text("aa")), near: 1500, span: 336)
   expect not screen_after(app, "").contains("size")
   app.at_least = 50
   top = copy screen_after(app, each("", "?", "\r", "f", "f\r", "n")).lines()[0]
@@ -97,7 +98,7 @@ test "the jumps have every event that the choices keep, once, and no other" (
   size: u8,
   collar: u8?,
 ) {
-  var app = App.new(season_in(story_of(script) + ["a".repeat(24)]), Zone.new_utc(), 1000, 3)
+  var app = app_in(whole_story_of(script))
   (app.at_least, app.followed) = (1 + size % 4, collar.map(number => Size(number % 6)))
   all = copy app.braid.events
   wanted = List

@@ -1,17 +1,12 @@
 // The bookmark and the comparison on the screen.
-import zone { Zone }
 import ./app { App }
-import ./helpers { Script, season_in, story_of }
+import ./collars { collar, far, goes_over, may }
+import ./helpers { Script, app_in, whole_story_of }
 import ./herds {
-  app_of, at_home, day_of_straying, herd_of, joined, late_follower, screen_after, two, with_gap,
-  with_trip,
+  app_of, at_home, day_of_straying, herd_of, joined, late_follower, two, with_gap, with_trip,
 }
 import ./reports { Report, Reports }
-import ./collars { collar, far, goes_over, may }
-
-const down = "\x1b[B"
-const home = "\x1b[H"
-const escape = "\x1b"
+import ./screens { down, escape, home, screen_after }
 
 const all_five = "5 Away1, Away2, Home1, Home2, Home3"
 const the_three = "3 Home1, Home2, Home3"
@@ -180,7 +175,7 @@ test "neither key moves the cursor, or changes a band, a mark, a jump or the log
   script: Script,
   jumps: u8,
 ) {
-  app = App.new(season_in(story_of(script) + ["a".repeat(24)]), Zone.new_utc(), 1000, 3)
+  app = app_in(whole_story_of(script))
   moves = "n".repeat(jumps % 4)
   for next in ["m", "n", "p", "e"] {
     expect screen_after(app, "nb{moves}cc{next}") == screen_after(app, "n{moves}{next}")

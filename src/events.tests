@@ -1,10 +1,11 @@
+import ./collars { collar, far, may }
 import ./helpers
 import ./herds {
-  app_of, at_home, herd_of, interrupted_trip, joined, late_follower, marks_after, scattered,
-  screen_after, three_and_two, with_gap,
+  app_of, at_home, herd_of, interrupted_trip, joined, late_follower, scattered, three_and_two,
+  with_gap,
 }
 import ./reports { Reports }
-import ./collars { collar, far, may }
+import ./screens { marks_after, screen_after }
 
 fn log_of(herd: Reports) -> List<Text> {
   app = app_of(herd)

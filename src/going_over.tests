@@ -1,8 +1,8 @@
 // Ten days of two groups, with animals that go over from one to the other. Near is 1 km, and a
 // separation or a meeting has to last for 12 hours.
+import ./collars { collar, far, goes_over, last_hour, may }
 import ./herds { three, two, two_groups }
 import ./reports { Report, Reports }
-import ./collars { collar, far, goes_over, last_hour, may }
 import ./shown { Shown, show }
 
 fn comes_home(at: Int) -> List<Report> {

@@ -1,10 +1,12 @@
 // Made-up places on a straight line, and short stories of who is where. It has only helpers for
 // other tests.
+import zone { Zone }
+import ./app { App }
 import ./geo { Point }
 import ./outlook { Hours }
 import ./reports { Report, Reports }
 import ./season { Season }
-import ./sightings { Sightings }
+import ./sightings { Meters, Sightings }
 import ./track { Position }
 
 // 1 May 2026, at midnight in UTC.
@@ -54,6 +56,10 @@ pub fn season_in(story: [Text]) -> Season {
   Season.new(reports, silent_after: 3) catch _ { panic("a story needs a report") }
 }
 
+pub fn app_in(story: [Text], near: Meters = 1000, span: Hours = 3) -> App {
+  App.new(season_in(story), Zone.new_utc(), near, span)
+}
+
 // What a collar does for a few hours of a generated story.
 pub table Turn | mark: Str {
   herd         | "a"
@@ -73,3 +79,6 @@ pub fn story_of(script: Script) -> List<Text> {
     copy line.pad_end(24, 'a')[..24]
   })
 }
+
+// Adds a sixth collar that's always with the herd, so that the season has all 24 hours.
+pub fn whole_story_of(script: Script) -> List<Text> { story_of(script) + ["a".repeat(24)] }

@@ -1,12 +1,10 @@
-// Ten days of small herds with turn-ups and strays, for the tests of the log and the screen.
+// Ten days of small herds. "The three" are at home, and "the two" make the trips. It has only
+// helpers for other tests.
 import zone { Zone }
-import extra/term_ui as ui
-import extra/tui { Frame }
 import ./app { App, EventSize }
+import ./collars { collar, far, goes_over, may, on_trip }
 import ./reports { Report, Reports }
 import ./season { Season }
-import ./collars { collar, far, goes_over, may, on_trip }
-import ./view
 
 pub const three: [Str; 3] = ["Home1", "Home2", "Home3"]
 pub const two: [Str; 2] = ["Away1", "Away2"]
@@ -91,23 +89,4 @@ pub fn app_of(herd: Reports, at_least: EventSize = 1) -> App {
   var app = App.new(season, Zone.new_utc(), 1000, 12)
   app.at_least = at_least
   app
-}
-
-pub fn frame_after(take app: App, keys: Str) -> Frame {
-  var state = view.State { app }, session = ui.Session.new((80, 24))
-  _ = session.render((edit provider) => with ui.View = edit provider {
-    view.show(edit state, _ => {})
-  })
-
-  session.send_keys(keys, uses_alt: false)
-  session.render((edit provider) => with ui.View = edit provider {
-    view.show(edit state, _ => {})
-  })
-}
-
-pub fn screen_after(app: App, keys: Str) -> Text { frame_after(app, keys).text() }
-
-// Returns the marks on the axis, without the line and the cursor.
-pub fn marks_after(app: App, keys: Str) -> Text {
-  screen_after(app, keys).lines()[2].replace("─", "").replace("▼", "")
 }

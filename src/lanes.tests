@@ -1,5 +1,5 @@
 import ./braid { Braid }
-import ./helpers { Script, sightings_in, story_of }
+import ./helpers { Script, sightings_in, whole_story_of }
 
 test "groups that are out at the same time go on each side of the herd" {
   story: List<Text> = ["aaaaaaaaa", "aaaaaaaaa", "aaaaaaaaa", "abbbbbbba", "aaaccccaa"]
@@ -8,7 +8,7 @@ test "groups that are out at the same time go on each side of the herd" {
 }
 
 test "no band covers another, or lies outside the picture" (script: Script, rows: u8) {
-  bands = Braid.new(sightings_in(story_of(script) + ["a".repeat(24)], 1), 1).bands
+  bands = Braid.new(sightings_in(whole_story_of(script), 1), 1).bands
   lanes = Lanes.new(bands, Size(rows % 20))
   var cells = Set<(Int, Int)>()
   for id, band in bands.all {

@@ -1,8 +1,8 @@
 // Ten days of two groups that are less than twice the chosen distance apart, and of animals that
 // link them. Near is 1 km, and a meeting has to last for 12 hours.
+import ./collars { collar, far, last_hour, may }
 import ./herds { at_home, three, two, two_groups }
 import ./reports { Report, Reports }
-import ./collars { collar, far, last_hour, may }
 import ./shown { Shown, show }
 
 const away = 1779  // Latitude 69.016, in meters north of home.

@@ -1,21 +1,13 @@
 // The log on the screen.
-import zone { Zone }
 import extra/term_ui as ui
 import ./app { App }
-import ./helpers { Script, season_in, story_of }
-import ./herds {
-  app_of, at_home, day_of_straying, frame_after, herd_of, interrupted_trip, joined, scattered,
-  screen_after, with_gap, with_stray,
-}
 import ./collars { far, may }
-
-const up = "\x1b[A"
-const down = "\x1b[B"
-const page_up = "\x1b[5~"
-const page_down = "\x1b[6~"
-const home = "\x1b[H"
-const end = "\x1b[F"
-const escape = "\x1b"
+import ./helpers { Script, app_in, whole_story_of }
+import ./herds {
+  app_of, at_home, day_of_straying, herd_of, interrupted_trip, joined, scattered, with_gap,
+  with_stray,
+}
+import ./screens { down, end, escape, frame_after, home, page_down, page_up, screen_after, up }
 
 fn squeezed(line: Str) -> Text { line.words().list().join(" ") }
 
@@ -116,7 +108,7 @@ test "s and S keep the chosen entry, or else take the next" {
 
 test "a long log scrolls to the chosen entry" {
   herd = "a".repeat(400)
-  app = App.new(season_in([herd, herd, "aaaaabbbbb".repeat(40)]), Zone.new_utc(), 1000, 3)
+  app = app_in([herd, herd, "aaaaabbbbb".repeat(40)])
   (first, last) = ("1 May 2026 05:00 Parting 2+1 R3", "17 May 2026 11:00 Parting 2+1 R3")
   expect chosen_after(app, each("e{end}", "{end}e")) == last
   expect chosen_after(app, each("e{end}{home}", "e{page_down}{page_up}")) == first
@@ -128,7 +120,7 @@ test "the log has the same events as the jumps, and Enter goes to each" (
   size: u8,
   collar: u8?,
 ) {
-  var app = App.new(season_in(story_of(script) + ["a".repeat(24)]), Zone.new_utc(), 1000, 3)
+  var app = app_in(whole_story_of(script))
   (app.at_least, app.followed) = (1 + size % 3, collar.map(number => Size(number % 6)))
   app.timeline.center_on(0)
   stops = app.stops()
@@ -141,7 +133,7 @@ test "the log has the same events as the jumps, and Enter goes to each" (
 }
 
 test "the heading is true of what's listed" (script: Script, size: u8, collar: u8?) {
-  var app = App.new(season_in(story_of(script) + ["a".repeat(24)]), Zone.new_utc(), 1000, 3)
+  var app = app_in(whole_story_of(script))
   (app.at_least, app.followed) = (1 + size % 3, collar.map(number => Size(number % 6)))
   (heading, listed) = (heading_after(app, "e"), app.stops().map(at => app.braid.events[at]))
   if heading.contains("or more") { expect listed.all(event => event.size() >= app.at_least) }

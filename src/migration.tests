@@ -1,10 +1,10 @@
 // Fifteen days of a herd that walks north, while one animal makes a trip to the east. Near is 1 km,
 // and a separation has to last for 12 hours.
+import ./collars { Schedule, may }
 import ./geo { Point }
 import ./helpers { may_day }
 import ./herds { herd_of, three }
 import ./reports { Report, Reports }
-import ./collars { Schedule, may }
 import ./shown { show }
 
 // `pace` is in degrees an hour, and `east` says how many degrees it's off the herd's route.

@@ -1,8 +1,8 @@
 // Ten days of a herd in which some collars miss reports for up to a day, or a little longer. Near
 // is 1 km, and a separation or a meeting has to last for 12 hours.
+import ./collars { Route, collar, far, last_hour, may }
 import ./herds { at_home, herd_of, joined, three_and_two, two }
 import ./reports { Report, Reports }
-import ./collars { Route, collar, far, last_hour, may }
 import ./shown { Shown, show }
 
 fn far_from(leaves: Int, hour: Int) -> Int {

@@ -1,7 +1,7 @@
 // Ten days of a herd that some animals leave side by side. Near is 1 km, and a separation has to
 // last for 12 hours.
-import ./herds { app_of, at_home, herd_of, three }
 import ./collars { Schedule, collar, may }
+import ./herds { app_of, at_home, herd_of, three }
 import ./shown { show }
 
 fn walked(hour: Int) -> Int { (hour - may(5, 0)).clamp(0, 9) * 1001 }

@@ -1,8 +1,8 @@
 // Ten days of a herd in which one collar falls silent for a while. Near is 1 km, and a separation
 // or a meeting has to last for 12 hours.
+import ./collars { collar, far, goes_over, last_hour, may }
 import ./herds { at_home, two, two_groups }
 import ./reports { Report, Reports }
-import ./collars { collar, far, goes_over, last_hour, may }
 import ./shown { Shown, show }
 
 // Three animals stay at home. Lead leaves on 3 May, and isn't heard from `from` through `to`.

@@ -1,11 +1,10 @@
-import zone { Zone }
-import ./helpers { season_in }
-import ./herds { app_of, two_groups }
 import ./collars { collar, far, may }
+import ./helpers { app_in }
+import ./herds { app_of, two_groups }
 
 // Returns what's in the middle column of the map, from the north down, at the first change.
 fn marks(story: [Text], reach: Reach) -> Text {
-  var app = App.new(season_in(story), Zone.new_utc(), 1000, 3), frame = Frame.new((21, 12))
+  var app = app_in(story), frame = Frame.new((21, 12))
   expect app.jump(:later)
   draw(edit frame, app, reach)
   frame.text()
@@ -25,7 +24,7 @@ test "a reunion is marked between where its sides came from" {
 }
 
 test "a wild report isn't part of the land" {
-  land = App.new(season_in(["aaaazaaaa", "zaaaaaaaz"]), Zone.new_utc(), 1000, 3).land
+  land = app_in(["aaaazaaaa", "zaaaaaaaz"]).land
   expect Set.of(land.spots.map(spot => spot.1.bits())).size == 1
 }
 

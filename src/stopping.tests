@@ -1,7 +1,7 @@
 // Ten days of a herd that parts just as a collar stops. Near is 1 km, and a separation has to last
 // for 12 hours.
-import ./herds { at_home, herd_of, joined, three }
 import ./collars { Schedule, collar, may }
+import ./herds { at_home, herd_of, joined, three }
 import ./shown { show }
 
 const four: [Str; 4] = ["Away1", "Away2", "Away3", "Away4"]

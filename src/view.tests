@@ -1,12 +1,6 @@
 // A Session runs the view with no terminal.
-import zone { Zone }
-import extra/tui { Frame }
-import ./helpers { Script, season_in, story_of }
-
-const right = "\x1b[C"
-const down = "\x1b[B"
-const end = "\x1b[F"
-const escape = "\x1b"
+import ./helpers { Script, app_in, whole_story_of }
+import ./screens { down, end, escape, render, right }
 
 // Collar 3 leaves for a while, 4 and 5 leave for good, and 2 falls silent.
 const story: [Text; 5] = [
@@ -17,21 +11,8 @@ const story: [Text; 5] = [
   "aaaaaaaaaaaaaaaaaaaaaaaaaacccccccccccccc",
 ]
 
-fn state_of(lines: [Text]) -> State {
-  State { app: App.new(season_in(lines), Zone.new_utc(), 1000, 3) }
-}
-
-fn render(edit session: ui.Session, edit state: State) -> Frame {
-  session.render((edit provider) => with ui.View = edit provider {
-    show(edit state, _ => {})
-  })
-}
-
 fn screen_after(keys: Str, lines: [Text] = story) -> Text {
-  var state = state_of(lines), session = ui.Session.new((80, 24))
-  _ = render(edit session, edit state)
-  session.send_keys(keys, uses_alt: false)
-  render(edit session, edit state).text()
+  screens.screen_after(app_in(lines), keys)
 }
 
 test "the arrows move through time, and each collar is listed where it is" {
@@ -78,7 +59,7 @@ test "a parting three ways lists every side, and the hour after it every group" 
 test "the list of everyone has each collar once at every hour, under the right title" (
   script: Script,
 ) {
-  var app = state_of(story_of(script) + ["a".repeat(24)]).app
+  var app = app_in(whole_story_of(script))
   for hour, groups in copy app.braid.groups {
     app.timeline.center_on(hour)
     entries = listing.roll_entries(app)
@@ -97,7 +78,7 @@ test "a jump past the last one says so, until the next key" {
 }
 
 test "jumping reaches every event in each direction, even within an hour" (script: Script) {
-  var app = state_of(story_of(script) + ["a".repeat(24)]).app, visited = List<Size?>()
+  var app = app_in(whole_story_of(script)), visited = List<Size?>()
   app.timeline.center_on(0)
   while app.jump(:later) { visited.push(app.event_index()) }
   expect visited.size == app.braid.events.size
@@ -136,11 +117,9 @@ test "a longer time hides a short split, and a shorter one brings it back" {
 
 test "after a change of time or distance, the braid is drawn as if it had opened that way" {
   (keys, near, span) = each(("TT", 1000, 12), ("t", 1000, 2), ("DDDDD", 10_000, 3))
-  var state = State { app: App.new(season_in(story), Zone.new_utc(), near, span) }
-  var session = ui.Session.new((80, 24))
 
   // The last key clears the notice.
-  expect screen_after("{keys}h") == render(edit session, edit state).text()
+  expect screen_after("{keys}h") == screens.screen_after(app_in(story, near, span), "")
 }
 
 test "a wider distance keeps the herd in one group" {
@@ -175,7 +154,7 @@ test "any keys work on any season, at any size" (
   columns: u8,
   rows: u8,
 ) {
-  var state = state_of(story_of(script) + ["a".repeat(24)])
+  var state = State { app: app_in(whole_story_of(script)) }
   var session = ui.Session.new((Int(columns), Int(rows % 64)))
   _ = render(edit session, edit state)
   for choice in choices.first_items(25) {

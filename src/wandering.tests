@@ -1,13 +1,13 @@
 // Ten days of a herd that wanders between some collars' reports, and of groups that meet briefly.
 // Near is 1 km, and a meeting has to last for 12 hours.
+import ./collars { Other, Route, collar, far, last_hour, may }
 import ./geo { are_near }
 import ./helpers { may_day }
 import ./herds { at_home, herd_of, three, two }
 import ./reports { Report, Reports }
 import ./season { Season }
-import ./sightings { Sightings }
-import ./collars { Other, Route, collar, far, last_hour, may }
 import ./shown { show }
+import ./sightings { Sightings }
 
 const hill = -3002  // Latitude 68.973, in meters north of home.
 

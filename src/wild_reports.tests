@@ -1,10 +1,10 @@
 // Ten days of the three and Last, which reports off the hour, and once from somewhere that it never
 // was. Near is 1 km, and a separation has to last for 12 hours.
 import ./app { App }
+import ./collars { far, may }
 import ./helpers { report }
 import ./herds { app_of, at_home }
 import ./printout
-import ./collars { far, may }
 
 const wild = 55_598  // Latitude 69.5, in meters north of home.
 
