@@ -164,6 +164,29 @@ test "nor have those that weren't yet heard" {
     == ["Stayed 3 R1, R5, R9", "Present 9 R2, R3, R4, R6, R7, R8, R10, R11, R12", present_note]
 }
 
+test "all six parts come in one order" {
+  herd = joined([
+    at_home(),
+    herd_of(["Away"], away(5)),
+    herd_of(["Back"], collar(1, hour => if hour < may(4, 0) { -far } else { 0 })),
+    herd_of(["Stops"], collar(1, hour => if hour <= may(3, 0) { 0 } else { none })),
+    herd_of(["New"], collar(1, _ => 0, first: may(4, 0))),
+    herd_of(["Far"], collar(1, _ => -far, first: may(5, 0))),
+  ])
+
+  expect list_after(app_of(herd), compare(2, 6)) == [
+    "Left 1 Away",
+    "Joined 1 Back",
+    "Stayed {the_three}",
+    "Silent 1 Stops",
+    "In the herd at the earlier hour, and not heard at the later.",
+    "Present 1 New",
+    present_note,
+    "Elsewhere 1 Far",
+    "Not heard at the earlier hour, and outside the herd at the later.",
+  ]
+}
+
 test "Esc, c or q closes the list, and other keys do nothing there" {
   keys = "fHome1\r{compare(2, 6)}"
   expect screen_after(short_trip(), "{keys}{each(escape, "c", "q")}")

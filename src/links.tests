@@ -54,6 +54,13 @@ test "two such reports do, from when the straight line first links them" {
     == ["Reunion 4 May 18h: {sides}", "Parting 6 May 7h: {sides}"]
 }
 
+test "an earlier report from between them is judged apart from the next two" {
+  sides = "Away1 Away2 | Daily Home1 Home2 Home3"
+  expect show(with_daily([3, 7, 8])).changes()
+    == ["Reunion 6 May 18h: {sides}", "Parting 8 May 7h: {sides}"]
+  expect show(with_daily([3, 7])).changes() == []
+}
+
 test "collars may take turns as the link" {
   var reports = two_groups(apart: 1557)
   for (name, from) in [("Link1", may(5, 4)), ("Link2", may(5, 12))] {

@@ -5,7 +5,7 @@ import ./collars { far, may }
 import ./helpers { Script, app_in, whole_story_of }
 import ./herds {
   app_of, at_home, day_of_straying, herd_of, interrupted_trip, joined, scattered, with_gap,
-  with_stray,
+  with_stray, with_trip,
 }
 import ./screens { down, end, escape, frame_after, home, page_down, page_up, screen_after, up }
 
@@ -71,6 +71,16 @@ test "a followed animal's own small entries aren't said to be of the chosen size
   expect rows_after(app, "fStray\re")
     == ["2 May 2026 00:00 Parting 3+1 Stray", "3 May 2026 00:00 Reunion 3+1 Stray"]
   expect heading_after(app, "fStray\re") == "2 of 2 entries: those for Stray"
+}
+
+test "a jump that finds nothing, and the heading, name the followed animal and the size" {
+  app = app_of(with_trip(may(5, 0), may(7, 23)))
+  expect screen_after(app, "fHome1\rp").lines()[23]
+    == "There's no earlier parting or reunion for Home1."
+  expect screen_after(app, "fHome1\rSSn").lines()[23]
+    == "There's nothing later of size 3 or more for Home1."
+  expect heading_after(app, "fHome1\rSSe")
+    == "0 of 2 entries: those for Home1, less 2 hidden by size"
 }
 
 test "it opens on the entry at the cursor, or else the next, or else the last" {

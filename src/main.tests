@@ -3,7 +3,9 @@ import sockets { FakeSignals }
 import system { FakeDisk, FakeEnv, FakeLog, FakeStdin, FakeStdout }
 import unix { FakeTerminal }
 import extra/tui
-import ./herds { interrupted_trip, with_stray }
+import ./collars { collar, last_hour, may }
+import ./helpers { may_day }
+import ./herds { interrupted_trip, three, two, with_stray, with_trip }
 
 fn disk_with_positions() -> FakeDisk {
   var disk = FakeDisk.new()
@@ -181,7 +183,16 @@ test "s and S never wait" {
   expect main() == 0 and last_screen().contains("size 2+") and not Stdout.out.contains("Working")
 }
 
-// Runs `--log` on a file of these reports, with no terminal.
+// Runs `--log` on a file with this text, and no terminal.
+fn printed_for(text: Str, options: [Text] = []) -> Text {
+  Fs.files["herd.csv"] = copy text.bytes
+  Env.arguments = ["herd.csv", "--log"]
+  Env.arguments.extend(options)
+  Terminal.attached = false
+  expect main() == 0 and Log.lines.is_empty()
+  Stdout.out.utf8_lossy()
+}
+
 fn printed(herd: Reports, options: [Text] = []) -> Text {
   var text = "collar,time,latitude,longitude\n"
   for name, own in herd {
@@ -190,12 +201,7 @@ fn printed(herd: Reports, options: [Text] = []) -> Text {
     }
   }
 
-  Fs.files["herd.csv"] = text.into_bytes()
-  Env.arguments = ["herd.csv", "--log"]
-  Env.arguments.extend(options)
-  Terminal.attached = false
-  expect main() == 0 and Log.lines.is_empty()
-  Stdout.out.utf8_lossy()
+  printed_for(text, options)
 }
 
 const heading = "entry,time,kind,latitude,longitude,count,collars\n"
@@ -250,6 +256,52 @@ test "--log gives local times" {
   run_as_written()
   Env.vars["TZ"] = "CET-1CEST,M3.5.0,M10.5.0/3"
   expect printed(interrupted_trip()).contains("1,2026-05-04 12:00,turned up")
+}
+
+test "--from and --to go by local days, though the file's times are in UTC" {
+  run_as_written()
+  Env.vars["TZ"] = "CET-1CEST,M3.5.0,M10.5.0/3"
+  (option, entry) = each(
+    ("--to=2026-05-05", "1,2026-05-05 02:00,parting,69.081,23.000"),
+    ("--from=2026-05-06", "1,2026-05-08 02:00,reunion,69.000,23.000"),
+  )
+  expect printed(with_trip(may(5, 0), may(7, 23)), [option]) == heading + """
+    {entry},3,"Home1, Home2, Home3"
+    {entry},2,"Away1, Away2"
+
+    """
+}
+
+test "collars that report every three days are only a herd if --silent-after allows for that" {
+  run_as_written()
+  var herd: Reports = Map()
+  for at in 0..4 {
+    herd["R{at + 1}"] =
+      collar(72, hour => if at == 3 and hour > 72 { 10_008 } else { 0 }, first: at * 6)
+  }
+
+  (limit, sides): (Int, List<Text>) = each((72, [`3,"R1, R2, R3"`, "1,R4"]), (71, []))
+  expect printed(herd, ["--silent-after={limit}"])
+    == heading + sides.map(side => "1,2026-05-02 02:00,parting,69.010,23.000,{side}\n").join("")
+}
+
+test "a herd can stand across the date line" {
+  run_as_written()
+  var text = "collar,time,latitude,longitude\n"
+  for hour in 0..=last_hour {
+    when = may_day + 1h * hour
+    longitude = if may(5, 0) <= hour <= may(7, 23) { "-179.900" } else { "-179.995" }
+    for name in three { text.add("{name},{when},69,179.995\n") }
+    for name in two { text.add("{name},{when},69,{longitude}\n") }
+  }
+
+  expect printed_for(text) == heading + """
+    1,2026-05-05 00:00,parting,69.000,-179.900,3,"Home1, Home2, Home3"
+    1,2026-05-05 00:00,parting,69.000,-179.900,2,"Away1, Away2"
+    2,2026-05-08 00:00,reunion,69.000,-179.995,3,"Home1, Home2, Home3"
+    2,2026-05-08 00:00,reunion,69.000,-179.995,2,"Away1, Away2"
+
+    """
 }
 
 test "--log quotes names as CSV requires, orders them as the screen does, and signs its degrees" {

@@ -1,10 +1,11 @@
 // Ten days of a herd that some animals leave side by side. Near is 1 km, and a separation has to
 // last for 12 hours.
-import ./collars { Schedule, collar, may }
+import ./collars { Schedule, collar, last_hour, may }
 import ./herds { app_of, at_home, herd_of, three }
 import ./shown { show }
 
-fn walked(hour: Int) -> Int { (hour - may(5, 0)).clamp(0, 9) * 1001 }
+// Returns how far an animal has got, if it walks for nine hours from the start of this day of May.
+fn walked(hour: Int, day: Int = 5) -> Int { (hour - may(day, 0)).clamp(0, 9) * 1001 }
 
 test "two that leave side by side change groups together, though one reports less often" {
   var reports = at_home()
@@ -19,6 +20,16 @@ test "so do they if the herd isn't heard again until the second has gone" {
   reports["Away1"] = collar(12, hour => if hour < may(4, 6) { 0 } else { 4050 }, first: 6)
   reports["Away2"] = collar(24, hour => if hour < may(4, 6) { 0 } else { 4050 }, first: 5)
   expect show(reports).changes() == ["Parting 4 May 6h: Away1 Away2 | Home1 Home2 Home3"]
+}
+
+test "they keep together when they come back, and when they leave again" {
+  route = List.filled_by(last_hour + 1, hour => walked(hour, 3) - walked(hour, 6) + walked(hour, 8))
+  var reports = at_home()
+  reports["Away1"] = collar(6, hour => route[hour], first: 3)
+  reports["Away2"] = collar(12, hour => route[hour])
+  sides = "Away1 Away2 | Home1 Home2 Home3"
+  expect show(reports).changes()
+    == ["Parting 3 May 1h: {sides}", "Reunion 6 May 9h: {sides}", "Parting 8 May 1h: {sides}"]
 }
 
 // Two to four animals walk 3 to 16 km together, in up to a day. They may come back three days

@@ -17,6 +17,20 @@ test "a collar that's last heard beside those that stay isn't listed with the ma
     == ["Parting 4 May 23h: Away1 Away2 Away3 Away4 | Home1 Home2 Home3 Last"]
 }
 
+test "two that stop at the same hour each go with their own side" {
+  reports = joined([
+    at_home(period: 4, first: 2),
+    herd_of(four, collar(4, hour => if hour < may(5, 0) { 0 } else { 1557 })),
+    herd_of(["LastHome"], collar(4, hour => if hour <= may(5, 0) { 0 } else { none })),
+    herd_of(["LastAway"], collar(4, hour => {
+      if hour < may(5, 0) { 0 } else if hour == may(5, 0) { 1557 } else { none }
+    })),
+  ])
+
+  expect show(reports).changes()
+    == ["Parting 4 May 23h: Away1 Away2 Away3 Away4 LastAway | Home1 Home2 Home3 LastHome"]
+}
+
 test "one that's last heard with daily collars isn't shown leaving before them" {
   reports = joined([
     at_home(period: 12),

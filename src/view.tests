@@ -148,6 +148,24 @@ test "Enter lists the names that don't fit, and Esc closes the list" {
   expect not screen_after("\r{escape}").contains("Everyone")
 }
 
+test "each dialog closes on its own keys, and on no other" {
+  (opener, title, closers) = each(
+    ("\r", "Everyone on", "{escape}\rq"),
+    ("?", "Keys and signs", "{escape}\rq?"),
+    ("e", "Log of the season", "{escape}\rqe"),
+    ("bc", "The herd from", "{escape}qc"),
+    ("f", "Follow an animal", "{escape}\r"),
+  )
+  for key in [escape, "\r", "q", "?", "e", "c", "f"] {
+    expect screen_after("{opener}{key}").contains(title) == not closers.contains(key)
+  }
+}
+
+test "the search for an animal starts afresh each time" {
+  expect screen_after("f{each("r4", down)}{escape}f") == screen_after("f")
+  expect screen_after("f{down}{escape}f\r").contains("R1: Group A")
+}
+
 test "any keys work on any season, at any size" (
   script: Script,
   choices: List<u8>,
