@@ -2,8 +2,9 @@
 // for the chosen time, by the reports of the collars that link them.
 import ./crossings
 import ./geo { Point, are_near }
-import ./outlook { Heard, Hours, covers, heard_after, is_seen, relation_at }
+import ./outlook { Hours, is_seen, relation_at }
 import ./sightings { Sightings }
+import ./tally { Tally }
 
 // Two animals have kept their distance if it changes by less than this share of the chosen one.
 const least_move = 0.25
@@ -97,9 +98,8 @@ fn Outset.is_reported(
 
 // The two seem apart, but the more seldom heard doesn't next report from away from the other.
 fn Outset.only_seem_apart(self, x: Size, y: Size, hour: Size) -> Bool {
-  gaps = @seen.gaps[hour]
-  (seldom, other) = if gaps[x].hours() >= gaps[y].hours() { (x, y) } else { (y, x) }
-  next = gaps[seldom].next_report(hour)
+  (seldom, other) = @seen.seldom_first(x, y, hour)
+  next = @seen.gaps[hour][seldom].next_report(hour)
   next < @seen.hours.size and not outlook.is_reported_away(@seen, seldom, other, next, next)
 }
 
@@ -143,7 +143,7 @@ fn Outset.is_brief(self, x: Size, y: Size, edit known: Reaches) -> Bool {
   require max(x, y) < @seen.collar_count, @hour < @seen.hours.size
   claim if result { may_be_brief(@seen, @hour, @span, x, y) }
 
-  var heard_x: Heard? = none, heard_y: Heard? = none, has_broken = false
+  var reports = Tally {}, has_broken = false
 
   // These are for the latest chain.
   var length: F64? = none, began = @hour, first_report: Size? = none
@@ -157,13 +157,12 @@ fn Outset.is_brief(self, x: Size, y: Size, edit known: Reaches) -> Bool {
 
     relation = relation_at(@seen, x, y, hour) else return has_broken
     links = @seen.links_between(x, y, hour) else panic("both are heard")
-    heard_x = heard_after(heard_x, @seen.is_telling(x, y, hour), hour)
-    heard_y = heard_after(heard_y, @seen.is_telling(y, x, hour), hour)
+    reports.note_telling(@seen, x, y, hour)
     if relation is :apart {
       has_drifted = length is some(then) and links >= then + least_move
       if has_drifted and @only_seem_apart(x, y, hour) { return false }
       (has_broken, began, first_report) = (length is not none, hour + 1, none)
-      if covers(heard_x, @span) and covers(heard_y, @span) { return has_broken }
+      if reports.has_lasted(@span) { return has_broken }
       continue
     }
 

@@ -286,7 +286,7 @@ fn Step.is_split_seen(self, sets: Partition, a: Size, b: Size) -> Bool {
   claim if result { @has_witnesses(sets, a, b) } else { @has_no_clear_split(sets, a, b) }
 
   absence = @absence(a, b)
-  seldom = if @gap(a) >= @gap(b) { a } else { b }
+  (seldom, _) = @seen.seldom_first(a, b, @hour)
   for x in 0..@before.size {
     if not sets.are_joined(x, a) or absence is :brief and not @is_better_heard(x, x, a, b) {
       continue

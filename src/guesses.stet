@@ -2,9 +2,10 @@
 // a guessed place for as long as its group depends on one. A guess never brings animals together.
 import ./gaps { Gap }
 import ./geo { Point, are_near }
-import ./outlook { Heard, Hours, Relation, covers, heard_after }
+import ./outlook { Hours, Relation }
 import ./partition { Partition }
-import ./sightings { Meters, Sighting }
+import ./sightings { Meters, Sighting, is_telling_in, relation_in }
+import ./tally { Tally }
 import ./track { Position }
 
 // Guesses where a collar is now, by moving it as the nearest animal has moved.
@@ -93,16 +94,6 @@ pub data Past {
   span: Hours,
 }
 
-fn Past.relation_at(self, a: Size, b: Size, hour: Size) -> Relation? {
-  if try @hours[hour][a].cluster() == try @hours[hour][b].cluster() { :together } else { :apart }
-}
-
-fn Past.is_telling(self, collar: Size, other: Size, hour: Size, relation: Relation) -> Bool {
-  own = @positions[hour][collar]
-  own is :reported(_)
-    and (relation is :together or not own.may_be_near(@positions[hour][other], @near))
-}
-
 // Two animals are `just_heard` if they've been together since a silence, but not for the chosen
 // time.
 type Bond = companions | just_heard | strangers
@@ -110,15 +101,19 @@ type Bond = companions | just_heard | strangers
 // This goes by whichever they last were for the chosen time, together or apart, or else by what
 // they were when they were first heard.
 fn Past.bond(self, a: Size, b: Size) -> Bond? {
-  var relation: Relation? = none, heard_a: Heard? = none, heard_b: Heard? = none
+  var relation: Relation? = none, reports = Tally {}
   for ago in 0..@hours.size {
     hour = @hours.size - 1 - ago
-    found = @relation_at(a, b, hour)
+    (then, places) = (@hours[hour][..], @positions[hour][..])
+    found = relation_in(then, a, b)
       else return if try relation is :together { :just_heard } else { :strangers }
-    if found != relation { (relation, heard_a, heard_b) = (found, none, none) }
-    heard_a = heard_after(heard_a, @is_telling(a, b, hour, found), ago)
-    heard_b = heard_after(heard_b, @is_telling(b, a, hour, found), ago)
-    if covers(heard_a, @span) and covers(heard_b, @span) { break }
+    if found != relation { (relation, reports) = (found, Tally {}) }
+    reports.note(
+      ago,
+      is_telling_in(then, places, @near, a, b),
+      is_telling_in(then, places, @near, b, a),
+    )
+    if reports.has_lasted(@span) { break }
   }
 
   if try relation is :together { :companions } else { :strangers }

@@ -1,5 +1,6 @@
 // Whether two animals stay apart, or stay together, for the chosen time.
-import ./sightings { Sightings }
+import ./sightings { Sightings, relation_in }
+import ./tally { Heard, Tally }
 
 pub type Hours = Int where it >= 1
 pub type Relation = apart | together
@@ -10,9 +11,7 @@ pub type Outlook = lasts(Size) | ends(Size) | unknown
 
 // Returns none if either collar is silent.
 pub fn relation_at(seen: Sightings, a: Size, b: Size, hour: Size) -> Relation? {
-  here = try seen.hours[hour][a].cluster()
-  there = try seen.hours[hour][b].cluster()
-  if here == there { :together } else { :apart }
+  relation_in(seen.hours[hour], a, b)
 }
 
 // Both collars are heard at this hour, and they're in this relation.
@@ -138,17 +137,6 @@ pub fn is_reported_away(seen: Sightings, collar: Size, other: Size, from: Size, 
   false
 }
 
-// The hours of a collar's first and latest reports that count, since some hour.
-pub data Heard { first: Size, latest: Size }
-
-pub fn heard_after(heard: Heard?, has_reported: Bool, hour: Size) -> Heard? {
-  if has_reported { Heard { first: heard?.first else hour, latest: hour } } else { heard }
-}
-
-pub fn covers(heard: Heard?, span: Int) -> Bool {
-  heard is some(found) and found.latest - found.first >= span
-}
-
 spec fn sums_up(
   heard: Heard?,
   seen: Sightings,
@@ -181,19 +169,19 @@ pub fn of(seen: Sightings, a: Size, b: Size, relation: Relation, from: Size, spa
     result is :ends(meeting) and meeting - from <= span
   }
 
-  var heard_a: Heard? = none, heard_b: Heard? = none
+  var reports = Tally {}
   for hour in from..seen.hours.size {
     invariant every earlier in from..hour { is_seen(seen, a, b, relation, earlier) }
-    invariant sums_up(heard_a, seen, a, b, from, hour) and sums_up(heard_b, seen, b, a, from, hour)
+    invariant sums_up(reports.a, seen, a, b, from, hour)
+      and sums_up(reports.b, seen, b, a, from, hour)
 
     // This is why the hour that's returned is the first that shows it.
-    invariant not (covers(heard_a, span) and covers(heard_b, span))
+    invariant not reports.has_lasted(span)
 
     found = relation_at(seen, a, b, hour) else return :unknown
     if found != relation { return :ends(hour) }
-    heard_a = heard_after(heard_a, seen.is_telling(a, b, hour), hour)
-    heard_b = heard_after(heard_b, seen.is_telling(b, a, hour), hour)
-    if covers(heard_a, span) and covers(heard_b, span) { return :lasts(hour) }
+    reports.note_telling(seen, a, b, hour)
+    if reports.has_lasted(span) { return :lasts(hour) }
   }
 
   :unknown
@@ -251,15 +239,14 @@ pub fn do_draw_apart(seen: Sightings, a: Size, b: Size, from: Size, span: Hours)
     closest = min(closest, seen.links_between(a, b, hour) else continue)
   }
 
-  var heard_a: Heard? = none, heard_b: Heard? = none
+  var reports = Tally {}
   for hour in from..seen.hours.size {
     if relation_at(seen, a, b, hour) != :apart { break }
     if seen.links_between(a, b, hour) is some(links) and links > closest + 1.0 {
-      heard_a = heard_after(heard_a, seen.is_telling(a, b, hour), hour)
-      heard_b = heard_after(heard_b, seen.is_telling(b, a, hour), hour)
-      if covers(heard_a, span) and covers(heard_b, span) { return true }
+      reports.note_telling(seen, a, b, hour)
+      if reports.has_lasted(span) { return true }
     } else {
-      (heard_a, heard_b) = (none, none)
+      reports = Tally {}
     }
   }
 

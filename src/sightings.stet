@@ -4,7 +4,7 @@ import ./escorts { Escorts, stands_in }
 import ./gaps { Gap }
 import ./geo { Point, are_near }
 import ./guesses { Past, Verdicts, carried_along }
-import ./outlook { Hours }
+import ./outlook { Hours, Relation }
 import ./partition { Partition }
 import ./track { Position }
 
@@ -18,6 +18,13 @@ pub fn Sighting.cluster(self) -> Size? {
     :silent => none
     :estimated(cluster) | :reported(cluster) => cluster
   }
+}
+
+// Takes one hour's sightings. Returns none if either collar is silent.
+pub inline fn relation_in(sightings: [Sighting], a: Size, b: Size) -> Relation? {
+  here = try sightings[a].cluster()
+  there = try sightings[b].cluster()
+  if here == there { :together } else { :apart }
 }
 
 pub type Sightings {
@@ -82,6 +89,11 @@ pub fn Sightings.longer_gap(self, a: Size, b: Size, hour: Size) -> Int {
   max(@gaps[hour][a].hours(), @gaps[hour][b].hours())
 }
 
+// Returns the two with the more seldom heard first, or as they are in a tie.
+pub fn Sightings.seldom_first(self, a: Size, b: Size, hour: Size) -> (Size, Size) {
+  if @gaps[hour][a].hours() >= @gaps[hour][b].hours() { (a, b) } else { (b, a) }
+}
+
 // The two are in one cluster, and an hour ago they weren't, even with no escort to keep them apart.
 pub fn Sightings.have_just_met(self, a: Size, b: Size, hour: Size) -> Bool {
   @hours[hour][a].cluster() == @hours[hour][b].cluster()
@@ -99,7 +111,7 @@ pub fn Sightings.links_between(self, a: Size, b: Size, hour: Size) -> F64? {
 // Returns the same for the more seldom heard one's report at this hour. If it has none, that's the
 // lesser for its two around this hour, since one may be wild.
 pub fn Sightings.reported_links(self, a: Size, b: Size, hour: Size) -> F64? {
-  gap = @gaps[hour][if @gaps[hour][a].hours() >= @gaps[hour][b].hours() { a } else { b }]
+  gap = @gaps[hour][@seldom_first(a, b, hour).0]
   next = min(gap.next_report(hour), @hours.size - 1)
   min(try @links_between(a, b, gap.from), try @links_between(a, b, next))
 }
@@ -120,9 +132,19 @@ pub spec fn Sightings.tells(self, collar: Size, other: Size, hour: Int) -> Bool 
 pub fn Sightings.is_telling(self, collar: Size, other: Size, hour: Size) -> Bool {
   claim result == @tells(collar, other, hour)
 
-  :reported(cluster) = @hours[hour][collar] else return false
-  if @hours[hour][other].cluster() == cluster { return true }
-  not @positions[hour][collar].may_be_near(@positions[hour][other], @near)
+  is_telling_in(@hours[hour], @positions[hour], @near, collar, other)
+}
+
+// Takes one hour's sightings and positions, so it can be asked before the later hours are sighted.
+pub inline fn is_telling_in(
+  sightings: [Sighting],
+  positions: [Position],
+  near: Meters,
+  collar: Size,
+  other: Size,
+) -> Bool {
+  :reported(cluster) = sightings[collar] else return false
+  sightings[other].cluster() == cluster or not positions[collar].may_be_near(positions[other], near)
 }
 
 // The collar reports at this hour, and is near wherever the other's estimate allows it to be.

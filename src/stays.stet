@@ -1,8 +1,9 @@
 // Whether a collar's reports keep coming from beside another animal. That's a meeting too, though
 // the collar's straight line is left behind whenever the two wander between its reports.
 import ./gaps { Gap }
-import ./outlook { Heard, Hours, covers, heard_after, relation_at }
+import ./outlook { Hours, relation_at }
 import ./sightings { Sightings }
+import ./tally { Tally, covers }
 
 // The hours whose reports show a stay.
 pub data Stay { from: Size, to: Size }
@@ -129,29 +130,29 @@ fn starting_at(seen: Sightings, collar: Size, host: Size, from: Size, span: Hour
     }
   }
 
-  var own: Heard? = none, hosts: Heard? = none
+  var reports = Tally {}  // The collar is its a, and the host its b.
   for hour in from..seen.hours.size {
     invariant hour == from or outlook.is_seen(seen, collar, host, :together, from)
     invariant not outlook.reports_away(seen, collar, host, from, hour - 1)
-    invariant if own is some(heard) {
+    invariant if reports.a is some(heard) {
       from <= heard.first <= heard.latest < hour
         and seen.tells(collar, host, heard.first)
         and seen.tells(collar, host, heard.latest)
     }
 
     invariant if first.from == from and reports_twice_beside(seen, collar, host, first, span) {
-      hour <= first.to and if hour > from { own?.first == from } else { own is none }
+      hour <= first.to and if hour > from { reports.a?.first == from } else { reports.a is none }
     }
 
     found = try relation_at(seen, collar, host, hour)
-    if found is :apart and (own is none or not may_be_with(seen, collar, host, hour, span)) {
+    if found is :apart and (reports.a is none or not may_be_with(seen, collar, host, hour, span)) {
       return none
     }
 
-    own = heard_after(own, has_report_beside(seen, collar, host, hour), hour)
-    hosts = heard_after(hosts, seen.hours[hour][host] is :reported(_), hour)
-    if covers(own, span)
-        and (covers(hosts, span)
+    is_beside = has_report_beside(seen, collar, host, hour)
+    reports.note(hour, is_beside, seen.hours[hour][host] is :reported(_))
+    if covers(reports.a, span)
+        and (covers(reports.b, span)
           or is_enough(seen, collar, host, seen.gaps[hour - 1][collar], span)) {
       return Stay { from, to: hour }
     }
