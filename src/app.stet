@@ -4,6 +4,7 @@ import zone { Zone }
 import ./bands { Band }
 import ./braid { Braid }
 import ./events { Event }
+import ./grouping { all_collars }
 import ./land { Land }
 import ./outlook { Hours }
 import ./season { Season }
@@ -155,8 +156,7 @@ pub fn App.place_in_log(self) -> Size {
 pub fn App.search(self, query: Str) -> List<Size> {
   names = @season.names[..]
   movers = Set.of(if @event() is some(event) { event.movers() } else { [] })
-  List
-    .filled_by(names.size, collar => Size(collar))
+  all_collars(names.size)
     .filter(collar => text_search.contains(names[collar], query) or query.is_empty())
     .sorted_by(
       collar => (not text_search.equals_no_case(names[collar], query), not movers.has(collar))

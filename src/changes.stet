@@ -2,10 +2,7 @@
 import ./grouping { Groups }
 import ./roll { is_heard }
 
-pub table Kind | title: Str {
-  parting      | "Parting"
-  reunion      | "Reunion"
-}
+pub type Kind = parting | reunion
 
 // `sides` has who went each way, or who came from each, the largest first. `hour` is the first with
 // the new groups.

@@ -1,5 +1,5 @@
 // Compares the herd at two hours. Collars are numbered in order of name, which settles the ties.
-import ./grouping { Groups, are_together }
+import ./grouping { Groups, all_collars, are_together }
 
 // `silent` has those of the herd that aren't heard at the later hour, so may not have left.
 // `present` and `elsewhere` have those that are only heard at the later hour, so may not have
@@ -77,12 +77,6 @@ spec fn are_in_order(collars: [Size]) -> Bool {
   }
 }
 
-fn all_collars(groups: Groups) -> List<Size> {
-  claim result.size == groups.size and every at, collar in result { collar == at }
-
-  List.filled_by(groups.size, collar => Size(collar))
-}
-
 // Returns the group or the lone animal that has the most of `animals`, or nobody if they're all
 // silent. A tie goes to the one with the first of them.
 fn group_with_most(groups: Groups, animals: [Size]) -> List<Size> {
@@ -96,7 +90,7 @@ fn group_with_most(groups: Groups, animals: [Size]) -> List<Size> {
   best = counts.find_max_by(count => count) else return []
   first = animals[best]
 
-  found = all_collars(groups).filter(collar => are_together(groups, first, collar))
+  found = all_collars(groups.size).filter(collar => are_together(groups, first, collar))
   prove every collar in 0..groups.size { found.has(collar) == share_group(groups, first, collar) }
   found
 }
@@ -118,7 +112,7 @@ proof fn a_pair_makes_a_herd(groups: Groups, all: [Size], herd: [Size], a: Size,
 // Returns none if there's no herd at the earlier hour.
 pub fn between(earlier: Groups, later: Groups) -> Comparison? {
   require earlier.size == later.size
-  spec herd = group_with_most(earlier, all_collars(earlier))
+  spec herd = group_with_most(earlier, all_collars(earlier.size))
   spec later_herd = group_with_most(later, herd)
   claim (result is not none) == any b in 0..earlier.size {
     any a in 0..b { share_group(earlier, a, b) }
@@ -158,13 +152,13 @@ pub fn between(earlier: Groups, later: Groups) -> Comparison? {
     }
   }
 
-  before = group_with_most(earlier, all_collars(earlier))
+  before = group_with_most(earlier, all_collars(earlier.size))
   prove every b in 0..earlier.size {
     every a in 0..b {
       if share_group(earlier, a, b) { before.size >= 2 }
     }
   } by {
-    a_pair_makes_a_herd(earlier, all_collars(earlier), before, a, b)
+    a_pair_makes_a_herd(earlier, all_collars(earlier.size), before, a, b)
   }
 
   if before.size < 2 { return none }

@@ -18,6 +18,12 @@ pub fn are_together(groups: [Size?], a: Size, b: Size) -> Bool {
   groups[a] is not none and groups[a] == groups[b]
 }
 
+pub fn all_collars(count: Size) -> List<Size> {
+  claim result.size == count and every at, collar in result { collar == at }
+
+  List.filled_by(count, collar => Size(collar))
+}
+
 // One hour to be decided. `earlier` has the groups of each hour so far, and `before` has the last
 // of those, less the collars that are now silent. `possible_hosts` says where to look for a
 // visitor's hosts, and `ahead` has those who are only in their group until others follow them.
@@ -358,7 +364,7 @@ fn Step.place_seldom_heard(self, edit sets: Partition) {
   claim @has_only_companions(sets) and @keeps_separations(sets)
 
   sizes = sets.sizes()
-  var ranked = List.filled_by(@before.size, collar => Size(collar))
+  var ranked = all_collars(@before.size)
   ranked.sort_by(collar => (@gap(collar), -sizes[collar]))
   for collar in ranked {
     if @gap(collar) == 1 { continue }
@@ -400,8 +406,7 @@ fn Step.stops_too_soon(self, sets: Partition, collar: Size, last: Size) -> Bool 
 // rough estimate may only have been left behind there, so it's the last choice.
 fn Step.last_heard_with(self, sets: Partition, collar: Size, last: Size) -> Size? {
   sizes = sets.sizes()
-  List
-    .filled_by(@before.size, other => Size(other))
+  all_collars(@before.size)
     .filter(other => {
       are_together(@before, collar, other)
         and stays.has_report_beside(@seen, collar, other, last)
@@ -571,8 +576,7 @@ fn Step.side_of(self, sets: Partition, collar: Size) -> List<Size> {
   require sets.labels.size == @before.size, collar < @before.size
   claim @is_side(sets, collar, result)
 
-  List
-    .filled_by(@before.size, other => Size(other))
+  all_collars(@before.size)
     .filter(other => sets.are_joined(other, collar) and @before[other] is not none)
 }
 
@@ -843,7 +847,7 @@ fn Step.company_for(self, sets: Partition, collar: Size) -> Size? {
   }
 
   if not @is_heard(collar) or @before[collar] is not none { return none }
-  all = List.filled_by(@before.size, other => Size(other))
+  all = all_collars(@before.size)
   if all.any(other => sets.are_joined(collar, other) and @before[other] is not none) { return none }
 
   sizes = sets.sizes()
@@ -889,8 +893,7 @@ fn possible_hosts(seen: Sightings, hour: Size, groups: Groups) -> List<List<Size
     sightings = seen.hours.get(next) else continue
     cluster = sightings[collar].cluster() else continue
     beside = found.get_or_insert_by((group else continue, next, cluster), () => {
-      List
-        .filled_by(groups.size, host => Size(host))
+      all_collars(groups.size)
         .filter(host => groups[host] != group and sightings[host].cluster() == cluster)
     })
 

@@ -1,5 +1,5 @@
 // Finds the collars that are heard again after silence, and aren't with their old companions.
-import ./grouping { Groups, are_together }
+import ./grouping { Groups, all_collars, are_together }
 import ./roll { is_heard }
 
 // How many of a collar's old companions are in one group, and the first of those.
@@ -38,7 +38,7 @@ spec fn turns_up(hours: [Groups], hour: Int, a: Size) -> Bool {
   if is_heard(hours[hour - 1], a) or not is_heard(hours[hour], a) { return false }
 
   now = hours[hour]
-  places = everyone(now).map(b => companion_group(hours, hour, a, b))
+  places = List.filled_by(now.size, b => companion_group(hours, hour, a, b))
   if places.all(place => place is none) {
     any b in 0..now.size {
       now[b] == now[a] and last_standing(hours, hour, a, b) == false
@@ -126,15 +126,13 @@ fn note_silences(edit standings: Standings, before: Groups, now: Groups) {
   }
 }
 
-fn everyone(groups: Groups) -> List<Size> { List.filled_by(groups.size, collar => Size(collar)) }
-
 // Returns the group of each of a collar's old companions, and none for every other collar.
 fn companion_groups(standings: Standings, hours: [Groups], hour: Size, collar: Size) -> Groups {
   claim if are_current(standings, hours, hour)
       and hour < hours.size
       and is_heard(hours[hour], collar)
       and not is_heard(hours[hour - 1], collar) {
-    result == everyone(hours[hour]).map(other => companion_group(hours, hour, collar, other))
+    result == List.filled_by(hours[hour].size, other => companion_group(hours, hour, collar, other))
   }
 
   (before, now) = (hours[hour - 1], hours[hour])
@@ -179,7 +177,8 @@ fn has_turned_up(standings: Standings, hours: [Groups], hour: Size, collar: Size
 
   places = companion_groups(standings, hours, hour, collar)
   if places.any(place => place is not none) { return has_rival(places, now[collar]) }
-  everyone(now).any(other => now[other] == now[collar] and standings[collar][other] == false)
+  all_collars(now.size)
+    .any(other => now[other] == now[collar] and standings[collar][other] == false)
 }
 
 fn absence_of(standings: Standings, hours: [Groups], hour: Size, collar: Size) -> Absence {
@@ -187,7 +186,7 @@ fn absence_of(standings: Standings, hours: [Groups], hour: Size, collar: Size) -
   Absence {
     last_heard: hours[..hour].find_last_where(groups => groups[collar] is not none)
       else panic("it's heard again"),
-    companies: everyone(places)
+    companies: all_collars(places.size)
       .filter(other => places[other] is not none)
       .group_by(other => places[other])
       .map((_, others) => Company { first: others[0], count: others.size })
