@@ -1,8 +1,9 @@
 // An animal between two groups puts them in one cluster. That only reunites them if the chain lasts
 // for the chosen time, by the reports of the collars that link them.
 import ./crossings
-import ./geo { Point, are_near }
+import ./geo { are_near }
 import ./outlook { Hours, is_seen, relation_at }
+import ./reaches { Basis, Reaches }
 import ./sightings { Sightings }
 import ./tally { Tally }
 
@@ -20,61 +21,6 @@ fn Outset.is_near(self, a: Size, b: Size, hour: Size) -> Bool {
   are_near(@seen.positions[hour][a].point(), @seen.positions[hour][b].point(), @seen.near)
 }
 
-// Where a collar that's between reports is put: on its straight line, or as in one of those
-// reports.
-type Basis = line | latest_report | next_report
-
-// A report's place is moved as the anchor has moved since, because both groups may be migrating.
-fn Outset.place(self, collar: Size, anchor: Size, hour: Size, basis: Basis) -> Point? {
-  gap = @seen.gaps[hour][collar]
-  at = match basis {
-    :line => hour
-    :latest_report => Size(gap.from)
-    :next_report => gap.next_report(hour)
-  }
-
-  (then, now) = (try @seen.positions.get(at), @seen.positions[hour])
-  (try then[collar].point()).moved(try then[anchor].point(), try now[anchor].point())
-}
-
-// Returns whether a chain leads from the anchor to each collar.
-fn Outset.reach(self, anchor: Size, hour: Size, basis: Basis) -> List<Bool> {
-  cluster = @seen.hours[hour][anchor].cluster()
-  var unreached = List<(Size, Point)>()
-  unreached.reserve(@seen.collar_count)
-  for collar, sighting in @seen.hours[hour] {
-    if sighting.cluster() == cluster {
-      unreached.push((collar, @place(collar, anchor, hour, basis) else continue))
-    }
-  }
-
-  var is_reached = List.filled(@seen.collar_count, false), ends = List<Point>()
-  ends.reserve(unreached.size + 1)
-  ends.push(@seen.positions[hour][anchor].point() else panic("the anchor is heard"))
-  squared_near = @seen.near * @seen.near
-  while ends.pop() is some(end) {
-    for at in reverse 0..unreached.size {
-      if end.squared_distance(unreached[at].1) <= squared_near {
-        (collar, point) = unreached.swap_remove(at)
-        is_reached[collar] = true
-        ends.push(point)
-      }
-    }
-  }
-
-  is_reached
-}
-
-// By hour, anchor and basis. Those that haven't been worked out are empty.
-pub type Reaches = List<List<[List<Bool>; 3]>>
-
-fn Outset.reaches(self, x: Size, y: Size, hour: Size, basis: Basis, edit known: Reaches) -> Bool {
-  if known[hour].is_empty() { known[hour].grow_to(@seen.collar_count, [[], [], []]) }
-  edit reach = known[hour][x][Int(basis)]
-  if reach.is_empty() { reach = @reach(x, hour, basis) }
-  reach[y]
-}
-
 spec fn has_no_estimate(seen: Sightings, hour: Int) -> Bool {
   every sighting in seen.hours[hour] { sighting is not :estimated(_) }
 }
@@ -87,13 +33,13 @@ fn Outset.is_reported(
   y: Size,
   hour: Size,
   basis: Basis,
-  edit known: Reaches,
+  edit reaches: Reaches,
 ) -> Bool {
   claim if has_no_estimate(@seen, hour) { result }
 
   @seen.hours[hour].all(sighting => sighting is not :estimated(_))
-    or @reaches(x, y, hour, basis, edit known)
-    or (@seen.has_silent[hour] and not @reaches(x, y, hour, :line, edit known))
+    or reaches.lead(@seen, x, y, hour, basis)
+    or (@seen.has_silent[hour] and not reaches.lead(@seen, x, y, hour, :line))
 }
 
 // The two seem apart, but the more seldom heard doesn't next report from away from the other.
@@ -139,7 +85,7 @@ pub spec fn may_be_brief(seen: Sightings, hour: Size, span: Hours, x: Size, y: S
 // Whether a chain that doesn't last links two animals, within the chosen time or just before one
 // that does. It doesn't count if they come near each other themselves, or if one falls silent
 // before it breaks, or if it may only seem to break because one's straight line is left behind.
-fn Outset.is_brief(self, x: Size, y: Size, edit known: Reaches) -> Bool {
+fn Outset.is_brief(self, x: Size, y: Size, edit reaches: Reaches) -> Bool {
   require max(x, y) < @seen.collar_count, @hour < @seen.hours.size
   claim if result { may_be_brief(@seen, @hour, @span, x, y) }
 
@@ -169,10 +115,10 @@ fn Outset.is_brief(self, x: Size, y: Size, edit known: Reaches) -> Bool {
     if @is_near(x, y, hour) { return false }
     length = links
     if first_report is some(first) {
-      if hour - first >= @span and @is_reported(x, y, hour, :next_report, edit known) {
+      if hour - first >= @span and @is_reported(x, y, hour, :next_report, edit reaches) {
         return began > @hour and @were_lately_linked(x, y, began)
       }
-    } else if @is_reported(x, y, hour, :latest_report, edit known) {
+    } else if @is_reported(x, y, hour, :latest_report, edit reaches) {
       first_report = hour
     }
   }
@@ -202,29 +148,41 @@ pub spec fn Outset.is_doubtful(self, x: Size, y: Size) -> Bool {
     and (may_be_brief(@seen, @hour, @span, x, y) or may_be_brief(@seen, @hour, @span, y, x))
 }
 
-// This only saves time. A pair is judged again whenever one of its sets grows, and a meeting that
-// waits asks for the same reaches at every hour.
-pub data Known { is_brief: Map<(Size, Size), Bool> = Map(), reaches: Reaches = [] }
+// What's been worked out about chains already. It lasts for the whole season, and never changes an
+// answer. `is_brief` is for one hour's meetings, whose pairs come up again whenever a set grows.
+pub type Cache { is_brief: Map<(Size, Size), Bool>, reaches: Reaches }
 
-spec fn Outset.knows(self, known: Known) -> Bool {
-  every pair, is_brief in known.is_brief {
+pub fn Cache.new(hour_count: Size) -> Cache {
+  Cache { is_brief: Map(), reaches: Reaches.new(hour_count) }
+}
+
+pub spec fn Outset.agrees_with(self, cache: Cache) -> Bool {
+  every pair, is_brief in cache.is_brief {
     if is_brief { may_be_brief(@seen, @hour, @span, pair.0, pair.1) }
   }
 }
 
+// Drops what was only of use an hour ago.
+pub fn Outset.begin_hour(self, edit cache: Cache) {
+  claim @agrees_with(cache)
+
+  cache.is_brief = Map()
+  if @hour > 0 { cache.reaches.forget(@hour - 1) }
+}
+
 // Only animals from different groups count.
-fn Outset.is_brief_pair(self, sides: Sides, x: Size, y: Size, edit known: Known) -> Bool {
-  proved require @knows(known)
-  claim @knows(known)
+fn Outset.is_brief_pair(self, sides: Sides, x: Size, y: Size, edit cache: Cache) -> Bool {
+  proved require @agrees_with(cache)
+  claim @agrees_with(cache)
   claim if result { @is_doubtful(x, y) }
 
   if @before[x] is none or @before[y] is none or @before[x] == @before[y] { return false }
 
   // Each anchor takes a search, so they come from the smaller side.
   (anchor, other) = if sides.guests.size <= sides.hosts.size { (x, y) } else { (y, x) }
-  if known.is_brief.get((anchor, other)) is some(found) { return found }
-  is_brief = @is_brief(anchor, other, edit known.reaches)
-  known.is_brief[(anchor, other)] = is_brief
+  if cache.is_brief.get((anchor, other)) is some(found) { return found }
+  is_brief = @is_brief(anchor, other, edit cache.reaches)
+  cache.is_brief[(anchor, other)] = is_brief
   is_brief
 }
 
@@ -234,15 +192,15 @@ spec fn Outset.are_doubtful(self, sides: Sides, pairs: Pairs) -> Bool {
   }
 }
 
-fn Outset.brief_pairs(self, sides: Sides, edit known: Known) -> Pairs {
-  proved require @knows(known)
-  claim @knows(known)
+fn Outset.brief_pairs(self, sides: Sides, edit cache: Cache) -> Pairs {
+  proved require @agrees_with(cache)
+  claim @agrees_with(cache)
   claim @are_doubtful(sides, result)
 
   var found: Pairs = Set()
   for x in sides.guests {
     for y in sides.hosts {
-      if @is_brief_pair(sides, x, y, edit known) { found.add((x, y)) }
+      if @is_brief_pair(sides, x, y, edit cache) { found.add((x, y)) }
     }
   }
 
@@ -305,32 +263,18 @@ fn Outset.bystanders_among(
   none
 }
 
-// What's been found in one pass over an hour's meetings. Bystanders hold up every meeting of their
-// two sets.
-pub data Judged {
-  bystanders: List<(Size, Size)> = [],
-  pairs: Map<Sides, Pairs> = Map(),
-  known: Known = Known {},
-}
+// What one pass over an hour's meetings has found. Unlike the cache, this decides things: the
+// bystanders of one meeting hold up every later one of their two sets in that pass. `pairs` has the
+// brief pairs of the sides that have been judged.
+pub data Findings { bystanders: List<(Size, Size)> = [], pairs: Map<Sides, Pairs> = Map() }
 
-// Keeps only the reaches of this hour and later ones.
-pub fn Outset.begin_hour(self, edit judged: Judged) {
-  claim @has_found(judged)
-
-  (judged.bystanders, judged.pairs) = ([], Map())
-  judged.known.is_brief = Map()
-  judged.known.reaches.grow_to(@seen.hours.size, [])
-  if @hour > 0 { judged.known.reaches[@hour - 1] = [] }
-}
-
-fn Judged.has_pair(self, sides: Sides, x: Size, y: Size) -> Bool {
+fn Findings.has_pair(self, sides: Sides, x: Size, y: Size) -> Bool {
   @pairs.get(sides) is some(pairs) and pairs.has((x, y))
 }
 
-pub spec fn Outset.has_found(self, judged: Judged) -> Bool {
-  (every pair in judged.bystanders { @is_doubtful(pair.0, pair.1) })
-    and (every sides, pairs in judged.pairs { @are_doubtful(sides, pairs) })
-    and @knows(judged.known)
+pub spec fn Outset.has_found(self, findings: Findings) -> Bool {
+  (every pair in findings.bystanders { @is_doubtful(pair.0, pair.1) })
+    and every sides, pairs in findings.pairs { @are_doubtful(sides, pairs) }
 }
 
 // Returns whether there are any, and notes them.
@@ -339,36 +283,44 @@ fn Outset.find_bystanders(
   sides: Sides,
   guest: Size,
   host: Size,
-  edit judged: Judged,
+  edit findings: Findings,
+  edit cache: Cache,
 ) -> Bool {
-  proved require @has_found(judged)
-  claim @has_found(judged)
+  proved require @has_found(findings), @agrees_with(cache)
+  claim @has_found(findings) and @agrees_with(cache)
   claim if result {
     any x in sides.guests {
       any y in sides.hosts { @is_doubtful(x, y) }
     }
   }
 
-  pairs = judged.pairs.get_or_insert_by(sides, () => @brief_pairs(sides, edit judged.known))
+  pairs = findings.pairs.get_or_insert_by(sides, () => @brief_pairs(sides, edit cache))
   (x, y) = @bystanders_among(pairs, sides, guest, host) else return false
-  judged.bystanders.extend([(x, y), (y, x)])
+  findings.bystanders.extend([(x, y), (y, x)])
   true
 }
 
 // A meeting waits if only brief chains link the two that meet, or its two sets have bystanders.
-pub fn Outset.must_wait(self, sides: Sides, guest: Size, host: Size, edit judged: Judged) -> Bool {
-  proved require @has_found(judged)
-  claim @has_found(judged)
+pub fn Outset.must_wait(
+  self,
+  sides: Sides,
+  guest: Size,
+  host: Size,
+  edit findings: Findings,
+  edit cache: Cache,
+) -> Bool {
+  proved require @has_found(findings), @agrees_with(cache)
+  claim @has_found(findings) and @agrees_with(cache)
   claim if result {
     any x in sides.guests {
       any y in sides.hosts { @is_doubtful(x, y) }
     }
   }
 
-  if judged.has_pair(sides, guest, host) { return true }
+  if findings.has_pair(sides, guest, host) { return true }
 
   sample = Sides { guests: sample_of(sides.guests), hosts: sample_of(sides.hosts) }
-  @find_bystanders(sample, guest, host, edit judged)
-    or @find_bystanders(sides, guest, host, edit judged)
-    or judged.has_pair(sides, guest, host)
+  @find_bystanders(sample, guest, host, edit findings, edit cache)
+    or @find_bystanders(sides, guest, host, edit findings, edit cache)
+    or findings.has_pair(sides, guest, host)
 }

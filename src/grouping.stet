@@ -2,7 +2,7 @@
 // that begins in this hour lasts for the chosen time.
 part proofs/grouping
 
-import ./chains { Judged, Outset, Sides }
+import ./chains { Cache, Findings, Outset, Sides }
 import ./crossings
 import ./followers
 import ./outlook { Hours, has_lasted, is_seen, lasts, meet_within, reports_away, reports_beside }
@@ -581,12 +581,12 @@ fn Step.side_of(self, sets: Partition, collar: Size) -> List<Size> {
 }
 
 // A pair that holds up every meeting of these two sets has been found already.
-inline fn Step.has_bystanders(self, sets: Partition, a: Size, b: Size, judged: Judged) -> Bool {
+inline fn Step.has_bystanders(self, sets: Partition, a: Size, b: Size, findings: Findings) -> Bool {
   require sets.labels.size == @before.size, a < @before.size, b < @before.size
-  proved require @outset().has_found(judged)
+  proved require @outset().has_found(findings)
   claim if result { @may_be_briefly_linked(sets, a, b) }
 
-  judged.bystanders.any(((x, y)) => sets.are_joined(x, a) and sets.are_joined(y, b))
+  findings.bystanders.any(((x, y)) => sets.are_joined(x, a) and sets.are_joined(y, b))
 }
 
 fn Step.waits_for_chain(
@@ -595,20 +595,22 @@ fn Step.waits_for_chain(
   sides: Sides,
   a: Size,
   b: Size,
-  edit judged: Judged,
+  edit findings: Findings,
+  edit cache: Cache,
 ) -> Bool {
   require sets.labels.size == @before.size, a < @before.size, b < @before.size
-  proved require @outset().has_found(judged),
+  proved require @outset().has_found(findings),
+    @outset().agrees_with(cache),
     @is_side(sets, a, sides.guests),
     @is_side(sets, b, sides.hosts)
-  claim @outset().has_found(judged)
+  claim @outset().has_found(findings) and @outset().agrees_with(cache)
   claim if result { @may_be_briefly_linked(sets, a, b) }
 
-  @outset().must_wait(sides, a, b, edit judged)
+  @outset().must_wait(sides, a, b, edit findings, edit cache)
 }
 
 // A meeting waits while it's overruled, or its two sets stay apart, or only brief chains link them.
-// `known` only saves time, since a pair that objects to one meeting is likely to object to
+// `objectors` only saves time, since a pair that objects to one meeting is likely to object to
 // thousands more.
 fn Step.must_meeting_wait(
   self,
@@ -617,13 +619,14 @@ fn Step.must_meeting_wait(
   b: Size,
   from: Size,
   to: Size,
-  edit known: List<Objectors>,
-  edit judged: Judged,
+  edit objectors: List<Objectors>,
+  edit findings: Findings,
+  edit cache: Cache,
 ) -> Bool {
   require sets.labels.size == @before.size, a < @before.size, b < @before.size
   require to < @seen.hours.size
-  proved require @outset().has_found(judged)
-  claim @outset().has_found(judged)
+  proved require @outset().has_found(findings), @outset().agrees_with(cache)
+  claim @outset().has_found(findings) and @outset().agrees_with(cache)
   claim if result {
     @has_objectors(sets, a, b, from, to)
       or @is_held_up(sets, a, b, from)
@@ -633,7 +636,7 @@ fn Step.must_meeting_wait(
   }
 
   proof earlier_start_holds_up_more(self, sets, a, b, from)
-  for Objectors { x, y } in known {
+  for Objectors { x, y } in objectors {
     does_overrule = sets.are_joined(x, a)
       and sets.are_joined(y, b)
       and @is_better_heard(x, y, a, b)
@@ -647,13 +650,15 @@ fn Step.must_meeting_wait(
 
   // Chains are the slowest to judge at first, and the quickest after that.
   sides = Sides { guests: @side_of(sets, a), hosts: @side_of(sets, b) }
-  if judged.pairs.has(sides) and @waits_for_chain(sets, sides, a, b, edit judged) { return true }
+  if findings.pairs.has(sides) and @waits_for_chain(sets, sides, a, b, edit findings, edit cache) {
+    return true
+  }
 
   found = @find_overruling(sets, a, b, from, to)
     else @find_holdouts(sets, a, b, from)
     else @find_holdouts(sets, b, a, from)
-    else return @waits_for_chain(sets, sides, a, b, edit judged)
-  known.push(found)
+    else return @waits_for_chain(sets, sides, a, b, edit findings, edit cache)
+  objectors.push(found)
   true
 }
 
@@ -674,18 +679,18 @@ fn Step.unite(self, edit sets: Partition, collar: Size, other: Size) {
   proof merger_stays_linked(self, old sets, sets, other, collar)
 }
 
-fn Step.join_lasting_meetings(self, edit sets: Partition, edit judged: Judged) {
+fn Step.join_lasting_meetings(self, edit sets: Partition, edit cache: Cache) {
   require sets.labels.size == @before.size
-  proved require @outset().has_found(judged)
+  proved require @outset().agrees_with(cache)
   proved require @is_linked(sets), @keeps_separations(sets), @joins_none_apart(sets)
   claim grew(old sets, sets)
   claim @is_linked(sets) and @keeps_separations(sets) and @joins_none_apart(sets)
-  claim @outset().has_found(judged)
+  claim @outset().agrees_with(cache)
   claim every a in 0..@before.size {
     every b in 0..a { @unites(sets, a, b) }
   }
 
-  var objectors = List<Objectors>()
+  var findings = Findings {}, objectors = List<Objectors>()
   for a in 0..@before.size {
     for b in 0..a {
       invariant grew(old sets, sets) and every x in 0..a {
@@ -693,15 +698,24 @@ fn Step.join_lasting_meetings(self, edit sets: Partition, edit judged: Judged) {
       }
 
       invariant every y in 0..b { @unites(sets, a, y) }
-      invariant @outset().has_found(judged)
+      invariant @outset().has_found(findings) and @outset().agrees_with(cache)
 
       if not sets.are_joined(a, b)
           and @is_near_now(a, b)
-          and not @has_bystanders(sets, a, b, judged)
+          and not @has_bystanders(sets, a, b, findings)
           and @known_by(a, b, :together) is some(known)
           and not @has_lost_witness(a, b)
           and not @has_lost_witness(b, a)
-          and not @must_meeting_wait(sets, a, b, @hour, known, edit objectors, edit judged) {
+          and not @must_meeting_wait(
+            sets,
+            a,
+            b,
+            @hour,
+            known,
+            edit objectors,
+            edit findings,
+            edit cache,
+          ) {
         @unite(edit sets, a, b)
       }
     }
@@ -757,9 +771,9 @@ inline fn Step.unopposed_stay(
 }
 
 // This comes after the meetings that are seen at every hour, since a stay can fit two groups.
-fn Step.join_stays(self, edit sets: Partition, edit judged: Judged) {
+fn Step.join_stays(self, edit sets: Partition, edit cache: Cache) {
   require sets.labels.size == @before.size
-  proved require @outset().has_found(judged)
+  proved require @outset().agrees_with(cache)
   proved require @is_linked(sets), @keeps_separations(sets), @joins_none_apart(sets)
   claim grew(old sets, sets)
   claim @is_linked(sets) and @keeps_separations(sets) and @joins_none_apart(sets)
@@ -767,8 +781,8 @@ fn Step.join_stays(self, edit sets: Partition, edit judged: Judged) {
     every host in 0..@before.size { @shows_stay(sets, collar, host) }
   }
 
-  (judged.bystanders, judged.pairs) = ([], Map())
-  var objectors = List<Objectors>(), absentee: Size? = none
+  // A stay is judged afresh, so no bystanders are carried over from the meetings before it.
+  var findings = Findings {}, objectors = List<Objectors>(), absentee: Size? = none
   for collar in 0..@before.size {
     // A collar that's heard every hour has no straight line to be left behind on.
     if @gap(collar) == 1 { continue }
@@ -779,11 +793,11 @@ fn Step.join_stays(self, edit sets: Partition, edit judged: Judged) {
       }
 
       invariant every y in 0..host { @shows_stay(sets, collar, y) }
-      invariant @outset().has_found(judged)
+      invariant @outset().has_found(findings) and @outset().agrees_with(cache)
 
       if not sets.are_joined(collar, host)
           and stays.has_report_beside(@seen, collar, host, next)
-          and not @has_bystanders(sets, collar, host, judged)
+          and not @has_bystanders(sets, collar, host, findings)
           and @unopposed_stay(sets, collar, host, edit absentee) is some(stay)
           and not @must_meeting_wait(
             sets,
@@ -792,7 +806,8 @@ fn Step.join_stays(self, edit sets: Partition, edit judged: Judged) {
             stay.from,
             stay.to,
             edit objectors,
-            edit judged,
+            edit findings,
+            edit cache,
           ) {
         @unite(edit sets, collar, host)
       }
@@ -907,7 +922,7 @@ fn possible_hosts(seen: Sightings, hour: Size, groups: Groups) -> List<List<Size
 }
 
 // Returns the groups of the hour that follows `earlier`.
-fn regroup(seen: Sightings, span: Hours, earlier: [Groups], edit judged: Judged) -> Groups {
+fn regroup(seen: Sightings, span: Hours, earlier: [Groups], edit cache: Cache) -> Groups {
   require earlier.size < seen.hours.size
   proved require every groups in earlier { groups.size == seen.collar_count }
   claim rules.is_silence_listed(seen, earlier.size, result)
@@ -949,10 +964,10 @@ fn regroup(seen: Sightings, span: Hours, earlier: [Groups], edit judged: Judged)
   step.undo_unseen_splits(edit sets)
   spec parted = sets
   proof companions_need_not_part(step, sets)
-  step.outset().begin_hour(edit judged)
-  step.join_lasting_meetings(edit sets, edit judged)
+  step.outset().begin_hour(edit cache)
+  step.join_lasting_meetings(edit sets, edit cache)
   spec united = sets
-  step.join_stays(edit sets, edit judged)
+  step.join_stays(edit sets, edit cache)
   spec met = sets
   step.place_newly_heard(edit sets)
 
@@ -972,11 +987,11 @@ pub fn by_hour(seen: Sightings, span: Hours) -> List<Groups> {
   claim result.size == seen.hours.size
   claim rules.follows_rules(seen, span, result)
 
-  var hours = List<Groups>(), judged = Judged {}
+  var hours = List<Groups>(), cache = Cache.new(seen.hours.size)
   for hour in 0..seen.hours.size {
     invariant hours.size == hour and rules.follows_rules(seen, span, hours)
 
-    groups = regroup(seen, span, hours, edit judged)
+    groups = regroup(seen, span, hours, edit cache)
     hours.push(groups)
   }
 
