@@ -730,43 +730,52 @@ inline fn Step.is_absentee(
   x: Size,
   collar: Size,
   host: Size,
-  stay: Stay,
+  from: Size,
+  to: Size,
 ) -> Bool {
   x != collar
     and sets.are_joined(x, collar)
     and @is_heard(x)
-    and outlook.is_reported_away(@seen, x, host, stay.from, stay.to)
+    and outlook.is_reported_away(@seen, x, host, from, to)
 }
 
-fn Step.find_absentee(self, sets: Partition, collar: Size, host: Size, stay: Stay) -> Size? {
+fn Step.find_absentee(
+  self,
+  sets: Partition,
+  collar: Size,
+  host: Size,
+  from: Size,
+  to: Size,
+) -> Size? {
   require sets.labels.size == @before.size, collar < @before.size, host < @before.size
-  require stay.to < @seen.hours.size
-  claim if result is not none { @has_absentee(sets, collar, host, stay.from, stay.to) }
+  require to < @seen.hours.size
+  claim if result is not none { @has_absentee(sets, collar, host, from, to) }
 
   for x in 0..@before.size {
-    if @is_absentee(sets, x, collar, host, stay) { return x }
+    if @is_absentee(sets, x, collar, host, from, to) { return x }
   }
 
   none
 }
 
-// Returns a stay that no companion misses. `known` only saves time, since a companion that misses
-// one stay is likely to miss thousands more, and they then needn't be followed to their ends.
+// Returns a stay that no companion misses. `suspect` only saves time. A companion that has missed
+// one stay is likely to miss thousands more, and if it does so before the earliest hour that they
+// could end, they needn't be followed at all.
 inline fn Step.unopposed_stay(
   self,
   sets: Partition,
   collar: Size,
   host: Size,
-  edit known: Size?,
+  edit suspect: Size?,
 ) -> Stay? {
-  least = try stays.least_hours(@seen, collar, host, @hour, @span)
-  if known is some(x) and @is_absentee(sets, x, collar, host, least) { return none }
+  end = try stays.earliest_end(@seen, collar, host, @hour, @span)
+  if suspect is some(x) and @is_absentee(sets, x, collar, host, @hour, end) { return none }
 
   stay = try @stay(collar, host)
-  if known is some(x) and @is_absentee(sets, x, collar, host, stay) { return none }
+  if suspect is some(x) and @is_absentee(sets, x, collar, host, stay.from, stay.to) { return none }
 
-  found = @find_absentee(sets, collar, host, stay) else return stay
-  known = @find_absentee(sets, collar, host, least) else found
+  absentee = @find_absentee(sets, collar, host, stay.from, stay.to) else return stay
+  suspect = @find_absentee(sets, collar, host, @hour, end) else absentee
   none
 }
 
@@ -782,7 +791,7 @@ fn Step.join_stays(self, edit sets: Partition, edit cache: Cache) {
   }
 
   // A stay is judged afresh, so no bystanders are carried over from the meetings before it.
-  var findings = Findings {}, objectors = List<Objectors>(), absentee: Size? = none
+  var findings = Findings {}, objectors = List<Objectors>(), suspect: Size? = none
   for collar in 0..@before.size {
     // A collar that's heard every hour has no straight line to be left behind on.
     if @gap(collar) == 1 { continue }
@@ -798,7 +807,7 @@ fn Step.join_stays(self, edit sets: Partition, edit cache: Cache) {
       if not sets.are_joined(collar, host)
           and stays.has_report_beside(@seen, collar, host, next)
           and not @has_bystanders(sets, collar, host, findings)
-          and @unopposed_stay(sets, collar, host, edit absentee) is some(stay)
+          and @unopposed_stay(sets, collar, host, edit suspect) is some(stay)
           and not @must_meeting_wait(
             sets,
             collar,

@@ -202,6 +202,33 @@ fn earliest_span(seen: Sightings, collar: Size, from: Size, span: Hours) -> Int 
   if due < seen.hours.size { seen.gaps[due][collar].next_report(due) } else { due }
 }
 
+// How many hours apart `may_last` looks. Any number gives the same answers. A smaller one rules out
+// more, but takes longer to.
+const hours_between_looks = 8
+
+// This only saves time, or a relation that's too short would be followed to its end from each of
+// its hours. It looks at a few hours, back from the earliest at which that could have lasted.
+inline fn may_last(
+  seen: Sightings,
+  a: Size,
+  b: Size,
+  relation: Relation,
+  from: Size,
+  span: Hours,
+) -> Bool {
+  require a < seen.collar_count, b < seen.collar_count, from < seen.hours.size
+  claim if lasts(seen, a, b, relation, from, span) { result }
+
+  if relation_at(seen, a, b, from) != relation { return false }
+  end = max(earliest_span(seen, a, from, span), earliest_span(seen, b, from, span))
+  if end >= seen.hours.size { return false }
+  for back in 0..end - from by hours_between_looks {
+    if relation_at(seen, a, b, end - back) != relation { return false }
+  }
+
+  true
+}
+
 // Returns the hour by which a relation is known to last for the chosen time.
 pub fn known_by(
   seen: Sightings,
@@ -218,15 +245,7 @@ pub fn known_by(
       and every to in from..known { not has_lasted(seen, a, b, relation, from, to, span) }
   }
 
-  // This only saves time, or one that's too short would be followed to its end from each of its
-  // hours.
-  if relation_at(seen, a, b, from) != relation { return none }
-  end = max(earliest_span(seen, a, from, span), earliest_span(seen, b, from, span))
-  if end >= seen.hours.size { return none }
-  for back in 0..end - from by 8 {
-    if relation_at(seen, a, b, end - back) != relation { return none }
-  }
-
+  if not may_last(seen, a, b, relation, from, span) { return none }
   if of(seen, a, b, relation, from, span) is :lasts(known) { known } else { none }
 }
 

@@ -106,6 +106,28 @@ pub spec fn keeps_beside(
   }
 }
 
+// How many hours apart `may_last` looks. Any number gives the same answers, and with this one it
+// looks at each report of a daily collar once.
+const hours_between_looks = 24
+
+// This only saves time. A stay needs a report the chosen time after its start, and most that are
+// too short are broken by that report or by one of a few before it.
+inline fn may_last(seen: Sightings, collar: Size, host: Size, from: Size, span: Hours) -> Bool {
+  require collar < seen.collar_count, host < seen.collar_count, from < seen.hours.size
+  spec first = seen.gaps[from][collar]
+  claim if first.from == from and reports_twice_beside(seen, collar, host, first, span) { result }
+
+  if from + span >= seen.hours.size { return false }
+  for back in 0..span by hours_between_looks {
+    due = seen.gaps[from + span - back][collar].next_report(from + span - back)
+    if due >= seen.hours.size or outlook.is_reported_away(seen, collar, host, due, due) {
+      return false
+    }
+  }
+
+  true
+}
+
 // A stay begins as any meeting does, so the two have to seem together up to the collar's first
 // report. Unless two reports are enough, each collar has to report twice, the chosen time apart.
 fn starting_at(seen: Sightings, collar: Size, host: Size, from: Size, span: Hours) -> Stay? {
@@ -121,14 +143,7 @@ fn starting_at(seen: Sightings, collar: Size, host: Size, from: Size, span: Hour
     result is some(stay) and stay.to <= first.to
   }
 
-  // This only saves time. Most stays that are too short are broken by one of these few reports.
-  if from + span >= seen.hours.size { return none }
-  for back in 0..span by 24 {
-    due = seen.gaps[from + span - back][collar].next_report(from + span - back)
-    if due >= seen.hours.size or outlook.is_reported_away(seen, collar, host, due, due) {
-      return none
-    }
-  }
+  if not may_last(seen, collar, host, from, span) { return none }
 
   var reports = Tally {}  // The collar is its a, and the host its b.
   for hour in from..seen.hours.size {
@@ -161,18 +176,19 @@ fn starting_at(seen: Sightings, collar: Size, host: Size, from: Size, span: Hour
   none
 }
 
-// Returns hours that any stay at this hour would cover, unless there plainly isn't one.
-pub inline fn least_hours(
+// Returns an hour that any stay at this hour would last until, or none if there plainly isn't one.
+// There may still be none.
+pub inline fn earliest_end(
   seen: Sightings,
   collar: Size,
   host: Size,
   hour: Size,
   span: Hours,
-) -> Stay? {
+) -> Size? {
   gap = seen.gaps[hour][collar]
-  to = max(gap.from + span, Int(gap.to))
-  if to < seen.hours.size and has_report_beside(seen, collar, host, gap.next_report(hour)) {
-    Stay { from: hour, to }
+  end = max(gap.from + span, Int(gap.to))
+  if end < seen.hours.size and has_report_beside(seen, collar, host, gap.next_report(hour)) {
+    end
   } else {
     none
   }
