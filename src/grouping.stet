@@ -5,8 +5,9 @@ part proofs/grouping
 import ./chains { Cache, Findings, Outset, Sides }
 import ./crossings
 import ./followers
+import ./newly_heard
 import ./outlook { Hours, has_lasted, is_seen, lasts, meet_within, reports_away, reports_beside }
-import ./partition { Partition }
+import ./partition { Partition, grew }
 import ./rules
 import ./sightings { Sightings }
 import ./stays { Stay, keeps_beside, reports_twice_beside }
@@ -27,12 +28,12 @@ pub fn all_collars(count: Size) -> List<Size> {
 // One hour to be decided. `earlier` has the groups of each hour so far, and `before` has the last
 // of those, less the collars that are now silent. `possible_hosts` says where to look for a
 // visitor's hosts, and `ahead` has those who are only in their group until others follow them.
-type Step {
-  seen: read Sightings,
-  hour: Size,
-  span: Hours,
-  earlier: [Groups],
-  before: Groups,
+pub type Step {
+  pub readonly seen: read Sightings,
+  pub readonly hour: Size,
+  pub readonly span: Hours,
+  pub readonly earlier: [Groups],
+  pub readonly before: Groups,
   possible_hosts: List<List<Size>>,
   ahead: Set<Size>,
 } where hour < seen.hours.size and earlier.size == hour and before.size == seen.collar_count
@@ -49,17 +50,17 @@ type Step {
       }
   }
 
-fn Step.is_heard(self, collar: Size) -> Bool { @seen.hours[@hour][collar] is not :silent }
+pub fn Step.is_heard(self, collar: Size) -> Bool { @seen.hours[@hour][collar] is not :silent }
 
-fn Step.outlook(self, a: Size, b: Size, relation: outlook.Relation) -> outlook.Outlook {
+pub fn Step.outlook(self, a: Size, b: Size, relation: outlook.Relation) -> outlook.Outlook {
   outlook.of(@seen, a, b, relation, @hour, @span)
 }
 
-fn Step.known_by(self, a: Size, b: Size, relation: outlook.Relation) -> Size? {
+pub fn Step.known_by(self, a: Size, b: Size, relation: outlook.Relation) -> Size? {
   outlook.known_by(@seen, a, b, relation, @hour, @span)
 }
 
-fn Step.is_near_now(self, a: Size, b: Size) -> Bool {
+pub fn Step.is_near_now(self, a: Size, b: Size) -> Bool {
   outlook.relation_at(@seen, a, b, @hour) == :together
 }
 
@@ -69,7 +70,7 @@ fn Step.is_better_heard(self, x: Size, y: Size, a: Size, b: Size) -> Bool {
   @seen.longer_gap(x, y, @hour) < @seen.longer_gap(a, b, @hour)
 }
 
-fn Step.is_reported_together(self, a: Size, b: Size) -> Bool {
+pub fn Step.is_reported_together(self, a: Size, b: Size) -> Bool {
   outlook.is_reported_beside(@seen, a, b, @hour, @span)
     and outlook.is_reported_beside(@seen, b, a, @hour, @span)
 }
@@ -824,90 +825,6 @@ fn Step.join_stays(self, edit sets: Partition, edit cache: Cache) {
   }
 }
 
-// Whether a collar that's heard again can go with another's set. It has to meet the other within
-// the chosen time, unless that whole set is between reports and may be near it already.
-fn Step.can_go_with(self, sets: Partition, collar: Size, other: Size) -> Bool {
-  :ends(meeting) = @outlook(collar, other, :apart) else return false
-  if meeting - @hour <= @span { return true }
-  for member in 0..@before.size {
-    if sets.are_joined(member, other) and @seen.is_telling(collar, member, @hour) { return false }
-  }
-
-  true
-}
-
-// Whether any collar in a's set stays apart from one in b's.
-fn Step.do_any_stay_apart(self, sets: Partition, a: Size, b: Size) -> Bool {
-  require sets.labels.size == @before.size, a < @before.size, b < @before.size
-  claim result or @can_be_one(sets, a, b)
-
-  for x in 0..@before.size {
-    if not sets.are_joined(x, a) { continue }
-    for y in 0..@before.size {
-      if sets.are_joined(y, b) and @known_by(x, y, :apart) is not none { return true }
-    }
-  }
-
-  prove every x in 0..@before.size {
-    every y in 0..@before.size {
-      if @must_stay_apart(x, y) or @must_stay_apart(y, x) {
-        lasts(@seen, x, y, :apart, @hour, @span)
-      }
-    }
-  } by {
-    apartness_is_mutual(self, x, y)
-  }
-
-  false
-}
-
-// A collar that's heard after silence goes with the animals that it's near, or soon will be, since
-// its first report is often a wild one. Returns one of them, unless it has a group already.
-fn Step.company_for(self, sets: Partition, collar: Size) -> Size? {
-  require sets.labels.size == @before.size, collar < @before.size
-  claim if result is some(other) { other < @before.size and @can_be_one(sets, collar, other) }
-  claim every member in 0..@before.size {
-    if result is not none and sets.are_joined(collar, member) { @before[member] is none }
-  }
-
-  if not @is_heard(collar) or @before[collar] is not none { return none }
-  all = all_collars(@before.size)
-  if all.any(other => sets.are_joined(collar, other) and @before[other] is not none) { return none }
-
-  sizes = sets.sizes()
-  var met =
-    all.filter(other => not sets.are_joined(collar, other) and @can_go_with(sets, collar, other))
-  loop {
-    best = try met.max_by(other => {
-      (@is_reported_together(collar, other), @is_near_now(collar, other), sizes[other])
-    })
-
-    // An animal may be about to go over between two sets that stay apart. That doesn't join them.
-    if not @do_any_stay_apart(sets, collar, best) { return best }
-    met.retain(other => not sets.are_joined(other, best))
-  }
-}
-
-// Each collar joins one group only, so it can't make two into one. Those that are near their
-// company go first, so that an animal which is about to go over isn't taken by the group that it's
-// going to.
-fn Step.place_newly_heard(self, edit sets: Partition) {
-  require sets.labels.size == @before.size
-  proved require @joins_none_apart(sets)
-  claim grew(old sets, sets)
-  claim @has_no_new_reunion(old sets, sets) and @joins_none_apart(sets)
-
-  var waiting = List<Size>()
-  for collar in 0..@before.size {
-    other = @company_for(sets, collar) else continue
-    if @is_near_now(collar, other) { sets.join(other, collar) } else { waiting.push(collar) }
-  }
-
-  for collar in waiting {
-    if @company_for(sets, collar) is some(other) { sets.join(other, collar) }
-  }
-}
-
 // Returns, for each collar, those outside its group that it may be staying with.
 fn possible_hosts(seen: Sightings, hour: Size, groups: Groups) -> List<List<Size>> {
   var hosts = List.filled(groups.size, List<Size>())
@@ -978,7 +895,7 @@ fn regroup(seen: Sightings, span: Hours, earlier: [Groups], edit cache: Cache) -
   spec united = sets
   step.join_stays(edit sets, edit cache)
   spec met = sets
-  step.place_newly_heard(edit sets)
+  newly_heard.place(step, edit sets)
 
   groups =
     List.filled_by(count, collar => if step.is_heard(collar) { sets.labels[collar] } else { none })

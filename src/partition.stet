@@ -22,6 +22,15 @@ pub spec fn Partition.respects(self, side: Set<Size>) -> Bool {
   }
 }
 
+// Sets have only been joined since `earlier`, so each pair that was in one set still is.
+pub spec fn grew(earlier: Partition, later: Partition) -> Bool {
+  later.labels.size == earlier.labels.size and every a in 0..earlier.labels.size {
+    every b in 0..earlier.labels.size {
+      if earlier.are_joined(a, b) { later.are_joined(a, b) }
+    }
+  }
+}
+
 // Returns the size of each collar's set.
 pub fn Partition.sizes(self) -> List<Int> {
   var by_label = List.filled(@labels.size, 0)

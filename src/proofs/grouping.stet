@@ -1,15 +1,6 @@
 // What each pass of an hour's grouping makes true of the sets, on the way to rules.stet.
 part of grouping
 
-// Each pass only joins sets, so it keeps what the earlier ones have made true of a pair.
-spec fn grew(earlier: Partition, later: Partition) -> Bool {
-  later.labels.size == earlier.labels.size and every a in 0..earlier.labels.size {
-    every b in 0..earlier.labels.size {
-      if earlier.are_joined(a, b) { later.are_joined(a, b) }
-    }
-  }
-}
-
 spec fn Step.keeps(self, sets: Partition, a: Size, b: Size) -> Bool {
   if are_together(@before, a, b) and rules.report_together(@seen, a, b, @hour, @span) {
     sets.are_joined(a, b)
@@ -167,7 +158,7 @@ proof fn merger_stays_linked(step: Step, earlier: Partition, later: Partition, a
   claim step.is_linked(later)
 }
 
-spec fn Step.has_no_new_reunion(self, earlier: Partition, later: Partition) -> Bool {
+pub spec fn Step.has_no_new_reunion(self, earlier: Partition, later: Partition) -> Bool {
   every a in 0..@before.size {
     every b in 0..@before.size {
       if @before[a] is not none and @before[b] is not none and later.are_joined(a, b) {
@@ -405,11 +396,11 @@ proof fn separations_are_shown(step: Step, met: Partition, sets: Partition, grou
   }
 }
 
-spec fn Step.must_stay_apart(self, x: Size, y: Size) -> Bool {
+pub spec fn Step.must_stay_apart(self, x: Size, y: Size) -> Bool {
   rules.must_stay_apart(@seen, @span, @earlier, x, y)
 }
 
-spec fn Step.joins_none_apart(self, sets: Partition) -> Bool {
+pub spec fn Step.joins_none_apart(self, sets: Partition) -> Bool {
   opaque
   sets.labels.size == @before.size and every x in 0..@before.size {
     every y in 0..@before.size {
@@ -419,7 +410,7 @@ spec fn Step.joins_none_apart(self, sets: Partition) -> Bool {
 }
 
 // No collar in a's set has to stay apart from one in b's.
-spec fn Step.can_be_one(self, sets: Partition, a: Size, b: Size) -> Bool {
+pub spec fn Step.can_be_one(self, sets: Partition, a: Size, b: Size) -> Bool {
   every x in 0..@before.size {
     every y in 0..@before.size {
       if sets.are_joined(x, a) and sets.are_joined(y, b) {
@@ -429,7 +420,7 @@ spec fn Step.can_be_one(self, sets: Partition, a: Size, b: Size) -> Bool {
   }
 }
 
-proof fn apartness_is_mutual(step: Step, x: Size, y: Size) {
+pub proof fn apartness_is_mutual(step: Step, x: Size, y: Size) {
   require max(x, y) < step.before.size
   claim lasts(step.seen, x, y, :apart, step.hour, step.span)
     == lasts(step.seen, y, x, :apart, step.hour, step.span)
