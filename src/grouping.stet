@@ -2,9 +2,9 @@
 // that begins in this hour lasts for the chosen time.
 part proofs/grouping
 
-import ./chains { Cache, Findings, Outset, Sides }
-import ./crossings
+import ./chains { Cache }
 import ./followers
+import ./meetings
 import ./newly_heard
 import ./outlook { Hours, has_lasted, is_seen, lasts, meet_within, reports_away, reports_beside }
 import ./partition { Partition, grew }
@@ -27,7 +27,7 @@ pub fn all_collars(count: Size) -> List<Size> {
 
 // One hour to be decided. `earlier` has the groups of each hour so far, and `before` has the last
 // of those, less the collars that are now silent. `possible_hosts` says where to look for a
-// visitor's hosts, and `ahead` has those who are only in their group until others follow them.
+// visitor's hosts.
 pub type Step {
   pub readonly seen: read Sightings,
   pub readonly hour: Size,
@@ -35,11 +35,7 @@ pub type Step {
   pub readonly earlier: [Groups],
   pub readonly before: Groups,
   possible_hosts: List<List<Size>>,
-  ahead: Set<Size>,
 } where hour < seen.hours.size and earlier.size == hour and before.size == seen.collar_count
-  claim every collar: Size {
-    @ahead.has(collar) == rules.is_ahead(@seen, @span, @earlier, collar)
-  }
   claim every groups in @earlier { groups.size == @seen.collar_count }
   claim every collar in 0..@before.size {
     @before[collar]
@@ -64,9 +60,9 @@ pub fn Step.is_near_now(self, a: Size, b: Size) -> Bool {
   outlook.relation_at(@seen, a, b, @hour) == :together
 }
 
-fn Step.gap(self, collar: Size) -> Int { @seen.gaps[@hour][collar].hours() }
+pub fn Step.gap(self, collar: Size) -> Int { @seen.gaps[@hour][collar].hours() }
 
-fn Step.is_better_heard(self, x: Size, y: Size, a: Size, b: Size) -> Bool {
+pub fn Step.is_better_heard(self, x: Size, y: Size, a: Size, b: Size) -> Bool {
   @seen.longer_gap(x, y, @hour) < @seen.longer_gap(a, b, @hour)
 }
 
@@ -134,7 +130,7 @@ fn Step.absence(self, a: Size, b: Size) -> Absence {
 
 // A meeting that was refused an hour ago mustn't become a reunion just because the collar that
 // showed the groups apart has fallen silent. So it waits for this collar's next report.
-fn Step.has_lost_witness(self, collar: Size, other: Size) -> Bool {
+pub fn Step.has_lost_witness(self, collar: Size, other: Size) -> Bool {
   require collar < @before.size, other < @before.size
   claim result == rules.has_lost_witness(@seen, @earlier, collar, other)
 
@@ -166,7 +162,7 @@ fn Step.have_parted(self, collar: Size, other: Size) -> Bool {
 }
 
 // Returns a stay, unless its first report has been overtaken by a parting or a silence.
-inline fn Step.stay(self, collar: Size, host: Size) -> Stay? {
+pub inline fn Step.stay(self, collar: Size, host: Size) -> Stay? {
   stay = try stays.at(@seen, collar, host, @hour, @span)
   if @have_parted(collar, host) or @has_lost_witness(collar, host) { none } else { stay }
 }
@@ -480,351 +476,6 @@ fn Step.undo_unseen_splits(self, edit sets: Partition) {
   }
 }
 
-// Two collars whose reports stand in the way of a meeting between their sets.
-data Objectors { x: Size, y: Size }
-
-// x and y are apart now, or report apart from `from` through `to`.
-fn Step.are_shown_apart(self, x: Size, y: Size, from: Size, to: Size) -> Bool {
-  now = outlook.relation_at(@seen, x, y, @hour) else return false
-  now is :apart
-    or outlook.is_reported_away(@seen, x, y, from, to)
-    or outlook.is_reported_away(@seen, y, x, from, to)
-}
-
-// A collar that's seldom heard may be on the wrong side, or ahead of its own, or only report while
-// two groups brush past each other. So its meeting, which is seen from `from` through `to`, waits
-// if collars in the two sets that are heard more often are apart now, or report apart in that time.
-fn Step.find_overruling(
-  self,
-  sets: Partition,
-  a: Size,
-  b: Size,
-  from: Size,
-  to: Size,
-) -> Objectors? {
-  require sets.labels.size == @before.size, a < @before.size, b < @before.size
-  require to < @seen.hours.size
-  claim if result is not none {
-    @has_objectors(sets, a, b, from, to)
-  } else {
-    @has_no_clear_objection(sets, a, b)
-  }
-
-  for x in 0..@before.size {
-    if not sets.are_joined(x, a) or not @is_better_heard(x, x, a, b) { continue }
-    for y in 0..@before.size {
-      if sets.are_joined(y, b)
-          and @is_better_heard(x, y, a, b)
-          and @are_shown_apart(x, y, from, to) {
-        return Objectors { x, y }
-      }
-    }
-  }
-
-  none
-}
-
-inline fn Step.is_left_behind(
-  self,
-  sets: Partition,
-  x: Size,
-  guest: Size,
-  host: Size,
-  from: Size,
-) -> Bool {
-  sets.are_joined(x, guest)
-    and not @ahead.has(x)
-    and crossings.is_left_behind(@seen, x, guest, host, from, @hour, @span)
-}
-
-inline fn Step.stays_away(
-  self,
-  sets: Partition,
-  x: Size,
-  y: Size,
-  guest: Size,
-  host: Size,
-) -> Bool {
-  sets.are_joined(y, host)
-    and not are_together(@before, x, y)
-    and not @ahead.has(y)
-    and @known_by(x, y, :apart) is not none
-    and not crossings.is_heard_again_with(@earlier, y, guest)
-}
-
-// Returns an animal that the guest has left behind in its set, and one in the host's set that it
-// stays apart from. Staying apart isn't enough, since seldom-heard collars can seem to in one herd.
-fn Step.find_holdouts(self, sets: Partition, guest: Size, host: Size, from: Size) -> Objectors? {
-  require sets.labels.size == @before.size, guest < @before.size, host < @before.size
-  claim (result is not none) == @has_holdouts(sets, guest, host, from)
-
-  for x in 0..@before.size {
-    if not @is_left_behind(sets, x, guest, host, from) { continue }
-    for y in 0..@before.size {
-      if @stays_away(sets, x, y, guest, host) { return Objectors { x, y } }
-    }
-  }
-
-  none
-}
-
-fn Step.outset(self) -> Outset {
-  Outset { seen: @seen, before: @before, hour: @hour, span: @span }
-}
-
-// Returns the collar's set, less any that were just silent, since placing those is no reunion.
-fn Step.side_of(self, sets: Partition, collar: Size) -> List<Size> {
-  require sets.labels.size == @before.size, collar < @before.size
-  claim @is_side(sets, collar, result)
-
-  all_collars(@before.size)
-    .filter(other => sets.are_joined(other, collar) and @before[other] is not none)
-}
-
-// A pair that holds up every meeting of these two sets has been found already.
-inline fn Step.has_bystanders(self, sets: Partition, a: Size, b: Size, findings: Findings) -> Bool {
-  require sets.labels.size == @before.size, a < @before.size, b < @before.size
-  proved require @outset().has_found(findings)
-  claim if result { @may_be_briefly_linked(sets, a, b) }
-
-  findings.bystanders.any(((x, y)) => sets.are_joined(x, a) and sets.are_joined(y, b))
-}
-
-fn Step.waits_for_chain(
-  self,
-  sets: Partition,
-  sides: Sides,
-  a: Size,
-  b: Size,
-  edit findings: Findings,
-  edit cache: Cache,
-) -> Bool {
-  require sets.labels.size == @before.size, a < @before.size, b < @before.size
-  proved require @outset().has_found(findings),
-    @outset().agrees_with(cache),
-    @is_side(sets, a, sides.guests),
-    @is_side(sets, b, sides.hosts)
-  claim @outset().has_found(findings) and @outset().agrees_with(cache)
-  claim if result { @may_be_briefly_linked(sets, a, b) }
-
-  @outset().must_wait(sides, a, b, edit findings, edit cache)
-}
-
-// A meeting waits while it's overruled, or its two sets stay apart, or only brief chains link them.
-// `objectors` only saves time, since a pair that objects to one meeting is likely to object to
-// thousands more.
-fn Step.must_meeting_wait(
-  self,
-  sets: Partition,
-  a: Size,
-  b: Size,
-  from: Size,
-  to: Size,
-  edit objectors: List<Objectors>,
-  edit findings: Findings,
-  edit cache: Cache,
-) -> Bool {
-  require sets.labels.size == @before.size, a < @before.size, b < @before.size
-  require to < @seen.hours.size
-  proved require @outset().has_found(findings), @outset().agrees_with(cache)
-  claim @outset().has_found(findings) and @outset().agrees_with(cache)
-  claim if result {
-    @has_objectors(sets, a, b, from, to)
-      or @is_held_up(sets, a, b, from)
-      or @may_be_briefly_linked(sets, a, b)
-  } else {
-    @has_no_clear_objection(sets, a, b) and not @is_held_up(sets, a, b, @hour)
-  }
-
-  proof earlier_start_holds_up_more(self, sets, a, b, from)
-  for Objectors { x, y } in objectors {
-    does_overrule = sets.are_joined(x, a)
-      and sets.are_joined(y, b)
-      and @is_better_heard(x, y, a, b)
-      and @are_shown_apart(x, y, from, to)
-    if does_overrule
-        or (@is_left_behind(sets, x, a, b, from) and @stays_away(sets, x, y, a, b))
-        or (@is_left_behind(sets, x, b, a, from) and @stays_away(sets, x, y, b, a)) {
-      return true
-    }
-  }
-
-  // Chains are the slowest to judge at first, and the quickest after that.
-  sides = Sides { guests: @side_of(sets, a), hosts: @side_of(sets, b) }
-  if findings.pairs.has(sides) and @waits_for_chain(sets, sides, a, b, edit findings, edit cache) {
-    return true
-  }
-
-  found = @find_overruling(sets, a, b, from, to)
-    else @find_holdouts(sets, a, b, from)
-    else @find_holdouts(sets, b, a, from)
-    else return @waits_for_chain(sets, sides, a, b, edit findings, edit cache)
-  objectors.push(found)
-  true
-}
-
-// Every reunion is made here.
-fn Step.unite(self, edit sets: Partition, collar: Size, other: Size) {
-  require sets.labels.size == @before.size, collar < @before.size, other < @before.size
-  proved require @is_linked(sets),
-    rules.have_met(@seen, @span, @earlier, collar, other),
-    @keeps_separations(sets)
-  proved require @seem_to_meet(collar, other), @has_no_clear_objection(sets, collar, other)
-  proved require @joins_none_apart(sets), not @is_held_up(sets, collar, other, @hour)
-  claim grew(old sets, sets) and sets.are_joined(collar, other)
-  claim @is_linked(sets) and @keeps_separations(sets) and @joins_none_apart(sets)
-
-  proof meeting_is_no_separation(self, sets, collar, other)
-  proof meeting_joins_none_apart(self, sets, collar, other)
-  sets.join(other, collar)
-  proof merger_stays_linked(self, old sets, sets, other, collar)
-}
-
-fn Step.join_lasting_meetings(self, edit sets: Partition, edit cache: Cache) {
-  require sets.labels.size == @before.size
-  proved require @outset().agrees_with(cache)
-  proved require @is_linked(sets), @keeps_separations(sets), @joins_none_apart(sets)
-  claim grew(old sets, sets)
-  claim @is_linked(sets) and @keeps_separations(sets) and @joins_none_apart(sets)
-  claim @outset().agrees_with(cache)
-  claim every a in 0..@before.size {
-    every b in 0..a { @unites(sets, a, b) }
-  }
-
-  var findings = Findings {}, objectors = List<Objectors>()
-  for a in 0..@before.size {
-    for b in 0..a {
-      invariant grew(old sets, sets) and every x in 0..a {
-        every y in 0..x { @unites(sets, x, y) }
-      }
-
-      invariant every y in 0..b { @unites(sets, a, y) }
-      invariant @outset().has_found(findings) and @outset().agrees_with(cache)
-
-      if not sets.are_joined(a, b)
-          and @is_near_now(a, b)
-          and not @has_bystanders(sets, a, b, findings)
-          and @known_by(a, b, :together) is some(known)
-          and not @has_lost_witness(a, b)
-          and not @has_lost_witness(b, a)
-          and not @must_meeting_wait(
-            sets,
-            a,
-            b,
-            @hour,
-            known,
-            edit objectors,
-            edit findings,
-            edit cache,
-          ) {
-        @unite(edit sets, a, b)
-      }
-    }
-  }
-}
-
-// A collar's stay says nothing of its companions, so it can't bring one that reports from
-// elsewhere.
-inline fn Step.is_absentee(
-  self,
-  sets: Partition,
-  x: Size,
-  collar: Size,
-  host: Size,
-  from: Size,
-  to: Size,
-) -> Bool {
-  x != collar
-    and sets.are_joined(x, collar)
-    and @is_heard(x)
-    and outlook.is_reported_away(@seen, x, host, from, to)
-}
-
-fn Step.find_absentee(
-  self,
-  sets: Partition,
-  collar: Size,
-  host: Size,
-  from: Size,
-  to: Size,
-) -> Size? {
-  require sets.labels.size == @before.size, collar < @before.size, host < @before.size
-  require to < @seen.hours.size
-  claim if result is not none { @has_absentee(sets, collar, host, from, to) }
-
-  for x in 0..@before.size {
-    if @is_absentee(sets, x, collar, host, from, to) { return x }
-  }
-
-  none
-}
-
-// Returns a stay that no companion misses. `suspect` only saves time. A companion that has missed
-// one stay is likely to miss thousands more, and if it does so before the earliest hour that they
-// could end, they needn't be followed at all.
-inline fn Step.unopposed_stay(
-  self,
-  sets: Partition,
-  collar: Size,
-  host: Size,
-  edit suspect: Size?,
-) -> Stay? {
-  end = try stays.earliest_end(@seen, collar, host, @hour, @span)
-  if suspect is some(x) and @is_absentee(sets, x, collar, host, @hour, end) { return none }
-
-  stay = try @stay(collar, host)
-  if suspect is some(x) and @is_absentee(sets, x, collar, host, stay.from, stay.to) { return none }
-
-  absentee = @find_absentee(sets, collar, host, stay.from, stay.to) else return stay
-  suspect = @find_absentee(sets, collar, host, @hour, end) else absentee
-  none
-}
-
-// This comes after the meetings that are seen at every hour, since a stay can fit two groups.
-fn Step.join_stays(self, edit sets: Partition, edit cache: Cache) {
-  require sets.labels.size == @before.size
-  proved require @outset().agrees_with(cache)
-  proved require @is_linked(sets), @keeps_separations(sets), @joins_none_apart(sets)
-  claim grew(old sets, sets)
-  claim @is_linked(sets) and @keeps_separations(sets) and @joins_none_apart(sets)
-  claim every collar in 0..@before.size {
-    every host in 0..@before.size { @shows_stay(sets, collar, host) }
-  }
-
-  // A stay is judged afresh, so no bystanders are carried over from the meetings before it.
-  var findings = Findings {}, objectors = List<Objectors>(), suspect: Size? = none
-  for collar in 0..@before.size {
-    // A collar that's heard every hour has no straight line to be left behind on.
-    if @gap(collar) == 1 { continue }
-    next = @seen.gaps[@hour][collar].next_report(@hour)
-    for host in 0..@before.size {
-      invariant grew(old sets, sets) and every x in 0..collar {
-        every y in 0..@before.size { @shows_stay(sets, x, y) }
-      }
-
-      invariant every y in 0..host { @shows_stay(sets, collar, y) }
-      invariant @outset().has_found(findings) and @outset().agrees_with(cache)
-
-      if not sets.are_joined(collar, host)
-          and stays.has_report_beside(@seen, collar, host, next)
-          and not @has_bystanders(sets, collar, host, findings)
-          and @unopposed_stay(sets, collar, host, edit suspect) is some(stay)
-          and not @must_meeting_wait(
-            sets,
-            collar,
-            host,
-            stay.from,
-            stay.to,
-            edit objectors,
-            edit findings,
-            edit cache,
-          ) {
-        @unite(edit sets, collar, host)
-      }
-    }
-  }
-}
-
 // Returns, for each collar, those outside its group that it may be staying with.
 fn possible_hosts(seen: Sightings, hour: Size, groups: Groups) -> List<List<Size>> {
   var hosts = List.filled(groups.size, List<Size>())
@@ -878,7 +529,6 @@ fn regroup(seen: Sightings, span: Hours, earlier: [Groups], edit cache: Cache) -
     span,
     earlier,
     possible_hosts: possible_hosts(seen, hour, before),
-    ahead: crossings.gone_ahead(seen, earlier, span),
     before,
   }
 
@@ -889,22 +539,18 @@ fn regroup(seen: Sightings, span: Hours, earlier: [Groups], edit cache: Cache) -
   step.keep_doubtful_with_most(edit sets)
   step.undo_unseen_splits(edit sets)
   spec parted = sets
-  proof companions_need_not_part(step, sets)
-  step.outset().begin_hour(edit cache)
-  step.join_lasting_meetings(edit sets, edit cache)
-  spec united = sets
-  step.join_stays(edit sets, edit cache)
+  meetings.join(step, edit sets, edit cache)
   spec met = sets
   newly_heard.place(step, edit sets)
 
   groups =
     List.filled_by(count, collar => if step.is_heard(collar) { sets.labels[collar] } else { none })
   proof splits_are_lasting(step, parted, sets, groups)
-  proof growth_keeps_meetings(step, united, sets)
-  proof meetings_are_shown(step, sets, groups)
-  proof stays_are_shown(step, sets, groups)
+  proof meetings.growth_keeps_meetings(step, met, sets)
+  proof meetings.meetings_are_shown(step, sets, groups)
+  proof meetings.stays_are_shown(step, sets, groups)
   proof separations_are_shown(step, met, sets, groups)
-  proof links_make_real_reunions(step, met, sets, groups)
+  proof meetings.links_make_real_reunions(step, met, sets, groups)
   groups
 }
 
