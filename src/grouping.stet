@@ -3,13 +3,13 @@
 part proofs/grouping
 
 import ./chains { Cache }
-import ./followers
 import ./meetings
 import ./newly_heard
 import ./outlook { Hours, has_lasted, is_seen, lasts, meet_within, reports_away, reports_beside }
 import ./partition { Partition, grew }
 import ./rules
 import ./sightings { Sightings }
+import ./splits
 import ./stays { Stay, keeps_beside, reports_twice_beside }
 
 // For each collar, a label that it shares with the rest of its group, or none if it's silent.
@@ -104,30 +104,6 @@ fn Step.keep_companions(self, edit sets: Partition) {
   }
 }
 
-// How long two animals are apart, as far as their own collars say. It's `brief` if they seem to
-// meet within the chosen time, and `unreported` if they seem to later, but before each has reported
-// from elsewhere. Both that and `until` hold the hour of the meeting.
-type Absence = brief | unreported(Size) | until(Size) | unending
-
-fn Absence.is_over_by(self, hour: Size) -> Bool {
-  match self {
-    :brief => true
-    :unreported(meeting) | :until(meeting) => meeting <= hour
-    :unending => false
-  }
-}
-
-fn Step.absence(self, a: Size, b: Size) -> Absence {
-  require a < @before.size, b < @before.size
-  claim if meet_within(@seen, a, b, @hour, @span) { result is :brief }
-  claim if lasts(@seen, a, b, :apart, @hour, @span) { result is :unending }
-
-  :ends(meeting) = @outlook(a, b, :apart) else return :unending
-  if meeting - @hour <= @span { return :brief }
-  is_reported = outlook.of(@seen, a, b, :apart, @hour, 0) is :lasts(_)
-  if is_reported { :until(meeting) } else { :unreported(meeting) }
-}
-
 // A meeting that was refused an hour ago mustn't become a reunion just because the collar that
 // showed the groups apart has fallen silent. So it waits for this collar's next report.
 pub fn Step.has_lost_witness(self, collar: Size, other: Size) -> Bool {
@@ -167,157 +143,15 @@ pub inline fn Step.stay(self, collar: Size, host: Size) -> Stay? {
   if @have_parted(collar, host) or @has_lost_witness(collar, host) { none } else { stay }
 }
 
-// An animal can stay with another group though the reports are too few to show it apart from its
-// companion. It has still left, if the companion stays apart from that group, and otherwise it
-// would drag the two together, or be kept from its hosts. Returns the hour by which the better
-// heard of the two pairs shows that.
-fn Step.visit_known_by(self, visitor: Size, other: Size) -> Size? {
-  require visitor < @before.size, other < @before.size
-  claim if result is not none { rules.is_visiting(@seen, visitor, other, @hour, @span) }
-
-  if stays.has_report_beside(@seen, visitor, other, @seen.gaps[@hour][visitor].to) { return none }
-  for host in @possible_hosts[visitor] {
-    if not @is_near_now(other, host)
-        and @known_by(other, host, :apart) is some(known)
-        and (@stay(visitor, host) else @visit_seen_by(host, visitor, other)) is some(stay) {
-      return if @is_better_heard(other, host, visitor, host) { known } else { stay.to }
-    }
-  }
-
-  none
-}
-
-// The host's reports can show a visit too, if the visitor reports away from the other in that time,
-// and none of the host's companions reports away from the visitor.
-fn Step.visit_seen_by(self, host: Size, visitor: Size, other: Size) -> Stay? {
-  stay = try @stay(host, visitor)
-  if not outlook.is_reported_away(@seen, visitor, other, @hour, stay.to) { return none }
-  for x in 0..@before.size {
-    if are_together(@before, x, host)
-        and outlook.is_reported_away(@seen, x, visitor, stay.from, stay.to) {
-      return none
-    }
-  }
-
-  stay
-}
-
-// Returns the hour by which two animals are known to stay apart. With `must_move`, it isn't enough
-// that their chain is broken, as it can be for days by one wild report from a seldom-heard link.
-fn Step.known_apart_by(self, x: Size, y: Size, must_move: Bool) -> Size? {
-  require x < @before.size, y < @before.size
-  claim if result is not none { rules.stay_apart(@seen, x, y, @hour, @span) }
-  claim if lasts(@seen, x, y, :apart, @hour, @span)
-      and (not must_move or rules.draw_apart(@seen, x, y, @hour, @span)) {
-    result is not none
-  }
-
-  if @is_near_now(x, y) { return none }
-  if @known_by(x, y, :apart) is some(known)
-      and (not must_move or outlook.do_draw_apart(@seen, x, y, @hour, @span)) {
-    return known
-  }
-
-  @visit_known_by(x, y) else @visit_known_by(y, x)
-}
-
-// The collar may be the link between x and y, unless they both report when it next does, and it's
-// with just one of them.
-fn Step.may_link(self, collar: Size, x: Size, y: Size) -> Bool {
-  next = @seen.hours.get(@seen.gaps[@hour][collar].to) else return true
-  if next[x] is not :reported(_) or next[y] is not :reported(_) { return true }
-  (next[collar].cluster() == next[x].cluster()) == (next[collar].cluster() == next[y].cluster())
-}
-
-// None of the collar's reports begins a lasting separation from the other, from now through its
-// next one at the hour `to`.
-fn Step.keeps_with(self, collar: Size, other: Size, to: Size) -> Bool {
-  for hour in @hour..min(@seen.gaps[to][collar].next_report(to) + 1, @seen.hours.size) {
-    if @seen.hours[hour][collar] is :reported(_)
-        and outlook.of(@seen, collar, other, :apart, hour, @span) is :lasts(_) {
-      return false
-    }
-  }
-
-  true
-}
-
-// On migration, two seldom-heard collars may each have been wherever the other reports from. x and
-// y can tell more if either is heard more often than its companion, or they report at the same
-// hours.
-fn Step.can_tell_more(self, x: Size, y: Size, a: Size, b: Size) -> Bool {
-  @gap(x) < @gap(a) or @gap(y) < @gap(b) or @seen.gaps[@hour][x] == @seen.gaps[@hour][y]
-}
-
-// By the hour `to`, reports show that x and y haven't only lost a link in their chain. They were
-// near each other and no longer are, or they're a whole link farther apart.
-fn Step.have_moved_apart(self, x: Size, y: Size, to: Size) -> Bool {
-  @seen.reported_links(x, y, @hour - 1) is some(earlier)
-    and @seen.reported_links(x, y, to - 1) is some(later)
-    and (earlier <= 1.0 < later or later > earlier + 1.0)
-}
-
-// x and y stay apart, and that's known before a and b seem to meet. Until then, a keeps with x, and
-// b with y.
-fn Step.is_split_vouched_for(self, x: Size, y: Size, a: Size, b: Size, absence: Absence) -> Bool {
-  require x < @before.size, y < @before.size
-  claim if result {
-    rules.stay_apart(@seen, x, y, @hour, @span) and absence is not :brief
-  }
-
-  absence is :unreported(_) | :until(_)
-    and @can_tell_more(x, y, a, b)
-    and @known_by(x, y, :apart) is some(known)
-    and not absence.is_over_by(known)
-    and @have_moved_apart(x, y, known)
-    and @keeps_with(a, x, known)
-    and @keeps_with(b, y, known)
-}
-
-// The collar may be about to leave one of the two with the other.
-fn Step.is_follower(self, collar: Size, x: Size, y: Size) -> Bool {
-  followers.is_awaited(@seen, collar, x, y, @hour, @span)
-    or followers.is_awaited(@seen, collar, y, x, @hour, @span)
-}
-
-// Whether a collar in a's set and one in b's were together, and now stay apart. One pair is enough,
-// since in a large herd some collar is always about to fall silent. But collars that report seldom
-// can look apart when they aren't. So unless the pair is better heard than a and b, it has to show
-// the split while those two are apart as well, by their own reports or by keeping with the pair.
-fn Step.is_split_seen(self, sets: Partition, a: Size, b: Size) -> Bool {
-  require sets.labels.size == @before.size, a < @before.size, b < @before.size
-  claim if result { @has_witnesses(sets, a, b) } else { @has_no_clear_split(sets, a, b) }
-
-  absence = @absence(a, b)
-  (seldom, _) = @seen.seldom_first(a, b, @hour)
-  for x in 0..@before.size {
-    if not sets.are_joined(x, a) or absence is :brief and not @is_better_heard(x, x, a, b) {
-      continue
-    }
-
-    for y in 0..@before.size {
-      if not sets.are_joined(y, b) or not are_together(@before, x, y) { continue }
-      if @is_follower(a, x, y) or @is_follower(b, x, y) { continue }
-
-      is_better = @is_better_heard(x, y, a, b)
-      if not is_better and @is_split_vouched_for(x, y, a, b, absence) { return true }
-      if not is_better and absence is :brief | :unreported(_) { continue }
-      must_move = absence is not :unending and (not is_better or @may_link(seldom, x, y))
-      known = @known_apart_by(x, y, must_move) else continue
-      if is_better or not absence.is_over_by(known) { return true }
-    }
-  }
-
-  false
-}
-
 fn Step.undo_split_unless_seen(self, edit sets: Partition, a: Size, b: Size) {
   require sets.labels.size == @before.size, a < @before.size, b < @before.size
   proved require @has_only_companions(sets), @keeps_separations(sets)
   claim grew(old sets, sets) and @accounts_for(sets, a, b)
   claim @has_only_companions(sets) and @keeps_separations(sets)
 
-  if not sets.are_joined(a, b) and are_together(@before, a, b) and not @is_split_seen(sets, a, b) {
+  if not sets.are_joined(a, b)
+      and are_together(@before, a, b)
+      and not splits.is_seen(self, @possible_hosts, sets, a, b) {
     proof unseen_split_is_no_separation(self, sets, a, b)
     sets.join(b, a)
   }
@@ -476,28 +310,6 @@ fn Step.undo_unseen_splits(self, edit sets: Partition) {
   }
 }
 
-// Returns, for each collar, those outside its group that it may be staying with.
-fn possible_hosts(seen: Sightings, hour: Size, groups: Groups) -> List<List<Size>> {
-  var hosts = List.filled(groups.size, List<Size>())
-  var found = Map<(Size, Size, Size), List<Size>>()  // Most collars in a group have the same ones.
-  for collar, group in groups {
-    next = seen.gaps[hour][collar].next_report(hour)
-    sightings = seen.hours.get(next) else continue
-    cluster = sightings[collar].cluster() else continue
-    beside = found.get_or_insert_by((group else continue, next, cluster), () => {
-      all_collars(groups.size)
-        .filter(host => groups[host] != group and sightings[host].cluster() == cluster)
-    })
-
-    for host in beside {
-      hosts[collar].push(host)
-      hosts[host].push(collar)
-    }
-  }
-
-  hosts
-}
-
 // Returns the groups of the hour that follows `earlier`.
 fn regroup(seen: Sightings, span: Hours, earlier: [Groups], edit cache: Cache) -> Groups {
   require earlier.size < seen.hours.size
@@ -528,7 +340,7 @@ fn regroup(seen: Sightings, span: Hours, earlier: [Groups], edit cache: Cache) -
     hour,
     span,
     earlier,
-    possible_hosts: possible_hosts(seen, hour, before),
+    possible_hosts: splits.possible_hosts(seen, hour, before),
     before,
   }
 

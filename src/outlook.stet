@@ -248,26 +248,3 @@ pub fn known_by(
   if not may_last(seen, a, b, relation, from, span) { return none }
   if of(seen, a, b, relation, from, span) is :lasts(known) { known } else { none }
 }
-
-// Whether two animals that are apart have really moved apart, and haven't only lost a link in their
-// chain. Their reports have to show them a whole link farther apart than they lately were, for the
-// chosen time.
-pub fn do_draw_apart(seen: Sightings, a: Size, b: Size, from: Size, span: Hours) -> Bool {
-  var closest = F64.infinity()
-  for hour in max(from - span, 0)..from {
-    closest = min(closest, seen.links_between(a, b, hour) else continue)
-  }
-
-  var reports = Tally {}
-  for hour in from..seen.hours.size {
-    if relation_at(seen, a, b, hour) != :apart { break }
-    if seen.links_between(a, b, hour) is some(links) and links > closest + 1.0 {
-      reports.note_telling(seen, a, b, hour)
-      if reports.has_lasted(span) { return true }
-    } else {
-      reports = Tally {}
-    }
-  }
-
-  false
-}

@@ -3,6 +3,7 @@ import ./chains
 import ./crossings { is_back_with, misses_meeting }
 import ./followers { may_wait }
 import ./grouping { Groups, are_together }
+import ./moving_apart
 import ./outlook { Hours, has_lasted, is_seen, lasts, meet_within, reports_away, reports_beside }
 import ./sightings { Sightings, falls_silent }
 import ./stays { keeps_beside, reports_twice_beside }
@@ -381,7 +382,7 @@ pub spec fn is_well_heard(seen: Sightings, hour: Size, limit: Int, collar: Size)
 
 pub spec fn draw_apart(seen: Sightings, x: Size, y: Size, hour: Size, span: Hours) -> Bool {
   opaque
-  if outlook.do_draw_apart(seen, x, y, hour, span) returns found { found }
+  if moving_apart.for_chosen_time(seen, x, y, hour, span) returns found { found }
 }
 
 // The two have really moved apart, and their parting needn't wait for a follower's report.

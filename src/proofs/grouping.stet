@@ -7,19 +7,10 @@ spec fn Step.keeps(self, sets: Partition, a: Size, b: Size) -> Bool {
   }
 }
 
-spec fn Step.has_witnesses(self, sets: Partition, a: Size, b: Size) -> Bool {
-  any x in 0..@before.size {
-    any y in 0..@before.size {
-      sets.are_joined(x, a)
-        and sets.are_joined(y, b)
-        and are_together(@before, x, y)
-        and rules.shows_split(@seen, x, y, a, b, @hour, @span)
-    }
-  }
-}
-
 spec fn Step.accounts_for(self, sets: Partition, a: Size, b: Size) -> Bool {
-  if are_together(@before, a, b) { sets.are_joined(a, b) or @has_witnesses(sets, a, b) }
+  if are_together(@before, a, b) {
+    sets.are_joined(a, b) or splits.has_witnesses(self, sets, a, b)
+  }
 }
 
 // Until the meetings are added, only animals of one former group are joined.
@@ -101,22 +92,6 @@ spec fn Step.respects_separations(self, sets: Partition) -> Bool {
   }
 }
 
-// Neither a and b, nor any better heard pair in their sets, clearly shows them parting.
-spec fn Step.has_no_clear_split(self, sets: Partition, a: Size, b: Size) -> Bool {
-  every x in 0..@before.size {
-    every y in 0..@before.size { not @is_clear_witness(sets, x, y, a, b) }
-  }
-}
-
-spec fn Step.is_clear_witness(self, sets: Partition, x: Size, y: Size, a: Size, b: Size) -> Bool {
-  sets.are_joined(x, a)
-    and sets.are_joined(y, b)
-    and are_together(@before, x, y)
-    and lasts(@seen, x, y, :apart, @hour, @span)
-    and ((x == a and y == b)
-      or (@is_better_heard(x, y, a, b) and rules.clearly_part(@seen, x, y, @hour, @span)))
-}
-
 // No separation has well heard collars of a's set and of b's on its two sides.
 pub spec fn Step.can_merge(self, sets: Partition, a: Size, b: Size) -> Bool {
   every side: Set<Size> {
@@ -135,7 +110,7 @@ pub spec fn Step.can_merge(self, sets: Partition, a: Size, b: Size) -> Bool {
 // If a and b are well heard they're on the two sides themselves. If not, x and y are better heard.
 proof fn unseen_split_is_no_separation(step: Step, sets: Partition, a: Size, b: Size) {
   require step.has_only_companions(sets), step.keeps_separations(sets), max(a, b) < step.before.size
-  require are_together(step.before, a, b), step.has_no_clear_split(sets, a, b)
+  require are_together(step.before, a, b), splits.has_no_clear_split(step, sets, a, b)
   claim step.can_merge(sets, a, b)
 }
 
