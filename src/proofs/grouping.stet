@@ -1,18 +1,6 @@
 // What each pass of an hour's grouping makes true of the sets, on the way to rules.stet.
 part of grouping
 
-spec fn Step.keeps(self, sets: Partition, a: Size, b: Size) -> Bool {
-  if are_together(@before, a, b) and rules.report_together(@seen, a, b, @hour, @span) {
-    sets.are_joined(a, b)
-  }
-}
-
-spec fn Step.accounts_for(self, sets: Partition, a: Size, b: Size) -> Bool {
-  if are_together(@before, a, b) {
-    sets.are_joined(a, b) or splits.has_witnesses(self, sets, a, b)
-  }
-}
-
 // Until the meetings are added, only animals of one former group are joined.
 pub spec fn Step.has_only_companions(self, sets: Partition) -> Bool {
   sets.labels.size == @before.size and every a in 0..@before.size {
@@ -41,19 +29,7 @@ pub spec fn Step.shows(self, sets: Partition, groups: Groups) -> Bool {
     }
 }
 
-proof fn splits_are_lasting(step: Step, parted: Partition, sets: Partition, groups: Groups) {
-  require step.shows(sets, groups),
-    grew(parted, sets),
-    every a in 0..groups.size {
-      every b in 0..a { step.keeps(parted, a, b) and step.accounts_for(parted, a, b) }
-    }
-
-  claim if step.earlier.last() is some(last) {
-    rules.are_splits_lasting(step.seen, step.hour, step.span, last, groups)
-  }
-}
-
-spec fn Step.is_separate(self, limit: Int, side: Set<Size>) -> Bool {
+pub spec fn Step.is_separate(self, limit: Int, side: Set<Size>) -> Bool {
   @hour > 0 and rules.is_separate(@seen, @hour, @span, @earlier[@hour - 1], limit, side)
 }
 
@@ -83,15 +59,6 @@ pub spec fn Step.keeps_separations(self, sets: Partition) -> Bool {
   }
 }
 
-// While only companions that report together are joined, no collar at all is on the wrong side.
-spec fn Step.respects_separations(self, sets: Partition) -> Bool {
-  every side: Set<Size> {
-    every limit: Int {
-      if @is_separate(limit, side) { sets.respects(side) }
-    }
-  }
-}
-
 // No separation has well heard collars of a's set and of b's on its two sides.
 pub spec fn Step.can_merge(self, sets: Partition, a: Size, b: Size) -> Bool {
   every side: Set<Size> {
@@ -105,13 +72,6 @@ pub spec fn Step.can_merge(self, sets: Partition, a: Size, b: Size) -> Bool {
       }
     }
   }
-}
-
-// If a and b are well heard they're on the two sides themselves. If not, x and y are better heard.
-proof fn unseen_split_is_no_separation(step: Step, sets: Partition, a: Size, b: Size) {
-  require step.has_only_companions(sets), step.keeps_separations(sets), max(a, b) < step.before.size
-  require are_together(step.before, a, b), splits.has_no_clear_split(step, sets, a, b)
-  claim step.can_merge(sets, a, b)
 }
 
 proof fn separations_are_shown(step: Step, met: Partition, sets: Partition, groups: Groups) {
