@@ -4,7 +4,7 @@ part proofs/meetings
 
 import ./chains { Cache, Findings, Outset, Sides }
 import ./crossings
-import ./grouping { Groups, Step, all_collars, apartness_is_mutual, are_together }
+import ./grouping { Groups, all_collars }
 import ./objections {
   Meeting, Objectors, has_no_clear_objection, has_objectors, is_held_up, is_opposed, is_unopposed,
   lists_ahead,
@@ -13,6 +13,7 @@ import ./outlook { has_lasted, is_seen, reports_away }
 import ./partition { Partition, grew }
 import ./rules
 import ./stays { Stay, reports_twice_beside }
+import ./step { Step, apartness_is_mutual }
 
 // What one pass over an hour's meetings has found. `objectors` is there for speed, since a pair
 // that objects to one meeting is likely to object to thousands more.

@@ -1,8 +1,9 @@
 // Places the collars that are heard for the first time, or again after silence. That's never a
 // parting or a reunion.
-import ./grouping { Step, all_collars, apartness_is_mutual }
+import ./grouping { all_collars }
 import ./outlook { lasts }
 import ./partition { Partition, grew }
+import ./step { Step, apartness_is_mutual }
 
 // Whether a collar that's heard again can go with another's set. It has to meet the other within
 // the chosen time, unless that whole set is between reports and may be near it already.

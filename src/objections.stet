@@ -3,10 +3,11 @@
 part proofs/objections
 
 import ./crossings
-import ./grouping { Step, are_together }
+import ./grouping { are_together }
 import ./outlook { is_seen }
 import ./partition { Partition }
 import ./rules
+import ./step { Step }
 
 // Two collars from different sets, which are seen to meet from the hour `from` through `to`.
 pub data Meeting { guest: Size, host: Size, from: Size, to: Size }

@@ -3,12 +3,13 @@
 // with.
 part proofs/partings
 
-import ./grouping { Groups, Step, all_collars, are_together }
+import ./grouping { Groups, all_collars, are_together }
 import ./outlook
 import ./partition { Partition, grew }
 import ./rules
 import ./splits { Hosts }
 import ./stays
+import ./step { Step }
 
 // Returns what's left of the groups. A collar that was silent an hour ago is in a set of its own.
 pub fn decide(step: Step) -> Partition {

@@ -4,13 +4,14 @@
 part proofs/splits
 
 import ./followers
-import ./grouping { Groups, Step, all_collars, are_together }
+import ./grouping { Groups, all_collars, are_together }
 import ./moving_apart
 import ./outlook { lasts, meet_within }
 import ./partition { Partition }
 import ./rules
 import ./sightings { Sightings }
 import ./stays { Stay }
+import ./step { Step }
 
 // How long two animals are apart, as far as their own collars say. It's `brief` if they seem to
 // meet within the chosen time, and `unreported` if they seem to later, but before each has reported

@@ -1,5 +1,5 @@
-// What each pass of an hour's grouping makes true of the sets, on the way to rules.stet.
-part of grouping
+// What the stages of an hour's grouping keep true of the sets, on the way to rules.stet.
+part of step
 
 // Until the meetings are added, only animals of one former group are joined.
 pub spec fn Step.has_only_companions(self, sets: Partition) -> Bool {
@@ -74,7 +74,7 @@ pub spec fn Step.can_merge(self, sets: Partition, a: Size, b: Size) -> Bool {
   }
 }
 
-proof fn separations_are_shown(step: Step, met: Partition, sets: Partition, groups: Groups) {
+pub proof fn separations_are_shown(step: Step, met: Partition, sets: Partition, groups: Groups) {
   require step.keeps_separations(met),
     met.labels.size == groups.size,
     step.shows(sets, groups),
