@@ -104,15 +104,11 @@ fn Past.bond(self, a: Size, b: Size) -> Bond? {
   var relation: Relation? = none, reports = Tally {}
   for ago in 0..@hours.size {
     hour = @hours.size - 1 - ago
-    (then, places) = (@hours[hour][..], @positions[hour][..])
-    found = relation_in(then, a, b)
+    found = relation_in(@hours[hour], a, b)
       else return if try relation is :together { :just_heard } else { :strangers }
     if found != relation { (relation, reports) = (found, Tally {}) }
-    reports.note(
-      ago,
-      is_telling_in(then, places, @near, a, b),
-      is_telling_in(then, places, @near, b, a),
-    )
+    if is_telling_in(@hours, @positions, @near, a, b, hour) { reports.note_a(ago) }
+    if is_telling_in(@hours, @positions, @near, b, a, hour) { reports.note_b(ago) }
     if reports.has_lasted(@span) { break }
   }
 

@@ -132,19 +132,21 @@ pub spec fn Sightings.tells(self, collar: Size, other: Size, hour: Int) -> Bool 
 pub fn Sightings.is_telling(self, collar: Size, other: Size, hour: Size) -> Bool {
   claim result == @tells(collar, other, hour)
 
-  is_telling_in(@hours[hour], @positions[hour], @near, collar, other)
+  is_telling_in(@hours, @positions, @near, collar, other, hour)
 }
 
-// Takes one hour's sightings and positions, so it can be asked before the later hours are sighted.
+// `hours` only has to reach this hour, so this can be asked before the later ones are sighted.
 pub inline fn is_telling_in(
-  sightings: [Sighting],
-  positions: [Position],
+  hours: [List<Sighting>],
+  positions: [List<Position>],
   near: Meters,
   collar: Size,
   other: Size,
+  hour: Size,
 ) -> Bool {
-  :reported(cluster) = sightings[collar] else return false
-  sightings[other].cluster() == cluster or not positions[collar].may_be_near(positions[other], near)
+  :reported(cluster) = hours[hour][collar] else return false
+  if hours[hour][other].cluster() == cluster { return true }
+  not positions[hour][collar].may_be_near(positions[hour][other], near)
 }
 
 // The collar reports at this hour, and is near wherever the other's estimate allows it to be.

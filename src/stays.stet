@@ -164,8 +164,8 @@ fn starting_at(seen: Sightings, collar: Size, host: Size, from: Size, span: Hour
       return none
     }
 
-    is_beside = has_report_beside(seen, collar, host, hour)
-    reports.note(hour, is_beside, seen.hours[hour][host] is :reported(_))
+    if has_report_beside(seen, collar, host, hour) { reports.note_a(hour) }
+    if seen.hours[hour][host] is :reported(_) { reports.note_b(hour) }
     if covers(reports.a, span)
         and (covers(reports.b, span)
           or is_enough(seen, collar, host, seen.gaps[hour - 1][collar], span)) {

@@ -5,8 +5,8 @@ import ./sightings { Sightings }
 // The hours of a collar's first and latest reports that count.
 pub data Heard { first: Size, latest: Size }
 
-fn heard_after(heard: Heard?, has_reported: Bool, hour: Size) -> Heard? {
-  if has_reported { Heard { first: heard?.first else hour, latest: hour } } else { heard }
+fn heard_at(heard: Heard?, hour: Size) -> Heard {
+  Heard { first: heard?.first else hour, latest: hour }
 }
 
 pub fn covers(heard: Heard?, span: Int) -> Bool {
@@ -16,15 +16,15 @@ pub fn covers(heard: Heard?, span: Int) -> Bool {
 // The reports that have counted so far, for the two collars of a pair.
 pub data Tally { a: Heard? = none, b: Heard? = none }
 
-pub inline fn Tally.note(edit self, hour: Size, does_a_count: Bool, does_b_count: Bool) {
-  @a = heard_after(@a, does_a_count, hour)
-  @b = heard_after(@b, does_b_count, hour)
-}
+pub inline fn Tally.note_a(edit self, hour: Size) { @a = heard_at(@a, hour) }
+
+pub inline fn Tally.note_b(edit self, hour: Size) { @b = heard_at(@b, hour) }
 
 // Notes the reports at this hour that settle whether the two are together. Grouping is up to a
 // fifth slower if this is a call.
 pub inline fn Tally.note_telling(edit self, seen: Sightings, a: Size, b: Size, hour: Size) {
-  @note(hour, seen.is_telling(a, b, hour), seen.is_telling(b, a, hour))
+  if seen.is_telling(a, b, hour) { @note_a(hour) }
+  if seen.is_telling(b, a, hour) { @note_b(hour) }
 }
 
 pub fn Tally.has_lasted(self, span: Int) -> Bool { covers(@a, span) and covers(@b, span) }
