@@ -1,6 +1,8 @@
 // Finds the partings and reunions between one hour's groups and the next's.
+import ./geo { Point }
 import ./grouping { Groups }
 import ./roll { is_heard }
+import ./season { Season }
 
 pub type Kind = parting | reunion
 
@@ -20,6 +22,17 @@ pub fn Change.hour_apart(self) -> Size {
 pub fn Change.movers(self) -> List<Size> { @sides[1..].flat_map(side => side) }
 
 pub fn Change.involves(self, collar: Size) -> Bool { @sides.any(side => side.has(collar)) }
+
+// It happened where the last of the second largest side left the largest, or the first reached it.
+pub fn Change.place(self, season: Season) -> Point {
+  claim geo.is_nearest(
+    result,
+    season.points_of(@sides[1], @hour),
+    season.points_of(@sides[0], @hour),
+  )
+
+  geo.nearest(season.points_of(@sides[1], @hour), season.points_of(@sides[0], @hour))
+}
 
 // The two are in one group in `whole`, and are heard in different ones in `parts`.
 spec fn are_divided(whole: Groups, parts: Groups, a: Size, b: Size) -> Bool {

@@ -1,5 +1,7 @@
 // The entries of the season's log: its partings, reunions and turn-ups.
 import ./changes { Change }
+import ./geo { Point }
+import ./season { Season }
 import ./turn_ups { TurnUp }
 
 pub type Event = change(Change) | turn_up(TurnUp)
@@ -22,6 +24,14 @@ pub fn Event.hour(self) -> Size {
   match self {
     :change(change) => change.hour
     :turn_up(turn_up) => turn_up.hour
+  }
+}
+
+// A turn-up is at the first of its collars by name.
+pub fn Event.place(self, season: Season) -> Point {
+  match self {
+    :change(change) => change.place(season)
+    :turn_up(turn_up) => season.points_of(turn_up.collars, turn_up.hour)[0]
   }
 }
 

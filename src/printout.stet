@@ -1,7 +1,6 @@
 // The log as CSV.
 import csv
 import ./app { App }
-import ./small_map
 
 // Rounding comes first, so that a place just south or west of zero isn't -0.000.
 fn degrees_cell(degrees: F64) -> Text { degrees.round_to(3).to_fixed(3) }
@@ -13,7 +12,7 @@ pub fn text_of(app: App) -> Text {
   writer.write_row(["entry", "time", "kind", "latitude", "longitude", "count", "collars"])
   for at, index in app.stops() {
     event = app.braid.events[index]
-    (latitude, longitude) = small_map.place_of_event(app, event).degrees()
+    (latitude, longitude) = event.place(app.season).degrees()
     for party in event.parties() {
       writer.write_row([
         "{at + 1}",

@@ -1,9 +1,7 @@
 // Draws where the groups are at the cursor, and where its event happened.
 import extra/tui { Frame, Style }
 import ./app { App }
-import ./changes { Change }
-import ./events { Event }
-import ./geo { Point }
+import ./geo
 import ./labels
 import ./land { Spot }
 import ./roll
@@ -69,28 +67,6 @@ fn Window.put_scale(self, edit frame: Frame, row: Int) {
   frame.put(@columns - 2, row, "N↑", labels.muted)
 }
 
-// It happened where the last of the second largest side left the largest, or the first reached it.
-pub fn place_of(app: App, change: Change) -> Point {
-  claim geo.is_nearest(
-    result,
-    app.season.points_of(change.sides[1], change.hour),
-    app.season.points_of(change.sides[0], change.hour),
-  )
-
-  geo.nearest(
-    app.season.points_of(change.sides[1], change.hour),
-    app.season.points_of(change.sides[0], change.hour),
-  )
-}
-
-// Returns where X is. A turn-up is at the first of its collars by name.
-pub fn place_of_event(app: App, event: Event) -> Point {
-  match event {
-    :change(change) => place_of(app, change)
-    :turn_up(turn_up) => app.season.points_of(turn_up.collars, turn_up.hour)[0]
-  }
-}
-
 // Some collars that are together at `hour`, and where they walked in the hours around it.
 type Party { mark: Text, style: Style, spot: Spot, trail: List<Spot> }
 
@@ -128,7 +104,7 @@ fn parties(app: App) -> List<Party> {
 pub fn draw(edit frame: Frame, app: App, reach: Reach) {
   if frame.columns == 0 or frame.rows < 2 { return }
   shown = parties(app)
-  place = app.event().map(event => app.land.plane.project(place_of_event(app, event)))
+  place = app.event().map(event => app.land.plane.project(event.place(app.season)))
   followed = app.followed.map(collar => app.season.positions[app.hour()][collar].point()) else none
 
   var in_view = shown.flat_map(one => one.trail)

@@ -252,7 +252,7 @@ fn details(app: App) {
 
 fn map_panel(edit state: State) {
   title: Text = if state.app.event() is some(event) {
-    "X {labels.place(small_map.place_of_event(state.app, event))}"
+    "X {labels.place(event.place(state.app.season))}"
   } else {
     "Map"
   }
