@@ -3,7 +3,7 @@ import text_search
 import zone { Zone }
 import ./bands { Band }
 import ./braid { Braid }
-import ./events { Event }
+import ./entries { Entry }
 import ./grouping { all_collars }
 import ./land { Land }
 import ./outlook { Hours }
@@ -11,7 +11,7 @@ import ./season { Season }
 import ./sightings { Meters, Sightings }
 import ./timeline { Timeline }
 
-pub type EventSize = Int where it >= 1
+pub type EntrySize = Int where it >= 1
 
 // The state is copied for each key, so what's large in it is frozen.
 pub type App {
@@ -23,8 +23,8 @@ pub type App {
   pub readonly braid: Frozen<Braid>,
   pub timeline: Timeline,
   pub followed: Size? = none,  // A collar.
-  pub at_least: EventSize = 1,
-  last_jump: Size? = none,  // Says which event is shown, when several share an hour.
+  pub at_least: EntrySize = 1,
+  last_jump: Size? = none,  // Says which entry is shown, when several share an hour.
 }
   // What's drawn is always for this season, at the distance and the time that the header gives.
   claim @braid
@@ -71,51 +71,51 @@ pub fn App.band_of(self, collar: Size, hour: Size) -> read Band {
   ]
 }
 
-pub fn App.is_stop(self, event: Event) -> Bool { event.is_kept(@at_least, @followed) }
+pub fn App.keeps(self, entry: Entry) -> Bool { entry.is_kept(@at_least, @followed) }
 
-// Returns the places in `braid.events` of those that the herder's choices keep.
-pub fn App.stops(self) -> List<Size> {
+// Returns the places in `braid.entries` of those that the herder's choices keep.
+pub fn App.kept(self) -> List<Size> {
   claim every at, index in result {
-    index < @braid.events.size and every earlier in 0..at { result[earlier] < index }
+    index < @braid.entries.size and every earlier in 0..at { result[earlier] < index }
   }
 
-  claim every index, event in @braid.events {
-    result.has(index) == event.is_wanted(@at_least, @followed)
+  claim every index, entry in @braid.entries {
+    result.has(index) == entry.is_wanted(@at_least, @followed)
   }
 
   List
-    .filled_by(@braid.events.size, index => Size(index))
-    .filter(index => @is_stop(@braid.events[index]))
+    .filled_by(@braid.entries.size, index => Size(index))
+    .filter(index => @keeps(@braid.entries[index]))
 }
 
-// Returns the place in `braid.events` of the one at the cursor.
-pub fn App.event_index(self) -> Size? {
-  if @last_jump is some(index) and @braid.events[index].hour() == @hour() { return index }
-  @braid.events.find_where(event => event.hour() == @hour() and @is_stop(event))
-    else @braid.events.find_where(event => event.hour() == @hour())
+// Returns the place in `braid.entries` of the one at the cursor.
+pub fn App.entry_index(self) -> Size? {
+  if @last_jump is some(index) and @braid.entries[index].hour() == @hour() { return index }
+  @braid.entries.find_where(entry => entry.hour() == @hour() and @keeps(entry))
+    else @braid.entries.find_where(entry => entry.hour() == @hour())
 }
 
-pub fn App.event(self) -> Event? { @braid.events[try @event_index()] }
+pub fn App.entry(self) -> Entry? { @braid.entries[try @entry_index()] }
 
 pub type Direction = earlier | later
 
-// The event at `index` is a stop, and lies that way from the one at the cursor, or from the
+// The entry at `index` is kept, and lies that way from the one at the cursor, or from the
 // cursor.
 spec fn App.is_ahead(self, index: Int, direction: Direction) -> Bool {
-  event = @braid.events[index]
-  distance = if @event_index() is some(current) { index - current } else { event.hour() - @hour() }
-  event.is_wanted(@at_least, @followed)
+  entry = @braid.entries[index]
+  distance = if @entry_index() is some(current) { index - current } else { entry.hour() - @hour() }
+  entry.is_wanted(@at_least, @followed)
     and if direction is :later { distance > 0 } else { distance < 0 }
 }
 
 // Goes to the next parting, reunion or turn-up that way. Returns false if there isn't one.
 pub fn App.jump(edit self, direction: Direction) -> Bool {
-  spec count = (old @braid).events.size
+  spec count = (old @braid).entries.size
   claim result == any index in 0..count { (old self).is_ahead(index, direction) }
 
-  // No stop is passed over, even within an hour.
+  // No kept entry is passed over, even within an hour.
   claim if result {
-    @event_index() is some(target)
+    @entry_index() is some(target)
       and target < count
       and (old self).is_ahead(target, direction)
       and every index in 0..count {
@@ -125,12 +125,12 @@ pub fn App.jump(edit self, direction: Direction) -> Bool {
       }
   }
 
-  current = @event_index()
-  split = current else @braid.events.partition_point(event => event.hour() < @hour())
-  stops = @stops().filter(index => index != current)
+  current = @entry_index()
+  split = current else @braid.entries.partition_point(entry => entry.hour() < @hour())
+  kept = @kept().filter(index => index != current)
   found = match direction {
-    :earlier => stops.last_where(index => index < split)
-    :later => stops.first_where(index => index >= split)
+    :earlier => kept.last_where(index => index < split)
+    :later => kept.first_where(index => index >= split)
   }
 
   @jump_to(found else return false)
@@ -138,24 +138,24 @@ pub fn App.jump(edit self, direction: Direction) -> Bool {
 }
 
 pub fn App.jump_to(edit self, index: Size) {
-  claim @event_index() == index
+  claim @entry_index() == index
 
-  @timeline.center_on(@braid.events[index].hour())
+  @timeline.center_on(@braid.entries[index].hour())
   @last_jump = index
 }
 
-// Returns the place in `braid.events` of the stop at the cursor, or else of the first event that
-// isn't before the cursor, which may be hidden or past the end.
+// Returns the place in `braid.entries` of the kept entry at the cursor, or else of the first entry
+// that isn't before the cursor, which may be hidden or past the end.
 pub fn App.place_in_log(self) -> Size {
-  if @event_index() is some(index) and @is_stop(@braid.events[index]) { return index }
-  @braid.events.partition_point(event => event.hour() < @hour())
+  if @entry_index() is some(index) and @keeps(@braid.entries[index]) { return index }
+  @braid.entries.partition_point(entry => entry.hour() < @hour())
 }
 
 // Returns the collars whose names have `query` in them. An exact name comes first, and then those
 // who left, arrived or turned up at the cursor, since they're the likeliest to be followed.
 pub fn App.search(self, query: Str) -> List<Size> {
   names = @season.names[..]
-  movers = Set.of(if @event() is some(event) { event.movers() } else { [] })
+  movers = Set.of(if @entry() is some(entry) { entry.movers() } else { [] })
   all_collars(names.size)
     .filter(collar => text_search.contains(names[collar], query) or query.is_empty())
     .sorted_by(
@@ -165,7 +165,7 @@ pub fn App.search(self, query: Str) -> List<Size> {
 
 const span_choices: [Hours; 11] = [1, 2, 3, 6, 12, 24, 48, 72, 120, 168, 336]
 const near_choices: [Meters; 11] = [100, 200, 300, 500, 750, 1000, 1500, 2000, 3000, 5000, 10_000]
-const size_choices: [EventSize; 7] = [1, 2, 3, 5, 10, 20, 50]
+const size_choices: [EntrySize; 7] = [1, 2, 3, 5, 10, 20, 50]
 
 pub type Setting = span | near
 pub type Turn = less | more

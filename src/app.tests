@@ -5,9 +5,9 @@ import ./screens { marks_after, screen_after }
 
 fn App.follow(edit self, name: Str) { @followed = @season.names.find_where(known => known == name) }
 
-test "an event's size is how many turned up, or are outside its largest side" {
+test "an entry's size is how many turned up, or are outside its largest side" {
   sizes = [with_stray(), with_stray(5, 7), scattered()].map(
-    herd => app_of(herd).braid.events.map(event => (event.hour(), event.size()))
+    herd => app_of(herd).braid.entries.map(entry => (entry.hour(), entry.size()))
   )
   expect sizes[0] == [(may(2, 0), 1), (may(3, 0), 1), (may(5, 0), 2), (may(8, 0), 2)]
   expect sizes[1] == [(may(5, 0), 3), (may(8, 0), 3)]
@@ -25,29 +25,29 @@ test "the marks and the jumps keep to the chosen size, and the bands stay as the
   expect screen_after(app, "{keys}Sn").contains("There's nothing later of size 3 or more.")
 }
 
-test "a hidden event still has its panel at its hour" {
+test "a hidden entry still has its panel at its hour" {
   var app = app_of(with_stray(), 2)
   app.timeline.center_on(may(2, 0))
   expect screen_after(app, "").contains("Parting 1 of 2") and marks_after(app, "") == "<>"
   expect screen_after(app, "n").contains("Parting 2 of 2")
 }
 
-test "size only hides a followed animal's events if it was with the most" {
-  (name, at_least, expected): (Str, EventSize, List<Size>) =
+test "size only hides a followed animal's entries if it was with the most" {
+  (name, at_least, expected): (Str, EntrySize, List<Size>) =
     each(("Stray", 3, [0, 1]), ("Away1", 3, [2, 3]), ("Home1", 3, []), ("Home1", 1, [0, 1, 2, 3]))
   var app = app_of(with_stray(), at_least)
   app.follow(name)
-  expect app.stops() == expected
+  expect app.kept() == expected
 }
 
 test "size never hides a followed animal's turn-up, or a tie for the largest side" {
   var app = app_of(late_follower(far), 50)
   app.follow("Late")
-  expect app.stops() == [1]
+  expect app.kept() == [1]
 
   var even = app_in(["aaaaaaaa", "aaaabbbb"])
   (even.at_least, even.followed) = (50, each(0, 1))
-  expect even.stops() == [0]
+  expect even.kept() == [0]
 }
 
 test "s and S step through the sizes, from wherever --at-least starts" {
@@ -77,8 +77,8 @@ test "a size above 1 is always on the screen, with the distance and the time" {
 }
 
 // This goes by the sides' sizes, and not by their order.
-fn is_wanted(event: Event, at_least: Int, followed: Size?) -> Bool {
-  match event {
+fn is_wanted(entry: Entry, at_least: Int, followed: Size?) -> Bool {
+  match entry {
     :turn_up(found) => {
       if followed is some(own) { found.collars.has(own) } else { found.collars.size >= at_least }
     }
@@ -93,23 +93,23 @@ fn is_wanted(event: Event, at_least: Int, followed: Size?) -> Bool {
   }
 }
 
-test "the jumps have every event that the choices keep, once, and no other" (
+test "the jumps have every entry that the choices keep, once, and no other" (
   script: Script,
   size: u8,
   collar: u8?,
 ) {
   var app = app_in(whole_story_of(script))
   (app.at_least, app.followed) = (1 + size % 4, collar.map(number => Size(number % 6)))
-  all = copy app.braid.events
+  all = copy app.braid.entries
   wanted = List
     .filled_by(all.size, index => Size(index))
     .filter(index => is_wanted(all[index], app.at_least, app.followed))
-  expect app.stops() == wanted
+  expect app.kept() == wanted
 
   var visited = List<Size>()
   app.timeline.center_on(0)
   while app.jump(:later) {
-    visited.push(app.event_index() else panic("it jumped to nothing"))
+    visited.push(app.entry_index() else panic("it jumped to nothing"))
   }
 
   expect visited == wanted

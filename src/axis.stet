@@ -1,8 +1,8 @@
-// The rows above and below the braid: dates, a mark for each event, and the silent.
+// The rows above and below the braid: dates, a mark for each entry, and the silent.
 import zone { LocalTime }
 import extra/tui { Frame, Style }
 import ./app { App }
-import ./events { Kind }
+import ./entries { Kind }
 import ./labels
 
 // `hours` is about how far apart these ticks are.
@@ -63,9 +63,9 @@ table mark(has_parting: Bool, has_reunion: Bool, has_turn_up: Bool) -> Str {
 }
 
 pub fn draw_marks(edit frame: Frame, app: App) {
-  marked = Set.of(app.stops().map(index => {
-    event = app.braid.events[index]
-    (app.timeline.column_of(event.hour(), frame.columns), event.kind())
+  marked = Set.of(app.kept().map(index => {
+    entry = app.braid.entries[index]
+    (app.timeline.column_of(entry.hour(), frame.columns), entry.kind())
   }))
 
   cursor = app.timeline.column_of(app.hour(), frame.columns)

@@ -1,7 +1,7 @@
 // Ten days of small herds. "The three" are at home, and "the two" make the trips. It has only
 // helpers for other tests.
 import zone { Zone }
-import ./app { App, EventSize }
+import ./app { App, EntrySize }
 import ./collars { collar, far, goes_over, may, on_trip }
 import ./reports { Report, Reports }
 import ./season { Season }
@@ -84,7 +84,7 @@ pub fn day_of_straying() -> Reports {
   joined([at_home(), herd_of(["Stray"], on_trip(may(2, 0), may(2, 23), -far))])
 }
 
-pub fn app_of(herd: Reports, at_least: EventSize = 1) -> App {
+pub fn app_of(herd: Reports, at_least: EntrySize = 1) -> App {
   season = Season.new(herd) catch _ { panic("there are ten days of reports") }
   var app = App.new(season, Zone.new_utc(), 1000, 12)
   app.at_least = at_least

@@ -2,12 +2,13 @@
 import extra/tui { Frame, Run, Style }
 import ./app { App }
 import ./comparison { Comparison }
-import ./events { Event }
+import ./entries { Entry }
 import ./labels
 import ./roll
 import ./turn_ups { Absence, TurnUp }
 
-pub data Entry {
+// Some names, beside a title and their count.
+pub data Section {
   title: Text,
   style: Style,
   collars: List<Size>,
@@ -19,9 +20,9 @@ const title_width = 11
 const last_heard_pattern = "Last heard on %-d %B at %H:%M"
 
 // The collars were all in one band at this hour.
-fn band_entry(app: App, collars: [Size], hour: Size) -> Entry {
+fn band_section(app: App, collars: [Size], hour: Size) -> Section {
   band = app.band_of(collars[0], hour)
-  Entry {
+  Section {
     title: if band.size_at(hour) == 1 { "Alone" } else { "Group {labels.letter(band)}" },
     style: Style { color: labels.color(band), bold: true },
     collars: copy collars,
@@ -55,54 +56,58 @@ fn shared_notes(app: App, turn_up: TurnUp, note_of: fn(Absence) -> Text) -> List
   owners.map((note, own) => "{note} (for {own.map(collar => app.season.names[collar]).join(", ")})")
 }
 
-fn turn_up_entry(app: App, turn_up: TurnUp) -> Entry {
-  Entry {
-    ..band_entry(app, turn_up.collars, turn_up.hour),
+fn turn_up_section(app: App, turn_up: TurnUp) -> Section {
+  Section {
+    ..band_section(app, turn_up.collars, turn_up.hour),
     notes: shared_notes(app, turn_up, absence => companions_note(app, absence, turn_up.hour))
       + shared_notes(app, turn_up, absence => app.format(last_heard_pattern, absence.last_heard)),
   }
 }
 
-pub fn event_entries(app: App, event: Event) -> List<Entry> {
-  match event {
-    :change(change) => change.sides.map(side => band_entry(app, side, change.hour_apart()))
-    :turn_up(turn_up) => [turn_up_entry(app, turn_up)]
+pub fn entry_sections(app: App, entry: Entry) -> List<Section> {
+  match entry {
+    :change(change) => change.sides.map(side => band_section(app, side, change.hour_apart()))
+    :turn_up(turn_up) => [turn_up_section(app, turn_up)]
   }
 }
 
 // Lists every collar, at the cursor's hour.
-pub fn roll_entries(app: App) -> List<Entry> {
+pub fn roll_sections(app: App) -> List<Section> {
   called = roll.call(app.braid.groups[app.hour()])
   others = [
-    Entry { title: "Alone", style: Style { bold: true }, collars: called.alone },
-    Entry { title: "Silent", style: Style { ..labels.muted, bold: true }, collars: called.silent },
+    Section { title: "Alone", style: Style { bold: true }, collars: called.alone },
+    Section {
+      title: "Silent",
+      style: Style { ..labels.muted, bold: true },
+      collars: called.silent,
+    },
   ]
 
-  called.groups.map(group => band_entry(app, group, app.hour()))
-    + others.filter(entry => not entry.collars.is_empty())
+  called.groups.map(group => band_section(app, group, app.hour()))
+    + others.filter(section => not section.collars.is_empty())
 }
 
 // Lists the parts that aren't empty, in the same way whichever animal is followed.
-pub fn comparison_entries(found: Comparison) -> List<Entry> {
-  plain = Entry { title: "", style: Style { bold: true }, collars: [], marks_followed: false }
-  entries = [
-    Entry { ..plain, title: "Left", collars: found.left },
-    Entry { ..plain, title: "Joined", collars: found.joined },
-    Entry { ..plain, title: "Stayed", collars: found.stayed },
-    Entry {
+pub fn comparison_sections(found: Comparison) -> List<Section> {
+  plain = Section { title: "", style: Style { bold: true }, collars: [], marks_followed: false }
+  sections = [
+    Section { ..plain, title: "Left", collars: found.left },
+    Section { ..plain, title: "Joined", collars: found.joined },
+    Section { ..plain, title: "Stayed", collars: found.stayed },
+    Section {
       ..plain,
       title: "Silent",
       style: Style { ..labels.muted, bold: true },
       collars: found.silent,
       notes: ["In the herd at the earlier hour, and not heard at the later."],
     },
-    Entry {
+    Section {
       ..plain,
       title: "Present",
       collars: found.present,
       notes: ["Not heard at the earlier hour, and in the herd at the later."],
     },
-    Entry {
+    Section {
       ..plain,
       title: "Elsewhere",
       collars: found.elsewhere,
@@ -110,7 +115,7 @@ pub fn comparison_entries(found: Comparison) -> List<Entry> {
     },
   ]
 
-  entries.filter(entry => not entry.collars.is_empty())
+  sections.filter(section => not section.collars.is_empty())
 }
 
 // Says where one collar is at the cursor's hour.
@@ -119,8 +124,8 @@ pub fn whereabouts(app: App, collar: Size) -> Run {
     return Run { text: "Silent", style: labels.muted }
   }
 
-  entry = band_entry(app, [collar], app.hour())
-  Run { text: entry.title, style: entry.style }
+  section = band_section(app, [collar], app.hour())
+  Run { text: section.title, style: section.style }
 }
 
 // The animal that's followed comes first, so that it's never cut off.
@@ -134,12 +139,12 @@ fn name_runs(app: App, collars: [Size], followed: Size?) -> List<Run> {
   runs
 }
 
-// Returns an event's row in the log, with as many whole names as fit.
-pub fn log_row(app: App, event: Event, columns: Size) -> List<Run> {
-  when = app.format("%e %b %Y %H:%M", event.hour())
-  counts = event.parties().map(party => "{party.size}").join("+")
-  start = Run { text: "{when}  {event.kind().title.pad_end(9)}  {counts.pad_end(7)}  " }
-  var row = [start] + name_runs(app, event.movers(), app.followed)
+// Returns an entry's row in the log, with as many whole names as fit.
+pub fn log_row(app: App, entry: Entry, columns: Size) -> List<Run> {
+  when = app.format("%e %b %Y %H:%M", entry.hour())
+  counts = entry.parties().map(party => "{party.size}").join("+")
+  start = Run { text: "{when}  {entry.kind().title.pad_end(9)}  {counts.pad_end(7)}  " }
+  var row = [start] + name_runs(app, entry.movers(), app.followed)
   if tui.row_width(row) <= columns { return row }
 
   // The names and the commas take turns, after the start.
@@ -153,17 +158,17 @@ pub fn log_row(app: App, event: Event, columns: Size) -> List<Run> {
   row + [Run { text: "…" }]
 }
 
-// Returns an entry's names, wrapped beside its title.
-fn name_rows(app: App, entry: Entry, columns: Size) -> List<List<Run>> {
-  count = "{entry.collars.size}"
-  title = "{entry.title.pad_end(max(title_width - count.size - 1, 0))} {count}  "
-  followed = if entry.marks_followed { app.followed } else { none }
-  var rows = tui.wrap(name_runs(app, entry.collars, followed), max(columns - title.size, 1))
+// Returns a section's names, wrapped beside its title.
+fn name_rows(app: App, section: Section, columns: Size) -> List<List<Run>> {
+  count = "{section.collars.size}"
+  title = "{section.title.pad_end(max(title_width - count.size - 1, 0))} {count}  "
+  followed = if section.marks_followed { app.followed } else { none }
+  var rows = tui.wrap(name_runs(app, section.collars, followed), max(columns - title.size, 1))
   for at, edit row in rows {
     row.insert(
       0,
       if at == 0 {
-        Run { text: title, style: entry.style }
+        Run { text: title, style: section.style }
       } else {
         Run { text: " ".repeat(title.size) }
       },
@@ -173,10 +178,10 @@ fn name_rows(app: App, entry: Entry, columns: Size) -> List<List<Run>> {
   rows
 }
 
-// Returns the rows of an entry's names, and those of each of its notes.
-pub fn paragraphs_of(app: App, entry: Entry, columns: Size) -> List<List<List<Run>>> {
-  [name_rows(app, entry, columns)]
-    + entry.notes.map(note => tui.wrap([Run { text: note }], max(columns, 1)))
+// Returns the rows of a section's names, and those of each of its notes.
+pub fn paragraphs_of(app: App, section: Section, columns: Size) -> List<List<List<Run>>> {
+  [name_rows(app, section, columns)]
+    + section.notes.map(note => tui.wrap([Run { text: note }], max(columns, 1)))
 }
 
 // Shares out the rows. Each paragraph gets one if it can, and the rest go to the shortest first,
@@ -193,8 +198,8 @@ fn share_rows(needs: [Int], available: Int) -> List<Int> {
 expect share_rows([5, 2, 1], 5) == [2, 2, 1] and share_rows([2, 2, 2], 2) == [1, 1, 0]
 
 // Draws as much as fits, and marks where names are left out.
-pub fn draw(edit frame: Frame, app: App, entries: [Entry]) {
-  wrapped = entries.flat_map(entry => paragraphs_of(app, entry, max(frame.columns - 2, 0)))
+pub fn draw(edit frame: Frame, app: App, sections: [Section]) {
+  wrapped = sections.flat_map(section => paragraphs_of(app, section, max(frame.columns - 2, 0)))
   is_crowded = wrapped.size > frame.rows
   given =
     share_rows(wrapped.map(rows => rows.size), max(frame.rows - if is_crowded { 1 } else { 0 }, 0))

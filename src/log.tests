@@ -125,7 +125,7 @@ test "a long log scrolls to the chosen entry" {
   expect chosen_after(app, "e{page_down}").starts_with("4 May")
 }
 
-test "the log has the same events as the jumps, and Enter goes to each" (
+test "the log has the same entries as the jumps, and Enter goes to each" (
   script: Script,
   size: u8,
   collar: u8?,
@@ -133,23 +133,23 @@ test "the log has the same events as the jumps, and Enter goes to each" (
   var app = app_in(whole_story_of(script))
   (app.at_least, app.followed) = (1 + size % 3, collar.map(number => Size(number % 6)))
   app.timeline.center_on(0)
-  stops = app.stops()
-  expect screen_after(app, "e").contains("{stops.size} of {app.braid.events.size} entr")
-  for row in 0..stops.size {
+  kept = app.kept()
+  expect screen_after(app, "e").contains("{kept.size} of {app.braid.entries.size} entr")
+  for row in 0..kept.size {
     expect screen_after(app, "e{down.repeat(row)}\r") == screen_after(app, "n".repeat(row + 1))
   }
 
-  expect chosen_after(app, "e{down.repeat(stops.size)}") == chosen_after(app, "e{end}")
+  expect chosen_after(app, "e{down.repeat(kept.size)}") == chosen_after(app, "e{end}")
 }
 
 test "the heading is true of what's listed" (script: Script, size: u8, collar: u8?) {
   var app = app_in(whole_story_of(script))
   (app.at_least, app.followed) = (1 + size % 3, collar.map(number => Size(number % 6)))
-  (heading, listed) = (heading_after(app, "e"), app.stops().map(at => app.braid.events[at]))
-  if heading.contains("or more") { expect listed.all(event => event.size() >= app.at_least) }
+  (heading, listed) = (heading_after(app, "e"), app.kept().map(at => app.braid.entries[at]))
+  if heading.contains("or more") { expect listed.all(entry => entry.size() >= app.at_least) }
 
   followed = app.followed else return
-  hidden = app.braid.events.count(event => event.involves(followed)) - listed.size
+  hidden = app.braid.entries.count(entry => entry.involves(followed)) - listed.size
   expect heading.contains(app.season.names[followed])
   expect heading.contains("less {hidden} ") == (hidden > 0)
 }

@@ -9,7 +9,7 @@ import terminal
 import time
 import zone { Zone }
 import extra/term_ui as ui
-import ./app { App, EventSize }
+import ./app { App, EntrySize }
 import ./demo
 import ./printout
 import ./reports { Reports }
@@ -25,7 +25,7 @@ data Options {
   log: Bool,                // print the partings, reunions and turn-ups as CSV, and exit
   near: Meters = 1000,      // how far an animal can be from the next in its group, in meters
   lasting: Hours = 12,      // how long a separation or a meeting has to last, in hours
-  at_least: EventSize = 1,  // keep to entries in which this many collars left, joined or turned up
+  at_least: EntrySize = 1,  // keep to entries in which this many collars left, joined or turned up
   from: time.Date?,         // leave out the days before this one, such as 2026-04-01
   to: time.Date?,           // leave out the days after this one
   silent_after: Hours?,     // the longest gap between reports that isn't silence, in hours

@@ -87,8 +87,8 @@ fn sketch_thread(edit sketch: Sketch, app: App, ribbons: Ribbons, collar: Size, 
 fn focus(app: App) -> Size {
   bands = app.braid.bands
   if app.followed is some(collar) and bands.of_collar(collar, app.hour()) is some(id) { return id }
-  event = app.event() else return 0
-  bands.of_collar(event.movers()[0], event.hour_apart()) else panic("a mover is heard")
+  entry = app.entry() else return 0
+  bands.of_collar(entry.movers()[0], entry.hour_apart()) else panic("a mover is heard")
 }
 
 // Returns the level to show in the top row.

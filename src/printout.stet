@@ -10,14 +10,14 @@ expect degrees_cell(-33.4567) == "-33.457" and degrees_cell(-0.0001) == "0.000"
 pub fn text_of(app: App) -> Text {
   var writer = csv.Writer.for_programs(',', line_ending: :lf)
   writer.write_row(["entry", "time", "kind", "latitude", "longitude", "count", "collars"])
-  for at, index in app.stops() {
-    event = app.braid.events[index]
-    (latitude, longitude) = event.place(app.season).degrees()
-    for party in event.parties() {
+  for at, index in app.kept() {
+    entry = app.braid.entries[index]
+    (latitude, longitude) = entry.place(app.season).degrees()
+    for party in entry.parties() {
       writer.write_row([
         "{at + 1}",
-        app.format("%Y-%m-%d %H:%M", event.hour()),
-        event.kind().title.lower_ascii(),
+        app.format("%Y-%m-%d %H:%M", entry.hour()),
+        entry.kind().title.lower_ascii(),
         degrees_cell(latitude),
         degrees_cell(longitude),
         "{party.size}",

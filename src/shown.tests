@@ -1,7 +1,7 @@
 // What's shown for a made-up herd, when near is 1 km and the chosen time is 12 hours. It has only
 // helpers for other tests.
 import ./braid { Braid }
-import ./events { Event }
+import ./entries { Entry }
 import ./helpers { may_day }
 import ./reports { Reports }
 import ./season { Season }
@@ -30,7 +30,7 @@ pub fn Shown.changes(self) -> List<Text> {
   @braid.changes.map(change => {
     sides = change.sides.map(side => side.map(at => @names[at]).join(" "))
     hour = @first_hour + change.hour
-    "{Event.change(change).kind().title} {hour / 24 + 1} May {hour % 24}h: {sides.sorted().join(" | ")}"
+    "{Entry.change(change).kind().title} {hour / 24 + 1} May {hour % 24}h: {sides.sorted().join(" | ")}"
   })
 }
 

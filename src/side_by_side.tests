@@ -12,7 +12,7 @@ test "two that leave side by side change groups together, though one reports les
   reports["Away1"] = collar(6, hour => walked(hour), first: 3)
   reports["Away2"] = collar(12, hour => walked(hour))
   expect show(reports).changes() == ["Parting 5 May 1h: Away1 Away2 | Home1 Home2 Home3"]
-  expect app_of(reports, at_least: 2).stops() == [0]
+  expect app_of(reports, at_least: 2).kept() == [0]
 }
 
 test "so do they if the herd isn't heard again until the second has gone" {

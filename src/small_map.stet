@@ -1,4 +1,4 @@
-// Draws where the groups are at the cursor, and where its event happened.
+// Draws where the groups are at the cursor, and where its entry happened.
 import extra/tui { Frame, Style }
 import ./app { App }
 import ./geo
@@ -89,7 +89,7 @@ fn party(app: App, collars: [Size], hour: Size, from: Int, to: Int) -> Party {
 // At a parting, each side is marked where it has got to, and at a reunion, where it came from.
 fn parties(app: App) -> List<Party> {
   hour = app.hour()
-  some(:change(change)) = app.event() else return roll.parts(app.braid.groups[hour])
+  some(:change(change)) = app.entry() else return roll.parts(app.braid.groups[hour])
     .map(part => party(app, part, hour, hour - app.span, hour))
 
   change.sides.map(side => {
@@ -104,7 +104,7 @@ fn parties(app: App) -> List<Party> {
 pub fn draw(edit frame: Frame, app: App, reach: Reach) {
   if frame.columns == 0 or frame.rows < 2 { return }
   shown = parties(app)
-  place = app.event().map(event => app.land.plane.project(event.place(app.season)))
+  place = app.entry().map(entry => app.land.plane.project(entry.place(app.season)))
   followed = app.followed.map(collar => app.season.positions[app.hour()][collar].point()) else none
 
   var in_view = shown.flat_map(one => one.trail)

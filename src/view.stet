@@ -29,7 +29,7 @@ pub data State {
   notice: Text = "",
   query: Text = "",
   selected: Size = 0,
-  place_in_log: Size = 0,  // Among all the events, so that it outlasts a change of size.
+  place_in_log: Size = 0,  // Among all the entries, so that it outlasts a change of size.
   bookmark: Size? = none,  // An hour.
 }
 
@@ -98,7 +98,7 @@ fn size_keys(edit app: App) {
   if ui.is_pressed(:char('S')) { app.step_size(:more) }
 }
 
-// Returns words such as " of size 3 or more for Muzet", or nothing if every event is kept.
+// Returns words such as " of size 3 or more for Muzet", or nothing if every entry is kept.
 fn choices_phrase(app: App) -> Text {
   var phrase = ""
   if app.at_least > 1 { phrase.add(" of size {app.at_least} or more") }
@@ -108,11 +108,11 @@ fn choices_phrase(app: App) -> Text {
 
 // A followed animal's own entries are listed at any size, so then this counts those that aren't.
 fn log_heading(app: App, listed: Size) -> Text {
-  counts = "{listed.with_commas()} of {app.braid.events.size.with_noun("entry", "entries")}"
+  counts = "{listed.with_commas()} of {app.braid.entries.size.with_noun("entry", "entries")}"
   collar = app.followed
     else return if app.at_least > 1 { "{counts}: those{choices_phrase(app)}" } else { counts }
   heading = "{counts}: those for {app.season.names[collar]}"
-  hidden = app.braid.events.count(event => event.involves(collar)) - listed
+  hidden = app.braid.entries.count(entry => entry.involves(collar)) - listed
   if hidden == 0 { heading } else { "{heading}, less {hidden.with_commas()} hidden by size" }
 }
 
@@ -231,28 +231,28 @@ fn braid_picture(edit state: State, rows: Size) {
 }
 
 // Returns the title and the collars of the parting, reunion or turn-up at the cursor.
-fn event_listing(app: App) -> (Text, List<listing.Entry>)? {
-  index = try app.event_index()
-  event = app.braid.events[index]
-  number = app.braid.events[..index + 1].count(each => each.kind() == event.kind())
-  total = app.braid.events.count(each => each.kind() == event.kind())
-  ("{event.kind().title} {number} of {total}", listing.event_entries(app, event))
+fn entry_listing(app: App) -> (Text, List<listing.Section>)? {
+  index = try app.entry_index()
+  entry = app.braid.entries[index]
+  number = app.braid.entries[..index + 1].count(each => each.kind() == entry.kind())
+  total = app.braid.entries.count(each => each.kind() == entry.kind())
+  ("{entry.kind().title} {number} of {total}", listing.entry_sections(app, entry))
 }
 
-fn roll_listing(app: App) -> (Text, List<listing.Entry>) {
-  ("Who is where", listing.roll_entries(app))
+fn roll_listing(app: App) -> (Text, List<listing.Section>) {
+  ("Who is where", listing.roll_sections(app))
 }
 
 fn details(app: App) {
-  (title, entries) = event_listing(app) else roll_listing(app)
+  (title, sections) = entry_listing(app) else roll_listing(app)
   ui.panel(title, width: :fill, border_style: labels.muted, () => {
-    ui.canvas((edit frame) => listing.draw(edit frame, app, entries))
+    ui.canvas((edit frame) => listing.draw(edit frame, app, sections))
   })
 }
 
 fn map_panel(edit state: State) {
-  title: Text = if state.app.event() is some(event) {
-    "X {labels.place(event.place(state.app.season))}"
+  title: Text = if state.app.entry() is some(entry) {
+    "X {labels.place(entry.place(state.app.season))}"
   } else {
     "Map"
   }
@@ -272,11 +272,11 @@ fn is_closed() -> Bool {
 
 fn everyone_rows(app: App, columns: Size) -> List<List<Run>> {
   var rows = List<List<Run>>()
-  for (title, entries) in [event_listing(app), roll_listing(app)].filter_map(found => found) {
+  for (title, sections) in [entry_listing(app), roll_listing(app)].filter_map(found => found) {
     if not rows.is_empty() { rows.push([]) }
     rows.push([Run { text: title, style: Style { underline: true } }])
-    for entry in entries {
-      rows.append(listing.paragraphs_of(app, entry, columns).join([]))
+    for section in sections {
+      rows.append(listing.paragraphs_of(app, section, columns).join([]))
     }
   }
 
@@ -306,8 +306,8 @@ fn comparison_dialog(edit state: State, earlier: Size, later: Size, found: Compa
   title = "The herd from {date_and_hour(state.app, earlier)} to {date_and_hour(state.app, later)}"
   ui.dialog("comparison", title, width: :percent(90), height: :percent(80), () => {
     scrolling_names(
-      columns => listing.comparison_entries(found)
-        .flat_map(entry => listing.paragraphs_of(state.app, entry, columns).join([]))
+      columns => listing.comparison_sections(found)
+        .flat_map(section => listing.paragraphs_of(state.app, section, columns).join([]))
     )
     if ui.is_pressed(:escape) or ui.is_pressed(:char('c')) or ui.is_pressed(:char('q')) {
       state.dialog = none
@@ -339,26 +339,26 @@ fn follow_dialog(edit state: State) {
 
 fn log_dialog(edit state: State) {
   ui.dialog("log", "Log of the season", width: :percent(90), height: :percent(80), () => {
-    stops = state.app.stops()
-    ui.label(log_heading(state.app, stops.size), style: Style { bold: true })
+    kept = state.app.kept()
+    ui.label(log_heading(state.app, kept.size), style: Style { bold: true })
 
-    // If the chosen event is hidden, the next one stands in for it, or else the last.
-    row = stops.find_where(index => index >= state.place_in_log) else max(stops.size - 1, 0)
+    // If the chosen entry is hidden, the next one stands in for it, or else the last.
+    row = kept.find_where(index => index >= state.place_in_log) else max(kept.size - 1, 0)
     ui.with_size((columns, _) => {
       // The scroll bar takes a column.
-      chosen = ui.list("events", stops.size, row, at => {
-        runs = listing.log_row(state.app, state.app.braid.events[stops[at]], max(columns - 1, 0))
+      chosen = ui.list("entries", kept.size, row, at => {
+        runs = listing.log_row(state.app, state.app.braid.entries[kept[at]], max(columns - 1, 0))
         ui.styled_text(runs, wraps: false)
       })
 
-      if chosen != row { state.place_in_log = stops[chosen] }
+      if chosen != row { state.place_in_log = kept[chosen] }
     })
 
     ui.label("↑↓ choose  Enter jump  s S size  Esc close", style: labels.muted)
     size_keys(edit state.app)
     if ui.is_pressed(:enter) {
       state.dialog = none
-      if stops.get(row) is some(index) {
+      if kept.get(row) is some(index) {
         state.app.jump_to(index)
         state.scroll = 0
       }

@@ -62,10 +62,10 @@ test "the list of everyone has each collar once at every hour, under the right t
   var app = app_in(whole_story_of(script))
   for hour, groups in copy app.braid.groups {
     app.timeline.center_on(hour)
-    entries = listing.roll_entries(app)
+    sections = listing.roll_sections(app)
     for collar, group in groups {
       titles =
-        entries.filter(entry => entry.collars.has(collar)).map(entry => copy entry.title.cut(' ').0)
+        sections.filter(each => each.collars.has(collar)).map(each => copy each.title.cut(' ').0)
       is_alone = groups.count(other => other == group) == 1
       expect titles == [if group is none { "Silent" } else if is_alone { "Alone" } else { "Group" }]
     }
@@ -77,16 +77,16 @@ test "a jump past the last one says so, until the next key" {
   expect screen_after("p").contains("no earlier") and not screen_after("p+").contains("no earlier")
 }
 
-test "jumping reaches every event in each direction, even within an hour" (script: Script) {
+test "jumping reaches every entry in each direction, even within an hour" (script: Script) {
   var app = app_in(whole_story_of(script)), visited = List<Size?>()
   app.timeline.center_on(0)
-  while app.jump(:later) { visited.push(app.event_index()) }
-  expect visited.size == app.braid.events.size
+  while app.jump(:later) { visited.push(app.entry_index()) }
+  expect visited.size == app.braid.entries.size
   for at, index in visited { expect index == at }
 
   _ = visited.pop()
   while app.jump(:earlier) {
-    expect visited.pop() is some(index) and app.event_index() == index
+    expect visited.pop() is some(index) and app.entry_index() == index
   }
 
   expect visited.is_empty()

@@ -27,7 +27,7 @@ test "a wild report just before a collar's last doesn't show it leaving" {
     hour => if hour > may(5, 12) { none } else if hour == may(5, 0) { wild } else { 0 },
     end: each(may(11, 0), may(5, 18)),
   )
-  expect app.braid.events == []
+  expect app.braid.entries == []
   for groups in app.braid.groups[..=may(5, 12)] { expect groups[3] == groups[0] }
 }
 
@@ -40,7 +40,7 @@ test "a wild second report after a silence makes no turn-up" {
     0
   })
 
-  expect app.braid.events == []
+  expect app.braid.entries == []
 }
 
 test "nor does it move a real turn-up" {

@@ -9,9 +9,9 @@ import ./screens { marks_after, screen_after }
 
 fn log_of(herd: Reports) -> List<Text> {
   app = app_of(herd)
-  app.braid.events.map(event => {
-    names = event.movers().map(mover => app.season.names[mover]).join(" ")
-    "{event.kind().title} {app.format("%-d %b %H:%M", event.hour())}: {names}"
+  app.braid.entries.map(entry => {
+    names = entry.movers().map(mover => app.season.names[mover]).join(" ")
+    "{entry.kind().title} {app.format("%-d %b %H:%M", entry.hour())}: {names}"
   })
 }
 
