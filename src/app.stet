@@ -64,6 +64,8 @@ pub fn App.format(self, pattern: Str, hour: Int) -> Text {
   @local.format(pattern, @season.time(hour))
 }
 
+pub fn App.date_and_hour(self, hour: Size) -> Text { @format("%-d %b %Y %H:%M", hour) }
+
 // The collar has to be heard at that hour.
 pub fn App.band_of(self, collar: Size, hour: Size) -> read Band {
   @braid.bands.all[

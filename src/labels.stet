@@ -38,6 +38,8 @@ pub fn place(point: Point) -> Text {
   "{north} {east}"
 }
 
+pub fn least_size(size: Int) -> Text { "size {size} or more" }
+
 pub fn duration(hours: Int) -> Text {
   if hours > 24 and hours % 24 == 0 { "{hours / 24} days" } else { "{hours} h" }
 }

@@ -64,7 +64,7 @@ fn turn_up_section(app: App, turn_up: TurnUp) -> Section {
   }
 }
 
-pub fn entry_sections(app: App, entry: Entry) -> List<Section> {
+fn entry_sections(app: App, entry: Entry) -> List<Section> {
   match entry {
     :change(change) => change.sides.map(side => band_section(app, side, change.hour_apart()))
     :turn_up(turn_up) => [turn_up_section(app, turn_up)]
@@ -86,6 +86,17 @@ pub fn roll_sections(app: App) -> List<Section> {
   called.groups.map(group => band_section(app, group, app.hour()))
     + others.filter(section => not section.collars.is_empty())
 }
+
+// Returns the title and the collars of the parting, reunion or turn-up at the cursor.
+pub fn of_entry(app: App) -> (Text, List<Section>)? {
+  index = try app.entry_index()
+  entry = app.braid.entries[index]
+  number = app.braid.entries[..index + 1].count(each => each.kind() == entry.kind())
+  total = app.braid.entries.count(each => each.kind() == entry.kind())
+  ("{entry.kind().title} {number} of {total}", entry_sections(app, entry))
+}
+
+pub fn of_roll(app: App) -> (Text, List<Section>) { ("Who is where", roll_sections(app)) }
 
 // Lists the parts that aren't empty, in the same way whichever animal is followed.
 pub fn comparison_sections(found: Comparison) -> List<Section> {

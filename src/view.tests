@@ -132,8 +132,8 @@ test "the help fits a small screen" {
   expect ["e       Open the log", "s S     Step", "*       A turn-up"].all(
     text => screen_after("?").contains(text)
   )
-  expect help.contains("b c     Set a bookmark")
-  expect help.lines().all(line => screen_after("?").contains(line))
+  expect dialogs.help.contains("b c     Set a bookmark")
+  expect dialogs.help.lines().all(line => screen_after("?").contains(line))
   expect screen_after("??") == screen_after("")
 }
 
