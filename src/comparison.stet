@@ -25,7 +25,10 @@ spec fn Comparison.times_named(self, collar: Size) -> Int {
 spec fn Comparison.is_below(self, count: Size) -> Bool {
   (every collar in @left { collar < count })
     and (every collar in @joined { collar < count })
-    and every collar in @stayed { collar < count }
+    and (every collar in @stayed { collar < count })
+    and (every collar in @silent { collar < count })
+    and (every collar in @present { collar < count })
+    and every collar in @elsewhere { collar < count }
 }
 
 // The collar is in just the part that it should be.
@@ -112,13 +115,13 @@ proof fn a_pair_makes_a_herd(groups: Groups, all: [Size], herd: [Size], a: Size,
 // Returns none if there's no herd at the earlier hour.
 pub fn between(earlier: Groups, later: Groups) -> Comparison? {
   require earlier.size == later.size
-  spec herd = group_with_most(earlier, all_collars(earlier.size))
-  spec later_herd = group_with_most(later, herd)
   claim (result is not none) == any b in 0..earlier.size {
     any a in 0..b { share_group(earlier, a, b) }
   }
 
   claim if result is some(found) {
+    herd = group_with_most(earlier, all_collars(earlier.size))
+    later_herd = group_with_most(later, herd)
     every collar in 0..later.size { found.places(collar, herd, later_herd, earlier, later) }
   }
 
@@ -140,6 +143,7 @@ pub fn between(earlier: Groups, later: Groups) -> Comparison? {
 
   // An animal has only joined if it was heard outside the herd.
   claim if result is some(found) {
+    herd = group_with_most(earlier, all_collars(earlier.size))
     every come in found.joined {
       come < earlier.size and earlier[come] is not none and not herd.has(come)
     }
@@ -152,50 +156,52 @@ pub fn between(earlier: Groups, later: Groups) -> Comparison? {
     }
   }
 
-  before = group_with_most(earlier, all_collars(earlier.size))
+  herd = group_with_most(earlier, all_collars(earlier.size))
   prove every b in 0..earlier.size {
     every a in 0..b {
-      if share_group(earlier, a, b) { before.size >= 2 }
+      if share_group(earlier, a, b) { herd.size >= 2 }
     }
   } by {
-    a_pair_makes_a_herd(earlier, all_collars(earlier.size), before, a, b)
+    a_pair_makes_a_herd(earlier, all_collars(earlier.size), herd, a, b)
   }
 
-  if before.size < 2 { return none }
-  prove before[0] < before[1] and share_group(earlier, before[0], before[1]) by {
-    prove before.has(before[0]) and before.has(before[1])
+  if herd.size < 2 { return none }
+  prove herd[0] < herd[1] and share_group(earlier, herd[0], herd[1]) by {
+    prove herd.has(herd[0]) and herd.has(herd[1])
   }
 
-  prove every a in before {
-    every b in before { share_group(earlier, a, b) }
+  prove every a in herd {
+    every b in herd { share_group(earlier, a, b) }
   }
 
-  after = group_with_most(later, before)
-  prove if not after.is_empty() {
-    any first in before { after.has(first) }
+  later_herd = group_with_most(later, herd)
+  prove if not later_herd.is_empty() {
+    any first in herd { later_herd.has(first) }
   }
 
-  prove every a in after {
-    every b in 0..later.size { after.has(b) == share_group(later, a, b) }
+  prove every a in later_herd {
+    every b in 0..later.size { later_herd.has(b) == share_group(later, a, b) }
   }
 
-  found = sorted_out(before, after, earlier, later)
+  found = sorted_out(herd, later_herd, earlier, later)
   prove every gone in found.left {
-    gone < later.size and before.has(gone) and not after.has(gone)
+    gone < later.size and herd.has(gone) and not later_herd.has(gone)
   }
 
-  prove every kept in found.stayed { kept < later.size and before.has(kept) and after.has(kept) }
+  prove every kept in found.stayed {
+    kept < later.size and herd.has(kept) and later_herd.has(kept)
+  }
 
   found
 }
 
-fn sorted_out(before: [Size], after: [Size], earlier: Groups, later: Groups) -> Comparison {
+fn sorted_out(herd: [Size], later_herd: [Size], earlier: Groups, later: Groups) -> Comparison {
   proved require earlier.size == later.size
-  proved require every collar in before { collar < earlier.size and earlier[collar] is not none }
-  proved require every collar in after { collar < later.size and later[collar] is not none }
+  proved require every collar in herd { collar < earlier.size and earlier[collar] is not none }
+  proved require every collar in later_herd { collar < later.size and later[collar] is not none }
   claim every collar: Size { result.times_named(collar) <= 1 }
   claim result.is_below(later.size)
-  claim every collar in 0..later.size { result.places(collar, before, after, earlier, later) }
+  claim every collar in 0..later.size { result.places(collar, herd, later_herd, earlier, later) }
 
   var found = Comparison {}
   for collar in 0..later.size {
@@ -204,10 +210,10 @@ fn sorted_out(before: [Size], after: [Size], earlier: Groups, later: Groups) -> 
     }
 
     invariant found.is_below(collar)
-    invariant every done in 0..collar { found.places(done, before, after, earlier, later) }
+    invariant every done in 0..collar { found.places(done, herd, later_herd, earlier, later) }
 
-    is_in = after.has(collar)
-    if before.has(collar) {
+    is_in = later_herd.has(collar)
+    if herd.has(collar) {
       if is_in {
         found.stayed.push(collar)
       } else if later[collar] is none {

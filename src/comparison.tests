@@ -42,7 +42,7 @@ test "a collar that was silent is present or elsewhere, if it's heard at the lat
   expect compared("..aa.", "abaa.") == Comparison { stayed: [2, 3], present: [0], elsewhere: [1] }
 }
 
-// This ranks whole groups, as the ticket does, and shares nothing with the code.
+// This ranks whole groups, as README.md does, and shares nothing with the code.
 fn model(earlier: Groups, later: Groups) -> Comparison? {
   before = try parts_of(earlier).min_by(part => (-part.size, part[0]))
   if before.size == 1 { return none }

@@ -2,8 +2,8 @@
 // link them. Near is 1 km, and a meeting has to last for 12 hours.
 import ./collars { collar, far, last_hour, may }
 import ./herds { at_home, three, two, two_groups }
-import ./reports { Report, Reports }
-import ./shown { Shown, show }
+import ./reports { Reports }
+import ./shown { show }
 
 const away = 1779  // Latitude 69.016, in meters north of home.
 const midway = 890

@@ -134,7 +134,7 @@ test "nor do one collar's gaps part a line of hourly ones, even if it's needed a
   expect show(reports).changes() == []
 }
 
-// These two are README.md's limit on gaps, and an open question in NOTES.md.
+// These two are README.md's limit on gaps.
 test "gaps in several collars at once can part a line that wanders, as seldom-heard collars can" {
   var reports: Reports = Map()
   for at, (period, from, to) in [(1, 24, 48), (4, 40, 64), (1, 24, 48), (1, 28, 47)] {

@@ -417,7 +417,7 @@ pub spec fn are_separated(
 }
 
 // This side is separated from the rest, going by the collars that are well heard. Of the others it
-// only asks what rule 2 does, that no former companions on the two sides soon report together.
+// only asks what every split needs: no former companions on the two sides soon report together.
 pub spec fn is_separate(
   seen: Sightings,
   hour: Size,

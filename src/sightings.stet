@@ -167,7 +167,7 @@ pub fn Sightings.is_off_route(self, collar: Size, other: Size, hour: Size) -> Bo
 }
 
 // No collar on this side is near any that isn't.
-spec fn is_cut_off(side: Set<Size>, points: [Point?], near: Meters) -> Bool {
+spec fn is_isolated(side: Set<Size>, points: [Point?], near: Meters) -> Bool {
   every a in 0..points.size {
     every b in 0..a {
       if are_near(points[a], points[b], near) { side.has(a) == side.has(b) }
@@ -195,7 +195,7 @@ fn clusters_of(
   }
 
   claim every side: Set<Size> {
-    if is_cut_off(side, points, near) and divides_none(side, held) { result.respects(side) }
+    if is_isolated(side, points, near) and divides_none(side, held) { result.respects(side) }
   }
 
   var clusters = Partition.new(points.size), refused = List<(Size, Size)>()
@@ -267,7 +267,7 @@ spec fn has_only_near_links(
   near: Meters,
 ) -> Bool {
   (every side: Set<Size> {
-    if is_cut_off(side, points, near) and divides_none(side, held) { clusters.respects(side) }
+    if is_isolated(side, points, near) and divides_none(side, held) { clusters.respects(side) }
   })
     and every pair in refused {
       pair.1 < pair.0 < points.size and are_near(points[pair.0], points[pair.1], near)
@@ -314,7 +314,7 @@ spec fn is_faithful(
 }
 
 // Animals are only in one cluster if a chain of near ones links them, so no cluster reaches out of
-// a side that's cut off. Each silent collar may be one link, at a guessed place.
+// a side that's isolated. Each silent collar may be one link, at a guessed place.
 spec fn are_chained(sightings: [Sighting], positions: [Position], near: Meters) -> Bool {
   any points: List<Point?> { are_chained_at(sightings, positions, points, near) }
 }
@@ -331,7 +331,7 @@ spec fn are_chained_at(
       position is :silent or points[collar] == position.point()
     })
     and every side: Set<Size> {
-      if is_cut_off(side, points, near) {
+      if is_isolated(side, points, near) {
         every a in 0..points.size {
           every b in 0..points.size {
             if sightings[a] is not :silent and sightings[a].cluster() == sightings[b].cluster() {

@@ -319,7 +319,7 @@ test "a collar that's heard again goes with those it meets within the chosen tim
   expect with_late.join(" ") == if hours_to_reach <= 12 { "Away1 Away2 Late" } else { "Late" }
 }
 
-// Rule 2 wins over rule 4 here.
+// That a split has to last for every pair wins here over showing every separation that lasts.
 test "an animal that keeps going between two groups holds them together, but doesn't reunite them" {
   var reports = with_trip(may(3, 0), may(8, 23))
   reports["Rover"] = collar(1, hour => {

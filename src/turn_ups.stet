@@ -74,7 +74,7 @@ spec fn are_current(standings: Standings, hours: [Groups], hour: Int) -> Bool {
 }
 
 // The two are heard in `before`, and the first has then fallen silent.
-spec fn is_cut_off(before: Groups, now: Groups, a: Size, b: Size) -> Bool {
+spec fn loses_touch(before: Groups, now: Groups, a: Size, b: Size) -> Bool {
   is_heard(before, a) and is_heard(before, b) and not is_heard(now, a)
 }
 
@@ -106,7 +106,7 @@ fn note_silences(edit standings: Standings, before: Groups, now: Groups) {
   proved require is_square(standings, before.size), now.size == before.size
   claim is_square(standings, before.size) and every a in 0..before.size {
     every b in 0..before.size {
-      is_written = is_cut_off(before, now, a, b) or is_cut_off(before, now, b, a)
+      is_written = loses_touch(before, now, a, b) or loses_touch(before, now, b, a)
       standings[a][b] == if is_written { before[a] == before[b] } else { (old standings)[a][b] }
     }
   }
@@ -114,8 +114,8 @@ fn note_silences(edit standings: Standings, before: Groups, now: Groups) {
   for collar in 0..now.size {
     invariant is_square(standings, before.size) and every a in 0..before.size {
       every b in 0..before.size {
-        is_written = (a < collar and is_cut_off(before, now, a, b))
-          or (b < collar and is_cut_off(before, now, b, a))
+        is_written = (a < collar and loses_touch(before, now, a, b))
+          or (b < collar and loses_touch(before, now, b, a))
         standings[a][b] == if is_written { before[a] == before[b] } else { (old standings)[a][b] }
       }
     }
