@@ -1,11 +1,14 @@
 #!/bin/bash
 # Three wide herds of 100 keep passing each other for six months. With daily reports, the log takes
-# three or four times as long as with hourly ones. This allows six, since timings are noisy.
+# four or five times as long as with hourly ones, and this allows six.
+#
+# A machine's speed changes from one moment to the next, and one hourly run is too short to even that
+# out. So it's repeated beside the daily run for as long as that lasts, and its mean time is used.
 set -eu
 export TZ=UTC LC_ALL=C TIMEFORMAT=%U
 
-# Prints the seconds that it takes if each collar reports every $1 hours.
-seconds_for() {
+# Prints the season's reports, if each collar reports every $1 hours.
+season() {
   awk -v period="$1" 'BEGIN {
     print "collar,time,latitude,longitude"
     split("31 30 31 31 30 29", days)
@@ -21,12 +24,26 @@ seconds_for() {
         h++
       }
     }
-  }' > passing.csv
-
-  { time "$PROGRAM" passing.csv --log > passing_log.csv; } 2>&1 && grep -q ,reunion, passing_log.csv
+  }'
 }
 
-hourly=$(seconds_for 1)
-daily=$(seconds_for 24)
+# Prints the log of $1.csv, and adds the seconds that it takes to $1.times. That's timed in a subshell,
+# or it would count the other run too if that ended meanwhile.
+time_log() {
+  (time "$PROGRAM" "$1.csv" --log > "$1.log" 2>&3) 3>&2 2>> "$1.times"
+  grep -q ,reunion, "$1.log"
+}
+
+season 1 > hourly.csv
+season 24 > daily.csv
+
+time_log daily &
+daily_run=$!
+time_log hourly
+while kill -0 "$daily_run" 2> /dev/null; do time_log hourly; done
+wait "$daily_run"
+
+hourly=$(awk '{ total += $1 } END { print total / NR }' hourly.times)
+daily=$(cat daily.times)
 echo "hourly: $hourly s, daily: $daily s"
 awk "BEGIN { exit !($daily <= 6 * $hourly) }"
