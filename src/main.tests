@@ -217,6 +217,22 @@ test "--log prints the log, with no terminal" {
     """
 }
 
+const readme: [u8] = embed "../README.md"
+
+// Returns README.md's first indented block that starts with these words, without its indentation.
+fn block_in_readme(start: Str) -> Text {
+  text = readme.utf8() else panic("it's text")
+  block = text.split_text("\n\n").first_where(each => each.starts_with("    {start}"))
+    else panic("there's no block with {start}")
+  block.lines().map(line => "{line.trim_start()}\n").join("")
+}
+
+test "README.md's first example runs as shown" {
+  run_as_written()
+  expect block_in_readme("tmp/main") == "tmp/main herd.csv --log\n"
+  expect printed_for(block_in_readme("collar,")) == block_in_readme("entry,")
+}
+
 test "an empty log has only the heading" {
   run_as_written()
   expect printed(each(interrupted_trip(none), interrupted_trip(0, first_place: 0))) == heading
