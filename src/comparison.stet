@@ -170,17 +170,9 @@ pub fn between(earlier: Groups, later: Groups) -> Comparison? {
     prove herd.has(herd[0]) and herd.has(herd[1])
   }
 
-  prove every a in herd {
-    every b in herd { share_group(earlier, a, b) }
-  }
-
   later_herd = group_with_most(later, herd)
   prove if not later_herd.is_empty() {
     any first in herd { later_herd.has(first) }
-  }
-
-  prove every a in later_herd {
-    every b in 0..later.size { later_herd.has(b) == share_group(later, a, b) }
   }
 
   found = sorted_out(herd, later_herd, earlier, later)

@@ -54,6 +54,7 @@ fn regroup(seen: Sightings, span: Hours, earlier: [Groups], edit cache: Cache) -
     none
   })
 
+  // The later stages only join sets, so what each one made true still holds of the groups.
   proof partings.splits_are_lasting(step, parted, sets, groups)
   proof meetings.growth_keeps_meetings(step, met, sets)
   proof meetings.meetings_are_shown(step, sets, groups)

@@ -279,5 +279,7 @@ pub fn join(step: Step, edit sets: Partition, edit cache: Cache) {
   join_lasting_meetings(step, ahead, edit sets, edit cache)
   spec united = sets
   join_stays(step, ahead, edit sets, edit cache)
+
+  // Joining more sets can't undo a meeting, or take away the reason why one waits.
   proof growth_keeps_meetings(step, united, sets)
 }
