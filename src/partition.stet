@@ -11,7 +11,8 @@ pub fn Partition.new(count: Size) -> Partition {
   Partition { labels: List.filled_by(count, collar => collar) }
 }
 
-pub fn Partition.are_joined(self, a: Size, b: Size) -> Bool { @labels[a] == @labels[b] }
+// This is asked of every pair at every hour. It's inline so that its indexes are proved there.
+pub inline fn Partition.are_joined(self, a: Size, b: Size) -> Bool { @labels[a] == @labels[b] }
 
 // No set has both a collar on this side and one that isn't.
 pub spec fn Partition.respects(self, side: Set<Size>) -> Bool {
