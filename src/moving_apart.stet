@@ -5,9 +5,9 @@ import ./outlook { Hours, relation_at }
 import ./sightings { Sightings }
 import ./tally { Tally }
 
-// This is for witnesses whose word alone parts two other collars, so it asks for a lot. Their
-// reports have to show them a whole link farther apart than they lately were, for the chosen time.
-// It measures at every hour, so it relies on their straight lines too.
+// This is for witnesses whose word alone parts two collars that seem to meet again, so it asks for
+// a lot. Their reports have to show them a whole link farther apart than they lately were, for the
+// chosen time. It measures at every hour, so it relies on their straight lines too.
 pub fn for_chosen_time(seen: Sightings, a: Size, b: Size, from: Size, span: Hours) -> Bool {
   var closest = F64.infinity()
   for hour in max(from - span, 0)..from {

@@ -2,8 +2,8 @@
 # Three wide herds of 100 keep passing each other for six months. With daily reports, the log takes
 # four or five times as long as with hourly ones, and this allows six.
 #
-# A machine's speed changes from one moment to the next, and one hourly run is too short to even that
-# out. So it's repeated beside the daily run for as long as that lasts, and its mean time is used.
+# A machine's speed changes from one moment to the next, and one hourly run is too short to even
+# that out. So it's repeated beside the daily run until that ends, and its mean time is used.
 set -eu
 export TZ=UTC LC_ALL=C TIMEFORMAT=%U
 
@@ -27,8 +27,8 @@ season() {
   }'
 }
 
-# Prints the log of $1.csv, and adds the seconds that it takes to $1.times. That's timed in a subshell,
-# or it would count the other run too if that ended meanwhile.
+# Prints the log of $1.csv, and adds the seconds that it takes to $1.times. That's timed in a
+# subshell, or it would count the other run too if that ended meanwhile.
 time_log() {
   (time "$PROGRAM" "$1.csv" --log > "$1.log" 2>&3) 3>&2 2>> "$1.times"
   grep -q ,reunion, "$1.log"
