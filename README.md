@@ -93,7 +93,7 @@ Give it one CSV file or several, in UTF-8, with rows in any order. Each row need
 **Animals that follow each other closely change groups together,** since two that are together again within the chosen time are never parted. Their parting is dated from when the last one leaves, and their reunion no earlier. They make no reunion between the two groups while reports show those staying apart for the chosen time.
 
 ## The log
-The log has an entry for each parting, reunion and turn-up. A parting is a group dividing, and a reunion is groups becoming one. The parts are its sides. Their marks above the braid are `<`, `>` and `*`. A column with both a parting and a reunion has `×`, and a turn-up's mark gives way to either.
+The log has an entry for each parting, reunion and turn-up. A parting is a group dividing into sides, and a reunion is sides becoming one group. Above the braid, a parting is marked `<`, a reunion `>` and a turn-up `*`. A column with both a parting and a reunion has `×`, and a turn-up's mark gives way to either.
 
 **A turn-up is a collar that's heard again after silence, away from its old companions.** Those are the collars that aren't silent now, and were in its group the last time that neither was silent, apart from any that are heard again with it at that hour. It has turned up unless its group holds more of them than any other does, and a lone animal counts as a group. If it has none, it has only turned up if it's with an animal that it was last apart from. The panel says when each was last heard, and where it and its old companions are now.
 
